@@ -1,0 +1,3 @@
+# multiedit
+Presents several nested values as one form with shared and mixed fields, and turns edits to that
+form into a separate patch for each value.
