@@ -4,6 +4,8 @@
 pub module
 
 import ./core/number
+import ./core/value
 
+pub type Value = value.Value
 pub type Number = number.Number
 pub type NumberError = number.NumberError

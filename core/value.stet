@@ -1,0 +1,67 @@
+// The nested values that get edited, and their way to and from JSON.
+import json { Json }
+import ./number { Number, NumberError }
+
+// `==` ignores the order of a record's fields, but not of a list's entries.
+pub type Value =
+  | null
+  | bool(Bool)
+  | number(Number)
+  | text(Text)
+  | list(List<Value>)
+  | record(Map<Text, Value>)
+
+pub Value is StandIn {
+  fn stand_in(self) -> json.Tree { @tree() }
+
+  rejection = "has a number with too many digits"
+
+  fn from_stand_in(take tree: json.Tree) -> Value? {
+    from_tree(tree) catch _ { return none }
+  }
+}
+
+pub Value is Json
+
+// Prints as JSON.
+pub Value is Shown {
+  fn text(self) -> Text { @tree().json() }
+}
+
+pub fn Value.parse(source: Str) -> Value fails json.Error | NumberError {
+  from_tree(json.parse(source).tree())
+}
+
+// Converts one of the caller's own values, by way of its JSON.
+pub fn Value.of<T: Json>(original: T) -> Value fails json.Error | NumberError {
+  Value.parse(json.encode(original))
+}
+
+// The reverse of `of`.
+pub fn Value.decode<T: Json + Owned>(self) -> T fails json.Error { json.decode<T>(@text()) }
+
+fn from_tree(tree: json.Tree) -> Value {
+  match tree {
+    :null => :null
+    :bool(flag) => :bool(flag)
+    :number(written) => :number(Number.from_json(written))
+    :text(text) => :text(text)
+    :list(entries) => :list(entries.map(entry => from_tree(entry)))
+    :object(members) => {
+      var fields = Map<Text, Value>()
+      for at, name in members.names { fields[name] = from_tree(members.values[at]) }
+      :record(fields)
+    }
+  }
+}
+
+fn Value.tree(self) -> json.Tree {
+  match self {
+    :null => :null
+    :bool(flag) => :bool(flag)
+    :number(number) => :number(number.to_json())
+    :text(text) => :text(text)
+    :list(entries) => :list(entries.map(entry => entry.tree()))
+    :record(fields) => json.from_members(fields.map((name, field) => (name[..], field.tree())))
+  }
+}
