@@ -4,8 +4,11 @@
 pub module
 
 import ./core/number
+import ./core/paths
 import ./core/value
 
 pub type Value = value.Value
 pub type Number = number.Number
 pub type NumberError = number.NumberError
+pub type Key = paths.Key
+pub type KeyedList = paths.KeyedList

@@ -1,0 +1,128 @@
+// How the parts of a value are named and found. A path is a list of names, such as
+// ["effects", "shadow", "blur"]. Each is a record's field, or the key of a list's entry.
+import json { Json }
+import ./value { Value }
+
+// What names a list's entries: the entry itself, as with tags, or one of its fields. Either has to
+// be a text or a number.
+pub type Key is Json = itself | field(Text)
+
+// Declares that the entries of some lists are lined up by a key. In `at`, "*" stands for any name.
+pub data KeyedList { at: List<Text>, key: Key }
+
+// One name of a path, with the key that it's matched against if it's looked up in a list.
+pub data Step is Json { name: Text, key: Key? = none }
+
+// A field of a record, or an entry of a list.
+pub data Member { name: Text, value: read Value }
+
+pub fn path_text(path: [Text]) -> Text {
+  if path.is_empty() { "the item" } else { path.join(".") }
+}
+
+pub fn is_wildcard(name: Str) -> Bool { name == "*" }
+
+// Returns the key that's declared for a list at `path`. The first declaration that fits wins.
+pub fn key_at(lists: [KeyedList], path: [Text]) -> Key? {
+  lists.first_where(list => fits(list.at, path))?.key
+}
+
+fn fits(pattern: [Text], path: [Text]) -> Bool {
+  if pattern.size != path.size { return false }
+  for at, name in pattern {
+    if name != path[at] and not is_wildcard(name) { return false }
+  }
+
+  true
+}
+
+pub fn steps_to(lists: [KeyedList], path: [Text]) -> List<Step> {
+  List.filled_by(path.size, at => Step { name: path[at], key: key_at(lists, path[..at]) })
+}
+
+// Returns none if the entry lacks a usable key.
+pub fn entry_name(entry: Value, key: Key) -> Str? {
+  from entry
+
+  match key {
+    :itself => as_name(entry)
+    :field(name) => if entry is :record(fields) { as_name(try fields.get(name)) } else { none }
+  }
+}
+
+fn as_name(value: Value) -> Str? {
+  match value {
+    :text(text) => text
+    :number(number) => number.digits()
+    :null | :bool(_) | :list(_) | :record(_) => none
+  }
+}
+
+pub fn is_named(entry: Value, key: Key, name: Str) -> Bool { entry_name(entry, key) == name }
+
+pub fn child(parent: Value, step: Step) -> read Value? {
+  from parent
+
+  match parent {
+    :record(fields) => fields.get(step.name)
+    :list(entries) => {
+      key = try step.key
+      entries[try entries.find_where(entry => is_named(entry, key, step.name))]
+    }
+    :null | :bool(_) | :number(_) | :text(_) => none
+  }
+}
+
+pub fn find(value: Value, steps: [Step]) -> read Value? {
+  from value
+
+  if steps.is_empty() { value } else { find(try child(value, steps[0]), steps[1..]) }
+}
+
+// Lists a record's fields or a list's entries. An entry with no key is named by its position.
+pub fn members(parent: Value, key: Key?) -> List<Member> {
+  from parent
+
+  var found = List<Member>()
+  match parent {
+    :record(fields) => for name, value in fields { found.push(Member { name, value }) }
+    :list(entries) => for at, value in entries {
+      name = if key is some(by) { entry_name(value, by) } else { none }
+      found.push(Member { name: if name is some(known) { known } else { "{at}" }, value })
+    }
+    :null | :bool(_) | :number(_) | :text(_) => {}
+  }
+
+  found
+}
+
+// Returns the path of a keyed list in which an entry has no key, or two have the same one. Such a
+// list can't be lined up, and an edit to it would have to guess which entry was meant.
+pub fn find_bad_keys(value: Value, lists: [KeyedList]) -> List<Text>? {
+  var path = List<Text>()
+  for list in lists {
+    if has_bad_keys(value, lists, list.at, edit path) { return path }
+  }
+
+  none
+}
+
+// If this returns true, it leaves `path` at the list that it found.
+fn has_bad_keys(value: Value, lists: [KeyedList], pattern: [Text], edit path: List<Text>) -> Bool {
+  key = key_at(lists, path)
+  [wanted, ..] = pattern
+    else return value is :list(entries) and key is some(by) and not has_distinct_keys(entries, by)
+
+  for member in members(value, key) {
+    if member.name != wanted and not is_wildcard(wanted) { continue }
+    path.push(member.name)
+    if has_bad_keys(member.value, lists, pattern[1..], edit path) { return true }
+    _ = path.pop()
+  }
+
+  false
+}
+
+fn has_distinct_keys(entries: [Value], key: Key) -> Bool {
+  Set.of(entries.filter_map(entry => entry_name(entry, key))).size == entries.size
+}
