@@ -10,5 +10,5 @@ import ./core/value
 pub type Value = value.Value
 pub type Number = number.Number
 pub type NumberError = number.NumberError
-pub type Key = paths.Key
+pub type ListKey = paths.ListKey
 pub type KeyedList = paths.KeyedList

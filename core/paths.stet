@@ -5,13 +5,13 @@ import ./value { Value }
 
 // What names a list's entries: the entry itself, as with tags, or one of its fields. Either has to
 // be a text or a number.
-pub type Key is Json = itself | field(Text)
+pub type ListKey is Json = itself | field(Text)
 
 // Declares that the entries of some lists are lined up by a key. In `at`, "*" stands for any name.
-pub data KeyedList { at: List<Text>, key: Key }
+pub data KeyedList { at: List<Text>, key: ListKey }
 
 // One name of a path, with the key that it's matched against if it's looked up in a list.
-pub data Step is Json { name: Text, key: Key? = none }
+pub data Step is Json { name: Text, key: ListKey? = none }
 
 // A field of a record, or an entry of a list.
 pub data Member { name: Text, value: read Value }
@@ -23,7 +23,7 @@ pub fn path_text(path: [Text]) -> Text {
 pub fn is_wildcard(name: Str) -> Bool { name == "*" }
 
 // Returns the key that's declared for a list at `path`. The first declaration that fits wins.
-pub fn key_at(lists: [KeyedList], path: [Text]) -> Key? {
+pub fn key_at(lists: [KeyedList], path: [Text]) -> ListKey? {
   lists.first_where(list => fits(list.at, path))?.key
 }
 
@@ -41,7 +41,7 @@ pub fn steps_to(lists: [KeyedList], path: [Text]) -> List<Step> {
 }
 
 // Returns none if the entry lacks a usable key.
-pub fn entry_name(entry: Value, key: Key) -> Str? {
+pub fn entry_name(entry: Value, key: ListKey) -> Str? {
   from entry
 
   match key {
@@ -58,7 +58,7 @@ fn as_name(value: Value) -> Str? {
   }
 }
 
-pub fn is_named(entry: Value, key: Key, name: Str) -> Bool { entry_name(entry, key) == name }
+pub fn is_named(entry: Value, key: ListKey, name: Str) -> Bool { entry_name(entry, key) == name }
 
 pub fn child(parent: Value, step: Step) -> read Value? {
   from parent
@@ -80,7 +80,7 @@ pub fn find(value: Value, steps: [Step]) -> read Value? {
 }
 
 // Lists a record's fields or a list's entries. An entry with no key is named by its position.
-pub fn members(parent: Value, key: Key?) -> List<Member> {
+pub fn members(parent: Value, key: ListKey?) -> List<Member> {
   from parent
 
   var found = List<Member>()
@@ -123,6 +123,6 @@ fn has_bad_keys(value: Value, lists: [KeyedList], pattern: [Text], edit path: Li
   false
 }
 
-fn has_distinct_keys(entries: [Value], key: Key) -> Bool {
+fn has_distinct_keys(entries: [Value], key: ListKey) -> Bool {
   Set.of(entries.filter_map(entry => entry_name(entry, key))).size == entries.size
 }
