@@ -11,6 +11,8 @@ pub type Value =
   | list(List<Value>)
   | record(Map<Text, Value>)
 
+pub type Kind is Json = null | bool | number | text | list | record
+
 pub Value is StandIn {
   fn stand_in(self) -> json.Tree { @tree() }
 
@@ -39,6 +41,17 @@ pub fn Value.of<T: Json>(original: T) -> Value fails json.Error | NumberError {
 
 // The reverse of `of`.
 pub fn Value.decode<T: Json + Owned>(self) -> T fails json.Error { json.decode<T>(@text()) }
+
+pub fn Value.kind(self) -> Kind {
+  match self {
+    :null => :null
+    :bool(_) => :bool
+    :number(_) => :number
+    :text(_) => :text
+    :list(_) => :list
+    :record(_) => :record
+  }
+}
 
 fn from_tree(tree: json.Tree) -> Value {
   match tree {

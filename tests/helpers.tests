@@ -1,0 +1,28 @@
+import multiedit { Field, KeyedList, Selection, Value }
+
+pub const lists: List<KeyedList> = [
+  KeyedList { at: ["tags"], key: :itself },
+  KeyedList { at: ["effects"], key: :field("id") },
+]
+
+// Selects some JSON values under the ids 0, 1, 2 and so on.
+pub fn selected(sources: [Str]) -> Selection<Int> {
+  var selection = Selection<Int>.new(lists)
+  for id, source in sources { selection.select(id, Value.parse(source)) }
+  selection
+}
+
+pub fn field(selection: Selection<Int>, path: [Text]) -> Field {
+  view = selection.view() else panic("nothing is selected")
+  view.at(path) else panic("there's no such field")
+}
+
+pub fn shown(selection: Selection<Int>, path: [Text]) -> Text {
+  found = field(selection, path)
+  match found.status {
+    :shared(value) => "{value}"
+    :mixed => "mixed"
+    :partial(some(value)) => "{value} in {found.holders}"
+    :partial(none) => "mixed in {found.holders}"
+  }
+}
