@@ -4,6 +4,7 @@
 pub module
 
 import ./core/number
+import ./core/patch as patches
 import ./core/paths
 import ./core/value as values
 import ./core/view
@@ -16,6 +17,12 @@ pub type ListKey = paths.ListKey
 pub type KeyedList = paths.KeyedList
 pub type Field = view.Field
 pub type Status = view.Status
+pub type Patch = patches.Patch
+pub type Change = patches.Change
+pub type Action = patches.Action
+pub type Conflict = patches.Conflict
+pub type Misfit = patches.Misfit
+pub type Step = paths.Step
 
 // The items being edited together, each under an id of the caller's choosing. It holds its own
 // copy of each.

@@ -1,0 +1,100 @@
+// The changes for one item. A patch names only the parts that it changes, and carries the keys
+// that find them, so it can be applied with no Selection at hand.
+import json { Json }
+import ./paths { Step, is_named, path_text }
+import ./value { Value }
+
+// `put` replaces what's there, or adds it at the end of its record or list.
+pub type Action is Json = put(Value) | remove
+
+pub data Change is Json { steps: List<Step>, action: Action }
+
+pub data Patch is Json { changes: List<Change> = [] }
+
+pub type Misfit =
+  // The record or keyed list that should hold the path isn't there.
+  | no_place
+  // An entry would lose the key that it was found by, and so might take another's.
+  | key_changed
+
+// A patch doesn't fit the value that it was applied to.
+pub data Conflict { path: List<Text>, misfit: Misfit }
+
+pub Misfit is Shown {
+  fn text(self) -> Text {
+    match self {
+      :no_place => "has no record or keyed list to hold it"
+      :key_changed => "would change the key of a list's entry"
+    }
+  }
+}
+
+pub Conflict is Shown {
+  fn text(self) -> Text { "{path_text(@path)} {@misfit}" }
+}
+
+pub fn Change.path(self) -> List<Text> { @steps.map(step => step.name) }
+
+pub fn Patch.is_empty(self) -> Bool { @changes.is_empty() }
+
+// Returns the patched value. The original may have been changed since it was selected, and keeps
+// those changes wherever the patch doesn't write.
+pub fn Patch.applied_to(self, original: Value) -> Value fails Conflict {
+  var patched = original
+  for change in @changes {
+    write(edit patched, change.steps, change.action) catch misfit {
+      fail Conflict { path: change.path(), misfit }
+    }
+  }
+
+  patched
+}
+
+// If this fails, `target` may be partly changed, so give it a copy.
+pub fn write(edit target: Value, steps: [Step], action: Action) fails Misfit {
+  if steps.is_empty() {
+    :put(value) = action else fail Misfit.no_place
+    target = value
+    return
+  }
+
+  match edit target {
+    :record(fields) => write_field(edit fields, steps, action)
+    :list(entries) => write_entry(edit entries, steps, action)
+    :null | :bool(_) | :number(_) | :text(_) => fail Misfit.no_place
+  }
+}
+
+fn write_field(edit fields: Map<Text, Value>, steps: [Step], action: Action) fails Misfit {
+  require not steps.is_empty()
+
+  name = steps[0].name
+  if steps.size > 1 {
+    edit field = fields.get(name) else fail Misfit.no_place
+    write(edit field, steps[1..], action)
+    return
+  }
+
+  match action {
+    :put(value) => fields[name] = value
+    :remove => fields.retain((other, _) => other != name)
+  }
+}
+
+fn write_entry(edit entries: List<Value>, steps: [Step], action: Action) fails Misfit {
+  require not steps.is_empty()
+
+  name = steps[0].name
+  key = steps[0].key else fail Misfit.no_place
+  found = entries.find_where(entry => is_named(entry, key, name))
+  if steps.size == 1 and action is :remove {
+    if found is some(at) { _ = entries.remove(at) }
+    return
+  }
+
+  if found is none and steps.size > 1 { fail Misfit.no_place }
+  at = found else entries.size
+  if found is none { entries.push(:null) }
+  write(edit entries[at], steps[1..], action)
+  if not is_named(entries[at], key, name) { fail Misfit.key_changed }
+}
