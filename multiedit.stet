@@ -3,6 +3,7 @@
 
 pub module
 
+import ./core/edits as editing
 import ./core/number
 import ./core/patch as patches
 import ./core/paths
@@ -17,6 +18,9 @@ pub type ListKey = paths.ListKey
 pub type KeyedList = paths.KeyedList
 pub type Field = view.Field
 pub type Status = view.Status
+pub type Edit = editing.Edit
+pub type Problem = editing.Problem
+pub type Reason = editing.Reason
 pub type Patch = patches.Patch
 pub type Change = patches.Change
 pub type Action = patches.Action
@@ -71,4 +75,50 @@ pub fn Selection.view(self) -> Field? {
   var in_order = List<read Value>()
   for id in @ids() { in_order.push(@items[id].value) }
   view.combine(in_order, @lists)
+}
+
+// An item that can't take the edits, and why.
+pub data Offender<Id> { id: Id, problems: List<Problem> }
+
+pub type Refusal<Id> =
+  // These are all of the items that stood in the way, in the order of their ids.
+  | offenders(List<Offender<Id>>)
+  // No item had anywhere to take an edit with this path, which is likely to be misspelled.
+  | no_such_field(List<Text>)
+
+pub Refusal<Id: Shown> is Shown {
+  fn text(self) -> Text {
+    match self {
+      :offenders(offenders) => offenders
+        .flat_map(offender => offender.problems.map(problem => "{offender.id}: {problem}"))
+        .join("; ")
+      :no_such_field(path) => "no selected item has {paths.path_text(path)}"
+    }
+  }
+}
+
+// Makes the edits in order, to every item or to none. Returns a patch for each item, which is
+// empty if that item didn't change.
+pub fn Selection.apply(edit self, edits: [Edit]) -> Map<Id, Patch> fails Refusal<Id> {
+  var drafts = Map<Id, editing.Draft>(), offenders = List<Offender<Id>>()
+  for id in @ids() {
+    draft = editing.draft_of(@items[id].value, @lists, edits)
+    if not draft.problems.is_empty() { offenders.push(Offender { id, problems: draft.problems }) }
+    drafts[id] = draft
+  }
+
+  if not offenders.is_empty() { fail Refusal<Id>.offenders(offenders) }
+  for at, wanted in edits {
+    if not drafts.any((_, draft) => draft.reached[at]) {
+      fail Refusal<Id>.no_such_field(wanted.path())
+    }
+  }
+
+  var patch_by_id = Map<Id, Patch>()
+  for id, draft in take drafts {
+    @items[id].value = draft.value
+    patch_by_id[id] = draft.patch
+  }
+
+  patch_by_id
 }

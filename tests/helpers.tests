@@ -1,4 +1,4 @@
-import multiedit { Field, KeyedList, Selection, Value }
+import multiedit { Edit, Field, KeyedList, Selection, Value }
 
 pub const lists: List<KeyedList> = [
   KeyedList { at: ["tags"], key: :itself },
@@ -25,4 +25,21 @@ pub fn shown(selection: Selection<Int>, path: [Text]) -> Text {
     :partial(some(value)) => "{value} in {found.holders}"
     :partial(none) => "mixed in {found.holders}"
   }
+}
+
+// Applies edits, and returns the items' JSON with a space between each.
+pub fn edited(take selection: Selection<Int>, edits: [Edit]) -> Text {
+  _ = selection.apply(edits)
+  selection.ids().map(id => "{selection.value(id) else panic("it's selected")}").join(" ")
+}
+
+// Returns the message of the refusal, having checked that nothing changed.
+pub fn refusal(before: Selection<Int>, edits: [Edit]) -> Text {
+  var after = before
+  _ = after.apply(edits) catch refused {
+    expect edited(after, []) == edited(before, [])
+    return "{refused}"
+  }
+
+  "accepted"
 }

@@ -1,0 +1,156 @@
+// Works out what some edits to the form mean for one item.
+import ./number { Number }
+import ./patch { Action, Change, Patch, write }
+import ./paths { KeyedList, entry_name, find, find_bad_keys, key_at, path_text, steps_to }
+import ./value { Value }
+
+// Each edit starts with a path. An item that has nowhere to take an edit is left alone, so a field
+// that only some items have is edited in just those.
+pub type Edit =
+  // Sets a field in each item that has it.
+  | set(List<Text>, Value)
+  // Sets a field or an entry, and also adds it to each item that has only its record or list.
+  | put(List<Text>, Value)
+  // Adds an amount to each item's own number.
+  | nudge(List<Text>, Number)
+  // Adds an entry, such as a tag, to the end of a keyed list, which is made if it's missing or
+  // null. An item that has an entry with that key keeps its own.
+  | add(List<Text>, Value)
+  // Removes a field or an entry from each item that has it.
+  | remove(List<Text>)
+
+// Why an item can't take an edit.
+pub data Problem { path: List<Text>, reason: Reason }
+
+pub type Reason =
+  | not_a_number
+  | too_many_digits
+  | not_a_keyed_list
+  | bad_keys
+  | key_changed
+  | not_removable
+
+pub Problem is Shown {
+  fn text(self) -> Text {
+    complaint = match @reason {
+      :not_a_number => "isn't a number"
+      :too_many_digits => "would have too many digits"
+      :not_a_keyed_list => "isn't a keyed list"
+      :bad_keys => "needs a key of its own for each entry"
+      :key_changed => "would change the key of a list's entry"
+      :not_removable => "can't be removed"
+    }
+
+    "{path_text(@path)} {complaint}"
+  }
+}
+
+// An item as some edits would leave it. If there are problems, the rest is unfinished.
+pub data Draft {
+  value: Value,
+  patch: Patch = Patch {},
+  // For each edit, whether this item had anywhere to take it.
+  reached: List<Bool> = [],
+  problems: List<Problem> = [],
+}
+
+type Effect = missed | unchanged | change(Change) | refused(Reason)
+
+pub fn Edit.path(self) -> [Text] {
+  match self {
+    :set(path, _) | :put(path, _) | :nudge(path, _) | :add(path, _) | :remove(path) => path
+  }
+}
+
+// Each edit sees the result of those before it.
+pub fn draft_of(original: Value, lists: [KeyedList], edits: [Edit]) -> Draft {
+  var draft = Draft { value: original }
+  for each_edit in edits {
+    effect = effect_of(each_edit, draft.value, lists)
+    draft.reached.push(effect is not :missed)
+    if draft.carry_out(effect) is some(reason) {
+      draft.problems.push(Problem { path: each_edit.path(), reason })
+      return draft
+    }
+  }
+
+  if find_bad_keys(draft.value, lists) is some(path) {
+    draft.problems.push(Problem { path, reason: :bad_keys })
+  }
+
+  draft
+}
+
+// Returns the reason if the item can't take the effect.
+fn Draft.carry_out(edit self, take effect: Effect) -> Reason? {
+  match take effect {
+    :missed | :unchanged => {}
+    :refused(reason) => return reason
+    :change(change) => {
+      write(edit @value, change.steps, change.action) catch misfit {
+        match misfit {
+          :key_changed => return :key_changed
+          :no_place => panic("a change is only made for a place that was found")
+        }
+      }
+
+      @patch.changes.push(change)
+    }
+  }
+
+  none
+}
+
+fn effect_of(wanted: Edit, item: Value, lists: [KeyedList]) -> Effect {
+  path = wanted.path()
+  current = find(item, steps_to(lists, path))
+  if current is none and not (wanted is :put(_, _) | :add(_, _) and has_place(item, lists, path)) {
+    return :missed
+  }
+
+  match wanted {
+    :set(_, value) | :put(_, value) => if current == value {
+      :unchanged
+    } else {
+      changing(lists, path, :put(value))
+    }
+    :nudge(_, amount) => {
+      some(:number(number)) = current else return :refused(:not_a_number)
+      sum = number.plus(amount) catch _ { return :refused(:too_many_digits) }
+      if sum == number { :unchanged } else { changing(lists, path, :put(:number(sum))) }
+    }
+    :add(_, entry) => adding(entry, item, lists, path)
+    :remove(_) => if path.is_empty() {
+      :refused(:not_removable)
+    } else {
+      changing(lists, path, :remove)
+    }
+  }
+}
+
+fn adding(entry: Value, item: Value, lists: [KeyedList], path: [Text]) -> Effect {
+  key = key_at(lists, path) else return :refused(:not_a_keyed_list)
+  name = entry_name(entry, key) else return :refused(:bad_keys)
+  match find(item, steps_to(lists, path)) {
+    none | some(:null) => changing(lists, path, :put(:list([entry])))
+    some(:list(_)) => {
+      entry_path = path + [Text(name)]
+      is_there = find(item, steps_to(lists, entry_path)) is not none
+      if is_there { :unchanged } else { changing(lists, entry_path, :put(entry)) }
+    }
+    some(:bool(_) | :number(_) | :text(_) | :record(_)) => :refused(:not_a_keyed_list)
+  }
+}
+
+fn changing(lists: [KeyedList], path: [Text], take action: Action) -> Effect {
+  :change(Change { steps: steps_to(lists, path), action })
+}
+
+// Whether the item has the record or keyed list that would hold `path`.
+fn has_place(item: Value, lists: [KeyedList], path: [Text]) -> Bool {
+  if path.is_empty() { return true }
+
+  parent_path = path[..path.size - 1]
+  parent = find(item, steps_to(lists, parent_path)) else return false
+  parent is :record(_) or (parent is :list(_) and key_at(lists, parent_path) is not none)
+}
