@@ -4,6 +4,7 @@
 pub module
 
 import ./core/edits as editing
+import ./core/limits as limiting
 import ./core/number
 import ./core/patch as patches
 import ./core/paths
@@ -18,6 +19,8 @@ pub type ListKey = paths.ListKey
 pub type KeyedList = paths.KeyedList
 pub type Field = view.Field
 pub type Status = view.Status
+pub type Limit = limiting.Limit
+pub type Rule = limiting.Rule
 pub type Edit = editing.Edit
 pub type Problem = editing.Problem
 pub type Reason = editing.Reason
@@ -35,7 +38,7 @@ pub type Selection<Id: Key + Ordered + Copy + Owned> {
   items: Map<Id, Item>,
 }
 
-type Item { value: Value }
+type Item { value: Value, limits: List<Limit> }
 
 // In the keyed list at `path`, an entry has no key or two have the same one.
 pub data BadKeys { path: List<Text> }
@@ -51,10 +54,12 @@ pub fn Selection.new(take lists: List<KeyedList> = []) -> Selection<Id> {
   Selection { lists, items: Map() }
 }
 
-// Adds an item, or replaces the one with this id, as when it has been changed elsewhere.
-pub fn Selection.select(edit self, take id: Id, take value: Value) fails BadKeys {
+// Adds an item, or replaces the one with this id, as when it has been changed elsewhere. The
+// value doesn't have to meet its limits yet.
+pub fn Selection.select(edit self, take id: Id, take value: Value, take limits: List<Limit> = [])
+    fails BadKeys {
   if paths.find_bad_keys(value, @lists) is some(path) { fail BadKeys { path } }
-  @items[id] = Item { value }
+  @items[id] = Item { value, limits }
 }
 
 // Removes an item and returns its value, or none if it wasn't selected.
@@ -102,7 +107,7 @@ pub Refusal<Id: Shown> is Shown {
 pub fn Selection.apply(edit self, edits: [Edit]) -> Map<Id, Patch> fails Refusal<Id> {
   var drafts = Map<Id, editing.Draft>(), offenders = List<Offender<Id>>()
   for id in @ids() {
-    draft = editing.draft_of(@items[id].value, @lists, edits)
+    draft = editing.draft_of(@items[id].value, @items[id].limits, @lists, edits)
     if not draft.problems.is_empty() { offenders.push(Offender { id, problems: draft.problems }) }
     drafts[id] = draft
   }

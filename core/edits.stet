@@ -1,4 +1,5 @@
 // Works out what some edits to the form mean for one item.
+import ./limits { Limit, Rule, breaches }
 import ./number { Number }
 import ./patch { Action, Change, Patch, write }
 import ./paths { KeyedList, entry_name, find, find_bad_keys, key_at, path_text, steps_to }
@@ -23,6 +24,7 @@ pub type Edit =
 pub data Problem { path: List<Text>, reason: Reason }
 
 pub type Reason =
+  | limit(Rule)
   | not_a_number
   | too_many_digits
   | not_a_keyed_list
@@ -32,7 +34,8 @@ pub type Reason =
 
 pub Problem is Shown {
   fn text(self) -> Text {
-    complaint = match @reason {
+    complaint: Text = match @reason {
+      :limit(rule) => "{rule}"
       :not_a_number => "isn't a number"
       :too_many_digits => "would have too many digits"
       :not_a_keyed_list => "isn't a keyed list"
@@ -62,8 +65,8 @@ pub fn Edit.path(self) -> [Text] {
   }
 }
 
-// Each edit sees the result of those before it.
-pub fn draft_of(original: Value, lists: [KeyedList], edits: [Edit]) -> Draft {
+// Each edit sees the result of those before it, and only the last result has to meet the limits.
+pub fn draft_of(original: Value, limits: [Limit], lists: [KeyedList], edits: [Edit]) -> Draft {
   var draft = Draft { value: original }
   for each_edit in edits {
     effect = effect_of(each_edit, draft.value, lists)
@@ -76,6 +79,13 @@ pub fn draft_of(original: Value, lists: [KeyedList], edits: [Edit]) -> Draft {
 
   if find_bad_keys(draft.value, lists) is some(path) {
     draft.problems.push(Problem { path, reason: :bad_keys })
+    return draft
+  }
+
+  for limit in limits {
+    for path in breaches(limit, lists, original, draft.value) {
+      draft.problems.push(Problem { path, reason: :limit(limit.rule) })
+    }
   }
 
   draft
