@@ -1,0 +1,94 @@
+// A properties panel for twelve shapes. The program keeps its own Shapes, shows what they have in
+// common, and writes each one's patch back to it.
+import json { Json }
+import multiedit { Edit, Field, KeyedList, Limit, Number, Selection, Value }
+
+data Effect is Json { id: Text, blur: F64 }
+
+data Shape is Json {
+  width: F64,
+  opacity: F64,
+  radius: F64?,
+  tags: List<Text>,
+  effects: List<Effect>,
+}
+
+// The first eight are cards, and the rest are icons, which have no corners and can't grow as wide.
+fn is_icon(id: Int) -> Bool { id >= 8 }
+
+fn shape_for(id: Int) -> Shape {
+  shadow = Effect { id: "shadow", blur: 4.0 }
+  if is_icon(id) {
+    effects: List<Effect> = [Effect { id: "glow", blur: F64(id) }, shadow]
+    Shape { width: F64(id * 4), opacity: 0.7, radius: none, tags: ["icon", "ui"], effects }
+  } else {
+    Shape { width: F64(100 + id * 10), opacity: 0.7, radius: 6.0, tags: ["ui"], effects: [shadow] }
+  }
+}
+
+fn limits_for(id: Int) -> List<Limit> {
+  [
+    Limit { at: ["width"], rule: :at_most(Number(if is_icon(id) { 48 } else { 1000 })) },
+    Limit { at: ["effects", "*", "blur"], rule: :at_least(Number(0)) },
+  ]
+}
+
+fn print_rows(parent: Field, total: Int) {
+  for field in parent.children {
+    label = "{"  ".repeat(field.path.size)}{field.name()}".pad_end(14)
+    is_group = not field.children.is_empty()
+    state = match field.status {
+      :shared(value) => if is_group { "shared" } else { value.text() }
+      :mixed => "mixed"
+      :partial(_) if is_group => "in {field.holders} of {total}"
+      :partial(value) => "{value?.text() else "mixed"}, in {field.holders} of {total}"
+    }
+
+    Console.print("{label}{state}")
+    print_rows(field, total)
+  }
+}
+
+fn print_panel(selection: Selection<Int>) {
+  Console.print("{selection.size()} shapes selected")
+  if selection.view() is some(view) { print_rows(view, selection.size()) }
+}
+
+fn edit_all(edit selection: Selection<Int>, edit shapes: List<Shape>, edits: [Edit]) {
+  patches = selection.apply(edits) catch refusal {
+    Console.print("Refused. {refusal}")
+    return
+  }
+
+  for id, patch in patches {
+    shapes[id] = patch.applied_to(Value.of(shapes[id])).decode<Shape>()
+  }
+
+  Console.print("Changed {patches.count((_, patch) => not patch.is_empty())} shapes")
+}
+
+fn main() {
+  var shapes = List.filled_by(12, id => shape_for(id))
+  var selection = Selection<Int>.new([
+    KeyedList { at: ["tags"], key: :itself },
+    KeyedList { at: ["effects"], key: :field("id") },
+  ])
+
+  for id, shape in shapes { selection.select(id, Value.of(shape), limits_for(id)) }
+  print_panel(selection)
+
+  Console.print("\nWiden them by 10")
+  edit_all(edit selection, edit shapes, [:nudge(["width"], Number(10))])
+
+  Console.print("\nRaise the opacity by 0.1, and tag them")
+  fade_in = Edit.nudge(["opacity"], Number.parse("0.1"))
+  edit_all(edit selection, edit shapes, [fade_in, :add(["tags"], :text("final"))])
+
+  Console.print("\nRound their corners")
+  edit_all(edit selection, edit shapes, [:set(["radius"], Value.of(12))])
+  Console.print("Shape 7 is now {json.encode(shapes[7])}")
+
+  Console.print("\nDeselect the icons")
+  for id in 8..12 { selection.deselect(id) }
+  print_panel(selection)
+}
