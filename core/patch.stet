@@ -1,7 +1,7 @@
 // The changes for one item. A patch names only the parts that it changes, and carries the keys
 // that find them, so it can be applied with no Selection at hand.
 import json { Json }
-import ./paths { Step, is_named, path_text }
+import ./paths { Step, child, is_named, part_at, path_text, steps_fork }
 import ./value { Value }
 
 // `put` replaces what's there, or adds it at the end of its record or list.
@@ -40,8 +40,18 @@ pub fn Patch.is_empty(self) -> Bool { @changes.is_empty() }
 // Returns the patched value. The original may have been changed since it was selected, and keeps
 // those changes wherever the patch doesn't write.
 pub fn Patch.applied_to(self, original: Value) -> Value fails Conflict {
+  claim if succeeds {
+    every other: List<Step> {
+      if @avoids(other) { identical(part_at(result, other), part_at(original, other)) }
+    }
+  }
+
   var patched = original
   for change in @changes {
+    invariant every other: List<Step> {
+      if @avoids(other) { identical(part_at(patched, other), part_at(original, other)) }
+    }
+
     write(edit patched, change.steps, change.action) catch misfit {
       fail Conflict { path: change.path(), misfit }
     }
@@ -52,6 +62,9 @@ pub fn Patch.applied_to(self, original: Value) -> Value fails Conflict {
 
 // If this fails, `target` may be partly changed, so give it a copy.
 pub fn write(edit target: Value, steps: [Step], action: Action) fails Misfit {
+  claim if succeeds { keeps_the_rest(old target, target, steps) }
+  decreases (steps.size, 1)
+
   if steps.is_empty() {
     :put(value) = action else fail Misfit.no_place
     target = value
@@ -67,11 +80,14 @@ pub fn write(edit target: Value, steps: [Step], action: Action) fails Misfit {
 
 fn write_field(edit fields: Map<Text, Value>, steps: [Step], action: Action) fails Misfit {
   require not steps.is_empty()
+  claim if succeeds { keeps_the_rest(:record(old fields), :record(fields), steps) }
+  decreases (steps.size, 0)
 
   name = steps[0].name
   if steps.size > 1 {
     edit field = fields.get(name) else fail Misfit.no_place
     write(edit field, steps[1..], action)
+    proof kept_below(:record(old fields), :record(fields), steps)
     return
   }
 
@@ -83,6 +99,8 @@ fn write_field(edit fields: Map<Text, Value>, steps: [Step], action: Action) fai
 
 fn write_entry(edit entries: List<Value>, steps: [Step], action: Action) fails Misfit {
   require not steps.is_empty()
+  claim if succeeds { keeps_the_rest(:list(old entries), :list(entries), steps) }
+  decreases (steps.size, 0)
 
   name = steps[0].name
   key = steps[0].key else fail Misfit.no_place
@@ -97,4 +115,29 @@ fn write_entry(edit entries: List<Value>, steps: [Step], action: Action) fails M
   if found is none { entries.push(:null) }
   write(edit entries[at], steps[1..], action)
   if not is_named(entries[at], key, name) { fail Misfit.key_changed }
+}
+
+pub spec fn keeps_the_rest(before: Value, after: Value, steps: [Step]) -> Bool {
+  every other: List<Step> {
+    if steps_fork(steps, other) { identical(part_at(after, other), part_at(before, other)) }
+  }
+}
+
+pub spec fn Patch.avoids(self, steps: [Step]) -> Bool {
+  every change in @changes { steps_fork(change.steps, steps) }
+}
+
+proof fn kept_below(before: Value, after: Value, steps: [Step]) {
+  require steps.size > 0
+  require every step: Step {
+    if step.key == steps[0].key and step.name != steps[0].name {
+      identical(child(after, step), child(before, step))
+    }
+  }
+
+  require steps.size == 1
+    or (child(before, steps[0]) is some(was)
+      and child(after, steps[0]) is some(now)
+      and keeps_the_rest(was, now, steps[1..]))
+  claim keeps_the_rest(before, after, steps)
 }

@@ -37,6 +37,8 @@ fn fits(pattern: [Text], path: [Text]) -> Bool {
 }
 
 pub fn steps_to(lists: [KeyedList], path: [Text]) -> List<Step> {
+  claim result == route(lists, path)
+
   List.filled_by(path.size, at => Step { name: path[at], key: key_at(lists, path[..at]) })
 }
 
@@ -75,6 +77,8 @@ pub fn child(parent: Value, step: Step) -> read Value? {
 
 pub fn find(value: Value, steps: [Step]) -> read Value? {
   from value
+  claim identical(result, part_at(value, steps))
+  decreases steps.size
 
   if steps.is_empty() { value } else { find(try child(value, steps[0]), steps[1..]) }
 }
@@ -125,4 +129,42 @@ fn has_bad_keys(value: Value, lists: [KeyedList], pattern: [Text], edit path: Li
 
 fn has_distinct_keys(entries: [Value], key: ListKey) -> Bool {
   Set.of(entries.filter_map(entry => entry_name(entry, key))).size == entries.size
+}
+
+// The claims are written in terms of these definitions, which are never compiled.
+
+pub spec fn part_at(value: Value, steps: [Step]) -> Value? {
+  if steps.is_empty() { return value }
+  part_at(try child(value, steps[0]), steps[1..])
+}
+
+// Whether two routes fork, so that neither leads to a part of what the other leads to.
+pub spec fn steps_fork(a: [Step], b: [Step]) -> Bool {
+  a.size > 0
+    and b.size > 0
+    and a[0].key == b[0].key
+    and (a[0].name != b[0].name or steps_fork(a[1..], b[1..]))
+}
+
+pub spec fn route(lists: [KeyedList], path: [Text]) -> [Step] {
+  range_list(0, path.size).map(at => Step { name: path[at], key: key_at(lists, path[..at]) })
+}
+
+// Whether two paths fork, so that neither is the other or lies inside it.
+pub spec fn paths_fork(a: [Text], b: [Text]) -> Bool {
+  a.size > 0 and b.size > 0 and (a[0] != b[0] or paths_fork(a[1..], b[1..]))
+}
+
+// Two paths have the same keys as far as they go together, so their routes fork where they do.
+pub proof fn routes_fork(lists: [KeyedList], a: [Text], b: [Text], depth: Int) {
+  require 0 <= depth <= a.size, depth <= b.size, a[..depth] == b[..depth]
+  claim if paths_fork(a[depth..], b[depth..]) {
+    steps_fork(route(lists, a)[depth..], route(lists, b)[depth..])
+  }
+
+  decreases a.size - depth
+
+  if depth < a.size and depth < b.size and a[depth] == b[depth] {
+    routes_fork(lists, a, b, depth + 1)
+  }
 }
