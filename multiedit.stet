@@ -105,18 +105,60 @@ pub Refusal<Id: Shown> is Shown {
 // Makes the edits in order, to every item or to none. Returns a patch for each item, which is
 // empty if that item didn't change.
 pub fn Selection.apply(edit self, edits: [Edit]) -> Map<Id, Patch> fails Refusal<Id> {
-  var drafts = Map<Id, editing.Draft>(), offenders = List<Offender<Id>>()
-  for id in @ids() {
-    draft = editing.draft_of(@items[id].value, @items[id].limits, @lists, edits)
-    if not draft.problems.is_empty() { offenders.push(Offender { id, problems: draft.problems }) }
-    drafts[id] = draft
+  spec before = old @items
+
+  claim if fails { identical(self, old self) }
+  claim every id: Id { @items.has(id) == before.has(id) }
+  claim if succeeds {
+    every id: Id { result.has(id) == before.has(id) }
   }
 
+  claim if succeeds {
+    every id, item in before {
+      editing.keeps_untouched(item.value, @items[id].value, result[id], @lists, edits)
+        and editing.keeps_limits(item.value, @items[id].value, item.limits, @lists)
+        and identical(@items[id].limits, item.limits)
+    }
+  }
+
+  // The offenders are exactly the items that would meet a problem if they were edited alone.
+  claim if fails :offenders(named) {
+    not named.is_empty() and every offender in named { before.has(offender.id) }
+  }
+
+  claim every id, item in before {
+    if editing.draft_of(item.value, item.limits, @lists, edits) returns draft {
+      draft.problems.is_empty()
+        != (fails :offenders(named) and any offender in named { offender.id == id })
+    }
+  }
+
+  drafts = @drafts(edits)
+  offenders = offenders_of(drafts)
   if not offenders.is_empty() { fail Refusal<Id>.offenders(offenders) }
   for at, wanted in edits {
     if not drafts.any((_, draft) => draft.reached[at]) {
       fail Refusal<Id>.no_such_field(wanted.path())
     }
+  }
+
+  @adopt(drafts)
+}
+
+// Gives each item its draft's value, and returns the drafts' patches.
+fn Selection.adopt(edit self, take drafts: Map<Id, editing.Draft>) -> Map<Id, Patch> {
+  spec before = old @items
+
+  claim identical(@lists, old @lists)
+  claim every id: Id {
+    @items.has(id) == before.has(id) and result.has(id) == (old drafts).has(id)
+  }
+
+  claim every id, draft in old drafts {
+    before.has(id)
+      and identical(@items[id].value, draft.value)
+      and identical(@items[id].limits, before[id].limits)
+      and identical(result[id], draft.patch)
   }
 
   var patch_by_id = Map<Id, Patch>()
@@ -126,4 +168,42 @@ pub fn Selection.apply(edit self, edits: [Edit]) -> Map<Id, Patch> fails Refusal
   }
 
   patch_by_id
+}
+
+fn Selection.drafts(self, edits: [Edit]) -> Map<Id, editing.Draft> {
+  claim every id: Id { result.has(id) == @items.has(id) }
+  claim every id, draft in result {
+    identical(draft, editing.draft_of(@items[id].value, @items[id].limits, @lists, edits))
+  }
+
+  claim every id, draft in result {
+    if draft.problems.is_empty() {
+      editing.keeps_untouched(@items[id].value, draft.value, draft.patch, @lists, edits)
+        and editing.keeps_limits(@items[id].value, draft.value, @items[id].limits, @lists)
+    }
+  }
+
+  var drafts = Map<Id, editing.Draft>()
+  for id in @ids() {
+    drafts[id] = editing.draft_of(@items[id].value, @items[id].limits, @lists, edits)
+  }
+
+  drafts
+}
+
+fn offenders_of<Id: Key + Copy + Owned>(drafts: Map<Id, editing.Draft>) -> List<Offender<Id>> {
+  claim every id, draft in drafts {
+    draft.problems.is_empty() or any offender in result { offender.id == id }
+  }
+
+  claim every offender in result {
+    drafts.get(offender.id) is some(draft) and not draft.problems.is_empty()
+  }
+
+  var offenders = List<Offender<Id>>()
+  for id, draft in drafts {
+    if not draft.problems.is_empty() { offenders.push(Offender { id, problems: draft.problems }) }
+  }
+
+  offenders
 }

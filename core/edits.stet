@@ -2,7 +2,10 @@
 import ./limits { Limit, Rule, breaches }
 import ./number { Number }
 import ./patch { Action, Change, Patch, write }
-import ./paths { KeyedList, entry_name, find, find_bad_keys, key_at, path_text, steps_to }
+import ./paths {
+  KeyedList, entry_name, find, find_bad_keys, key_at, longer_paths_fork, part_at, path_text,
+  paths_fork, route, routes_fork, steps_fork, steps_to,
+}
 import ./value { Value }
 
 // Each edit starts with a path. An item that has nowhere to take an edit is left alone, so a field
@@ -67,8 +70,16 @@ pub fn Edit.path(self) -> [Text] {
 
 // Each edit sees the result of those before it, and only the last result has to meet the limits.
 pub fn draft_of(original: Value, limits: [Limit], lists: [KeyedList], edits: [Edit]) -> Draft {
+  claim if result.problems.is_empty() {
+    keeps_untouched(original, result.value, result.patch, lists, edits)
+  }
+
+  claim if result.problems.is_empty() { keeps_limits(original, result.value, limits, lists) }
+
   var draft = Draft { value: original }
   for each_edit in edits {
+    invariant keeps_untouched(original, draft.value, draft.patch, lists, edits)
+
     effect = effect_of(each_edit, draft.value, lists)
     draft.reached.push(effect is not :missed)
     if draft.carry_out(effect) is some(reason) {
@@ -112,6 +123,8 @@ fn Draft.carry_out(edit self, take effect: Effect) -> Reason? {
 }
 
 fn effect_of(wanted: Edit, item: Value, lists: [KeyedList]) -> Effect {
+  claim stays_inside(result, lists, wanted.path())
+
   path = wanted.path()
   current = find(item, steps_to(lists, path))
   if current is none and not (wanted is :put(_, _) | :add(_, _) and has_place(item, lists, path)) {
@@ -139,12 +152,20 @@ fn effect_of(wanted: Edit, item: Value, lists: [KeyedList]) -> Effect {
 }
 
 fn adding(entry: Value, item: Value, lists: [KeyedList], path: [Text]) -> Effect {
+  claim stays_inside(result, lists, path)
+
   key = key_at(lists, path) else return :refused(:not_a_keyed_list)
   name = entry_name(entry, key) else return :refused(:bad_keys)
   match find(item, steps_to(lists, path)) {
     none | some(:null) => changing(lists, path, :put(:list([entry])))
     some(:list(_)) => {
       entry_path = path + [Text(name)]
+      prove every other: List<Text> {
+        if paths_fork(path, other) { paths_fork(entry_path, other) }
+      } by {
+        longer_paths_fork(path, name, other)
+      }
+
       is_there = find(item, steps_to(lists, entry_path)) is not none
       if is_there { :unchanged } else { changing(lists, entry_path, :put(entry)) }
     }
@@ -153,6 +174,14 @@ fn adding(entry: Value, item: Value, lists: [KeyedList], path: [Text]) -> Effect
 }
 
 fn changing(lists: [KeyedList], path: [Text], take action: Action) -> Effect {
+  claim stays_inside(result, lists, path)
+
+  prove every other: List<Text> {
+    if paths_fork(path, other) { steps_fork(route(lists, path), route(lists, other)) }
+  } by {
+    routes_fork(lists, path, other, 0)
+  }
+
   :change(Change { steps: steps_to(lists, path), action })
 }
 
@@ -163,4 +192,33 @@ fn has_place(item: Value, lists: [KeyedList], path: [Text]) -> Bool {
   parent_path = path[..path.size - 1]
   parent = find(item, steps_to(lists, parent_path)) else return false
   parent is :record(_) or (parent is :list(_) and key_at(lists, parent_path) is not none)
+}
+
+// Whether each field that no edit is at, above or below is as it was, and is left out of the patch.
+pub spec fn keeps_untouched(
+  before: Value,
+  after: Value,
+  patch: Patch,
+  lists: [KeyedList],
+  edits: [Edit],
+) -> Bool {
+  every path: List<Text> {
+    if every wanted in edits { paths_fork(wanted.path(), path) } {
+      identical(part_at(after, route(lists, path)), part_at(before, route(lists, path)))
+        and patch.avoids(route(lists, path))
+    }
+  }
+}
+
+pub spec fn keeps_limits(before: Value, after: Value, limits: [Limit], lists: [KeyedList]) -> Bool {
+  every limit in limits {
+    if breaches(limit, lists, before, after) returns found { found.is_empty() }
+  }
+}
+
+spec fn stays_inside(effect: Effect, lists: [KeyedList], path: [Text]) -> Bool {
+  :change(change) = effect else return true
+  every other: List<Text> {
+    if paths_fork(path, other) { steps_fork(change.steps, route(lists, other)) }
+  }
 }
