@@ -34,7 +34,7 @@ pub type Step = paths.Step
 // The items being edited together, each under an id of the caller's choosing. It holds its own
 // copy of each.
 pub type Selection<Id: Key + Ordered + Copy + Owned> {
-  lists: List<KeyedList>,
+  pub readonly lists: List<KeyedList>,
   items: Map<Id, Item>,
 }
 
@@ -58,12 +58,25 @@ pub fn Selection.new(take lists: List<KeyedList> = []) -> Selection<Id> {
 // value doesn't have to meet its limits yet.
 pub fn Selection.select(edit self, take id: Id, take value: Value, take limits: List<Limit> = [])
     fails BadKeys {
+  claim if succeeds {
+    identical(@value(old id), some(old value)) and identical(@items[old id].limits, old limits)
+  } else {
+    identical(self, old self)
+  }
+
+  claim @keeps_others(old self, old id)
+
   if paths.find_bad_keys(value, @lists) is some(path) { fail BadKeys { path } }
   @items[id] = Item { value, limits }
 }
 
 // Removes an item and returns its value, or none if it wasn't selected.
-pub fn Selection.deselect(edit self, id: Id) -> ignorable Value? { @items.swap_remove(id)?.value }
+pub fn Selection.deselect(edit self, id: Id) -> ignorable Value? {
+  claim identical(result, (old self).value(id)) and @value(id) is none
+  claim @keeps_others(old self, id)
+
+  @items.swap_remove(id)?.value
+}
 
 pub fn Selection.clear(edit self) { @items.clear() }
 
@@ -76,10 +89,15 @@ pub fn Selection.ids(self) -> List<Id> { @items.keys().sorted() }
 pub fn Selection.value(self, id: Id) -> read Value? { @items.get(id)?.value }
 
 // Returns the form for the items as they are now, or none if nothing is selected.
-pub fn Selection.view(self) -> Field? {
+pub fn Selection.view(self) -> Field? { view.combine(@values_in_order(), @lists) }
+
+fn Selection.values_in_order(self) -> List<read Value> {
+  claim result.size == @ids().size
+  claim every at, id in @ids() { identical(result[at], @items[id].value) }
+
   var in_order = List<read Value>()
   for id in @ids() { in_order.push(@items[id].value) }
-  view.combine(in_order, @lists)
+  in_order
 }
 
 // An item that can't take the edits, and why.
@@ -206,4 +224,23 @@ fn offenders_of<Id: Key + Copy + Owned>(drafts: Map<Id, editing.Draft>) -> List<
   }
 
   offenders
+}
+
+pub spec fn Selection.keeps_others(self, before: Selection<Id>, id: Id) -> Bool {
+  identical(@lists, before.lists) and every other: Id {
+    other == id or identical(@items.get(other), before.items.get(other))
+  }
+}
+
+// The view depends only on which value each id has, and not on how the selection came to be so.
+pub proof fn order_is_ignored(a: Selection<Int>, b: Selection<Int>) {
+  require identical(a.lists, b.lists), every id: Int { identical(a.value(id), b.value(id)) }
+  claim identical(a.view(), b.view())
+
+  prove every id: Int { a.items.has(id) == b.items.has(id) } by {
+    prove identical(a.value(id), b.value(id))
+  }
+
+  same_members_sorted(a.ids(), b.ids(), (x, y) => x < y)
+  prove identical(a.values_in_order(), b.values_in_order())
 }

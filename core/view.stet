@@ -55,6 +55,12 @@ fn field_of(held: [read Value], total: Size, lists: [KeyedList], take path: List
 
 fn status_of(held: [read Value], total: Size) -> Status {
   require not held.is_empty()
+  claim match result {
+    :shared(common) => held.size >= total and every value in held { value == common }
+    :mixed => held.size >= total
+    :partial(some(common)) => held.size < total and every value in held { value == common }
+    :partial(none) => held.size < total
+  }
 
   agree = held.all(value => value == held[0])
   if held.size < total {
