@@ -55,8 +55,18 @@ pub fn Rule.allows(self, field: read Value?) -> Bool {
 // A field that was outside its limit already may stay as it is, or come closer. Otherwise one old
 // fault would block every edit, and a list with three tags too many couldn't lose them one by one.
 pub fn Rule.is_broken_by(self, before: read Value?, after: read Value?) -> Bool {
+  // A field that met its limit can't be taken outside it, and a locked one can't be changed.
+  claim if not result and (@allows(before) or self is :locked) {
+    before == after or (@allows(after) and self is not :locked)
+  }
+
+  // Only a lock refuses a value that meets the limit.
+  claim if result { self is :locked or not @allows(after) }
+
   if before == after { return false }
-  self is :locked or not (@allows(after) or @comes_closer(before, after))
+  if self is :locked { return true }
+  if @allows(after) { return false }
+  @allows(before) or not @comes_closer(before, after)
 }
 
 fn Rule.comes_closer(self, before: read Value?, after: read Value?) -> Bool {
