@@ -121,6 +121,7 @@ fn Search.visit(edit self, before: read Value?, after: read Value?, is_new: Bool
   was = by_name(before, key)
   now = by_name(after, key)
   if not is_wildcard(wanted) {
+    // allow(may-not-terminate): each level uses up one name of the limit's pattern.
     @visit_member(wanted, was.get(wanted), now.get(wanted), is_new)
     return
   }

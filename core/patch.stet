@@ -72,6 +72,7 @@ pub fn write(edit target: Value, steps: [Step], action: Action) fails Misfit {
   }
 
   match edit target {
+    // allow(deep-input): it goes no deeper than the value that it changes.
     :record(fields) => write_field(edit fields, steps, action)
     :list(entries) => write_entry(edit entries, steps, action)
     :null | :bool(_) | :number(_) | :text(_) => fail Misfit.no_place

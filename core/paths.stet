@@ -80,6 +80,7 @@ pub fn find(value: Value, steps: [Step]) -> read Value? {
   claim identical(result, part_at(value, steps))
   decreases steps.size
 
+  // allow(deep-input): it goes no deeper than the value that it searches.
   if steps.is_empty() { value } else { find(try child(value, steps[0]), steps[1..]) }
 }
 
@@ -120,6 +121,8 @@ fn has_bad_keys(value: Value, lists: [KeyedList], pattern: [Text], edit path: Li
   for member in members(value, key) {
     if member.name != wanted and not is_wildcard(wanted) { continue }
     path.push(member.name)
+
+    // allow(may-not-terminate): each level uses up one name of the pattern.
     if has_bad_keys(member.value, lists, pattern[1..], edit path) { return true }
     _ = path.pop()
   }

@@ -43,6 +43,8 @@ fn field_of(held: [read Value], total: Size, lists: [KeyedList], take path: List
   require not held.is_empty()
 
   kind = held[0].kind()
+
+  // allow(may-not-terminate): each level goes one step further into the values.
   children = children_of(held, total, lists, path)
   Field {
     path,
