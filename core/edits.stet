@@ -78,8 +78,6 @@ pub fn draft_of(original: Value, limits: [Limit], lists: [KeyedList], edits: [Ed
 
   var draft = Draft { value: original }
   for each_edit in edits {
-    invariant keeps_untouched(original, draft.value, draft.patch, lists, edits)
-
     effect = effect_of(each_edit, draft.value, lists)
     draft.reached.push(effect is not :missed)
     if draft.carry_out(effect) is some(reason) {

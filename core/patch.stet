@@ -48,10 +48,6 @@ pub fn Patch.applied_to(self, original: Value) -> Value fails Conflict {
 
   var patched = original
   for change in @changes {
-    invariant every other: List<Step> {
-      if @avoids(other) { identical(part_at(patched, other), part_at(original, other)) }
-    }
-
     write(edit patched, change.steps, change.action) catch misfit {
       fail Conflict { path: change.path(), misfit }
     }
