@@ -16,3 +16,30 @@ SPEC.md is silent on these. Each has the answer that the package gives today.
 4. The view tells the truth about what's selected now. A field is shared only if every item has
    that value, and no item's field is left out.
 5. Applying an item's patch to my original gives just what the view shows for that item.
+
+## Other rules
+- Only the result of a batch of edits has to meet the limits, and not each edit on the way.
+- A value outside its limit counts as no worse if a number has moved toward the limit, or a size
+  hasn't moved away from it. Under any other rule it has to stay as it is, or be mended.
+- An absent field meets every rule but `required`, and can't be added under `locked`. Null is a
+  value: it meets `required`, and isn't a number to nudge or to compare with a limit.
+- Removing or replacing what holds a required or locked field breaks that limit. An entry that a
+  `"*"` matches can be removed with its required fields, but not with a locked one.
+- A text's size is its count of code points.
+- In a limit or a problem, an entry of a list with no key is named by its position, from 0.
+- A key is a text or a number, and 7 is the same key as "7". An item is refused by `select` if an entry
+  of a keyed list has no key, or two have the same one. So is an edit that would leave it that way.
+- An entry's key can't be edited. Remove the entry, and add another.
+- If several `KeyedList`s fit a list, the first gives its key.
+- `add` puts its entry last, and makes the list if it's missing or null. Neither `add` nor `put` makes
+  the records that lead to a path: an item without them is left alone.
+- An edit that changes nothing in an item adds nothing to its patch.
+- An item that can't take one edit of a batch is reported for that edit alone. Otherwise it's
+  reported for every limit that it breaks.
+- A patch writes the nudged number, and not the amount, so it overwrites another change to that
+  field. It fails if the record or list that it writes into is gone.
+- The view lists a record's fields by name. It lists a keyed list's entries in an order that agrees
+  with every item's, if there is one, and breaks ties by key. An empty selection has no view.
+- A number has at most 1,000 digits on each side of its point, so that `1e999999999` can't fill
+  memory. -0 is 0.
+- `Value.parse`, `Value.of` and `decode` keep the JSON library's limits, such as 100 levels of nesting.

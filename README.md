@@ -1,3 +1,93 @@
 # multiedit
-Presents several nested values as one form with shared and mixed fields, and turns edits to that
-form into a separate patch for each value.
+A Stet package for editing many nested values at once, as a properties panel does for twelve
+selected shapes. It combines them into one view, whose fields are shared, mixed or in only some, and
+turns edits to that view into a separate patch for each value.
+
+Add it with `stet add DIR acme/multiedit`, where DIR is this folder and `acme` is any scope you like.
+
+```stet
+import acme/multiedit { KeyedList, Limit, Number, Selection, Value }
+
+fn main() {
+  card = Value.parse(`{"width": 100, "fill": "red", "tags": ["ui"]}`)
+  icon = Value.parse(`{"width": 40, "fill": "blue", "tags": []}`)
+
+  var selection = Selection<Text>.new([KeyedList { at: ["tags"], key: :itself }])
+  selection.select("card", card)
+  selection.select("icon", icon, [Limit { at: ["width"], rule: :at_most(Number(48)) }])
+
+  view = selection.view() else return
+  Console.print("{view.at(["fill"])?.status == :mixed}")  // true
+
+  patches = selection.apply([:nudge(["width"], Number(5)), :add(["tags"], :text("final"))])
+  patched = patches["icon"].applied_to(icon)
+  Console.print("{patched}")  // {"width":45,"fill":"blue","tags":["final"]}
+
+  _ = selection.apply([:nudge(["width"], Number(5))]) catch refusal {
+    Console.print("{refusal}")  // icon: width must be at most 48
+  }
+}
+```
+
+`stet run demo/main.stet` shows a whole panel, for a program that keeps its own `Shape` type.
+
+## Values and paths
+A `Value` is a null, bool, number, text, list or record. `Value.parse` reads one from JSON.
+`Value.of(x)` and `value.decode<T>()` convert your own `Json` types, and carry only what their JSON
+does. Numbers are exact decimals, so 0.1 nudged by 0.2 is 0.3.
+
+A path is a list of names, such as `["effects", "shadow", "blur"]`, where each is a record's field or
+the key of a list's entry. A `KeyedList` says what a list's key is: `:itself` or `:field("id")`. A
+list with no key is compared and set as a whole. In the `at` of a `KeyedList` or a `Limit`, `"*"`
+stands for any name.
+
+## The selection and its view
+`select(id, value, limits)` adds or replaces an item, and `deselect(id)` and `clear()` remove them.
+`view()` combines the items as they are now, so call it again after each change. It returns a tree
+of `Field`s, each with its `path`, its `children`, its `kind`, a count of its `holders` and a `status`:
+
+| Status | Meaning |
+|-|-|
+| `:shared(value)` | Every item has this value. |
+| `:mixed` | Every item has the field, and they differ. |
+| `:partial(value)` | Only some have it. The value is none if those differ. |
+
+## Edits
+`apply(edits)` makes its edits in order, and returns a `Patch` for every item. A patch names only what
+it changes, so it keeps any other changes to your original. It can be sent as JSON.
+
+| Edit | What it does |
+|-|-|
+| `:set(path, value)` | Sets the field in each item that has it. |
+| `:put(path, value)` | Sets it, and adds it to each item that has only the record or list around it. |
+| `:nudge(path, amount)` | Adds to each item's own number. |
+| `:add(path, entry)` | Adds a tag or another entry to each item's keyed list, unless its key is there. |
+| `:remove(path)` | Removes a field or an entry. |
+
+If any item can't take the edits, none changes, and `apply` fails with `:offenders`, which has each
+one's id, paths and reasons. It fails with `:no_such_field` if an edit reaches no item.
+
+A limit's rule is `:at_least`, `:at_most`, `:whole_number`, `:min_size`, `:max_size`, `:one_of`,
+`:kind`, `:required` or `:locked`.
+
+A view or an edit takes time in step with the selection's size: under a millisecond for twelve small
+shapes, and about a second for 100,000.
+
+## What's proved
+The proofs about a selection are checked with Int ids, and cover calls that return.
+- A field that no edit is at, above or below keeps its value in every item, and in your original when
+  you apply the patch. Here `:add` counts as editing its whole list. Looking a field up by its path
+  is only tested.
+- The view depends only on which value each id has, and not on the order of selecting. Selecting or
+  deselecting one item leaves the others as they were.
+- A refused edit changes nothing. The offenders are exactly the items in which the edits meet a
+  problem, and an accepted edit gives every item a patch.
+- Every item's limits are checked on every edit. That check never lets a field that met a rule stop
+  meeting it, or a locked one change. What each rule means, and finding the fields that a limit
+  covers, are only tested.
+- A field is marked as shared only if all of the values gathered for it are equal, and there are as
+  many as there are items. Gathering them is only tested.
+
+The rest is only tested, mostly against a plain model: what each edit does, that a patch turns the
+original into what the selection holds, that the view has every field and marks none as mixed
+needlessly, the order of its rows, the arithmetic, and JSON.
