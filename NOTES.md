@@ -37,7 +37,9 @@ SPEC.md is silent on these. Each has the answer that the package gives today.
 - An item that can't take one edit of a batch is reported for that edit alone. Otherwise it's
   reported for every limit that it breaks.
 - A patch writes the nudged number, and not the amount, so it overwrites another change to that
-  field. It fails if the record or list that it writes into is gone.
+  field. In the same way, an added entry replaces one that the original has gained under its key.
+- A patch fails if the record or list that it writes into is gone. But if the item had no list when
+  an entry was added, the patch makes one, or adds to the one that the original has by then.
 - The view lists a record's fields by name. It lists a keyed list's entries in an order that agrees
   with every item's, if there is one, and breaks ties by key. An empty selection has no view.
 - A number has at most 1,000 digits on each side of its point, so that `1e999999999` can't fill

@@ -154,16 +154,17 @@ fn adding(entry: Value, item: Value, lists: [KeyedList], path: [Text]) -> Effect
 
   key = key_at(lists, path) else return :refused(:not_a_keyed_list)
   name = entry_name(entry, key) else return :refused(:bad_keys)
-  match find(item, steps_to(lists, path)) {
-    none | some(:null) => changing(lists, path, :put(:list([entry])))
-    some(:list(_)) => {
-      entry_path = path + [Text(name)]
-      prove every other: List<Text> {
-        if paths_fork(path, other) { paths_fork(entry_path, other) }
-      } by {
-        longer_paths_fork(path, name, other)
-      }
+  entry_path = path + [Text(name)]
+  prove every other: List<Text> {
+    if paths_fork(path, other) { paths_fork(entry_path, other) }
+  } by {
+    longer_paths_fork(path, name, other)
+  }
 
+  match find(item, steps_to(lists, path)) {
+    // Putting a list of one would wipe out any list that the original has gained in the meantime.
+    none | some(:null) => changing(lists, entry_path, :add(entry))
+    some(:list(_)) => {
       is_there = find(item, steps_to(lists, entry_path)) is not none
       if is_there { :unchanged } else { changing(lists, entry_path, :put(entry)) }
     }

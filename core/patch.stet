@@ -4,8 +4,12 @@ import json { Json }
 import ./paths { Step, child, is_named, part_at, path_text, steps_fork }
 import ./value { Value }
 
-// `put` replaces what's there, or adds it at the end of its record or list.
-pub type Action is Json = put(Value) | remove
+pub type Action is Json =
+  // Replaces what's there, or adds it at the end of its record or list.
+  | put(Value)
+  // Puts an entry, having made its list if that's missing or null.
+  | add(Value)
+  | remove
 
 pub data Change is Json { steps: List<Step>, action: Action }
 
@@ -62,9 +66,13 @@ pub fn write(edit target: Value, steps: [Step], action: Action) fails Misfit {
   decreases (steps.size, 1)
 
   if steps.is_empty() {
-    :put(value) = action else fail Misfit.no_place
-    target = value
+    target = action.value() else fail Misfit.no_place
     return
+  }
+
+  if action is :add(_) and steps.size == 1 {
+    if target is :null { target = :list([]) }
+    if target is not :list(_) { fail Misfit.no_place }
   }
 
   match edit target {
@@ -82,6 +90,7 @@ fn write_field(edit fields: Map<Text, Value>, steps: [Step], action: Action) fai
 
   name = steps[0].name
   if steps.size > 1 {
+    if makes_place(steps, action) and not fields.has(name) { fields[name] = :null }
     edit field = fields.get(name) else fail Misfit.no_place
     write(edit field, steps[1..], action)
     proof kept_below(:record(old fields), :record(fields), steps)
@@ -89,7 +98,7 @@ fn write_field(edit fields: Map<Text, Value>, steps: [Step], action: Action) fai
   }
 
   match action {
-    :put(value) => fields[name] = value
+    :put(value) | :add(value) => fields[name] = value
     :remove => fields.retain((other, _) => other != name)
   }
 }
@@ -107,11 +116,27 @@ fn write_entry(edit entries: List<Value>, steps: [Step], action: Action) fails M
     return
   }
 
-  if found is none and steps.size > 1 { fail Misfit.no_place }
+  if found is none and not makes_place(steps, action) { fail Misfit.no_place }
   at = found else entries.size
   if found is none { entries.push(:null) }
   write(edit entries[at], steps[1..], action)
   if not is_named(entries[at], key, name) { fail Misfit.key_changed }
+}
+
+// Whether the action makes what the first step leads to, if that's missing.
+fn makes_place(steps: [Step], action: Action) -> Bool {
+  match action {
+    :put(_) => steps.size == 1
+    :add(_) => steps.size <= 2
+    :remove => false
+  }
+}
+
+fn Action.value(self) -> read Value? {
+  match self {
+    :put(value) | :add(value) => value
+    :remove => none
+  }
 }
 
 pub spec fn keeps_the_rest(before: Value, after: Value, steps: [Step]) -> Bool {
@@ -133,8 +158,7 @@ proof fn kept_below(before: Value, after: Value, steps: [Step]) {
   }
 
   require steps.size == 1
-    or (child(before, steps[0]) is some(was)
-      and child(after, steps[0]) is some(now)
-      and keeps_the_rest(was, now, steps[1..]))
+    or (child(after, steps[0]) is some(now)
+      and keeps_the_rest(child(before, steps[0]) else :null, now, steps[1..]))
   claim keeps_the_rest(before, after, steps)
 }

@@ -13,6 +13,10 @@ fn removed(source: Str, path: [Text]) -> Text {
   patch_of(path, :remove).applied_to(Value.parse(source)).text()
 }
 
+fn added(source: Str) -> Text {
+  patch_of(["fills", "a"], :add(Value.parse(`{"id":"a"}`))).applied_to(Value.parse(source)).text()
+}
+
 const fills = `{"fills":[{"id":"b","red":1},{"id":"a"},{"id":"c"}]}`
 
 test "a field is replaced in place, or added at the end" {
@@ -26,6 +30,12 @@ test "an entry is found by its key, or added at the end" {
     == `{"fills":[{"id":"b","red":1},{"id":"a","red":2},{"id":"c"}]}`
   expect put(fills, ["fills", "0"], `{"id":0}`)
     == `{"fills":[{"id":"b","red":1},{"id":"a"},{"id":"c"},{"id":0}]}`
+}
+
+test "adding makes a list only where there's none" {
+  expect added(each("\{}", `{"fills":null}`, `{"fills":[]}`)) == `{"fills":[{"id":"a"}]}`
+  expect added(`{"fills":[{"id":"b"}]}`) == `{"fills":[{"id":"b"},{"id":"a"}]}`
+  expect added(each("null", `{"fills":1}`, `{"fills":{}}`)) fails Conflict { misfit: :no_place, .. }
 }
 
 test "removing keeps the order of the rest, and what's gone already is no conflict" {
@@ -55,6 +65,7 @@ test "an entry's key can't be changed" {
 }
 
 test "a patch can be sent as JSON" {
-  patch = patch_of(["fills", "a"], each(Action.remove, :put(:null), :put(Value.parse(fills))))
+  action = each(Action.remove, :put(:null), :put(Value.parse(fills)), :add(:text("a")))
+  patch = patch_of(["fills", "a"], action)
   expect json.decode<Patch>(json.encode(patch)) == patch
 }

@@ -51,6 +51,16 @@ test "each item gets its own patch, and the view shows the result" {
   expect patches[0].applied_to(Value.parse(`{"x":50,"y":1}`)).text() == `{"x":50,"y":2}`
 }
 
+test "adding an item's first tag keeps the tags that its original has gained since" {
+  var selection = selected([each(`{"w":1}`, `{"w":1,"tags":null}`, `{"w":1,"tags":[]}`)])
+  patch = selection.apply([:add(["tags"], :text("final"))])[0]
+  expect patch.changes.map(change => change.path().join(".")) == ["tags.final"]
+  expect patch.applied_to(Value.parse(`{"w":1,"tags":["urgent"]}`)).text()
+    == `{"w":1,"tags":["urgent","final"]}`
+  expect patch.applied_to(Value.parse(`{"w":1,"tags":["final","urgent"]}`)).text()
+    == `{"w":1,"tags":["final","urgent"]}`
+}
+
 test "an edit sees the ones before it" {
   expect edited(selected(["\{}"]), [:put(["z"], Value.of(1)), :nudge(["z"], Number(1))])
     == `{"z":2}`
