@@ -76,8 +76,8 @@ shapes, and about a second for 100,000.
 ## What's proved
 The proofs about a selection are checked with Int ids, and cover calls that return.
 - A field that no edit is at, above or below keeps its value in every item, and in your original when
-  you apply the patch. Here `:add` counts as editing its whole list. Looking a field up by its path
-  is only tested.
+  you apply the patch. An `:add` is at just its one entry, so the list keeps its others. Looking a
+  field up by its path is only tested.
 - The view depends only on which value each id has, and not on the order of selecting. Selecting or
   deselecting one item leaves the others as they were.
 - A refused edit changes nothing. The offenders are exactly the items in which the edits meet a

@@ -3,8 +3,8 @@ import ./limits { Limit, Rule, breaches }
 import ./number { Number }
 import ./patch { Action, Change, Patch, write }
 import ./paths {
-  KeyedList, entry_name, find, find_bad_keys, key_at, longer_paths_fork, part_at, path_text,
-  paths_fork, route, routes_fork, steps_fork, steps_to,
+  KeyedList, entry_name, find, find_bad_keys, key_at, part_at, path_text, paths_fork, route,
+  routes_fork, steps_fork, steps_to,
 }
 import ./value { Value }
 
@@ -121,7 +121,7 @@ fn Draft.carry_out(edit self, take effect: Effect) -> Reason? {
 }
 
 fn effect_of(wanted: Edit, item: Value, lists: [KeyedList]) -> Effect {
-  claim stays_inside(result, lists, wanted.path())
+  claim stays_inside(result, lists, wanted.target(lists))
 
   path = wanted.path()
   current = find(item, steps_to(lists, path))
@@ -150,17 +150,11 @@ fn effect_of(wanted: Edit, item: Value, lists: [KeyedList]) -> Effect {
 }
 
 fn adding(entry: Value, item: Value, lists: [KeyedList], path: [Text]) -> Effect {
-  claim stays_inside(result, lists, path)
+  claim stays_inside(result, lists, entry_target(entry, lists, path))
 
   key = key_at(lists, path) else return :refused(:not_a_keyed_list)
   name = entry_name(entry, key) else return :refused(:bad_keys)
   entry_path = path + [Text(name)]
-  prove every other: List<Text> {
-    if paths_fork(path, other) { paths_fork(entry_path, other) }
-  } by {
-    longer_paths_fork(path, name, other)
-  }
-
   match find(item, steps_to(lists, path)) {
     // Putting a list of one would wipe out any list that the original has gained in the meantime.
     none | some(:null) => changing(lists, entry_path, :add(entry))
@@ -193,7 +187,21 @@ fn has_place(item: Value, lists: [KeyedList], path: [Text]) -> Bool {
   parent is :record(_) or (parent is :list(_) and key_at(lists, parent_path) is not none)
 }
 
-// Whether each field that no edit is at, above or below is as it was, and is left out of the patch.
+// The path of what an edit is aimed at. For `add` that's the one entry, and not its whole list.
+pub spec fn Edit.target(self, lists: [KeyedList]) -> [Text] {
+  if self is :add(path, entry) { entry_target(entry, lists, path) } else { @path() }
+}
+
+spec fn entry_target(entry: Value, lists: [KeyedList], path: [Text]) -> [Text] {
+  if key_at(lists, path) is some(key) and entry_name(entry, key) is some(name) {
+    path + [Text(name)]
+  } else {
+    path
+  }
+}
+
+// Whether each field that no edit is aimed at, above or below is as it was, and is left out of the
+// patch.
 pub spec fn keeps_untouched(
   before: Value,
   after: Value,
@@ -202,7 +210,7 @@ pub spec fn keeps_untouched(
   edits: [Edit],
 ) -> Bool {
   every path: List<Text> {
-    if every wanted in edits { paths_fork(wanted.path(), path) } {
+    if every wanted in edits { paths_fork(wanted.target(lists), path) } {
       identical(part_at(after, route(lists, path)), part_at(before, route(lists, path)))
         and patch.avoids(route(lists, path))
     }

@@ -171,9 +171,3 @@ pub proof fn routes_fork(lists: [KeyedList], a: [Text], b: [Text], depth: Int) {
     routes_fork(lists, a, b, depth + 1)
   }
 }
-
-pub proof fn longer_paths_fork(a: [Text], name: Text, b: [Text]) {
-  claim if paths_fork(a, b) { paths_fork(a + [name], b) }
-
-  if a.size > 0 and b.size > 0 { longer_paths_fork(a[1..], name, b[1..]) }
-}
