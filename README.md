@@ -78,6 +78,8 @@ The proofs about a selection are checked with Int ids, and cover calls that retu
 - A field that no edit is at, above or below keeps its value in every item, and in your original when
   you apply the patch. An `:add` is at just its one entry, so the list keeps its others. Looking a
   field up by its path is only tested.
+- An item's patch always fits the value that the item had, and turns it into exactly the value that
+  the selection now holds.
 - The view depends only on which value each id has, and not on the order of selecting. Selecting or
   deselecting one item leaves the others as they were.
 - A refused edit changes nothing. The offenders are exactly the items in which the edits meet a
@@ -88,6 +90,5 @@ The proofs about a selection are checked with Int ids, and cover calls that retu
 - A field is marked as shared only if all of the values gathered for it are equal, and there are as
   many as there are items. Gathering them is only tested.
 
-The rest is only tested, mostly against a plain model: what each edit does, that a patch turns the
-original into what the selection holds, that the view has every field and marks none as mixed
-needlessly, the order of its rows, the arithmetic, and JSON.
+The rest is only tested, mostly against a plain model: what each edit does, that the view has every
+field and marks none as mixed needlessly, the order of its rows, the arithmetic, and JSON.

@@ -139,6 +139,13 @@ pub fn Selection.apply(edit self, edits: [Edit]) -> Map<Id, Patch> fails Refusal
     }
   }
 
+  // Each patch fits the value that its item had, and turns it into the one that it has now.
+  claim if succeeds {
+    every id, item in before {
+      identical(result[id].applied_to(item.value), @items[id].value)
+    }
+  }
+
   // The offenders are exactly the items that would meet a problem if they were edited alone.
   claim if fails :offenders(named) {
     not named.is_empty() and every offender in named { before.has(offender.id) }
@@ -198,6 +205,7 @@ fn Selection.drafts(self, edits: [Edit]) -> Map<Id, editing.Draft> {
     if draft.problems.is_empty() {
       editing.keeps_untouched(@items[id].value, draft.value, draft.patch, @lists, edits)
         and editing.keeps_limits(@items[id].value, draft.value, @items[id].limits, @lists)
+        and identical(patches.replayed(@items[id].value, draft.patch.changes), some(draft.value))
     }
   }
 

@@ -1,7 +1,7 @@
 // Works out what some edits to the form mean for one item.
 import ./limits { Limit, Rule, breaches }
 import ./number { Number }
-import ./patch { Action, Change, Patch, write }
+import ./patch { Action, Change, Patch, replayed, write }
 import ./paths {
   KeyedList, entry_name, find, find_bad_keys, key_at, part_at, path_text, paths_fork, route,
   routes_fork, steps_fork, steps_to,
@@ -76,8 +76,14 @@ pub fn draft_of(original: Value, limits: [Limit], lists: [KeyedList], edits: [Ed
 
   claim if result.problems.is_empty() { keeps_limits(original, result.value, limits, lists) }
 
+  claim if result.problems.is_empty() {
+    identical(replayed(original, result.patch.changes), some(result.value))
+  }
+
   var draft = Draft { value: original }
   for each_edit in edits {
+    invariant identical(replayed(original, draft.patch.changes), some(draft.value))
+
     effect = effect_of(each_edit, draft.value, lists)
     draft.reached.push(effect is not :missed)
     if draft.carry_out(effect) is some(reason) {

@@ -50,8 +50,13 @@ pub fn Patch.applied_to(self, original: Value) -> Value fails Conflict {
     }
   }
 
+  claim fails == (replayed(original, @changes) is none)
+  claim if succeeds { identical(replayed(original, @changes), some(result)) }
+
   var patched = original
-  for change in @changes {
+  for at, change in @changes {
+    invariant identical(replayed(original, @changes[..at]), some(patched))
+
     write(edit patched, change.steps, change.action) catch misfit {
       fail Conflict { path: change.path(), misfit }
     }
@@ -137,6 +142,25 @@ fn Action.value(self) -> read Value? {
     :put(value) | :add(value) => value
     :remove => none
   }
+}
+
+// The value after one change, or none if it doesn't fit. Claims can't call `write`, which edits.
+fn with_change(value: Value, change: Change) -> Value? {
+  var changed = value
+  write(edit changed, change.steps, change.action) catch _ { return none }
+  changed
+}
+
+// The value after some changes, or none if one of them doesn't fit.
+pub spec fn replayed(original: Value, changes: [Change]) -> Value? {
+  claim if result is not none {
+    every n in 0..changes.size { replayed(original, changes[..n]) is not none }
+  }
+
+  decreases changes.size
+
+  last = changes.last() else return original
+  with_change(try replayed(original, changes[..changes.size - 1]), last)
 }
 
 pub spec fn keeps_the_rest(before: Value, after: Value, steps: [Step]) -> Bool {
