@@ -88,7 +88,8 @@ The proofs about a selection are checked with Int ids, and cover calls that retu
   meeting it, or a locked one change. What each rule means, and finding the fields that a limit
   covers, are only tested.
 - A field is marked as shared only if all of the values gathered for it are equal, and there are as
-  many as there are items. Gathering them is only tested.
+  many as there are items. It's marked as mixed only if two of them differ. Gathering them is only
+  tested.
 
 The rest is only tested, mostly against a plain model: what each edit does, that the view has every
-field and marks none as mixed needlessly, the order of its rows, the arithmetic, and JSON.
+field, the order of its rows, the arithmetic, and JSON.

@@ -53,6 +53,37 @@ pub fn Value.kind(self) -> Kind {
   }
 }
 
+// The same as `a == b`. The prover can't see into the `==` of a type that holds a Map of itself, so
+// code that has claims about values being equal calls this.
+pub fn same(a: Value, b: Value) -> Bool {
+  claim result == alike(a, b)
+
+  match a {
+    :null => b is :null
+    :bool(flag) => b is :bool(other) and flag == other
+    :number(number) => b is :number(other) and number == other
+    :text(text) => b is :text(other) and text == other
+    :list(entries) => {
+      :list(others) = b else return false
+      if entries.size != others.size { return false }
+      for at, entry in entries {
+        if not same(entry, others[at]) { return false }
+      }
+
+      true
+    }
+    :record(fields) => {
+      :record(others) = b else return false
+      if fields.size != others.size { return false }
+      for name, field in fields {
+        if not same(field, others.get(name) else return false) { return false }
+      }
+
+      true
+    }
+  }
+}
+
 fn from_tree(tree: json.Tree) -> Value {
   match tree {
     :null => :null
@@ -76,5 +107,18 @@ fn Value.tree(self) -> json.Tree {
     :text(text) => :text(text)
     :list(entries) => :list(entries.map(entry => entry.tree()))
     :record(fields) => json.from_members(fields.map((name, field) => (name[..], field.tree())))
+  }
+}
+
+// Whether two values are equal, whatever the order of their records' fields.
+pub spec fn alike(a: Value, b: Value) -> Bool {
+  match a {
+    :list(entries) => b is :list(others)
+      and entries.size == others.size
+      and every at, entry in entries { alike(entry, others[at]) }
+    :record(fields) => b is :record(others)
+      and fields.size == others.size
+      and every name, field in fields { others.get(name) is some(other) and alike(field, other) }
+    :null | :bool(_) | :number(_) | :text(_) => identical(a, b)
   }
 }

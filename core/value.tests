@@ -29,3 +29,36 @@ test "bad input is refused" {
   expect json.decode<Value>("[1e999999999]") fails json.Error { .. }
   expect Value.parse("\{}").decode<Shape>() fails json.Error { .. }
 }
+
+const samples: List<Text> = [
+  "null",
+  "true",
+  "false",
+  "1",
+  "1.0",
+  "2",
+  `"1"`,
+  `""`,
+  "[]",
+  "[1]",
+  "[1,2]",
+  "[2,1]",
+  "[[1]]",
+  "[[2]]",
+  "\{}",
+  `{"a":1}`,
+  `{"b":1}`,
+  `{"a":null}`,
+  `{"a":1,"b":2}`,
+  `{"b":2,"a":1}`,
+  `{"a":2,"b":1}`,
+  `[{"a":1,"b":[]}]`,
+  `[{"b":[],"a":1}]`,
+]
+
+test "same gives the answers that == does" {
+  values = samples.map(source => Value.parse(source))
+  for a in values {
+    for b in values { expect same(a, b) == (a == b) }
+  }
+}

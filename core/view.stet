@@ -1,7 +1,7 @@
 // Combines several values into one tree of fields.
 import ./order { merged_order }
 import ./paths { KeyedList, key_at, members }
-import ./value { Kind, Value }
+import ./value { Kind, Value, alike, same }
 
 pub type Status =
   | shared(Value)    // Every item has this value.
@@ -58,13 +58,13 @@ fn field_of(held: [read Value], total: Size, lists: [KeyedList], take path: List
 fn status_of(held: [read Value], total: Size) -> Status {
   require not held.is_empty()
   claim match result {
-    :shared(common) => held.size >= total and every value in held { value == common }
-    :mixed => held.size >= total
-    :partial(some(common)) => held.size < total and every value in held { value == common }
-    :partial(none) => held.size < total
+    :shared(common) => held.size >= total and every value in held { alike(value, common) }
+    :mixed => held.size >= total and any value in held { not alike(value, held[0]) }
+    :partial(some(common)) => held.size < total and every value in held { alike(value, common) }
+    :partial(none) => held.size < total and any value in held { not alike(value, held[0]) }
   }
 
-  agree = held.all(value => value == held[0])
+  agree = held.all(value => same(value, held[0]))
   if held.size < total {
     :partial(if agree { held[0] } else { none })
   } else if agree {
