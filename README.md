@@ -84,9 +84,9 @@ The proofs about a selection are checked with Int ids, and cover calls that retu
   deselecting one item leaves the others as they were.
 - A refused edit changes nothing. The offenders are exactly the items in which the edits meet a
   problem, and an accepted edit gives every item a patch.
-- Every item's limits are checked on every edit. That check never lets a field that met a rule stop
-  meeting it, or a locked one change. What each rule means, and finding the fields that a limit
-  covers, are only tested.
+- An accepted edit breaks no item's limit, at any field that the limit covers. A field that met a
+  rule still meets it, and a locked one is as it was. Comparing two numbers, and telling whether one
+  is whole, are only tested.
 - A field is marked as shared only if all of the values gathered for it are equal, and there are as
   many as there are items. It's marked as mixed only if two of them differ. Gathering them is only
   tested.

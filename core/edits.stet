@@ -223,9 +223,13 @@ pub spec fn keeps_untouched(
   }
 }
 
+// Whether no limit is broken at any path.
 pub spec fn keeps_limits(before: Value, after: Value, limits: [Limit], lists: [KeyedList]) -> Bool {
   every limit in limits {
-    if breaches(limit, lists, before, after) returns found { found.is_empty() }
+    every path: List<Text> {
+      not limit.is_broken_at(path, lists, before, after)
+        and limit.is_kept_at(path, lists, before, after)
+    }
   }
 }
 

@@ -1,7 +1,11 @@
 // The limits that an item declares, and whether a change to it breaks them.
-import ./number { Number }
-import ./paths { KeyedList, ListKey, is_wildcard, key_at, members }
-import ./value { Kind, Value }
+part proofs/limits
+
+import ./number { Number, is_less }
+import ./paths {
+  KeyedList, ListKey, alike_members, covers, field_at, is_wildcard, key_at, member_at, members,
+}
+import ./value { Kind, Value, alike, fields_alike, same, same_field }
 
 // In `at`, "*" stands for every field or entry. An entry with no key is named by its position.
 pub data Limit { at: List<Text>, rule: Rule }
@@ -39,6 +43,8 @@ pub Rule is Shown {
 
 // Whether a field meets a rule. `locked` is about changes, so any field meets it.
 pub fn Rule.allows(self, field: read Value?) -> Bool {
+  claim result == @is_met_by(field)
+
   value = field else return self is not :required
   match self {
     :at_least(low) => value is :number(number) and not number.is_below(low)
@@ -46,7 +52,7 @@ pub fn Rule.allows(self, field: read Value?) -> Bool {
     :whole_number => value is :number(number) and number.is_whole()
     :min_size(low) => size_of(value) is some(size) and size >= low
     :max_size(high) => size_of(value) is some(size) and size <= high
-    :one_of(choices) => choices.has(value)
+    :one_of(choices) => choices.any(choice => same(value, choice))
     :kind(kind) => value.kind() == kind
     :required | :locked => true
   }
@@ -55,15 +61,17 @@ pub fn Rule.allows(self, field: read Value?) -> Bool {
 // A field that was outside its limit already may stay as it is, or come closer. Otherwise one old
 // fault would block every edit, and a list with three tags too many couldn't lose them one by one.
 pub fn Rule.is_broken_by(self, before: read Value?, after: read Value?) -> Bool {
+  claim result == @forbids(before, after)
+
   // A field that met its limit can't be taken outside it, and a locked one can't be changed.
-  claim if not result and (@allows(before) or self is :locked) {
-    before == after or (@allows(after) and self is not :locked)
+  claim if not result and (@is_met_by(before) or self is :locked) {
+    fields_alike(before, after) or (@is_met_by(after) and self is not :locked)
   }
 
   // Only a lock refuses a value that meets the limit.
-  claim if result { self is :locked or not @allows(after) }
+  claim if result { self is :locked or not @is_met_by(after) }
 
-  if before == after { return false }
+  if same_field(before, after) { return false }
   if self is :locked { return true }
   if @allows(after) { return false }
   @allows(before) or not @comes_closer(before, after)
@@ -91,6 +99,12 @@ fn size_of(value: Value) -> Size? {
 
 // Returns the path of each field whose change breaks the limit.
 pub fn breaches(limit: Limit, lists: [KeyedList], before: Value, after: Value) -> List<List<Text>> {
+  claim every path: List<Text> {
+    result.has(path) == limit.is_broken_at(path, lists, before, after)
+  } by {
+    search_is_exact(limit, lists, path, before, after, 0)
+  }
+
   var search = Search { limit, lists }
   search.visit(before, after, is_new: false)
   search.found
@@ -107,6 +121,14 @@ type Search {
 // `is_new` is true below a field or entry that a "*" matches only in `after`. That has no old
 // faults to excuse, such as a required field that it never had.
 fn Search.visit(edit self, before: read Value?, after: read Value?, is_new: Bool) {
+  proved require @path.size <= @limit.at.size
+  claim identical(self, Search { ..old self, found: @found })
+  claim every path: List<Text> {
+    @found.has(path)
+      == ((old @found).has(path)
+        or breaks_below(@limit, @lists, @path, path, before, after, is_new))
+  }
+
   rule = @limit.rule
   if @path.size == @limit.at.size {
     is_broken = rule.is_broken_by(before, after) or (is_new and not rule.allows(after))
@@ -114,7 +136,15 @@ fn Search.visit(edit self, before: read Value?, after: read Value?, is_new: Bool
     return
   }
 
-  if before == after and not is_new { return }
+  if same_field(before, after) and not is_new {
+    prove every path: List<Text> {
+      not breaks_below(@limit, @lists, @path, path, before, after, false)
+    } by {
+      unchanged_breaks_nothing(@limit, @lists, @path, path, before, after)
+    }
+
+    return
+  }
 
   wanted = @limit.at[@path.size]
   key = key_at(@lists, @path)
@@ -126,13 +156,32 @@ fn Search.visit(edit self, before: read Value?, after: read Value?, is_new: Bool
     return
   }
 
+  spec start = old @path
+  spec earlier = old @found
   for name, member in now {
+    invariant identical(self, Search { ..old self, found: @found })
+    invariant every path: List<Text> {
+      @found.has(path)
+        == (earlier.has(path)
+          or (breaks_below(@limit, @lists, start, path, before, after, is_new)
+            and now.has(path[start.size])
+            and not _rest.has(path[start.size])))
+    }
+
     @visit_member(name, was.get(name), member, not was.has(name))
   }
 
   // What's removed needn't have its required fields any more, but it can't take a locked one along.
   if rule is :locked {
     for name, member in was {
+      invariant identical(self, Search { ..old self, found: @found })
+      invariant every path: List<Text> {
+        @found.has(path)
+          == (earlier.has(path)
+            or (breaks_below(@limit, @lists, start, path, before, after, is_new)
+              and (now.has(path[start.size]) or not _rest.has(path[start.size]))))
+      }
+
       if not now.has(name) { @visit_member(name, member, none, is_new) }
     }
   }
@@ -145,6 +194,14 @@ fn Search.visit_member(
   after: read Value?,
   is_new: Bool,
 ) {
+  proved require @path.size < @limit.at.size
+  claim identical(self, Search { ..old self, found: @found })
+  claim every path: List<Text> {
+    @found.has(path)
+      == ((old @found).has(path)
+        or breaks_below(@limit, @lists, @path + [Text(name)], path, before, after, is_new))
+  }
+
   @path.push(name)
   @visit(before, after, is_new)
   _ = @path.pop()
@@ -152,11 +209,96 @@ fn Search.visit_member(
 
 fn by_name(parent: read Value?, key: ListKey?) -> Map<Text, read Value> {
   from parent
+  claim every name: Text { identical(result.get(name), member_at(parent, key, name)) }
 
   var named = Map<Text, read Value>()
   if parent is some(value) {
-    for member in members(value, key) { named[member.name] = member.value }
+    for member in members(value, key) { _ = named.get_or_insert(member.name, member.value) }
   }
 
   named
+}
+
+// The claims judge the code above by these definitions, so keep the two apart.
+
+// Whether changing an item from `before` to `after` breaks the limit at one path. Below a "*", a
+// required field may go along with its entry, and a new entry has to bring one.
+pub spec fn Limit.is_broken_at(
+  self,
+  path: [Text],
+  lists: [KeyedList],
+  before: Value,
+  after: Value,
+) -> Bool {
+  was = field_at(before, lists, path)
+  now = field_at(after, lists, path)
+  if not covers(@at, path) { return false }
+  if @rule is not :required { return @rule.forbids(was, now) }
+  now is none
+    and has_matches(after, lists, @at, path)
+    and (was is not none or not has_matches(before, lists, @at, path))
+}
+
+// Whether a field that met the limit still does, and a locked one is as it was. This leaves out the
+// allowance for old faults, so that a mistake there can't excuse a new one.
+pub spec fn Limit.is_kept_at(
+  self,
+  path: [Text],
+  lists: [KeyedList],
+  before: Value,
+  after: Value,
+) -> Bool {
+  was = field_at(before, lists, path)
+  now = field_at(after, lists, path)
+  if not covers(@at, path) or fields_alike(was, now) { return true }
+  if @rule is :locked { return false }
+  is_gone = @rule is :required and not has_matches(after, lists, @at, path)
+  is_gone or @rule.is_met_by(now) or not @rule.is_met_by(was)
+}
+
+pub spec fn Rule.is_met_by(self, field: Value?) -> Bool {
+  value = field else return self is not :required
+  match self {
+    :at_least(low) => value is :number(number) and not is_less(number, low)
+    :at_most(high) => value is :number(number) and not is_less(high, number)
+    :whole_number => value is :number(number) and number.is_whole()
+    :min_size(low) => measure(value) is some(size) and low <= size
+    :max_size(high) => measure(value) is some(size) and size <= high
+    :one_of(choices) => any choice in choices { alike(value, choice) }
+    :kind(kind) => value.kind() == kind
+    :required | :locked => true
+  }
+}
+
+spec fn Rule.forbids(self, was: Value?, now: Value?) -> Bool {
+  if fields_alike(was, now) { return false }
+  self is :locked or (not @is_met_by(now) and (@is_met_by(was) or not @is_no_worse(was, now)))
+}
+
+spec fn Rule.is_no_worse(self, was: Value?, now: Value?) -> Bool {
+  match (self, was, now) {
+    (:at_least(_), some(:number(a)), some(:number(b))) => is_less(a, b)
+    (:at_most(_), some(:number(a)), some(:number(b))) => is_less(b, a)
+    (:min_size(_), some(a), some(b)) =>
+      measure(a) is some(from) and measure(b) is some(to) and to >= from
+    (:max_size(_), some(a), some(b)) =>
+      measure(a) is some(from) and measure(b) is some(to) and to <= from
+    else => false
+  }
+}
+
+spec fn measure(value: Value) -> Int? {
+  match value {
+    :text(text) => utf8_chars(text).size
+    :list(entries) => entries.size
+    :record(fields) => fields.size
+    :null | :bool(_) | :number(_) => none
+  }
+}
+
+// Whether an item has each field or entry that a "*" of the pattern stands for in `path`.
+pub spec fn has_matches(item: Value, lists: [KeyedList], pattern: [Text], path: [Text]) -> Bool {
+  every at in 0..min(pattern.size, path.size) {
+    pattern[at] != "*" or field_at(item, lists, path[..at + 1]) is not none
+  }
 }

@@ -64,6 +64,8 @@ pub fn Number.digits(self) -> Str { @spelling.source }
 pub fn Number.is_whole(self) -> Bool { @places() == 0 }
 
 pub fn Number.is_below(self, other: Number) -> Bool {
+  claim result == is_less(self, other)
+
   (@spelling.compare(other.spelling) else panic("a Number has no exponent")) < 0
 }
 
@@ -105,4 +107,9 @@ fn spelled(is_negative: Bool, digits: Str, point: Int) -> Number fails NumberErr
 
   text = if is_negative { "-{unsigned}" } else { unsigned }
   Number { spelling: json.Number.of(text) else panic("that's how JSON writes a number") }
+}
+
+// For claims, which can't rely on a call that may panic. The JSON library does the comparing.
+pub spec fn is_less(a: Number, b: Number) -> Bool {
+  a.spelling.compare(b.spelling) is some(order) and order < 0
 }

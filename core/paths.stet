@@ -1,7 +1,7 @@
 // How the parts of a value are named and found. A path is a list of names, such as
 // ["effects", "shadow", "blur"]. Each is a record's field, or the key of a list's entry.
 import json { Json }
-import ./value { Value }
+import ./value { Value, alike, alike_records, fields_alike }
 
 // What names a list's entries: the entry itself, as with tags, or one of its fields. Either has to
 // be a text or a number.
@@ -28,6 +28,8 @@ pub fn key_at(lists: [KeyedList], path: [Text]) -> ListKey? {
 }
 
 fn fits(pattern: [Text], path: [Text]) -> Bool {
+  claim result == covers(pattern, path)
+
   if pattern.size != path.size { return false }
   for at, name in pattern {
     if name != path[at] and not is_wildcard(name) { return false }
@@ -87,6 +89,19 @@ pub fn find(value: Value, steps: [Step]) -> read Value? {
 // Lists a record's fields or a list's entries. An entry with no key is named by its position.
 pub fn members(parent: Value, key: ListKey?) -> List<Member> {
   from parent
+  claim every name: Text {
+    identical(first_named(result, name), member_at(parent, key, name))
+  }
+
+  claim match parent {
+    :record(fields) => result.size == fields.size and every at, entry in fields.entry_list() {
+      result[at].name == entry.key and identical(result[at].value, entry.value)
+    }
+    :list(entries) => result.size == entries.size and every at, entry in entries {
+      result[at].name == label(entry, key, at) and identical(result[at].value, entry)
+    }
+    else => result.is_empty()
+  }
 
   var found = List<Member>()
   match parent {
@@ -139,6 +154,63 @@ fn has_distinct_keys(entries: [Value], key: ListKey) -> Bool {
 pub spec fn part_at(value: Value, steps: [Step]) -> Value? {
   if steps.is_empty() { return value }
   part_at(try child(value, steps[0]), steps[1..])
+}
+
+// An entry's key, or else its position.
+pub spec fn label(entry: Value, key: ListKey?, at: Int) -> [u8] {
+  if key is some(by) and entry_name(entry, by) is some(name) {
+    name.bytes
+  } else {
+    signed_decimal(at)
+  }
+}
+
+pub spec fn member_at(parent: Value?, key: ListKey?, name: Text) -> Value? {
+  match try parent {
+    :record(fields) => fields.get(name)
+    :list(entries) =>
+      entries[try range_list(0, entries.size).find_where(at => label(entries[at], key, at) == name)]
+    :null | :bool(_) | :number(_) | :text(_) => none
+  }
+}
+
+spec fn first_named(found: [Member], name: Text) -> Value? {
+  found[try found.find_where(member => member.name == name)].value
+}
+
+// Whether a path is one of those that a pattern stands for.
+pub spec fn covers(pattern: [Text], path: [Text]) -> Bool {
+  pattern.size == path.size and every at, name in pattern { name == path[at] or name == "*" }
+}
+
+// The field that a limit means by a path. Unlike an edit, it can reach into a list with no key.
+pub spec fn field_at(item: Value, lists: [KeyedList], path: [Text]) -> Value? {
+  decreases path.size
+
+  name = path.last() else return item
+  parent = path[..path.size - 1]
+  member_at(field_at(item, lists, parent), key_at(lists, parent), name)
+}
+
+pub proof fn alike_members(a: Value?, b: Value?, key: ListKey?, name: Text) {
+  require fields_alike(a, b)
+  claim fields_alike(member_at(a, key, name), member_at(b, key, name))
+
+  if a is some(:record(xs)) and b is some(:record(ys)) { alike_records(xs, ys, name) }
+  if a is some(:list(xs)) and b is some(:list(ys)) {
+    prove every at in 0..xs.size { label(xs[at], key, at) == label(ys[at], key, at) } by {
+      alike_labels(xs[at], ys[at], key, at)
+    }
+  }
+}
+
+proof fn alike_labels(a: Value, b: Value, key: ListKey?, at: Int) {
+  require alike(a, b)
+  claim label(a, key, at) == label(b, key, at)
+
+  if a is :record(xs) and b is :record(ys) and key is some(:field(name)) {
+    alike_records(xs, ys, name)
+  }
 }
 
 // Whether two routes fork, so that neither leads to a part of what the other leads to.

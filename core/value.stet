@@ -84,6 +84,12 @@ pub fn same(a: Value, b: Value) -> Bool {
   }
 }
 
+pub fn same_field(a: read Value?, b: read Value?) -> Bool {
+  claim result == fields_alike(a, b)
+
+  if a is some(x) and b is some(y) { same(x, y) } else { a is none and b is none }
+}
+
 fn from_tree(tree: json.Tree) -> Value {
   match tree {
     :null => :null
@@ -121,4 +127,16 @@ pub spec fn alike(a: Value, b: Value) -> Bool {
       and every name, field in fields { others.get(name) is some(other) and alike(field, other) }
     :null | :bool(_) | :number(_) | :text(_) => identical(a, b)
   }
+}
+
+// The same for fields that may be absent.
+pub spec fn fields_alike(a: Value?, b: Value?) -> Bool {
+  if a is some(x) and b is some(y) { alike(x, y) } else { a is none and b is none }
+}
+
+pub proof fn alike_records(a: Map<Text, Value>, b: Map<Text, Value>, name: Text) {
+  require alike(:record(a), :record(b))
+  claim fields_alike(a.get(name), b.get(name))
+
+  pigeonhole(a.entry_list(), entry => entry.key, b.entry_list().map(entry => entry.key))
 }

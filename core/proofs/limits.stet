@@ -1,0 +1,119 @@
+// Why the search for breaches finds just the paths at which a limit is broken.
+part of limits
+
+// Whether the search reports `path`, once it has reached `start` and the two fields that are there.
+spec fn breaks_below(
+  limit: Limit,
+  lists: [KeyedList],
+  start: [Text],
+  path: [Text],
+  before: Value?,
+  after: Value?,
+  is_new: Bool,
+) -> Bool {
+  claim if result { path.size == limit.at.size and start.is_prefix_of(path) }
+  decreases path.size - start.size
+
+  if path.size != limit.at.size or not start.is_prefix_of(path) { return false }
+  if start.size == path.size {
+    return limit.rule.forbids(before, after) or (is_new and not limit.rule.is_met_by(after))
+  }
+
+  wanted = limit.at[start.size]
+  name = path[start.size]
+  was = member_at(before, key_at(lists, start), name)
+  now = member_at(after, key_at(lists, start), name)
+  next = start + [name]
+  if wanted != "*" {
+    name == wanted and breaks_below(limit, lists, next, path, was, now, is_new)
+  } else if now is not none {
+    breaks_below(limit, lists, next, path, was, now, was is none)
+  } else {
+    limit.rule is :locked
+      and was is not none
+      and breaks_below(limit, lists, next, path, was, now, is_new)
+  }
+}
+
+proof fn search_is_exact(
+  limit: Limit,
+  lists: [KeyedList],
+  path: [Text],
+  before: Value,
+  after: Value,
+  depth: Int,
+) {
+  require 0 <= depth <= path.size
+
+  spec start = path[..depth]
+  spec was = field_at(before, lists, start)
+  spec now = field_at(after, lists, start)
+  spec is_new = not has_matches(before, lists, limit.at, start)
+
+  require every at in 0..min(depth, limit.at.size) {
+    limit.at[at] == path[at] or limit.at[at] == "*"
+  }
+
+  require limit.rule is :locked or has_matches(after, lists, limit.at, start)
+
+  claim breaks_below(limit, lists, start, path, was, now, is_new)
+    == limit.is_broken_at(path, lists, before, after)
+
+  decreases path.size - depth
+
+  prove every at in 0..=depth {
+    field_at(before, lists, path[..at]) is not none or was is none
+  } by {
+    absent_below(before, lists, start, at)
+  }
+
+  if depth < path.size and path.size == limit.at.size {
+    next = path[..depth + 1]
+    prove start + [path[depth]] == next
+    absent_below(before, lists, path, depth + 1)
+    absent_below(after, lists, path, depth + 1)
+    absent_below(before, lists, next, depth)
+    prove has_matches(before, lists, limit.at, next)
+      == (not is_new and (limit.at[depth] != "*" or field_at(before, lists, next) is not none))
+    goes_on = if limit.at[depth] == "*" {
+      limit.rule is :locked or field_at(after, lists, next) is not none
+    } else {
+      limit.at[depth] == path[depth]
+    }
+
+    if goes_on {
+      search_is_exact(limit, lists, path, before, after, depth + 1)
+    }
+  }
+}
+
+proof fn absent_below(item: Value, lists: [KeyedList], path: [Text], depth: Int) {
+  require 0 <= depth <= path.size
+  claim if field_at(item, lists, path[..depth]) is none { field_at(item, lists, path) is none }
+  decreases path.size - depth
+
+  if depth < path.size { absent_below(item, lists, path, depth + 1) }
+}
+
+// This is why the search may skip what hasn't changed.
+proof fn unchanged_breaks_nothing(
+  limit: Limit,
+  lists: [KeyedList],
+  start: [Text],
+  path: [Text],
+  before: Value?,
+  after: Value?,
+) {
+  require fields_alike(before, after)
+  claim not breaks_below(limit, lists, start, path, before, after, false)
+  decreases path.size - start.size
+
+  if start.size < path.size {
+    name = path[start.size]
+    key = key_at(lists, start)
+    was = member_at(before, key, name)
+    now = member_at(after, key, name)
+    alike_members(before, after, key, name)
+    unchanged_breaks_nothing(limit, lists, start + [name], path, was, now)
+  }
+}
