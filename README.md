@@ -82,6 +82,8 @@ The proofs about a selection are checked with Int ids, and cover calls that retu
   the selection now holds.
 - The view depends only on which value each id has, and not on the order of selecting. Selecting or
   deselecting one item leaves the others as they were.
+- In a selected item, each entry of a keyed list always has a key of its own. `select` refuses just
+  the items that break this, and names a list that does.
 - A refused edit changes nothing. The offenders are exactly the items in which the edits meet a
   problem, and an accepted edit gives every item a patch.
 - An accepted edit breaks no item's limit, at any field that the limit covers. A field that met a

@@ -37,6 +37,8 @@ pub type Selection<Id: Key + Ordered + Copy + Owned> {
   pub readonly lists: List<KeyedList>,
   items: Map<Id, Item>,
 }
+  // Each entry of a keyed list has a key of its own, so a path names at most one field of an item.
+  claim every _, item in @items { paths.is_well_keyed(item.value, @lists) }
 
 type Item { value: Value, limits: List<Limit> }
 
@@ -65,6 +67,8 @@ pub fn Selection.select(edit self, take id: Id, take value: Value, take limits: 
   }
 
   claim @keeps_others(old self, old id)
+  claim succeeds == paths.is_well_keyed(old value, @lists)
+  claim if fails bad { paths.has_bad_list(old value, @lists, bad.path) }
 
   if paths.find_bad_keys(value, @lists) is some(path) { fail BadKeys { path } }
   @items[id] = Item { value, limits }
@@ -174,6 +178,7 @@ pub fn Selection.apply(edit self, edits: [Edit]) -> Map<Id, Patch> fails Refusal
 fn Selection.adopt(edit self, take drafts: Map<Id, editing.Draft>) -> Map<Id, Patch> {
   spec before = old @items
 
+  proved require every _, draft in drafts { paths.is_well_keyed(draft.value, @lists) }
   claim identical(@lists, old @lists)
   claim every id: Id {
     @items.has(id) == before.has(id) and result.has(id) == (old drafts).has(id)
@@ -205,6 +210,7 @@ fn Selection.drafts(self, edits: [Edit]) -> Map<Id, editing.Draft> {
     if draft.problems.is_empty() {
       editing.keeps_untouched(@items[id].value, draft.value, draft.patch, @lists, edits)
         and editing.keeps_limits(@items[id].value, draft.value, @items[id].limits, @lists)
+        and paths.is_well_keyed(draft.value, @lists)
         and identical(patches.replayed(@items[id].value, draft.patch.changes), some(draft.value))
     }
   }

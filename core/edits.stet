@@ -3,8 +3,8 @@ import ./limits { Limit, Rule, breaches }
 import ./number { Number }
 import ./patch { Action, Change, Patch, replayed, write }
 import ./paths {
-  KeyedList, entry_name, find, find_bad_keys, key_at, part_at, path_text, paths_fork, route,
-  routes_fork, steps_fork, steps_to,
+  KeyedList, entry_name, find, find_bad_keys, is_well_keyed, key_at, part_at, path_text, paths_fork,
+  route, routes_fork, steps_fork, steps_to,
 }
 import ./value { Value }
 
@@ -79,6 +79,8 @@ pub fn draft_of(original: Value, limits: [Limit], lists: [KeyedList], edits: [Ed
   claim if result.problems.is_empty() {
     identical(replayed(original, result.patch.changes), some(result.value))
   }
+
+  claim if result.problems.is_empty() { is_well_keyed(result.value, lists) }
 
   var draft = Draft { value: original }
   for each_edit in edits {

@@ -3,7 +3,8 @@ part proofs/limits
 
 import ./number { Number, is_less }
 import ./paths {
-  KeyedList, ListKey, alike_members, covers, field_at, is_wildcard, key_at, member_at, members,
+  KeyedList, ListKey, absent_below, alike_members, covers, field_at, is_wildcard, key_at, member_at,
+  members,
 }
 import ./value { Kind, Value, alike, fields_alike, same, same_field }
 

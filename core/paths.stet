@@ -93,6 +93,8 @@ pub fn members(parent: Value, key: ListKey?) -> List<Member> {
     identical(first_named(result, name), member_at(parent, key, name))
   }
 
+  claim if not is_bad_list(parent, key) { result.all_distinct(member => member.name) }
+
   claim match parent {
     :record(fields) => result.size == fields.size and every at, entry in fields.entry_list() {
       result[at].name == entry.key and identical(result[at].value, entry.value)
@@ -119,34 +121,94 @@ pub fn members(parent: Value, key: ListKey?) -> List<Member> {
 // Returns the path of a keyed list in which an entry has no key, or two have the same one. Such a
 // list can't be lined up, and an edit to it would have to guess which entry was meant.
 pub fn find_bad_keys(value: Value, lists: [KeyedList]) -> List<Text>? {
+  claim if result is some(path) {
+    has_bad_list(value, lists, path)
+  } else {
+    is_well_keyed(value, lists)
+  }
+
   var path = List<Text>()
-  for list in lists {
-    if has_bad_keys(value, lists, list.at, edit path) { return path }
+  for at, list in lists {
+    invariant path.is_empty()
+    invariant every earlier in lists[..at] {
+      every other: List<Text> {
+        not covers(earlier.at, other) or not has_bad_list(value, lists, other)
+      }
+    }
+
+    if has_bad_keys(value, lists, list.at, edit path, proof_only(value)) { return path }
   }
 
   none
 }
 
-// If this returns true, it leaves `path` at the list that it found.
-fn has_bad_keys(value: Value, lists: [KeyedList], pattern: [Text], edit path: List<Text>) -> Bool {
-  key = key_at(lists, path)
-  [wanted, ..] = pattern
-    else return value is :list(entries) and key is some(by) and not has_distinct_keys(entries, by)
+// `value` is the part of `item` at `path`. If this returns true, it leaves `path` at the list that
+// it found. It checks the lists on the way too, since a path through a bad one is ambiguous.
+fn has_bad_keys(
+  value: Value,
+  lists: [KeyedList],
+  pattern: [Text],
+  edit path: List<Text>,
+  item: ProofOnly<Value>,
+) -> Bool {
+  spec start = old path
 
-  for member in members(value, key) {
+  proved require identical(field_at(item, lists, start), some(value))
+  claim if result { has_bad_list(item, lists, path) } else { path == start }
+  claim result or every other: List<Text> {
+    not leads_to(start, pattern, other) or not has_bad_list(item, lists, other)
+  }
+
+  key = key_at(lists, path)
+  if value is :list(entries) and key is some(by) and not has_distinct_keys(entries, by) {
+    return true
+  }
+
+  if path.size >= pattern.size { return false }
+
+  wanted = pattern[path.size]
+  found = members(value, key)
+  for at, member in found {
+    invariant path == start
+    invariant every other: List<Text> {
+      if leads_to(start, pattern, other)
+          and any done in found[..at] { done.name == other[start.size] } {
+        not has_bad_list(item, lists, other)
+      }
+    }
+
     if member.name != wanted and not is_wildcard(wanted) { continue }
     path.push(member.name)
 
     // allow(may-not-terminate): each level uses up one name of the pattern.
-    if has_bad_keys(member.value, lists, pattern[1..], edit path) { return true }
+    if has_bad_keys(member.value, lists, pattern, edit path, item) { return true }
     _ = path.pop()
+  }
+
+  prove every other: List<Text> {
+    if leads_to(start, pattern, other) { not has_bad_list(item, lists, other) }
+  } by {
+    prove other[..start.size + 1] == start + [other[start.size]]
+    absent_below(item, lists, other, start.size + 1)
   }
 
   false
 }
 
 fn has_distinct_keys(entries: [Value], key: ListKey) -> Bool {
-  Set.of(entries.filter_map(entry => entry_name(entry, key))).size == entries.size
+  claim result == has_own_keys(entries, key)
+
+  var names = Set<Str>()
+  for at, entry in entries {
+    invariant has_own_keys(entries[..at], key)
+    invariant every name: Text {
+      names.has(name) == any earlier in entries[..at] { is_named(earlier, key, name) }
+    }
+
+    if not names.add(entry_name(entry, key) else return false) { return false }
+  }
+
+  true
 }
 
 // The claims are written in terms of these definitions, which are never compiled.
@@ -190,6 +252,38 @@ pub spec fn field_at(item: Value, lists: [KeyedList], path: [Text]) -> Value? {
   name = path.last() else return item
   parent = path[..path.size - 1]
   member_at(field_at(item, lists, parent), key_at(lists, parent), name)
+}
+
+// Whether every entry has a key, and no two have the same one.
+pub spec fn has_own_keys(entries: [Value], key: ListKey) -> Bool {
+  every at, entry in entries {
+    entry_name(entry, key) is some(name)
+      and every earlier in 0..at { not is_named(entries[earlier], key, name) }
+  }
+}
+
+pub spec fn is_bad_list(value: Value, key: ListKey?) -> Bool {
+  value is :list(entries) and key is some(by) and not has_own_keys(entries, by)
+}
+
+pub spec fn has_bad_list(item: Value, lists: [KeyedList], path: [Text]) -> Bool {
+  field_at(item, lists, path) is some(field) and is_bad_list(field, key_at(lists, path))
+}
+
+pub spec fn is_well_keyed(item: Value, lists: [KeyedList]) -> Bool {
+  every path: List<Text> { not has_bad_list(item, lists, path) }
+}
+
+spec fn leads_to(start: [Text], pattern: [Text], path: [Text]) -> Bool {
+  start.is_prefix_of(path) and covers(pattern, path)
+}
+
+pub proof fn absent_below(item: Value, lists: [KeyedList], path: [Text], depth: Int) {
+  require 0 <= depth <= path.size
+  claim if field_at(item, lists, path[..depth]) is none { field_at(item, lists, path) is none }
+  decreases path.size - depth
+
+  if depth < path.size { absent_below(item, lists, path, depth + 1) }
 }
 
 pub proof fn alike_members(a: Value?, b: Value?, key: ListKey?, name: Text) {

@@ -39,3 +39,8 @@ test "a keyed list with a missing or repeated key is found" {
   expect bad_list(each(`{"fills":[{}]}`, `{"fills":["a"]}`, `{"fills":[{"id":[]}]}`)) == "fills"
   expect bad_list(`{"fills":[{"id":1},{"id":2,"stops":[{"at":1},{"at":1.0}]}]}`) == "fills.2.stops"
 }
+
+test "a bad list inside another isn't named by a path that could mean either of two entries" {
+  twins = Value.parse(`{"fills":[{"id":1,"stops":[]},{"id":1,"stops":[null]}]}`)
+  expect find_bad_keys(twins, each(lists, lists.reversed())) is some(["fills"])
+}

@@ -87,14 +87,6 @@ proof fn search_is_exact(
   }
 }
 
-proof fn absent_below(item: Value, lists: [KeyedList], path: [Text], depth: Int) {
-  require 0 <= depth <= path.size
-  claim if field_at(item, lists, path[..depth]) is none { field_at(item, lists, path) is none }
-  decreases path.size - depth
-
-  if depth < path.size { absent_below(item, lists, path, depth + 1) }
-}
-
 // This is why the search may skip what hasn't changed.
 proof fn unchanged_breaks_nothing(
   limit: Limit,
