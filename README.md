@@ -84,8 +84,13 @@ The proofs about a selection are checked with Int ids, and cover calls that retu
   deselecting one item leaves the others as they were.
 - In a selected item, each entry of a keyed list always has a key of its own. `select` refuses just
   the items that break this, and names a list that does.
-- A refused edit changes nothing. The offenders are exactly the items in which the edits meet a
-  problem, and an accepted edit gives every item a patch.
+- A refused edit changes nothing. An accepted one gives every item a patch, and makes each edit of
+  the batch once, in order. What one edit does to its own field is only tested.
+- The offenders are exactly the items that can't take the edits, and what's said of each is true.
+  That's the first edit that it can't take, with that edit's path and a reason that holds there, or
+  else a list that would have bad keys, or else every limit that it would break, at every path.
+  It's only tested that an edit which should be refused is, when `:key_changed` is the right reason,
+  when an edit reaches no item, and that nothing is listed twice.
 - An accepted edit breaks no item's limit, at any field that the limit covers. A field that met a
   rule still meets it, and a locked one is as it was. Comparing two numbers, and telling whether one
   is whole, are only tested.

@@ -162,6 +162,29 @@ pub fn Selection.apply(edit self, edits: [Edit]) -> Map<Id, Patch> fails Refusal
     }
   }
 
+  // Each offender's paths and reasons are true and complete, and the other items have none.
+  claim if fails :offenders(named) {
+    every offender in named {
+      not offender.problems.is_empty() and @explains(offender.id, offender.problems, edits)
+    }
+  }
+
+  claim every id, _ in before {
+    (old self).explains(id, [], edits)
+      or (fails :offenders(named) and any offender in named { offender.id == id })
+  }
+
+  // An accepted batch makes each of its edits once, in order, to every item.
+  claim if succeeds {
+    every id, item in before {
+      identical(editing.after_edits(item.value, @lists, edits), some(@items[id].value))
+    }
+  }
+
+  claim if fails :no_such_field(path) {
+    any wanted in edits { wanted.path() == path }
+  }
+
   drafts = @drafts(edits)
   offenders = offenders_of(drafts)
   if not offenders.is_empty() { fail Refusal<Id>.offenders(offenders) }
@@ -206,12 +229,12 @@ fn Selection.drafts(self, edits: [Edit]) -> Map<Id, editing.Draft> {
     identical(draft, editing.draft_of(@items[id].value, @items[id].limits, @lists, edits))
   }
 
+  claim every id, draft in result { @explains(id, draft.problems, edits) }
   claim every id, draft in result {
     if draft.problems.is_empty() {
-      editing.keeps_untouched(@items[id].value, draft.value, draft.patch, @lists, edits)
+      editing.is_outcome(draft, @items[id].value, @lists, edits)
         and editing.keeps_limits(@items[id].value, draft.value, @items[id].limits, @lists)
         and paths.is_well_keyed(draft.value, @lists)
-        and identical(patches.replayed(@items[id].value, draft.patch.changes), some(draft.value))
     }
   }
 
@@ -229,7 +252,9 @@ fn offenders_of<Id: Key + Copy + Owned>(drafts: Map<Id, editing.Draft>) -> List<
   }
 
   claim every offender in result {
-    drafts.get(offender.id) is some(draft) and not draft.problems.is_empty()
+    drafts.get(offender.id) is some(draft)
+      and not draft.problems.is_empty()
+      and identical(offender.problems, draft.problems)
   }
 
   var offenders = List<Offender<Id>>()
@@ -238,6 +263,11 @@ fn offenders_of<Id: Key + Copy + Owned>(drafts: Map<Id, editing.Draft>) -> List<
   }
 
   offenders
+}
+
+spec fn Selection.explains(self, id: Id, problems: [Problem], edits: [Edit]) -> Bool {
+  @items.get(id) is some(item)
+    and editing.explains(problems, item.value, item.limits, @lists, edits)
 }
 
 pub spec fn Selection.keeps_others(self, before: Selection<Id>, id: Id) -> Bool {

@@ -3,8 +3,8 @@ import ./limits { Limit, Rule, breaches }
 import ./number { Number }
 import ./patch { Action, Change, Patch, replayed, write }
 import ./paths {
-  KeyedList, entry_name, find, find_bad_keys, is_well_keyed, key_at, part_at, path_text, paths_fork,
-  route, routes_fork, steps_fork, steps_to,
+  KeyedList, entry_name, find, find_bad_keys, has_bad_list, is_well_keyed, key_at, part_at,
+  path_text, paths_fork, route, routes_fork, steps_fork, steps_to,
 }
 import ./value { Value }
 
@@ -70,42 +70,73 @@ pub fn Edit.path(self) -> [Text] {
 
 // Each edit sees the result of those before it, and only the last result has to meet the limits.
 pub fn draft_of(original: Value, limits: [Limit], lists: [KeyedList], edits: [Edit]) -> Draft {
+  claim explains(result.problems, original, limits, lists, edits)
   claim if result.problems.is_empty() {
-    keeps_untouched(original, result.value, result.patch, lists, edits)
+    is_outcome(result, original, lists, edits)
+      and keeps_limits(original, result.value, limits, lists)
+      and is_well_keyed(result.value, lists)
   }
 
-  claim if result.problems.is_empty() { keeps_limits(original, result.value, limits, lists) }
-
-  claim if result.problems.is_empty() {
-    identical(replayed(original, result.patch.changes), some(result.value))
-  }
-
-  claim if result.problems.is_empty() { is_well_keyed(result.value, lists) }
-
-  var draft = Draft { value: original }
-  for each_edit in edits {
-    invariant identical(replayed(original, draft.patch.changes), some(draft.value))
-
-    effect = effect_of(each_edit, draft.value, lists)
-    draft.reached.push(effect is not :missed)
-    if draft.carry_out(effect) is some(reason) {
-      draft.problems.push(Problem { path: each_edit.path(), reason })
-      return draft
-    }
-  }
+  var draft = unchecked_draft(original, lists, edits)
+  if not draft.problems.is_empty() { return draft }
 
   if find_bad_keys(draft.value, lists) is some(path) {
     draft.problems.push(Problem { path, reason: :bad_keys })
     return draft
   }
 
-  for limit in limits {
-    for path in breaches(limit, lists, original, draft.value) {
-      draft.problems.push(Problem { path, reason: :limit(limit.rule) })
+  draft.problems = broken_limits(limits, lists, original, draft.value)
+  draft
+}
+
+// Stops at the first edit that the item can't take.
+fn unchecked_draft(original: Value, lists: [KeyedList], edits: [Edit]) -> Draft {
+  claim if result.problems.is_empty() {
+    is_outcome(result, original, lists, edits)
+  } else {
+    after_edits(original, lists, edits) is none
+      and blames_an_edit(result.problems, original, lists, edits)
+  }
+
+  var draft = Draft { value: original }
+  for at, each_edit in edits {
+    invariant draft.problems.is_empty()
+    invariant identical(after_edits(original, lists, edits[..at]), some(draft.value))
+    invariant identical(replayed(original, draft.patch.changes), some(draft.value))
+    invariant keeps_untouched(original, draft.value, draft.patch, lists, edits)
+
+    effect = effect_of(each_edit, draft.value, lists)
+    draft.reached.push(effect is not :missed)
+    if draft.carry_out(effect) is some(reason) {
+      problem = Problem { path: each_edit.path(), reason }
+      prove after_edits(original, lists, edits[..at + 1]) is none
+      prove stops_at(edits[at], edits[..at], original, lists, problem)
+      draft.problems.push(problem)
+      return draft
     }
   }
 
   draft
+}
+
+fn broken_limits(
+  limits: [Limit],
+  lists: [KeyedList],
+  before: Value,
+  after: Value,
+) -> List<Problem> {
+  claim lists_broken_limits(result, limits, lists, before, after)
+
+  var problems = List<Problem>()
+  for at, limit in limits {
+    invariant lists_broken_limits(problems, limits[..at], lists, before, after)
+
+    for path in breaches(limit, lists, before, after) {
+      problems.push(Problem { path, reason: :limit(limit.rule) })
+    }
+  }
+
+  problems
 }
 
 // Returns the reason if the item can't take the effect.
@@ -130,6 +161,10 @@ fn Draft.carry_out(edit self, take effect: Effect) -> Reason? {
 
 fn effect_of(wanted: Edit, item: Value, lists: [KeyedList]) -> Effect {
   claim stays_inside(result, lists, wanted.target(lists))
+  claim if result is :refused(reason) { is_true_of(reason, wanted, item, lists) }
+  claim if result is :change(change) {
+    change.steps == route(lists, wanted.path()) or key_at(lists, wanted.path()) is not none
+  }
 
   path = wanted.path()
   current = find(item, steps_to(lists, path))
@@ -193,6 +228,116 @@ fn has_place(item: Value, lists: [KeyedList], path: [Text]) -> Bool {
   parent_path = path[..path.size - 1]
   parent = find(item, steps_to(lists, parent_path)) else return false
   parent is :record(_) or (parent is :list(_) and key_at(lists, parent_path) is not none)
+}
+
+// The item after one edit, or none if it can't take it. Claims can't call `carry_out`, which edits.
+fn with_edit(item: Value, lists: [KeyedList], wanted: Edit) -> Value? {
+  var draft = Draft { value: item }
+  if draft.carry_out(effect_of(wanted, item, lists)) is none { draft.value } else { none }
+}
+
+// The item after each edit in turn, whatever its limits, or none if it can't take one of them.
+pub spec fn after_edits(item: Value, lists: [KeyedList], edits: [Edit]) -> Value? {
+  claim if result is not none {
+    every n in 0..edits.size { after_edits(item, lists, edits[..n]) is not none }
+  }
+
+  decreases edits.size
+
+  last = edits.last() else return item
+  with_edit(try after_edits(item, lists, edits[..edits.size - 1]), lists, last)
+}
+
+// Whether a draft has the value that the edits give, and a patch that gives it too.
+pub spec fn is_outcome(draft: Draft, item: Value, lists: [KeyedList], edits: [Edit]) -> Bool {
+  identical(after_edits(item, lists, edits), some(draft.value))
+    and identical(replayed(item, draft.patch.changes), some(draft.value))
+    and keeps_untouched(item, draft.value, draft.patch, lists, edits)
+}
+
+// Whether these are the problems to report for an item. That's the first edit that it can't take,
+// or else a list that's left with bad keys, or else every broken limit.
+pub spec fn explains(
+  problems: [Problem],
+  item: Value,
+  limits: [Limit],
+  lists: [KeyedList],
+  edits: [Edit],
+) -> Bool {
+  match after_edits(item, lists, edits) {
+    none => blames_an_edit(problems, item, lists, edits)
+    some(after) if not is_well_keyed(after, lists) => problems is [problem]
+      and problem.reason is :bad_keys
+      and has_bad_list(after, lists, problem.path)
+    some(after) => lists_broken_limits(problems, limits, lists, item, after)
+  }
+}
+
+spec fn blames_an_edit(
+  problems: [Problem],
+  item: Value,
+  lists: [KeyedList],
+  edits: [Edit],
+) -> Bool {
+  problems is [problem]
+    and any at, wanted in edits { stops_at(wanted, edits[..at], item, lists, problem) }
+}
+
+spec fn stops_at(
+  wanted: Edit,
+  earlier: [Edit],
+  item: Value,
+  lists: [KeyedList],
+  problem: Problem,
+) -> Bool {
+  so_far = after_edits(item, lists, earlier) else return false
+  with_edit(so_far, lists, wanted) is none
+    and problem.path == wanted.path()
+    and is_true_of(problem.reason, wanted, so_far, lists)
+}
+
+spec fn is_true_of(reason: Reason, wanted: Edit, item: Value, lists: [KeyedList]) -> Bool {
+  field = part_at(item, route(lists, wanted.path()))
+  key = key_at(lists, wanted.path())
+  match reason {
+    :not_a_number => wanted is :nudge(_, _) and field is some(value) and value is not :number(_)
+    :too_many_digits =>
+      wanted is :nudge(_, amount) and field is some(:number(number)) and number.plus(amount) fails
+    :not_a_keyed_list =>
+      wanted is :add(_, _) and (key is none or field is not (none | some(:null | :list(_))))
+    :bad_keys => wanted is :add(_, entry) and key is some(by) and entry_name(entry, by) is none
+    // This only says that the edit is inside a keyed list. Which edits change a key is tested.
+    :key_changed => key is not none
+      or any step in route(lists, wanted.path()) { step.key is not none }
+    :not_removable => wanted is :remove(path) and path.is_empty()
+    :limit(_) => false
+  }
+}
+
+// Whether each problem is a limit that's broken at its path, and none of those is left out.
+spec fn lists_broken_limits(
+  problems: [Problem],
+  limits: [Limit],
+  lists: [KeyedList],
+  before: Value,
+  after: Value,
+) -> Bool {
+  (every problem in problems {
+    any limit in limits {
+      names(problem, limit) and limit.is_broken_at(problem.path, lists, before, after)
+    }
+  })
+    and every limit in limits {
+      every path: List<Text> {
+        if limit.is_broken_at(path, lists, before, after) {
+          any problem in problems { problem.path == path and names(problem, limit) }
+        }
+      }
+    }
+}
+
+spec fn names(problem: Problem, limit: Limit) -> Bool {
+  problem.reason is :limit(rule) and identical(rule, limit.rule)
 }
 
 // The path of what an edit is aimed at. For `add` that's the one entry, and not its whole list.

@@ -68,6 +68,10 @@ pub fn Patch.applied_to(self, original: Value) -> Value fails Conflict {
 // If this fails, `target` may be partly changed, so give it a copy.
 pub fn write(edit target: Value, steps: [Step], action: Action) fails Misfit {
   claim if succeeds { keeps_the_rest(old target, target, steps) }
+  claim if fails :key_changed {
+    any step in steps { step.key is not none }
+  }
+
   decreases (steps.size, 1)
 
   if steps.is_empty() {
@@ -91,6 +95,10 @@ pub fn write(edit target: Value, steps: [Step], action: Action) fails Misfit {
 fn write_field(edit fields: Map<Text, Value>, steps: [Step], action: Action) fails Misfit {
   require not steps.is_empty()
   claim if succeeds { keeps_the_rest(:record(old fields), :record(fields), steps) }
+  claim if fails :key_changed {
+    any step in steps { step.key is not none }
+  }
+
   decreases (steps.size, 0)
 
   name = steps[0].name
@@ -111,6 +119,10 @@ fn write_field(edit fields: Map<Text, Value>, steps: [Step], action: Action) fai
 fn write_entry(edit entries: List<Value>, steps: [Step], action: Action) fails Misfit {
   require not steps.is_empty()
   claim if succeeds { keeps_the_rest(:list(old entries), :list(entries), steps) }
+  claim if fails :key_changed {
+    any step in steps { step.key is not none }
+  }
+
   decreases (steps.size, 0)
 
   name = steps[0].name
