@@ -3,8 +3,8 @@ import ./limits { Limit, Rule, breaches }
 import ./number { Number }
 import ./patch { Action, Change, Patch, replayed, write }
 import ./paths {
-  KeyedList, entry_name, find, find_bad_keys, has_bad_list, is_well_keyed, key_at, part_at,
-  path_text, paths_fork, route, routes_fork, steps_fork, steps_to,
+  KeyedList, declared_key, entry_name, find, find_bad_keys, has_bad_list, is_well_keyed, key_at,
+  part_at, path_text, paths_fork, route, routes_fork, steps_fork, steps_to,
 }
 import ./value { Value }
 
@@ -298,7 +298,7 @@ spec fn stops_at(
 
 spec fn is_true_of(reason: Reason, wanted: Edit, item: Value, lists: [KeyedList]) -> Bool {
   field = part_at(item, route(lists, wanted.path()))
-  key = key_at(lists, wanted.path())
+  key = declared_key(lists, wanted.path())
   match reason {
     :not_a_number => wanted is :nudge(_, _) and field is some(value) and value is not :number(_)
     :too_many_digits =>
@@ -346,7 +346,7 @@ pub spec fn Edit.target(self, lists: [KeyedList]) -> [Text] {
 }
 
 spec fn entry_target(entry: Value, lists: [KeyedList], path: [Text]) -> [Text] {
-  if key_at(lists, path) is some(key) and entry_name(entry, key) is some(name) {
+  if declared_key(lists, path) is some(key) and entry_name(entry, key) is some(name) {
     path + [Text(name)]
   } else {
     path

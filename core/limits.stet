@@ -3,8 +3,8 @@ part proofs/limits
 
 import ./number { Number, is_less }
 import ./paths {
-  KeyedList, ListKey, absent_below, alike_members, covers, field_at, is_wildcard, key_at, member_at,
-  members,
+  KeyedList, ListKey, absent_below, alike_members, covers, declared_key, field_at, is_wildcard,
+  key_at, member_at, members,
 }
 import ./value { Kind, Value, alike, fields_alike, same, same_field }
 

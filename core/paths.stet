@@ -24,6 +24,8 @@ pub fn is_wildcard(name: Str) -> Bool { name == "*" }
 
 // Returns the key that's declared for a list at `path`. The first declaration that fits wins.
 pub fn key_at(lists: [KeyedList], path: [Text]) -> ListKey? {
+  claim result == declared_key(lists, path)
+
   lists.first_where(list => fits(list.at, path))?.key
 }
 
@@ -213,6 +215,11 @@ fn has_distinct_keys(entries: [Value], key: ListKey) -> Bool {
 
 // The claims are written in terms of these definitions, which are never compiled.
 
+pub spec fn declared_key(lists: [KeyedList], path: [Text]) -> ListKey? {
+  opaque
+  lists[try lists.find_where(list => covers(list.at, path))].key
+}
+
 pub spec fn part_at(value: Value, steps: [Step]) -> Value? {
   if steps.is_empty() { return value }
   part_at(try child(value, steps[0]), steps[1..])
@@ -236,7 +243,7 @@ pub spec fn member_at(parent: Value?, key: ListKey?, name: Text) -> Value? {
   }
 }
 
-spec fn first_named(found: [Member], name: Text) -> Value? {
+pub spec fn first_named(found: [Member], name: Text) -> Value? {
   found[try found.find_where(member => member.name == name)].value
 }
 
@@ -251,7 +258,7 @@ pub spec fn field_at(item: Value, lists: [KeyedList], path: [Text]) -> Value? {
 
   name = path.last() else return item
   parent = path[..path.size - 1]
-  member_at(field_at(item, lists, parent), key_at(lists, parent), name)
+  member_at(field_at(item, lists, parent), declared_key(lists, parent), name)
 }
 
 // Whether every entry has a key, and no two have the same one.
@@ -267,7 +274,7 @@ pub spec fn is_bad_list(value: Value, key: ListKey?) -> Bool {
 }
 
 pub spec fn has_bad_list(item: Value, lists: [KeyedList], path: [Text]) -> Bool {
-  field_at(item, lists, path) is some(field) and is_bad_list(field, key_at(lists, path))
+  field_at(item, lists, path) is some(field) and is_bad_list(field, declared_key(lists, path))
 }
 
 pub spec fn is_well_keyed(item: Value, lists: [KeyedList]) -> Bool {
@@ -316,7 +323,7 @@ pub spec fn steps_fork(a: [Step], b: [Step]) -> Bool {
 }
 
 pub spec fn route(lists: [KeyedList], path: [Text]) -> [Step] {
-  range_list(0, path.size).map(at => Step { name: path[at], key: key_at(lists, path[..at]) })
+  range_list(0, path.size).map(at => Step { name: path[at], key: declared_key(lists, path[..at]) })
 }
 
 // Whether two paths fork, so that neither is the other or lies inside it.

@@ -1,6 +1,11 @@
 // Combines several values into one tree of fields.
+part proofs/view
+
 import ./order { merged_order }
-import ./paths { KeyedList, key_at, members }
+import ./paths {
+  KeyedList, ListKey, Step, child, declared_key, field_at, first_named, has_bad_list, is_bad_list,
+  is_well_keyed, key_at, member_at, members, part_at, route,
+}
 import ./value { Kind, Value, alike, same }
 
 pub type Status =
@@ -28,6 +33,7 @@ pub fn Field.name(self) -> Str {
 // Returns the field at a path below this one, or none if no item has it.
 pub fn Field.at(self, path: [Text]) -> read Field? {
   from self
+  claim identical(result, row_at(self, path))
 
   [name, ..] = path else return self
   (try @children.first_where(field => field.name() == name)).at(path[1..])
@@ -35,17 +41,38 @@ pub fn Field.at(self, path: [Text]) -> read Field? {
 
 // Returns none if there are no values.
 pub fn combine(values: [read Value], lists: [KeyedList]) -> Field? {
-  if values.is_empty() { none } else { field_of(values, values.size, lists, []) }
+  proved require every value in values { is_well_keyed(value, lists) }
+  claim if result is some(root) {
+    root.path.is_empty() and shows(root, values, lists)
+  } else {
+    values.is_empty()
+  }
+
+  proof held_at_root(values, lists)
+  if values.is_empty() {
+    none
+  } else {
+    field_of(values, values.size, lists, [], proof_only(values))
+  }
 }
 
 // `held` has the field's value from each item that has one, out of `total` items.
-fn field_of(held: [read Value], total: Size, lists: [KeyedList], take path: List<Text>) -> Field {
+fn field_of(
+  held: [read Value],
+  total: Size,
+  lists: [KeyedList],
+  take path: List<Text>,
+  items: ProofOnly<List<Value>>,
+) -> Field {
   require not held.is_empty()
+  proved require total == items.size and identical(held, held_at(items, lists, path))
+  proved require every item in items { is_well_keyed(item, lists) }
+  claim result.path == old path and shows(result, items, lists)
 
   kind = held[0].kind()
 
   // allow(may-not-terminate): each level goes one step further into the values.
-  children = children_of(held, total, lists, path)
+  children = children_of(held, total, lists, path, items)
   Field {
     path,
     status: status_of(held, total),
@@ -57,12 +84,7 @@ fn field_of(held: [read Value], total: Size, lists: [KeyedList], take path: List
 
 fn status_of(held: [read Value], total: Size) -> Status {
   require not held.is_empty()
-  claim match result {
-    :shared(common) => held.size >= total and every value in held { alike(value, common) }
-    :mixed => held.size >= total and any value in held { not alike(value, held[0]) }
-    :partial(some(common)) => held.size < total and every value in held { alike(value, common) }
-    :partial(none) => held.size < total and any value in held { not alike(value, held[0]) }
-  }
+  claim is_status_of(result, held, total)
 
   agree = held.all(value => same(value, held[0]))
   if held.size < total {
@@ -74,17 +96,93 @@ fn status_of(held: [read Value], total: Size) -> Status {
   }
 }
 
-fn children_of(held: [read Value], total: Size, lists: [KeyedList], path: [Text]) -> List<Field> {
-  key = key_at(lists, path)
+fn children_of(
+  held: [read Value],
+  total: Size,
+  lists: [KeyedList],
+  path: [Text],
+  items: ProofOnly<List<Value>>,
+) -> List<Field> {
+  proved require total == items.size and identical(held, held_at(items, lists, path))
+  proved require every item in items { is_well_keyed(item, lists) }
+  claim are_rows_below(result, items, lists, path)
+  claim every row in result { shows(row, items, lists) }
+
+  proof held_lists_are_good(items, lists, path)
+  lineup = line_up(held, key_at(lists, path))
+  prove every name: Text {
+    identical(
+      held_at(items, lists, path + [name]),
+      children_named(held, declared_key(lists, path), name),
+    )
+  } by {
+    held_below(items, lists, path, name)
+  }
+
+  order = merged_order(lineup.names, lineup.sequences)
+  var children = List<Field>()
+  children.reserve(order.size)
+  for done, at in order {
+    invariant children.size == done
+    invariant every i, row in children {
+      row.path == path + [lineup.names[order[i]]] and shows(row, items, lists)
+    }
+
+    children.push(field_of(lineup.groups[at], total, lists, path + [lineup.names[at]], items))
+  }
+
+  children
+}
+
+// The fields and entries of several values, grouped by name.
+type Lineup {
+  names: List<Text>,
+  groups: List<List<read Value>>,
+  // The order of each list's entries, as positions in `names`.
+  sequences: List<List<Size>>,
+}
+
+fn line_up(parents: [read Value], key: ListKey?) -> Lineup {
+  from parents
+  proved require every parent in parents { not is_bad_list(parent, key) }
+  claim result.groups.size == result.names.size and result.names.all_distinct(name => name)
+  claim every at, group in result.groups {
+    not group.is_empty() and identical(group, children_named(parents, key, result.names[at]))
+  }
+
+  claim every name: Text {
+    result.names.has(name) or children_named(parents, key, name).is_empty()
+  }
+
   var positions = Map<Text, Size>(), groups = List<List<read Value>>()
   var sequences = List<List<Size>>()
-  for parent in held {
+  for done, parent in parents {
+    invariant is_index(positions, groups)
+    invariant every name: Text {
+      identical(group_named(positions, groups, name), children_named(parents[..done], key, name))
+    }
+
     // A list with no key can't be lined up, so it's shown whole.
     is_list = parent is :list(_)
     if is_list and key is none { continue }
 
     var sequence = List<Size>()
-    for member in members(parent, key) {
+    found = members(parent, key)
+    prove every name: Text {
+      identical(member_at(parent, key, name), child(parent, Step { name, key }))
+    } by {
+      child_is_member(parent, key, name)
+    }
+
+    for count, member in found {
+      invariant is_index(positions, groups)
+      invariant every name: Text {
+        identical(
+          group_named(positions, groups, name),
+          children_named(parents[..done], key, name) + listed(first_named(found[..count], name)),
+        )
+      }
+
       at: Size = positions.get_or_insert(member.name, groups.size)
       if at == groups.size { groups.push([]) }
       groups[at].push(member.value)
@@ -94,6 +192,62 @@ fn children_of(held: [read Value], total: Size, lists: [KeyedList], path: [Text]
     if is_list { sequences.push(sequence) }
   }
 
-  names = positions.keys()
-  merged_order(names, sequences).map(at => field_of(groups[at], total, lists, path + [names[at]]))
+  Lineup { names: positions.keys(), groups, sequences }
+}
+
+// The claims judge the code above by these definitions, so keep the two apart.
+
+// The value at a path, from each item that has one there.
+pub spec fn held_at(items: [Value], lists: [KeyedList], path: [Text]) -> [Value] {
+  items.flat_map(item => listed(part_at(item, route(lists, path))))
+}
+
+spec fn listed(field: Value?) -> [Value] {
+  if field is some(value) { [value] } else { [] }
+}
+
+// Whether a row, and each row below it, tells the truth about the items.
+pub spec fn shows(row: Field, items: [Value], lists: [KeyedList]) -> Bool {
+  sums_up(row, held_at(items, lists, row.path), items.size)
+    and are_rows_below(row.children, items, lists, row.path)
+    and every below in row.children { shows(below, items, lists) }
+}
+
+pub spec fn sums_up(row: Field, held: [Value], total: Int) -> Bool {
+  not held.is_empty()
+    and row.holders == held.size
+    and is_status_of(row.status, held, total)
+    and if every value in held { value.kind() == held[0].kind() } {
+      row.kind == held[0].kind()
+    } else {
+      row.kind is none
+    }
+}
+
+spec fn is_status_of(status: Status, held: [Value], total: Int) -> Bool {
+  match status {
+    :shared(common) => held.size >= total and every value in held { alike(value, common) }
+    :mixed => held.size >= total and any value in held { not alike(value, held[0]) }
+    :partial(some(common)) => held.size < total and every value in held { alike(value, common) }
+    :partial(none) => held.size < total and any value in held { not alike(value, held[0]) }
+  }
+}
+
+// Whether there's one row for each name that any item has directly below `path`.
+spec fn are_rows_below(rows: [Field], items: [Value], lists: [KeyedList], path: [Text]) -> Bool {
+  rows.all_distinct(row => row.path)
+    and (every row in rows {
+      row.path.size == path.size + 1 and path.is_prefix_of(row.path)
+    })
+    and every name: Text {
+      held_at(items, lists, path + [name]).is_empty()
+        or any row in rows { row.path == path + [name] }
+    }
+}
+
+pub spec fn row_at(row: Field, path: [Text]) -> Field? {
+  decreases path.size
+
+  name = path.first() else return row
+  row_at(row.children[try row.children.find_where(below => below.name() == name)], path[1..])
 }

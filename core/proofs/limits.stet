@@ -21,8 +21,8 @@ spec fn breaks_below(
 
   wanted = limit.at[start.size]
   name = path[start.size]
-  was = member_at(before, key_at(lists, start), name)
-  now = member_at(after, key_at(lists, start), name)
+  was = member_at(before, declared_key(lists, start), name)
+  now = member_at(after, declared_key(lists, start), name)
   next = start + [name]
   if wanted != "*" {
     name == wanted and breaks_below(limit, lists, next, path, was, now, is_new)
@@ -102,7 +102,7 @@ proof fn unchanged_breaks_nothing(
 
   if start.size < path.size {
     name = path[start.size]
-    key = key_at(lists, start)
+    key = declared_key(lists, start)
     was = member_at(before, key, name)
     now = member_at(after, key, name)
     alike_members(before, after, key, name)

@@ -1,0 +1,101 @@
+// Why the values that are gathered for a row are those that the items have at its path.
+part of view
+
+spec fn children_named(parents: [Value], key: ListKey?, name: Text) -> [Value] {
+  parents.flat_map(parent => listed(child(parent, Step { name, key })))
+}
+
+spec fn is_index(positions: Map<Text, Size>, groups: [List<Value>]) -> Bool {
+  positions.size == groups.size
+    and (every at, entry in positions.entry_list() { entry.value == at })
+    and every group in groups { not group.is_empty() }
+}
+
+spec fn group_named(positions: Map<Text, Size>, groups: [List<Value>], name: Text) -> [Value] {
+  if positions.get(name) is some(at) and at < groups.size { groups[at] } else { [] }
+}
+
+proof fn held_at_root(items: [Value], lists: [KeyedList]) {
+  claim identical(held_at(items, lists, []), items)
+}
+
+proof fn held_below(items: [Value], lists: [KeyedList], path: [Text], name: Text) {
+  claim identical(
+    held_at(items, lists, path + [name]),
+    children_named(held_at(items, lists, path), declared_key(lists, path), name),
+  )
+  decreases items.size
+
+  if items.last() is some(last) {
+    held_below(items[..items.size - 1], lists, path, name)
+    part_below(last, lists, path, name)
+  }
+}
+
+proof fn part_below(item: Value, lists: [KeyedList], path: [Text], name: Text) {
+  spec step = Step { name, key: declared_key(lists, path) }
+
+  claim identical(
+    part_at(item, route(lists, path + [name])),
+    if part_at(item, route(lists, path)) is some(parent) { child(parent, step) } else { none },
+  )
+
+  prove route(lists, path + [name]) == route(lists, path) + [step]
+  one_more_step(item, route(lists, path), step)
+}
+
+proof fn one_more_step(item: Value, steps: [Step], step: Step) {
+  claim identical(
+    part_at(item, steps + [step]),
+    if part_at(item, steps) is some(parent) { child(parent, step) } else { none },
+  )
+  decreases steps.size
+
+  if steps.size > 0 and child(item, steps[0]) is some(next) {
+    prove (steps + [step])[1..] == steps[1..] + [step]
+    one_more_step(next, steps[1..], step)
+  }
+}
+
+proof fn child_is_member(parent: Value, key: ListKey?, name: Text) {
+  require not is_bad_list(parent, key)
+  require parent is not :list(_) or key is not none
+  claim identical(member_at(parent, key, name), child(parent, Step { name, key }))
+}
+
+proof fn part_is_field(item: Value, lists: [KeyedList], path: [Text]) {
+  require is_well_keyed(item, lists)
+  claim if part_at(item, route(lists, path)) is some(part) {
+    identical(field_at(item, lists, path), some(part))
+      and not is_bad_list(part, declared_key(lists, path))
+  }
+
+  decreases path.size
+
+  prove not has_bad_list(item, lists, path)
+
+  if path.last() is some(name) {
+    above = path[..path.size - 1]
+    prove path == above + [name]
+    part_is_field(item, lists, above)
+    part_below(item, lists, above, name)
+    if part_at(item, route(lists, above)) is some(parent)
+        and (parent is not :list(_) or declared_key(lists, above) is not none) {
+      child_is_member(parent, declared_key(lists, above), name)
+    }
+  }
+}
+
+proof fn held_lists_are_good(items: [Value], lists: [KeyedList], path: [Text]) {
+  require every item in items { is_well_keyed(item, lists) }
+  claim every value in held_at(items, lists, path) {
+    not is_bad_list(value, declared_key(lists, path))
+  }
+
+  decreases items.size
+
+  if items.last() is some(last) {
+    held_lists_are_good(items[..items.size - 1], lists, path)
+    part_is_field(last, lists, path)
+  }
+}
