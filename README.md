@@ -94,9 +94,9 @@ The proofs about a selection are checked with Int ids, and cover calls that retu
 - An accepted edit breaks no item's limit, at any field that the limit covers. A field that met a
   rule still meets it, and a locked one is as it was. Comparing two numbers, and telling whether one
   is whole, are only tested.
-- A field is marked as shared only if all of the values gathered for it are equal, and there are as
-  many as there are items. It's marked as mixed only if two of them differ. Gathering them is only
-  tested.
+- The view has one row for each field that any item has, and no others, and `at` finds it by its
+  path. The row's `holders`, `kind` and `status` are true of the values that the items have there. So
+  it's shared only if every item has that value, and mixed only if they all have it and two differ.
 
-The rest is only tested, mostly against a plain model: what each edit does, that the view has every
-field, the order of its rows, the arithmetic, and JSON.
+The rest is only tested, mostly against a plain model: what each edit does, the order of the view's
+rows, the arithmetic, and JSON.

@@ -88,12 +88,25 @@ pub fn Selection.size(self) -> Size { @items.size }
 
 // Returns the ids in ascending order. Whatever lists the items goes by this, so that nothing
 // depends on the order that they were selected in.
-pub fn Selection.ids(self) -> List<Id> { @items.keys().sorted() }
+pub fn Selection.ids(self) -> List<Id> {
+  claim result.size == @items.size and every id: Id { result.has(id) == @items.has(id) }
+
+  @items.keys().sorted()
+}
 
 pub fn Selection.value(self, id: Id) -> read Value? { @items.get(id)?.value }
 
 // Returns the form for the items as they are now, or none if nothing is selected.
-pub fn Selection.view(self) -> Field? { view.combine(@values_in_order(), @lists) }
+pub fn Selection.view(self) -> Field? {
+  claim (result is none) == (@size() == 0)
+  claim if result is some(root) {
+    view.shows(root, @values_in_order(), @lists) and every path: List<Text> {
+      view.is_row_for(root.at(path), path, @values_in_order(), @lists)
+    }
+  }
+
+  view.combine(@values_in_order(), @lists)
+}
 
 fn Selection.values_in_order(self) -> List<read Value> {
   claim result.size == @ids().size
@@ -287,4 +300,46 @@ pub proof fn order_is_ignored(a: Selection<Int>, b: Selection<Int>) {
 
   same_members_sorted(a.ids(), b.ids(), (x, y) => x < y)
   prove identical(a.values_in_order(), b.values_in_order())
+}
+
+// No item's field is left out of the view, and a row's status is true of the items one by one.
+pub proof fn view_is_true(selection: Selection<Int>, root: Field, path: List<Text>) {
+  require identical(selection.view(), some(root))
+
+  spec ids = selection.ids()
+
+  claim match root.at(path)?.status {
+    none => every id in ids { selection.part(id, path) is none }
+    some(:shared(common)) => every id in ids {
+      selection.part(id, path) is some(own) and values.alike(own, common)
+    }
+    some(:mixed) => every a in ids { selection.part(a, path) is not none } and any a in ids {
+      any b in ids {
+        not values.fields_alike(selection.part(a, path), selection.part(b, path))
+      }
+    }
+    some(:partial(_)) => (any id in ids { selection.part(id, path) is none })
+      and any id in ids { selection.part(id, path) is not none }
+  }
+
+  items = selection.values_in_order()
+  held = view.held_at(items, selection.lists, path)
+  view.held_by_each(items, selection.lists, path)
+  prove view.is_row_for(root.at(path), path, items, selection.lists)
+  prove every at, id in ids {
+    identical(
+      selection.part(id, path),
+      paths.part_at(items[at], paths.route(selection.lists, path)),
+    )
+  }
+
+  prove every value in held {
+    any id in ids { identical(selection.part(id, path), some(value)) }
+  }
+
+  prove held.is_empty() or any id in ids { identical(selection.part(id, path), some(held[0])) }
+}
+
+pub spec fn Selection.part(self, id: Id, path: [Text]) -> Value? {
+  paths.part_at(try @value(id), paths.route(@lists, path))
 }

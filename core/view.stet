@@ -43,17 +43,21 @@ pub fn Field.at(self, path: [Text]) -> read Field? {
 pub fn combine(values: [read Value], lists: [KeyedList]) -> Field? {
   proved require every value in values { is_well_keyed(value, lists) }
   claim if result is some(root) {
-    root.path.is_empty() and shows(root, values, lists)
+    shows(root, values, lists)
+      and every path: List<Text> { is_row_for(row_at(root, path), path, values, lists) }
   } else {
     values.is_empty()
   }
 
+  if values.is_empty() { return none }
+
   proof held_at_root(values, lists)
-  if values.is_empty() {
-    none
-  } else {
-    field_of(values, values.size, lists, [], proof_only(values))
+  root = field_of(values, values.size, lists, [], proof_only(values))
+  prove every path: List<Text> { is_row_for(row_at(root, path), path, values, lists) } by {
+    rows_are_found(root, values, lists, path)
   }
+
+  root
 }
 
 // `held` has the field's value from each item that has one, out of `total` items.
@@ -213,7 +217,17 @@ pub spec fn shows(row: Field, items: [Value], lists: [KeyedList]) -> Bool {
     and every below in row.children { shows(below, items, lists) }
 }
 
-pub spec fn sums_up(row: Field, held: [Value], total: Int) -> Bool {
+// Whether this is what looking up `path` should find. That's nothing only if no item has it.
+pub spec fn is_row_for(found: Field?, path: [Text], items: [Value], lists: [KeyedList]) -> Bool {
+  held = held_at(items, lists, path)
+  if found is some(row) {
+    row.path == path and sums_up(row, held, items.size)
+  } else {
+    held.is_empty()
+  }
+}
+
+spec fn sums_up(row: Field, held: [Value], total: Int) -> Bool {
   not held.is_empty()
     and row.holders == held.size
     and is_status_of(row.status, held, total)
@@ -239,10 +253,18 @@ spec fn are_rows_below(rows: [Field], items: [Value], lists: [KeyedList], path: 
     and (every row in rows {
       row.path.size == path.size + 1 and path.is_prefix_of(row.path)
     })
-    and every name: Text {
-      held_at(items, lists, path + [name]).is_empty()
-        or any row in rows { row.path == path + [name] }
-    }
+    and every name: Text { has_row_if_held(rows, items, lists, path, name) }
+}
+
+spec fn has_row_if_held(
+  rows: [Field],
+  items: [Value],
+  lists: [KeyedList],
+  path: [Text],
+  name: Text,
+) -> Bool {
+  opaque
+  held_at(items, lists, path + [name]).is_empty() or any row in rows { row.path == path + [name] }
 }
 
 pub spec fn row_at(row: Field, path: [Text]) -> Field? {

@@ -99,3 +99,59 @@ proof fn held_lists_are_good(items: [Value], lists: [KeyedList], path: [Text]) {
     part_is_field(last, lists, path)
   }
 }
+
+proof fn rows_are_found(row: Field, items: [Value], lists: [KeyedList], rest: [Text]) {
+  require shows(row, items, lists)
+  require every name in rest { name.size <= Size.max_items() and is_utf8(name) }
+  claim is_row_for(row_at(row, rest), row.path + rest, items, lists)
+  decreases rest.size
+
+  if rest.first() is some(name) {
+    next = row.path + [name]
+    prove next + rest[1..] == row.path + rest
+    prove every below in row.children { (below.name() == name) == (below.path == next) }
+    if row.children.find_where(below => below.name() == name) is some(at) {
+      rows_are_found(row.children[at], items, lists, rest[1..])
+    } else {
+      prove every below in row.children { below.path != next }
+      prove are_rows_below(row.children, items, lists, row.path)
+      prove has_row_if_held(row.children, items, lists, row.path, name)
+      prove held_at(items, lists, row.path + [name]).is_empty()
+      nothing_below(items, lists, next, rest[1..])
+    }
+  }
+}
+
+proof fn nothing_below(items: [Value], lists: [KeyedList], path: [Text], rest: [Text]) {
+  require held_at(items, lists, path).is_empty()
+  claim held_at(items, lists, path + rest).is_empty()
+  decreases rest.size
+
+  if rest.first() is some(name) {
+    prove path + [name] + rest[1..] == path + rest
+    held_below(items, lists, path, name)
+    nothing_below(items, lists, path + [name], rest[1..])
+  }
+}
+
+// What `held_at` means, item by item.
+pub proof fn held_by_each(items: [Value], lists: [KeyedList], path: [Text]) {
+  spec held = held_at(items, lists, path)
+  spec steps = route(lists, path)
+
+  claim held.size <= items.size
+  claim (held.size == items.size) == every item in items { part_at(item, steps) is not none }
+  claim every item in items {
+    if part_at(item, steps) is some(part) {
+      any value in held { identical(value, part) }
+    }
+  }
+
+  claim every value in held {
+    any item in items { identical(part_at(item, steps), some(value)) }
+  }
+
+  decreases items.size
+
+  if items.size > 0 { held_by_each(items[..items.size - 1], lists, path) }
+}
