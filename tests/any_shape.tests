@@ -1,0 +1,149 @@
+// Runs a Selection beside the model in plain.tests, on items of any shape.
+import multiedit { Edit, Problem, Selection, Value }
+import ./dice { Dice }
+import ./plain { Plain }
+
+type Session {
+  dice: Dice,
+  plain: Plain,
+  selection: Selection<Int>,
+  items: Map<Int, Value> = Map(),
+  // What has come up so far, to show that the draws reach every rule.
+  seen: Set<Text> = Set(),
+}
+
+// What the model says of one item and a batch. If `any_one`, just one of the problems is reported.
+data Verdict { value: Value, problems: List<Problem> = [], any_one: Bool = false }
+
+fn played(seed: u32) -> Session {
+  var dice = Dice(seed)
+  lists = dice.lists()
+  var session = Session { dice, plain: Plain { lists }, selection: Selection<Int>.new(lists) }
+  for step in 0..16 {
+    match if step < 3 { 0 } else { session.dice.below(12) } {
+      0 | 1 => session.select()
+      2 => session.deselect()
+      else => session.apply()
+    }
+
+    expect session.selection.ids() == session.items.keys().sorted()
+    for id, item in session.items { expect session.selection.value(id) == item }
+  }
+
+  session
+}
+
+fn Session.known_paths(self) -> List<List<Text>> {
+  [List<Text>()] + @items.values().flat_map(item => @plain.fields(item, positions: true).keys())
+}
+
+fn Session.select(edit self) {
+  id = @dice.below(4)
+  value = @drawn_item()
+  bad_lists = @plain.bad_lists(value)
+  @selection.select(id, value) catch bad {
+    expect bad_lists.has(bad.path)
+    return
+  }
+
+  expect bad_lists.is_empty()
+  @items[id] = value
+}
+
+// Half are an edit away from another item, so that some fields are shared.
+fn Session.drawn_item(edit self) -> Value {
+  if @items.is_empty() or @dice.below(2) == 0 { return @dice.record(3, false) }
+  other = @dice.pick(@items.values())
+  wanted = @dice.edit_for(@plain.fields(other).keys())
+  if @plain.outcome(other, wanted) is :made(value) { value } else { other }
+}
+
+fn Session.deselect(edit self) {
+  id = @dice.below(4)
+  expect @selection.deselect(id) == @items.swap_remove(id)
+}
+
+fn Session.verdict(self, id: Int, edits: [Edit], edit reached: Set<Int>) -> Verdict {
+  var value = @items[id]
+  for at, wanted in edits {
+    match @plain.outcome(value, wanted) {
+      :missed => continue
+      :made(next) => value = next
+      :refused(reason) => return Verdict {
+        value,
+        problems: [Problem { path: wanted.path(), reason }],
+      }
+    }
+
+    reached.add(at)
+  }
+
+  problems = @plain.bad_lists(value).map(path => Problem { path, reason: :bad_keys })
+  Verdict { value, problems, any_one: true }
+}
+
+fn Verdict.check(self, reported: [Problem]) {
+  expect reported.all(problem => @problems.has(problem))
+  expect reported.size == if @any_one { 1 } else { @problems.size }
+}
+
+fn Session.apply(edit self) {
+  known = @known_paths()
+  edits = List.filled_by(@dice.pick([1, 1, 1, 2, 3]), _ => @dice.edit_for(known))
+  ids = @items.keys().sorted()
+  var reached = Set<Int>(), verdicts = Map<Int, Verdict>()
+  for id in ids { verdicts[id] = @verdict(id, edits, edit reached) }
+  offenders = ids.filter(id => not verdicts[id].problems.is_empty())
+  missed = List.filled_by(edits.size, at => at).first_where(at => not reached.has(at))
+
+  patches = @selection.apply(edits) catch refusal {
+    match refusal {
+      :offenders(named) => {
+        expect named.map(offender => offender.id) == offenders and named.size > 0
+        for offender in named {
+          verdicts[offender.id].check(offender.problems)
+          for problem in offender.problems { @seen.add(case_of("{problem.reason}")) }
+        }
+      }
+      :no_such_field(path) => {
+        expect offenders.is_empty() and missed is some(at) and edits[at].path() == path
+        @seen.add("no_such_field")
+      }
+    }
+
+    return
+  }
+
+  expect offenders.is_empty() and missed is none and patches.keys() == ids
+  for id in ids {
+    expect patches[id].applied_to(@items[id]) == verdicts[id].value
+    if edits is [wanted] {
+      expect patches[id].is_empty() == (verdicts[id].value == @items[id])
+      if not patches[id].is_empty() { @seen.add(case_of("{wanted}")) }
+    }
+
+    @items[id] = verdicts[id].value
+  }
+}
+
+fn case_of(printed: Str) -> Text { printed.trim_prefix(":").cut('(').0 }
+
+test "a Selection agrees with the model on items of any shape" (seed: u32) { _ = played(seed) }
+
+test "three hundred sessions make every edit, and meet every refusal" {
+  var seen = Set<Text>()
+  for seed in 0..300 { seen.add_all(played(u32(seed)).seen) }
+  expect seen == Set.of([
+    Text("set"),
+    "put",
+    "nudge",
+    "add",
+    "remove",
+    "no_such_field",
+    "not_a_number",
+    "not_a_keyed_list",
+    "bad_keys",
+    "key_changed",
+    "not_removable",
+  ])
+}

@@ -1,0 +1,130 @@
+// A slow model of items of any shape, written from README.md and NOTES.md. It takes the package's
+// types, and none of its logic.
+import multiedit { Edit, KeyedList, ListKey, Number, Reason, Value }
+
+pub data Plain { lists: List<KeyedList> }
+
+pub type Fields = Map<List<Text>, Value>
+
+pub type Outcome = missed | made(Value) | refused(Reason)
+
+pub fn is_match(pattern: [Text], path: [Text]) -> Bool {
+  pattern.size == path.size and every at, name in pattern { name == "*" or name == path[at] }
+}
+
+fn Plain.key(self, path: [Text]) -> ListKey? {
+  @lists.filter(list => is_match(list.at, path)).first()?.key
+}
+
+fn name_of(entry: Value, key: ListKey?) -> Text? {
+  match (key, entry) {
+    (some(:itself), :text(text)) => text
+    (some(:itself), :number(number)) => "{number}"
+    (some(:field(name)), :record(fields)) => name_of(try fields.get(name), :itself)
+    else => none
+  }
+}
+
+// The numbers that are drawn are all exact as floats.
+pub fn float_of(field: Value?) -> F64? {
+  if field is some(:number(number)) { number.to_float() } else { none }
+}
+
+// Every field of an item by its path. With `positions`, that includes what's in a list with no key.
+pub fn Plain.fields(self, item: Value, positions: Bool = false) -> Fields {
+  var fields = Fields()
+  @add_fields(item, [], positions, edit fields)
+  fields
+}
+
+fn Plain.add_fields(self, value: Value, path: [Text], positions: Bool, edit fields: Fields) {
+  // Partway through a batch, two entries may have the same key. The first one counts.
+  if fields.has(path) { return }
+  fields[path] = value
+  if value is :record(inner) {
+    for name, field in inner { @add_fields(field, path + [name], positions, edit fields) }
+  }
+
+  :list(entries) = value else return
+  for at, entry in entries {
+    name: Text? = if positions and @key(path) is none { "{at}" } else { name_of(entry, @key(path)) }
+    if name is some(known) { @add_fields(entry, path + [known], positions, edit fields) }
+  }
+}
+
+// The paths of the lists with bad keys, leaving out any that's inside another.
+pub fn Plain.bad_lists(self, item: Value) -> List<List<Text>> {
+  var found = List<List<Text>>()
+  for path, value in @fields(item, positions: true) {
+    :list(entries) = value else continue
+    if @key(path) is none or found.any(outer => is_within(path, outer)) { continue }
+    names = entries.map(entry => name_of(entry, @key(path)))
+    if names.any(name => name is none or names.count(other => other == name) > 1) {
+      found.push(path)
+    }
+  }
+
+  found
+}
+
+pub fn is_within(path: [Text], outer: [Text]) -> Bool { path.first_items(outer.size) == outer }
+
+pub fn Plain.outcome(self, item: Value, wanted: Edit) -> Outcome {
+  path = wanted.path()
+  fields = @fields(item)
+  current: Value? = fields.get(path)
+  if current is none {
+    above = path[..path.size - 1]
+    has_place = fields.get(above) is some(:record(_))
+      or (fields.get(above) is some(:list(_)) and @key(above) is not none)
+    if not has_place or wanted is :set(_, _) | :nudge(_, _) | :remove(_) { return :missed }
+  }
+
+  replacement: Value? = match wanted {
+    :set(_, value) | :put(_, value) => value
+    :nudge(_, amount) => {
+      start = float_of(current) else return :refused(:not_a_number)
+      :number(Number.from_float(start + (amount.to_float() else panic("it's small"))))
+    }
+    :add(_, entry) => {
+      if @key(path) is none { return :refused(:not_a_keyed_list) }
+      name = name_of(entry, @key(path)) else return :refused(:bad_keys)
+      match current {
+        none | some(:null) => :list([entry])
+        some(:list(entries)) =>
+          :list(if fields.has(path + [name]) { entries } else { entries + [entry] })
+        else => return :refused(:not_a_keyed_list)
+      }
+    }
+    :remove(_) => none
+  }
+
+  @replaced(fields, path, replacement)
+}
+
+// Rebuilds an item from one of its fields up to the top.
+fn Plain.replaced(self, fields: Fields, path: [Text], replacement: Value?) -> Outcome {
+  name = path.last()
+    else return if replacement is some(item) { :made(item) } else { :refused(:not_removable) }
+  above = path[..path.size - 1]
+  parent: Value = match fields[above] {
+    :record(inner) => {
+      var changed = inner
+      if replacement is some(value) { changed[name] = value } else { _ = changed.swap_remove(name) }
+      :record(changed)
+    }
+    :list(entries) => {
+      key = @key(above)
+      if replacement is some(value) and name_of(value, key) != name {
+        return :refused(:key_changed)
+      }
+
+      at = entries.find_where(entry => name_of(entry, key) == name) else entries.size
+      middle: List<Value> = if replacement is some(value) { [value] } else { [] }
+      :list(entries[..at] + middle + entries[min(at + 1, entries.size)..])
+    }
+    else => panic("only a record or a list has fields")
+  }
+
+  @replaced(fields, above, parent)
+}
