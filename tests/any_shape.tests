@@ -1,5 +1,5 @@
 // Runs a Selection beside the model in plain.tests, on items of any shape.
-import multiedit { Edit, Problem, Selection, Value }
+import multiedit { Edit, Limit, Problem, Reason, Selection, Value }
 import ./dice { Dice }
 import ./plain { Plain }
 
@@ -8,6 +8,7 @@ type Session {
   plain: Plain,
   selection: Selection<Int>,
   items: Map<Int, Value> = Map(),
+  limits: Map<Int, List<Limit>> = Map(),
   // What has come up so far, to show that the draws reach every rule.
   seen: Set<Text> = Set(),
 }
@@ -41,13 +42,16 @@ fn Session.select(edit self) {
   id = @dice.below(4)
   value = @drawn_item()
   bad_lists = @plain.bad_lists(value)
-  @selection.select(id, value) catch bad {
+  known = @plain.fields(value, positions: true).keys()
+  limits = List.filled_by(@dice.below(5), _ => @dice.limit(known))
+  @selection.select(id, value, limits) catch bad {
     expect bad_lists.has(bad.path)
     return
   }
 
   expect bad_lists.is_empty()
   @items[id] = value
+  @limits[id] = limits
 }
 
 // Half are an edit away from another item, so that some fields are shared.
@@ -78,13 +82,24 @@ fn Session.verdict(self, id: Int, edits: [Edit], edit reached: Set<Int>) -> Verd
     reached.add(at)
   }
 
-  problems = @plain.bad_lists(value).map(path => Problem { path, reason: :bad_keys })
-  Verdict { value, problems, any_one: true }
+  bad_lists = @plain.bad_lists(value).map(path => Problem { path, reason: :bad_keys })
+  if not bad_lists.is_empty() { return Verdict { value, problems: bad_lists, any_one: true } }
+
+  problems = @limits[id].flat_map(limit => {
+    @plain.breaches(limit, @items[id], value)
+      .map(path => Problem { path, reason: :limit(limit.rule) })
+  })
+
+  Verdict { value, problems }
 }
 
 fn Verdict.check(self, reported: [Problem]) {
-  expect reported.all(problem => @problems.has(problem))
-  expect reported.size == if @any_one { 1 } else { @problems.size }
+  if @any_one {
+    expect reported is [problem] and @problems.has(problem)
+  } else {
+    expect reported.map(problem => "{problem}").sorted()
+      == @problems.map(problem => "{problem}").sorted()
+  }
 }
 
 fn Session.apply(edit self) {
@@ -102,7 +117,7 @@ fn Session.apply(edit self) {
         expect named.map(offender => offender.id) == offenders and named.size > 0
         for offender in named {
           verdicts[offender.id].check(offender.problems)
-          for problem in offender.problems { @seen.add(case_of("{problem.reason}")) }
+          for problem in offender.problems { @seen.add(name_of(problem.reason)) }
         }
       }
       :no_such_field(path) => {
@@ -126,6 +141,21 @@ fn Session.apply(edit self) {
   }
 }
 
+fn name_of(reason: Reason) -> Text {
+  match reason {
+    :limit(:at_least(_)) => "at_least"
+    :limit(:at_most(_)) => "at_most"
+    :limit(:whole_number) => "whole_number"
+    :limit(:min_size(_)) => "min_size"
+    :limit(:max_size(_)) => "max_size"
+    :limit(:one_of(_)) => "one_of"
+    :limit(:kind(_)) => "kind"
+    :limit(:required) => "required"
+    :limit(:locked) => "locked"
+    else => case_of("{reason}")
+  }
+}
+
 fn case_of(printed: Str) -> Text { printed.trim_prefix(":").cut('(').0 }
 
 test "a Selection agrees with the model on items of any shape" (seed: u32) { _ = played(seed) }
@@ -145,5 +175,14 @@ test "three hundred sessions make every edit, and meet every refusal" {
     "bad_keys",
     "key_changed",
     "not_removable",
+    "at_least",
+    "at_most",
+    "whole_number",
+    "min_size",
+    "max_size",
+    "one_of",
+    "kind",
+    "required",
+    "locked",
   ])
 }

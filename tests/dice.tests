@@ -1,6 +1,6 @@
 // Draws items of any shape, and edits that mostly land on their fields. Generated types seldom
 // line a path up with an item, so these are drawn from a seed.
-import multiedit { Edit, KeyedList, Number, Value }
+import multiedit { Edit, KeyedList, Kind, Limit, Number, Rule, Value }
 import random
 
 pub type Dice { rng: random.Rng }
@@ -65,4 +65,21 @@ pub fn Dice.edit_for(edit self, known: [List<Text>]) -> Edit {
       :add(if @below(2) == 0 { path } else { [@pick(names)] }, entry)
     }
   }
+}
+
+pub fn Dice.limit(edit self, known: [List<Text>]) -> Limit {
+  at = @path(known).map(name => if @below(3) == 0 { Text("*") } else { name })
+  rule: Rule = match @below(10) {
+    0 => :at_least(@number())
+    1 => :at_most(@number())
+    2 => :whole_number
+    3 => :min_size(@below(4))
+    4 => :max_size(@below(3))
+    5 => :one_of(List.filled_by(6, _ => @value(0)))
+    6 => :kind(@pick(Kind.all))
+    7 => :locked
+    else => :required
+  }
+
+  Limit { at, rule }
 }

@@ -1,6 +1,6 @@
 // A slow model of items of any shape, written from README.md and NOTES.md. It takes the package's
 // types, and none of its logic.
-import multiedit { Edit, KeyedList, ListKey, Number, Reason, Value }
+import multiedit { Edit, KeyedList, Kind, Limit, ListKey, Number, Reason, Rule, Value }
 
 pub data Plain { lists: List<KeyedList> }
 
@@ -127,4 +127,65 @@ fn Plain.replaced(self, fields: Fields, path: [Text], replacement: Value?) -> Ou
   }
 
   @replaced(fields, above, parent)
+}
+
+// The paths at which a change to an item breaks a limit.
+pub fn Plain.breaches(self, limit: Limit, before: Value, after: Value) -> List<List<Text>> {
+  was = @fields(before, positions: true)
+  now = @fields(after, positions: true)
+  if limit.rule is :required { return lost_fields(limit.at, was, now) }
+
+  covered = Set.of(was.keys() + now.keys()).keys().filter(path => is_match(limit.at, path))
+  changed = covered.filter(path => was.get(path) != now.get(path))
+  if limit.rule is :locked { return changed }
+
+  changed.filter(path => {
+    further = excess(limit.rule, now.get(path)) else return true
+    further > (excess(limit.rule, was.get(path)) else 0.0)
+  })
+}
+
+// Whatever the last "*" matches has to keep its required field, or to bring it if it's new.
+fn lost_fields(pattern: [Text], was: Fields, now: Fields) -> List<List<Text>> {
+  split = (pattern.find_last_where(name => name == "*") else -1) + 1
+  now.keys().filter(owner => is_match(pattern[..split], owner)).filter_map(owner => {
+    path = owner + pattern[split..]
+    if not now.has(path) and (was.has(path) or not was.has(owner)) { path } else { none }
+  })
+}
+
+// How far a field is outside a rule. It's none if the field is outside by no amount, as when it's
+// of the wrong kind.
+fn excess(rule: Rule, field: Value?) -> F64? {
+  value = field else return 0.0
+  size: Int? = match value {
+    :text(text) => text.char_list().size
+    :list(entries) => entries.size
+    :record(fields) => fields.size
+    else => none
+  }
+
+  amount = match rule {
+    :at_least(low) => (try low.to_float()) - try float_of(value)
+    :at_most(high) => (try float_of(value)) - try high.to_float()
+    :min_size(low) => F64(low - try size)
+    :max_size(high) => F64((try size) - high)
+    :whole_number => if float_of(value) is some(x) and x == x.floor() { 0.0 } else { return none }
+    :one_of(choices) => if choices.has(value) { 0.0 } else { return none }
+    :kind(kind) => if kind_of(value) == kind { 0.0 } else { return none }
+    :required | :locked => panic("those are about changes")
+  }
+
+  max(amount, 0.0)
+}
+
+pub fn kind_of(value: Value) -> Kind {
+  match value.text()[0] {
+    'n' => :null
+    't' | 'f' => :bool
+    '"' => :text
+    '[' => :list
+    '{' => :record
+    else => :number
+  }
 }
