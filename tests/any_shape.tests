@@ -1,7 +1,7 @@
 // Runs a Selection beside the model in plain.tests, on items of any shape.
 import multiedit { Edit, Limit, Problem, Reason, Selection, Value }
 import ./dice { Dice }
-import ./plain { Plain }
+import ./plain { Plain, check_row }
 
 type Session {
   dice: Dice,
@@ -29,9 +29,26 @@ fn played(seed: u32) -> Session {
 
     expect session.selection.ids() == session.items.keys().sorted()
     for id, item in session.items { expect session.selection.value(id) == item }
+    session.check_view()
   }
 
   session
+}
+
+fn Session.check_view(edit self) {
+  view = @selection.view() else {
+    expect @items.is_empty()
+    return
+  }
+
+  check_row(view, [], @items.values().map(item => @plain.fields(item)))
+  for path in @known_paths() {
+    is_held = @items.any((_, item) => @plain.fields(item).has(path))
+    expect view.at(path)?.path == if is_held { some(path) } else { none }
+    if @items.size > 1 and path.size > 1 and view.at(path) is some(row) {
+      @seen.add(case_of("{row.status}"))
+    }
+  }
 }
 
 fn Session.known_paths(self) -> List<List<Text>> {
@@ -160,7 +177,7 @@ fn case_of(printed: Str) -> Text { printed.trim_prefix(":").cut('(').0 }
 
 test "a Selection agrees with the model on items of any shape" (seed: u32) { _ = played(seed) }
 
-test "three hundred sessions make every edit, and meet every refusal" {
+test "three hundred sessions make every edit, and meet every refusal and status" {
   var seen = Set<Text>()
   for seed in 0..300 { seen.add_all(played(u32(seed)).seen) }
   expect seen == Set.of([
@@ -184,5 +201,8 @@ test "three hundred sessions make every edit, and meet every refusal" {
     "kind",
     "required",
     "locked",
+    "shared",
+    "mixed",
+    "partial",
   ])
 }

@@ -1,6 +1,8 @@
 // A slow model of items of any shape, written from README.md and NOTES.md. It takes the package's
 // types, and none of its logic.
-import multiedit { Edit, KeyedList, Kind, Limit, ListKey, Number, Reason, Rule, Value }
+import multiedit {
+  Edit, Field, KeyedList, Kind, Limit, ListKey, Number, Reason, Rule, Status, Value,
+}
 
 pub data Plain { lists: List<KeyedList> }
 
@@ -8,7 +10,7 @@ pub type Fields = Map<List<Text>, Value>
 
 pub type Outcome = missed | made(Value) | refused(Reason)
 
-pub fn is_match(pattern: [Text], path: [Text]) -> Bool {
+fn is_match(pattern: [Text], path: [Text]) -> Bool {
   pattern.size == path.size and every at, name in pattern { name == "*" or name == path[at] }
 }
 
@@ -26,7 +28,7 @@ fn name_of(entry: Value, key: ListKey?) -> Text? {
 }
 
 // The numbers that are drawn are all exact as floats.
-pub fn float_of(field: Value?) -> F64? {
+fn float_of(field: Value?) -> F64? {
   if field is some(:number(number)) { number.to_float() } else { none }
 }
 
@@ -179,7 +181,7 @@ fn excess(rule: Rule, field: Value?) -> F64? {
   max(amount, 0.0)
 }
 
-pub fn kind_of(value: Value) -> Kind {
+fn kind_of(value: Value) -> Kind {
   match value.text()[0] {
     'n' => :null
     't' | 'f' => :bool
@@ -188,4 +190,42 @@ pub fn kind_of(value: Value) -> Kind {
     '{' => :record
     else => :number
   }
+}
+
+// Expects a row, and those below it, to be true of the items' fields.
+pub fn check_row(row: Field, path: [Text], items: [Fields]) {
+  held: List<Value> = items.filter_map(fields => fields.get(path)).map(value => copy value)
+  common: Value? = if held.all(value => value == held[0]) { held[0] } else { none }
+  status: Status = match common {
+    _ if held.size < items.size => :partial(common)
+    some(value) => :shared(value)
+    none => :mixed
+  }
+
+  kinds = Set.of(held.map(value => kind_of(value))).keys()
+  expect row.path == path and row.status == status and row.holders == held.size
+  expect row.kind == if kinds is [kind] { some(kind) } else { none }
+
+  names = row.children.map(child => Text(child.name()))
+  all_names = Set.of(items.flat_map(fields => names_below(fields, path))).keys().sorted()
+  orders = items
+    .filter(fields => fields.get(path) is some(:list(_)))
+    .map(fields => names_below(fields, path))
+  expect names.sorted() == all_names
+  if agreed_order(all_names, orders) is some(order) { expect names == order }
+  for child in row.children { check_row(child, path + [Text(child.name())], items) }
+}
+
+fn names_below(fields: Fields, path: [Text]) -> List<Text> {
+  fields.keys()
+    .filter(other => other.size == path.size + 1 and is_within(other, path))
+    .map(other => other[path.size])
+}
+
+// Keeps taking the first name that no list has behind another. It's none if the lists conflict.
+fn agreed_order(names: [Text], orders: [List<Text>]) -> List<Text>? {
+  if names.is_empty() { return [] }
+  next = try names.first_where(name => orders.all(order => (order.find(name) else 0) == 0))
+  rest = orders.map(order => order.filter(name => name != next))
+  [next] + try agreed_order(names.filter(name => name != next), rest)
 }
