@@ -1,7 +1,7 @@
 // Runs a Selection beside the model in plain.tests, on items of any shape.
-import multiedit { Edit, Limit, Problem, Reason, Selection, Value }
+import multiedit { Edit, Limit, Patch, Problem, Reason, Selection, Value }
 import ./dice { Dice }
-import ./plain { Plain, check_row }
+import ./plain { Plain, check_row, is_within }
 
 type Session {
   dice: Dice,
@@ -154,8 +154,40 @@ fn Session.apply(edit self) {
       if not patches[id].is_empty() { @seen.add(case_of("{wanted}")) }
     }
 
+    @check_late_patch(patches[id], edits, @items[id], verdicts[id].value)
     @items[id] = verdicts[id].value
   }
+}
+
+// Someone else edits another field of the original before the patch gets to it. Both changes stay.
+fn Session.check_late_patch(edit self, patch: Patch, edits: [Edit], original: Value, ours: Value) {
+  targets = edits.map(wanted => @plain.target(wanted))
+  other: Edit = if edits[0] is :add(path, _) {
+    :add(path, if @dice.below(2) == 0 { @dice.value(0) } else { @dice.record(1, true) })
+  } else {
+    @dice.edit_for(@plain.fields(original).keys())
+  }
+
+  if not is_apart(@plain.target(other), targets) { return }
+  :made(theirs) = @plain.outcome(original, other) else return
+  if not @plain.bad_lists(theirs).is_empty() { return }
+
+  merged = @plain.fields(patch.applied_to(theirs))
+  our_fields = @plain.fields(ours)
+  their_fields = @plain.fields(theirs)
+  for path in merged.keys() + our_fields.keys() + their_fields.keys() {
+    if is_apart(path, targets) { expect merged.get(path) == their_fields.get(path) }
+    if targets.any(target => is_within(path, target)) {
+      expect merged.get(path) == our_fields.get(path)
+    }
+  }
+
+  makes_list = patch.changes.any(change => change.action is :add(_))
+  if makes_list and other is :add(_, _) { @seen.add("two new lists") }
+}
+
+fn is_apart(path: [Text], others: [List<Text>]) -> Bool {
+  not others.any(other => is_within(path, other) or is_within(other, path))
 }
 
 fn name_of(reason: Reason) -> Text {
@@ -204,5 +236,6 @@ test "three hundred sessions make every edit, and meet every refusal and status"
     "shared",
     "mixed",
     "partial",
+    "two new lists",
   ])
 }

@@ -104,6 +104,12 @@ pub fn Plain.outcome(self, item: Value, wanted: Edit) -> Outcome {
   @replaced(fields, path, replacement)
 }
 
+// The path of the one field or entry that an edit is aimed at.
+pub fn Plain.target(self, wanted: Edit) -> List<Text> {
+  :add(path, entry) = wanted else return wanted.path()
+  if name_of(entry, @key(path)) is some(name) { path + [name] } else { path }
+}
+
 // Rebuilds an item from one of its fields up to the top.
 fn Plain.replaced(self, fields: Fields, path: [Text], replacement: Value?) -> Outcome {
   name = path.last()
