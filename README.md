@@ -90,7 +90,9 @@ The proofs about a selection are checked with Int ids, and cover calls that retu
   That's the first edit that it can't take, with that edit's path and a reason that holds there, or
   else a list that would have bad keys, or else every limit that it would break, at every path.
   It's only tested that an edit which should be refused is, when `:key_changed` is the right reason,
-  when an edit reaches no item, and that nothing is listed twice.
+  and that nothing is listed twice.
+- A batch with no offenders is accepted, unless one of its edits reaches no item. Then
+  `:no_such_field` has that edit's path.
 - An accepted edit breaks no item's limit, at any field that the limit covers. A field that met a
   rule still meets it, and a locked one is as it was. Comparing two numbers, and telling whether one
   is whole, are only tested.

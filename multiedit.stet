@@ -194,8 +194,13 @@ pub fn Selection.apply(edit self, edits: [Edit]) -> Map<Id, Patch> fails Refusal
     }
   }
 
+  // The only other refusal is of an edit that no item has anywhere to take.
   claim if fails :no_such_field(path) {
-    any wanted in edits { wanted.path() == path }
+    any at, wanted in edits { wanted.path() == path and not @is_reached_by(edits, at) }
+  }
+
+  claim if succeeds {
+    every at in 0..edits.size { (old self).is_reached_by(edits, at) }
   }
 
   drafts = @drafts(edits)
@@ -276,6 +281,10 @@ fn offenders_of<Id: Key + Copy + Owned>(drafts: Map<Id, editing.Draft>) -> List<
   }
 
   offenders
+}
+
+spec fn Selection.is_reached_by(self, edits: [Edit], at: Int) -> Bool {
+  any _, item in @items { editing.is_reached_by(item.value, @lists, edits, at) }
 }
 
 spec fn Selection.explains(self, id: Id, problems: [Problem], edits: [Edit]) -> Bool {

@@ -101,6 +101,8 @@ fn unchecked_draft(original: Value, lists: [KeyedList], edits: [Edit]) -> Draft 
   var draft = Draft { value: original }
   for at, each_edit in edits {
     invariant draft.problems.is_empty()
+    invariant draft.reached.size == at
+      and every n in 0..at { draft.reached[n] == is_reached_by(original, lists, edits, n) }
     invariant identical(after_edits(original, lists, edits[..at]), some(draft.value))
     invariant identical(replayed(original, draft.patch.changes), some(draft.value))
     invariant keeps_untouched(original, draft.value, draft.patch, lists, edits)
@@ -161,6 +163,7 @@ fn Draft.carry_out(edit self, take effect: Effect) -> Reason? {
 
 fn effect_of(wanted: Edit, item: Value, lists: [KeyedList]) -> Effect {
   claim stays_inside(result, lists, wanted.target(lists))
+  claim (result is :missed) == not reaches(wanted, item, lists)
   claim if result is :refused(reason) { is_true_of(reason, wanted, item, lists) }
   claim if result is :change(change) {
     change.steps == route(lists, wanted.path()) or key_at(lists, wanted.path()) is not none
@@ -253,6 +256,30 @@ pub spec fn is_outcome(draft: Draft, item: Value, lists: [KeyedList], edits: [Ed
   identical(after_edits(item, lists, edits), some(draft.value))
     and identical(replayed(item, draft.patch.changes), some(draft.value))
     and keeps_untouched(item, draft.value, draft.patch, lists, edits)
+    and tells_reach(draft.reached, item, lists, edits)
+}
+
+spec fn tells_reach(reached: [Bool], item: Value, lists: [KeyedList], edits: [Edit]) -> Bool {
+  reached.size == edits.size
+    and every at in 0..edits.size { reached[at] == is_reached_by(item, lists, edits, at) }
+}
+
+// Whether an item has somewhere to take one edit of a batch, when its turn comes.
+pub spec fn is_reached_by(item: Value, lists: [KeyedList], edits: [Edit], at: Int) -> Bool {
+  0 <= at < edits.size
+    and after_edits(item, lists, edits[..at]) is some(so_far)
+    and reaches(edits[at], so_far, lists)
+}
+
+spec fn reaches(wanted: Edit, item: Value, lists: [KeyedList]) -> Bool {
+  path = wanted.path()
+  if path.is_empty() or part_at(item, route(lists, path)) is not none { return true }
+  above = path[..path.size - 1]
+  wanted is :put(_, _) | :add(_, _) and match part_at(item, route(lists, above)) {
+    some(:record(_)) => true
+    some(:list(_)) => declared_key(lists, above) is not none
+    else => false
+  }
 }
 
 // Whether these are the problems to report for an item. That's the first edit that it can't take,
