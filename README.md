@@ -85,7 +85,7 @@ The proofs about a selection are checked with Int ids, and cover calls that retu
 - In a selected item, each entry of a keyed list always has a key of its own. `select` refuses just
   the items that break this, and names a list that does.
 - A refused edit changes nothing. An accepted one gives every item a patch, and makes each edit of
-  the batch once, in order. What one edit does to its own field is only tested.
+  the batch once, in order. Each edit does to its own field what the table above says.
 - The offenders are exactly the items that can't take the edits, and what's said of each is true.
   That's the first edit that it can't take, with that edit's path and a reason that holds there, or
   else a list that would have bad keys, or else every limit that it would break, at every path.
@@ -100,5 +100,5 @@ The proofs about a selection are checked with Int ids, and cover calls that retu
   path. The row's `holders`, `kind` and `status` are true of the values that the items have there. So
   it's shared only if every item has that value, and mixed only if they all have it and two differ.
 
-The rest is only tested, mostly against a plain model: what each edit does, the order of the view's
+The rest is only tested, mostly against a plain model: the order of the view's
 rows, the arithmetic, and JSON.

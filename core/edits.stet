@@ -3,10 +3,11 @@ import ./limits { Limit, Rule, breaches }
 import ./number { Number }
 import ./patch { Action, Change, Patch, replayed, write }
 import ./paths {
-  KeyedList, declared_key, entry_name, find, find_bad_keys, has_bad_list, is_well_keyed, key_at,
-  part_at, path_text, paths_fork, route, routes_fork, steps_fork, steps_to,
+  KeyedList, declared_key, ends_in_bad_list, entry_name, find, find_bad_keys, has_bad_list,
+  is_well_keyed, key_at, part_at, part_below, path_text, paths_fork, route, routes_fork, steps_fork,
+  steps_to,
 }
-import ./value { Value }
+import ./value { Value, alike, same_field }
 
 // Each edit starts with a path. An item that has nowhere to take an edit is left alone, so a field
 // that only some items have is edited in just those.
@@ -176,7 +177,7 @@ fn effect_of(wanted: Edit, item: Value, lists: [KeyedList]) -> Effect {
   }
 
   match wanted {
-    :set(_, value) | :put(_, value) => if current == value {
+    :set(_, value) | :put(_, value) => if same_field(current, value) {
       :unchanged
     } else {
       changing(lists, path, :put(value))
@@ -235,8 +236,37 @@ fn has_place(item: Value, lists: [KeyedList], path: [Text]) -> Bool {
 
 // The item after one edit, or none if it can't take it. Claims can't call `carry_out`, which edits.
 fn with_edit(item: Value, lists: [KeyedList], wanted: Edit) -> Value? {
+  claim if result is some(after) { is_done(wanted, item, after, lists) }
+
+  proof if wanted is :add(path, entry)
+      and declared_key(lists, path) is some(key)
+      and entry_name(entry, key) is some(name) {
+    part_below(item, lists, path, name)
+  }
+
   var draft = Draft { value: item }
   if draft.carry_out(effect_of(wanted, item, lists)) is none { draft.value } else { none }
+}
+
+// Whether an edit has done its job on the field that it's aimed at.
+spec fn is_done(wanted: Edit, before: Value, after: Value, lists: [KeyedList]) -> Bool {
+  if not reaches(wanted, before, lists) { return identical(after, before) }
+
+  steps = route(lists, wanted.target(lists))
+  was = part_at(before, steps)
+  now = part_at(after, steps)
+  match wanted {
+    :set(_, value) | :put(_, value) =>
+      now is some(held) and (identical(held, value) or alike(held, value))
+    :nudge(_, amount) =>
+      was is some(:number(start)) and now is some(:number(sum)) and sum_of(start, amount) == sum
+    :add(path, entry) => wanted.target(lists) != path and identical(now, some(was else entry))
+    :remove(_) => now is none or ends_in_bad_list(before, steps)
+  }
+}
+
+fn sum_of(a: Number, b: Number) -> Number? {
+  a.plus(b) catch _ { return none }
 }
 
 // The item after each edit in turn, whatever its limits, or none if it can't take one of them.
@@ -328,8 +358,9 @@ spec fn is_true_of(reason: Reason, wanted: Edit, item: Value, lists: [KeyedList]
   key = declared_key(lists, wanted.path())
   match reason {
     :not_a_number => wanted is :nudge(_, _) and field is some(value) and value is not :number(_)
-    :too_many_digits =>
-      wanted is :nudge(_, amount) and field is some(:number(number)) and number.plus(amount) fails
+    :too_many_digits => wanted is :nudge(_, amount)
+      and field is some(:number(number))
+      and sum_of(number, amount) is none
     :not_a_keyed_list =>
       wanted is :add(_, _) and (key is none or field is not (none | some(:null | :list(_))))
     :bad_keys => wanted is :add(_, entry) and key is some(by) and entry_name(entry, by) is none

@@ -277,6 +277,15 @@ pub spec fn has_bad_list(item: Value, lists: [KeyedList], path: [Text]) -> Bool 
   field_at(item, lists, path) is some(field) and is_bad_list(field, declared_key(lists, path))
 }
 
+// Whether the last step is taken in a list with bad keys.
+pub spec fn ends_in_bad_list(value: Value, steps: [Step]) -> Bool {
+  decreases steps.size
+
+  step = steps.first() else return false
+  if steps.size == 1 { return is_bad_list(value, step.key) }
+  child(value, step) is some(next) and ends_in_bad_list(next, steps[1..])
+}
+
 pub spec fn is_well_keyed(item: Value, lists: [KeyedList]) -> Bool {
   every path: List<Text> { not has_bad_list(item, lists, path) }
 }
@@ -342,5 +351,30 @@ pub proof fn routes_fork(lists: [KeyedList], a: [Text], b: [Text], depth: Int) {
 
   if depth < a.size and depth < b.size and a[depth] == b[depth] {
     routes_fork(lists, a, b, depth + 1)
+  }
+}
+
+pub proof fn part_below(item: Value, lists: [KeyedList], path: [Text], name: Text) {
+  spec step = Step { name, key: declared_key(lists, path) }
+
+  claim identical(
+    part_at(item, route(lists, path + [name])),
+    if part_at(item, route(lists, path)) is some(parent) { child(parent, step) } else { none },
+  )
+
+  prove route(lists, path + [name]) == route(lists, path) + [step]
+  one_more_step(item, route(lists, path), step)
+}
+
+proof fn one_more_step(item: Value, steps: [Step], step: Step) {
+  claim identical(
+    part_at(item, steps + [step]),
+    if part_at(item, steps) is some(parent) { child(parent, step) } else { none },
+  )
+  decreases steps.size
+
+  if steps.size > 0 and child(item, steps[0]) is some(next) {
+    prove (steps + [step])[1..] == steps[1..] + [step]
+    one_more_step(next, steps[1..], step)
   }
 }

@@ -4,7 +4,7 @@ part proofs/view
 import ./order { merged_order }
 import ./paths {
   KeyedList, ListKey, Step, child, declared_key, field_at, first_named, has_bad_list, is_bad_list,
-  is_well_keyed, key_at, member_at, members, part_at, route,
+  is_well_keyed, key_at, member_at, members, part_at, part_below, route,
 }
 import ./value { Kind, Value, alike, same }
 

@@ -32,31 +32,6 @@ proof fn held_below(items: [Value], lists: [KeyedList], path: [Text], name: Text
   }
 }
 
-proof fn part_below(item: Value, lists: [KeyedList], path: [Text], name: Text) {
-  spec step = Step { name, key: declared_key(lists, path) }
-
-  claim identical(
-    part_at(item, route(lists, path + [name])),
-    if part_at(item, route(lists, path)) is some(parent) { child(parent, step) } else { none },
-  )
-
-  prove route(lists, path + [name]) == route(lists, path) + [step]
-  one_more_step(item, route(lists, path), step)
-}
-
-proof fn one_more_step(item: Value, steps: [Step], step: Step) {
-  claim identical(
-    part_at(item, steps + [step]),
-    if part_at(item, steps) is some(parent) { child(parent, step) } else { none },
-  )
-  decreases steps.size
-
-  if steps.size > 0 and child(item, steps[0]) is some(next) {
-    prove (steps + [step])[1..] == steps[1..] + [step]
-    one_more_step(next, steps[1..], step)
-  }
-}
-
 proof fn child_is_member(parent: Value, key: ListKey?, name: Text) {
   require not is_bad_list(parent, key)
   require parent is not :list(_) or key is not none
