@@ -345,8 +345,6 @@ pub proof fn view_is_true(selection: Selection<Int>, root: Field, path: List<Tex
   prove every value in held {
     any id in ids { identical(selection.part(id, path), some(value)) }
   }
-
-  prove held.is_empty() or any id in ids { identical(selection.part(id, path), some(held[0])) }
 }
 
 pub spec fn Selection.part(self, id: Id, path: [Text]) -> Value? {

@@ -131,9 +131,7 @@ fn broken_limits(
   claim lists_broken_limits(result, limits, lists, before, after)
 
   var problems = List<Problem>()
-  for at, limit in limits {
-    invariant lists_broken_limits(problems, limits[..at], lists, before, after)
-
+  for limit in limits {
     for path in breaches(limit, lists, before, after) {
       problems.push(Problem { path, reason: :limit(limit.rule) })
     }

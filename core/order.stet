@@ -13,8 +13,6 @@ pub fn merged_order(names: [Text], sequences: [List<Size>]) -> List<Size> {
 
   var nodes = List.filled(names.size, Node {})
   for sequence in sequences {
-    invariant nodes.size == names.size and every node in nodes { not node.is_placed }
-
     for at in 1..sequence.size {
       nodes[sequence[at - 1]].followers.push(sequence[at])
       nodes[sequence[at]].earlier_count += 1
@@ -30,8 +28,6 @@ pub fn merged_order(names: [Text], sequences: [List<Size>]) -> List<Size> {
 
   // A name is queued again each time that its count drops, so its older entries are passed over.
   while queue.pop((a, b) => a < b) is some((_, _, at)) {
-    invariant nodes.size == names.size and order.all_distinct(each => each)
-    invariant every each in order { each < names.size }
     invariant every each, node in nodes { node.is_placed == order.has(each) }
     invariant every each, node in nodes { node.is_placed or is_queued(queue, each) }
 

@@ -190,7 +190,6 @@ fn has_bad_keys(
   prove every other: List<Text> {
     if leads_to(start, pattern, other) { not has_bad_list(item, lists, other) }
   } by {
-    prove other[..start.size + 1] == start + [other[start.size]]
     absent_below(item, lists, other, start.size + 1)
   }
 
@@ -202,7 +201,6 @@ fn has_distinct_keys(entries: [Value], key: ListKey) -> Bool {
 
   var names = Set<Str>()
   for at, entry in entries {
-    invariant has_own_keys(entries[..at], key)
     invariant every name: Text {
       names.has(name) == any earlier in entries[..at] { is_named(earlier, key, name) }
     }
@@ -374,7 +372,6 @@ proof fn one_more_step(item: Value, steps: [Step], step: Step) {
   decreases steps.size
 
   if steps.size > 0 and child(item, steps[0]) is some(next) {
-    prove (steps + [step])[1..] == steps[1..] + [step]
     one_more_step(next, steps[1..], step)
   }
 }

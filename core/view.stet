@@ -51,7 +51,6 @@ pub fn combine(values: [read Value], lists: [KeyedList]) -> Field? {
 
   if values.is_empty() { return none }
 
-  proof held_at_root(values, lists)
   root = field_of(values, values.size, lists, [], proof_only(values))
   prove every path: List<Text> { is_row_for(row_at(root, path), path, values, lists) } by {
     rows_are_found(root, values, lists, path)

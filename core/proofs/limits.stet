@@ -69,12 +69,6 @@ proof fn search_is_exact(
 
   if depth < path.size and path.size == limit.at.size {
     next = path[..depth + 1]
-    prove start + [path[depth]] == next
-    absent_below(before, lists, path, depth + 1)
-    absent_below(after, lists, path, depth + 1)
-    absent_below(before, lists, next, depth)
-    prove has_matches(before, lists, limit.at, next)
-      == (not is_new and (limit.at[depth] != "*" or field_at(before, lists, next) is not none))
     goes_on = if limit.at[depth] == "*" {
       limit.rule is :locked or field_at(after, lists, next) is not none
     } else {

@@ -15,10 +15,6 @@ spec fn group_named(positions: Map<Text, Size>, groups: [List<Value>], name: Tex
   if positions.get(name) is some(at) and at < groups.size { groups[at] } else { [] }
 }
 
-proof fn held_at_root(items: [Value], lists: [KeyedList]) {
-  claim identical(held_at(items, lists, []), items)
-}
-
 proof fn held_below(items: [Value], lists: [KeyedList], path: [Text], name: Text) {
   claim identical(
     held_at(items, lists, path + [name]),
@@ -47,11 +43,8 @@ proof fn part_is_field(item: Value, lists: [KeyedList], path: [Text]) {
 
   decreases path.size
 
-  prove not has_bad_list(item, lists, path)
-
   if path.last() is some(name) {
     above = path[..path.size - 1]
-    prove path == above + [name]
     part_is_field(item, lists, above)
     part_below(item, lists, above, name)
     if part_at(item, route(lists, above)) is some(parent)
@@ -83,15 +76,10 @@ proof fn rows_are_found(row: Field, items: [Value], lists: [KeyedList], rest: [T
 
   if rest.first() is some(name) {
     next = row.path + [name]
-    prove next + rest[1..] == row.path + rest
-    prove every below in row.children { (below.name() == name) == (below.path == next) }
     if row.children.find_where(below => below.name() == name) is some(at) {
       rows_are_found(row.children[at], items, lists, rest[1..])
     } else {
-      prove every below in row.children { below.path != next }
-      prove are_rows_below(row.children, items, lists, row.path)
       prove has_row_if_held(row.children, items, lists, row.path, name)
-      prove held_at(items, lists, row.path + [name]).is_empty()
       nothing_below(items, lists, next, rest[1..])
     }
   }
@@ -103,7 +91,6 @@ proof fn nothing_below(items: [Value], lists: [KeyedList], path: [Text], rest: [
   decreases rest.size
 
   if rest.first() is some(name) {
-    prove path + [name] + rest[1..] == path + rest
     held_below(items, lists, path, name)
     nothing_below(items, lists, path + [name], rest[1..])
   }
