@@ -75,30 +75,45 @@ shapes, and about a second for 100,000.
 
 ## What's proved
 The proofs about a selection are checked with Int ids, and cover calls that return.
+
+**Edits**
 - A field that no edit is at, above or below keeps its value in every item, and in your original when
-  you apply the patch. An `:add` is at just its one entry, so the list keeps its others. Looking a
-  field up by its path is only tested.
-- An item's patch always fits the value that the item had, and turns it into exactly the value that
-  the selection now holds.
-- The view depends only on which value each id has, and not on the order of selecting. Selecting or
-  deselecting one item leaves the others as they were.
-- In a selected item, each entry of a keyed list always has a key of its own. `select` refuses just
-  the items that break this, and names a list that does.
-- A refused edit changes nothing. An accepted one gives every item a patch, and makes each edit of
-  the batch once, in order. Each edit does to its own field what the table above says.
-- The offenders are exactly the items that can't take the edits, and what's said of each is true.
-  That's the first edit that it can't take, with that edit's path and a reason that holds there, or
-  else a list that would have bad keys, or else every limit that it would break, at every path.
-  It's only tested that an edit which should be refused is, when `:key_changed` is the right reason,
-  and that nothing is listed twice.
+  you apply the patch. An `:add` is at just its one entry, so the list keeps its others.
+- An accepted batch makes each edit once, in order, and each does to its own field what the table
+  above says. That leaves out a `:remove` from a list whose keys the batch has just made bad.
+- Every item gets a patch. It fits the value that the item had, and turns it into exactly the value
+  that the selection now holds.
+- An accepted batch breaks no item's limit, at any field that the limit covers. A locked field is as
+  it was. A field that met a rule still meets it, though a required one may go along with the entry
+  that a `"*"` matched.
+- Each entry of a selected item's keyed lists always has a key of its own. `select` refuses just the
+  items that break this, and names a list that does.
+
+**Refusals**
+- A refused batch changes nothing.
+- The offenders are exactly the items that can't take the batch. Each is reported for the first edit
+  that it can't take, with that edit's path and a reason that's true there, or else for a list that
+  would have bad keys, or else for every limit that it would break, at every path, and no others.
+  For `:key_changed`, it's only proved that the edit is at or inside a place declared as a keyed list.
 - A batch with no offenders is accepted, unless one of its edits reaches no item. Then
   `:no_such_field` has that edit's path.
-- An accepted edit breaks no item's limit, at any field that the limit covers. A field that met a
-  rule still meets it, and a locked one is as it was. Comparing two numbers, and telling whether one
-  is whole, are only tested.
-- The view has one row for each field that any item has, and no others, and `at` finds it by its
-  path. The row's `holders`, `kind` and `status` are true of the values that the items have there. So
-  it's shared only if every item has that value, and mixed only if they all have it and two differ.
 
-The rest is only tested, mostly against a plain model: the order of the view's
-rows, the arithmetic, and JSON.
+**The view**
+- It has one row for each field that any item has, and no others, and `at` finds it by its path.
+- A row's `holders`, `kind` and `status` are true of the values that the items have there. So it's
+  shared only if every item has that value, and mixed only if they all have it and two differ.
+- It depends only on which value each id has, and not on the order of selecting. Selecting or
+  deselecting one item leaves the others as they were.
+
+## What's only tested
+The proofs share a few small jobs with the code, and so take them on trust: reading an entry's key,
+finding one field or entry by its name, telling a value's kind, and adding, comparing and telling
+whole numbers. They also take it that the package's own comparison of values agrees with `==`.
+
+Nothing is proved about the order of a list's entries after an edit, of the view's rows or of the
+offenders, about a problem being listed only once, or about messages and JSON. Nor is it proved that
+a patch fits an original that has changed since, or that no call panics.
+
+Examples test these, and so do two plain models. One has items of a fixed shape. The other, in
+tests/plain.tests, has items of any shape with every edit and rule, and also applies each patch to
+an original that someone else has edited.

@@ -138,7 +138,7 @@ pub Refusal<Id: Shown> is Shown {
 }
 
 // Makes the edits in order, to every item or to none. Returns a patch for each item, which is
-// empty if that item didn't change.
+// empty if no edit changed that item.
 pub fn Selection.apply(edit self, edits: [Edit]) -> Map<Id, Patch> fails Refusal<Id> {
   spec before = old @items
 
@@ -347,6 +347,7 @@ pub proof fn view_is_true(selection: Selection<Int>, root: Field, path: List<Tex
   }
 }
 
+// One item's field, or none if it doesn't have it.
 pub spec fn Selection.part(self, id: Id, path: [Text]) -> Value? {
   paths.part_at(try @value(id), paths.route(@lists, path))
 }

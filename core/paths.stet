@@ -232,6 +232,7 @@ pub spec fn label(entry: Value, key: ListKey?, at: Int) -> [u8] {
   }
 }
 
+// A field or an entry, by the name that `members` gives it.
 pub spec fn member_at(parent: Value?, key: ListKey?, name: Text) -> Value? {
   match try parent {
     :record(fields) => fields.get(name)

@@ -59,7 +59,8 @@ pub fn combine(values: [read Value], lists: [KeyedList]) -> Field? {
   root
 }
 
-// `held` has the field's value from each item that has one, out of `total` items.
+// `held` has the field's value from each item that has one, out of `total` items. `items` is
+// all of them, for the claims to refer to.
 fn field_of(
   held: [read Value],
   total: Size,
