@@ -116,4 +116,5 @@ a patch fits an original that has changed since, or that no call panics.
 
 Examples test these, and so do two plain models. One has items of a fixed shape. The other, in
 tests/plain.tests, has items of any shape with every edit and rule, and also applies each patch to
-an original that someone else has edited.
+an original that someone else has edited. test/import.sh releases the example above as a separate
+program.

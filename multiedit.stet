@@ -37,8 +37,11 @@ pub type Selection<Id: Key + Ordered + Copy + Owned> {
   pub readonly lists: List<KeyedList>,
   items: Map<Id, Item>,
 }
-  // Each entry of a keyed list has a key of its own, so a path names at most one field of an item.
-  claim every _, item in @items { paths.is_well_keyed(item.value, @lists) }
+  // A new selection is well keyed, and stays so. A claim on the type itself would be shorter, but
+  // every importer's release would have to prove it again.
+  claim every pub method {
+    if (old self).is_well_keyed() { @is_well_keyed() }
+  }
 
 type Item { value: Value, limits: List<Limit> }
 
@@ -53,6 +56,8 @@ pub BadKeys is Shown {
 
 // `lists` says which lists are lined up by key. Any other list is compared and set as a whole.
 pub fn Selection.new(take lists: List<KeyedList> = []) -> Selection<Id> {
+  claim result.is_well_keyed()
+
   Selection { lists, items: Map() }
 }
 
@@ -99,7 +104,7 @@ pub fn Selection.value(self, id: Id) -> read Value? { @items.get(id)?.value }
 // Returns the form for the items as they are now, or none if nothing is selected.
 pub fn Selection.view(self) -> Field? {
   claim (result is none) == (@size() == 0)
-  claim if result is some(root) {
+  claim if @is_well_keyed() and result is some(root) {
     view.shows(root, @values_in_order(), @lists) and every path: List<Text> {
       view.is_row_for(root.at(path), path, @values_in_order(), @lists)
     }
@@ -219,7 +224,6 @@ pub fn Selection.apply(edit self, edits: [Edit]) -> Map<Id, Patch> fails Refusal
 fn Selection.adopt(edit self, take drafts: Map<Id, editing.Draft>) -> Map<Id, Patch> {
   spec before = old @items
 
-  proved require every _, draft in drafts { paths.is_well_keyed(draft.value, @lists) }
   claim identical(@lists, old @lists)
   claim every id: Id {
     @items.has(id) == before.has(id) and result.has(id) == (old drafts).has(id)
@@ -283,6 +287,11 @@ fn offenders_of<Id: Key + Copy + Owned>(drafts: Map<Id, editing.Draft>) -> List<
   offenders
 }
 
+// Whether each entry of a keyed list has a key of its own, so that a path names at most one field.
+pub spec fn Selection.is_well_keyed(self) -> Bool {
+  every _, item in @items { paths.is_well_keyed(item.value, @lists) }
+}
+
 spec fn Selection.is_reached_by(self, edits: [Edit], at: Int) -> Bool {
   any _, item in @items { editing.is_reached_by(item.value, @lists, edits, at) }
 }
@@ -313,7 +322,7 @@ pub proof fn order_is_ignored(a: Selection<Int>, b: Selection<Int>) {
 
 // No item's field is left out of the view, and a row's status is true of the items one by one.
 pub proof fn view_is_true(selection: Selection<Int>, root: Field, path: List<Text>) {
-  require identical(selection.view(), some(root))
+  require selection.is_well_keyed(), identical(selection.view(), some(root))
 
   spec ids = selection.ids()
 

@@ -122,7 +122,7 @@ type Search {
 // `is_new` is true below a field or entry that a "*" matches only in `after`. That has no old
 // faults to excuse, such as a required field that it never had.
 fn Search.visit(edit self, before: read Value?, after: read Value?, is_new: Bool) {
-  proved require @path.size <= @limit.at.size
+  require @path.size <= @limit.at.size
   claim identical(self, Search { ..old self, found: @found })
   claim every path: List<Text> {
     @found.has(path)
@@ -195,7 +195,7 @@ fn Search.visit_member(
   after: read Value?,
   is_new: Bool,
 ) {
-  proved require @path.size < @limit.at.size
+  require @path.size < @limit.at.size
   claim identical(self, Search { ..old self, found: @found })
   claim every path: List<Text> {
     @found.has(path)

@@ -154,11 +154,14 @@ fn has_bad_keys(
   item: ProofOnly<Value>,
 ) -> Bool {
   spec start = old path
+  spec is_part = identical(field_at(item, lists, start), some(value))
 
-  proved require identical(field_at(item, lists, start), some(value))
-  claim if result { has_bad_list(item, lists, path) } else { path == start }
-  claim result or every other: List<Text> {
-    not leads_to(start, pattern, other) or not has_bad_list(item, lists, other)
+  claim result or path == start
+  claim if is_part and result { has_bad_list(item, lists, path) }
+  claim if is_part and not result {
+    every other: List<Text> {
+      not leads_to(start, pattern, other) or not has_bad_list(item, lists, other)
+    }
   }
 
   key = key_at(lists, path)
@@ -173,7 +176,8 @@ fn has_bad_keys(
   for at, member in found {
     invariant path == start
     invariant every other: List<Text> {
-      if leads_to(start, pattern, other)
+      if is_part
+          and leads_to(start, pattern, other)
           and any done in found[..at] { done.name == other[start.size] } {
         not has_bad_list(item, lists, other)
       }
@@ -188,7 +192,7 @@ fn has_bad_keys(
   }
 
   prove every other: List<Text> {
-    if leads_to(start, pattern, other) { not has_bad_list(item, lists, other) }
+    if is_part and leads_to(start, pattern, other) { not has_bad_list(item, lists, other) }
   } by {
     absent_below(item, lists, other, start.size + 1)
   }

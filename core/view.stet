@@ -41,19 +41,21 @@ pub fn Field.at(self, path: [Text]) -> read Field? {
 
 // Returns none if there are no values.
 pub fn combine(values: [read Value], lists: [KeyedList]) -> Field? {
-  proved require every value in values { is_well_keyed(value, lists) }
-  claim if result is some(root) {
+  spec is_valid = every value in values { is_well_keyed(value, lists) }
+
+  claim (result is none) == values.is_empty()
+  claim if is_valid and result is some(root) {
     shows(root, values, lists)
       and every path: List<Text> { is_row_for(row_at(root, path), path, values, lists) }
-  } else {
-    values.is_empty()
   }
 
   if values.is_empty() { return none }
 
   root = field_of(values, values.size, lists, [], proof_only(values))
-  prove every path: List<Text> { is_row_for(row_at(root, path), path, values, lists) } by {
-    rows_are_found(root, values, lists, path)
+  proof if is_valid {
+    prove every path: List<Text> { is_row_for(row_at(root, path), path, values, lists) } by {
+      rows_are_found(root, values, lists, path)
+    }
   }
 
   root
@@ -69,9 +71,8 @@ fn field_of(
   items: ProofOnly<List<Value>>,
 ) -> Field {
   require not held.is_empty()
-  proved require total == items.size and identical(held, held_at(items, lists, path))
-  proved require every item in items { is_well_keyed(item, lists) }
-  claim result.path == old path and shows(result, items, lists)
+  claim result.path == old path
+  claim if is_gathered(held, total, items, lists, old path) { shows(result, items, lists) }
 
   kind = held[0].kind()
 
@@ -107,17 +108,18 @@ fn children_of(
   path: [Text],
   items: ProofOnly<List<Value>>,
 ) -> List<Field> {
-  proved require total == items.size and identical(held, held_at(items, lists, path))
-  proved require every item in items { is_well_keyed(item, lists) }
-  claim are_rows_below(result, items, lists, path)
-  claim every row in result { shows(row, items, lists) }
+  spec is_valid = is_gathered(held, total, items, lists, path)
 
-  proof held_lists_are_good(items, lists, path)
+  claim if is_valid {
+    are_rows_below(result, items, lists, path) and every row in result { shows(row, items, lists) }
+  }
+
+  proof if is_valid { held_lists_are_good(items, lists, path) }
   lineup = line_up(held, key_at(lists, path))
   prove every name: Text {
     identical(
       held_at(items, lists, path + [name]),
-      children_named(held, declared_key(lists, path), name),
+      children_named(held_at(items, lists, path), declared_key(lists, path), name),
     )
   } by {
     held_below(items, lists, path, name)
@@ -129,10 +131,16 @@ fn children_of(
   for done, at in order {
     invariant children.size == done
     invariant every i, row in children {
-      row.path == path + [lineup.names[order[i]]] and shows(row, items, lists)
+      row.path == path + [lineup.names[order[i]]] and (not is_valid or shows(row, items, lists))
     }
 
     children.push(field_of(lineup.groups[at], total, lists, path + [lineup.names[at]], items))
+  }
+
+  prove every name in lineup.names {
+    any row in children { row.path == path + [name] }
+  } by {
+    prove order.has(lineup.names.find(name) else 0)
   }
 
   children
@@ -148,21 +156,27 @@ type Lineup {
 
 fn line_up(parents: [read Value], key: ListKey?) -> Lineup {
   from parents
-  proved require every parent in parents { not is_bad_list(parent, key) }
+  spec is_valid = every parent in parents { not is_bad_list(parent, key) }
+
   claim result.groups.size == result.names.size and result.names.all_distinct(name => name)
-  claim every at, group in result.groups {
-    not group.is_empty() and identical(group, children_named(parents, key, result.names[at]))
+  claim every group in result.groups { not group.is_empty() }
+  claim if is_valid {
+    every at, group in result.groups {
+      identical(group, children_named(parents, key, result.names[at]))
+    }
   }
 
-  claim every name: Text {
-    result.names.has(name) or children_named(parents, key, name).is_empty()
+  claim if is_valid {
+    every name: Text {
+      result.names.has(name) or children_named(parents, key, name).is_empty()
+    }
   }
 
   var positions = Map<Text, Size>(), groups = List<List<read Value>>()
   var sequences = List<List<Size>>()
   for done, parent in parents {
     invariant is_index(positions, groups)
-    invariant every name: Text {
+    invariant not is_valid or every name: Text {
       identical(group_named(positions, groups, name), children_named(parents[..done], key, name))
     }
 
@@ -172,15 +186,17 @@ fn line_up(parents: [read Value], key: ListKey?) -> Lineup {
 
     var sequence = List<Size>()
     found = members(parent, key)
-    prove every name: Text {
-      identical(member_at(parent, key, name), child(parent, Step { name, key }))
-    } by {
-      child_is_member(parent, key, name)
+    proof if is_valid {
+      prove every name: Text {
+        identical(member_at(parent, key, name), child(parent, Step { name, key }))
+      } by {
+        child_is_member(parent, key, name)
+      }
     }
 
     for count, member in found {
       invariant is_index(positions, groups)
-      invariant every name: Text {
+      invariant not is_valid or every name: Text {
         identical(
           group_named(positions, groups, name),
           children_named(parents[..done], key, name) + listed(first_named(found[..count], name)),

@@ -1,6 +1,19 @@
 // Why the values that are gathered for a row are those that the items have at its path.
 part of view
 
+// Whether `held` is what some well keyed items have at `path`, and `total` is their number.
+spec fn is_gathered(
+  held: [Value],
+  total: Int,
+  items: [Value],
+  lists: [KeyedList],
+  path: [Text],
+) -> Bool {
+  total == items.size
+    and identical(held, held_at(items, lists, path))
+    and every item in items { is_well_keyed(item, lists) }
+}
+
 spec fn children_named(parents: [Value], key: ListKey?, name: Text) -> [Value] {
   parents.flat_map(parent => listed(child(parent, Step { name, key })))
 }
