@@ -139,8 +139,6 @@ fn children_of(
 
   prove every name in lineup.names {
     any row in children { row.path == path + [name] }
-  } by {
-    prove order.has(lineup.names.find(name) else 0)
   }
 
   children
