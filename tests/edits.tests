@@ -61,6 +61,15 @@ test "adding an item's first tag keeps the tags that its original has gained sin
     == `{"w":1,"tags":["final","urgent"]}`
 }
 
+test "a removed tag is gone, even from a list that had come to hold it twice" {
+  twice = Value.parse(`["a","b","a"]`)
+  var selection = selected([`{"tags":["a","b"]}`])
+  expect edited(selection, [:set(["tags"], twice), :remove(["tags", "a"])]) == `{"tags":["b"]}`
+
+  patch = selection.apply([:remove(["tags", "a"])])[0]
+  expect patch.applied_to(Value.parse(`{"tags":["a","b","a"]}`)).text() == `{"tags":["b"]}`
+}
+
 test "an edit sees the ones before it" {
   expect edited(selected(["\{}"]), [:put(["z"], Value.of(1)), :nudge(["z"], Number(1))])
     == `{"z":2}`
