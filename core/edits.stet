@@ -3,9 +3,8 @@ import ./limits { Limit, Rule, breaches }
 import ./number { Number }
 import ./patch { Action, Change, Patch, replayed, write }
 import ./paths {
-  KeyedList, declared_key, ends_in_bad_list, entry_name, find, find_bad_keys, has_bad_list,
-  is_well_keyed, key_at, part_at, part_below, path_text, paths_fork, route, routes_fork, steps_fork,
-  steps_to,
+  KeyedList, declared_key, entry_name, find, find_bad_keys, has_bad_list, is_well_keyed, key_at,
+  part_at, part_below, path_text, paths_fork, route, routes_fork, steps_fork, steps_to,
 }
 import ./value { Value, alike, same_field }
 
@@ -259,7 +258,7 @@ spec fn is_done(wanted: Edit, before: Value, after: Value, lists: [KeyedList]) -
     :nudge(_, amount) =>
       was is some(:number(start)) and now is some(:number(sum)) and sum_of(start, amount) == sum
     :add(path, entry) => wanted.target(lists) != path and identical(now, some(was else entry))
-    :remove(_) => now is none or ends_in_bad_list(before, steps)
+    :remove(_) => now is none
   }
 }
 

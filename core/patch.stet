@@ -1,7 +1,7 @@
 // The changes for one item. A patch names only the parts that it changes, and carries the keys
 // that find them, so it can be applied with no Selection at hand.
 import json { Json }
-import ./paths { Step, child, ends_in_bad_list, is_named, part_at, path_text, steps_fork }
+import ./paths { Step, child, is_named, part_at, path_text, steps_fork }
 import ./value { Value }
 
 pub type Action is Json =
@@ -68,7 +68,7 @@ pub fn Patch.applied_to(self, original: Value) -> Value fails Conflict {
 // If this fails, `target` may be partly changed, so give it a copy.
 pub fn write(edit target: Value, steps: [Step], action: Action) fails Misfit {
   claim if succeeds { keeps_the_rest(old target, target, steps) }
-  claim if succeeds { is_written(old target, target, steps, action) }
+  claim if succeeds { is_written(target, steps, action) }
   claim if fails :key_changed {
     any step in steps { step.key is not none }
   }
@@ -96,10 +96,7 @@ pub fn write(edit target: Value, steps: [Step], action: Action) fails Misfit {
 fn write_field(edit fields: Map<Text, Value>, steps: [Step], action: Action) fails Misfit {
   require not steps.is_empty()
   claim if succeeds { keeps_the_rest(:record(old fields), :record(fields), steps) }
-  claim if succeeds {
-    is_written(:record(old fields), :record(fields), steps, action)
-  }
-
+  claim if succeeds { is_written(:record(fields), steps, action) }
   claim if fails :key_changed {
     any step in steps { step.key is not none }
   }
@@ -124,10 +121,7 @@ fn write_field(edit fields: Map<Text, Value>, steps: [Step], action: Action) fai
 fn write_entry(edit entries: List<Value>, steps: [Step], action: Action) fails Misfit {
   require not steps.is_empty()
   claim if succeeds { keeps_the_rest(:list(old entries), :list(entries), steps) }
-  claim if succeeds {
-    is_written(:list(old entries), :list(entries), steps, action)
-  }
-
+  claim if succeeds { is_written(:list(entries), steps, action) }
   claim if fails :key_changed {
     any step in steps { step.key is not none }
   }
@@ -190,12 +184,11 @@ pub spec fn keeps_the_rest(before: Value, after: Value, steps: [Step]) -> Bool {
   }
 }
 
-// Whether the action has been carried out at the end of the steps. Partway through a batch, a list
-// may have two entries with one key, and then removing one leaves the other.
-pub spec fn is_written(before: Value, after: Value, steps: [Step], action: Action) -> Bool {
+// Whether the action has been carried out at the end of the steps.
+pub spec fn is_written(after: Value, steps: [Step], action: Action) -> Bool {
   match action {
     :put(value) | :add(value) => identical(part_at(after, steps), some(value))
-    :remove => part_at(after, steps) is none or ends_in_bad_list(before, steps)
+    :remove => part_at(after, steps) is none
   }
 }
 

@@ -280,15 +280,6 @@ pub spec fn has_bad_list(item: Value, lists: [KeyedList], path: [Text]) -> Bool 
   field_at(item, lists, path) is some(field) and is_bad_list(field, declared_key(lists, path))
 }
 
-// Whether the last step is taken in a list with bad keys.
-pub spec fn ends_in_bad_list(value: Value, steps: [Step]) -> Bool {
-  decreases steps.size
-
-  step = steps.first() else return false
-  if steps.size == 1 { return is_bad_list(value, step.key) }
-  child(value, step) is some(next) and ends_in_bad_list(next, steps[1..])
-}
-
 pub spec fn is_well_keyed(item: Value, lists: [KeyedList]) -> Bool {
   every path: List<Text> { not has_bad_list(item, lists, path) }
 }
