@@ -29,7 +29,8 @@ SPEC.md is silent on these. Each has the answer that the package gives today.
 - In a limit or a problem, an entry of a list with no key is named by its position, from 0.
 - A key is a text or a number, and 7 is the same key as "7". An item is refused by `select` if an entry
   of a keyed list has no key, or two have the same one. So is an edit that would leave it that way.
-- Partway through a batch, two entries may have the same key. An edit then finds the first.
+- Two entries may have the same key partway through a batch, or in an original that has changed since
+  it was selected. Removing that key removes both. Any other change goes to the first.
 - If a list with bad keys is inside another, the outer one is named.
 - An entry's key can't be edited. Remove the entry, and add another.
 - If several `KeyedList`s fit a list, the first gives its key.

@@ -80,7 +80,7 @@ The proofs about a selection are checked with Int ids, and cover calls that retu
 - A field that no edit is at, above or below keeps its value in every item, and in your original when
   you apply the patch. An `:add` is at just its one entry, so the list keeps its others.
 - An accepted batch makes each edit once, in order, and each does to its own field what the table
-  above says. That leaves out a `:remove` from a list whose keys the batch has just made bad.
+  above says.
 - Every item gets a patch. It fits the value that the item had, and turns it into exactly the value
   that the selection now holds.
 - An accepted batch breaks no item's limit, at any field that the limit covers. A locked field is as

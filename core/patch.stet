@@ -130,12 +130,12 @@ fn write_entry(edit entries: List<Value>, steps: [Step], action: Action) fails M
 
   name = steps[0].name
   key = steps[0].key else fail Misfit.no_place
-  found = entries.find_where(entry => is_named(entry, key, name))
   if steps.size == 1 and action is :remove {
-    if found is some(at) { _ = entries.remove(at) }
+    entries.retain(entry => not is_named(entry, key, name))
     return
   }
 
+  found = entries.find_where(entry => is_named(entry, key, name))
   if found is none and not makes_place(steps, action) { fail Misfit.no_place }
   at = found else entries.size
   if found is none { entries.push(:null) }

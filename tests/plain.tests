@@ -123,13 +123,14 @@ fn Plain.replaced(self, fields: Fields, path: [Text], replacement: Value?) -> Ou
     }
     :list(entries) => {
       key = @key(above)
-      if replacement is some(value) and name_of(value, key) != name {
-        return :refused(:key_changed)
+      match replacement {
+        none => :list(entries.filter(entry => name_of(entry, key) != name))
+        some(value) if name_of(value, key) != name => return :refused(:key_changed)
+        some(value) => {
+          at = entries.find_where(entry => name_of(entry, key) == name) else entries.size
+          :list(entries[..at] + [value] + entries[min(at + 1, entries.size)..])
+        }
       }
-
-      at = entries.find_where(entry => name_of(entry, key) == name) else entries.size
-      middle: List<Value> = if replacement is some(value) { [value] } else { [] }
-      :list(entries[..at] + middle + entries[min(at + 1, entries.size)..])
     }
     else => panic("only a record or a list has fields")
   }
