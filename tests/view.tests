@@ -51,6 +51,11 @@ test "a list in two orders is mixed, and its entries are shared" {
   expect names(selection, ["tags"]) == "a b"
 }
 
+test "a dispute over two entries doesn't move the others" {
+  selection = selected([`{"tags":["z","y","b","a"]}`, `{"tags":["y","z"]}`])
+  expect names(selection, ["tags"]) == "y z b a"
+}
+
 test "a list with no key is shown whole" {
   selection = selected([`{"dash":[4,4],"points":[1]}`, `{"dash":[4,4],"points":[2]}`])
   expect shown(selection, ["dash"]) == "[4,4]" and names(selection, ["dash"]) == ""
