@@ -36,3 +36,20 @@ test "any lists give each name once, whichever comes first" (picks: List<List<Le
   expect order.sorted() == [0, 1, 2, 3, 4]
   expect merged_order(letters, sequences.reversed()) == order
 }
+
+test "a name never gets ahead of one that's before it in every list that has it" (
+  picks: List<List<Letter>>,
+) {
+  sequences = picks.map(pick => distinct(pick))
+  order = merged_order(letters, sequences)
+  for place, name in order {
+    holders = sequences.filter(sequence => sequence.has(name))
+    for later in order[place + 1..] {
+      expect holders.is_empty() or not holders.all(sequence => is_before(sequence, later, name))
+    }
+  }
+}
+
+fn is_before(sequence: [Size], first: Size, second: Size) -> Bool {
+  sequence.find(first) is some(a) and sequence.find(second) is some(b) and a < b
+}
