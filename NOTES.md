@@ -44,7 +44,8 @@ SPEC.md is silent on these. Each has the answer that the package gives today.
 - A patch fails if the record or list that it writes into is gone. But if the item had no list when
   an entry was added, the patch makes one, or adds to the one that the original has by then.
 - The view lists a record's fields by name. It lists a keyed list's entries in an order that agrees
-  with every item's, if there is one, and breaks ties by key. An empty selection has no view.
+  with every item's, if there is one, and breaks ties by key. Even if there isn't, an entry stays
+  below any that's ahead of it in every item that has it. An empty selection has no view.
 - A number has at most 1,000 digits on each side of its point, so that `1e999999999` can't fill
   memory. -0 is 0.
 - `Value.parse`, `Value.of` and `decode` keep the JSON library's limits, such as 100 levels of nesting.
