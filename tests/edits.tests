@@ -1,4 +1,4 @@
-import multiedit { Number, Selection, Value }
+import multiedit { Conflict, Number, Selection, Value }
 import ./helpers { edited, refusal, selected, shown }
 
 fn pair() -> Selection<Int> { selected([`{"x":0.1,"y":1,"radius":4}`, `{"x":7,"y":2}`]) }
@@ -59,6 +59,12 @@ test "adding an item's first tag keeps the tags that its original has gained sin
     == `{"w":1,"tags":["urgent","final"]}`
   expect patch.applied_to(Value.parse(`{"w":1,"tags":["final","urgent"]}`)).text()
     == `{"w":1,"tags":["final","urgent"]}`
+}
+
+test "a patch for a list doesn't fit a record that has taken its place" {
+  var selection = selected([`{"tags":["a"]}`])
+  patch = selection.apply([each(:add(["tags"], :text("b")), :remove(["tags", "a"]))])[0]
+  expect patch.applied_to(Value.parse(`{"tags":{"a":5}}`)) fails Conflict { misfit: :no_place, .. }
 }
 
 test "a removed tag is gone, even from a list that had come to hold it twice" {
