@@ -1,7 +1,7 @@
 // Runs a Selection beside the model in plain.tests, on items of any shape.
-import multiedit { Edit, Limit, Patch, Problem, Reason, Selection, Value }
+import multiedit { Conflict, Edit, Limit, Patch, Problem, Reason, Selection, Value }
 import ./dice { Dice }
-import ./plain { Plain, check_row, is_within }
+import ./plain { Plain, check_row, is_within, names_below }
 
 type Session {
   dice: Dice,
@@ -155,6 +155,7 @@ fn Session.apply(edit self) {
     }
 
     @check_late_patch(patches[id], edits, @items[id], verdicts[id].value)
+    @check_lost_places(patches[id], @items[id])
     @items[id] = verdicts[id].value
   }
 }
@@ -184,6 +185,25 @@ fn Session.check_late_patch(edit self, patch: Patch, edits: [Edit], original: Va
 
   makes_list = patch.changes.any(change => change.action is :add(_))
   if makes_list and other is :add(_, _) { @seen.add("two new lists") }
+}
+
+// Someone else turns a record on the patch's way into a list of the same things, or the reverse.
+fn Session.check_lost_places(edit self, patch: Patch, original: Value) {
+  path = patch.changes.first()?.path() else return
+  fields = @plain.fields(original)
+  for above, holder in fields {
+    if above == path or not is_within(path, above) { continue }
+    other_kind: Value = match holder {
+      :record(inner) => :list(inner.values())
+      :list(_) =>
+        :record(Map.of(names_below(fields, above), name => (name, fields[above + [name]])))
+      else => continue
+    }
+
+    :made(theirs) = @plain.outcome(original, :set(above, other_kind)) else continue
+    expect patch.applied_to(theirs) fails Conflict { misfit: :no_place, .. }
+    @seen.add("lost {holder.kind().name}")
+  }
 }
 
 fn is_apart(path: [Text], others: [List<Text>]) -> Bool {
@@ -237,5 +257,7 @@ test "three hundred sessions make every edit, and meet every refusal and status"
     "mixed",
     "partial",
     "two new lists",
+    "lost list",
+    "lost record",
   ])
 }

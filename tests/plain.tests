@@ -223,7 +223,7 @@ pub fn check_row(row: Field, path: [Text], items: [Fields]) {
   for child in row.children { check_row(child, path + [Text(child.name())], items) }
 }
 
-fn names_below(fields: Fields, path: [Text]) -> List<Text> {
+pub fn names_below(fields: Fields, path: [Text]) -> List<Text> {
   fields.keys()
     .filter(other => other.size == path.size + 1 and is_within(other, path))
     .map(other => other[path.size])
