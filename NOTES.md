@@ -41,8 +41,9 @@ SPEC.md is silent on these. Each has the answer that the package gives today.
   reported for every limit that it breaks.
 - A patch writes the nudged number, and not the amount, so it overwrites another change to that
   field. In the same way, an added entry replaces one that the original has gained under its key.
-- A patch fails if the record or list that it writes into is gone. But if the item had no list when
-  an entry was added, the patch makes one, or adds to the one that the original has by then.
+- A patch fails if the record or list that it writes into is gone, even if one of the other kind is
+  there instead. But if the item had no list when an entry was added, the patch makes one, or adds
+  to the one that the original has by then.
 - The view lists a record's fields by name. It lists a keyed list's entries in an order that agrees
   with every item's, if there is one, and breaks ties by key. Even if there isn't, an entry stays
   below any that's ahead of it in every item that has it. An empty selection has no view.

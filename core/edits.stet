@@ -4,7 +4,8 @@ import ./number { Number }
 import ./patch { Action, Change, Patch, replayed, write }
 import ./paths {
   KeyedList, declared_key, entry_name, find, find_bad_keys, has_bad_list, is_well_keyed, key_at,
-  part_at, part_below, path_text, paths_fork, route, routes_fork, steps_fork, steps_to,
+  part_at, part_below, path_text, paths_fork, route, routes_fork, stands_for, steps_fork, steps_in,
+  steps_to,
 }
 import ./value { Value, alike, same_field }
 
@@ -164,7 +165,8 @@ fn effect_of(wanted: Edit, item: Value, lists: [KeyedList]) -> Effect {
   claim (result is :missed) == not reaches(wanted, item, lists)
   claim if result is :refused(reason) { is_true_of(reason, wanted, item, lists) }
   claim if result is :change(change) {
-    change.steps == route(lists, wanted.path()) or key_at(lists, wanted.path()) is not none
+    stands_for(change.steps, route(lists, wanted.path()))
+      or key_at(lists, wanted.path()) is not none
   }
 
   path = wanted.path()
@@ -177,18 +179,18 @@ fn effect_of(wanted: Edit, item: Value, lists: [KeyedList]) -> Effect {
     :set(_, value) | :put(_, value) => if same_field(current, value) {
       :unchanged
     } else {
-      changing(lists, path, :put(value))
+      changing(item, lists, path, :put(value))
     }
     :nudge(_, amount) => {
       some(:number(number)) = current else return :refused(:not_a_number)
       sum = number.plus(amount) catch _ { return :refused(:too_many_digits) }
-      if sum == number { :unchanged } else { changing(lists, path, :put(:number(sum))) }
+      if sum == number { :unchanged } else { changing(item, lists, path, :put(:number(sum))) }
     }
     :add(_, entry) => adding(entry, item, lists, path)
     :remove(_) => if path.is_empty() {
       :refused(:not_removable)
     } else {
-      changing(lists, path, :remove)
+      changing(item, lists, path, :remove)
     }
   }
 }
@@ -201,25 +203,26 @@ fn adding(entry: Value, item: Value, lists: [KeyedList], path: [Text]) -> Effect
   entry_path = path + [Text(name)]
   match find(item, steps_to(lists, path)) {
     // Putting a list of one would wipe out any list that the original has gained in the meantime.
-    none | some(:null) => changing(lists, entry_path, :add(entry))
+    none | some(:null) => changing(item, lists, entry_path, :add(entry))
     some(:list(_)) => {
       is_there = find(item, steps_to(lists, entry_path)) is not none
-      if is_there { :unchanged } else { changing(lists, entry_path, :put(entry)) }
+      if is_there { :unchanged } else { changing(item, lists, entry_path, :put(entry)) }
     }
     some(:bool(_) | :number(_) | :text(_) | :record(_)) => :refused(:not_a_keyed_list)
   }
 }
 
-fn changing(lists: [KeyedList], path: [Text], take action: Action) -> Effect {
+fn changing(item: Value, lists: [KeyedList], path: [Text], take action: Action) -> Effect {
   claim stays_inside(result, lists, path)
 
+  steps = steps_in(item, lists, path)
   prove every other: List<Text> {
-    if paths_fork(path, other) { steps_fork(route(lists, path), route(lists, other)) }
+    if paths_fork(path, other) { steps_fork(steps, route(lists, other)) }
   } by {
-    routes_fork(lists, path, other, 0)
+    routes_fork(lists, steps, path, other, 0)
   }
 
-  :change(Change { steps: steps_to(lists, path), action })
+  :change(Change { steps, action })
 }
 
 // Whether the item has the record or keyed list that would hold `path`.

@@ -1,7 +1,7 @@
 // The changes for one item. A patch names only the parts that it changes, and carries the keys
 // that find them, so it can be applied with no Selection at hand.
 import json { Json }
-import ./paths { Step, child, is_named, part_at, path_text, steps_fork }
+import ./paths { Step, child, is_named, keys_agree, part_at, path_text, stands_for, steps_fork }
 import ./value { Value }
 
 pub type Action is Json =
@@ -103,6 +103,9 @@ fn write_field(edit fields: Map<Text, Value>, steps: [Step], action: Action) fai
 
   decreases (steps.size, 0)
 
+  // A step with a key was made for a list.
+  if steps[0].key is not none { fail Misfit.no_place }
+
   name = steps[0].name
   if steps.size > 1 {
     if makes_place(steps, action) and not fields.has(name) { fields[name] = :null }
@@ -186,9 +189,13 @@ pub spec fn keeps_the_rest(before: Value, after: Value, steps: [Step]) -> Bool {
 
 // Whether the action has been carried out at the end of the steps.
 pub spec fn is_written(after: Value, steps: [Step], action: Action) -> Bool {
-  match action {
-    :put(value) | :add(value) => identical(part_at(after, steps), some(value))
-    :remove => part_at(after, steps) is none
+  every full: List<Step> {
+    if stands_for(steps, full) {
+      match action {
+        :put(value) | :add(value) => identical(part_at(after, full), some(value))
+        :remove => part_at(after, full) is none
+      }
+    }
   }
 }
 
@@ -199,11 +206,12 @@ pub spec fn Patch.avoids(self, steps: [Step]) -> Bool {
 proof fn kept_below(before: Value, after: Value, steps: [Step]) {
   require steps.size > 0
   require every step: Step {
-    if step.key == steps[0].key and step.name != steps[0].name {
+    if keys_agree(steps[0], step) and step.name != steps[0].name {
       identical(child(after, step), child(before, step))
     }
   }
 
+  require steps[0].key is not none or (before is :record(_) and after is :record(_))
   require steps.size == 1
     or (child(after, steps[0]) is some(now)
       and keeps_the_rest(child(before, steps[0]) else :null, now, steps[1..]))

@@ -46,6 +46,21 @@ pub fn steps_to(lists: [KeyedList], path: [Text]) -> List<Step> {
   List.filled_by(path.size, at => Step { name: path[at], key: key_at(lists, path[..at]) })
 }
 
+// The steps that a patch takes through one item. A step into a record has no key, even if one is
+// declared there, so that the patch can tell when a list has taken the record's place.
+pub fn steps_in(item: Value, lists: [KeyedList], path: [Text]) -> List<Step> {
+  claim stands_for(result, route(lists, path))
+
+  var steps = steps_to(lists, path), part: read Value? = item
+  for edit step in steps {
+    parent = part else break
+    if parent is :record(_) { step.key = none }
+    part = child(parent, step)
+  }
+
+  steps
+}
+
 // Returns none if the entry lacks a usable key.
 pub fn entry_name(entry: Value, key: ListKey) -> Str? {
   from entry
@@ -317,11 +332,24 @@ proof fn alike_labels(a: Value, b: Value, key: ListKey?, at: Int) {
   }
 }
 
-// Whether two routes fork, so that neither leads to a part of what the other leads to.
+// Whether a patch's step goes wherever a route's would. One with no key only fits a record, where
+// the route's key makes no difference.
+pub spec fn keys_agree(step: Step, other: Step) -> Bool {
+  step.key is none or step.key == other.key
+}
+
+// Whether a patch's steps are those of a route, apart from keys that they leave out.
+pub spec fn stands_for(steps: [Step], full: [Step]) -> Bool {
+  steps.size == full.size
+    and every at, step in steps { step.name == full[at].name and keys_agree(step, full[at]) }
+}
+
+// Whether a patch's steps fork from a route, so that neither leads to a part of what the other
+// does.
 pub spec fn steps_fork(a: [Step], b: [Step]) -> Bool {
   a.size > 0
     and b.size > 0
-    and a[0].key == b[0].key
+    and keys_agree(a[0], b[0])
     and (a[0].name != b[0].name or steps_fork(a[1..], b[1..]))
 }
 
@@ -335,16 +363,17 @@ pub spec fn paths_fork(a: [Text], b: [Text]) -> Bool {
 }
 
 // Two paths have the same keys as far as they go together, so their routes fork where they do.
-pub proof fn routes_fork(lists: [KeyedList], a: [Text], b: [Text], depth: Int) {
+pub proof fn routes_fork(lists: [KeyedList], steps: [Step], a: [Text], b: [Text], depth: Int) {
+  require stands_for(steps, route(lists, a))
   require 0 <= depth <= a.size, depth <= b.size, a[..depth] == b[..depth]
   claim if paths_fork(a[depth..], b[depth..]) {
-    steps_fork(route(lists, a)[depth..], route(lists, b)[depth..])
+    steps_fork(steps[depth..], route(lists, b)[depth..])
   }
 
   decreases a.size - depth
 
   if depth < a.size and depth < b.size and a[depth] == b[depth] {
-    routes_fork(lists, a, b, depth + 1)
+    routes_fork(lists, steps, a, b, depth + 1)
   }
 }
 
