@@ -34,7 +34,20 @@ fn timed<E>(title: Str, item_count: Int, value_for: fn(Int) -> Value fails E) {
   )
 }
 
+// Work for each limit that grew with the item would make this take minutes.
+fn timed_with_own_limits(layer_count: Int) {
+  limits = List.filled_by(layer_count, at => Limit { at: ["layers", "{at}"], rule: :locked })
+  var selection = Selection<Int>.new(lists)
+  selection.select(0, layered(layer_count + 1, 0), limits)
+  start = Clock.monotonic()
+  _ = selection.apply([:nudge(["layers", "{layer_count}", "blur"], Number(1))])
+  elapsed = Clock.monotonic() - start
+  Console.print("{layer_count} locked layers: apply {elapsed}")
+  if elapsed > 2s { panic("one nudge took {elapsed}") }
+}
+
 fn main() {
+  timed_with_own_limits(10_000)
   timed("12 items", 12, id => layered(5, id % 3))
   timed("100,000 items", 100_000, id => layered(5, id % 3))
   timed("12 items of 50,000 layers", 12, id => layered(50_000, id * 1000))
