@@ -1,4 +1,5 @@
 // Works out what some edits to the form mean for one item.
+import ./difference { difference_of }
 import ./limits { Limit, Rule, breaches }
 import ./number { Number }
 import ./patch { Action, Change, Patch, replayed, write }
@@ -130,9 +131,11 @@ fn broken_limits(
 ) -> List<Problem> {
   claim lists_broken_limits(result, limits, lists, before, after)
 
+  depth = limits.map(limit => limit.at.size).max() else 0
+  change = difference_of(before, after, lists, [], depth)
   var problems = List<Problem>()
   for limit in limits {
-    for path in breaches(limit, lists, before, after) {
+    for path in breaches(limit, lists, change) {
       problems.push(Problem { path, reason: :limit(limit.rule) })
     }
   }

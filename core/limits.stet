@@ -1,10 +1,10 @@
 // The limits that an item declares, and whether a change to it breaks them.
 part proofs/limits
 
+import ./difference { Difference }
 import ./number { Number, is_less }
 import ./paths {
-  KeyedList, ListKey, absent_below, alike_members, covers, declared_key, field_at, is_wildcard,
-  key_at, member_at, members,
+  KeyedList, absent_below, alike_members, covers, declared_key, field_at, is_wildcard, member_at,
 }
 import ./value { Kind, Value, alike, fields_alike, same, same_field }
 
@@ -98,20 +98,32 @@ fn size_of(value: Value) -> Size? {
   }
 }
 
-// Returns the path of each field whose change breaks the limit.
-pub fn breaches(limit: Limit, lists: [KeyedList], before: Value, after: Value) -> List<List<Text>> {
-  claim every path: List<Text> {
-    result.has(path) == limit.is_broken_at(path, lists, before, after)
-  } by {
-    search_is_exact(limit, lists, path, before, after, 0)
+// Returns the path of each field whose change breaks the limit. `change` is that of a whole item,
+// and has to go as deep as the limit's pattern.
+pub fn breaches(limit: Limit, lists: [KeyedList], change: Difference) -> List<List<Text>> {
+  claim if change.before is some(before)
+      and change.after is some(after)
+      and change.is_complete(lists, [], limit.at.size) {
+    every path: List<Text> {
+      result.has(path) == limit.is_broken_at(path, lists, before, after)
+    }
+  }
+
+  proof if change.before is some(before) and change.after is some(after) {
+    prove every path: List<Text> {
+      breaks_below(limit, lists, [], path, before, after, false)
+        == limit.is_broken_at(path, lists, before, after)
+    } by {
+      search_is_exact(limit, lists, path, before, after, 0)
+    }
   }
 
   var search = Search { limit, lists }
-  search.visit(before, after, is_new: false)
+  search.visit(change, is_new: false)
   search.found
 }
 
-// Follows a limit's pattern down both versions of an item at once.
+// Follows a limit's pattern down through what has changed.
 type Search {
   limit: read Limit,
   lists: [KeyedList],
@@ -119,105 +131,88 @@ type Search {
   found: List<List<Text>> = [],
 }
 
-// `is_new` is true below a field or entry that a "*" matches only in `after`. That has no old
+// `is_new` is true below a field or entry that a "*" matches only after the change. That has no old
 // faults to excuse, such as a required field that it never had.
-fn Search.visit(edit self, before: read Value?, after: read Value?, is_new: Bool) {
+fn Search.visit(edit self, change: Difference, is_new: Bool) {
   require @path.size <= @limit.at.size
+
+  spec start = old @path
+  spec earlier = old @found
+  spec is_valid = is_searchable(change, old @limit, old @lists, start, is_new)
+
   claim identical(self, Search { ..old self, found: @found })
-  claim every path: List<Text> {
-    @found.has(path)
-      == ((old @found).has(path)
-        or breaks_below(@limit, @lists, @path, path, before, after, is_new))
+  claim if is_valid {
+    every path: List<Text> {
+      @found.has(path)
+        == (earlier.has(path)
+          or breaks_below(@limit, @lists, start, path, change.before, change.after, is_new))
+    }
   }
 
   rule = @limit.rule
   if @path.size == @limit.at.size {
-    is_broken = rule.is_broken_by(before, after) or (is_new and not rule.allows(after))
+    is_broken =
+      rule.is_broken_by(change.before, change.after) or (is_new and not rule.allows(change.after))
     if is_broken { @found.push(@path) }
     return
   }
 
-  if same_field(before, after) and not is_new {
-    prove every path: List<Text> {
-      not breaks_below(@limit, @lists, @path, path, before, after, false)
-    } by {
-      unchanged_breaks_nothing(@limit, @lists, @path, path, before, after)
+  prove every path: List<Text> {
+    if is_valid
+        and not is_new
+        and start.size < path.size
+        and not change.inside.has(path[start.size]) {
+      not breaks_below(@limit, @lists, start, path, change.before, change.after, false)
     }
-
-    return
+  } by {
+    unlisted_breaks_nothing(@limit, @lists, start, path, change)
   }
 
   wanted = @limit.at[@path.size]
-  key = key_at(@lists, @path)
-  was = by_name(before, key)
-  now = by_name(after, key)
   if not is_wildcard(wanted) {
-    // allow(may-not-terminate): each level uses up one name of the limit's pattern.
-    @visit_member(wanted, was.get(wanted), now.get(wanted), is_new)
+    match change.inside.get(wanted) {
+      // allow(may-not-terminate): each level uses up one name of the limit's pattern.
+      some(inner) => @visit_member(wanted, inner, is_new)
+      // Inside something new, a field that hasn't changed is one that's still absent.
+      none => if is_new { @visit_member(wanted, Difference {}, is_new) }
+    }
+
     return
   }
 
-  spec start = old @path
-  spec earlier = old @found
-  for name, member in now {
+  for name, inner in change.inside {
     invariant identical(self, Search { ..old self, found: @found })
-    invariant every path: List<Text> {
+    invariant not is_valid or every path: List<Text> {
       @found.has(path)
         == (earlier.has(path)
-          or (breaks_below(@limit, @lists, start, path, before, after, is_new)
-            and now.has(path[start.size])
+          or (breaks_below(@limit, @lists, start, path, change.before, change.after, is_new)
             and not _rest.has(path[start.size])))
     }
 
-    @visit_member(name, was.get(name), member, not was.has(name))
-  }
-
-  // What's removed needn't have its required fields any more, but it can't take a locked one along.
-  if rule is :locked {
-    for name, member in was {
-      invariant identical(self, Search { ..old self, found: @found })
-      invariant every path: List<Text> {
-        @found.has(path)
-          == (earlier.has(path)
-            or (breaks_below(@limit, @lists, start, path, before, after, is_new)
-              and (now.has(path[start.size]) or not _rest.has(path[start.size]))))
-      }
-
-      if not now.has(name) { @visit_member(name, member, none, is_new) }
+    // What's removed needn't have its required fields any more, but can't take a locked one along.
+    if inner.after is not none or rule is :locked {
+      @visit_member(name, inner, inner.before is none)
     }
   }
 }
 
-fn Search.visit_member(
-  edit self,
-  name: Str,
-  before: read Value?,
-  after: read Value?,
-  is_new: Bool,
-) {
+fn Search.visit_member(edit self, name: Str, change: Difference, is_new: Bool) {
   require @path.size < @limit.at.size
+
+  spec start = old @path + [Text(name)]
+
   claim identical(self, Search { ..old self, found: @found })
-  claim every path: List<Text> {
-    @found.has(path)
-      == ((old @found).has(path)
-        or breaks_below(@limit, @lists, @path + [Text(name)], path, before, after, is_new))
+  claim if is_searchable(change, @limit, @lists, start, is_new) {
+    every path: List<Text> {
+      @found.has(path)
+        == ((old @found).has(path)
+          or breaks_below(@limit, @lists, start, path, change.before, change.after, is_new))
+    }
   }
 
   @path.push(name)
-  @visit(before, after, is_new)
+  @visit(change, is_new)
   _ = @path.pop()
-}
-
-fn by_name(parent: read Value?, key: ListKey?) -> Map<Text, read Value> {
-  from parent
-  claim every name: Text { identical(result.get(name), member_at(parent, key, name)) }
-
-  var named = Map<Text, read Value>()
-  if parent is some(value) {
-    for member in members(value, key) { _ = named.get_or_insert(member.name, member.value) }
-  }
-
-  named
 }
 
 // The claims judge the code above by these definitions, so keep the two apart.

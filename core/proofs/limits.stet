@@ -35,6 +35,18 @@ spec fn breaks_below(
   }
 }
 
+// Whether the search has what it needs on reaching `start`.
+spec fn is_searchable(
+  change: Difference,
+  limit: Limit,
+  lists: [KeyedList],
+  start: [Text],
+  is_new: Bool,
+) -> Bool {
+  change.is_complete(lists, start, limit.at.size - start.size)
+    and (not is_new or change.before is none)
+}
+
 proof fn search_is_exact(
   limit: Limit,
   lists: [KeyedList],
@@ -82,6 +94,25 @@ proof fn search_is_exact(
 }
 
 // This is why the search may skip what hasn't changed.
+proof fn unlisted_breaks_nothing(
+  limit: Limit,
+  lists: [KeyedList],
+  start: [Text],
+  path: [Text],
+  change: Difference,
+) {
+  require is_searchable(change, limit, lists, start, false)
+  require start.size < path.size, not change.inside.has(path[start.size])
+  claim not breaks_below(limit, lists, start, path, change.before, change.after, false)
+
+  if path.size == limit.at.size {
+    name = path[start.size]
+    was = member_at(change.before, declared_key(lists, start), name)
+    now = member_at(change.after, declared_key(lists, start), name)
+    unchanged_breaks_nothing(limit, lists, start + [name], path, was, now)
+  }
+}
+
 proof fn unchanged_breaks_nothing(
   limit: Limit,
   lists: [KeyedList],
