@@ -56,7 +56,7 @@ pub BadKeys is Shown {
 
 // `lists` says which lists are lined up by key. Any other list is compared and set as a whole.
 pub fn Selection.new(take lists: List<KeyedList> = []) -> Selection<Id> {
-  claim result.is_well_keyed()
+  claim result.is_well_keyed() and result.size() == 0 and identical(result.lists, old lists)
 
   Selection { lists, items: Map() }
 }
@@ -87,7 +87,11 @@ pub fn Selection.deselect(edit self, id: Id) -> ignorable Value? {
   @items.swap_remove(id)?.value
 }
 
-pub fn Selection.clear(edit self) { @items.clear() }
+pub fn Selection.clear(edit self) {
+  claim @size() == 0 and identical(@lists, old @lists)
+
+  @items.clear()
+}
 
 pub fn Selection.size(self) -> Size { @items.size }
 
