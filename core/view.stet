@@ -128,8 +128,7 @@ fn children_of(
   order = merged_order(lineup.names, lineup.sequences)
   var children = List<Field>()
   children.reserve(order.size)
-  for done, at in order {
-    invariant children.size == done
+  for at in order {
     invariant every i, row in children {
       row.path == path + [lineup.names[order[i]]] and (not is_valid or shows(row, items, lists))
     }
