@@ -5,9 +5,22 @@ SPEC.md is silent on these. Each has the answer that the package gives today.
 - **Does setting a field that only some items have give it to the rest?** No. Setting a corner
   radius shouldn't give one to an ellipse. A separate edit, `put`, gives a field to all.
 - **What if an item is already outside its limits when it's selected?** It can be selected and
-  edited. An edit is refused only if it breaks a limit that held, or makes a broken one worse.
+  edited. An edit is refused only if it breaks a limit that held, or makes a broken one worse. So a
+  label that's too long can be replaced by another as long. The alternative is to refuse any change
+  to such a field that doesn't mend it.
 - **Are two lists with the same entries in different orders shared?** No. The list is mixed, since
   order matters for effects or layers, and each of its entries is shared.
+- **Should a patch notice that what it writes has changed in the original since?** It doesn't. It
+  writes the nudged number and not the amount, a `set` writes its whole record or list, and an added
+  entry replaces one that the original has gained under its key. It carries no limits, so adding a
+  tag can overfill a list that has grown. The alternative is for a patch to carry the old values and
+  the limits, and fail with a `Conflict`.
+- **Should `decode` fail if it would drop a field?** It doesn't, so a `put` of a field that the
+  caller's type lacks shows in the view and is lost in their own value. Failing would catch that, but
+  would stop callers from decoding just a part of a value.
+- **Should JSON with half of a surrogate pair be refused?** It isn't. `Value.parse` reads `"\ud800"`
+  as U+FFFD, so that text changes even if no edit touches it. Refusing it would leave the item
+  impossible to edit.
 
 ## Rules that must always hold
 1. A field that I didn't touch keeps its own value in every item, even if it's mixed.
@@ -36,11 +49,9 @@ SPEC.md is silent on these. Each has the answer that the package gives today.
 - If several `KeyedList`s fit a list, the first gives its key.
 - `add` puts its entry last, and makes the list if it's missing or null. Neither `add` nor `put` makes
   the records that lead to a path: an item without them is left alone.
-- An edit that changes nothing in an item adds nothing to its patch.
+- An edit that changes nothing in an item adds nothing to its patch, but two that cancel out do.
 - An item that can't take one edit of a batch is reported for that edit alone. Otherwise it's
-  reported for every limit that it breaks.
-- A patch writes the nudged number, and not the amount, so it overwrites another change to that
-  field. In the same way, an added entry replaces one that the original has gained under its key.
+  reported for every limit that it breaks, even if two of them say the same of one field.
 - A patch fails if the record or list that it writes into is gone, even if one of the other kind is
   there instead. But if the item had no list when an entry was added, the patch makes one, or adds
   to the one that the original has by then.

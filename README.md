@@ -34,7 +34,8 @@ fn main() {
 ## Values and paths
 A `Value` is a null, bool, number, text, list or record. `Value.parse` reads one from JSON.
 `Value.of(x)` and `value.decode<T>()` convert your own `Json` types, and carry only what their JSON
-does. Numbers are exact decimals, so 0.1 nudged by 0.2 is 0.3.
+does. So `decode` drops a field that your type doesn't have, and gives a removed one its default.
+Numbers are exact decimals, so 0.1 nudged by 0.2 is 0.3.
 
 A path is a list of names, such as `["effects", "shadow", "blur"]`, where each is a record's field or
 the key of a list's entry. A `KeyedList` says what a list's key is: `:itself` or `:field("id")`. A
@@ -54,7 +55,8 @@ of `Field`s, each with its `path`, its `children`, its `kind`, a count of its `h
 
 ## Edits
 `apply(edits)` makes its edits in order, and returns a `Patch` for every item. A patch names only what
-it changes, so it keeps any other changes to your original. It can be sent as JSON.
+it changes, so it keeps your original's changes to other fields. It can be sent as JSON. Limits are
+checked on the value that was selected, so `select` an item again if it has changed elsewhere.
 
 | Edit | What it does |
 |-|-|
@@ -70,8 +72,10 @@ one's id, paths and reasons. It fails with `:no_such_field` if an edit reaches n
 A limit's rule is `:at_least`, `:at_most`, `:whole_number`, `:min_size`, `:max_size`, `:one_of`,
 `:kind`, `:required` or `:locked`.
 
-A view or an edit takes time in step with the selection's size: under a millisecond for twelve small
-shapes, and about a second for 100,000.
+A view or one edit takes time in step with the selection's size and the fields that its limits cover:
+under a millisecond for twelve small shapes, and about a second for 100,000. Each edit of a batch may
+search its list again. Each row of a view has its own copy of its path and its shared value, so deep
+nesting and very long names cost more.
 
 ## What's proved
 The proofs about a selection are checked with Int ids, and cover calls that return.
@@ -85,7 +89,7 @@ The proofs about a selection are checked with Int ids, and cover calls that retu
   that the selection now holds.
 - An accepted batch breaks no item's limit, at any field that the limit covers. A locked field is as
   it was. A field that met a rule still meets it, though a required one may go along with the entry
-  that a `"*"` matched.
+  that a `"*"` matched. A field that was outside a rule already may stay outside it, but no further.
 - Each entry of a selected item's keyed lists always has a key of its own. `select` refuses just the
   items that break this, and names a list that does.
 
@@ -103,7 +107,7 @@ The proofs about a selection are checked with Int ids, and cover calls that retu
 - A row's `holders`, `kind` and `status` are true of the values that the items have there. So it's
   shared only if every item has that value, and mixed only if they all have it and two differ.
 - It depends only on which value each id has, and not on the order of selecting. Selecting or
-  deselecting one item leaves the others as they were.
+  deselecting one item leaves the others as they were, and `clear` leaves none.
 
 ## What's only tested
 The proofs share a few small jobs with the code, and so take them on trust: reading an entry's key,
@@ -111,10 +115,11 @@ finding one field or entry by its name, telling a value's kind, and adding, comp
 whole numbers. They also take it that the package's own comparison of values agrees with `==`.
 
 Nothing is proved about the order of a list's entries after an edit, of the view's rows or of the
-offenders, about a problem being listed only once, or about messages and JSON. Nor is it proved that
-a patch fits an original that has changed since, or that no call panics.
+offenders, or about messages, JSON and speed. Nor is it proved when a patch fits an original that has
+changed since, or that no call panics. A value that's built by hand, many thousands of levels deep,
+can use up the stack.
 
 Examples test these, and so do two plain models. One has items of a fixed shape. The other, in
 tests/plain.tests, has items of any shape with every edit and rule, and also applies each patch to
 an original that someone else has edited. test/import.sh releases the example above as a separate
-program.
+program, and the other scripts there run large selections and items with many limits.
