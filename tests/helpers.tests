@@ -1,4 +1,5 @@
-import multiedit { Edit, Field, KeyedList, Selection, Value }
+import json
+import multiedit { Edit, Field, KeyedList, Patch, Selection, Value }
 
 pub const lists: List<KeyedList> = [
   KeyedList { at: ["tags"], key: :itself },
@@ -42,4 +43,18 @@ pub fn refusal(before: Selection<Int>, edits: [Edit]) -> Text {
   }
 
   "accepted"
+}
+
+// Returns the patch for one item, having checked that it gives what the selection holds, and that
+// it survives a trip through JSON.
+pub fn patch_for(source: Str, edits: [Edit]) -> Patch {
+  var selection = selected([source])
+  patch = selection.apply(edits)[0]
+  expect selection.value(0)?.text() == patched(patch, source)
+  expect json.decode<Patch>(json.encode(patch)) == patch
+  patch
+}
+
+pub fn patched(patch: Patch, original: Str) -> Text {
+  patch.applied_to(Value.parse(original)).text()
 }
