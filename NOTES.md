@@ -11,8 +11,7 @@ SPEC.md is silent on these. Each has the answer that the package gives today.
 - **Are two lists with the same entries in different orders shared?** No. The list is mixed, since
   order matters for effects or layers, and each of its entries is shared.
 - **Should a patch notice that what it writes has changed in the original since?** It doesn't. It
-  writes the nudged number and not the amount, a `set` writes its whole record or list, and an added
-  entry replaces one that the original has gained under its key. It carries no limits, so adding a
+  writes the nudged number and not the amount, and a `set` writes its whole record or list. It carries no limits, so adding a
   tag can overfill a list that has grown. The alternative is for a patch to carry the old values and
   the limits, and fail with a `Conflict`.
 - **Should `decode` fail if it would drop a field?** It doesn't, so a `put` of a field that the
@@ -29,6 +28,7 @@ SPEC.md is silent on these. Each has the answer that the package gives today.
 4. The view tells the truth about what's selected now. A field is shared only if every item has
    that value, and no item's field is left out.
 5. Applying an item's patch to my original gives just what the view shows for that item.
+6. Adding an entry never replaces or alters one that my original already has under that key.
 
 ## Other rules
 - Only the result of a batch of edits has to meet the limits, and not each edit on the way.

@@ -166,6 +166,10 @@ fn Draft.carry_out(edit self, take effect: Effect) -> Reason? {
 fn effect_of(wanted: Edit, item: Value, lists: [KeyedList]) -> Effect {
   claim stays_inside(result, lists, wanted.target(lists))
   claim (result is :missed) == not reaches(wanted, item, lists)
+  claim if wanted is :add(_, _) and result is :change(change) {
+    change.action is :append(_) | :add(_)
+  }
+
   claim if result is :refused(reason) { is_true_of(reason, wanted, item, lists) }
   claim if result is :change(change) {
     stands_for(change.steps, route(lists, wanted.path()))
@@ -209,7 +213,7 @@ fn adding(entry: Value, item: Value, lists: [KeyedList], path: [Text]) -> Effect
     none | some(:null) => changing(item, lists, entry_path, :add(entry))
     some(:list(_)) => {
       is_there = find(item, steps_to(lists, entry_path)) is not none
-      if is_there { :unchanged } else { changing(item, lists, entry_path, :put(entry)) }
+      if is_there { :unchanged } else { changing(item, lists, entry_path, :append(entry)) }
     }
     some(:bool(_) | :number(_) | :text(_) | :record(_)) => :refused(:not_a_keyed_list)
   }

@@ -7,7 +7,9 @@ import ./value { Value }
 pub type Action is Json =
   // Replaces what's there, or adds it at the end of its record or list.
   | put(Value)
-  // Puts an entry, having made its list if that's missing or null.
+  // Adds an entry at the end of its list, unless one with its key is there.
+  | append(Value)
+  // The same, having made the list if that's missing or null.
   | add(Value)
   | remove
 
@@ -68,7 +70,7 @@ pub fn Patch.applied_to(self, original: Value) -> Value fails Conflict {
 // If this fails, `target` may be partly changed, so give it a copy.
 pub fn write(edit target: Value, steps: [Step], action: Action) fails Misfit {
   claim if succeeds { keeps_the_rest(old target, target, steps) }
-  claim if succeeds { is_written(target, steps, action) }
+  claim if succeeds { is_written(old target, target, steps, action) }
   claim if fails :key_changed {
     any step in steps { step.key is not none }
   }
@@ -76,14 +78,12 @@ pub fn write(edit target: Value, steps: [Step], action: Action) fails Misfit {
   decreases (steps.size, 1)
 
   if steps.is_empty() {
-    target = action.value() else fail Misfit.no_place
+    :put(value) = action else fail Misfit.no_place
+    target = value
     return
   }
 
-  if action is :add(_) and steps.size == 1 {
-    if target is :null { target = :list([]) }
-    if target is not :list(_) { fail Misfit.no_place }
-  }
+  if action is :add(_) and steps.size == 1 and target is :null { target = :list([]) }
 
   match edit target {
     // allow(deep-input): it goes no deeper than the value that it changes.
@@ -96,7 +96,10 @@ pub fn write(edit target: Value, steps: [Step], action: Action) fails Misfit {
 fn write_field(edit fields: Map<Text, Value>, steps: [Step], action: Action) fails Misfit {
   require not steps.is_empty()
   claim if succeeds { keeps_the_rest(:record(old fields), :record(fields), steps) }
-  claim if succeeds { is_written(:record(fields), steps, action) }
+  claim if succeeds {
+    is_written(:record(old fields), :record(fields), steps, action)
+  }
+
   claim if fails :key_changed {
     any step in steps { step.key is not none }
   }
@@ -116,7 +119,8 @@ fn write_field(edit fields: Map<Text, Value>, steps: [Step], action: Action) fai
   }
 
   match action {
-    :put(value) | :add(value) => fields[name] = value
+    :put(value) => fields[name] = value
+    :append(_) | :add(_) => fail Misfit.no_place
     :remove => fields.retain((other, _) => other != name)
   }
 }
@@ -124,7 +128,10 @@ fn write_field(edit fields: Map<Text, Value>, steps: [Step], action: Action) fai
 fn write_entry(edit entries: List<Value>, steps: [Step], action: Action) fails Misfit {
   require not steps.is_empty()
   claim if succeeds { keeps_the_rest(:list(old entries), :list(entries), steps) }
-  claim if succeeds { is_written(:list(entries), steps, action) }
+  claim if succeeds {
+    is_written(:list(old entries), :list(entries), steps, action)
+  }
+
   claim if fails :key_changed {
     any step in steps { step.key is not none }
   }
@@ -139,6 +146,12 @@ fn write_entry(edit entries: List<Value>, steps: [Step], action: Action) fails M
   }
 
   found = entries.find_where(entry => is_named(entry, key, name))
+  if steps.size == 1 and action is :append(entry) | :add(entry) {
+    if not is_named(entry, key, name) { fail Misfit.key_changed }
+    if found is none { entries.push(entry) }
+    return
+  }
+
   if found is none and not makes_place(steps, action) { fail Misfit.no_place }
   at = found else entries.size
   if found is none { entries.push(:null) }
@@ -146,19 +159,12 @@ fn write_entry(edit entries: List<Value>, steps: [Step], action: Action) fails M
   if not is_named(entries[at], key, name) { fail Misfit.key_changed }
 }
 
-// Whether the action makes what the first step leads to, if that's missing.
+// Whether the action is given a null to start from, if what the first step leads to is missing.
 fn makes_place(steps: [Step], action: Action) -> Bool {
   match action {
     :put(_) => steps.size == 1
-    :add(_) => steps.size <= 2
-    :remove => false
-  }
-}
-
-fn Action.value(self) -> read Value? {
-  match self {
-    :put(value) | :add(value) => value
-    :remove => none
+    :add(_) => steps.size == 2
+    :append(_) | :remove => false
   }
 }
 
@@ -188,11 +194,13 @@ pub spec fn keeps_the_rest(before: Value, after: Value, steps: [Step]) -> Bool {
 }
 
 // Whether the action has been carried out at the end of the steps.
-pub spec fn is_written(after: Value, steps: [Step], action: Action) -> Bool {
+pub spec fn is_written(before: Value, after: Value, steps: [Step], action: Action) -> Bool {
   every full: List<Step> {
     if stands_for(steps, full) {
       match action {
-        :put(value) | :add(value) => identical(part_at(after, full), some(value))
+        :put(value) => identical(part_at(after, full), some(value))
+        :append(entry) | :add(entry) =>
+          identical(part_at(after, full), some(part_at(before, full) else entry))
         :remove => part_at(after, full) is none
       }
     }

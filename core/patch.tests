@@ -65,7 +65,8 @@ test "an entry's key can't be changed" {
 }
 
 test "a patch can be sent as JSON" {
-  action = each(Action.remove, :put(:null), :put(Value.parse(fills)), :add(:text("a")))
+  value = each(Value.null, :text("a"), Value.parse(fills))
+  action = each(Action.remove, :put(value), :append(value), :add(value))
   patch = patch_of(["fills", "a"], action)
   expect json.decode<Patch>(json.encode(patch)) == patch
 }
