@@ -57,3 +57,74 @@ test "a patch that an earlier version saved still reads, and applies" {
   expect patched(patch, "\{\"tags\":[],\"effects\":[{navy}]}")
     == "\{\"tags\":[\"b\"],\"effects\":[{navy}]}"
 }
+
+fn nudge(name: Text, amount: Int) -> Edit { :nudge([name], Number(amount)) }
+
+fn add_tag(tag: Text) -> Edit { :add(["tags"], :text(tag)) }
+
+fn remove_tag(tag: Text) -> Edit { :remove(["tags", tag]) }
+
+test "nudges that cancel out write nothing" {
+  expect patch_for(`{"x":1,"y":1}`, [nudge("x", 2), nudge("x", -2)]).is_empty()
+
+  patch = patch_for(`{"x":1,"y":1}`, [nudge("x", 2), nudge("y", 1), nudge("x", -2)])
+  expect patched(patch, `{"x":7,"y":1}`) == `{"x":7,"y":2}`
+  expect patched(patch, `{"x":1,"y":200}`) == `{"x":1,"y":2}`
+}
+
+test "a tag that's added and removed again stays in an original that has gained it" {
+  edits = [add_tag("final"), remove_tag("final")]
+  expect patch_for(`{"tags":["ui"]}`, edits).is_empty()
+
+  // The item is left with a list that it didn't have, so that much is a change.
+  patch = patch_for(each("\{}", `{"tags":null}`), edits)
+  expect patched(patch, each("\{}", `{"tags":null}`)) == `{"tags":[]}`
+  expect patched(patch, `{"tags":["ui","final"]}`) == `{"tags":["ui","final"]}`
+}
+
+test "an entry that's removed and added again has moved, unless it was last" {
+  edits = [remove_tag("a"), add_tag("a")]
+  expect patched(patch_for(`{"tags":["a","b"]}`, edits), `{"tags":["a","b"]}`)
+    == `{"tags":["b","a"]}`
+  expect patch_for(`{"tags":["b","a"]}`, edits).is_empty()
+  expect patch_for(`{"tags":["a","b"]}`, edits + [remove_tag("b"), add_tag("b")]).is_empty()
+
+  patch = patch_for(`{"tags":["b","a"]}`, edits + [add_tag("c")])
+  expect patched(patch, `{"tags":["b"]}`) == `{"tags":["b","c"]}`
+}
+
+test "an entry that ends in its place is left alone, even if the one before it is replaced" {
+  patch = patch_for(effects([`{"id":"shadow"}`, glow]), [
+    :remove(shadow),
+    add_effect(plain),
+    :remove(["effects", "glow"]),
+    add_effect(glow),
+  ])
+  expect patched(patch, effects([navy, `{"id":"glow","on":true}`]))
+    == effects([plain, `{"id":"glow","on":true}`])
+}
+
+test "a record is written whole if it's set, unless it ends as it was" {
+  source = `{"stroke":{"width":1,"color":"red"}}`
+  widen = Edit.nudge(["stroke", "width"], Number(1))
+  thin = Edit.set(["stroke"], Value.parse(`{"width":1,"color":"red"}`))
+  wide = Edit.set(["stroke"], Value.parse(`{"width":2,"color":"red"}`))
+  blue = `{"stroke":{"width":1,"color":"blue"}}`
+  expect patch_for(source, [widen, thin]).is_empty()
+  expect patched(patch_for(source, [wide]), blue) == `{"stroke":{"width":2,"color":"red"}}`
+  expect patched(patch_for(source, [widen, wide]), blue) == `{"stroke":{"width":2,"color":"blue"}}`
+}
+
+test "a field that's removed and put back is as it was" {
+  expect patch_for(`{"x":1,"y":1}`, [:remove(["x"]), :put(["x"], Value.of(1))]).is_empty()
+}
+
+test "edits that cancel out don't disturb an entry that was kept" {
+  undone: List<Edit> = each(
+    [:nudge(blur, Number(1)), :nudge(blur, Number(-1))],
+    [:put(shadow + ["color"], :text("red")), :remove(shadow + ["color"])],
+    [:remove(shadow), add_effect(plain)],
+  )
+  patch = patch_for(each(effects([]), "\{}"), [add_effect(plain)] + undone)
+  expect patched(patch, effects([navy, glow])) == effects([navy, glow])
+}
