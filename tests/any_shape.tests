@@ -149,10 +149,8 @@ fn Session.apply(edit self) {
   expect offenders.is_empty() and missed is none and patches.keys() == ids
   for id in ids {
     expect patches[id].applied_to(@items[id]) == verdicts[id].value
-    if edits is [wanted] {
-      expect patches[id].is_empty() == (verdicts[id].value == @items[id])
-      if not patches[id].is_empty() { @seen.add(case_of("{wanted}")) }
-    }
+    expect patches[id].is_empty() == (verdicts[id].value == @items[id])
+    if edits is [wanted] and not patches[id].is_empty() { @seen.add(case_of("{wanted}")) }
 
     @check_late_patch(patches[id], edits, @items[id], verdicts[id].value)
     @check_lost_places(patches[id], @items[id])

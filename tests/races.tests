@@ -3,7 +3,7 @@
 import json
 import multiedit { Conflict, Edit, KeyedList, Number, Patch, Selection, Value }
 import ./dice { Dice }
-import ./plain { Plain }
+import ./plain { Fields, Plain, is_within, names_below }
 
 const model = Plain {
   lists: [
@@ -100,4 +100,124 @@ test "a late patch of adds does just what they'd do if they were made now" (seed
 test "races to add often clash" {
   var dice = Dice(0)
   expect List.filled_by(200, _ => race_to_add(edit dice)).count(has_clash => has_clash) > 40
+}
+
+// An item, and what a batch of edits has made of it so far.
+data Batch {
+  original: Value,
+  value: Value,
+  edits: List<Edit> = [],
+  // What an edit other than `add` has changed.
+  replaced: List<List<Text>> = [],
+  // The fields that added entries came with.
+  brought: List<List<Text>> = [],
+}
+
+fn drawn_batch(edit dice: Dice, original: Value) -> Batch {
+  var batch = Batch { original, value: original }
+  for _ in 0..=dice.below(8) {
+    wanted = batch.drawn_edit(edit dice)
+    :made(next) = model.outcome(batch.value, wanted) else continue
+    batch.edits.push(wanted)
+    if next == batch.value { continue }
+    batch.value = next
+    target = model.target(wanted)
+    if wanted is :add(_, _) {
+      batch.brought += model.fields(next).keys().filter(path => is_inside(path, target))
+    } else {
+      batch.replaced.push(target)
+    }
+  }
+
+  batch
+}
+
+// Half of these go back to an earlier edit's field, or to what holds it.
+fn Batch.drawn_edit(self, edit dice: Dice) -> Edit {
+  if @edits.is_empty() or dice.below(2) == 0 {
+    path = dice.pick(model.fields(@value).keys())
+    return match dice.below(8) {
+      0 | 1 | 2 => drawn_add(edit dice)
+      3 | 4 => :remove(path)
+      5 => :nudge(path, Number(1))
+      6 => :put(path + [drawn_name(edit dice)], dice.value(1))
+      else => :set(path, dice.value(1))
+    }
+  }
+
+  target = model.target(dice.pick(@edits))
+  path = if dice.below(4) == 0 { target.first_items(dice.below(4)) } else { target[..] }
+  was = model.fields(@original)
+  before = was.get(path) else return :remove(path)
+  if not path.is_empty() and has_list(@original, parent_of(path)) and dice.below(4) > 0 {
+    :add(parent_of(path), before)
+  } else {
+    :put(path, before)
+  }
+}
+
+fn parent_of(path: [Text]) -> [Text] { path[..path.size - 1] }
+
+fn is_inside(path: [Text], outer: [Text]) -> Bool { path != outer and is_within(path, outer) }
+
+// An entry is in the same place if all that's ahead of it was ahead of it, in that order.
+fn Batch.is_as_found(self, was: Fields, now: Fields, path: [Text]) -> Bool {
+  if was.get(path) != now.get(path) { return false }
+  name = path.last() else return true
+  parent = parent_of(path)
+  if not now.has(path) { return not (now.has(parent) and @brought.has(path)) }
+  if now[parent] is not :list(_) { return true }
+
+  names = names_below(now, parent)
+  run = names[..=names.find(name) else panic("it's in the list")]
+  names_below(was, parent).filter(other => run.has(other)) == run
+}
+
+fn Batch.leaves_alone(self, was: Fields, now: Fields, path: [Text]) -> Bool {
+  @is_as_found(was, now, path)
+    and @replaced.all(holder => not is_inside(path, holder) or @is_as_found(was, now, holder))
+}
+
+// Returns true if they changed a field that we changed and changed back.
+fn race_to_edit(edit dice: Dice) -> Bool {
+  original = drawn_record(edit dice, none)
+  ours = drawn_batch(edit dice, original)
+  theirs = drawn_batch(edit dice, original).value
+  if not (model.bad_lists(ours.value) + model.bad_lists(theirs)).is_empty() { return false }
+
+  patch = patch_of(original, ours.edits)
+  expect patch.applied_to(original) == ours.value
+  expect patch.is_empty() == (ours.value == original)
+
+  was = model.fields(original)
+  now = model.fields(ours.value)
+  merged = model.fields(patch.applied_to(theirs)) catch conflict {
+    list = parent_of(conflict.path)
+    expect not ours.leaves_alone(was, now, conflict.path)
+      or (has_list(ours.value, list) and not has_list(original, list))
+    return false
+  }
+
+  their_fields = model.fields(theirs)
+  var has_clash = false
+  for path in Set.of(merged.keys() + their_fields.keys() + was.keys()) {
+    if ours.leaves_alone(was, now, path) {
+      expect merged.get(path) == their_fields.get(path)
+      if ours.replaced.has(path) and their_fields.get(path) != was.get(path) { has_clash = true }
+    } else if ours.replaced.has(path) and was.has(path) and not ours.is_as_found(was, now, path) {
+      expect merged.get(path) == now.get(path)
+    }
+  }
+
+  has_clash
+}
+
+test "a late patch writes what its batch changed, and nothing that it left as it was" (seed: u32) {
+  var dice = Dice(seed)
+  for _ in 0..races_per_seed { _ = race_to_edit(edit dice) }
+}
+
+test "races to edit often clash" {
+  var dice = Dice(0)
+  expect List.filled_by(1000, _ => race_to_edit(edit dice)).count(has_clash => has_clash) > 40
 }
