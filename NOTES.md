@@ -29,6 +29,8 @@ SPEC.md is silent on these. Each has the answer that the package gives today.
    that value, and no item's field is left out.
 5. Applying an item's patch to my original gives just what the view shows for that item.
 6. Adding an entry never replaces or alters one that my original already has under that key.
+7. If my edits leave a field as it was, and don't replace or remove what holds it, the patch keeps
+   whatever my original has there. An item that ends as it began gets an empty patch.
 
 ## Other rules
 - Only the result of a batch of edits has to meet the limits, and not each edit on the way.
@@ -49,7 +51,12 @@ SPEC.md is silent on these. Each has the answer that the package gives today.
 - If several `KeyedList`s fit a list, the first gives its key.
 - `add` puts its entry last, and makes the list if it's missing or null. Neither `add` nor `put` makes
   the records that lead to a path: an item without them is left alone.
-- An edit that changes nothing in an item adds nothing to its patch, but two that cancel out do.
+- An edit that changes nothing in an item adds nothing to its patch.
+- An entry that's removed and added again has moved, which is a change, unless all that ends up ahead
+  of it was ahead of it before, in that order. A record's field has no place, so one that's removed
+  and put back with its old value is as it was.
+- Adding an entry and removing it again leaves an empty list in an item that had none. The patch then
+  makes that list, if it's still missing or null, and leaves the entry alone.
 - An item that can't take one edit of a batch is reported for that edit alone. Otherwise it's
   reported for every limit that it breaks, even if two of them say the same of one field.
 - A patch fails if the record or list that it writes into is gone, even if one of the other kind is

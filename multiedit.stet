@@ -147,7 +147,7 @@ pub Refusal<Id: Shown> is Shown {
 }
 
 // Makes the edits in order, to every item or to none. Returns a patch for each item, which is
-// empty if no edit changed that item.
+// empty if that item ends as it began.
 pub fn Selection.apply(edit self, edits: [Edit]) -> Map<Id, Patch> fails Refusal<Id> {
   spec before = old @items
 

@@ -1,6 +1,7 @@
 // Works out what some edits to the form mean for one item.
 import ./difference { difference_of }
 import ./limits { Limit, Rule, breaches }
+import ./net { fates_of, patch_of }
 import ./number { Number }
 import ./patch { Action, Change, Patch, replayed, write }
 import ./paths {
@@ -8,7 +9,7 @@ import ./paths {
   part_at, part_below, path_text, paths_fork, route, routes_fork, stands_for, steps_fork, steps_in,
   steps_to,
 }
-import ./value { Value, alike, same_field }
+import ./value { Value, alike, same, same_field }
 
 // Each edit starts with a path. An item that has nowhere to take an edit is left alone, so a field
 // that only some items have is edited in just those.
@@ -88,7 +89,21 @@ pub fn draft_of(original: Value, limits: [Limit], lists: [KeyedList], edits: [Ed
   }
 
   draft.problems = broken_limits(limits, lists, original, draft.value)
+  if draft.problems.is_empty() { draft.drop_what_cancels(original) }
   draft
+}
+
+fn Draft.drop_what_cancels(edit self, original: Value) {
+  if @patch.changes.size < 2 { return }
+
+  fates = fates_of(@patch.changes, original, @value)
+  if fates.all(fate => fate is :kept) { return }
+
+  // The item takes the patched value, so that even the order of its fields is the original's.
+  @patch = patch_of(@patch.changes, fates)
+  patched = @patch.applied_to(original) catch _ { panic("a patch fits its own item") }
+  if not same(patched, @value) { panic("what was dropped had canceled out") }
+  @value = patched
 }
 
 // Stops at the first edit that the item can't take.

@@ -11,6 +11,8 @@ pub type Action is Json =
   | append(Value)
   // The same, having made the list if that's missing or null.
   | add(Value)
+  // Makes an entry's list if that's missing or null, and leaves the entry alone.
+  | make_list
   | remove
 
 pub data Change is Json { steps: List<Step>, action: Action }
@@ -83,7 +85,7 @@ pub fn write(edit target: Value, steps: [Step], action: Action) fails Misfit {
     return
   }
 
-  if action is :add(_) and steps.size == 1 and target is :null { target = :list([]) }
+  if action is :add(_) | :make_list and steps.size == 1 and target is :null { target = :list([]) }
 
   match edit target {
     // allow(deep-input): it goes no deeper than the value that it changes.
@@ -120,7 +122,7 @@ fn write_field(edit fields: Map<Text, Value>, steps: [Step], action: Action) fai
 
   match action {
     :put(value) => fields[name] = value
-    :append(_) | :add(_) => fail Misfit.no_place
+    :append(_) | :add(_) | :make_list => fail Misfit.no_place
     :remove => fields.retain((other, _) => other != name)
   }
 }
@@ -140,6 +142,7 @@ fn write_entry(edit entries: List<Value>, steps: [Step], action: Action) fails M
 
   name = steps[0].name
   key = steps[0].key else fail Misfit.no_place
+  if steps.size == 1 and action is :make_list { return }
   if steps.size == 1 and action is :remove {
     entries.retain(entry => not is_named(entry, key, name))
     return
@@ -163,7 +166,7 @@ fn write_entry(edit entries: List<Value>, steps: [Step], action: Action) fails M
 fn makes_place(steps: [Step], action: Action) -> Bool {
   match action {
     :put(_) => steps.size == 1
-    :add(_) => steps.size == 2
+    :add(_) | :make_list => steps.size == 2
     :append(_) | :remove => false
   }
 }
@@ -201,6 +204,7 @@ pub spec fn is_written(before: Value, after: Value, steps: [Step], action: Actio
         :put(value) => identical(part_at(after, full), some(value))
         :append(entry) | :add(entry) =>
           identical(part_at(after, full), some(part_at(before, full) else entry))
+        :make_list => identical(part_at(after, full), part_at(before, full))
         :remove => part_at(after, full) is none
       }
     }

@@ -66,7 +66,7 @@ test "an entry's key can't be changed" {
 
 test "a patch can be sent as JSON" {
   value = each(Value.null, :text("a"), Value.parse(fills))
-  action = each(Action.remove, :put(value), :append(value), :add(value))
+  action = each(Action.remove, :make_list, :put(value), :append(value), :add(value))
   patch = patch_of(["fills", "a"], action)
   expect json.decode<Patch>(json.encode(patch)) == patch
 }
