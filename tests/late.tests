@@ -128,3 +128,14 @@ test "edits that cancel out don't disturb an entry that was kept" {
   patch = patch_for(each(effects([]), "\{}"), [add_effect(plain)] + undone)
   expect patched(patch, effects([navy, glow])) == effects([navy, glow])
 }
+
+test "a set in an added entry reaches the one that was kept, even with the value that was added" {
+  four = each(Edit.set(blur, Value.of(4)), :put(blur, Value.of(4)))
+  edits: List<Edit> = each([four], [:nudge(blur, Number(1)), four])
+  patch = patch_for(each(effects([]), "\{}"), [add_effect(plain)] + edits)
+  expect patched(patch, effects([navy])) == effects([`{"id":"shadow","blur":4,"color":"navy"}`])
+
+  whole = each(Edit.set(shadow, Value.parse(plain)), :put(shadow, Value.parse(plain)))
+  replacing = patch_for(each(effects([]), "\{}"), [add_effect(plain), whole])
+  expect patched(replacing, effects([navy, glow])) == effects([plain, glow])
+}

@@ -70,7 +70,10 @@ fn race_to_add(edit dice: Dice) -> Bool {
     wanted = drawn_add(edit dice)
     :made(next) = model.outcome(ours, wanted) else continue
     edits.push(wanted)
-    if next == ours { continue }
+
+    // The item already had this entry, unless it came inside one that we added.
+    is_inside_ours = wanted.path().size > 2 and not model.fields(original).has(wanted.path()[..2])
+    if next == ours and not is_inside_ours { continue }
 
     // An entry that was kept may lack a list that ours came with.
     if has_list(ours, wanted.path()) and not has_list(expected, wanted.path()) {
@@ -100,6 +103,28 @@ test "a late patch of adds does just what they'd do if they were made now" (seed
 test "races to add often clash" {
   var dice = Dice(0)
   expect List.filled_by(200, _ => race_to_add(edit dice)).count(has_clash => has_clash) > 40
+}
+
+test "a late patch adds an entry and sets a part of it as if that were done now" (seed: u32) {
+  var dice = Dice(seed)
+  id = drawn_name(edit dice)
+  entry = drawn_record(edit dice, id)
+  original = Value.parse(dice.pick([Text("\{}"), `{"a":[]}`]))
+  add = Edit.add(["a"], entry)
+  :made(ours) = model.outcome(original, add) else panic("it has a place for the entry")
+  :made(theirs) = model.outcome(original, :add(["a"], drawn_record(edit dice, id)))
+    else panic("it has a place for theirs too")
+
+  for path, value in model.fields(ours) {
+    if not is_within(path, ["a", id]) { continue }
+    put = Edit.put(path, if dice.below(2) == 0 { value } else { dice.value(0) })
+    if model.outcome(ours, put) is not :made(_) { continue }
+    patch = patch_of(original, [add, put])
+    match model.outcome(theirs, put) {
+      :made(expected) => expect patch.applied_to(theirs) == expected
+      else => expect patch.applied_to(theirs) fails Conflict { misfit: :no_place, .. }
+    }
+  }
 }
 
 // An item, and what a batch of edits has made of it so far.
