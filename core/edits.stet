@@ -1,7 +1,7 @@
 // Works out what some edits to the form mean for one item.
 import ./difference { difference_of }
 import ./limits { Limit, Rule, breaches }
-import ./net { fates_of, patch_of }
+import ./net { Cause, Fate, Logged, fates_of, patch_of }
 import ./number { Number }
 import ./patch { Action, Change, Patch, replayed, write }
 import ./paths {
@@ -57,6 +57,8 @@ pub Problem is Shown {
 // An item as some edits would leave it. If there are problems, the rest is unfinished.
 pub data Draft {
   value: Value,
+  // What the edits have asked for, until that's made into the patch.
+  log: List<Logged> = [],
   patch: Patch = Patch {},
   // For each edit, whether this item had anywhere to take it.
   reached: List<Bool> = [],
@@ -89,20 +91,23 @@ pub fn draft_of(original: Value, limits: [Limit], lists: [KeyedList], edits: [Ed
   }
 
   draft.problems = broken_limits(limits, lists, original, draft.value)
-  if draft.problems.is_empty() { draft.drop_what_cancels(original) }
+  if draft.problems.is_empty() { draft.finish(original) }
   draft
 }
 
-fn Draft.drop_what_cancels(edit self, original: Value) {
-  if @patch.changes.size < 2 { return }
+// Turns the log into the patch.
+fn Draft.finish(edit self, original: Value) {
+  fates = fates_of(@log, original, @value)
+  is_as_made = every at, logged in @log {
+    fates[at] == if logged.cause is :repeat { Fate.dropped } else { :kept }
+  }
 
-  fates = fates_of(@patch.changes, original, @value)
-  if fates.all(fate => fate is :kept) { return }
+  @patch = patch_of(replace(edit @log, []), fates)
+  if is_as_made { return }
 
   // The item takes the patched value, so that even the order of its fields is the original's.
-  @patch = patch_of(@patch.changes, fates)
   patched = @patch.applied_to(original) catch _ { panic("a patch fits its own item") }
-  if not same(patched, @value) { panic("what was dropped had canceled out") }
+  if not same(patched, @value) { panic("a patch does what its batch did") }
   @value = patched
 }
 
@@ -126,7 +131,12 @@ fn unchecked_draft(original: Value, lists: [KeyedList], edits: [Edit]) -> Draft 
 
     effect = effect_of(each_edit, draft.value, lists)
     draft.reached.push(effect is not :missed)
-    if draft.carry_out(effect) is some(reason) {
+    if effect is :unchanged and at > 0 and repeated(each_edit, draft.value, lists) is some(change) {
+      draft.log.push(Logged { change, cause: :repeat })
+    }
+
+    cause: Cause = if each_edit is :nudge(_, _) { :nudge } else { :other }
+    if draft.carry_out(effect, cause) is some(reason) {
       problem = Problem { path: each_edit.path(), reason }
       prove after_edits(original, lists, edits[..at + 1]) is none
       prove stops_at(edits[at], edits[..at], original, lists, problem)
@@ -159,7 +169,7 @@ fn broken_limits(
 }
 
 // Returns the reason if the item can't take the effect.
-fn Draft.carry_out(edit self, take effect: Effect) -> Reason? {
+fn Draft.carry_out(edit self, take effect: Effect, cause: Cause) -> Reason? {
   match take effect {
     :missed | :unchanged => {}
     :refused(reason) => return reason
@@ -171,7 +181,7 @@ fn Draft.carry_out(edit self, take effect: Effect) -> Reason? {
         }
       }
 
-      @patch.changes.push(change)
+      @log.push(Logged { change, cause })
     }
   }
 
@@ -201,18 +211,22 @@ fn effect_of(wanted: Edit, item: Value, lists: [KeyedList]) -> Effect {
     :set(_, value) | :put(_, value) => if same_field(current, value) {
       :unchanged
     } else {
-      changing(item, lists, path, :put(value))
+      :change(change_at(item, lists, path, :put(value)))
     }
     :nudge(_, amount) => {
       some(:number(number)) = current else return :refused(:not_a_number)
       sum = number.plus(amount) catch _ { return :refused(:too_many_digits) }
-      if sum == number { :unchanged } else { changing(item, lists, path, :put(:number(sum))) }
+      if sum == number {
+        :unchanged
+      } else {
+        :change(change_at(item, lists, path, :put(:number(sum))))
+      }
     }
     :add(_, entry) => adding(entry, item, lists, path)
     :remove(_) => if path.is_empty() {
       :refused(:not_removable)
     } else {
-      changing(item, lists, path, :remove)
+      :change(change_at(item, lists, path, :remove))
     }
   }
 }
@@ -225,17 +239,33 @@ fn adding(entry: Value, item: Value, lists: [KeyedList], path: [Text]) -> Effect
   entry_path = path + [Text(name)]
   match find(item, steps_to(lists, path)) {
     // Putting a list of one would wipe out any list that the original has gained in the meantime.
-    none | some(:null) => changing(item, lists, entry_path, :add(entry))
+    none | some(:null) => :change(change_at(item, lists, entry_path, :add(entry)))
     some(:list(_)) => {
       is_there = find(item, steps_to(lists, entry_path)) is not none
-      if is_there { :unchanged } else { changing(item, lists, entry_path, :append(entry)) }
+      if is_there {
+        :unchanged
+      } else {
+        :change(change_at(item, lists, entry_path, :append(entry)))
+      }
     }
     some(:bool(_) | :number(_) | :text(_) | :record(_)) => :refused(:not_a_keyed_list)
   }
 }
 
-fn changing(item: Value, lists: [KeyedList], path: [Text], take action: Action) -> Effect {
-  claim stays_inside(result, lists, path)
+// The change that an edit asks for, when the item has its value or its entry already.
+fn repeated(wanted: Edit, item: Value, lists: [KeyedList]) -> Change? {
+  match wanted {
+    :set(path, value) | :put(path, value) => change_at(item, lists, path, :put(value))
+    :add(path, entry) => {
+      name = try entry_name(entry, try key_at(lists, path))
+      change_at(item, lists, path + [Text(name)], :append(entry))
+    }
+    :nudge(_, _) | :remove(_) => none
+  }
+}
+
+fn change_at(item: Value, lists: [KeyedList], path: [Text], take action: Action) -> Change {
+  claim is_inside(result, lists, path)
 
   steps = steps_in(item, lists, path)
   prove every other: List<Text> {
@@ -244,7 +274,7 @@ fn changing(item: Value, lists: [KeyedList], path: [Text], take action: Action) 
     routes_fork(lists, steps, path, other, 0)
   }
 
-  :change(Change { steps, action })
+  Change { steps, action }
 }
 
 // Whether the item has the record or keyed list that would hold `path`.
@@ -267,7 +297,7 @@ fn with_edit(item: Value, lists: [KeyedList], wanted: Edit) -> Value? {
   }
 
   var draft = Draft { value: item }
-  if draft.carry_out(effect_of(wanted, item, lists)) is none { draft.value } else { none }
+  if draft.carry_out(effect_of(wanted, item, lists), :other) is none { draft.value } else { none }
 }
 
 // Whether an edit has done its job on the field that it's aimed at.
@@ -462,6 +492,10 @@ pub spec fn keeps_limits(before: Value, after: Value, limits: [Limit], lists: [K
 
 spec fn stays_inside(effect: Effect, lists: [KeyedList], path: [Text]) -> Bool {
   :change(change) = effect else return true
+  is_inside(change, lists, path)
+}
+
+spec fn is_inside(change: Change, lists: [KeyedList], path: [Text]) -> Bool {
   every other: List<Text> {
     if paths_fork(path, other) { steps_fork(change.steps, route(lists, other)) }
   }

@@ -4,116 +4,141 @@ import ./patch { Action, Change, Patch }
 import ./paths { ListKey, Step, child, members }
 import ./value { Value, same, same_field }
 
+// The change that one edit of a batch asked for.
+pub data Logged { change: Change, cause: Cause }
+
+pub type Cause =
+  | nudge
+  // A `set`, `put` or `add` of what the item had already. It only matters inside an added entry,
+  // since the original may keep an entry of its own that has something else there.
+  | repeat
+  | other
+
 // What becomes of one change.
 pub type Fate =
   | dropped
   | kept
-  // Its entry was removed just before, and now replaces the old one where that stands.
+  // Its entry had been removed, and now replaces the old one where that stands.
   | put_in_place
   // Its entry was removed later, but the list that it made is still there.
   | only_list
 
-// `changes` turned `before` into `after`, whose keyed lists have to be well keyed.
-pub fn fates_of(changes: [Change], before: Value, after: Value) -> List<Fate> {
-  var fates = List.filled(changes.size, Fate.dropped)
-  all = List.filled_by(changes.size, at => at)
-  Sieve { changes }.visit(all, 0, before, after, :either, edit fates)
+// The changes turned `before` into `after`, which has to be well keyed.
+pub fn fates_of(log: [Logged], before: Value, after: Value) -> List<Fate> {
+  var fates = List.filled(log.size, Fate.dropped)
+  Spot { log, before, after }.decide(List.filled_by(log.size, at => at), edit fates)
   fates
 }
 
-pub fn patch_of(changes: [Change], fates: [Fate]) -> Patch {
+pub fn patch_of(take log: List<Logged>, fates: [Fate]) -> Patch {
   var patch = Patch {}
-  for at, change in changes {
-    action: Action = match fates[at] {
+  for at, logged in take log {
+    Change { steps, action } = take logged.change
+    sent: Action = match fates[at] {
       :dropped => continue
-      :kept => change.action
-      :put_in_place => match change.action {
+      :kept => action
+      :put_in_place => match action {
         :put(entry) | :append(entry) | :add(entry) => :put(entry)
         :make_list | :remove => panic("the change brought its entry back")
       }
       :only_list => :make_list
     }
 
-    patch.changes.push(Change { steps: change.steps, action })
+    patch.changes.push(Change { steps, action: sent })
   }
 
   patch
 }
 
-type Sieve { changes: [Change] }
-
-// Where a patch has to leave a field or an entry that was removed and brought back. The order of a
-// record's fields doesn't count, so either will do for those.
-type Place = as_it_was | at_the_end | either
-
-// Decides on the changes at or inside one field. `group` has their positions, in order, and `depth`
-// is the size of the field's path.
-fn Sieve.visit(
-  self,
-  group: [Int],
-  depth: Int,
+// A field or an entry that some changes are at or inside.
+data Spot {
+  log: [Logged],
+  // The size of its path.
+  depth: Size = 0,
+  // Inside an entry that the batch added, this is what that entry came with.
   before: read Value?,
   after: read Value?,
-  place: Place,
-  edit fates: List<Fate>,
-) {
-  // Nothing that came before the field's last removal is left.
-  removal = group.last_where(at => @action_at(at, depth) is some(:remove))
+  is_in_added: Bool = false,
+  place: Place = :either,
+}
+
+// Where a patch has to leave something that was removed and brought back. The order of a record's
+// fields doesn't count, so either will do for those.
+type Place = as_it_was | at_the_end | either
+
+// `group` has the positions in the log of the changes at or inside this spot, in order.
+fn Spot.decide(self, group: [Int], edit fates: List<Fate>) {
+  // Nothing is left of what came before the last removal, except for a list that it made.
+  removal = group.last_where(at => @own_action(at) is some(:remove))
   live = group.filter(at => at > (removal else -1))
-  if group.first() is some(first) and @action_at(first, depth) is some(:add(_)) {
+  if group.first() is some(first) and @own_action(first) is some(:add(_)) {
     fates[first] = :only_list
   }
 
-  was_removed = removal is not none and before is not none
-  if was_removed or live.any(at => @action_at(at, depth) is some(:put(_))) {
-    has_moved = was_removed and place is :at_the_end
-    if not has_moved and same_field(before, after) { return }
-    for at in live { fates[at] = :kept }
-    if removal is some(at) and was_removed {
-      if place is :as_it_was { fates[live[0]] = :put_in_place } else { fates[at] = :kept }
+  added = if @before is none and live.first() is some(first) { @added_by(first) } else { none }
+  is_added = @is_in_added or added is not none
+  sent = live.filter(at => is_added or @log[at].cause is not :repeat)
+  was_removed = removal is not none and @before is not none
+  if not was_removed and not sent.any(at => @own_action(at) is some(:put(_))) {
+    for at in sent {
+      if @own_action(at) is not none { fates[at] = :kept }
     }
-  } else if live.first() is some(first)
-      and @action_at(first, depth) is some(:append(entry) | :add(entry)) {
-    // The original may keep an entry of its own, so what's done to ours has to be sent apart.
-    fates[first] = :kept
-    @visit_members(live[1..], depth, entry, after, edit fates)
-  } else {
-    @visit_members(live, depth, before, after, edit fates)
+
+    inside = live.filter(at => @own_action(at) is none)
+    Spot { ..self, before: added else @before, is_in_added: is_added }.decide_inside(
+      inside,
+      edit fates,
+    )
+    return
+  }
+
+  // It was replaced or removed, so the patch writes all of it or nothing.
+  has_moved = was_removed and @place is :at_the_end
+  was_chosen = @is_in_added and sent.any(at => @log[at].cause is not :nudge)
+  if not has_moved and not was_chosen and same_field(@before, @after) { return }
+  for at in sent { fates[at] = :kept }
+  if was_removed and removal is some(at) {
+    if @place is :as_it_was { fates[live[0]] = :put_in_place } else { fates[at] = :kept }
   }
 }
 
-// The same for changes that are all inside the field.
-fn Sieve.visit_members(
-  self,
-  group: [Int],
-  depth: Int,
-  before: read Value?,
-  after: read Value?,
-  edit fates: List<Fate>,
-) {
+// The same for changes that are all inside this spot.
+fn Spot.decide_inside(self, group: [Int], edit fates: List<Fate>) {
   var unmoved: Set<Text>? = none
-  for name, inner in group.group_by(at => @changes[at].steps[depth].name[..]) {
+  for name, inner in group.group_by(at => @log[at].change.steps[@depth].name[..]) {
     // It takes two to cancel out, and this saves searching a list for the entry.
     if inner is [only] {
-      fates[only] = :kept
+      if @is_in_added or @log[only].cause is not :repeat { fates[only] = :kept }
       continue
     }
 
-    step = @changes[inner[0]].steps[depth]
-    var place = Place.either
-    if step.key is some(key) and inner.any(at => @action_at(at, depth + 1) is some(:remove)) {
-      if unmoved is none { unmoved = unmoved_entries(before, after, key) }
-      place = if unmoved?.has(name) == true { :as_it_was } else { :at_the_end }
+    step = @log[inner[0]].change.steps[@depth]
+    var spot = Spot {
+      log: @log,
+      depth: @depth + 1,
+      before: member(@before, step),
+      after: member(@after, step),
+      is_in_added: @is_in_added,
+    }
+
+    if step.key is some(key) and inner.any(at => spot.own_action(at) is some(:remove)) {
+      if unmoved is none { unmoved = unmoved_entries(@before, @after, key) }
+      spot.place = if unmoved?.has(name) == true { :as_it_was } else { :at_the_end }
     }
 
     // allow(deep-input): it goes no deeper than the changes did.
-    @visit(inner, depth + 1, member(before, step), member(after, step), place, edit fates)
+    spot.decide(inner, edit fates)
   }
 }
 
-// A change's action, if it's at the field that's being visited and not inside it.
-fn Sieve.action_at(self, at: Int, depth: Int) -> read Action? {
-  if @changes[at].steps.size == depth { @changes[at].action } else { none }
+// A change's action, if it's at this spot and not inside it.
+fn Spot.own_action(self, at: Int) -> read Action? {
+  change = @log[at].change
+  if change.steps.size == @depth { change.action } else { none }
+}
+
+fn Spot.added_by(self, at: Int) -> read Value? {
+  if @own_action(at) is some(:append(entry) | :add(entry)) { entry } else { none }
 }
 
 fn member(parent: read Value?, step: Step) -> read Value? {

@@ -38,6 +38,16 @@ test "adding makes a list only where there's none" {
   expect added(each("null", `{"fills":1}`, `{"fills":{}}`)) fails Conflict { misfit: :no_place, .. }
 }
 
+test "making an entry's list leaves any list that's there as it is" {
+  patch = patch_of(["fills", "a"], :make_list)
+  expect patch.applied_to(Value.parse(each("\{}", `{"fills":null}`))).text() == `{"fills":[]}`
+  expect patch.applied_to(Value.parse(fills)).text() == fills
+  expect patch.applied_to(Value.parse(each("null", `{"fills":1}`, `{"fills":{}}`))) fails Conflict {
+    misfit: :no_place,
+    ..,
+  }
+}
+
 test "removing keeps the order of the rest, and what's gone already is no conflict" {
   expect removed(`{"a":1,"b":2,"c":3}`, ["a"]) == `{"b":2,"c":3}`
   expect removed(fills, ["fills", "b"]) == `{"fills":[{"id":"a"},{"id":"c"}]}`

@@ -1,6 +1,6 @@
 // Patches that reach an original after it has been changed elsewhere.
 import json
-import multiedit { Conflict, Edit, Number, Patch, Value }
+import multiedit { Conflict, Edit, KeyedList, Number, Patch, Selection, Value }
 import ./helpers { patch_for, patched }
 
 const plain = `{"id":"shadow","blur":4}`
@@ -138,4 +138,18 @@ test "a set in an added entry reaches the one that was kept, even with the value
   whole = each(Edit.set(shadow, Value.parse(plain)), :put(shadow, Value.parse(plain)))
   replacing = patch_for(each(effects([]), "\{}"), [add_effect(plain), whole])
   expect patched(replacing, effects([navy, glow])) == effects([plain, glow])
+}
+
+test "an added entry may come with a tag twice, if the batch then mends that" {
+  var selection = Selection<Int>.new([
+    KeyedList { at: ["effects"], key: :field("id") },
+    KeyedList { at: ["effects", "*", "tags"], key: :itself },
+  ])
+  selection.select(0, Value.parse(effects([])))
+  patches = selection.apply([
+    add_effect(`{"id":"shadow","tags":["a","a"]}`),
+    :remove(shadow + ["tags", "a"]),
+    :add(shadow + ["tags"], :text("a")),
+  ])
+  expect patched(patches[0], effects([])) == effects([`{"id":"shadow","tags":["a"]}`])
 }

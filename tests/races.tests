@@ -132,7 +132,7 @@ data Batch {
   original: Value,
   value: Value,
   edits: List<Edit> = [],
-  // What an edit other than `add` has changed.
+  // What an edit other than `add` has changed, or has written where the original had nothing.
   replaced: List<List<Text>> = [],
   // The fields that added entries came with.
   brought: List<List<Text>> = [],
@@ -144,9 +144,12 @@ fn drawn_batch(edit dice: Dice, original: Value) -> Batch {
     wanted = batch.drawn_edit(edit dice)
     :made(next) = model.outcome(batch.value, wanted) else continue
     batch.edits.push(wanted)
-    if next == batch.value { continue }
-    batch.value = next
     target = model.target(wanted)
+    if next == batch.value and (wanted is :add(_, _) or model.fields(original).has(target)) {
+      continue
+    }
+
+    batch.value = next
     if wanted is :add(_, _) {
       batch.brought += model.fields(next).keys().filter(path => is_inside(path, target))
     } else {
@@ -161,11 +164,13 @@ fn drawn_batch(edit dice: Dice, original: Value) -> Batch {
 fn Batch.drawn_edit(self, edit dice: Dice) -> Edit {
   if @edits.is_empty() or dice.below(2) == 0 {
     path = dice.pick(model.fields(@value).keys())
-    return match dice.below(8) {
+    return match dice.below(10) {
       0 | 1 | 2 => drawn_add(edit dice)
       3 | 4 => :remove(path)
       5 => :nudge(path, Number(1))
       6 => :put(path + [drawn_name(edit dice)], dice.value(1))
+      7 => :set(path, model.fields(@value)[path])
+      8 => :add(["a"], Value.parse(`{"id":"a","b":["a","b","a"]}`))
       else => :set(path, dice.value(1))
     }
   }
