@@ -90,3 +90,30 @@ test "a limit reaches into a list with no key" {
   expect outcome(`{"dash":[4]}`, ["dash", each("*", "1")], :at_least(Number(0)), [dash])
     == "dash.1 must be at least 0"
 }
+
+fn refusal_under(source: Str, limits: [Limit], edits: [Edit]) -> Text {
+  var selection = Selection<Int>.new(lists)
+  selection.select(0, Value.parse(source), limits)
+  refusal(selection, edits)
+}
+
+test "a problem that two limits share is named once, and different limits are both named" {
+  blur: List<Text> = ["effects", "shadow", "blur"]
+  limits = [
+    Limit { at: ["effects", "*", "blur"], rule: :at_least(Number(0)) },
+    Limit { at: blur, rule: :at_least(Number(0)) },
+    Limit { at: blur, rule: :at_least(Number(1)) },
+  ]
+  expect refusal_under(`{"effects":[{"id":"shadow","blur":1}]}`, limits, [:nudge(blur, Number(-2))])
+    == "0: effects.shadow.blur must be at least 0; 0: effects.shadow.blur must be at least 1"
+}
+
+test "choices that differ only in the order of a record's fields are the same reason" {
+  limits = [`{"a":1,"b":2}`, `{"b":2,"a":1}`, `{"a":2,"b":1}`].map(choice => Limit {
+    at: ["x"],
+    rule: :one_of([Value.parse(choice)]),
+  })
+
+  expect refusal_under(`{"x":1}`, limits, [:set(["x"], :null)])
+    == `0: x must be one of [{"a":1,"b":2}]; 0: x must be one of [{"a":2,"b":1}]`
+}
