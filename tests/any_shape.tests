@@ -60,7 +60,11 @@ fn Session.select(edit self) {
   value = @drawn_item()
   bad_lists = @plain.bad_lists(value)
   known = @plain.fields(value, positions: true).keys()
-  limits = List.filled_by(@dice.below(5), _ => @dice.limit(known))
+  var limits = List.filled_by(@dice.below(5), _ => @dice.limit(known))
+  if not limits.is_empty() and @dice.below(2) == 0 {
+    limits.push(@dice.overlapping(@dice.pick(limits)))
+  }
+
   @selection.select(id, value, limits) catch bad {
     expect bad_lists.has(bad.path)
     return
@@ -102,10 +106,12 @@ fn Session.verdict(self, id: Int, edits: [Edit], edit reached: Set<Int>) -> Verd
   bad_lists = @plain.bad_lists(value).map(path => Problem { path, reason: :bad_keys })
   if not bad_lists.is_empty() { return Verdict { value, problems: bad_lists, any_one: true } }
 
-  problems = @limits[id].flat_map(limit => {
-    @plain.breaches(limit, @items[id], value)
-      .map(path => Problem { path, reason: :limit(limit.rule) })
-  })
+  var problems = List<Problem>()
+  for limit in @limits[id] {
+    for path in @plain.breaches(limit, @items[id], value) {
+      problems.push_unique(Problem { path, reason: :limit(limit.rule) })
+    }
+  }
 
   Verdict { value, problems }
 }

@@ -83,3 +83,8 @@ pub fn Dice.limit(edit self, known: [List<Text>]) -> Limit {
 
   Limit { at, rule }
 }
+
+// A limit with the same rule, which covers those fields and perhaps more.
+pub fn Dice.overlapping(edit self, limit: Limit) -> Limit {
+  Limit { ..limit, at: limit.at.map(name => if @below(3) == 0 { Text("*") } else { name }) }
+}
