@@ -58,7 +58,7 @@ SPEC.md is silent on these. Each has the answer that the package gives today.
 - Adding an entry and removing it again leaves an empty list in an item that had none. The patch then
   makes that list, if it's still missing or null, and leaves the entry alone.
 - An item that can't take one edit of a batch is reported for that edit alone. Otherwise it's
-  reported for every limit that it breaks, even if two of them say the same of one field.
+  reported for every limit that it breaks, with each problem, meaning a path and a reason, given once.
 - A patch fails if the record or list that it writes into is gone, even if one of the other kind is
   there instead. But if the item had no list when an entry was added, the patch makes one, or adds
   to the one that the original has by then.

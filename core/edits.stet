@@ -158,14 +158,37 @@ fn broken_limits(
 
   depth = limits.map(limit => limit.at.size).max() else 0
   change = difference_of(before, after, lists, [], depth)
-  var problems = List<Problem>()
+  var problems = List<Problem>(), by_rule = Map<List<u8>, Positions>()
   for limit in limits {
-    for path in breaches(limit, lists, change) {
-      problems.push(Problem { path, reason: :limit(limit.rule) })
-    }
+    paths = breaches(limit, lists, change)
+    if paths.is_empty() { continue }
+    edit positions = by_rule.get_or_insert(limit.rule.fingerprint(), Map())
+    add_once(edit problems, edit positions, limit.rule, paths)
   }
 
   problems
+}
+
+// Where to find the problems at each path, of those whose rules share a fingerprint. Searching all
+// of an item's problems for each new one would be quadratic.
+type Positions = Map<List<Text>, List<Size>>
+
+fn add_once(
+  edit problems: List<Problem>,
+  edit positions: Positions,
+  rule: Rule,
+  paths: [List<Text>],
+) {
+  for path in paths {
+    edit earlier = positions.get_or_insert(path, [])
+    if earlier.any(at => problems[at].is_about(path, rule)) { continue }
+    earlier.push(problems.size)
+    problems.push(Problem { path, reason: :limit(rule) })
+  }
+}
+
+fn Problem.is_about(self, path: [Text], rule: Rule) -> Bool {
+  @path == path and @reason is :limit(own) and own.is_same_as(rule)
 }
 
 // Returns the reason if the item can't take the effect.

@@ -42,6 +42,25 @@ pub Rule is Shown {
   }
 }
 
+// The same as `==`, which the prover can't see into.
+pub fn Rule.is_same_as(self, other: Rule) -> Bool {
+  match self {
+    :at_least(low) => other is :at_least(bound) and low == bound
+    :at_most(high) => other is :at_most(bound) and high == bound
+    :whole_number => other is :whole_number
+    :min_size(low) => other is :min_size(bound) and low == bound
+    :max_size(high) => other is :max_size(bound) and high == bound
+    :one_of(choices) => other is :one_of(others) and same(:list(choices), :list(others))
+    :kind(kind) => other is :kind(wanted) and kind == wanted
+    :required => other is :required
+    :locked => other is :locked
+  }
+}
+
+// A rule can't be a Map's key, so this stands in for it. Equal rules have the same one, and few
+// others do. It's sorted since equal records may print their fields in different orders.
+pub fn Rule.fingerprint(self) -> List<u8> { @text().bytes.sorted() }
+
 // Whether a field meets a rule. `locked` is about changes, so any field meets it.
 pub fn Rule.allows(self, field: read Value?) -> Bool {
   claim result == @is_met_by(field)

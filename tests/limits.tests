@@ -117,3 +117,9 @@ test "choices that differ only in the order of a record's fields are the same re
   expect refusal_under(`{"x":1}`, limits, [:set(["x"], :null)])
     == `0: x must be one of [{"a":1,"b":2}]; 0: x must be one of [{"a":2,"b":1}]`
 }
+
+test "limits that are spelled with the same digits are still different" {
+  limits = [12, 21, 12].map(high => at_most("x", high))
+  expect refusal_under(`{"x":1}`, limits, [:set(["x"], Value.of(30))])
+    == "0: x must be at most 12; 0: x must be at most 21"
+}
