@@ -1,7 +1,7 @@
 // Works out what some edits to the form mean for one item.
 import ./difference { difference_of }
 import ./limits { Limit, Rule, breaches }
-import ./net { Cause, Fate, Logged, fates_of, patch_of }
+import ./net { Cause, Logged, fates_of, patch_of }
 import ./number { Number }
 import ./patch { Action, Change, Patch, replayed, write }
 import ./paths {
@@ -98,10 +98,7 @@ pub fn draft_of(original: Value, limits: [Limit], lists: [KeyedList], edits: [Ed
 // Turns the log into the patch.
 fn Draft.finish(edit self, original: Value) {
   fates = fates_of(@log, original, @value)
-  is_as_made = every at, logged in @log {
-    fates[at] == if logged.cause is :repeat { Fate.dropped } else { :kept }
-  }
-
+  is_as_made = every at, logged in @log { fates[at] == logged.fate_alone() }
   @patch = patch_of(replace(edit @log, []), fates)
   if is_as_made { return }
 

@@ -23,8 +23,15 @@ pub type Fate =
   // Its entry was removed later, but the list that it made is still there.
   | only_list
 
+// A change's fate if nothing else in its batch bears on it.
+pub fn Logged.fate_alone(self) -> Fate {
+  if @cause is :repeat { :dropped } else { :kept }
+}
+
 // The changes turned `before` into `after`, which has to be well keyed.
 pub fn fates_of(log: [Logged], before: Value, after: Value) -> List<Fate> {
+  if log is [only] { return [only.fate_alone()] }
+
   var fates = List.filled(log.size, Fate.dropped)
   Spot { log, before, after }.decide(List.filled_by(log.size, at => at), edit fates)
   fates
@@ -32,6 +39,7 @@ pub fn fates_of(log: [Logged], before: Value, after: Value) -> List<Fate> {
 
 pub fn patch_of(take log: List<Logged>, fates: [Fate]) -> Patch {
   var patch = Patch {}
+  patch.changes.reserve(fates.count(fate => fate is not :dropped))
   for at, logged in take log {
     Change { steps, action } = take logged.change
     sent: Action = match fates[at] {
@@ -108,7 +116,7 @@ fn Spot.decide_inside(self, group: [Int], edit fates: List<Fate>) {
   for name, inner in group.group_by(at => @log[at].change.steps[@depth].name[..]) {
     // It takes two to cancel out, and this saves searching a list for the entry.
     if inner is [only] {
-      if @is_in_added or @log[only].cause is not :repeat { fates[only] = :kept }
+      fates[only] = if @is_in_added { :kept } else { @log[only].fate_alone() }
       continue
     }
 
