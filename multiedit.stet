@@ -199,7 +199,7 @@ pub fn Selection.apply(edit self, edits: [Edit]) -> Map<Id, Patch> fails Refusal
   // An accepted batch makes each of its edits once, in order, to every item.
   claim if succeeds {
     every id, item in before {
-      identical(editing.after_edits(item.value, @lists, edits), some(@items[id].value))
+      editing.is_result(@items[id].value, item.value, @lists, edits)
     }
   }
 

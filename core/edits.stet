@@ -1,13 +1,13 @@
 // Works out what some edits to the form mean for one item.
 import ./difference { difference_of }
-import ./limits { Limit, Rule, breaches }
-import ./net { Cause, Logged, fates_of, patch_of }
+import ./limits { Limit, Rule, alike_keeps_limit, breaches }
+import ./net { Cause, Logged, changes_made, fates_of, patch_of }
 import ./number { Number }
-import ./patch { Action, Change, Patch, replayed, write }
+import ./patch { Action, Change, Patch, replay, replayed, write }
 import ./paths {
-  KeyedList, declared_key, entry_name, find, find_bad_keys, has_bad_list, is_well_keyed, key_at,
-  part_at, part_below, path_text, paths_fork, route, routes_fork, stands_for, steps_fork, steps_in,
-  steps_to,
+  KeyedList, Step, alike_well_keyed, declared_key, entry_name, find, find_bad_keys, has_bad_list,
+  is_well_keyed, key_at, part_at, part_below, path_text, paths_fork, route, routes_fork, stands_for,
+  steps_fork, steps_in, steps_to,
 }
 import ./value { Value, alike, same, same_field }
 
@@ -91,19 +91,37 @@ pub fn draft_of(original: Value, limits: [Limit], lists: [KeyedList], edits: [Ed
   }
 
   draft.problems = broken_limits(limits, lists, original, draft.value)
-  if draft.problems.is_empty() { draft.finish(original) }
+  if not draft.problems.is_empty() { return draft }
+
+  spec edited = draft.value
+  draft.finish(original)
+  proof still_passes(draft.value, edited, original, limits, lists)
   draft
 }
 
 // Turns the log into the patch.
 fn Draft.finish(edit self, original: Value) {
+  claim identical(@reached, old @reached) and identical(@problems, old @problems)
+  claim identical(@value, old @value) or alike(@value, old @value)
+  claim every change in @patch.changes {
+    any logged in old @log { logged.change.steps == change.steps }
+  }
+
+  claim if identical(replayed(original, changes_made(old @log)), some(old @value)) {
+    identical(replayed(original, @patch.changes), some(@value))
+  }
+
+  claim identical(@value, old @value) or every other: List<Step> {
+    if @patch.avoids(other) { identical(part_at(@value, other), part_at(original, other)) }
+  }
+
   fates = fates_of(@log, original, @value)
   is_as_made = every at, logged in @log { fates[at] == logged.fate_alone() }
   @patch = patch_of(replace(edit @log, []), fates)
   if is_as_made { return }
 
   // The item takes the patched value, so that even the order of its fields is the original's.
-  patched = @patch.applied_to(original) catch _ { panic("a patch fits its own item") }
+  patched = replay(original, @patch) catch _ { panic("a patch fits its own item") }
   if not same(patched, @value) { panic("a patch does what its batch did") }
   @value = patched
 }
@@ -111,7 +129,10 @@ fn Draft.finish(edit self, original: Value) {
 // Stops at the first edit that the item can't take.
 fn unchecked_draft(original: Value, lists: [KeyedList], edits: [Edit]) -> Draft {
   claim if result.problems.is_empty() {
-    is_outcome(result, original, lists, edits)
+    identical(after_edits(original, lists, edits), some(result.value))
+      and identical(replayed(original, changes_made(result.log)), some(result.value))
+      and stays_on_target(result, original, lists, edits)
+      and tells_reach(result.reached, original, lists, edits)
   } else {
     after_edits(original, lists, edits) is none
       and blames_an_edit(result.problems, original, lists, edits)
@@ -123,8 +144,8 @@ fn unchecked_draft(original: Value, lists: [KeyedList], edits: [Edit]) -> Draft 
     invariant draft.reached.size == at
       and every n in 0..at { draft.reached[n] == is_reached_by(original, lists, edits, n) }
     invariant identical(after_edits(original, lists, edits[..at]), some(draft.value))
-    invariant identical(replayed(original, draft.patch.changes), some(draft.value))
-    invariant keeps_untouched(original, draft.value, draft.patch, lists, edits)
+    invariant identical(replayed(original, changes_made(draft.log)), some(draft.value))
+    invariant stays_on_target(draft, original, lists, edits)
 
     effect = effect_of(each_edit, draft.value, lists)
     draft.reached.push(effect is not :missed)
@@ -176,6 +197,19 @@ fn add_once(
   rule: Rule,
   paths: [List<Text>],
 ) {
+  spec before = old problems
+
+  claim problems.size >= before.size
+    and every at, problem in before { identical(problems[at], problem) }
+
+  claim every at in before.size..problems.size {
+    paths.has(problems[at].path) and problems[at].reason is :limit(own) and identical(own, rule)
+  }
+
+  claim every path in paths {
+    any problem in problems { problem.path == path and stands_in(problem, rule) }
+  }
+
   for path in paths {
     edit earlier = positions.get_or_insert(path, [])
     if earlier.any(at => problems[at].is_about(path, rule)) { continue }
@@ -274,6 +308,8 @@ fn adding(entry: Value, item: Value, lists: [KeyedList], path: [Text]) -> Effect
 
 // The change that an edit asks for, when the item has its value or its entry already.
 fn repeated(wanted: Edit, item: Value, lists: [KeyedList]) -> Change? {
+  claim if result is some(change) { is_inside(change, lists, wanted.target(lists)) }
+
   match wanted {
     :set(path, value) | :put(path, value) => change_at(item, lists, path, :put(value))
     :add(path, entry) => {
@@ -353,9 +389,16 @@ pub spec fn after_edits(item: Value, lists: [KeyedList], edits: [Edit]) -> Value
   with_edit(try after_edits(item, lists, edits[..edits.size - 1]), lists, last)
 }
 
+// Whether a value is what the edits make of an item, whatever the order of its records' fields.
+pub spec fn is_result(value: Value, item: Value, lists: [KeyedList], edits: [Edit]) -> Bool {
+  opaque
+  after_edits(item, lists, edits) is some(edited)
+    and (identical(value, edited) or alike(value, edited))
+}
+
 // Whether a draft has the value that the edits give, and a patch that gives it too.
 pub spec fn is_outcome(draft: Draft, item: Value, lists: [KeyedList], edits: [Edit]) -> Bool {
-  identical(after_edits(item, lists, edits), some(draft.value))
+  is_result(draft.value, item, lists, edits)
     and identical(replayed(item, draft.patch.changes), some(draft.value))
     and keeps_untouched(item, draft.value, draft.patch, lists, edits)
     and tells_reach(draft.reached, item, lists, edits)
@@ -460,7 +503,7 @@ spec fn lists_broken_limits(
     and every limit in limits {
       every path: List<Text> {
         if limit.is_broken_at(path, lists, before, after) {
-          any problem in problems { problem.path == path and names(problem, limit) }
+          any problem in problems { problem.path == path and stands_in(problem, limit.rule) }
         }
       }
     }
@@ -468,6 +511,11 @@ spec fn lists_broken_limits(
 
 spec fn names(problem: Problem, limit: Limit) -> Bool {
   problem.reason is :limit(rule) and identical(rule, limit.rule)
+}
+
+// Whether a problem gives this rule, or an equal one.
+spec fn stands_in(problem: Problem, rule: Rule) -> Bool {
+  problem.reason is :limit(own) and (identical(own, rule) or own.is_like(rule))
 }
 
 // The path of what an edit is aimed at. For `add` that's the one entry, and not its whole list.
@@ -500,6 +548,16 @@ pub spec fn keeps_untouched(
   }
 }
 
+// The same for a draft that has a log, and no patch yet.
+spec fn stays_on_target(draft: Draft, item: Value, lists: [KeyedList], edits: [Edit]) -> Bool {
+  every path: List<Text> {
+    if every wanted in edits { paths_fork(wanted.target(lists), path) } {
+      identical(part_at(draft.value, route(lists, path)), part_at(item, route(lists, path)))
+        and every logged in draft.log { steps_fork(logged.change.steps, route(lists, path)) }
+    }
+  }
+}
+
 // Whether no limit is broken at any path.
 pub spec fn keeps_limits(before: Value, after: Value, limits: [Limit], lists: [KeyedList]) -> Bool {
   every limit in limits {
@@ -518,5 +576,31 @@ spec fn stays_inside(effect: Effect, lists: [KeyedList], path: [Text]) -> Bool {
 spec fn is_inside(change: Change, lists: [KeyedList], path: [Text]) -> Bool {
   every other: List<Text> {
     if paths_fork(path, other) { steps_fork(change.steps, route(lists, other)) }
+  }
+}
+
+// The checks on an edited item hold for the patched one, whose fields may be in another order.
+proof fn still_passes(
+  patched: Value,
+  edited: Value,
+  original: Value,
+  limits: [Limit],
+  lists: [KeyedList],
+) {
+  require identical(patched, edited) or alike(patched, edited)
+  require is_well_keyed(edited, lists), lists_broken_limits([], limits, lists, original, edited)
+  claim is_well_keyed(patched, lists)
+  claim keeps_limits(original, patched, limits, lists)
+
+  if not identical(patched, edited) {
+    alike_well_keyed(patched, edited, lists)
+    prove every limit in limits {
+      every path: List<Text> {
+        not limit.is_broken_at(path, lists, original, patched)
+          and limit.is_kept_at(path, lists, original, patched)
+      }
+    } by {
+      alike_keeps_limit(limit, path, lists, original, patched, edited)
+    }
   }
 }

@@ -4,9 +4,12 @@ part proofs/limits
 import ./difference { Difference }
 import ./number { Number, is_less }
 import ./paths {
-  KeyedList, absent_below, alike_members, covers, declared_key, field_at, is_wildcard, member_at,
+  KeyedList, absent_below, alike_fields, alike_members, covers, declared_key, field_at, is_wildcard,
+  member_at,
 }
-import ./value { Kind, Value, alike, fields_alike, same, same_field }
+import ./value {
+  Kind, Value, alike, alike_both_ways, alike_in_turn, fields_alike, same, same_field,
+}
 
 // In `at`, "*" stands for every field or entry. An entry with no key is named by its position.
 pub data Limit { at: List<Text>, rule: Rule }
@@ -44,6 +47,8 @@ pub Rule is Shown {
 
 // The same as `==`, which the prover can't see into.
 pub fn Rule.is_same_as(self, other: Rule) -> Bool {
+  claim result == @is_like(other)
+
   match self {
     :at_least(low) => other is :at_least(bound) and low == bound
     :at_most(high) => other is :at_most(bound) and high == bound
@@ -282,6 +287,14 @@ pub spec fn Rule.is_met_by(self, field: Value?) -> Bool {
     :one_of(choices) => any choice in choices { alike(value, choice) }
     :kind(kind) => value.kind() == kind
     :required | :locked => true
+  }
+}
+
+pub spec fn Rule.is_like(self, other: Rule) -> Bool {
+  if self is :one_of(choices) and other is :one_of(others) {
+    alike(:list(choices), :list(others))
+  } else {
+    identical(self, other)
   }
 }
 

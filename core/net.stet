@@ -38,9 +38,25 @@ pub fn fates_of(log: [Logged], before: Value, after: Value) -> List<Fate> {
 }
 
 pub fn patch_of(take log: List<Logged>, fates: [Fate]) -> Patch {
+  claim every change in result.changes {
+    any logged in old log { logged.change.steps == change.steps }
+  }
+
+  claim if every at, logged in old log { fates.get(at) == logged.fate_alone() } {
+    identical(result.changes, changes_made(old log))
+  }
+
   var patch = Patch {}
   patch.changes.reserve(fates.count(fate => fate is not :dropped))
   for at, logged in take log {
+    invariant every change in patch.changes {
+      any earlier in old log { earlier.change.steps == change.steps }
+    }
+
+    invariant if every n, earlier in old log { fates.get(n) == earlier.fate_alone() } {
+      identical(patch.changes, changes_made((old log)[..at]))
+    }
+
     Change { steps, action } = take logged.change
     sent: Action = match fates[at] {
       :dropped => continue
@@ -56,6 +72,15 @@ pub fn patch_of(take log: List<Logged>, fates: [Fate]) -> Patch {
   }
 
   patch
+}
+
+// The changes that were made to the item, in order.
+pub spec fn changes_made(log: [Logged]) -> [Change] {
+  decreases log.size
+
+  last = log.last() else return []
+  earlier = changes_made(log[..log.size - 1])
+  if last.cause is :repeat { earlier } else { earlier + [last.change] }
 }
 
 // A field or an entry that some changes are at or inside.
@@ -93,6 +118,8 @@ fn Spot.decide(self, group: [Int], edit fates: List<Fate>) {
     }
 
     inside = live.filter(at => @own_action(at) is none)
+
+    // allow(may-not-terminate): each level uses up one step of the changes' paths.
     Spot { ..self, before: added else @before, is_in_added: is_added }.decide_inside(
       inside,
       edit fates,

@@ -54,12 +54,23 @@ pub fn Patch.applied_to(self, original: Value) -> Value fails Conflict {
     }
   }
 
-  claim fails == (replayed(original, @changes) is none)
-  claim if succeeds { identical(replayed(original, @changes), some(result)) }
+  replay(original, self)
+}
+
+// `apply` calls this and not `applied_to`, which the prover would then no longer suppose to return.
+pub fn replay(original: Value, patch: Patch) -> Value fails Conflict {
+  claim if succeeds {
+    every other: List<Step> {
+      if patch.avoids(other) { identical(part_at(result, other), part_at(original, other)) }
+    }
+  }
+
+  claim fails == (replayed(original, patch.changes) is none)
+  claim if succeeds { identical(replayed(original, patch.changes), some(result)) }
 
   var patched = original
-  for at, change in @changes {
-    invariant identical(replayed(original, @changes[..at]), some(patched))
+  for at, change in patch.changes {
+    invariant identical(replayed(original, patch.changes[..at]), some(patched))
 
     write(edit patched, change.steps, change.action) catch misfit {
       fail Conflict { path: change.path(), misfit }

@@ -323,6 +323,43 @@ pub proof fn alike_members(a: Value?, b: Value?, key: ListKey?, name: Text) {
   }
 }
 
+pub proof fn alike_fields(a: Value, b: Value, lists: [KeyedList], path: [Text]) {
+  require alike(a, b)
+  claim fields_alike(field_at(a, lists, path), field_at(b, lists, path))
+  decreases path.size
+
+  if path.last() is some(name) {
+    parent = path[..path.size - 1]
+    key = declared_key(lists, parent)
+    alike_fields(a, b, lists, parent)
+    alike_members(field_at(a, lists, parent), field_at(b, lists, parent), key, name)
+  }
+}
+
+pub proof fn alike_well_keyed(a: Value, b: Value, lists: [KeyedList]) {
+  require alike(a, b), is_well_keyed(b, lists)
+  claim is_well_keyed(a, lists)
+
+  prove every path: List<Text> { not has_bad_list(a, lists, path) } by {
+    alike_fields(a, b, lists, path)
+    prove not has_bad_list(b, lists, path)
+    if field_at(a, lists, path) is some(:list(xs))
+        and field_at(b, lists, path) is some(:list(ys))
+        and declared_key(lists, path) is some(key) {
+      prove every at in 0..xs.size { entry_name(xs[at], key) == entry_name(ys[at], key) } by {
+        alike_names(xs[at], ys[at], key)
+      }
+    }
+  }
+}
+
+proof fn alike_names(a: Value, b: Value, key: ListKey) {
+  require alike(a, b)
+  claim entry_name(a, key) == entry_name(b, key)
+
+  if a is :record(xs) and b is :record(ys) and key is :field(name) { alike_records(xs, ys, name) }
+}
+
 proof fn alike_labels(a: Value, b: Value, key: ListKey?, at: Int) {
   require alike(a, b)
   claim label(a, key, at) == label(b, key, at)

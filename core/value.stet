@@ -140,3 +140,34 @@ pub proof fn alike_records(a: Map<Text, Value>, b: Map<Text, Value>, name: Text)
 
   pigeonhole(a.entry_list(), entry => entry.key, b.entry_list().map(entry => entry.key))
 }
+
+pub proof fn alike_both_ways(a: Value, b: Value) {
+  require alike(a, b)
+  claim alike(b, a)
+
+  if a is :list(xs) and b is :list(ys) {
+    prove every at in 0..xs.size { alike(ys[at], xs[at]) } by { alike_both_ways(xs[at], ys[at]) }
+  }
+
+  if a is :record(xs) and b is :record(ys) {
+    prove every name, field in xs { alike(ys[name], field) } by { alike_both_ways(field, ys[name]) }
+    prove every name, _ in ys { xs.has(name) } by { alike_records(xs, ys, name) }
+  }
+}
+
+pub proof fn alike_in_turn(a: Value, b: Value, c: Value) {
+  require alike(a, b), alike(b, c)
+  claim alike(a, c)
+
+  if a is :list(xs) and b is :list(ys) and c is :list(zs) {
+    prove every at in 0..xs.size { alike(xs[at], zs[at]) } by {
+      alike_in_turn(xs[at], ys[at], zs[at])
+    }
+  }
+
+  if a is :record(xs) and b is :record(ys) and c is :record(zs) {
+    prove every name, field in xs { zs.has(name) and alike(field, zs[name]) } by {
+      alike_in_turn(field, ys[name], zs[name])
+    }
+  }
+}
