@@ -49,14 +49,6 @@ pub fn patch_of(take log: List<Logged>, fates: [Fate]) -> Patch {
   var patch = Patch {}
   patch.changes.reserve(fates.count(fate => fate is not :dropped))
   for at, logged in take log {
-    invariant every change in patch.changes {
-      any earlier in old log { earlier.change.steps == change.steps }
-    }
-
-    invariant if every n, earlier in old log { fates.get(n) == earlier.fate_alone() } {
-      identical(patch.changes, changes_made((old log)[..at]))
-    }
-
     Change { steps, action } = take logged.change
     sent: Action = match fates[at] {
       :dropped => continue

@@ -342,7 +342,6 @@ pub proof fn alike_well_keyed(a: Value, b: Value, lists: [KeyedList]) {
 
   prove every path: List<Text> { not has_bad_list(a, lists, path) } by {
     alike_fields(a, b, lists, path)
-    prove not has_bad_list(b, lists, path)
     if field_at(a, lists, path) is some(:list(xs))
         and field_at(b, lists, path) is some(:list(ys))
         and declared_key(lists, path) is some(key) {

@@ -149,25 +149,11 @@ pub proof fn alike_keeps_limit(
   claim limit.is_kept_at(path, lists, before, after)
 
   alike_fields(after, checked, lists, path)
-  prove every at in 0..path.size {
-    (field_at(after, lists, path[..at + 1]) is none)
-      == (field_at(checked, lists, path[..at + 1]) is none)
-  } by {
-    alike_fields(after, checked, lists, path[..at + 1])
-  }
 
   if field_at(after, lists, path) is some(now) and field_at(checked, lists, path) is some(other) {
     alike_both_ways(now, other)
     if field_at(before, lists, path) is some(was) and alike(was, other) {
       alike_in_turn(was, other, now)
-    }
-
-    if limit.rule is :one_of(choices) {
-      prove every choice in choices {
-        if alike(other, choice) { alike(now, choice) }
-      } by {
-        if alike(other, choice) { alike_in_turn(now, other, choice) }
-      }
     }
   }
 }
