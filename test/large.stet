@@ -1,5 +1,5 @@
 // Runs a very large selection, and very wide and deep items, through a real build.
-import multiedit { KeyedList, Limit, Number, Selection, Value }
+import multiedit { Edit, KeyedList, Limit, Number, Selection, Value }
 
 const lists: List<KeyedList> = [KeyedList { at: ["layers"], key: :field("id") }]
 
@@ -46,7 +46,44 @@ fn timed_with_own_limits(layer_count: Int) {
   if elapsed > 2s { panic("one nudge took {elapsed}") }
 }
 
+// Comparing each change of a batch with all the others would make this take minutes.
+fn timed_undoing(field_count: Int) {
+  puts = List.filled_by(field_count, at => Edit.put(["{at}"], :null))
+  nudges = List.filled_by(field_count * 2, at => Edit.nudge(["x"], Number(at % 2 * 2 - 1)))
+  var selection = Selection<Int>.new(lists)
+  selection.select(0, layered(5, 0))
+  start = Clock.monotonic()
+  patch = selection.apply(puts + nudges)[0]
+  elapsed = Clock.monotonic() - start
+  Console.print("{field_count} puts, and as many nudges undone: apply {elapsed}")
+  if patch.changes.size != field_count { panic("the patch has {patch.changes.size} changes") }
+  if elapsed > 5s { panic("the batch took {elapsed}") }
+}
+
+// So would comparing each problem with all the others, or with all at its path.
+fn timed_refusal(count: Int) {
+  locks = List.filled(2, Limit { at: ["layers", "*"], rule: :locked })
+  bounds = List.filled_by(count * 2, at => Limit { at: ["x"], rule: :at_most(Number(at / 2)) })
+  var selection = Selection<Int>.new(lists)
+  selection.select(0, layered(count, 0), locks + bounds)
+  start = Clock.monotonic()
+  _ = selection.apply([:remove(["layers"]), :nudge(["x"], Number(count))]) catch refusal {
+    elapsed = Clock.monotonic() - start
+    Console.print("{count * 2} problems, each found twice: apply {elapsed}")
+    if not (refusal is :offenders([offender]) and offender.problems.size == count * 2) {
+      panic("wrong refusal")
+    }
+
+    if elapsed > 5s { panic("the refusal took {elapsed}") }
+    return
+  }
+
+  panic("it wasn't refused")
+}
+
 fn main() {
+  timed_undoing(100_000)
+  timed_refusal(100_000)
   timed_with_own_limits(10_000)
   timed("12 items", 12, id => layered(5, id % 3))
   timed("100,000 items", 100_000, id => layered(5, id % 3))
