@@ -1,25 +1,10 @@
 # Notes
 
 ## Open questions
-SPEC.md is silent on these. Each has the answer that the package gives today.
-- **Does setting a field that only some items have give it to the rest?** No. Setting a corner
-  radius shouldn't give one to an ellipse. A separate edit, `put`, gives a field to all.
-- **What if an item is already outside its limits when it's selected?** It can be selected and
-  edited. An edit is refused only if it breaks a limit that held, or makes a broken one worse. So a
-  label that's too long can be replaced by another as long. The alternative is to refuse any change
-  to such a field that doesn't mend it.
-- **Are two lists with the same entries in different orders shared?** No. The list is mixed, since
-  order matters for effects or layers, and each of its entries is shared.
-- **Should a patch notice that what it writes has changed in the original since?** It doesn't. It
-  writes the nudged number and not the amount, and a `set` writes its whole record or list. It carries no limits, so adding a
-  tag can overfill a list that has grown. The alternative is for a patch to carry the old values and
-  the limits, and fail with a `Conflict`.
-- **Should `decode` fail if it would drop a field?** It doesn't, so a `put` of a field that the
-  caller's type lacks shows in the view and is lost in their own value. Failing would catch that, but
-  would stop callers from decoding just a part of a value.
-- **Should JSON with half of a surrogate pair be refused?** It isn't. `Value.parse` reads `"\ud800"`
-  as U+FFFD, so that text changes even if no edit touches it. Refusing it would leave the item
-  impossible to edit.
+- **If a batch adds an entry and removes a field that it came with, should an entry that the original
+  has gained lose that field?** Today it does, since an edit to an added entry applies to the one that
+  was kept. But the item lacked that field before the batch and lacks it after, so rule 7 can be read
+  as saying that the original keeps it.
 
 ## Rules that must always hold
 1. A field that I didn't touch keeps its own value in every item, even if it's mixed.
@@ -33,6 +18,17 @@ SPEC.md is silent on these. Each has the answer that the package gives today.
    whatever my original has there. An item that ends as it began gets an empty patch.
 
 ## Other rules
+- `set` skips the items that lack the field, so a corner radius isn't given to an ellipse. `put` gives
+  a field to all.
+- The same entries in another order make a list mixed, though each entry is shared.
+- An item that's outside a limit can be selected and edited, and may stay there or come closer. So a
+  label that's too long may be replaced by another as long.
+- A patch doesn't check old values or carry limits, since callers who round numbers on the way to
+  their own types would get false conflicts. At a field that was set, nudged or removed, the later
+  write wins. A nudge writes the number and not the amount, a `set` writes its whole record or list,
+  and an `add` can overfill a list that has grown.
+- `decode` may drop a field that the caller's type lacks, and half of a surrogate pair is read as
+  U+FFFD.
 - Only the result of a batch of edits has to meet the limits, and not each edit on the way.
 - A value outside its limit counts as no worse if a number has moved toward the limit, or a size
   hasn't moved away from it. Under any other rule it has to stay as it is, or be mended.
@@ -51,17 +47,26 @@ SPEC.md is silent on these. Each has the answer that the package gives today.
 - If several `KeyedList`s fit a list, the first gives its key.
 - `add` puts its entry last, and makes the list if it's missing or null. Neither `add` nor `put` makes
   the records that lead to a path: an item without them is left alone.
-- An edit that changes nothing in an item adds nothing to its patch.
+- An edit that changes nothing in an item adds nothing to its patch, except inside an added entry.
+- If the original has gained an entry under a key that the batch adds, it keeps that entry, and the
+  batch's later edits to the added one apply to it. A `set`, `put` or `add` does so even if it only
+  repeats what the added entry came with, and a `set` or `put` of the whole entry replaces it. Nudges
+  that cancel out don't apply. If the kept entry lacks the record or list for an edit, the patch fails.
+- Removing what the batch itself added or put takes that back, so adding an entry, removing it and
+  adding it again is just an add.
 - An entry that's removed and added again has moved, which is a change, unless all that ends up ahead
   of it was ahead of it before, in that order. A record's field has no place, so one that's removed
   and put back with its old value is as it was.
 - Adding an entry and removing it again leaves an empty list in an item that had none. The patch then
   makes that list, if it's still missing or null, and leaves the entry alone.
 - An item that can't take one edit of a batch is reported for that edit alone. Otherwise it's
-  reported for every limit that it breaks, with each problem, meaning a path and a reason, given once.
+  reported for every limit that it breaks, and has each problem, meaning a path and a reason, once.
+  Two `one_of`s with their choices in different orders are different reasons.
 - A patch fails if the record or list that it writes into is gone, even if one of the other kind is
   there instead. But if the item had no list when an entry was added, the patch makes one, or adds
   to the one that the original has by then.
+- A patch behaves the same after a trip through JSON, and one that an earlier version saved still
+  applies. Those hold some adds as puts, which still replace an entry with that key.
 - The view lists a record's fields by name. It lists a keyed list's entries in an order that agrees
   with every item's, if there is one, and breaks ties by key. Even if there isn't, an entry stays
   below any that's ahead of it in every item that has it. An empty selection has no view.

@@ -35,6 +35,7 @@ fn main() {
 A `Value` is a null, bool, number, text, list or record. `Value.parse` reads one from JSON.
 `Value.of(x)` and `value.decode<T>()` convert your own `Json` types, and carry only what their JSON
 does. So `decode` drops a field that your type doesn't have, and gives a removed one its default.
+Half of a surrogate pair, as in `"\ud800"`, is read as U+FFFD, even in text that no edit touches.
 Numbers are exact decimals, so 0.1 nudged by 0.2 is 0.3.
 
 A path is a list of names, such as `["effects", "shadow", "blur"]`, where each is a record's field or
@@ -55,8 +56,10 @@ of `Field`s, each with its `path`, its `children`, its `kind`, a count of its `h
 
 ## Edits
 `apply(edits)` makes its edits in order, and returns a `Patch` for every item. A patch names only what
-it changes, so it keeps your original's changes to other fields. It can be sent as JSON. Limits are
-checked on the value that was selected, so `select` an item again if it has changed elsewhere.
+the batch ends up changing, so it keeps your original's changes to other fields, and edits that cancel
+out write nothing. Where it does write, the later write wins, except that an `:add` keeps an entry that
+your original has gained under that key. A patch can be sent as JSON. Limits are checked on the value
+that was selected, so `select` an item again if it has changed elsewhere.
 
 | Edit | What it does |
 |-|-|
@@ -67,7 +70,7 @@ checked on the value that was selected, so `select` an item again if it has chan
 | `:remove(path)` | Removes a field or an entry. |
 
 If any item can't take the edits, none changes, and `apply` fails with `:offenders`, which has each
-one's id, paths and reasons. It fails with `:no_such_field` if an edit reaches no item.
+one's id, and each of its problems once. It fails with `:no_such_field` if an edit reaches no item.
 
 A limit's rule is `:at_least`, `:at_most`, `:whole_number`, `:min_size`, `:max_size`, `:one_of`,
 `:kind`, `:required` or `:locked`.
@@ -84,9 +87,13 @@ The proofs about a selection are checked with Int ids, and cover calls that retu
 - A field that no edit is at, above or below keeps its value in every item, and in your original when
   you apply the patch. An `:add` is at just its one entry, so the list keeps its others.
 - An accepted batch makes each edit once, in order, and each does to its own field what the table
-  above says.
+  above says. The order of a record's fields may differ from what the edits would leave.
 - Every item gets a patch. It fits the value that the item had, and turns it into exactly the value
   that the selection now holds.
+- Those two rules are checked on every call, rather than proved, for a patch that isn't just its
+  batch's changes, as when some cancel out. `apply` tries that patch on the item, and would panic
+  before changing anything if it gave another value.
+- When a patch adds an entry to a list that has one with that key, the entry there stays as it is.
 - An accepted batch breaks no item's limit, at any field that the limit covers. A locked field is as
   it was. A field that met a rule still meets it, though a required one may go along with the entry
   that a `"*"` matched. A field that was outside a rule already may stay outside it, but no further.
@@ -114,6 +121,10 @@ The proofs share a few small jobs with the code, and so take them on trust: read
 finding one field or entry by its name, telling a value's kind, and adding, comparing and telling
 whole numbers. They also take it that the package's own comparison of values agrees with `==`.
 
+Which changes go into a patch is only tested. That covers leaving out edits that cancel, the empty
+patch of an item that ends as it began, and sending an `:add` as an add, with its later edits apart.
+That an offender has each problem just once is only tested too.
+
 Nothing is proved about the order of a list's entries after an edit, of the view's rows or of the
 offenders, or about messages, JSON and speed. Nor is it proved when a patch fits an original that has
 changed since, or that no call panics. A value that's built by hand, many thousands of levels deep,
@@ -121,5 +132,6 @@ can use up the stack.
 
 Examples test these, and so do two plain models. One has items of a fixed shape. The other, in
 tests/plain.tests, has items of any shape with every edit and rule, and also applies each patch to
-an original that someone else has edited. test/import.sh releases the example above as a separate
-program, and the other scripts there run large selections and items with many limits.
+an original that someone else has edited. tests/races.tests uses it for two people who edit the same
+few fields. test/import.sh releases the example above as a separate program, and the other scripts
+there run large selections, long batches and items with many limits.
