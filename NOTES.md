@@ -1,10 +1,9 @@
 # Notes
 
 ## Open questions
-- **If a batch adds an entry and removes a field that it came with, should an entry that the original
-  has gained lose that field?** Today it does, since an edit to an added entry applies to the one that
-  was kept. But the item lacked that field before the batch and lacks it after, so rule 7 can be read
-  as saying that the original keeps it.
+- **May a step that removes or moves an entry keep the keys of all the entries ahead of it?** Today it
+  does, once for each list. Any of them may turn out to be the nearest that's still there, so its undo
+  patch needs them all, but that's more memory than what the step changed.
 
 ## Rules that must always hold
 1. A field that I didn't touch keeps its own value in every item, even if it's mixed.
@@ -16,6 +15,10 @@
 6. Adding an entry never replaces or alters one that my original already has under that key.
 7. If my edits leave a field as it was, and don't replace or remove what holds it, the patch keeps
    whatever my original has there. An item that ends as it began gets an empty patch.
+8. If nothing else has changed, undo is never refused and gives every item just what it had before the
+   step, with its entries in their old order. Redo then gives just what it had after.
+9. Undo and redo keep whatever my original has wherever the step didn't write.
+10. A refused undo or redo changes nothing, and names every offender.
 
 ## Other rules
 - `set` skips the items that lack the field, so a corner radius isn't given to an ellipse. `put` gives
@@ -52,6 +55,8 @@
   batch's later edits to the added one apply to it. A `set`, `put` or `add` does so even if it only
   repeats what the added entry came with, and a `set` or `put` of the whole entry replaces it. Nudges
   that cancel out don't apply. If the kept entry lacks the record or list for an edit, the patch fails.
+- If a batch adds an entry and removes a field that it came with, an entry that the original has gained
+  under that key loses the field too. That's an edit to the kept entry, so rule 7 doesn't protect it.
 - Removing what the batch itself added or put takes that back, so adding an entry, removing it and
   adding it again is just an add.
 - An entry that's removed and added again has moved, which is a change, unless all that ends up ahead
@@ -73,3 +78,17 @@
 - A number has at most 1,000 digits on each side of its point, so that `1e999999999` can't fill
   memory. -0 is 0.
 - `Value.parse`, `Value.of` and `decode` keep the JSON library's limits, such as 100 levels of nesting.
+
+## Undo and redo
+- Undo writes whole whatever its step's patch wrote whole. So a record or list that was set, and an entry
+  that was moved, get all of their old value back, even if they've been changed or removed since.
+- An entry that was replaced where it stood, and has been removed since, comes back last. So does a
+  record's field that was removed.
+- An entry whose key was regained stays where it is, and the next one that returns goes just after it.
+- A list that a step made is one that its `add` made. A list that it `put` is a field like any other.
+- If the list that a step made is missing or null by then, undo leaves it so, and isn't refused.
+- An item whose patch doesn't fit is reported for the first change that doesn't, and for nothing else.
+- Undo lets a field return to just what it was under a limit with the same `at` and an equal rule as one
+  that the item had then, other than a lock. For a record or a list, all that it holds has to be as it
+  was. Redo has no such exception.
+- Forgetting the history discards the steps to undo and those to redo, and keeps the number to be kept.
