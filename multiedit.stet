@@ -27,6 +27,7 @@ pub type Reason = editing.Reason
 pub type Patch = patches.Patch
 pub type Change = patches.Change
 pub type Action = patches.Action
+pub type Vacancy = patches.Vacancy
 pub type Conflict = patches.Conflict
 pub type Misfit = patches.Misfit
 pub type Step = paths.Step

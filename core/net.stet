@@ -55,7 +55,7 @@ pub fn patch_of(take log: List<Logged>, fates: [Fate]) -> Patch {
       :kept => action
       :put_in_place => match action {
         :put(entry) | :append(entry) | :add(entry) => :put(entry)
-        :make_list | :remove => panic("the change brought its entry back")
+        else => panic("the change brought its entry back")
       }
       :only_list => :make_list
     }

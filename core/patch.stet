@@ -1,7 +1,10 @@
 // The changes for one item. A patch names only the parts that it changes, and carries the keys
 // that find them, so it can be applied with no Selection at hand.
 import json { Json }
-import ./paths { Step, child, is_named, keys_agree, part_at, path_text, stands_for, steps_fork }
+import ./paths {
+  ListKey, Step, child, entry_name, is_named, keys_agree, part_at, path_text, stands_for,
+  steps_fork,
+}
 import ./value { Value }
 
 pub type Action is Json =
@@ -14,6 +17,16 @@ pub type Action is Json =
   // Makes an entry's list if that's missing or null, and leaves the entry alone.
   | make_list
   | remove
+  // Adds an entry unless one with its key is there. It goes just after the entry with the last of
+  // these keys that the list has, or else first.
+  | restore(Value, List<Text>)
+  // The reverse of `add`. Removes an entry, and then its list if that's empty.
+  | withdraw(Vacancy)
+  // The reverse of `make_list`. Removes an entry's list if that's empty.
+  | unmake_list(Vacancy)
+
+// What was there before a list was made, and so takes its place when it's removed.
+pub type Vacancy is Json = missing | null
 
 pub data Change is Json { steps: List<Step>, action: Action }
 
@@ -97,6 +110,7 @@ pub fn write(edit target: Value, steps: [Step], action: Action) fails Misfit {
   }
 
   if action is :add(_) | :make_list and steps.size == 1 and target is :null { target = :list([]) }
+  if unmakes_list(steps, action) and target is :null { return }
 
   match edit target {
     // allow(deep-input): it goes no deeper than the value that it changes.
@@ -104,6 +118,8 @@ pub fn write(edit target: Value, steps: [Step], action: Action) fails Misfit {
     :list(entries) => write_entry(edit entries, steps, action)
     :null | :bool(_) | :number(_) | :text(_) => fail Misfit.no_place
   }
+
+  if unmakes_list(steps, action) and target is :list([]) { target = :null }
 }
 
 fn write_field(edit fields: Map<Text, Value>, steps: [Step], action: Action) fails Misfit {
@@ -125,16 +141,24 @@ fn write_field(edit fields: Map<Text, Value>, steps: [Step], action: Action) fai
   name = steps[0].name
   if steps.size > 1 {
     if makes_place(steps, action) and not fields.has(name) { fields[name] = :null }
+    if unmakes_list(steps[1..], action) and fields.get(name) is none | some(:null) { return }
     edit field = fields.get(name) else fail Misfit.no_place
     write(edit field, steps[1..], action)
+    if steps.size == 2
+        and field is :null
+        and action is :withdraw(:missing) | :unmake_list(:missing) {
+      fields.retain((other, _) => other != name)
+    }
+
     proof kept_below(:record(old fields), :record(fields), steps)
     return
   }
 
   match action {
     :put(value) => fields[name] = value
-    :append(_) | :add(_) | :make_list => fail Misfit.no_place
     :remove => fields.retain((other, _) => other != name)
+    :append(_) | :add(_) | :make_list | :restore(_, _) | :withdraw(_) | :unmake_list(_) =>
+      fail Misfit.no_place
   }
 }
 
@@ -153,8 +177,8 @@ fn write_entry(edit entries: List<Value>, steps: [Step], action: Action) fails M
 
   name = steps[0].name
   key = steps[0].key else fail Misfit.no_place
-  if steps.size == 1 and action is :make_list { return }
-  if steps.size == 1 and action is :remove {
+  if steps.size == 1 and action is :make_list | :unmake_list(_) { return }
+  if steps.size == 1 and action is :remove | :withdraw(_) {
     entries.retain(entry => not is_named(entry, key, name))
     return
   }
@@ -163,6 +187,12 @@ fn write_entry(edit entries: List<Value>, steps: [Step], action: Action) fails M
   if steps.size == 1 and action is :append(entry) | :add(entry) {
     if not is_named(entry, key, name) { fail Misfit.key_changed }
     if found is none { entries.push(entry) }
+    return
+  }
+
+  if steps.size == 1 and action is :restore(entry, ahead) {
+    if not is_named(entry, key, name) { fail Misfit.key_changed }
+    if found is none { entries.insert(place_after(ahead, entries, key), entry) }
     return
   }
 
@@ -178,8 +208,27 @@ fn makes_place(steps: [Step], action: Action) -> Bool {
   match action {
     :put(_) => steps.size == 1
     :add(_) | :make_list => steps.size == 2
-    :append(_) | :remove => false
+    :append(_) | :remove | :restore(_, _) | :withdraw(_) | :unmake_list(_) => false
   }
+}
+
+// Whether the action takes away the list that the steps start from, if it ends up empty.
+fn unmakes_list(steps: [Step], action: Action) -> Bool {
+  steps.size == 1 and action is :withdraw(_) | :unmake_list(_)
+}
+
+// The position just after the entry with the last of these names that's in the list, or else 0.
+fn place_after(names: [Text], entries: [Value], key: ListKey) -> Int {
+  // It's usually the very last, and one search costs much less than the index below.
+  nearest = names.last() else return 0
+  if entries.find_where(entry => is_named(entry, key, nearest)) is some(at) { return at + 1 }
+
+  var places = Map<Str, Int>()
+  for at, entry in entries {
+    if entry_name(entry, key) is some(name) { _ = places.get_or_insert(name, at + 1) }
+  }
+
+  places[names.last_where(name => places.has(name)) else return 0]
 }
 
 // The value after one change, or none if it doesn't fit. Claims can't call `write`, which edits.
@@ -213,10 +262,10 @@ pub spec fn is_written(before: Value, after: Value, steps: [Step], action: Actio
     if stands_for(steps, full) {
       match action {
         :put(value) => identical(part_at(after, full), some(value))
-        :append(entry) | :add(entry) =>
+        :append(entry) | :add(entry) | :restore(entry, _) =>
           identical(part_at(after, full), some(part_at(before, full) else entry))
-        :make_list => identical(part_at(after, full), part_at(before, full))
-        :remove => part_at(after, full) is none
+        :make_list | :unmake_list(_) => identical(part_at(after, full), part_at(before, full))
+        :remove | :withdraw(_) => part_at(after, full) is none
       }
     }
   }

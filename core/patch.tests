@@ -54,6 +54,66 @@ test "removing keeps the order of the rest, and what's gone already is no confli
   expect removed(fills, ["fills", "z"]) == fills and removed(fills, ["z"]) == fills
 }
 
+fn written(source: Str, path: [Text], action: Action) -> Text {
+  patch_of(path, action).applied_to(Value.parse(source)).text()
+}
+
+fn with_fills(ids: Str) -> Text {
+  entries = ids.char_list().map(id => "\{\"id\":\"{id}\"}")
+  "\{\"fills\":[{entries.join(",")}]}"
+}
+
+fn restored(source: Str) -> Text {
+  written(source, ["fills", "c"], :restore(Value.parse(`{"id":"c"}`), ["a", "b"]))
+}
+
+test "a restored entry goes after the nearest one that's there, or else first" {
+  expect restored(with_fills("abd")) == with_fills("abcd")
+  expect restored(with_fills("bxa")) == with_fills("bcxa")
+  expect restored(with_fills("dax")) == with_fills("dacx")
+  expect restored(with_fills("xd")) == with_fills("cxd")
+  expect restored(with_fills("")) == with_fills("c")
+  expect restored(with_fills("axa")) == with_fills("acxa")
+}
+
+test "restoring keeps an entry that's there, and needs its list" {
+  regained = `{"fills":[{"id":"c","red":1},{"id":"b"}]}`
+  expect restored(regained) == regained
+  expect restored(each("\{}", `{"fills":null}`, `{"fills":{}}`)) fails Conflict {
+    path: ["fills", "c"],
+    misfit: :no_place,
+  }
+
+  expect written(fills, ["fills", "z"], :restore(Value.parse(`{"id":"b"}`), [])) fails Conflict {
+    misfit: :key_changed,
+    ..,
+  }
+}
+
+test "a list that was made goes, or back to null, unless it has other entries" {
+  path: List<Text> = ["fills", "a"]
+  expect written(with_fills(each("a", "")), path, :withdraw(:missing)) == "\{}"
+  expect written(with_fills(each("a", "")), path, :withdraw(:null)) == `{"fills":null}`
+  expect written(with_fills(""), path, :unmake_list(:missing)) == "\{}"
+  expect written(with_fills(""), path, :unmake_list(:null)) == `{"fills":null}`
+
+  vacancy = each(Vacancy.all)
+  expect written(with_fills("ab"), path, :withdraw(vacancy)) == with_fills("b")
+  expect written(with_fills("a"), path, :unmake_list(vacancy)) == with_fills("a")
+}
+
+test "a list that was made and is gone already is left so, but its record has to be there" {
+  vacancy = each(Vacancy.all)
+  action = each(Action.withdraw(vacancy), :unmake_list(vacancy))
+  gone = each("\{}", `{"fills":null}`)
+  expect written(gone, ["fills", "a"], action) == gone
+  expect written(
+    each("null", `{"fills":1}`, `{"fills":{}}`),
+    ["fills", "a"],
+    action,
+  ) fails Conflict { misfit: :no_place, .. }
+}
+
 test "a patch doesn't invent the parts that lead to its field" {
   expect put(each("\{}", `{"a":1}`, `{"a":[1]}`), ["a", "0"], "1") fails Conflict {
     path: ["a", "0"],
@@ -76,7 +136,17 @@ test "an entry's key can't be changed" {
 
 test "a patch can be sent as JSON" {
   value = each(Value.null, :text("a"), Value.parse(fills))
-  action = each(Action.remove, :make_list, :put(value), :append(value), :add(value))
+  vacancy = each(Vacancy.all)
+  action = each(
+    Action.remove,
+    :make_list,
+    :put(value),
+    :append(value),
+    :add(value),
+    :restore(value, ["b", "7"]),
+    :withdraw(vacancy),
+    :unmake_list(vacancy),
+  )
   patch = patch_of(["fills", "a"], action)
   expect json.decode<Patch>(json.encode(patch)) == patch
 }
