@@ -1,0 +1,84 @@
+// Works out the patch that takes another one back. It writes only where that one did, and holds
+// only the values that that one replaced.
+import ./patch { Action, Change, Patch, Vacancy }
+import ./paths { ListKey, child, members }
+import ./value { Value }
+
+// `patch` is the one that a batch gave for `before`, which has to be well keyed.
+pub fn inverse_of(patch: Patch, before: Value) -> Patch {
+  if patch.changes.any(change => change.steps.is_empty()) {
+    return Patch { changes: [Change { steps: [], action: :put(before) }] }
+  }
+
+  var inverse = Patch {}
+  group = List.filled_by(patch.changes.size, at => at)
+  Holder { changes: patch.changes, before }.take_back(group, edit inverse.changes)
+  inverse
+}
+
+// A record or a list that the patch writes inside, and doesn't replace.
+data Holder {
+  changes: [Change],
+  // The size of its path.
+  depth: Size = 0,
+  // This is none or null for a list that the patch makes.
+  before: read Value?,
+}
+
+// `group` has the positions in the patch of the changes inside this holder, in order.
+fn Holder.take_back(self, group: [Int], edit inverse: List<Change>) {
+  var displaced = Map<Str, Int>(), key: ListKey? = none
+  for name, inner in group.group_by(at => @changes[at].steps[@depth].name[..]) {
+    step = @changes[inner[0]].steps[@depth]
+    was = if @before is some(parent) { child(parent, step) } else { none }
+    last = inner.last_where(at => @own_action(at) is not none) else {
+      // allow(deep-input): it goes no deeper than the changes did.
+      Holder { ..self, depth: @depth + 1, before: was }.take_back(inner, edit inverse)
+      continue
+    }
+
+    Change { steps, action } = @changes[last]
+    if was is not some(old_value) {
+      inverse.push(Change { steps, action: @removal_of(action) })
+    } else if step.key is none or not inner.any(at => @own_action(at) is some(:remove)) {
+      inverse.push(Change { steps, action: :put(old_value) })
+    } else {
+      // An entry that was moved is taken out, since `restore` would leave it where it is.
+      if action is not :remove { inverse.push(Change { steps, action: :remove }) }
+      displaced[name] = last
+      key = step.key
+    }
+  }
+
+  if not displaced.is_empty() { @put_back(displaced, key, edit inverse) }
+}
+
+// A change's action, if it's at one of this holder's own fields or entries.
+fn Holder.own_action(self, at: Int) -> read Action? {
+  change = @changes[at]
+  if change.steps.size == @depth + 1 { change.action } else { none }
+}
+
+// What takes back an action at a field or an entry that wasn't there before.
+fn Holder.removal_of(self, action: Action) -> Action {
+  vacancy: Vacancy = match @before {
+    none => :missing
+    some(:null) => :null
+    some(_) => return :remove
+  }
+
+  if action is :make_list { :unmake_list(vacancy) } else { :withdraw(vacancy) }
+}
+
+// Restores the entries that were removed or moved, in their old order. Each lists those ahead of it
+// only as far as the one restored before it, which is sure to be in the list by then.
+fn Holder.put_back(self, displaced: Map<Str, Int>, key: ListKey?, edit inverse: List<Change>) {
+  entries = members(@before else panic("it had these entries"), key)
+  var start = 0
+  for position, entry in entries {
+    at = displaced.get(entry.name) else continue
+    ahead = entries[start..position].map(other => other.name)
+    inverse.push(Change { steps: @changes[at].steps, action: :restore(entry.value, ahead) })
+    start = position
+  }
+}
