@@ -4,6 +4,7 @@
 pub module
 
 import ./core/edits as editing
+import ./core/history { Direction, History, Revision, revision_of }
 import ./core/limits as limiting
 import ./core/number
 import ./core/patch as patches
@@ -37,6 +38,7 @@ pub type Step = paths.Step
 pub type Selection<Id: Key + Ordered + Copy + Owned> {
   pub readonly lists: List<KeyedList>,
   items: Map<Id, Item>,
+  history: History<Id>,
 }
   // A new selection is well keyed, and stays so. A claim on the type itself would be shorter, but
   // every importer's release would have to prove it again.
@@ -56,10 +58,11 @@ pub BadKeys is Shown {
 }
 
 // `lists` says which lists are lined up by key. Any other list is compared and set as a whole.
-pub fn Selection.new(take lists: List<KeyedList> = []) -> Selection<Id> {
+// `history_size` is how many of the latest steps are kept for undo.
+pub fn Selection.new(take lists: List<KeyedList> = [], history_size: Size = 100) -> Selection<Id> {
   claim result.is_well_keyed() and result.size() == 0 and identical(result.lists, old lists)
 
-  Selection { lists, items: Map() }
+  Selection { lists, items: Map(), history: History.new(history_size) }
 }
 
 // Adds an item, or replaces the one with this id, as when it has been changed elsewhere. The
@@ -127,13 +130,14 @@ fn Selection.values_in_order(self) -> List<read Value> {
   in_order
 }
 
-// An item that can't take the edits, and why.
+// An item that can't take the edits, the undo or the redo, and why.
 pub data Offender<Id> { id: Id, problems: List<Problem> }
 
 pub type Refusal<Id> =
   // These are all of the items that stood in the way, in the order of their ids.
   | offenders(List<Offender<Id>>)
-  // No item had anywhere to take an edit with this path, which is likely to be misspelled.
+  // No item had anywhere to take an edit with this path, which is likely to be misspelled. Only
+  // `apply` fails with this.
   | no_such_field(List<Text>)
 
 pub Refusal<Id: Shown> is Shown {
@@ -148,7 +152,7 @@ pub Refusal<Id: Shown> is Shown {
 }
 
 // Makes the edits in order, to every item or to none. Returns a patch for each item, which is
-// empty if that item ends as it began.
+// empty if that item ends as it began. If any item changes, the batch becomes the step to undo.
 pub fn Selection.apply(edit self, edits: [Edit]) -> Map<Id, Patch> fails Refusal<Id> {
   spec before = old @items
 
@@ -222,7 +226,57 @@ pub fn Selection.apply(edit self, edits: [Edit]) -> Map<Id, Patch> fails Refusal
     }
   }
 
+  @remember(drafts)
   @adopt(drafts)
+}
+
+// Makes a step of the drafts that change their items, which haven't taken them yet.
+fn Selection.remember(edit self, drafts: Map<Id, editing.Draft>) {
+  if @history.capacity == 0 { return }
+
+  var step = Map<Id, Revision>()
+  for id, draft in drafts {
+    if not draft.patch.is_empty() { step[id] = revision_of(draft.patch, @items[id].value) }
+  }
+
+  if not step.is_empty() { @history.record(step) }
+}
+
+pub fn Selection.can_undo(self) -> Bool { @history.next(:undo) is not none }
+
+pub fn Selection.can_redo(self) -> Bool { @history.next(:redo) is not none }
+
+pub fn Selection.forget_history(edit self) { @history = History.new(@history.capacity) }
+
+// Takes back the latest step, in every selected item or in none. Returns a patch for each item that
+// the step changed, selected or not, or none if there's nothing to undo.
+pub fn Selection.undo(edit self) -> Map<Id, Patch>? fails Refusal<Id> { @take_step(:undo) }
+
+// The same for making the last undone step again. Its patches are those that its batch gave.
+pub fn Selection.redo(edit self) -> Map<Id, Patch>? fails Refusal<Id> { @take_step(:redo) }
+
+fn Selection.take_step(edit self, direction: Direction) -> Map<Id, Patch>? fails Refusal<Id> {
+  step = try @history.next(direction)
+  drafts = @trials(step, direction)
+  offenders = offenders_of(drafts)
+  if not offenders.is_empty() { fail Refusal<Id>.offenders(offenders) }
+
+  var patch_by_id = Map<Id, Patch>()
+  for id, revision in step { patch_by_id[id] = revision.patch_to(direction) }
+  _ = @adopt(drafts)
+  @history.advance(direction)
+  patch_by_id
+}
+
+// A draft for each selected item that the step changed.
+fn Selection.trials(self, step: Map<Id, Revision>, direction: Direction) -> Map<Id, editing.Draft> {
+  var drafts = Map<Id, editing.Draft>()
+  for id, revision in step {
+    item = @items.get(id) else continue
+    drafts[id] = revision.tried_on(direction, item.value, item.limits, @lists)
+  }
+
+  drafts
 }
 
 // Gives each item its draft's value, and returns the drafts' patches.

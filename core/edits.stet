@@ -37,6 +37,8 @@ pub type Reason =
   | bad_keys
   | key_changed
   | not_removable
+  // The record or keyed list that an undo or a redo writes into is gone.
+  | no_place
 
 pub Problem is Shown {
   fn text(self) -> Text {
@@ -48,6 +50,7 @@ pub Problem is Shown {
       :bad_keys => "needs a key of its own for each entry"
       :key_changed => "would change the key of a list's entry"
       :not_removable => "can't be removed"
+      :no_place => "has no record or keyed list to hold it"
     }
 
     "{path_text(@path)} {complaint}"
@@ -166,7 +169,7 @@ fn unchecked_draft(original: Value, lists: [KeyedList], edits: [Edit]) -> Draft 
   draft
 }
 
-fn broken_limits(
+pub fn broken_limits(
   limits: [Limit],
   lists: [KeyedList],
   before: Value,
@@ -483,12 +486,12 @@ spec fn is_true_of(reason: Reason, wanted: Edit, item: Value, lists: [KeyedList]
     :key_changed => key is not none
       or any step in route(lists, wanted.path()) { step.key is not none }
     :not_removable => wanted is :remove(path) and path.is_empty()
-    :limit(_) => false
+    :limit(_) | :no_place => false
   }
 }
 
 // Whether each problem is a limit that's broken at its path, and none of those is left out.
-spec fn lists_broken_limits(
+pub spec fn lists_broken_limits(
   problems: [Problem],
   limits: [Limit],
   lists: [KeyedList],

@@ -1,0 +1,158 @@
+import json
+import multiedit { Edit, Limit, Number, Patch, Rule, Selection, Value }
+import ./helpers { edited, lists, patched, selected, shown }
+
+fn nudge(name: Text, amount: Int) -> Edit { :nudge([name], Number(amount)) }
+
+fn undone(edit selection: Selection<Int>) -> Map<Int, Patch> {
+  selection.undo() else panic("there's nothing to undo")
+}
+
+fn redone(edit selection: Selection<Int>) -> Map<Int, Patch> {
+  selection.redo() else panic("there's nothing to redo")
+}
+
+fn holds(selection: Selection<Int>) -> Text { edited(selection, []) }
+
+fn select(edit selection: Selection<Int>, id: Int, source: Str, at: [Text], rule: Rule) {
+  selection.select(id, Value.parse(source), [Limit { at, rule }])
+}
+
+// Returns the message of the refusal, having checked that nothing changed.
+fn refusal(before: Selection<Int>, is_redo: Bool = false) -> Text {
+  var after = before
+  _ = (if is_redo { after.redo() } else { after.undo() }) catch refused {
+    expect holds(after) == holds(before)
+    expect after.can_undo() == before.can_undo() and after.can_redo() == before.can_redo()
+    return "{refused}"
+  }
+
+  "accepted"
+}
+
+test "each item gets its own value back, and only a batch that changes something is a step" {
+  var selection = selected([`{"fill":"red","w":10}`, `{"fill":"blue","w":20}`])
+  green = Edit.set(["fill"], :text("green"))
+  _ = selection.apply([green])
+  _ = selection.apply([nudge("w", 5)])
+  _ = undone(edit selection)
+  expect holds(selection) == `{"fill":"green","w":10} {"fill":"green","w":20}`
+  _ = undone(edit selection)
+  expect holds(selection) == `{"fill":"red","w":10} {"fill":"blue","w":20}`
+  expect shown(selection, ["fill"]) == "mixed"
+  expect not selection.can_undo() and selection.undo() is none
+
+  _ = redone(edit selection)
+  expect shown(selection, ["fill"]) == `"green"`
+  expect selection.apply([nudge("fill", 1)]) fails :offenders(_)
+  _ = selection.apply([green])
+  expect selection.can_redo()
+  _ = selection.apply([:set(["w"], Value.of(0))])
+  expect not selection.can_redo() and selection.redo() is none
+}
+
+test "an added tag goes with the list that it made, and an item that had it keeps it" {
+  sources = [`{"tags":["final"]}`, `{"tags":["ui"]}`, "\{}", `{"tags":null}`]
+  var selection = selected(sources)
+  _ = selection.apply([:add(["tags"], :text("final"))])
+  patches = undone(edit selection)
+  expect patches.keys() == [1, 2, 3] and holds(selection) == sources.join(" ")
+  expect patched(patches[2], `{"tags":["final"]}`) == "\{}"
+  expect patched(patches[2], `{"tags":["final","new"]}`) == `{"tags":["new"]}`
+}
+
+test "removed entries return after the nearest that was ahead of them" {
+  var selection = selected([`{"tags":["a","b","c","d"]}`])
+  _ = selection.apply([:remove(["tags", "c"]), :remove(["tags", "b"])])
+  original = undone(edit selection)[0]
+  patch = each(original, json.decode<Patch>(json.encode(original)))
+  expect patched(patch, `{"tags":["a","d"]}`) == `{"tags":["a","b","c","d"]}`
+  expect patched(patch, `{"tags":["d","x","a"]}`) == `{"tags":["d","x","a","b","c"]}`
+  expect patched(patch, `{"tags":["x","d"]}`) == `{"tags":["b","c","x","d"]}`
+}
+
+test "a key that was regained stays untouched, and an entry that was moved goes back" {
+  source = `{"effects":[{"id":"shadow","blur":4},{"id":"glow"}]}`
+  regained = `{"effects":[{"id":"glow"},{"id":"shadow","blur":9}]}`
+  remove = Edit.remove(["effects", "shadow"])
+  var selection = selected([source])
+  _ = selection.apply([remove])
+  expect patched(undone(edit selection)[0], regained) == regained
+
+  _ = selection.apply([remove, :add(["effects"], Value.parse(`{"id":"shadow","blur":4}`))])
+  expect holds(selection) == `{"effects":[{"id":"glow"},{"id":"shadow","blur":4}]}`
+  _ = undone(edit selection)
+  expect holds(selection) == source
+}
+
+test "a step's items get their patches whether or not they're still selected" {
+  var selection = selected([`{"x":1,"y":1}`, `{"x":2,"y":2}`])
+  made = selection.apply([nudge("x", 10)])
+  selection.clear()
+  selection.select(0, Value.parse(`{"x":11,"y":7}`))
+  selection.select(2, Value.parse(`{"x":11}`))
+  patches = undone(edit selection)
+  expect patches.keys() == [0, 1] and selection.ids() == [0, 2]
+  expect holds(selection) == `{"x":1,"y":7} {"x":11}`
+  expect patched(patches[1], `{"x":99,"y":3}`) == `{"x":2,"y":3}`
+
+  again = redone(edit selection)
+  expect patched(again[1], `{"x":2,"y":3}`) == `{"x":12,"y":3}`
+  expect again == made and undone(edit selection) == patches
+}
+
+test "a refused undo names every offender, and checks only those that are selected" {
+  var selection = selected(List.filled(4, `{"tags":["a"]}`))
+  select(edit selection, 0, `{"tags":["a","b"]}`, ["tags"], :max_size(2))
+  _ = selection.apply([:remove(["tags", "a"])])
+  select(edit selection, 0, `{"tags":["b","c"]}`, ["tags"], :max_size(2))
+  select(edit selection, 1, `{"tags":[]}`, ["tags"], :locked)
+  selection.select(2, Value.parse("\{}"))
+  expect refusal(selection).split_text("; ").list() == [
+    "0: tags must have a size of at most 2",
+    "1: tags is locked",
+    "2: tags.a has no record or keyed list to hold it",
+  ]
+
+  expect selection.undo() fails :offenders(_)
+  expect selection.value(3)?.text() == `{"tags":[]}`
+  for id in 0..3 { selection.deselect(id) }
+  expect undone(edit selection).size == 4 and holds(selection) == `{"tags":["a"]}`
+}
+
+test "redo is held to the limits that an item has now, and has to fit" {
+  var selection = selected(List.filled(3, `{"a":{"x":1}}`))
+  _ = selection.apply([:nudge(["a", "x"], Number(5))])
+  _ = undone(edit selection)
+  select(edit selection, 0, `{"a":{"x":1}}`, ["a", "x"], :at_most(Number(5)))
+  selection.select(2, Value.parse(`{"a":null}`))
+  expect refusal(selection, is_redo: true)
+    == "0: a.x must be at most 5; 2: a.x has no record or keyed list to hold it"
+}
+
+test "only the latest steps are kept, until the history is forgotten" {
+  var selection = Selection<Int>.new(lists, history_size: 2)
+  selection.select(0, Value.parse(`{"x":0}`))
+  for _ in 0..3 { _ = selection.apply([nudge("x", 1)]) }
+  for _ in 0..2 { _ = undone(edit selection) }
+  expect holds(selection) == `{"x":1}` and not selection.can_undo()
+  _ = redone(edit selection)
+  expect holds(selection) == `{"x":2}`
+  selection.forget_history()
+  expect not selection.can_undo() and not selection.can_redo() and holds(selection) == `{"x":2}`
+  expect undos_after(selection, 3) == 2
+}
+
+fn undos_after(take selection: Selection<Int>, batch_count: Int) -> Int {
+  selection.select(0, Value.parse(`{"x":0}`))
+  for _ in 0..batch_count { _ = selection.apply([nudge("x", 1)]) }
+  var count = 0
+  while selection.undo() is not none { count += 1 }
+  count
+}
+
+test "a hundred steps are kept, unless the caller chooses another number" {
+  expect undos_after(Selection<Int>.new(), 105) == 100
+  size = each(0, 1, 103)
+  expect undos_after(Selection<Int>.new(history_size: size), 105) == size
+}
