@@ -236,7 +236,9 @@ fn Selection.remember(edit self, drafts: Map<Id, editing.Draft>) {
 
   var step = Map<Id, Revision>()
   for id, draft in drafts {
-    if not draft.patch.is_empty() { step[id] = revision_of(draft.patch, @items[id].value) }
+    if draft.patch.is_empty() { continue }
+    item = @items[id]
+    step[id] = revision_of(draft.patch, item.value, item.limits, @lists)
   }
 
   if not step.is_empty() { @history.record(step) }

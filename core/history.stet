@@ -1,5 +1,6 @@
 // The steps that can be undone and redone, and what taking one would mean for an item.
 import ./edits { Draft, Problem, Reason, broken_limits }
+import ./faults { Faults, faults_of }
 import ./inverse { inverse_of }
 import ./limits { Limit }
 import ./patch { Patch, replay }
@@ -9,7 +10,7 @@ import ./value { Value }
 pub type Direction = undo | redo
 
 // What one step did to one item.
-pub data Revision { patch: Patch, inverse: Patch }
+pub data Revision { patch: Patch, inverse: Patch, faults: Faults }
 
 // Each step has a revision for each item that it changed, in the order of their ids.
 pub type History<Id: Key + Copy + Owned> {
@@ -43,8 +44,12 @@ pub fn History.advance(edit self, direction: Direction) {
 }
 
 // `patch` is the one that a batch gave for `before`.
-pub fn revision_of(patch: Patch, before: Value) -> Revision {
-  Revision { patch, inverse: inverse_of(patch, before) }
+pub fn revision_of(patch: Patch, before: Value, limits: [Limit], lists: [KeyedList]) -> Revision {
+  Revision {
+    patch,
+    inverse: inverse_of(patch, before),
+    faults: faults_of(before, patch, limits, lists),
+  }
 }
 
 pub fn Revision.patch_to(self, direction: Direction) -> read Patch {
@@ -77,5 +82,15 @@ pub fn Revision.tried_on(
   }
 
   problems = broken_limits(limits, lists, item, value)
-  Draft { value, problems }
+  if direction is :redo or problems.is_empty() or @faults.is_empty() {
+    return Draft { value, problems }
+  }
+
+  // At a field that has its old fault back, only the other limits count.
+  now = faults_of(value, @patch, limits, lists)
+  others = limits.filter(limit => not @faults.has_limit(limit))
+  at_old_faults = broken_limits(others, lists, item, value)
+    .filter(problem => @faults.agrees_at(now, problem.path))
+  elsewhere = problems.filter(problem => not @faults.agrees_at(now, problem.path))
+  Draft { value, problems: elsewhere + at_old_faults }
 }

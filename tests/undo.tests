@@ -101,6 +101,88 @@ test "a step's items get their patches whether or not they're still selected" {
   expect again == made and undone(edit selection) == patches
 }
 
+test "mending a value can be undone, under the limit that the item had then" {
+  var selection = selected([])
+  select(edit selection, 0, `{"w":60,"y":1}`, ["w"], :at_most(Number(48)))
+  _ = selection.apply([:set(["w"], Value.of(40))])
+  select(edit selection, 0, `{"w":40,"y":2}`, ["w"], :at_most(Number(50)))
+  expect refusal(selection) == "0: w must be at most 50"
+  select(edit selection, 0, `{"w":40,"y":2}`, ["*"], :at_most(Number(48)))
+  expect refusal(selection) == "0: w must be at most 48"
+
+  select(edit selection, 0, `{"w":40,"y":2}`, ["w"], :at_most(Number(48)))
+  _ = undone(edit selection)
+  expect holds(selection) == `{"w":60,"y":2}`
+}
+
+// Edits an item, selects it again with the same limit, and tries to undo.
+fn undoing(before: Str, at: [Text], rule: Rule, wanted: Edit, later: Str) -> Text {
+  var selection = selected([])
+  select(edit selection, 0, before, at, rule)
+  _ = selection.apply([wanted])
+  select(edit selection, 0, later, at, rule)
+  refusal(selection).trim_prefix("0: ")
+}
+
+test "a list or a record may go back outside its limit only if all of it is as it was" {
+  three = `{"tags":["a","b","c"]}`
+  remove = Edit.remove(["tags", "a"])
+  expect undoing(three, ["tags"], :max_size(2), remove, `{"tags":["b","c"],"y":1}`) == "accepted"
+  expect undoing(
+    three,
+    ["tags"],
+    :max_size(2),
+    remove,
+    each(`{"tags":["c","b"]}`, `{"tags":["b","x"]}`),
+  ) == "tags must have a size of at most 2"
+
+  item = `{"a":1,"b":{"x":1,"y":2},"c":3}`
+  expect undoing(item, [], :max_size(2), :remove(["a"]), `{"c":3,"b":{"y":2,"x":1}}`) == "accepted"
+  expect undoing(
+    item,
+    [],
+    :max_size(2),
+    :remove(["a"]),
+    each(`{"b":{"x":1,"y":2},"c":"3"}`, `{"b":{"x":1,"y":2,"c":3},"d":3}`),
+  ) == "the item must have a size of at most 2"
+}
+
+test "an old fault may come back inside what a step wrote, even if the step left it as it was" {
+  blue = Edit.set(["s"], Value.parse(`{"w":60,"c":"blue"}`))
+  expect undoing(`{"s":{"w":60}}`, ["s", "w"], :at_most(Number(48)), blue, `{"s":{"w":40}}`)
+    == "accepted"
+  expect undoing(`{"s":{"w":60}}`, ["s", "k"], :required, blue, `{"s":{"k":1}}`) == "accepted"
+  expect undoing(`{"s":[1,60]}`, ["s", "*"], :at_most(Number(48)), :remove(["s"]), "\{}")
+    == "accepted"
+  expect undoing(
+    `{"effects":[{"id":"a"}]}`,
+    ["effects", "*", "blur"],
+    :required,
+    :remove(["effects", "a"]),
+    `{"effects":[]}`,
+  ) == "accepted"
+}
+
+test "a required field that a step brought may go again" {
+  add = Edit.add(["tags"], :text("a"))
+  expect undoing("\{}", ["tags"], :required, add, `{"tags":["a"]}`) == "accepted"
+  expect undoing("\{}", ["*", "a"], :required, add, `{"tags":["a","b"]}`) == "accepted"
+}
+
+test "a lock that the item had still stops undo" {
+  blue = Edit.set(["s"], Value.parse(`{"w":1,"c":"blue"}`))
+  expect undoing(`{"s":{"w":1}}`, ["s", "w"], :locked, blue, `{"s":{"w":2}}`) == "s.w is locked"
+}
+
+test "redo isn't let off a limit that the item was outside" {
+  var selection = selected([])
+  select(edit selection, 0, `{"s":{"w":60}}`, ["s", "w"], :at_most(Number(48)))
+  _ = selection.apply([:set(["s"], Value.parse(`{"w":60,"c":"blue"}`))])
+  _ = undone(edit selection)
+  select(edit selection, 0, `{"s":{"w":40}}`, ["s", "w"], :at_most(Number(48)))
+  expect refusal(selection, is_redo: true) == "0: s.w must be at most 48"
+}
+
 test "a refused undo names every offender, and checks only those that are selected" {
   var selection = selected(List.filled(4, `{"tags":["a"]}`))
   select(edit selection, 0, `{"tags":["a","b"]}`, ["tags"], :max_size(2))

@@ -1,0 +1,151 @@
+// Where an item was outside its limits before a step. Undo may return those fields to just what
+// they were, or mending a value couldn't be undone.
+import sha256 { Sha256 }
+import ./limits { Limit, Rule }
+import ./patch { Change, Patch }
+import ./paths { KeyedList, child, is_wildcard, key_at, members }
+import ./value { Value }
+
+// Covers just the fields that a step's patch writes at, inside or around, since undo changes no
+// others.
+pub type Faults {
+  // The limits that weren't met, by their `at` and their rule's fingerprint.
+  unmet: Map<(List<Text>, List<u8>), List<Rule>> = Map(),
+  // What each of those fields held. It may be the whole item, so this is a digest and not a copy.
+  digests: Map<List<Text>, Digest?> = Map(),
+}
+
+type Digest = [u8; 32]
+
+pub fn faults_of(item: Value, patch: Patch, limits: [Limit], lists: [KeyedList]) -> Faults {
+  var search = Search { lists, limits, changes: patch.changes }
+  if not limits.is_empty() {
+    search.visit(item, positions(limits.size), positions(patch.changes.size))
+  }
+
+  search.faults
+}
+
+pub fn Faults.is_empty(self) -> Bool { @digests.is_empty() }
+
+// Any field meets a lock, so that's never one of them.
+pub fn Faults.has_limit(self, limit: Limit) -> Bool {
+  @unmet.get(index_of(limit)) is some(rules) and rules.any(rule => rule.is_same_as(limit.rule))
+}
+
+// Whether both have a fault at this path, and the same value there.
+pub fn Faults.agrees_at(self, other: Faults, path: [Text]) -> Bool {
+  @digests.get(path) is some(own) and other.digests.get(path) is some(theirs) and own == theirs
+}
+
+fn index_of(limit: Limit) -> (List<Text>, List<u8>) { (limit.at, limit.rule.fingerprint()) }
+
+fn positions(count: Size) -> List<Int> { List.filled_by(count, at => at) }
+
+// Follows all of the limits' patterns at once, as far as they go with the patch.
+type Search {
+  lists: [KeyedList],
+  limits: [Limit],
+  changes: [Change],
+  path: List<Text> = [],
+  // The positions of the limits that are in `faults`.
+  noted: Set<Int> = Set(),
+  faults: Faults = Faults {},
+}
+
+// `reaching` has the positions of the limits whose patterns fit the path so far. `group` has those
+// of the changes at or inside the field, or is empty if it's inside one that's written whole.
+fn Search.visit(edit self, field: read Value?, reaching: [Int], group: [Int]) {
+  depth = @path.size
+  var wild = List<Int>(), by_name = Map<Text, List<Int>>()
+  for at in reaching {
+    match @limits[at].at.get(depth) {
+      none => if not @limits[at].rule.allows(field) { @note(at, field) }
+      some(name) if is_wildcard(name) => wild.push(at)
+      some(name) => by_name.get_or_insert(name, []).push(at)
+    }
+  }
+
+  if wild.is_empty() and by_name.is_empty() { return }
+  for name, (member, inner) in @members_of(field, group, by_name) {
+    next = if by_name.get(name) is some(own) { own + wild } else { wild }
+    if next.is_empty() { continue }
+    @path.push(name)
+
+    // allow(may-not-terminate): each level uses up one name of the limits' patterns.
+    @visit(member, next, inner)
+    _ = @path.pop()
+  }
+}
+
+// The fields or entries to visit next, each with its changes. In what's written whole, that's all
+// of them, and any that a limit names, since it may be required.
+fn Search.members_of(
+  self,
+  field: read Value?,
+  group: [Int],
+  named: Map<Text, List<Int>>,
+) -> Map<Text, (read Value?, List<Int>)> {
+  from field
+
+  depth = @path.size
+  var found = Map<Text, (read Value?, List<Int>)>()
+  if group.is_empty() or group.any(at => @changes[at].steps.size == depth) {
+    for name, _ in named { found[name] = (none, []) }
+    if field is some(parent) {
+      for member in members(parent, key_at(@lists, @path)) {
+        found[member.name] = (member.value, [])
+      }
+    }
+
+    return found
+  }
+
+  for at in group {
+    step = @changes[at].steps[depth]
+    if not found.has(step.name) {
+      found[step.name] = (if field is some(parent) { child(parent, step) } else { none }, [])
+    }
+
+    found[step.name].1.push(at)
+  }
+
+  found
+}
+
+fn Search.note(edit self, at: Int, field: read Value?) {
+  if not @faults.digests.has(@path) {
+    @faults.digests[@path] = field.map(value => digest_of(value))
+  }
+
+  if @noted.add(at) {
+    @faults.unmet.get_or_insert(index_of(@limits[at]), []).push(@limits[at].rule)
+  }
+}
+
+fn digest_of(value: Value) -> Digest {
+  var hash = Sha256()
+  add_value(edit hash, value)
+  hash.digest()
+}
+
+// Equal values add the same bytes, whatever the order of their records' fields, and no others do.
+fn add_value(edit hash: Sha256, value: Value) {
+  match value {
+    :list(entries) => {
+      hash.add("[")
+      for entry in entries { add_value(edit hash, entry) }
+      hash.add("]")
+    }
+    :record(fields) => {
+      hash.add("\{")
+      for name in fields.keys().sorted() {
+        add_value(edit hash, :text(name))
+        add_value(edit hash, fields[name])
+      }
+
+      hash.add("}")
+    }
+    :null | :bool(_) | :number(_) | :text(_) => hash.add("{value},")
+  }
+}
