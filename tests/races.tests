@@ -5,7 +5,7 @@ import multiedit { Conflict, Edit, KeyedList, Number, Patch, Selection, Value }
 import ./dice { Dice }
 import ./plain { Fields, Plain, is_within, names_below }
 
-const model = Plain {
+pub const model = Plain {
   lists: [
     KeyedList { at: ["a"], key: :field("id") },
     KeyedList { at: ["b"], key: :itself },
@@ -25,7 +25,7 @@ fn drawn_list(edit dice: Dice, of_records: Bool) -> Value {
 }
 
 // An entry of the list "a" if it has an id, and otherwise an item.
-fn drawn_record(edit dice: Dice, id: Text?) -> Value {
+pub fn drawn_record(edit dice: Dice, id: Text?) -> Value {
   var fields = Map<Text, Value>()
   if dice.below(4) > 0 { fields["1"] = :number(Number(dice.below(3))) }
   if dice.below(4) > 0 { fields["b"] = drawn_list(edit dice, false) }
@@ -128,7 +128,7 @@ test "a late patch adds an entry and sets a part of it as if that were done now"
 }
 
 // An item, and what a batch of edits has made of it so far.
-data Batch {
+pub data Batch {
   original: Value,
   value: Value,
   edits: List<Edit> = [],
@@ -138,7 +138,7 @@ data Batch {
   brought: List<List<Text>> = [],
 }
 
-fn drawn_batch(edit dice: Dice, original: Value) -> Batch {
+pub fn drawn_batch(edit dice: Dice, original: Value) -> Batch {
   var batch = Batch { original, value: original }
   for _ in 0..=dice.below(8) {
     wanted = batch.drawn_edit(edit dice)
@@ -186,9 +186,9 @@ fn Batch.drawn_edit(self, edit dice: Dice) -> Edit {
   }
 }
 
-fn parent_of(path: [Text]) -> [Text] { path[..path.size - 1] }
+pub fn parent_of(path: [Text]) -> [Text] { path[..path.size - 1] }
 
-fn is_inside(path: [Text], outer: [Text]) -> Bool { path != outer and is_within(path, outer) }
+pub fn is_inside(path: [Text], outer: [Text]) -> Bool { path != outer and is_within(path, outer) }
 
 // An entry is in the same place if all that's ahead of it was ahead of it, in that order.
 fn Batch.is_as_found(self, was: Fields, now: Fields, path: [Text]) -> Bool {
