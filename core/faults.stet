@@ -68,7 +68,8 @@ fn Search.visit(edit self, field: read Value?, reaching: [Int], group: [Int]) {
 
   if wild.is_empty() and by_name.is_empty() { return }
   for name, (member, inner) in @members_of(field, group, by_name) {
-    next = if by_name.get(name) is some(own) { own + wild } else { wild }
+    var next = by_name.swap_remove(name) else []
+    next.extend(wild)
     if next.is_empty() { continue }
     @path.push(name)
 
@@ -140,7 +141,9 @@ fn add_value(edit hash: Sha256, value: Value) {
     :record(fields) => {
       hash.add("\{")
       for name in fields.keys().sorted() {
-        add_value(edit hash, :text(name))
+        hash.add("{name.size}:{name}")
+
+        // allow(may-not-terminate): it goes no deeper than the value.
         add_value(edit hash, fields[name])
       }
 

@@ -32,7 +32,7 @@ fn Holder.take_back(self, group: [Int], edit inverse: List<Change>) {
     step = @changes[inner[0]].steps[@depth]
     was = if @before is some(parent) { child(parent, step) } else { none }
     last = inner.last_where(at => @own_action(at) is not none) else {
-      // allow(deep-input): it goes no deeper than the changes did.
+      // allow(may-not-terminate): each level uses up one step of the changes' paths.
       Holder { ..self, depth: @depth + 1, before: was }.take_back(inner, edit inverse)
       continue
     }

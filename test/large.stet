@@ -1,4 +1,5 @@
 // Runs a very large selection, and very wide and deep items, through a real build.
+import json
 import multiedit { Edit, KeyedList, Limit, Number, Selection, Value }
 
 const lists: List<KeyedList> = [KeyedList { at: ["layers"], key: :field("id") }]
@@ -23,14 +24,20 @@ fn timed<E>(title: Str, item_count: Int, value_for: fn(Int) -> Value fails E) {
   patches =
     selection.apply([:nudge(["x"], Number(1)), :add(["layers"], Value.parse(`{"id":"top"}`))])
   applied = Clock.monotonic()
+  inverses = selection.undo()
+  undone = Clock.monotonic()
+  repeats = selection.redo()
+  redone = Clock.monotonic()
 
+  if inverses?.size != item_count or repeats != patches { panic("{title}: wrong undo or redo") }
   if view.at(["x"])?.status != :mixed
       or patches.count((_, patch) => patch.changes.size == 2) != item_count {
     panic("{title}: wrong answer")
   }
 
   Console.print(
-    "{title}: select {selected - start}, view {viewed - selected}, apply {applied - viewed}"
+    "{title}: select {selected - start}, view {viewed - selected}, apply {applied - viewed}, "
+      + "undo {undone - applied}, redo {redone - undone}"
   )
 }
 
@@ -81,7 +88,40 @@ fn timed_refusal(count: Int) {
   panic("it wasn't refused")
 }
 
+// Giving each removed entry all the keys that were ahead of it would take gigabytes.
+fn timed_restoring(layer_count: Int) {
+  item = layered(layer_count, 0)
+  var selection = Selection<Int>.new(lists)
+  selection.select(0, item)
+  start = Clock.monotonic()
+  _ = selection.apply(List.filled_by(layer_count / 2, at => Edit.remove(["layers", "{at * 2}"])))
+  applied = Clock.monotonic()
+  patches = selection.undo() else panic("there was a step")
+  elapsed = Clock.monotonic() - applied
+  Console.print("{layer_count / 2} layers removed: apply {applied - start}, undo {elapsed}")
+  if selection.value(0) != item { panic("the layers didn't come back") }
+  if json.encode(patches[0]).size > layer_count * 100 { panic("the undo's patch is too large") }
+}
+
+// Searching the old faults for each one that comes back would take minutes.
+fn timed_old_faults(layer_count: Int) {
+  item = layered(layer_count, 0)
+  limits =
+    List.filled_by(layer_count, at => Limit { at: ["layers", "{at}", "blur"], rule: :whole_number })
+  var selection = Selection<Int>.new(lists)
+  selection.select(0, item, limits + [Limit { at: ["layers", "*", "name"], rule: :required }])
+  start = Clock.monotonic()
+  _ = selection.apply([:set(["layers"], :list([]))])
+  _ = selection.undo()
+  elapsed = Clock.monotonic() - start
+  Console.print("{layer_count * 2} faults mended: apply and undo {elapsed}")
+  if selection.value(0) != item { panic("the layers didn't come back") }
+  if elapsed > 10s { panic("they took {elapsed}") }
+}
+
 fn main() {
+  timed_restoring(6000)
+  timed_old_faults(50_000)
   timed_undoing(100_000)
   timed_refusal(100_000)
   timed_with_own_limits(10_000)
