@@ -26,6 +26,13 @@ fn main() {
   _ = selection.apply([:nudge(["width"], Number(5))]) catch refusal {
     Console.print("{refusal}")  // icon: width must be at most 48
   }
+
+  undone = selection.undo() else return
+  restored = undone["icon"].applied_to(patched)
+  Console.print("{restored}")  // {"width":40,"fill":"blue","tags":[]}
+
+  redone = selection.redo() else return
+  Console.print("{redone["icon"].applied_to(restored) == patched}")  // true
 }
 ```
 
@@ -79,6 +86,34 @@ A view or one edit takes time in step with the selection's size and the fields t
 under a millisecond for twelve small shapes, and about a second for 100,000. Each edit of a batch may
 search its list again. Each row of a view has its own copy of its path and its shared value, so deep
 nesting and very long names cost more.
+
+## Undo and redo
+Each accepted batch that changes some item is one step. `undo()` takes back the latest, and `redo()`
+makes the last undone one again, until a new step discards it. Both return a patch for each item that
+the step changed, selected or not, or none if there's no step to take. Selected items take their
+patches at once. Apply each patch to your original, as you do for `apply`. Redo gives the batch's own.
+
+`can_undo()` and `can_redo()` say whether there's a step, and `forget_history()` discards them all.
+Selecting, deselecting and clearing leave them alone. The latest 100 are kept, unless you pass another
+number, as in `Selection<Text>.new(lists, history_size: 0)`.
+
+Undo writes only where the step's patch wrote, and there the later write wins.
+
+| What the step did | What undo does |
+|-|-|
+| Changed a field or an entry, or removed a field | Gives it the item's own old value. |
+| Added a field or an entry | Removes it, whatever it holds by then. |
+| Made a list, by adding to it | Removes it or makes it null again, unless it has other entries by then. |
+| Removed or moved an entry | Puts it just after the nearest one that was ahead of it and is still there, or else first. If the list has regained a key that was removed outright, that entry stays untouched. |
+
+Each selected item is held to the limits that it has now. If any would break one, or its patch doesn't
+fit (`:no_place`), the call fails with `:offenders`, and neither the items nor the history change. But
+a limit that the item had when the step was made, other than a lock, never stops undo from returning a
+field to just what it was. So mending a value can be undone.
+
+A step holds its patches and the values that they replaced, and no copy of an item. One that removes or
+moves entries also holds the keys that were ahead of them, once for each list. Undo and redo take about
+as long as their batch did. Versions of this package that had no undo can't read all of its patches.
 
 ## What's proved
 The proofs about a selection are checked with Int ids, and cover calls that return.

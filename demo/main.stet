@@ -1,7 +1,7 @@
 // A properties panel for twelve shapes. The program keeps its own Shapes, shows what they have in
-// common, and writes each one's patch back to it.
+// common, and writes each one's patch back to it, whether that's for an edit, an undo or a redo.
 import json { Json }
-import multiedit { Edit, Field, KeyedList, Limit, Number, Selection, Value }
+import multiedit { Edit, Field, KeyedList, Limit, Number, Patch, Selection, Value }
 
 data Effect is Json { id: Text, blur: F64 }
 
@@ -60,6 +60,22 @@ fn edit_all(edit selection: Selection<Int>, edit shapes: List<Shape>, edits: [Ed
     return
   }
 
+  write_back(edit shapes, patches)
+}
+
+fn undo_or_redo(edit selection: Selection<Int>, edit shapes: List<Shape>, is_redo: Bool = false) {
+  step = (if is_redo { selection.redo() } else { selection.undo() }) catch refusal {
+    Console.print("Refused. {refusal}")
+    return
+  }
+
+  match step {
+    some(patches) => write_back(edit shapes, patches)
+    none => Console.print("There's no step to take")
+  }
+}
+
+fn write_back(edit shapes: List<Shape>, patches: Map<Int, Patch>) {
   for id, patch in patches {
     shapes[id] = patch.applied_to(Value.of(shapes[id])).decode<Shape>()
   }
@@ -91,4 +107,15 @@ fn main() {
   Console.print("\nDeselect the icons")
   for id in 8..12 { selection.deselect(id) }
   print_panel(selection)
+
+  Console.print("\nSomeone else tags shape 8, and we undo twice")
+  shapes[8].tags.push("theirs")
+  for _ in 0..2 { undo_or_redo(edit selection, edit shapes) }
+  Console.print("Shape 7 is now {json.encode(shapes[7])}")
+  Console.print("Shape 8 has the tags {shapes[8].tags.join(", ")}")
+
+  Console.print("\nUndo again, and then redo")
+  undo_or_redo(edit selection, edit shapes)
+  undo_or_redo(edit selection, edit shapes, is_redo: true)
+  Console.print("Shape 7 is now {json.encode(shapes[7])}")
 }

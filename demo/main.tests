@@ -43,5 +43,16 @@ test "the demo shows the panel before and after its edits" {
         final     "final"
       width       mixed
 
+    Someone else tags shape 8, and we undo twice
+    Changed 8 shapes
+    Changed 12 shapes
+    Shape 7 is now \{"width":170,"opacity":0.7,"radius":6,"tags":["ui"],"effects":[\{"id":"shadow","blur":4}]}
+    Shape 8 has the tags icon, ui, theirs
+
+    Undo again, and then redo
+    There's no step to take
+    Changed 12 shapes
+    Shape 7 is now \{"width":170,"opacity":0.8,"radius":6,"tags":["ui","final"],"effects":[\{"id":"shadow","blur":4}]}
+
     """
 }
