@@ -144,6 +144,19 @@ The proofs about a selection are checked with Int ids, and cover calls that retu
 - A batch with no offenders is accepted, unless one of its edits reaches no item. Then
   `:no_such_field` has that edit's path.
 
+**Undo and redo**
+- Unless no history is kept, a batch that gives any item a patch that isn't empty becomes the step to
+  undo, and leaves none to redo. The step has just those items, with their patches for redo. Any other
+  batch leaves the history alone, as do selecting, deselecting and clearing.
+- Each change of an undo patch is at a path that one of its batch's changes is at, so your original keeps
+  every field that the batch's patch isn't at, above or below.
+- An accepted call returns the step's own patches, and that step is then the next to take the other
+  way. Each selected item takes its patch, if it has one, and no item is selected or deselected.
+- A call that's refused, or has no step to take, changes nothing.
+- Each offender is a selected item whose patch doesn't fit, or would leave bad keys, or would break the
+  limits that it's reported for. A redo names every such item, and every limit. An undo does too, as
+  far as fit, keys and locks go. That it's held to its other limits, with the one exception, is only tested.
+
 **The view**
 - It has one row for each field that any item has, and no others, and `at` finds it by its path.
 - A row's `holders`, `kind` and `status` are true of the values that the items have there. So it's
@@ -160,6 +173,10 @@ Which changes go into a patch is only tested. That covers leaving out edits that
 patch of an item that ends as it began, and sending an `:add` as an add, with its later edits apart.
 That an offender has each problem just once is only tested too.
 
+So is what an undo patch writes, and with it that undo gives an item back as it was and is never refused
+if nothing else has changed. So are the order of the older steps and how many are kept. To tell whether
+a field is just what it was without keeping a copy, undo compares SHA-256 digests.
+
 Nothing is proved about the order of a list's entries after an edit, of the view's rows or of the
 offenders, or about messages, JSON and speed. Nor is it proved when a patch fits an original that has
 changed since, or that no call panics. A value that's built by hand, many thousands of levels deep,
@@ -168,5 +185,6 @@ can use up the stack.
 Examples test these, and so do two plain models. One has items of a fixed shape. The other, in
 tests/plain.tests, has items of any shape with every edit and rule, and also applies each patch to
 an original that someone else has edited. tests/races.tests uses it for two people who edit the same
-few fields. test/import.sh releases the example above as a separate program, and the other scripts
+few fields. tests/history.tests checks undo and redo against a third, which keeps whole copies, while
+someone else edits the originals. test/import.sh releases the example above as a separate program, and the other scripts
 there run large selections, long batches and items with many limits.

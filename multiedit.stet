@@ -61,6 +61,7 @@ pub BadKeys is Shown {
 // `history_size` is how many of the latest steps are kept for undo.
 pub fn Selection.new(take lists: List<KeyedList> = [], history_size: Size = 100) -> Selection<Id> {
   claim result.is_well_keyed() and result.size() == 0 and identical(result.lists, old lists)
+  claim not result.can_undo() and not result.can_redo()
 
   Selection { lists, items: Map(), history: History.new(history_size) }
 }
@@ -92,7 +93,7 @@ pub fn Selection.deselect(edit self, id: Id) -> ignorable Value? {
 }
 
 pub fn Selection.clear(edit self) {
-  claim @size() == 0 and identical(@lists, old @lists)
+  claim @size() == 0 and identical(@lists, old @lists) and identical(@history, old @history)
 
   @items.clear()
 }
@@ -217,6 +218,18 @@ pub fn Selection.apply(edit self, edits: [Edit]) -> Map<Id, Patch> fails Refusal
     every at in 0..edits.size { (old self).is_reached_by(edits, at) }
   }
 
+  // A batch that changes some item becomes the step to undo, and any other leaves the history
+  // alone.
+  claim if succeeds {
+    if @history.capacity > 0 and any _, patch in result { not patch.is_empty() } {
+      not @can_redo()
+        and @history.next(:undo) is some(step)
+        and every id: Id { is_revision_for(step.get(id), result.get(id)) }
+    } else {
+      identical(@history, old @history)
+    }
+  }
+
   drafts = @drafts(edits)
   offenders = offenders_of(drafts)
   if not offenders.is_empty() { fail Refusal<Id>.offenders(offenders) }
@@ -232,10 +245,28 @@ pub fn Selection.apply(edit self, edits: [Edit]) -> Map<Id, Patch> fails Refusal
 
 // Makes a step of the drafts that change their items, which haven't taken them yet.
 fn Selection.remember(edit self, drafts: Map<Id, editing.Draft>) {
+  claim identical(self, Selection { ..old self, history: @history })
+    and @history.capacity == old @history.capacity
+  claim if @history.capacity > 0 and any _, draft in drafts { not draft.patch.is_empty() } {
+    not @can_redo()
+      and @history.next(:undo) is some(step)
+      and every id: Id { is_revision_for(step.get(id), drafts.get(id)?.patch) }
+  } else {
+    identical(@history, old @history)
+  }
+
   if @history.capacity == 0 { return }
 
   var step = Map<Id, Revision>()
   for id, draft in drafts {
+    invariant every other: Id {
+      if _rest.has(other) {
+        not step.has(other)
+      } else {
+        is_revision_for(step.get(other), drafts.get(other)?.patch)
+      }
+    }
+
     if draft.patch.is_empty() { continue }
     item = @items[id]
     step[id] = revision_of(draft.patch, item.value, item.limits, @lists)
@@ -248,7 +279,11 @@ pub fn Selection.can_undo(self) -> Bool { @history.next(:undo) is not none }
 
 pub fn Selection.can_redo(self) -> Bool { @history.next(:redo) is not none }
 
-pub fn Selection.forget_history(edit self) { @history = History.new(@history.capacity) }
+pub fn Selection.forget_history(edit self) {
+  claim not @can_undo() and not @can_redo() and identical(@items, old @items)
+
+  @history = History.new(@history.capacity)
+}
 
 // Takes back the latest step, in every selected item or in none. Returns a patch for each item that
 // the step changed, selected or not, or none if there's nothing to undo.
@@ -258,6 +293,46 @@ pub fn Selection.undo(edit self) -> Map<Id, Patch>? fails Refusal<Id> { @take_st
 pub fn Selection.redo(edit self) -> Map<Id, Patch>? fails Refusal<Id> { @take_step(:redo) }
 
 fn Selection.take_step(edit self, direction: Direction) -> Map<Id, Patch>? fails Refusal<Id> {
+  spec before = old @items
+  spec next = (old @history).next(direction)
+
+  claim identical(@lists, old @lists) and (not (old self).is_well_keyed() or @is_well_keyed())
+  claim (next is none) == (succeeds and result is none)
+  claim if fails or next is none { identical(self, old self) }
+  claim every id: Id { @items.has(id) == before.has(id) }
+
+  // The step's own patches are returned, and it's the next to be taken the other way.
+  claim if succeeds and result is some(given) and next is some(step) {
+    identical(@history.next(direction.opposite()), next)
+      and every id: Id { identical(given.get(id), step.get(id)?.patch_to(direction)) }
+  }
+
+  // Each selected item takes its patch, if it has one.
+  claim if succeeds and result is some(given) {
+    every id, item in before {
+      identical(@items[id].limits, item.limits) and match given.get(id) {
+        some(patch) =>
+          identical(patches.replayed(item.value, patch.changes), some(@items[id].value))
+        none => identical(@items[id].value, item.value)
+      }
+    }
+  }
+
+  // Each offender is a selected item with true problems, and the step's other selected items have
+  // none.
+  claim if fails refusal {
+    refusal is :offenders(named) and not named.is_empty() and every offender in named {
+      not offender.problems.is_empty()
+        and (old self).explains_step(offender.id, offender.problems, direction)
+    }
+  }
+
+  claim every id, _ in before {
+    next?.has(id) != true
+      or (old self).explains_step(id, [], direction)
+      or (fails :offenders(named) and any offender in named { offender.id == id })
+  }
+
   step = try @history.next(direction)
   drafts = @trials(step, direction)
   offenders = offenders_of(drafts)
@@ -272,6 +347,20 @@ fn Selection.take_step(edit self, direction: Direction) -> Map<Id, Patch>? fails
 
 // A draft for each selected item that the step changed.
 fn Selection.trials(self, step: Map<Id, Revision>, direction: Direction) -> Map<Id, editing.Draft> {
+  claim every id: Id { result.has(id) == (step.has(id) and @items.has(id)) }
+  claim every id, draft in result {
+    step[id].explains(draft.problems, direction, @items[id].value, @items[id].limits, @lists)
+  }
+
+  claim every id, draft in result {
+    if draft.problems.is_empty() {
+      identical(
+        patches.replayed(@items[id].value, step[id].patch_to(direction).changes),
+        some(draft.value),
+      ) and paths.is_well_keyed(draft.value, @lists)
+    }
+  }
+
   var drafts = Map<Id, editing.Draft>()
   for id, revision in step {
     item = @items.get(id) else continue
@@ -285,7 +374,8 @@ fn Selection.trials(self, step: Map<Id, Revision>, direction: Direction) -> Map<
 fn Selection.adopt(edit self, take drafts: Map<Id, editing.Draft>) -> Map<Id, Patch> {
   spec before = old @items
 
-  claim identical(@lists, old @lists)
+  claim identical(@lists, old @lists) and identical(@history, old @history)
+  claim every id, item in before { (old drafts).has(id) or identical(@items[id], item) }
   claim every id: Id {
     @items.has(id) == before.has(id) and result.has(id) == (old drafts).has(id)
   }
@@ -362,8 +452,25 @@ spec fn Selection.explains(self, id: Id, problems: [Problem], edits: [Edit]) -> 
     and editing.explains(problems, item.value, item.limits, @lists, edits)
 }
 
+spec fn Selection.explains_step(self, id: Id, problems: [Problem], direction: Direction) -> Bool {
+  @items.get(id) is some(item)
+    and @history.next(direction) is some(step)
+    and step.get(id) is some(revision)
+    and revision.explains(problems, direction, item.value, item.limits, @lists)
+}
+
+// An item has a revision just if its batch gave it a patch that isn't empty. Redo gives that patch,
+// and undo writes nowhere else.
+spec fn is_revision_for(revision: Revision?, given: Patch?) -> Bool {
+  if given is some(patch) and not patch.is_empty() {
+    revision is some(own) and identical(own.patch, patch) and own.inverse.stays_within(patch)
+  } else {
+    revision is none
+  }
+}
+
 pub spec fn Selection.keeps_others(self, before: Selection<Id>, id: Id) -> Bool {
-  identical(@lists, before.lists) and every other: Id {
+  identical(@lists, before.lists) and identical(@history, before.history) and every other: Id {
     other == id or identical(@items.get(other), before.items.get(other))
   }
 }

@@ -512,12 +512,12 @@ pub spec fn lists_broken_limits(
     }
 }
 
-spec fn names(problem: Problem, limit: Limit) -> Bool {
+pub spec fn names(problem: Problem, limit: Limit) -> Bool {
   problem.reason is :limit(rule) and identical(rule, limit.rule)
 }
 
 // Whether a problem gives this rule, or an equal one.
-spec fn stands_in(problem: Problem, rule: Rule) -> Bool {
+pub spec fn stands_in(problem: Problem, rule: Rule) -> Bool {
   problem.reason is :limit(own) and (identical(own, rule) or own.is_like(rule))
 }
 

@@ -28,8 +28,10 @@ pub fn faults_of(item: Value, patch: Patch, limits: [Limit], lists: [KeyedList])
 
 pub fn Faults.is_empty(self) -> Bool { @digests.is_empty() }
 
-// Any field meets a lock, so that's never one of them.
 pub fn Faults.has_limit(self, limit: Limit) -> Bool {
+  claim if result { limit.rule is not :locked }
+
+  if limit.rule is :locked { return false }
   @unmet.get(index_of(limit)) is some(rules) and rules.any(rule => rule.is_same_as(limit.rule))
 }
 

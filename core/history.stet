@@ -1,13 +1,17 @@
 // The steps that can be undone and redone, and what taking one would mean for an item.
-import ./edits { Draft, Problem, Reason, broken_limits }
+import ./edits { Draft, Problem, Reason, broken_limits, lists_broken_limits, names, stands_in }
 import ./faults { Faults, faults_of }
 import ./inverse { inverse_of }
 import ./limits { Limit }
-import ./patch { Patch, replay }
-import ./paths { KeyedList, find_bad_keys }
+import ./patch { Patch, replay, replayed }
+import ./paths { KeyedList, find_bad_keys, has_bad_list, is_well_keyed }
 import ./value { Value }
 
 pub type Direction = undo | redo
+
+pub spec fn Direction.opposite(self) -> Direction {
+  if self is :undo { :redo } else { :undo }
+}
 
 // What one step did to one item.
 pub data Revision { patch: Patch, inverse: Patch, faults: Faults }
@@ -23,6 +27,9 @@ pub type History<Id: Key + Copy + Owned> {
 pub fn History.new(capacity: Size) -> History<Id> { History { capacity } }
 
 pub fn History.record(edit self, take step: Map<Id, Revision>) {
+  claim @capacity == old @capacity and @next(:redo) is none
+  claim @capacity == 0 or identical(@next(:undo), some(old step))
+
   @undone.clear()
   @done.push_back(step)
   if @done.size > @capacity { @done.pop_front() }
@@ -37,6 +44,8 @@ pub fn History.next(self, direction: Direction) -> read Map<Id, Revision>? {
 
 // Notes that the next step has been taken.
 pub fn History.advance(edit self, direction: Direction) {
+  claim identical(@next(direction.opposite()), (old self).next(direction))
+
   match direction {
     :undo => @undone.push(@done.pop_back() else panic("there was a step to undo"))
     :redo => @done.push_back(@undone.pop() else panic("there was a step to redo"))
@@ -45,6 +54,8 @@ pub fn History.advance(edit self, direction: Direction) {
 
 // `patch` is the one that a batch gave for `before`.
 pub fn revision_of(patch: Patch, before: Value, limits: [Limit], lists: [KeyedList]) -> Revision {
+  claim identical(result.patch, patch) and result.inverse.stays_within(patch)
+
   Revision {
     patch,
     inverse: inverse_of(patch, before),
@@ -68,6 +79,12 @@ pub fn Revision.tried_on(
   limits: [Limit],
   lists: [KeyedList],
 ) -> Draft {
+  claim @explains(result.problems, direction, item, limits, lists)
+  claim if result.problems.is_empty() {
+    identical(replayed(item, @patch_to(direction).changes), some(result.value))
+      and is_well_keyed(result.value, lists)
+  }
+
   value = replay(item, @patch_to(direction)) catch conflict {
     reason: Reason = match conflict.misfit {
       :no_place => :no_place
@@ -81,16 +98,87 @@ pub fn Revision.tried_on(
     return Draft { value, problems: [Problem { path, reason: :bad_keys }] }
   }
 
-  problems = broken_limits(limits, lists, item, value)
-  if direction is :redo or problems.is_empty() or @faults.is_empty() {
-    return Draft { value, problems }
+  problems = if direction is :redo or @faults.is_empty() {
+    broken_limits(limits, lists, item, value)
+  } else {
+    @unexcused(limits, lists, item, value)
   }
 
+  Draft { value, problems }
+}
+
+// The limits that an undo breaks, except those that the item was outside with just the same value.
+fn Revision.unexcused(
+  self,
+  limits: [Limit],
+  lists: [KeyedList],
+  item: Value,
+  undone: Value,
+) -> List<Problem> {
+  claim lists_broken_locks(result, limits, lists, item, undone)
+
+  broken = broken_limits(limits, lists, item, undone)
+  if broken.is_empty() { return broken }
+
+  now = faults_of(undone, @patch, limits, lists)
+  elsewhere = broken.filter(problem => not @faults.agrees_at(now, problem.path))
+
   // At a field that has its old fault back, only the other limits count.
-  now = faults_of(value, @patch, limits, lists)
   others = limits.filter(limit => not @faults.has_limit(limit))
-  at_old_faults = broken_limits(others, lists, item, value)
-    .filter(problem => @faults.agrees_at(now, problem.path))
-  elsewhere = problems.filter(problem => not @faults.agrees_at(now, problem.path))
-  Draft { value, problems: elsewhere + at_old_faults }
+  still_broken = broken_limits(others, lists, item, undone)
+  at_old_faults = still_broken.filter(problem => @faults.agrees_at(now, problem.path))
+  prove every problem in still_broken { is_true(problem, limits, lists, item, undone) }
+  prove every problem in broken { is_true(problem, limits, lists, item, undone) }
+  prove every problem in elsewhere + at_old_faults { is_true(problem, limits, lists, item, undone) }
+  elsewhere + at_old_faults
+}
+
+// Whether these are the problems to report for an item. That's a patch that doesn't fit, or else a
+// list that's left with bad keys, or else the broken limits.
+pub spec fn Revision.explains(
+  self,
+  problems: [Problem],
+  direction: Direction,
+  item: Value,
+  limits: [Limit],
+  lists: [KeyedList],
+) -> Bool {
+  match replayed(item, @patch_to(direction).changes) {
+    none => problems is [problem] and problem.reason is :no_place | :key_changed
+    some(after) if not is_well_keyed(after, lists) => problems is [problem]
+      and problem.reason is :bad_keys
+      and has_bad_list(after, lists, problem.path)
+    some(after) if direction is :redo => lists_broken_limits(problems, limits, lists, item, after)
+    some(after) => lists_broken_locks(problems, limits, lists, item, after)
+  }
+}
+
+// Whether each problem is a limit that's broken at its path, and no broken lock is left out.
+spec fn lists_broken_locks(
+  problems: [Problem],
+  limits: [Limit],
+  lists: [KeyedList],
+  before: Value,
+  after: Value,
+) -> Bool {
+  (every problem in problems { is_true(problem, limits, lists, before, after) })
+    and every limit in limits {
+      every path: List<Text> {
+        if limit.rule is :locked and limit.is_broken_at(path, lists, before, after) {
+          any problem in problems { problem.path == path and stands_in(problem, limit.rule) }
+        }
+      }
+    }
+}
+
+spec fn is_true(
+  problem: Problem,
+  limits: [Limit],
+  lists: [KeyedList],
+  before: Value,
+  after: Value,
+) -> Bool {
+  any limit in limits {
+    names(problem, limit) and limit.is_broken_at(problem.path, lists, before, after)
+  }
 }

@@ -6,6 +6,8 @@ import ./value { Value }
 
 // `patch` is the one that a batch gave for `before`, which has to be well keyed.
 pub fn inverse_of(patch: Patch, before: Value) -> Patch {
+  claim result.stays_within(patch)
+
   if patch.changes.any(change => change.steps.is_empty()) {
     return Patch { changes: [Change { steps: [], action: :put(before) }] }
   }
@@ -27,6 +29,8 @@ data Holder {
 
 // `group` has the positions in the patch of the changes inside this holder, in order.
 fn Holder.take_back(self, group: [Int], edit inverse: List<Change>) {
+  claim if @has_all_of(old inverse) { @has_all_of(inverse) }
+
   var displaced = Map<Str, Int>(), key: ListKey? = none
   for name, inner in group.group_by(at => @changes[at].steps[@depth].name[..]) {
     step = @changes[inner[0]].steps[@depth]
@@ -73,6 +77,8 @@ fn Holder.removal_of(self, action: Action) -> Action {
 // Restores the entries that were removed or moved, in their old order. Each lists those ahead of it
 // only as far as the one restored before it, which is sure to be in the list by then.
 fn Holder.put_back(self, displaced: Map<Str, Int>, key: ListKey?, edit inverse: List<Change>) {
+  claim if @has_all_of(old inverse) { @has_all_of(inverse) }
+
   entries = members(@before else panic("it had these entries"), key)
   var start = 0
   for position, entry in entries {
@@ -80,5 +86,12 @@ fn Holder.put_back(self, displaced: Map<Str, Int>, key: ListKey?, edit inverse: 
     ahead = entries[start..position].map(other => other.name)
     inverse.push(Change { steps: @changes[at].steps, action: :restore(entry.value, ahead) })
     start = position
+  }
+}
+
+// Whether the patch writes at each place that these changes do.
+spec fn Holder.has_all_of(self, inverse: [Change]) -> Bool {
+  every change in inverse {
+    any own in @changes { own.steps == change.steps }
   }
 }

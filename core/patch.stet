@@ -219,6 +219,8 @@ fn unmakes_list(steps: [Step], action: Action) -> Bool {
 
 // The position just after the entry with the last of these names that's in the list, or else 0.
 fn place_after(names: [Text], entries: [Value], key: ListKey) -> Int {
+  claim 0 <= result <= entries.size
+
   // It's usually the very last, and one search costs much less than the index below.
   nearest = names.last() else return 0
   if entries.find_where(entry => is_named(entry, key, nearest)) is some(at) { return at + 1 }
@@ -275,6 +277,13 @@ pub spec fn Patch.avoids(self, steps: [Step]) -> Bool {
   every change in @changes { steps_fork(change.steps, steps) }
 }
 
+// Whether each change is at a field or an entry that one of the other patch's is at.
+pub spec fn Patch.stays_within(self, other: Patch) -> Bool {
+  every change in @changes {
+    any bound in other.changes { bound.steps == change.steps }
+  }
+}
+
 proof fn kept_below(before: Value, after: Value, steps: [Step]) {
   require steps.size > 0
   require every step: Step {
@@ -285,7 +294,10 @@ proof fn kept_below(before: Value, after: Value, steps: [Step]) {
 
   require steps[0].key is not none or (before is :record(_) and after is :record(_))
   require steps.size == 1
-    or (child(after, steps[0]) is some(now)
-      and keeps_the_rest(child(before, steps[0]) else :null, now, steps[1..]))
+    or keeps_the_rest(
+      child(before, steps[0]) else :null,
+      child(after, steps[0]) else :null,
+      steps[1..],
+    )
   claim keeps_the_rest(before, after, steps)
 }
