@@ -5,6 +5,7 @@ import ./paths {
   ListKey, Step, child, entry_name, is_named, keys_agree, part_at, path_text, stands_for,
   steps_fork,
 }
+import ./proofs/writes { is_forward, wrote }
 import ./value { Value }
 
 pub type Action is Json =
@@ -97,6 +98,7 @@ pub fn replay(original: Value, patch: Patch) -> Value fails Conflict {
 pub fn write(edit target: Value, steps: [Step], action: Action) fails Misfit {
   claim if succeeds { keeps_the_rest(old target, target, steps) }
   claim if succeeds { is_written(old target, target, steps, action) }
+  claim if succeeds and is_forward(action) { wrote(old target, target, steps, action) }
   claim if fails :key_changed {
     any step in steps { step.key is not none }
   }
@@ -127,6 +129,10 @@ fn write_field(edit fields: Map<Text, Value>, steps: [Step], action: Action) fai
   claim if succeeds { keeps_the_rest(:record(old fields), :record(fields), steps) }
   claim if succeeds {
     is_written(:record(old fields), :record(fields), steps, action)
+  }
+
+  claim if succeeds and is_forward(action) {
+    wrote(Value.record(old fields), Value.record(fields), steps, action)
   }
 
   claim if fails :key_changed {
@@ -167,6 +173,10 @@ fn write_entry(edit entries: List<Value>, steps: [Step], action: Action) fails M
   claim if succeeds { keeps_the_rest(:list(old entries), :list(entries), steps) }
   claim if succeeds {
     is_written(:list(old entries), :list(entries), steps, action)
+  }
+
+  claim if succeeds and is_forward(action) {
+    wrote(Value.list(old entries), Value.list(entries), steps, action)
   }
 
   claim if fails :key_changed {

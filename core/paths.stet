@@ -352,7 +352,7 @@ pub proof fn alike_well_keyed(a: Value, b: Value, lists: [KeyedList]) {
   }
 }
 
-proof fn alike_names(a: Value, b: Value, key: ListKey) {
+pub proof fn alike_names(a: Value, b: Value, key: ListKey) {
   require alike(a, b)
   claim entry_name(a, key) == entry_name(b, key)
 
