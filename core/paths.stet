@@ -425,6 +425,32 @@ pub proof fn part_below(item: Value, lists: [KeyedList], path: [Text], name: Tex
   one_more_step(item, route(lists, path), step)
 }
 
+pub proof fn child_is_member(parent: Value, key: ListKey?, name: Text) {
+  require not is_bad_list(parent, key)
+  require parent is not :list(_) or key is not none
+  claim identical(member_at(parent, key, name), child(parent, Step { name, key }))
+}
+
+pub proof fn part_is_field(item: Value, lists: [KeyedList], path: [Text]) {
+  require is_well_keyed(item, lists)
+  claim if part_at(item, route(lists, path)) is some(part) {
+    identical(field_at(item, lists, path), some(part))
+      and not is_bad_list(part, declared_key(lists, path))
+  }
+
+  decreases path.size
+
+  if path.last() is some(name) {
+    above = path[..path.size - 1]
+    part_is_field(item, lists, above)
+    part_below(item, lists, above, name)
+    if part_at(item, route(lists, above)) is some(parent)
+        and (parent is not :list(_) or declared_key(lists, above) is not none) {
+      child_is_member(parent, declared_key(lists, above), name)
+    }
+  }
+}
+
 proof fn one_more_step(item: Value, steps: [Step], step: Step) {
   claim identical(
     part_at(item, steps + [step]),

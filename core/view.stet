@@ -3,8 +3,9 @@ part proofs/view
 
 import ./order { merged_order }
 import ./paths {
-  KeyedList, ListKey, Step, child, declared_key, field_at, first_named, has_bad_list, is_bad_list,
-  is_well_keyed, key_at, member_at, members, part_at, part_below, route,
+  child_is_member, part_is_field, KeyedList, ListKey, Step, child, declared_key, field_at,
+  first_named, has_bad_list, is_bad_list, is_well_keyed, key_at, member_at, members, part_at,
+  part_below, route,
 }
 import ./value { Kind, Value, alike, same }
 
