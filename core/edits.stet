@@ -9,7 +9,12 @@ import ./paths {
   is_well_keyed, key_at, part_at, part_below, path_text, paths_fork, route, routes_fork, stands_for,
   steps_fork, steps_in, steps_to,
 }
-import ./value { Value, alike, same, same_field }
+import ./proofs/plans { Plan }
+import ./proofs/replays {
+  is_a_repeat, is_asked_for, is_edit, is_true_log, keys_are_declared, patch_is_right, still_true,
+}
+import ./proofs/writes { repeats }
+import ./value { Value, alike, same_field }
 
 // Each edit starts with a path. An item that has nowhere to take an edit is left alone, so a field
 // that only some items have is edited in just those.
@@ -97,15 +102,19 @@ pub fn draft_of(original: Value, limits: [Limit], lists: [KeyedList], edits: [Ed
   if not draft.problems.is_empty() { return draft }
 
   spec edited = draft.value
-  draft.finish(original)
+  draft.finish(original, proof_only(lists))
   proof still_passes(draft.value, edited, original, limits, lists)
   draft
 }
 
 // Turns the log into the patch.
-fn Draft.finish(edit self, original: Value) {
+fn Draft.finish(edit self, original: Value, lists: ProofOnly<[KeyedList]>) {
+  spec is_valid = is_true_log(old @log, original, lists)
+    and identical(replayed(original, changes_made(old @log)), some(old @value))
+    and is_well_keyed(old @value, lists)
+
   claim identical(@reached, old @reached) and identical(@problems, old @problems)
-  claim identical(@value, old @value) or alike(@value, old @value)
+  claim if is_valid { identical(@value, old @value) or alike(@value, old @value) }
   claim every change in @patch.changes {
     any logged in old @log { logged.change.steps == change.steps }
   }
@@ -119,13 +128,14 @@ fn Draft.finish(edit self, original: Value) {
   }
 
   fates = fates_of(@log, original, @value)
+  spec plan = Plan { log: @log, fates }
   is_as_made = every at, logged in @log { fates[at] == logged.fate_alone() }
   @patch = patch_of(replace(edit @log, []), fates)
   if is_as_made { return }
 
   // The item takes the patched value, so that even the order of its fields is the original's.
   patched = replay(original, @patch) catch _ { panic("a patch fits its own item") }
-  if not same(patched, @value) { panic("a patch does what its batch did") }
+  proof if is_valid { patch_is_right(plan, original, @value, patched, lists) }
   @value = patched
 }
 
@@ -134,6 +144,7 @@ fn unchecked_draft(original: Value, lists: [KeyedList], edits: [Edit]) -> Draft 
   claim if result.problems.is_empty() {
     identical(after_edits(original, lists, edits), some(result.value))
       and identical(replayed(original, changes_made(result.log)), some(result.value))
+      and is_true_log(result.log, original, lists)
       and stays_on_target(result, original, lists, edits)
       and tells_reach(result.reached, original, lists, edits)
   } else {
@@ -148,15 +159,21 @@ fn unchecked_draft(original: Value, lists: [KeyedList], edits: [Edit]) -> Draft 
       and every n in 0..at { draft.reached[n] == is_reached_by(original, lists, edits, n) }
     invariant identical(after_edits(original, lists, edits[..at]), some(draft.value))
     invariant identical(replayed(original, changes_made(draft.log)), some(draft.value))
+    invariant is_true_log(draft.log, original, lists)
     invariant stays_on_target(draft, original, lists, edits)
 
     effect = effect_of(each_edit, draft.value, lists)
     draft.reached.push(effect is not :missed)
     if effect is :unchanged and at > 0 and repeated(each_edit, draft.value, lists) is some(change) {
+      proof still_true(draft.log, Logged { change, cause: :repeat }, original, lists)
       draft.log.push(Logged { change, cause: :repeat })
     }
 
     cause: Cause = if each_edit is :nudge(_, _) { :nudge } else { :other }
+    proof if effect is :change(change) {
+      still_true(draft.log, Logged { change, cause }, original, lists)
+    }
+
     if draft.carry_out(effect, cause) is some(reason) {
       problem = Problem { path: each_edit.path(), reason }
       prove after_edits(original, lists, edits[..at + 1]) is none
@@ -252,6 +269,8 @@ fn effect_of(wanted: Edit, item: Value, lists: [KeyedList]) -> Effect {
     change.action is :append(_) | :add(_)
   }
 
+  claim if result is :change(change) { is_edit(change, lists) }
+  claim if result is :unchanged { is_had(wanted, item, lists) }
   claim if result is :refused(reason) { is_true_of(reason, wanted, item, lists) }
   claim if result is :change(change) {
     stands_for(change.steps, route(lists, wanted.path()))
@@ -312,21 +331,32 @@ fn adding(entry: Value, item: Value, lists: [KeyedList], path: [Text]) -> Effect
 // The change that an edit asks for, when the item has its value or its entry already.
 fn repeated(wanted: Edit, item: Value, lists: [KeyedList]) -> Change? {
   claim if result is some(change) { is_inside(change, lists, wanted.target(lists)) }
+  claim if result is some(change) and is_had(wanted, item, lists) {
+    is_asked_for(Logged { change, cause: :repeat }, item, lists)
+  }
 
-  match wanted {
+  change = match wanted {
     :set(path, value) | :put(path, value) => change_at(item, lists, path, :put(value))
     :add(path, entry) => {
       name = try entry_name(entry, try key_at(lists, path))
       change_at(item, lists, path + [Text(name)], :append(entry))
     }
-    :nudge(_, _) | :remove(_) => none
+    :nudge(_, _) | :remove(_) => return none
   }
+
+  proof if is_had(wanted, item, lists) {
+    is_a_repeat(item, change.steps, route(lists, wanted.target(lists)), change.action)
+  }
+
+  change
 }
 
 fn change_at(item: Value, lists: [KeyedList], path: [Text], take action: Action) -> Change {
   claim is_inside(result, lists, path)
+  claim if (old action) is :put(_) | :append(_) | :add(_) | :remove { is_edit(result, lists) }
 
   steps = steps_in(item, lists, path)
+  proof keys_are_declared(steps, lists, path, 0)
   prove every other: List<Text> {
     if paths_fork(path, other) { steps_fork(steps, route(lists, other)) }
   } by {
@@ -374,6 +404,13 @@ spec fn is_done(wanted: Edit, before: Value, after: Value, lists: [KeyedList]) -
     :add(path, entry) => wanted.target(lists) != path and identical(now, some(was else entry))
     :remove(_) => now is none
   }
+}
+
+// Whether the item has the value or the entry that an edit would give it.
+spec fn is_had(wanted: Edit, item: Value, lists: [KeyedList]) -> Bool {
+  opaque
+  held = part_at(item, route(lists, wanted.target(lists))) else return false
+  wanted is not (:set(_, value) | :put(_, value)) or alike(held, value)
 }
 
 fn sum_of(a: Number, b: Number) -> Number? {

@@ -5,6 +5,7 @@ part proofs/net
 import ./patch { Action, Change, Patch }
 import ./paths { ListKey, Member, Step, child, entry_name, has_own_keys, is_named, members }
 import ./proofs/plans { Plan, first_after, longest, still_safe }
+import ./proofs/replays { changes_sent }
 import ./proofs/writes { all_named, has_name, has_twice, inside, is_ahead, position }
 import ./value { Value, same, same_field }
 
@@ -69,9 +70,13 @@ pub fn patch_of(take log: List<Logged>, fates: [Fate]) -> Patch {
     identical(result.changes, changes_made(old log))
   }
 
+  claim identical(result.changes, changes_sent(Plan { log: old log, fates }, old log.size))
+
   var patch = Patch {}
   patch.changes.reserve(fates.count(fate => fate is not :dropped))
   for at, logged in take log {
+    invariant identical(patch.changes, changes_sent(Plan { log: old log, fates }, at))
+
     Change { steps, action } = take logged.change
     sent: Action = match fates[at] {
       :dropped => continue

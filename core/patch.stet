@@ -245,6 +245,10 @@ fn place_after(names: [Text], entries: [Value], key: ListKey) -> Int {
 
 // The value after one change, or none if it doesn't fit. Claims can't call `write`, which edits.
 fn with_change(value: Value, change: Change) -> Value? {
+  claim if result is not none and is_forward(change.action) {
+    wrote(value, result, change.steps, change.action)
+  }
+
   var changed = value
   write(edit changed, change.steps, change.action) catch _ { return none }
   changed
@@ -292,6 +296,17 @@ pub spec fn Patch.stays_within(self, other: Patch) -> Bool {
   every change in @changes {
     any bound in other.changes { bound.steps == change.steps }
   }
+}
+
+pub proof fn one_more_change(original: Value, changes: [Change], change: Change) {
+  spec before = replayed(original, changes)
+  spec after = replayed(original, changes + [change])
+
+  claim if after is not none and is_forward(change.action) {
+    before is not none and wrote(before, after, change.steps, change.action)
+  }
+
+  prove identical((changes + [change])[..changes.size], changes)
 }
 
 proof fn kept_below(before: Value, after: Value, steps: [Step]) {

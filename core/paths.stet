@@ -49,13 +49,21 @@ pub fn steps_to(lists: [KeyedList], path: [Text]) -> List<Step> {
 // The steps that a patch takes through one item. A step into a record has no key, even if one is
 // declared there, so that the patch can tell when a list has taken the record's place.
 pub fn steps_in(item: Value, lists: [KeyedList], path: [Text]) -> List<Step> {
-  claim stands_for(result, route(lists, path))
+  spec full = route(lists, path)
+
+  claim stands_for(result, full) and has_no_spare_keys(item, result, full)
 
   var steps = steps_to(lists, path), part: read Value? = item
-  for edit step in steps {
-    parent = part else break
-    if parent is :record(_) { step.key = none }
-    part = child(parent, step)
+  for at in 0..steps.size {
+    invariant stands_for(steps, full) and steps[at..] == full[at..]
+    invariant identical(part, part_at(item, full[..at]))
+    invariant every done in 0..at { fits_its_parent(item, steps, full, done) }
+
+    proof one_more_step(item, full[..at], full[at])
+    prove full[..at + 1] == full[..at] + [full[at]]
+    parent = part else continue
+    if parent is :record(_) { steps[at].key = none }
+    part = child(parent, steps[at])
   }
 
   steps
@@ -378,6 +386,18 @@ pub spec fn keys_agree(step: Step, other: Step) -> Bool {
 pub spec fn stands_for(steps: [Step], full: [Step]) -> Bool {
   steps.size == full.size
     and every at, step in steps { step.name == full[at].name and keys_agree(step, full[at]) }
+}
+
+// Whether the steps leave out a key just where they go into one of the item's records.
+pub spec fn has_no_spare_keys(item: Value, steps: [Step], full: [Step]) -> Bool {
+  opaque
+  every at in 0..steps.size { fits_its_parent(item, steps, full, at) }
+}
+
+spec fn fits_its_parent(item: Value, steps: [Step], full: [Step], at: Int) -> Bool {
+  0 <= at < min(steps.size, full.size)
+    and steps[at].key
+      == if part_at(item, full[..at]) is some(:record(_)) { none } else { full[at].key }
 }
 
 // Whether a patch's steps fork from a route, so that neither leads to a part of what the other
