@@ -125,9 +125,8 @@ The proofs about a selection are checked with Int ids, and cover calls that retu
   above says. The order of a record's fields may differ from what the edits would leave.
 - Every item gets a patch. It fits the value that the item had, and turns it into exactly the value
   that the selection now holds.
-- Those two rules are checked on every call, rather than proved, for a patch that isn't just its
-  batch's changes, as when some cancel out. `apply` tries that patch on the item, and would panic
-  before changing anything if it gave another value.
+- Those two rules hold even where edits cancel out, and the patch leaves them out. It still gives what
+  the edits give in turn, with each list's entries in the same order.
 - When a patch adds an entry to a list that has one with that key, the entry there stays as it is.
 - An accepted batch breaks no item's limit, at any field that the limit covers. A locked field is as
   it was. A field that met a rule still meets it, though a required one may go along with the entry
@@ -169,7 +168,7 @@ The proofs share a few small jobs with the code, and so take them on trust: read
 finding one field or entry by its name, telling a value's kind, and adding, comparing and telling
 whole numbers. They also take it that the package's own comparison of values agrees with `==`.
 
-Which changes go into a patch is only tested. That covers leaving out edits that cancel, the empty
+A patch is proved to do enough, but that it does no more is only tested. That covers leaving out edits that cancel, the empty
 patch of an item that ends as it began, and sending an `:add` as an add, with its later edits apart.
 That an offender has each problem just once is only tested too.
 
@@ -177,7 +176,7 @@ So is what an undo patch writes, and with it that undo gives an item back as it 
 if nothing else has changed. So are the order of the older steps and how many are kept. To tell whether
 a field is just what it was without keeping a copy, undo compares SHA-256 digests.
 
-Nothing is proved about the order of a list's entries after an edit, of the view's rows or of the
+Nothing is proved about where an edit puts an entry in its list, the order of the view's rows or of the
 offenders, or about messages, JSON and speed. Nor is it proved when a patch fits an original that has
 changed since, or that no call panics. A value that's built by hand, many thousands of levels deep,
 can use up the stack.

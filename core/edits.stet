@@ -11,9 +11,10 @@ import ./paths {
 }
 import ./proofs/plans { Plan }
 import ./proofs/replays {
-  is_a_repeat, is_asked_for, is_edit, is_true_log, keys_are_declared, patch_is_right, still_true,
+  is_a_repeat, is_asked_for, is_edit, is_true_log, keys_are_declared, patch_fits, patch_is_right,
+  still_true,
 }
-import ./proofs/writes { repeats }
+import ./proofs/writes { repeat_is_writable }
 import ./value { Value, alike, same_field }
 
 // Each edit starts with a path. An item that has nowhere to take an edit is left alone, so a field
@@ -102,6 +103,11 @@ pub fn draft_of(original: Value, limits: [Limit], lists: [KeyedList], edits: [Ed
   if not draft.problems.is_empty() { return draft }
 
   spec edited = draft.value
+
+  // These make `finish` valid.
+  prove is_true_log(draft.log, original, lists)
+    and is_well_keyed(edited, lists)
+    and identical(replayed(original, changes_made(draft.log)), some(edited))
   draft.finish(original, proof_only(lists))
   proof still_passes(draft.value, edited, original, limits, lists)
   draft
@@ -134,7 +140,13 @@ fn Draft.finish(edit self, original: Value, lists: ProofOnly<[KeyedList]>) {
   if is_as_made { return }
 
   // The item takes the patched value, so that even the order of its fields is the original's.
-  patched = replay(original, @patch) catch _ { panic("a patch fits its own item") }
+  proof if is_valid { patch_fits(plan, original, @value, lists, plan.log.size) }
+  patched = replay(original, @patch) catch _ {
+    // `draft_of` only calls this when it's valid, so this proves that the patch always fits.
+    prove not is_valid
+    panic("a patch fits its own item")
+  }
+
   proof if is_valid { patch_is_right(plan, original, @value, patched, lists) }
   @value = patched
 }
@@ -346,6 +358,7 @@ fn repeated(wanted: Edit, item: Value, lists: [KeyedList]) -> Change? {
 
   proof if is_had(wanted, item, lists) {
     is_a_repeat(item, change.steps, route(lists, wanted.target(lists)), change.action)
+    repeat_is_writable(item, change.steps, change.action)
   }
 
   change
@@ -383,6 +396,7 @@ fn with_edit(item: Value, lists: [KeyedList], wanted: Edit) -> Value? {
       and declared_key(lists, path) is some(key)
       and entry_name(entry, key) is some(name) {
     part_below(item, lists, path, name)
+    prove wanted.target(lists) == path + [Text(name)]
   }
 
   var draft = Draft { value: item }
@@ -410,7 +424,11 @@ spec fn is_done(wanted: Edit, before: Value, after: Value, lists: [KeyedList]) -
 spec fn is_had(wanted: Edit, item: Value, lists: [KeyedList]) -> Bool {
   opaque
   held = part_at(item, route(lists, wanted.target(lists))) else return false
-  wanted is not (:set(_, value) | :put(_, value)) or alike(held, value)
+  match wanted {
+    :set(_, value) | :put(_, value) => alike(held, value)
+    :add(path, _) => part_at(item, route(lists, path)) is some(:list(_))
+    :nudge(_, _) | :remove(_) => true
+  }
 }
 
 fn sum_of(a: Number, b: Number) -> Number? {

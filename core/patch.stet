@@ -5,7 +5,7 @@ import ./paths {
   ListKey, Step, child, entry_name, is_named, keys_agree, part_at, path_text, stands_for,
   steps_fork,
 }
-import ./proofs/writes { is_forward, wrote }
+import ./proofs/writes { has_room, is_forward, is_writable, wrote }
 import ./value { Value }
 
 pub type Action is Json =
@@ -80,6 +80,7 @@ pub fn replay(original: Value, patch: Patch) -> Value fails Conflict {
   }
 
   claim fails == (replayed(original, patch.changes) is none)
+  claim if each_fits(original, patch.changes) { succeeds }
   claim if succeeds { identical(replayed(original, patch.changes), some(result)) }
 
   var patched = original
@@ -99,6 +100,7 @@ pub fn write(edit target: Value, steps: [Step], action: Action) fails Misfit {
   claim if succeeds { keeps_the_rest(old target, target, steps) }
   claim if succeeds { is_written(old target, target, steps, action) }
   claim if succeeds and is_forward(action) { wrote(old target, target, steps, action) }
+  claim if is_forward(action) { succeeds == fits(old target, steps, action) }
   claim if fails :key_changed {
     any step in steps { step.key is not none }
   }
@@ -134,6 +136,8 @@ fn write_field(edit fields: Map<Text, Value>, steps: [Step], action: Action) fai
   claim if succeeds and is_forward(action) {
     wrote(Value.record(old fields), Value.record(fields), steps, action)
   }
+
+  claim if is_forward(action) { succeeds == fits(:record(old fields), steps, action) }
 
   claim if fails :key_changed {
     any step in steps { step.key is not none }
@@ -178,6 +182,8 @@ fn write_entry(edit entries: List<Value>, steps: [Step], action: Action) fails M
   claim if succeeds and is_forward(action) {
     wrote(Value.list(old entries), Value.list(entries), steps, action)
   }
+
+  claim if is_forward(action) { succeeds == fits(:list(old entries), steps, action) }
 
   claim if fails :key_changed {
     any step in steps { step.key is not none }
@@ -246,7 +252,7 @@ fn place_after(names: [Text], entries: [Value], key: ListKey) -> Int {
 // The value after one change, or none if it doesn't fit. Claims can't call `write`, which edits.
 fn with_change(value: Value, change: Change) -> Value? {
   claim if result is not none and is_forward(change.action) {
-    wrote(value, result, change.steps, change.action)
+    wrote(value, result, change.steps, change.action) and is_writable(change.steps, change.action)
   }
 
   var changed = value
@@ -264,6 +270,23 @@ pub spec fn replayed(original: Value, changes: [Change]) -> Value? {
 
   last = changes.last() else return original
   with_change(try replayed(original, changes[..changes.size - 1]), last)
+}
+
+pub spec fn fits(value: Value, steps: [Step], action: Action) -> Bool {
+  has_room(value, steps, action) and is_writable(steps, action)
+}
+
+// Whether each change fits what those before it leave.
+pub spec fn each_fits(original: Value, changes: [Change]) -> Bool {
+  opaque
+  every at, change in changes {
+    is_forward(change.action)
+      and if replayed(original, changes[..at]) is some(value) {
+        fits(value, change.steps, change.action)
+      } else {
+        true
+      }
+  }
 }
 
 pub spec fn keeps_the_rest(before: Value, after: Value, steps: [Step]) -> Bool {
@@ -303,7 +326,9 @@ pub proof fn one_more_change(original: Value, changes: [Change], change: Change)
   spec after = replayed(original, changes + [change])
 
   claim if after is not none and is_forward(change.action) {
-    before is not none and wrote(before, after, change.steps, change.action)
+    before is not none
+      and wrote(before, after, change.steps, change.action)
+      and is_writable(change.steps, change.action)
   }
 
   prove identical((changes + [change])[..changes.size], changes)

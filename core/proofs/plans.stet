@@ -34,7 +34,7 @@ pub spec fn Plan.is_removal(self, at: Int) -> Bool { @is_own(at) and @action(at)
 
 // Whether the patch leaves this field alone for that change.
 pub spec fn Plan.is_idle(self, at: Int) -> Bool {
-  @fate(at) is :dropped or (@fate(at) is :only_list and @is_own(at))
+  @fate(at) is :dropped or (@fate(at) is :only_list and @is_own(at) and @action(at) is :add(_))
 }
 
 // The position of the last change that removes this field, or else -1.

@@ -1,14 +1,17 @@
 // Ties the proof in safety.stet to a batch's log and its patch.
 import ../net { Logged, changes_made }
-import ../patch { Action, Change, one_more_change, replayed }
+import ../patch { Action, Change, each_fits, fits, one_more_change, replayed }
 import ../paths {
   KeyedList, Step, child, has_no_spare_keys, is_well_keyed, part_at, route, stands_for,
 }
 import ../value { Value, alike, alike_both_ways }
 import ./plans { Plan }
-import ./safety { Outcome, Runs, field_is_right, has_declared_keys, sent_action, takes_turn }
+import ./safety {
+  Outcome, Runs, field_fits, field_is_right, follows, is_at, has_declared_keys, sent_action,
+  takes_turn,
+}
 import ./traces { at_time }
-import ./writes { repeats }
+import ./writes { is_forward, is_writable, repeats, still_writable }
 
 // The patch for the first `count` changes of the log.
 pub spec fn changes_sent(plan: Plan, count: Int) -> [Change] {
@@ -25,7 +28,8 @@ pub spec fn is_asked_for(logged: Logged, item: Value?, lists: [KeyedList]) -> Bo
   change = logged.change
   is_edit(change, lists)
     and logged.is_plausible()
-    and (logged.cause is not :repeat or repeats(item, change.steps, change.action))
+    and (logged.cause is not :repeat
+      or (repeats(item, change.steps, change.action) and is_writable(change.steps, change.action)))
 }
 
 pub spec fn is_edit(change: Change, lists: [KeyedList]) -> Bool {
@@ -51,6 +55,71 @@ pub proof fn still_true(log: [Logged], logged: Logged, original: Value, lists: [
   prove every at in 0..=log.size { identical((log + [logged])[..at], log[..at]) }
 }
 
+// Whether the plan is a safe one for a batch that turned `original` into `edited`.
+pub spec fn is_plan_for(plan: Plan, original: Value, edited: Value, lists: [KeyedList]) -> Bool {
+  plan.depth == 0
+    and plan.is_safe(range_list(0, plan.log.size), original, edited, false)
+    and is_true_log(plan.log, original, lists)
+    and is_well_keyed(edited, lists)
+    and identical(replayed(original, changes_made(plan.log)), some(edited))
+}
+
+pub proof fn patch_fits(
+  plan: Plan,
+  original: Value,
+  edited: Value,
+  lists: [KeyedList],
+  count: Int,
+) {
+  require is_plan_for(plan, original, edited, lists), 0 <= count <= plan.log.size
+  claim each_fits(original, changes_sent(plan, count))
+  decreases count
+
+  if count > 0 {
+    at = count - 1
+    earlier = changes_sent(plan, at)
+    patch_fits(plan, original, edited, lists, at)
+    if sent_action(plan, at) is some(action) {
+      change = Change { steps: plan.log[at].change.steps, action }
+      prove is_asked_for(plan.log[at], made_by(plan.log, original, at), lists)
+      prove is_forward(action)
+      if replayed(original, earlier) is some(value) {
+        change_fits(plan, original, edited, lists, at, value, action)
+      }
+
+      prove every size in 0..=earlier.size {
+        identical((earlier + [change])[..size], earlier[..size])
+      }
+
+      prove each_fits(original, earlier + [change])
+    }
+  }
+}
+
+proof fn change_fits(
+  plan: Plan,
+  original: Value,
+  edited: Value,
+  lists: [KeyedList],
+  at: Int,
+  value: Value,
+  action: Action,
+) {
+  require is_plan_for(plan, original, edited, lists), 0 <= at < plan.log.size
+  require identical(replayed(original, changes_sent(plan, at)), some(value)),
+    identical(sent_action(plan, at), some(action))
+  claim fits(value, plan.log[at].change.steps, action)
+
+  change = plan.log[at].change
+  runs = runs_of(plan, original, at)
+  runs_follow(plan, original, edited, lists, at)
+  field_fits(plan, range_list(0, plan.log.size), runs, Outcome { item: edited, lists }, [], false)
+  prove plan.rest(at) == change.steps and identical(at_time(runs.sent, at), some(value))
+  all_turns(plan, original, lists, at, at)
+  prove is_writable(change.steps, change.action)
+  if not identical(action, change.action) { still_writable(change.steps, change.action, action) }
+}
+
 pub proof fn patch_is_right(
   plan: Plan,
   original: Value,
@@ -60,59 +129,76 @@ pub proof fn patch_is_right(
 ) {
   spec end = plan.log.size
 
-  require plan.depth == 0, plan.is_safe(range_list(0, end), original, edited, false)
-  require is_true_log(plan.log, original, lists), is_well_keyed(edited, lists)
-  require identical(replayed(original, changes_made(plan.log)), some(edited))
+  require is_plan_for(plan, original, edited, lists)
   require identical(replayed(original, changes_sent(plan, end)), some(patched))
 
   claim alike(patched, edited)
 
-  runs = runs_of(plan, original)
-  prove identical(plan.log[..end], plan.log)
-  all_turns(plan, original, lists, 0)
-  prove every at in 0..end { has_declared_keys(plan.rest(at), lists, []) } by {
-    prove is_asked_for(plan.log[at], made_by(plan.log, original, at), lists)
-    prove plan.rest(at) == plan.log[at].change.steps
-  }
-
-  prove identical(at_time(runs.made, 0), some(original))
-    and identical(at_time(runs.sent, 0), some(original))
-  prove identical(at_time(runs.made, end), some(edited))
-    and identical(at_time(runs.sent, end), some(patched))
+  runs = runs_of(plan, original, end)
+  runs_follow(plan, original, edited, lists, end)
+  prove identical(at_time(runs.sent, end), some(patched))
   field_is_right(plan, range_list(0, end), runs, Outcome { item: edited, lists }, [], false)
   alike_both_ways(edited, patched)
 }
 
-spec fn runs_of(plan: Plan, original: Value) -> Runs {
+spec fn runs_of(plan: Plan, original: Value, stop: Int) -> Runs {
   opaque
 
-  claim result.start == 0 and every time in 0..=plan.log.size {
+  claim result.start == 0 and result.stop == stop and every time in 0..=plan.log.size {
     identical(at_time(result.made, time), made_by(plan.log, original, time))
-      and identical(at_time(result.sent, time), replayed(original, changes_sent(plan, time)))
+      and identical(
+        at_time(result.sent, time),
+        replayed(original, changes_sent(plan, min(time, stop))),
+      )
   }
 
   times = range_list(0, plan.log.size + 1)
   Runs {
     made: times.map(time => made_by(plan.log, original, time)),
-    sent: times.map(time => replayed(original, changes_sent(plan, time))),
+    sent: times.map(time => replayed(original, changes_sent(plan, min(time, stop)))),
+    stop,
   }
 }
 
-proof fn all_turns(plan: Plan, original: Value, lists: [KeyedList], from: Int) {
+proof fn runs_follow(plan: Plan, original: Value, edited: Value, lists: [KeyedList], stop: Int) {
+  spec end = plan.log.size
+  spec runs = runs_of(plan, original, stop)
+
+  require is_plan_for(plan, original, edited, lists), 0 <= stop <= end
+  require replayed(original, changes_sent(plan, stop)) is not none
+
+  claim identical(at_time(runs.made, 0), some(original))
+    and identical(at_time(runs.made, end), some(edited))
+  claim follows(plan, range_list(0, end), runs)
+  claim is_at(plan, range_list(0, end), runs, Outcome { item: edited, lists }, [])
+
+  prove identical(plan.log[..end], plan.log)
+  all_turns(plan, original, lists, stop, 0)
+  prove every at in 0..end { has_declared_keys(plan.rest(at), lists, []) } by {
+    prove is_asked_for(plan.log[at], made_by(plan.log, original, at), lists)
+    prove plan.rest(at) == plan.log[at].change.steps
+  }
+}
+
+proof fn all_turns(plan: Plan, original: Value, lists: [KeyedList], stop: Int, from: Int) {
   spec end = plan.log.size
 
-  require plan.depth == 0, 0 <= from <= end, is_true_log(plan.log, original, lists)
+  require plan.depth == 0,
+    0 <= from <= end,
+    0 <= stop <= end,
+    is_true_log(plan.log, original, lists)
   require made_by(plan.log, original, end) is not none,
-    replayed(original, changes_sent(plan, end)) is not none
+    replayed(original, changes_sent(plan, stop)) is not none
 
   claim made_by(plan.log, original, from) is not none
-    and replayed(original, changes_sent(plan, from)) is not none
-  claim every at in from..end { takes_turn(plan, runs_of(plan, original), at) }
+    and replayed(original, changes_sent(plan, min(from, stop))) is not none
+  claim from == end or is_writable(plan.log[from].change.steps, plan.log[from].change.action)
+  claim every at in from..end { takes_turn(plan, runs_of(plan, original, stop), at) }
 
   decreases end - from
 
   if from < end {
-    all_turns(plan, original, lists, from + 1)
+    all_turns(plan, original, lists, stop, from + 1)
     logged = plan.log[from]
     prove is_asked_for(logged, made_by(plan.log, original, from), lists)
     prove identical(plan.log[..from + 1][..from], plan.log[..from])
@@ -125,7 +211,7 @@ proof fn all_turns(plan: Plan, original: Value, lists: [KeyedList], from: Int) {
       })
     }
 
-    prove takes_turn(plan, runs_of(plan, original), from)
+    prove takes_turn(plan, runs_of(plan, original, stop), from)
   }
 }
 

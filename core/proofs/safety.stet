@@ -1,5 +1,7 @@
 // Why a patch whose fates are safe gives what its batch gave. Each field is followed through two
 // runs: the batch's changes as they were made, and as the patch sends them.
+part fitting
+
 import ../patch { Action }
 import ../paths {
   KeyedList, ListKey, Step, declared_key, has_own_keys, is_well_keyed, part_at, part_below,
@@ -12,19 +14,20 @@ import ./traces {
   trace_inside,
 }
 import ./writes {
-  alike_itself, all_named, has_twice, entries_of, entry_inside, inside, keeps_order, order_stays,
-  others_stay, records_alike, repeated_alike, repeats, wrote, wrote_alike, wrote_around, wrote_here,
+  has_name, has_room, room_is_alike, had_room, alike_itself, all_named, has_twice, entries_of,
+  entry_inside, inside, keeps_order, order_stays, others_stay, records_alike, repeated_alike,
+  repeats, wrote, wrote_alike, wrote_around, wrote_here,
 }
 
-// One field's traces in the two runs, from `start` on.
-pub spec data Runs { made: [Value?], sent: [Value?], start: Int = 0 }
+// One field's traces in the two runs, from `start` on. The patch gets only as far as `stop`.
+pub spec data Runs { made: [Value?], sent: [Value?], start: Int = 0, stop: Int }
 
 spec fn Runs.made_at(self, time: Int) -> Value? { at_time(@made, time) }
 
 spec fn Runs.sent_at(self, time: Int) -> Value? { at_time(@sent, time) }
 
 spec fn Runs.inside(self, step: Step) -> Runs {
-  Runs { made: trace_inside(@made, step), sent: trace_inside(@sent, step), start: @start }
+  Runs { ..self, made: trace_inside(@made, step), sent: trace_inside(@sent, step) }
 }
 
 // The item that the batch ends with.
@@ -52,6 +55,10 @@ pub spec fn sent_action(plan: Plan, at: Int) -> Action? {
   }
 }
 
+spec fn Runs.action(self, plan: Plan, at: Int) -> Action? {
+  if at < @stop { sent_action(plan, at) } else { none }
+}
+
 // Whether the traces show one change being made, and being sent.
 pub spec fn takes_turn(plan: Plan, runs: Runs, at: Int) -> Bool {
   was_made = if plan.is_repeat(at) {
@@ -61,7 +68,7 @@ pub spec fn takes_turn(plan: Plan, runs: Runs, at: Int) -> Bool {
     wrote(runs.made_at(at), runs.made_at(at + 1), plan.rest(at), plan.action(at))
   }
 
-  was_sent = match sent_action(plan, at) {
+  was_sent = match runs.action(plan, at) {
     none => identical(runs.sent_at(at + 1), runs.sent_at(at))
     some(action) => wrote(runs.sent_at(at), runs.sent_at(at + 1), plan.rest(at), action)
   }
@@ -126,6 +133,8 @@ pub proof fn field_is_right(
   require follows(plan, group, runs), is_at(plan, group, runs, outcome, path)
   require plan.is_safe(group, before, after, is_entry), not is_entry or is_never_a_list(plan, runs)
 
+  require runs.stop == plan.log.size
+
   claim ends_right(plan, group, runs)
 
   decreases (longest(plan.log) - plan.depth, 1)
@@ -176,6 +185,7 @@ spec fn is_in_range(plan: Plan, group: [Int], runs: Runs) -> Bool {
 proof fn nothing_is_right(plan: Plan, group: [Int], runs: Runs) {
   require follows(plan, group, runs), is_in_range(plan, group, runs)
   require plan.writes_nothing(group, runs.made_at(runs.start), runs.made_at(plan.log.size))
+  require runs.stop == plan.log.size
   claim ends_right(plan, group, runs)
 
   idle_until(plan, group, runs, plan.log.size)
@@ -188,7 +198,7 @@ proof fn nothing_is_right(plan: Plan, group: [Int], runs: Runs) {
 // Once the runs agree, they go on agreeing if each change that matters is sent.
 proof fn stay_alike(plan: Plan, group: [Int], runs: Runs, from: Int, end: Int) {
   require follows(plan, group, runs), runs.start <= from <= end <= plan.log.size
-  require identical(runs.made_at(from), runs.sent_at(from))
+  require identical(runs.made_at(from), runs.sent_at(from)), end <= runs.stop
   require every at in group {
     at < from or plan.fate(at) is :kept or (plan.is_repeat(at) and plan.is_idle(at))
   }
@@ -239,7 +249,7 @@ proof fn gone_when_removed(plan: Plan, group: [Int], runs: Runs) {
   require follows(plan, group, runs), is_in_range(plan, group, runs), removal >= 0
 
   claim runs.made_at(removal + 1) is none
-  claim plan.fate(removal) is not :kept or runs.sent_at(removal + 1) is none
+  claim runs.stop <= removal or plan.fate(removal) is not :kept or runs.sent_at(removal + 1) is none
 
   prove takes_turn(plan, runs, removal)
 }
@@ -258,17 +268,34 @@ proof fn all_is_right(plan: Plan, group: [Int], runs: Runs, is_entry: Bool) {
   require follows(plan, group, runs), is_in_range(plan, group, runs)
   require plan.writes_all(group, before, is_entry), not plan.is_left_in_place(group, before)
 
+  require runs.stop == plan.log.size
+
   claim ends_right(plan, group, runs)
 
-  removal = plan.last_removal(group)
   from = live_start(plan, group, runs)
+  all_agrees(plan, group, runs, is_entry)
+  if runs.made_at(plan.log.size) is not none { same_age(runs, from, plan.log.size) }
+}
+
+proof fn all_agrees(plan: Plan, group: [Int], runs: Runs, is_entry: Bool) {
+  spec before = runs.made_at(runs.start)
+  spec from = live_start(plan, group, runs)
+
+  require follows(plan, group, runs),
+    is_in_range(plan, group, runs),
+    from <= runs.stop <= plan.log.size
+  require plan.writes_all(group, before, is_entry), not plan.is_left_in_place(group, before)
+
+  claim from == runs.start or runs.made_at(from) is none
+  claim every time in from..=runs.stop { fields_alike(runs.made_at(time), runs.sent_at(time)) }
+
+  removal = plan.last_removal(group)
   if removal >= 0 {
     gone_when_removed(plan, group, runs)
     if plan.fate(removal) is not :kept { idle_until(plan, group, runs, from) }
   }
 
-  stay_alike(plan, group, runs, from, plan.log.size)
-  if runs.made_at(plan.log.size) is not none { same_age(runs, from, plan.log.size) }
+  stay_alike(plan, group, runs, from, runs.stop)
 }
 
 // Nothing happens between the last removal and the next change.
@@ -294,22 +321,38 @@ proof fn replacing_is_right(plan: Plan, group: [Int], runs: Runs) {
   require follows(plan, group, runs), is_in_range(plan, group, runs), is_never_a_list(plan, runs)
   require plan.writes_all(group, before, true), plan.is_left_in_place(group, before)
 
+  require runs.stop == plan.log.size
+
   claim ends_right(plan, group, runs)
 
-  removal = plan.last_removal(group)
-  if first_after(group, removal) is some(first) {
-    gone_when_removed(plan, group, runs)
-    quiet_until(plan, group, runs, removal + 1, first)
+  if first_after(group, plan.last_removal(group)) is some(first) {
+    replacing_agrees(plan, group, runs, first)
     idle_until(plan, group, runs, first)
-    prove takes_turn(plan, runs, first)
-    prove not plan.is_repeat(first)
-    prove runs.made_at(first + 1) is not some(:list(_))
-    prove plan.is_own(first)
-    prove runs.made_at(first + 1) is not none
-      and identical(runs.made_at(first + 1), runs.sent_at(first + 1))
-    stay_alike(plan, group, runs, first + 1, plan.log.size)
     stays_once_live(plan, group, runs, first + 1)
     prove every time in runs.start..=plan.log.size { runs.sent_at(time) is not none }
+  }
+}
+
+proof fn replacing_agrees(plan: Plan, group: [Int], runs: Runs, first: Int) {
+  spec before = runs.made_at(runs.start)
+  spec removal = plan.last_removal(group)
+
+  require follows(plan, group, runs), is_in_range(plan, group, runs), is_never_a_list(plan, runs)
+  require plan.writes_all(group, before, true), plan.is_left_in_place(group, before)
+  require first_after(group, removal) == first, runs.stop <= plan.log.size
+
+  claim plan.is_own(first) and runs.made_at(first + 1) is not none
+  claim every time in first + 1..=runs.stop { fields_alike(runs.made_at(time), runs.sent_at(time)) }
+
+  gone_when_removed(plan, group, runs)
+  quiet_until(plan, group, runs, removal + 1, first)
+  prove takes_turn(plan, runs, first)
+  prove not plan.is_repeat(first)
+  prove runs.made_at(first + 1) is not some(:list(_))
+  prove plan.is_own(first)
+  if first < runs.stop {
+    prove identical(runs.made_at(first + 1), runs.sent_at(first + 1))
+    stay_alike(plan, group, runs, first + 1, runs.stop)
   }
 }
 
@@ -323,10 +366,8 @@ spec fn start_inside(plan: Plan, group: [Int], runs: Runs) -> Int {
   }
 }
 
-spec fn has_same_kinds(plan: Plan, runs: Runs) -> Bool {
-  every time in runs.start..=plan.log.size {
-    runs.made_at(time)?.kind() == runs.sent_at(time)?.kind()
-  }
+spec fn has_same_kinds(runs: Runs) -> Bool {
+  every time in runs.start..=runs.stop { runs.made_at(time)?.kind() == runs.sent_at(time)?.kind() }
 }
 
 proof fn goes_inside(plan: Plan, group: [Int], runs: Runs) {
@@ -340,11 +381,12 @@ proof fn goes_inside(plan: Plan, group: [Int], runs: Runs) {
     plan.writes_inside(group, before)
   require plan.is_safe_inside(live, plan.added(group, before) else before, runs.made_at(end))
 
+  require later.start <= runs.stop <= end
+
   claim identical(runs.made_at(later.start), plan.added(group, before) else before)
-  claim follows(plan, live, later)
-    and is_in_range(plan, live, later)
-    and has_same_kinds(plan, later)
-  claim runs.made_at(end) is none
+  claim follows(plan, live, later) and is_in_range(plan, live, later) and has_same_kinds(later)
+  claim runs.stop < end
+    or runs.made_at(end) is none
     or present_since(runs.made, runs.start, end) == present_since(runs.sent, runs.start, end)
 
   removal = plan.last_removal(group)
@@ -372,7 +414,7 @@ proof fn goes_inside(plan: Plan, group: [Int], runs: Runs) {
     if live.has(at) { takes_turn(plan, later, at) }
   }
 
-  if runs.made_at(end) is not none { same_age(runs, from, end) }
+  if runs.stop == end and runs.made_at(end) is not none { same_age(runs, from, end) }
 }
 
 // The patch makes a list when the batch did, so the field's own changes find it there, and do
@@ -395,7 +437,10 @@ proof fn kinds_match(plan: Plan, group: [Int], live: [Int], runs: Runs, end: Int
     }
   }
 
-  claim every time in runs.start..=end { runs.made_at(time)?.kind() == runs.sent_at(time)?.kind() }
+  claim every time in runs.start..=min(end, runs.stop) {
+    runs.made_at(time)?.kind() == runs.sent_at(time)?.kind()
+  }
+
   claim every at in runs.start..end { live.has(at) or skips_turn(runs, at) }
   claim runs.made_at(end) is not none or runs.made_at(runs.start) is none
   claim runs.made_at(end) is not (none | some(:null)) or every at in live { end <= at }
@@ -404,7 +449,7 @@ proof fn kinds_match(plan: Plan, group: [Int], live: [Int], runs: Runs, end: Int
   if runs.start < end {
     at = end - 1
     kinds_match(plan, group, live, runs, at)
-    prove runs.made_at(at)?.kind() == runs.sent_at(at)?.kind()
+    prove runs.stop < at or runs.made_at(at)?.kind() == runs.sent_at(at)?.kind()
     if live.has(at) {
       prove takes_turn(plan, runs, at)
       turn_inside(plan, runs, at)
@@ -414,7 +459,7 @@ proof fn kinds_match(plan: Plan, group: [Int], live: [Int], runs: Runs, end: Int
       prove skips_turn(runs, at)
     }
 
-    prove runs.made_at(end)?.kind() == runs.sent_at(end)?.kind()
+    prove runs.stop < end or runs.made_at(end)?.kind() == runs.sent_at(end)?.kind()
   }
 }
 
@@ -437,7 +482,7 @@ proof fn turn_inside(plan: Plan, runs: Runs, at: Int) {
     wrote_around(runs.made_at(at), runs.made_at(at + 1), step, is_last, plan.action(at))
   }
 
-  claim match sent_action(plan, at) {
+  claim match runs.action(plan, at) {
     none => identical(runs.sent_at(at + 1), runs.sent_at(at))
     some(action) => wrote_around(runs.sent_at(at), runs.sent_at(at + 1), step, is_last, action)
   }
@@ -467,17 +512,17 @@ proof fn records_stay(plan: Plan, group: [Int], runs: Runs, end: Int) {
   }
 }
 
-proof fn lists_stay(plan: Plan, group: [Int], runs: Runs, key: ListKey, from: Int) {
+proof fn lists_stay(plan: Plan, group: [Int], runs: Runs, key: ListKey, from: Int, end: Int) {
   require is_holder(plan, group, runs),
     plan.has_one_key(group, key),
-    runs.start <= from <= plan.log.size
+    runs.start <= from <= end <= plan.log.size
   require runs.made_at(from) is some(:list(_))
-  claim runs.made_at(plan.log.size) is some(:list(_))
-  decreases plan.log.size - from
+  claim runs.made_at(end) is some(:list(_))
+  decreases end - from
 
-  if from < plan.log.size {
+  if from < end {
     if group.has(from) { turn_inside(plan, runs, from) }
-    lists_stay(plan, group, runs, key, from + 1)
+    lists_stay(plan, group, runs, key, from + 1, end)
   }
 }
 
@@ -508,7 +553,7 @@ proof fn member_follows(plan: Plan, group: [Int], runs: Runs, step: Step) {
           )
         }
 
-        if sent_action(plan, at) is some(action) {
+        if runs.action(plan, at) is some(action) {
           others_stay(runs.sent_at(at), runs.sent_at(at + 1), own, is_last, action, step.name)
         }
       } else {
@@ -571,8 +616,8 @@ proof fn holder_is_right(plan: Plan, group: [Int], runs: Runs, outcome: Outcome,
 
   require is_holder(plan, group, runs),
     is_at(plan, group, runs, outcome, path),
-    has_same_kinds(plan, runs)
-  require plan.is_safe_inside(group, before, after)
+    has_same_kinds(runs)
+  require plan.is_safe_inside(group, before, after), runs.stop == end
 
   claim fields_alike(after, runs.sent_at(end))
 
@@ -607,7 +652,7 @@ proof fn holder_is_right(plan: Plan, group: [Int], runs: Runs, outcome: Outcome,
 
     if key is some(by) {
       turn_inside(plan, runs, first)
-      lists_stay(plan, group, runs, by, first + 1)
+      lists_stay(plan, group, runs, by, first + 1, end)
       part_is_field(outcome.item, outcome.lists, path)
       prove every at in group {
         plan.keeps_its_place(group, Step { name: plan.step(at).name, key }, before, after)
@@ -658,6 +703,7 @@ proof fn record_is_right(plan: Plan, group: [Int], runs: Runs) {
 
 proof fn untouched_is_right(plan: Plan, runs: Runs) {
   require follows(plan, [], runs)
+  require runs.stop == plan.log.size
   claim ends_right(plan, [], runs)
 
   all_is_right(plan, [], runs, false)
@@ -677,24 +723,32 @@ proof fn orders_stay(plan: Plan, group: [Int], runs: Runs, key: ListKey) {
         order_stays(runs.made_at(at), runs.made_at(at + 1), key, name, is_last, plan.action(at))
       }
 
-      if sent_action(plan, at) is some(action) {
+      if runs.action(plan, at) is some(action) {
         order_stays(runs.sent_at(at), runs.sent_at(at + 1), key, name, is_last, action)
       }
     }
   }
 }
 
-// A field that's there at both ends, and isn't moved, is never missing as the patch is applied.
-proof fn unmoved_is_old(plan: Plan, group: [Int], runs: Runs) {
-  spec end = plan.log.size
+// An entry that's there at both ends, and isn't moved, is never missing as the patch is applied.
+proof fn unmoved_is_old(holder: Plan, outer: [Int], list: Runs, key: ListKey, name: Text) {
+  spec end = holder.log.size
+  spec plan = holder.deeper()
+  spec group = holder.named(outer, name)
+  spec runs = list.inside(Step { name, key })
 
-  require follows(plan, group, runs), is_in_range(plan, group, runs), ends_right(plan, group, runs)
-  require runs.made_at(runs.start) is not none,
-    runs.made_at(end) is not none,
-    not plan.is_moved(group)
+  require is_holder(holder, outer, list),
+    holder.has_one_key(outer, key),
+    ends_right(plan, group, runs)
+  require has_name(entries_of(list.made_at(list.start)), key, name),
+    has_name(entries_of(list.made_at(end)), key, name)
+  require not plan.is_moved(group)
 
   claim present_since(runs.sent, runs.start, end) == runs.start
 
+  entry_inside(list.made_at(list.start), key, name)
+  entry_inside(list.made_at(end), key, name)
+  member_follows(holder, outer, list, Step { name, key })
   removal = plan.last_removal(group)
   if removal < 0 {
     stays_once_live(plan, group, runs, runs.start)
@@ -709,8 +763,8 @@ proof fn list_is_right(plan: Plan, group: [Int], runs: Runs, key: ListKey) {
   spec before = runs.made_at(runs.start)
   spec after = runs.made_at(end)
 
-  require is_holder(plan, group, runs), plan.has_one_key(group, key), has_same_kinds(plan, runs)
-  require after is some(:list(_)), has_own_keys(entries_of(after), key)
+  require is_holder(plan, group, runs), plan.has_one_key(group, key), has_same_kinds(runs)
+  require runs.stop == end, after is some(:list(_)), has_own_keys(entries_of(after), key)
   require every name: Text {
     ends_right(plan.deeper(), plan.named(group, name), runs.inside(Step { name, key }))
   }
@@ -753,15 +807,14 @@ proof fn list_is_right(plan: Plan, group: [Int], runs: Runs, key: ListKey) {
           made.is_ahead_at(runs.start, other, name) and patched.since(other) == runs.start
         }
       } by {
-        ahead = Step { name: other, key }
-        entry_inside(before, key, other)
-        entry_inside(after, key, other)
-        member_follows(plan, group, runs, ahead)
         prove made.is_ahead_at(runs.start, other, name)
           and not plan.deeper().is_moved(plan.named(group, other))
-        prove inside(before, ahead) is not none and inside(after, ahead) is not none
-        prove ends_right(plan.deeper(), plan.named(group, other), runs.inside(ahead))
-        unmoved_is_old(plan.deeper(), plan.named(group, other), runs.inside(ahead))
+        prove ends_right(
+          plan.deeper(),
+          plan.named(group, other),
+          runs.inside(Step { name: other, key }),
+        )
+        unmoved_is_old(plan, group, runs, key, other)
       }
 
       prove can_stay(made, patched, name)

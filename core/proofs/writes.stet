@@ -94,6 +94,92 @@ pub spec fn repeats(field: Value?, steps: [Step], action: Action) -> Bool {
     and repeats(inside(field, steps[0]), steps[1..], action)
 }
 
+// Whether the field has the records and lists that the steps go through.
+pub spec fn has_room(field: Value?, steps: [Step], action: Action) -> Bool {
+  opaque
+
+  decreases steps.size
+
+  step = steps.first() else return true
+  is_made = field is none | some(:null) and steps.size == 1 and action is :add(_) | :make_list
+  (if step.key is none { field is some(:record(_)) } else { field is some(:list(_)) or is_made })
+    and has_room(inside(field, step), steps[1..], action)
+}
+
+// Whether a change fits any value that has room for it. Its action has to suit its last step, and
+// leave each entry with the key that it was found by.
+pub spec fn is_writable(steps: [Step], action: Action) -> Bool {
+  opaque
+
+  decreases steps.size
+
+  step = steps.first() else return action is :put(_)
+  if steps.size == 1 { return suits(step, action) }
+  is_writable(steps[1..], action) and match step.key {
+    none => true
+    some(:itself) => false
+    some(:field(key_field)) => steps[1].key is none
+      and (steps[1].name != key_field
+        or (steps.size == 2 and action is :put(value) and is_named(value, :itself, step.name)))
+  }
+}
+
+pub spec fn suits(last: Step, action: Action) -> Bool {
+  key = last.key else return action is :put(_) | :remove
+  action is not (:put(entry) | :append(entry) | :add(entry)) or is_named(entry, key, last.name)
+}
+
+pub proof fn had_room(before: Value?, after: Value?, steps: [Step], action: Action) {
+  require wrote(before, after, steps, action) or repeats(before, steps, action)
+  claim has_room(before, steps, action)
+  decreases steps.size
+
+  if steps.size > 0 {
+    had_room(inside(before, steps[0]), inside(after, steps[0]), steps[1..], action)
+  }
+}
+
+pub proof fn room_is_alike(a: Value?, b: Value?, steps: [Step], action: Action) {
+  require fields_alike(a, b), has_room(a, steps, action)
+  claim has_room(b, steps, action)
+  decreases steps.size
+
+  if steps.size > 0 {
+    alike_inside(a, b, steps[0])
+    room_is_alike(inside(a, steps[0]), inside(b, steps[0]), steps[1..], action)
+  }
+}
+
+// An add can be sent as a put of its entry, or as just its list.
+pub proof fn still_writable(steps: [Step], action: Action, sent: Action) {
+  require is_writable(steps, action)
+  require action is :append(entry) | :add(entry)
+    and (sent is :make_list or identical(sent, Action.put(entry)))
+  claim is_writable(steps, sent)
+  decreases steps.size
+
+  if steps.size > 1 { still_writable(steps[1..], action, sent) }
+}
+
+pub proof fn repeat_is_writable(field: Value?, steps: [Step], action: Action) {
+  require repeats(field, steps, action),
+    action is :put(_) or (steps.last() is some(last) and suits(last, action))
+  claim is_writable(steps, action)
+  decreases steps.size
+
+  if steps.first() is some(step) {
+    member = inside(field, step)
+    prove repeats(member, steps[1..], action)
+    if step.key is some(key) { entry_inside(field, key, step.name) }
+    if steps.size > 1 {
+      repeat_is_writable(member, steps[1..], action)
+      prove repeats(inside(member, steps[1]), steps[1..][1..], action)
+    } else if step.key is some(key) and member is some(held) and action is :put(other) {
+      alike_names(held, other, key)
+    }
+  }
+}
+
 pub spec fn lists_alike(a: [Value], b: [Value]) -> Bool {
   a.size == b.size and every at in 0..a.size { alike(a[at], b[at]) }
 }
