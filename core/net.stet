@@ -44,16 +44,6 @@ pub fn fates_of(log: [Logged], before: Value, after: Value) -> List<Fate> {
     Plan { log, fates: result }.is_safe(range_list(0, log.size), before, after, false)
   }
 
-  proof if log is [only] and only.is_plausible() {
-    alone_is_safe(
-      Plan { log, fates: [only.fate_alone()] },
-      range_list(0, log.size),
-      before,
-      after,
-      false,
-    )
-  }
-
   if log is [only] { return [only.fate_alone()] }
 
   var fates = List.filled(log.size, Fate.dropped)
@@ -75,8 +65,6 @@ pub fn patch_of(take log: List<Logged>, fates: [Fate]) -> Patch {
   var patch = Patch {}
   patch.changes.reserve(fates.count(fate => fate is not :dropped))
   for at, logged in take log {
-    invariant identical(patch.changes, changes_sent(Plan { log: old log, fates }, at))
-
     Change { steps, action } = take logged.change
     sent: Action = match fates[at] {
       :dropped => continue

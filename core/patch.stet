@@ -330,8 +330,6 @@ pub proof fn one_more_change(original: Value, changes: [Change], change: Change)
       and wrote(before, after, change.steps, change.action)
       and is_writable(change.steps, change.action)
   }
-
-  prove identical((changes + [change])[..changes.size], changes)
 }
 
 proof fn kept_below(before: Value, after: Value, steps: [Step]) {

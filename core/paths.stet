@@ -55,12 +55,10 @@ pub fn steps_in(item: Value, lists: [KeyedList], path: [Text]) -> List<Step> {
 
   var steps = steps_to(lists, path), part: read Value? = item
   for at in 0..steps.size {
-    invariant stands_for(steps, full) and steps[at..] == full[at..]
     invariant identical(part, part_at(item, full[..at]))
     invariant every done in 0..at { fits_its_parent(item, steps, full, done) }
 
     proof one_more_step(item, full[..at], full[at])
-    prove full[..at + 1] == full[..at] + [full[at]]
     parent = part else continue
     if parent is :record(_) { steps[at].key = none }
     part = child(parent, steps[at])

@@ -31,15 +31,14 @@ pub proof fn field_fits(
 
   decreases (longest(plan.log) - plan.depth, 1)
 
-  if plan.is_own(runs.stop) or plan.is_idle(runs.stop) {
-    prove next_fits(plan, runs)
-  } else if plan.writes_all(group, before, is_entry) {
+  if plan.is_own(runs.stop) or plan.is_idle(runs.stop) {} else if plan.writes_all(
+    group, before, is_entry,
+  ) {
     all_fits(plan, group, runs, is_entry)
   } else {
     later = Runs { ..runs, start: start_inside(plan, group, runs) }
     live = plan.live_inside(group)
     prove live.has(runs.stop)
-    prove later.start <= runs.stop
     goes_inside(plan, group, runs)
     holder_fits(plan, live, later, outcome, path)
   }
@@ -61,7 +60,6 @@ proof fn all_fits(plan: Plan, group: [Int], runs: Runs, is_entry: Bool) {
     replacing_agrees(plan, group, runs, first)
   }
 
-  prove takes_turn(plan, runs, at)
   had_room(runs.made_at(at), runs.made_at(at + 1), plan.rest(at), plan.action(at))
   room_is_alike(runs.made_at(at), runs.sent_at(at), plan.rest(at), plan.action(at))
 }

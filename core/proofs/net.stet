@@ -39,8 +39,6 @@ proof fn alone_is_safe(plan: Plan, group: [Int], before: Value?, after: Value?, 
     and (plan.fate(only) is :kept or plan.fate(only) == plan.log[only].fate_alone())
   claim plan.is_safe(group, before, after, is_entry) and sends_first_add(plan, group)
   claim not plan.is_moved(group) and not plan.is_left_in_place(group, before)
-
-  prove plan.writes_all(group, before, is_entry)
 }
 
 proof fn same_group(deeper: [Int], plan: Plan, group: [Int]) {
@@ -161,7 +159,6 @@ proof fn stays_settled(
   claim spot.is_settled(group, name, fates, unmoved)
 
   step = spot.plan(fates).step(inner.first() else 0)
-  prove inner == spot.plan(earlier).named(group, name)
   still_safe(
     spot.plan(earlier).deeper(),
     spot.plan(fates).deeper(),
@@ -183,10 +180,8 @@ proof fn all_settled(spot: Spot, group: [Int], fates: [Fate], unmoved: Set<Text>
 
   if first_after(group, -1) is some(first) {
     key = plan.step(first).key
-    prove plan.depth < longest(plan.log)
     prove spot.is_settled(group, plan.step(first).name, fates, unmoved)
     prove first_after(plan.named(group, plan.step(first).name), -1) == first
-    prove plan.makes_its_list(first)
     if plan.has_one_key(group, key) {
       prove every name: Text {
         plan.named(group, name).is_empty()
@@ -194,7 +189,6 @@ proof fn all_settled(spot: Spot, group: [Int], fates: [Fate], unmoved: Set<Text>
       } by {
         if plan.named(group, name).first() is some(at) {
           prove group.has(at) and plan.step(at) == Step { name, key }
-          prove spot.is_settled(group, name, fates, unmoved)
         }
       }
 
@@ -208,7 +202,6 @@ proof fn all_settled(spot: Spot, group: [Int], fates: [Fate], unmoved: Set<Text>
         ) and plan.keeps_its_place(group, step, spot.before, spot.after)
       } by {
         step = Step { name: plan.step(at).name, key }
-        prove plan.named(group, step.name).has(at)
         prove spot.has_decided(plan.named(group, step.name), step, fates, unmoved)
         prove every other: Text {
           if key is not none and unmoved?.has(other) == true {
@@ -280,11 +273,7 @@ proof fn run_is_unmoved(
   } by {
     name = new_members[at].name
     place = old_position(positions, new_members[at])
-    prove identical(new_members[..count][at], new_members[at]) and place >= 0
     prove old_members[place].name == name
-    prove every other in 0..was.size {
-      is_named(was[other], key, name) == (old_members[other].name == name)
-    }
 
     only_once(was, key, new_members[at].name, old_position(positions, new_members[at]))
   }

@@ -234,10 +234,8 @@ pub proof fn still_safe(
 
   live = plan.live_inside(group)
   start = plan.added(group, before) else before
-  prove live == other.live_inside(group)
   prove plan.writes_nothing(group, before, after) == other.writes_nothing(group, before, after)
   prove plan.writes_all(group, before, is_entry) == other.writes_all(group, before, is_entry)
-  prove plan.writes_inside(group, before) == other.writes_inside(group, before)
   if plan.is_safe_inside(live, start, after) { still_safe_inside(plan, other, live, start, after) }
 }
 

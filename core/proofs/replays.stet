@@ -51,8 +51,6 @@ pub proof fn still_true(log: [Logged], logged: Logged, original: Value, lists: [
   require is_true_log(log, original, lists),
     is_asked_for(logged, replayed(original, changes_made(log)), lists)
   claim is_true_log(log + [logged], original, lists)
-
-  prove every at in 0..=log.size { identical((log + [logged])[..at], log[..at]) }
 }
 
 // Whether the plan is a safe one for a batch that turned `original` into `edited`.
@@ -80,18 +78,9 @@ pub proof fn patch_fits(
     earlier = changes_sent(plan, at)
     patch_fits(plan, original, edited, lists, at)
     if sent_action(plan, at) is some(action) {
-      change = Change { steps: plan.log[at].change.steps, action }
-      prove is_asked_for(plan.log[at], made_by(plan.log, original, at), lists)
-      prove is_forward(action)
       if replayed(original, earlier) is some(value) {
         change_fits(plan, original, edited, lists, at, value, action)
       }
-
-      prove every size in 0..=earlier.size {
-        identical((earlier + [change])[..size], earlier[..size])
-      }
-
-      prove each_fits(original, earlier + [change])
     }
   }
 }
@@ -114,9 +103,7 @@ proof fn change_fits(
   runs = runs_of(plan, original, at)
   runs_follow(plan, original, edited, lists, at)
   field_fits(plan, range_list(0, plan.log.size), runs, Outcome { item: edited, lists }, [], false)
-  prove plan.rest(at) == change.steps and identical(at_time(runs.sent, at), some(value))
   all_turns(plan, original, lists, at, at)
-  prove is_writable(change.steps, change.action)
   if not identical(action, change.action) { still_writable(change.steps, change.action, action) }
 }
 
@@ -136,7 +123,6 @@ pub proof fn patch_is_right(
 
   runs = runs_of(plan, original, end)
   runs_follow(plan, original, edited, lists, end)
-  prove identical(at_time(runs.sent, end), some(patched))
   field_is_right(plan, range_list(0, end), runs, Outcome { item: edited, lists }, [], false)
   alike_both_ways(edited, patched)
 }
@@ -172,12 +158,7 @@ proof fn runs_follow(plan: Plan, original: Value, edited: Value, lists: [KeyedLi
   claim follows(plan, range_list(0, end), runs)
   claim is_at(plan, range_list(0, end), runs, Outcome { item: edited, lists }, [])
 
-  prove identical(plan.log[..end], plan.log)
   all_turns(plan, original, lists, stop, 0)
-  prove every at in 0..end { has_declared_keys(plan.rest(at), lists, []) } by {
-    prove is_asked_for(plan.log[at], made_by(plan.log, original, at), lists)
-    prove plan.rest(at) == plan.log[at].change.steps
-  }
 }
 
 proof fn all_turns(plan: Plan, original: Value, lists: [KeyedList], stop: Int, from: Int) {
@@ -210,8 +191,6 @@ proof fn all_turns(plan: Plan, original: Value, lists: [KeyedList], stop: Int, f
         action,
       })
     }
-
-    prove takes_turn(plan, runs_of(plan, original, stop), from)
   }
 }
 
@@ -220,10 +199,7 @@ pub proof fn keys_are_declared(steps: [Step], lists: [KeyedList], path: [Text], 
   claim has_declared_keys(steps[depth..], lists, path[..depth])
   decreases path.size - depth
 
-  if depth < path.size {
-    keys_are_declared(steps, lists, path, depth + 1)
-    prove path[..depth + 1] == path[..depth] + [steps[depth].name]
-  }
+  if depth < path.size { keys_are_declared(steps, lists, path, depth + 1) }
 }
 
 // A change repeats what the item has at the end of its steps, if none of them takes a record for a
@@ -236,13 +212,6 @@ pub proof fn is_a_repeat(item: Value, steps: [Step], full: [Step], action: Actio
   decreases steps.size
 
   if steps.size > 0 and child(item, full[0]) is some(next) {
-    prove identical(part_at(item, full[..0]), some(item))
-    prove every at in 0..steps.size - 1 {
-      identical(part_at(next, full[1..][..at]), part_at(item, full[..at + 1]))
-    } by {
-      prove full[..at + 1][1..] == full[1..][..at]
-    }
-
     is_a_repeat(next, steps[1..], full[1..], action)
   }
 }

@@ -161,10 +161,6 @@ proof fn stays_once_live(plan: Plan, group: [Int], runs: Runs, from: Int) {
   require runs.made_at(from) is not none
   claim every time in from..=plan.log.size { runs.made_at(time) is not none }
 
-  prove every at in from..plan.log.size {
-    runs.made_at(at) is none or runs.made_at(at + 1) is not none
-  }
-
   stays_present(runs.made, from, plan.log.size)
 }
 
@@ -172,8 +168,6 @@ proof fn idle_until(plan: Plan, group: [Int], runs: Runs, end: Int) {
   require follows(plan, group, runs), end <= plan.log.size
   require every at in group { at >= end or plan.is_idle(at) }
   claim every time in runs.start..=end { identical(runs.sent_at(time), runs.made_at(runs.start)) }
-
-  prove every at in runs.start..end { identical(runs.sent_at(at + 1), runs.sent_at(at)) }
 
   stays_put(runs.sent, runs.start, end)
 }
@@ -211,9 +205,7 @@ proof fn stay_alike(plan: Plan, group: [Int], runs: Runs, from: Int, end: Int) {
   } else {
     at = end - 1
     stay_alike(plan, group, runs, from, at)
-    prove fields_alike(runs.made_at(at), runs.sent_at(at))
     if group.has(at) and plan.fate(at) is :kept {
-      prove takes_turn(plan, runs, at)
       if plan.is_repeat(at) {
         repeated_alike(
           runs.made_at(at),
@@ -250,8 +242,6 @@ proof fn gone_when_removed(plan: Plan, group: [Int], runs: Runs) {
 
   claim runs.made_at(removal + 1) is none
   claim runs.stop <= removal or plan.fate(removal) is not :kept or runs.sent_at(removal + 1) is none
-
-  prove takes_turn(plan, runs, removal)
 }
 
 proof fn same_age(runs: Runs, from: Int, end: Int) {
@@ -272,9 +262,7 @@ proof fn all_is_right(plan: Plan, group: [Int], runs: Runs, is_entry: Bool) {
 
   claim ends_right(plan, group, runs)
 
-  from = live_start(plan, group, runs)
   all_agrees(plan, group, runs, is_entry)
-  if runs.made_at(plan.log.size) is not none { same_age(runs, from, plan.log.size) }
 }
 
 proof fn all_agrees(plan: Plan, group: [Int], runs: Runs, is_entry: Bool) {
@@ -291,7 +279,6 @@ proof fn all_agrees(plan: Plan, group: [Int], runs: Runs, is_entry: Bool) {
 
   removal = plan.last_removal(group)
   if removal >= 0 {
-    gone_when_removed(plan, group, runs)
     if plan.fate(removal) is not :kept { idle_until(plan, group, runs, from) }
   }
 
@@ -308,8 +295,6 @@ proof fn quiet_until(plan: Plan, group: [Int], runs: Runs, from: Int, end: Int) 
     identical(runs.made_at(time), runs.made_at(from))
       and identical(runs.sent_at(time), runs.sent_at(from))
   }
-
-  prove every at in from..end { skips_turn(runs, at) }
 
   stays_put(runs.made, from, end)
   stays_put(runs.sent, from, end)
@@ -329,7 +314,6 @@ proof fn replacing_is_right(plan: Plan, group: [Int], runs: Runs) {
     replacing_agrees(plan, group, runs, first)
     idle_until(plan, group, runs, first)
     stays_once_live(plan, group, runs, first + 1)
-    prove every time in runs.start..=plan.log.size { runs.sent_at(time) is not none }
   }
 }
 
@@ -347,13 +331,7 @@ proof fn replacing_agrees(plan: Plan, group: [Int], runs: Runs, first: Int) {
   gone_when_removed(plan, group, runs)
   quiet_until(plan, group, runs, removal + 1, first)
   prove takes_turn(plan, runs, first)
-  prove not plan.is_repeat(first)
-  prove runs.made_at(first + 1) is not some(:list(_))
-  prove plan.is_own(first)
-  if first < runs.stop {
-    prove identical(runs.made_at(first + 1), runs.sent_at(first + 1))
-    stay_alike(plan, group, runs, first + 1, runs.stop)
-  }
+  if first < runs.stop { stay_alike(plan, group, runs, first + 1, runs.stop) }
 }
 
 // The time from which the changes only matter inside the field.
@@ -398,21 +376,11 @@ proof fn goes_inside(plan: Plan, group: [Int], runs: Runs) {
     quiet_until(plan, group, runs, from, first)
     prove takes_turn(plan, runs, first)
     prove before is not none or not plan.is_repeat(first)
-    prove before is not none or not plan.is_own(first) or plan.added(group, before) is not none
   }
 
   prove identical(runs.made_at(later.start), plan.added(group, before) else before)
-  prove identical(runs.sent_at(later.start), runs.made_at(later.start))
-  prove every time in from..=later.start { identical(runs.made_at(time), runs.sent_at(time)) }
   prove is_in_range(plan, live, later)
   kinds_match(plan, group, live, later, end)
-  prove every at in later.start..end {
-    if not live.has(at) { skips_turn(runs, at) }
-  }
-
-  prove every at in later.start..end {
-    if live.has(at) { takes_turn(plan, later, at) }
-  }
 
   if runs.stop == end and runs.made_at(end) is not none { same_age(runs, from, end) }
 }
@@ -449,17 +417,11 @@ proof fn kinds_match(plan: Plan, group: [Int], live: [Int], runs: Runs, end: Int
   if runs.start < end {
     at = end - 1
     kinds_match(plan, group, live, runs, at)
-    prove runs.stop < at or runs.made_at(at)?.kind() == runs.sent_at(at)?.kind()
     if live.has(at) {
       prove takes_turn(plan, runs, at)
-      turn_inside(plan, runs, at)
     } else if group.has(at) {
-      prove takes_turn(plan, runs, at)
-      prove runs.made_at(at) is not none
       prove skips_turn(runs, at)
     }
-
-    prove runs.stop < end or runs.made_at(end)?.kind() == runs.sent_at(end)?.kind()
   }
 }
 
@@ -486,10 +448,6 @@ proof fn turn_inside(plan: Plan, runs: Runs, at: Int) {
     none => identical(runs.sent_at(at + 1), runs.sent_at(at))
     some(action) => wrote_around(runs.sent_at(at), runs.sent_at(at + 1), step, is_last, action)
   }
-
-  prove plan.rest(at).size > 0
-    and plan.rest(at)[0] == step
-    and plan.rest(at)[1..] == plan.deeper().rest(at)
 }
 
 spec fn is_holder(plan: Plan, group: [Int], runs: Runs) -> Bool {
@@ -506,10 +464,7 @@ proof fn records_stay(plan: Plan, group: [Int], runs: Runs, end: Int) {
 
   decreases end - runs.start
 
-  if runs.start < end {
-    records_stay(plan, group, runs, end - 1)
-    if group.has(end - 1) { turn_inside(plan, runs, end - 1) }
-  }
+  if runs.start < end { records_stay(plan, group, runs, end - 1) }
 }
 
 proof fn lists_stay(plan: Plan, group: [Int], runs: Runs, key: ListKey, from: Int, end: Int) {
@@ -520,10 +475,7 @@ proof fn lists_stay(plan: Plan, group: [Int], runs: Runs, key: ListKey, from: In
   claim runs.made_at(end) is some(:list(_))
   decreases end - from
 
-  if from < end {
-    if group.has(from) { turn_inside(plan, runs, from) }
-    lists_stay(plan, group, runs, key, from + 1, end)
-  }
+  if from < end { lists_stay(plan, group, runs, key, from + 1, end) }
 }
 
 proof fn member_follows(plan: Plan, group: [Int], runs: Runs, step: Step) {
@@ -556,8 +508,6 @@ proof fn member_follows(plan: Plan, group: [Int], runs: Runs, step: Step) {
         if runs.action(plan, at) is some(action) {
           others_stay(runs.sent_at(at), runs.sent_at(at + 1), own, is_last, action, step.name)
         }
-      } else {
-        prove own == step
       }
     }
   }
@@ -587,9 +537,6 @@ proof fn member_is_at(
     has_declared_keys(plan.deeper().rest(at), outcome.lists, path + [step.name])
   } by {
     prove takes_turn(plan, runs, at)
-    prove plan.rest(at).size > 0
-      and plan.rest(at)[0] == plan.step(at)
-      and plan.rest(at)[1..] == plan.deeper().rest(at)
   }
 }
 
@@ -604,8 +551,6 @@ proof fn keys_match(plan: Plan, group: [Int], runs: Runs, outcome: Outcome, path
     }
   } by {
     records_stay(plan, group, runs, plan.log.size)
-    turn_inside(plan, runs, at)
-    prove plan.rest(at).size > 0 and plan.rest(at)[0] == plan.step(at)
   }
 }
 
@@ -651,12 +596,8 @@ proof fn holder_is_right(plan: Plan, group: [Int], runs: Runs, outcome: Outcome,
     }
 
     if key is some(by) {
-      turn_inside(plan, runs, first)
       lists_stay(plan, group, runs, by, first + 1, end)
       part_is_field(outcome.item, outcome.lists, path)
-      prove every at in group {
-        plan.keeps_its_place(group, Step { name: plan.step(at).name, key }, before, after)
-      }
 
       list_is_right(plan, group, runs, by)
     } else {
@@ -673,11 +614,6 @@ proof fn entries_are_not_lists(plan: Plan, group: [Int], runs: Runs, key: ListKe
   claim is_never_a_list(plan.deeper(), runs.inside(Step { name, key }))
 
   records_stay(plan, group, runs, plan.log.size)
-  prove every time in runs.start..=plan.log.size {
-    inside(runs.made_at(time), Step { name, key }) is not some(:list(_))
-  } by {
-    entry_inside(runs.made_at(time), key, name)
-  }
 }
 
 proof fn record_is_right(plan: Plan, group: [Int], runs: Runs) {
@@ -691,12 +627,6 @@ proof fn record_is_right(plan: Plan, group: [Int], runs: Runs) {
   claim fields_alike(runs.made_at(end), runs.sent_at(end))
 
   if runs.made_at(end) is some(:record(made)) and runs.sent_at(end) is some(:record(sent)) {
-    prove every name: Text { fields_alike(made.get(name), sent.get(name)) } by {
-      prove ends_right(plan.deeper(), plan.named(group, name), runs.inside(Step { name }))
-      prove identical(runs.inside(Step { name }).made_at(end), made.get(name))
-      prove identical(runs.inside(Step { name }).sent_at(end), sent.get(name))
-    }
-
     records_alike(made, sent)
   }
 }

@@ -87,13 +87,6 @@ proof fn there_since(list: ListTrace, name: Text) {
 
   claim every time in since..=list.end { list.has(time, name) }
   claim since == list.start or not list.has(since - 1, name)
-
-  spec step = Step { name, key: list.key }
-  prove every time in list.start..=list.end {
-    list.has(time, name) == (at_time(trace_inside(list.trace, step), time) is not none)
-  } by {
-    entry_inside(at_time(list.trace, time), list.key, name)
-  }
 }
 
 proof fn order_lasts(list: ListTrace, name: Text, other: Text, from: Int) {
@@ -104,11 +97,7 @@ proof fn order_lasts(list: ListTrace, name: Text, other: Text, from: Int) {
     == has_twice(list.entries(from), list.key, name)
   decreases list.end - from
 
-  if from < list.end {
-    order_lasts(list, name, other, from + 1)
-    prove keeps_order(list.entries(from), list.entries(from + 1), list.key)
-    prove list.has(from + 1, name) and list.has(from + 1, other)
-  }
+  if from < list.end { order_lasts(list, name, other, from + 1) }
 }
 
 pub proof fn names_last(list: ListTrace, from: Int) {
@@ -116,10 +105,7 @@ pub proof fn names_last(list: ListTrace, from: Int) {
   claim all_named(list.entries(list.end), list.key) == all_named(list.entries(from), list.key)
   decreases list.end - from
 
-  if from < list.end {
-    names_last(list, from + 1)
-    prove keeps_order(list.entries(from), list.entries(from + 1), list.key)
-  }
+  if from < list.end { names_last(list, from + 1) }
 }
 
 // Entries end up in the order in which they last joined the list.
@@ -140,7 +126,6 @@ proof fn twins_are_old(list: ListTrace, name: Text) {
   claim has_twice(list.entries(list.end), list.key, name)
     == (list.since(name) == list.start and has_twice(list.entries(list.start), list.key, name))
 
-  there_since(list, name)
   order_lasts(list, name, name, max(list.start, list.since(name) - 1))
 }
 
@@ -182,10 +167,6 @@ pub proof fn ends_alike(made: ListTrace, patched: ListTrace) {
       made.entries(end).get(position(made.entries(end), key, name)),
       patched.entries(end).get(position(patched.entries(end), key, name)),
     )
-  } by {
-    prove fields_alike(made.last_entry(name), patched.last_entry(name))
-    entry_inside(at_time(made.trace, end), key, name)
-    entry_inside(at_time(patched.trace, end), key, name)
   }
 
   prove every name: Text { made.has(end, name) == patched.has(end, name) }
@@ -207,7 +188,6 @@ pub proof fn ends_alike(made: ListTrace, patched: ListTrace) {
       }
     }
   } by {
-    prove made.has(end, name)
     ordered_by_age(made, name, other)
     ordered_by_age(patched, name, other)
   }
@@ -271,17 +251,11 @@ proof fn same_lists(a: [Value], b: [Value], key: ListKey, done: Int) {
   decreases a.size - done
 
   if done < a.size and entry_name(a[done], key) is some(name) {
-    prove position(a, key, name) == done
     prove done <= position(b, key, name) < b.size
   }
 
   if done < b.size and entry_name(b[done], key) is some(other) {
     prove position(b, key, other) == done
-    prove done <= position(a, key, other) < a.size
-    if entry_name(a[done], key) is some(name) {
-      prove not is_ahead(b, key, name, other)
-      prove position(a, key, other) == done
-      same_lists(a, b, key, done + 1)
-    }
+    if entry_name(a[done], key) is some(name) { same_lists(a, b, key, done + 1) }
   }
 }

@@ -169,11 +169,8 @@ pub proof fn repeat_is_writable(field: Value?, steps: [Step], action: Action) {
 
   if steps.first() is some(step) {
     member = inside(field, step)
-    prove repeats(member, steps[1..], action)
-    if step.key is some(key) { entry_inside(field, key, step.name) }
     if steps.size > 1 {
       repeat_is_writable(member, steps[1..], action)
-      prove repeats(inside(member, steps[1]), steps[1..][1..], action)
     } else if step.key is some(key) and member is some(held) and action is :put(other) {
       alike_names(held, other, key)
     }
@@ -230,8 +227,6 @@ proof fn alike_inside(a: Value?, b: Value?, step: Step) {
   if a is some(:record(xs)) and b is some(:record(ys)) { alike_records(xs, ys, step.name) }
   if a is some(:list(xs)) and b is some(:list(ys)) and step.key is some(key) {
     same_positions(xs, ys, key, step.name)
-    entry_inside(a, key, step.name)
-    entry_inside(b, key, step.name)
   }
 }
 
@@ -286,8 +281,6 @@ pub proof fn repeated_alike(a: Value?, b: Value?, b_next: Value?, steps: [Step],
     step = steps[0]
     alike_inside(a, b, step)
     repeated_alike(inside(a, step), inside(b, step), inside(b_next, step), steps[1..], action)
-    prove not (steps.size == 1 and action is :remove)
-    prove wrote_around(a, a, step, steps.size == 1, action)
     alike_around(a, a, b, b_next, step, steps.size == 1, action)
   }
 }
@@ -307,16 +300,11 @@ proof fn alike_around(
   claim fields_alike(a_next, b_next)
 
   if step.key is some(key) {
-    prove lists_alike(entries_of(a), entries_of(b))
     if is_last and action is :remove {
       alike_without(entries_of(a), entries_of(b), key, step.name)
     } else {
-      at = position(entries_of(a), key, step.name)
       same_positions(entries_of(a), entries_of(b), key, step.name)
-      prove position(entries_of(a_next), key, step.name) == at
-      prove position(entries_of(b_next), key, step.name) == at
       entry_inside(a_next, key, step.name)
-      entry_inside(b_next, key, step.name)
       prove lists_alike(entries_of(a_next), entries_of(b_next))
     }
   } else if (a, b, a_next, b_next)
@@ -378,8 +366,6 @@ pub proof fn others_stay(
   )
 
   if step.key is some(key) {
-    entry_inside(before, key, other)
-    entry_inside(after, key, other)
     if is_last and action is :remove {
       removal_keeps(entries_of(before), key, step.name, other, other)
     } else {
@@ -404,12 +390,8 @@ pub proof fn order_stays(
   claim keeps_order(was, now, key)
 
   if is_last and action is :remove {
-    prove not has_name(now, key, changed)
-    prove all_named(was, key) == all_named(now, key)
     prove every name: Text {
       if name != changed { has_twice(now, key, name) == has_twice(was, key, name) }
-    } by {
-      removal_keeps(was, key, changed, name, name)
     }
 
     prove every name: Text {
@@ -422,8 +404,6 @@ pub proof fn order_stays(
       removal_keeps(was, key, changed, name, other)
     }
   } else {
-    prove every at in 0..was.size { entry_name(now[at], key) == entry_name(was[at], key) }
-    prove all_named(was, key) == all_named(now, key)
     prove every name: Text {
       has_twice(now, key, name) == has_twice(was, key, name)
         and (if has_name(now, key, name) or has_name(was, key, name) {
@@ -452,22 +432,8 @@ proof fn removal_keeps(was: [Value], key: ListKey, removed: Text, name: Text, ot
     rest = was[..was.size - 1]
     kept = without(rest, key, removed)
     removal_keeps(rest, key, removed, name, other)
-    prove identical(was, rest + [last])
     prove identical(now, if is_named(last, key, removed) { kept } else { kept + [last] })
-    one_more(rest, last, key, name)
-    one_more(rest, last, key, other)
-    one_more(kept, last, key, name)
-    one_more(kept, last, key, other)
   }
-}
-
-proof fn one_more(entries: [Value], last: Value, key: ListKey, name: Text) {
-  claim position(entries + [last], key, name)
-    == if has_name(entries, key, name) or is_named(last, key, name) {
-      position(entries, key, name)
-    } else {
-      entries.size + 1
-    }
 }
 
 proof fn change_keeps(was: [Value], now: [Value], key: ListKey, changed: Text, name: Text) {
@@ -476,17 +442,4 @@ proof fn change_keeps(was: [Value], now: [Value], key: ListKey, changed: Text, n
   claim if has_name(now, key, name) or has_name(was, key, name) {
     position(now, key, name) == position(was, key, name)
   }
-
-  prove every at in 0..was.size { is_named(now[at], key, name) == is_named(was[at], key, name) }
-
-  same_counts(was, now[..was.size], key, name)
-}
-
-proof fn same_counts(a: [Value], b: [Value], key: ListKey, name: Text) {
-  require a.size == b.size,
-    every at in 0..a.size { is_named(a[at], key, name) == is_named(b[at], key, name) }
-  claim a.count(entry => is_named(entry, key, name)) == b.count(entry => is_named(entry, key, name))
-  decreases a.size
-
-  if a.size > 0 { same_counts(a[..a.size - 1], b[..a.size - 1], key, name) }
 }
