@@ -106,14 +106,15 @@ Undo writes only where the step's patch wrote, and there the later write wins.
 | Made a list, by adding to it | Removes it or makes it null again, unless it has other entries by then. |
 | Removed or moved an entry | Puts it just after the nearest one that was ahead of it and is still there, or else first. If the list has regained a key that was removed outright, that entry stays untouched. |
 
-Each selected item is held to the limits that it has now. If any would break one, or its patch doesn't
-fit (`:no_place`), the call fails with `:offenders`, and neither the items nor the history change. But
-a limit that the item had when the step was made, other than a lock, never stops undo from returning a
-field to just what it was. So mending a value can be undone.
+Each selected item is held to the limits that it has now. If any would break one, or its patch
+doesn't fit (`:no_place`), the call fails with `:offenders`, and neither the items nor the history
+change. But a limit that the item had when the step was made, other than a lock, never stops undo
+from returning a field to just what it was. So mending a value can be undone.
 
-A step holds its patches and the values that they replaced, and no copy of an item. One that removes or
-moves entries also holds the keys that were ahead of them, once for each list. Undo and redo take about
-as long as their batch did. Versions of this package that had no undo can't read all of its patches.
+A step holds its patches and the values that they replaced, and no copy of an item. One that removes
+or moves entries also holds the keys that were ahead of them, once for each list. Undo and redo take
+about as long as their batch did. Versions of this package that had no undo can't read all of its
+patches.
 
 ## What's proved
 The proofs about a selection are checked with Int ids, and cover calls that return.
@@ -147,14 +148,15 @@ The proofs about a selection are checked with Int ids, and cover calls that retu
 - Unless no history is kept, a batch that gives any item a patch that isn't empty becomes the step to
   undo, and leaves none to redo. The step has just those items, with their patches for redo. Any other
   batch leaves the history alone, as do selecting, deselecting and clearing.
-- Each change of an undo patch is at a path that one of its batch's changes is at, so your original keeps
-  every field that the batch's patch isn't at, above or below.
+- Each change of an undo patch is at a path that one of its batch's changes is at, so your original
+  keeps every field that the batch's patch isn't at, above or below.
 - An accepted call returns the step's own patches, and that step is then the next to take the other
   way. Each selected item takes its patch, if it has one, and no item is selected or deselected.
 - A call that's refused, or has no step to take, changes nothing.
-- Each offender is a selected item whose patch doesn't fit, or would leave bad keys, or would break the
-  limits that it's reported for. A redo names every such item, and every limit. An undo does too, as
-  far as fit, keys and locks go. That it's held to its other limits, with the one exception, is only tested.
+- Each offender is a selected item whose patch doesn't fit, or would leave bad keys, or would break
+  the limits that it's reported for. A redo names every such item, and every limit. An undo does
+  too, as far as fit, keys and locks go. That it's held to its other limits, with the one exception,
+  is only tested.
 
 **The view**
 - It has one row for each field that any item has, and no others, and `at` finds it by its path.
@@ -168,22 +170,23 @@ The proofs share a few small jobs with the code, and so take them on trust: read
 finding one field or entry by its name, telling a value's kind, and adding, comparing and telling
 whole numbers. They also take it that the package's own comparison of values agrees with `==`.
 
-A patch is proved to do enough, but that it does no more is only tested. That covers leaving out edits that cancel, the empty
-patch of an item that ends as it began, and sending an `:add` as an add, with its later edits apart.
-That an offender has each problem just once is only tested too.
+A patch is proved to do enough, but that it does no more is only tested. That covers leaving out
+edits that cancel, the empty patch of an item that ends as it began, and sending an `:add` as an
+add, with its later edits apart. That an offender has each problem just once is only tested too.
 
-So is what an undo patch writes, and with it that undo gives an item back as it was and is never refused
-if nothing else has changed. So are the order of the older steps and how many are kept. To tell whether
-a field is just what it was without keeping a copy, undo compares SHA-256 digests.
+What an undo patch writes is only tested. So it's tested, and not proved, that if nothing else has
+changed, undo is never refused and gives each item back as it was. The same goes for the order of
+the older steps, and how many are kept. To tell whether a field is just what it was without keeping
+a copy, undo compares SHA-256 digests.
 
-Nothing is proved about where an edit puts an entry in its list, the order of the view's rows or of the
-offenders, or about messages, JSON and speed. Nor is it proved when a patch fits an original that has
-changed since, or that no call panics. A value that's built by hand, many thousands of levels deep,
-can use up the stack.
+Nothing is proved about where an edit puts an entry in its list, the order of the view's rows or of
+the offenders, or about messages, JSON and speed. Nor is it proved when a patch fits an original
+that has changed since, or that no call panics. A value that's built by hand, many thousands of
+levels deep, can use up the stack.
 
 Examples test these, and so do two plain models. One has items of a fixed shape. The other, in
 tests/plain.tests, has items of any shape with every edit and rule, and also applies each patch to
 an original that someone else has edited. tests/races.tests uses it for two people who edit the same
-few fields. tests/history.tests checks undo and redo against a third, which keeps whole copies, while
-someone else edits the originals. test/import.sh releases the example above as a separate program, and the other scripts
-there run large selections, long batches and items with many limits.
+few fields. tests/history.tests checks undo and redo against a third, which keeps whole copies,
+while someone else edits the originals. test/import.sh releases the example above as a separate
+program, and the other scripts there run large selections, long batches and items with many limits.

@@ -287,10 +287,26 @@ pub fn Selection.forget_history(edit self) {
 
 // Takes back the latest step, in every selected item or in none. Returns a patch for each item that
 // the step changed, selected or not, or none if there's nothing to undo.
-pub fn Selection.undo(edit self) -> Map<Id, Patch>? fails Refusal<Id> { @take_step(:undo) }
+pub fn Selection.undo(edit self) -> Map<Id, Patch>? fails Refusal<Id> {
+  claim if succeeds { (result is not none) == (old self).can_undo() }
+  claim if succeeds and result is some(given) {
+    (old @history).next(:undo) is some(step)
+      and every id: Id { identical(given.get(id), step.get(id)?.inverse) }
+  }
+
+  @take_step(:undo)
+}
 
 // The same for making the last undone step again. Its patches are those that its batch gave.
-pub fn Selection.redo(edit self) -> Map<Id, Patch>? fails Refusal<Id> { @take_step(:redo) }
+pub fn Selection.redo(edit self) -> Map<Id, Patch>? fails Refusal<Id> {
+  claim if succeeds { (result is not none) == (old self).can_redo() }
+  claim if succeeds and result is some(given) {
+    (old @history).next(:redo) is some(step)
+      and every id: Id { identical(given.get(id), step.get(id)?.patch) }
+  }
+
+  @take_step(:redo)
+}
 
 fn Selection.take_step(edit self, direction: Direction) -> Map<Id, Patch>? fails Refusal<Id> {
   spec before = old @items
