@@ -1,9 +1,8 @@
 # Notes
 
 ## Open questions
-- **May a step that removes or moves an entry keep the keys of all the entries ahead of it?** Today it
-  does, once for each list. Any of them may turn out to be the nearest that's still there, so its undo
-  patch needs them all, but that's more memory than what the step changed.
+- **Should a gesture that ends where it began still be a step?** Today it is, so that one undo never
+  reaches past the gesture. By rule 7 its patches are empty, so that undo seems to do nothing.
 
 ## Rules that must always hold
 1. A field that I didn't touch keeps its own value in every item, even if it's mixed.
@@ -19,6 +18,9 @@
    step, with its entries in their old order. Redo then gives just what it had after.
 9. Undo and redo keep whatever my original has wherever the step didn't write.
 10. A refused undo or redo changes nothing, and names every offender.
+11. However many batches have joined a step, one undo takes them all back, and leaves the earlier steps
+    to be undone in turn.
+12. A gesture's name never changes what a batch does, or the patches that it returns.
 
 ## Other rules
 - `set` skips the items that lack the field, so a corner radius isn't given to an ellipse. `put` gives
@@ -80,6 +82,8 @@
 - `Value.parse`, `Value.of` and `decode` keep the JSON library's limits, such as 100 levels of nesting.
 
 ## Undo and redo
+- A step that removes or moves an entry may keep the keys of all the entries ahead of it, once for each
+  list, since any of them may turn out to be the nearest that's still there.
 - Undo writes whole whatever its step's patch wrote whole. So a record or list that was set, and an entry
   that was moved, get all of their old value back, even if they've been changed or removed since.
 - An entry that was replaced where it stood, and has been removed since, comes back last. So does a
@@ -92,3 +96,17 @@
   that the item had then, other than a lock. For a record or a list, all that it holds has to be as it
   was. Redo has no such exception.
 - Forgetting the history discards the steps to undo and those to redo, and keeps the number to be kept.
+
+## Gestures
+- Names are compared exactly, and the empty text is a name like any other.
+- An undo or a redo that's refused, or has no step to take, doesn't end a gesture. Forgetting the
+  history does.
+- Rule 7 holds for a joined step as a whole. Its patches leave out what its batches have brought back to
+  how it was, and an item that ends as it began gets an empty patch.
+- If someone else changes a field during a gesture, undo gives it what it had before the gesture's first
+  write that hasn't cancelled out. The exception for old faults goes by the first batch that wrote at,
+  inside or around the field, and by the limits that the item had then.
+- If a gesture writes a record or a list whole, and later edits inside it, redo writes it as that edit
+  left it, with any change that someone else had made inside it by then.
+- If someone else takes away a record or a list that a gesture wrote inside, or brings back an entry that
+  it removed, and the gesture then edits that again, the step forgets its earlier changes there.
