@@ -154,7 +154,10 @@ pub Refusal<Id: Shown> is Shown {
 
 // Makes the edits in order, to every item or to none. Returns a patch for each item, which is
 // empty if that item ends as it began. If any item changes, the batch becomes the step to undo.
-pub fn Selection.apply(edit self, edits: [Edit]) -> Map<Id, Patch> fails Refusal<Id> {
+// But it joins the latest step if that was made under the same `gesture`, such as the name of a
+// drag, and no undo or redo has been accepted since.
+pub fn Selection.apply(edit self, edits: [Edit], gesture: Str? = none) -> Map<Id, Patch>
+    fails Refusal<Id> {
   spec before = old @items
 
   claim if fails { identical(self, old self) }
@@ -239,12 +242,12 @@ pub fn Selection.apply(edit self, edits: [Edit]) -> Map<Id, Patch> fails Refusal
     }
   }
 
-  @remember(drafts)
+  @remember(drafts, gesture)
   @adopt(drafts)
 }
 
-// Makes a step of the drafts that change their items, which haven't taken them yet.
-fn Selection.remember(edit self, drafts: Map<Id, editing.Draft>) {
+// Records the drafts that change their items, which haven't taken them yet.
+fn Selection.remember(edit self, drafts: Map<Id, editing.Draft>, gesture: Str?) {
   claim identical(self, Selection { ..old self, history: @history })
     and @history.capacity == old @history.capacity
   claim if @history.capacity > 0 and any _, draft in drafts { not draft.patch.is_empty() } {
@@ -255,9 +258,9 @@ fn Selection.remember(edit self, drafts: Map<Id, editing.Draft>) {
     identical(@history, old @history)
   }
 
-  if @history.capacity == 0 { return }
+  if @history.capacity == 0 or drafts.all((_, draft) => draft.patch.is_empty()) { return }
 
-  var step = Map<Id, Revision>()
+  var step = @history.reopen(gesture)
   for id, draft in drafts {
     invariant every other: Id {
       if _rest.has(other) {
@@ -269,10 +272,14 @@ fn Selection.remember(edit self, drafts: Map<Id, editing.Draft>) {
 
     if draft.patch.is_empty() { continue }
     item = @items[id]
-    step[id] = revision_of(draft.patch, item.value, item.limits, @lists)
+    if edit step.get(id) is some(revision) {
+      revision.join(draft.patch, item.value, item.limits, @lists)
+    } else {
+      step[id] = revision_of(draft.patch, item.value, item.limits, @lists)
+    }
   }
 
-  if not step.is_empty() { @history.record(step) }
+  @history.record(step, gesture)
 }
 
 pub fn Selection.can_undo(self) -> Bool { @history.next(:undo) is not none }
@@ -297,7 +304,8 @@ pub fn Selection.undo(edit self) -> Map<Id, Patch>? fails Refusal<Id> {
   @take_step(:undo)
 }
 
-// The same for making the last undone step again. Its patches are those that its batch gave.
+// The same for making the last undone step again. If it has just one batch, its patches are
+// those that the batch gave.
 pub fn Selection.redo(edit self) -> Map<Id, Patch>? fails Refusal<Id> {
   claim if succeeds { (result is not none) == (old self).can_redo() }
   claim if succeeds and result is some(given) {
@@ -350,20 +358,28 @@ fn Selection.take_step(edit self, direction: Direction) -> Map<Id, Patch>? fails
   }
 
   step = try @history.next(direction)
-  drafts = @trials(step, direction)
+
+  // A gesture may have met its items in any order.
+  ids = step.keys().sorted()
+  drafts = @trials(step, ids, direction)
   offenders = offenders_of(drafts)
   if not offenders.is_empty() { fail Refusal<Id>.offenders(offenders) }
 
   var patch_by_id = Map<Id, Patch>()
-  for id, revision in step { patch_by_id[id] = revision.patch_to(direction) }
+  for id in ids { patch_by_id[id] = step[id].patch_to(direction) }
   _ = @adopt(drafts)
   @history.advance(direction)
   patch_by_id
 }
 
-// A draft for each selected item that the step changed.
-fn Selection.trials(self, step: Map<Id, Revision>, direction: Direction) -> Map<Id, editing.Draft> {
-  claim every id: Id { result.has(id) == (step.has(id) and @items.has(id)) }
+// A draft for each selected item among these, which the step changed.
+fn Selection.trials(
+  self,
+  step: Map<Id, Revision>,
+  ids: [Id],
+  direction: Direction,
+) -> Map<Id, editing.Draft> {
+  claim every id: Id { result.has(id) == (ids.has(id) and @items.has(id)) }
   claim every id, draft in result {
     step[id].explains(draft.problems, direction, @items[id].value, @items[id].limits, @lists)
   }
@@ -378,9 +394,9 @@ fn Selection.trials(self, step: Map<Id, Revision>, direction: Direction) -> Map<
   }
 
   var drafts = Map<Id, editing.Draft>()
-  for id, revision in step {
+  for id in ids {
     item = @items.get(id) else continue
-    drafts[id] = revision.tried_on(direction, item.value, item.limits, @lists)
+    drafts[id] = step[id].tried_on(direction, item.value, item.limits, @lists)
   }
 
   drafts

@@ -28,6 +28,19 @@ pub fn faults_of(item: Value, patch: Patch, limits: [Limit], lists: [KeyedList])
 
 pub fn Faults.is_empty(self) -> Bool { @digests.is_empty() }
 
+// Adds those that a later batch of the same step found. Undo goes back to before the step, so a
+// field that had a fault already keeps its first one.
+pub fn Faults.add_later(edit self, take later: Faults) {
+  if later.digests.all((path, _) => @digests.has(path)) { return }
+  for path, digest in later.digests { _ = @digests.get_or_insert(path, digest) }
+  for index, rules in later.unmet {
+    edit known = @unmet.get_or_insert(index, [])
+    for rule in rules {
+      if not known.any(other => other.is_same_as(rule)) { known.push(rule) }
+    }
+  }
+}
+
 pub fn Faults.has_limit(self, limit: Limit) -> Bool {
   claim if result { limit.rule is not :locked }
 

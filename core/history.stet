@@ -16,20 +16,30 @@ pub spec fn Direction.opposite(self) -> Direction {
 // What one step did to one item.
 pub data Revision { patch: Patch, inverse: Patch, faults: Faults }
 
-// Each step has a revision for each item that it changed, in the order of their ids.
+// Each step has a revision for each item that it changed.
 pub type History<Id: Key + Copy + Owned> {
   pub readonly capacity: Size,
   // In both, the step that's next to be taken is last.
   done: Deque<Map<Id, Revision>> = Deque(),
   undone: List<Map<Id, Revision>> = [],
+  // The name that the latest step was made under, until an undo or a redo is accepted.
+  gesture: Text? = none,
 }
 
 pub fn History.new(capacity: Size) -> History<Id> { History { capacity } }
 
-pub fn History.record(edit self, take step: Map<Id, Revision>) {
+// Takes out the step that a batch with this name joins, to be recorded again. If the batch makes a
+// new step, this returns an empty one.
+pub fn History.reopen(edit self, gesture: Str?) -> Map<Id, Revision> {
+  if gesture is none or @gesture != gesture { return Map() }
+  @done.pop_back() else panic("a step was made under that name")
+}
+
+pub fn History.record(edit self, take step: Map<Id, Revision>, gesture: Str?) {
   claim @capacity == old @capacity and @next(:redo) is none
   claim @capacity == 0 or identical(@next(:undo), some(old step))
 
+  @gesture = gesture
   @undone.clear()
   @done.push_back(step)
   if @done.size > @capacity { @done.pop_front() }
@@ -46,6 +56,7 @@ pub fn History.next(self, direction: Direction) -> read Map<Id, Revision>? {
 pub fn History.advance(edit self, direction: Direction) {
   claim identical(@next(direction.opposite()), (old self).next(direction))
 
+  @gesture = none
   match direction {
     :undo => @undone.push(@done.pop_back() else panic("there was a step to undo"))
     :redo => @done.push_back(@undone.pop() else panic("there was a step to redo"))
@@ -61,6 +72,13 @@ pub fn revision_of(patch: Patch, before: Value, limits: [Limit], lists: [KeyedLi
     inverse: inverse_of(patch, before),
     faults: faults_of(before, patch, limits, lists),
   }
+}
+
+// Adds a later batch of the same gesture, for which the arguments are those of `revision_of`.
+pub fn Revision.join(edit self, patch: Patch, before: Value, limits: [Limit], lists: [KeyedList]) {
+  @patch.changes.extend(patch.changes)
+  @inverse.changes = inverse_of(patch, before).changes + @inverse.changes
+  @faults.add_later(faults_of(before, patch, limits, lists))
 }
 
 pub fn Revision.patch_to(self, direction: Direction) -> read Patch {

@@ -2,24 +2,24 @@ import json
 import multiedit { Edit, Limit, Number, Patch, Rule, Selection, Value }
 import ./helpers { edited, lists, patched, selected, shown }
 
-fn nudge(name: Text, amount: Int) -> Edit { :nudge([name], Number(amount)) }
+pub fn nudge(name: Text, amount: Int) -> Edit { :nudge([name], Number(amount)) }
 
-fn undone(edit selection: Selection<Int>) -> Map<Int, Patch> {
+pub fn undone(edit selection: Selection<Int>) -> Map<Int, Patch> {
   selection.undo() else panic("there's nothing to undo")
 }
 
-fn redone(edit selection: Selection<Int>) -> Map<Int, Patch> {
+pub fn redone(edit selection: Selection<Int>) -> Map<Int, Patch> {
   selection.redo() else panic("there's nothing to redo")
 }
 
-fn holds(selection: Selection<Int>) -> Text { edited(selection, []) }
+pub fn holds(selection: Selection<Int>) -> Text { edited(selection, []) }
 
-fn select(edit selection: Selection<Int>, id: Int, source: Str, at: [Text], rule: Rule) {
+pub fn select(edit selection: Selection<Int>, id: Int, source: Str, at: [Text], rule: Rule) {
   selection.select(id, Value.parse(source), [Limit { at, rule }])
 }
 
 // Returns the message of the refusal, having checked that nothing changed.
-fn refusal(before: Selection<Int>, is_redo: Bool = false) -> Text {
+pub fn refusal(before: Selection<Int>, is_redo: Bool = false) -> Text {
   var after = before
   _ = (if is_redo { after.redo() } else { after.undo() }) catch refused {
     expect holds(after) == holds(before)
