@@ -273,7 +273,7 @@ fn Selection.remember(edit self, drafts: Map<Id, editing.Draft>, gesture: Str?) 
     if draft.patch.is_empty() { continue }
     item = @items[id]
     if edit step.get(id) is some(revision) {
-      revision.join(draft.patch, item.value, item.limits, @lists)
+      revision.join(draft, item.value, item.limits, @lists)
     } else {
       step[id] = revision_of(draft.patch, item.value, item.limits, @lists)
     }

@@ -2,6 +2,7 @@
 import ./edits { Draft, Problem, Reason, broken_limits, lists_broken_limits, names, stands_in }
 import ./faults { Faults, faults_of }
 import ./inverse { inverse_of }
+import ./join { joined }
 import ./limits { Limit }
 import ./patch { Patch, replay, replayed }
 import ./paths { KeyedList, find_bad_keys, has_bad_list, is_well_keyed }
@@ -74,11 +75,11 @@ pub fn revision_of(patch: Patch, before: Value, limits: [Limit], lists: [KeyedLi
   }
 }
 
-// Adds a later batch of the same gesture, for which the arguments are those of `revision_of`.
-pub fn Revision.join(edit self, patch: Patch, before: Value, limits: [Limit], lists: [KeyedList]) {
-  @patch.changes.extend(patch.changes)
-  @inverse.changes = inverse_of(patch, before).changes + @inverse.changes
-  @faults.add_later(faults_of(before, patch, limits, lists))
+// Adds a later batch of the same gesture, which made this draft from `before`.
+pub fn Revision.join(edit self, draft: Draft, before: Value, limits: [Limit], lists: [KeyedList]) {
+  @patch = joined(@patch, draft.patch, draft.value)
+  @inverse.changes = inverse_of(draft.patch, before).changes + @inverse.changes
+  @faults.add_later(faults_of(before, draft.patch, limits, lists))
 }
 
 pub fn Revision.patch_to(self, direction: Direction) -> read Patch {

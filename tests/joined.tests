@@ -1,0 +1,76 @@
+// What the patches of a joined step hold, and what they do to an original that has changed.
+import multiedit { Edit, Number, Patch, Value }
+import ./helpers { patched, selected }
+import ./undo { nudge, redone, undone }
+
+data Joined { undo: Patch, redo: Patch }
+
+// Makes each edit in a batch of its own, under one name. Checks that undo and redo are exact.
+fn joined(source: Str, edits: [Edit]) -> Joined {
+  var selection = selected([source])
+  for wanted in edits { _ = selection.apply([wanted], gesture: "drag") }
+  after = copy selection.value(0)
+  undo = undone(edit selection)[0]
+  expect selection.value(0) == Value.parse(source) and not selection.can_undo()
+  redo = redone(edit selection)[0]
+  expect selection.value(0) == after
+  Joined { undo, redo }
+}
+
+fn set(path: [Text], source: Str) -> Edit { :set(path, Value.parse(source)) }
+
+fn add_tag(tag: Text) -> Edit { :add(["tags"], :text(tag)) }
+
+fn remove_tag(tag: Text) -> Edit { :remove(["tags", tag]) }
+
+fn add_effect(source: Str) -> Edit { :add(["effects"], Value.parse(source)) }
+
+fn repeated(edits: [Edit], count: Size) -> List<Edit> { List.filled(count, copy edits).join([]) }
+
+test "a thousand nudges of two fields are two changes" {
+  var selection = selected([`{"x":0,"y":0}`])
+  for _ in 0..1000 {
+    _ = selection.apply([nudge("x", 1), nudge("y", 2)], gesture: "drag")
+  }
+
+  _ = undone(edit selection)
+  expect redone(edit selection)[0].changes.size == 2
+  expect selection.value(0)?.text() == `{"x":1000,"y":2000}`
+}
+
+test "a record that's set, and a field inside it, are one change in any order" {
+  inner = Edit.nudge(["s", "w"], Number(1))
+  whole = set(["s"], `{"w":5}`)
+  edits = each([inner, whole], [whole, inner])
+  step = joined(`{"s":{"w":1,"c":1}}`, repeated(edits, 5))
+  expect step.redo.changes.size == 1
+}
+
+test "a field that's removed and put again and again is one change" {
+  step = joined(`{"x":0}`, repeated([:remove(["x"]), :put(["x"], Value.of(1))], 5))
+  expect step.redo.changes.size == 1
+}
+
+test "redo adds an entry as an add, so one that the original has gained stays, and is edited" {
+  blur = Edit.nudge(["effects", "glow", "blur"], Number(1))
+  step = joined("\{}", [add_effect(`{"id":"glow","blur":0}`)] + repeated([blur], 5))
+  expect step.redo.changes.size == 2
+  expect patched(step.redo, `{"effects":[{"id":"glow","blur":9,"on":true}]}`)
+    == `{"effects":[{"id":"glow","blur":5,"on":true}]}`
+}
+
+test "entries keep the order that they were added in, though one is set later" {
+  step = joined(`{"effects":[]}`, [
+    :put(["effects", "a"], Value.parse(`{"id":"a"}`)),
+    add_effect(`{"id":"b"}`),
+    add_effect(`{"id":"c"}`),
+    set(["effects", "b"], `{"id":"b","on":true}`),
+    set(["effects", "a"], `{"id":"a","on":true}`),
+  ])
+  expect step.redo.changes.size == 4
+}
+
+test "redo makes a list whose first entry was removed again" {
+  step = joined(each("\{}", `{"tags":null}`), [add_tag("a"), add_tag("b"), remove_tag("a")])
+  expect patched(step.redo, `{"tags":["x"]}`) == `{"tags":["x","b"]}`
+}
