@@ -77,8 +77,7 @@ pub fn revision_of(patch: Patch, before: Value, limits: [Limit], lists: [KeyedLi
 
 // Adds a later batch of the same gesture, which made this draft from `before`.
 pub fn Revision.join(edit self, draft: Draft, before: Value, limits: [Limit], lists: [KeyedList]) {
-  @patch = joined(@patch, draft.patch, draft.value)
-  @inverse.changes = inverse_of(draft.patch, before).changes + @inverse.changes
+  (@patch, @inverse) = joined(@patch, @inverse, draft.patch, before, draft.value)
   @faults.add_later(faults_of(before, draft.patch, limits, lists))
 }
 

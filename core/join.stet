@@ -1,50 +1,80 @@
 // Joins a batch to the step that its gesture has made so far. The step ends up with what one batch
 // would have needed, so it doesn't grow when a field is written again.
-import ./patch { Action, Change, Patch }
-import ./paths { Step, child }
+import ./patch { Action, Change, Patch, Vacancy, write }
+import ./paths { Step, child, members }
 import ./value { Value }
 
-// `batch` is the patch that left the item as `after`.
-pub fn joined(patch: Patch, batch: Patch, after: Value) -> Patch {
-  changes = patch.changes + batch.changes
+// `patch` and `inverse` are the step's, and `batch` is the patch that turned `before` into `after`.
+// Returns the step's new patch and inverse.
+pub fn joined(
+  patch: Patch,
+  inverse: Patch,
+  batch: Patch,
+  before: Value,
+  after: Value,
+) -> (Patch, Patch) {
+  changes = inverse.changes + patch.changes + batch.changes
+  patch_start = inverse.changes.size
   root = Spot {
     changes,
-    batch_start: patch.changes.size,
-    group: List.filled_by(changes.size, at => at),
+    batch_start: patch_start + patch.changes.size,
+    back: List.filled_by(patch_start, at => at),
+    group: List.filled_by(changes.size - patch_start, at => patch_start + at),
+    before,
     after,
   }
 
-  var sent = List<Action?>.filled(changes.size, none)
-  root.shorten(edit sent)
-
-  var short = Patch {}
-  for at, action in take sent {
-    if action is some(kept) {
-      short.changes.push(Change { steps: changes[at].steps, action: kept })
-    }
+  var out = Output { sent: List.filled(changes.size, none) }
+  if root.is_written_whole() {
+    root.shorten(edit out.sent)
+    root.give_back(root.old_value() else panic("an item can't be added"), edit out)
+  } else {
+    root.join_inside(edit out)
   }
 
-  short
+  var forward = List<(Int, Action)>()
+  for at, action in take out.sent {
+    if take action is some(kept) { forward.push((at, kept)) }
+  }
+
+  (patch_at(changes, forward), patch_at(changes, out.inverse))
+}
+
+// The new patches. Each action is to be at the path of the change whose position it has.
+data Output { sent: List<Action?>, inverse: List<(Int, Action)> = [] }
+
+fn patch_at(changes: [Change], take actions: List<(Int, Action)>) -> Patch {
+  var patch = Patch {}
+  for (at, action) in take actions {
+    patch.changes.push(Change { steps: changes[at].steps, action })
+  }
+
+  patch
 }
 
 // A field or an entry that some changes are at or inside.
 data Spot {
-  // The step's changes, and then the batch's.
+  // The step's inverse, then its patch, and then the batch's.
   changes: [Change],
   batch_start: Int,
   // The size of its path.
   depth: Size = 0,
-  // The positions of the changes at or inside it, in order.
+  // The positions of the changes at or inside it, in order. `back` has those of the inverse.
+  back: List<Int>,
   group: List<Int>,
-  // This is only looked up if the batch touches the spot.
+  // What it held before and after the batch. These are only looked up if the batch touches it.
+  before: read Value? = none,
   after: read Value? = none,
 }
 
+// The step that leads to it.
+fn Spot.step(self) -> read Step { @changes[@group[0]].steps[@depth - 1] }
+
 fn Spot.is_touched(self) -> Bool { @group.last() is some(at) and at >= @batch_start }
 
-fn Spot.is_entry(self) -> Bool {
-  @depth > 0 and @changes[@group[0]].steps[@depth - 1].key is not none
-}
+fn Spot.is_entry(self) -> Bool { @depth > 0 and @step().key is not none }
+
+fn Spot.is_written_whole(self) -> Bool { @group.any(at => @own_action(at) is not none) }
 
 // A change's action, if it's at this spot and not inside it.
 fn Spot.own_action(self, at: Int) -> read Action? {
@@ -64,19 +94,34 @@ fn Spot.live(self) -> List<Int> {
   @group.filter(at => at > removal)
 }
 
-// Its fields or entries that have changes, all of which have to be inside it. Making a list isn't a
-// change to the entry that it names.
+// Its fields or entries that have changes, all of which have to be inside it.
 fn Spot.members(self) -> List<Spot> {
-  writes = @group.filter(at => @member_action(at) is not some(:make_list))
-  writes.group_by(at => @changes[at].steps[@depth].name[..]).map((_, group) => {
-    var member = Spot { changes: @changes, batch_start: @batch_start, depth: @depth + 1, group }
+  var backs = @by_name(@back)
+  @by_name(@group).map((name, group) => {
+    back = backs.swap_remove(name) else []
+    var member = Spot {
+      changes: @changes,
+      batch_start: @batch_start,
+      depth: @depth + 1,
+      back,
+      group,
+    }
+
     if member.is_touched() {
       step = @changes[group[group.size - 1]].steps[@depth]
+      member.before = child_of(@before, step)
       member.after = child_of(@after, step)
     }
 
     member
   })
+}
+
+// Making or unmaking a list isn't a change to the entry that it names, so it's left out.
+fn Spot.by_name(self, positions: [Int]) -> Map<Str, List<Int>> {
+  positions
+    .filter(at => @member_action(at) is not some(:make_list | :unmake_list(_)))
+    .group_by(at => @changes[at].steps[@depth].name[..])
 }
 
 fn child_of(parent: read Value?, step: Step) -> read Value? {
@@ -109,7 +154,7 @@ fn Spot.shorten(self, edit sent: List<Action?>) {
     return
   }
 
-  inside = Spot { ..self, group: live.filter(at => @own_action(at) is none) }
+  inside = Spot { ..self, back: [], group: live.filter(at => @own_action(at) is none) }
 
   // allow(may-not-terminate): each level uses up one step of the changes' paths.
   for member in inside.members() { member.shorten(edit sent) }
@@ -123,4 +168,148 @@ fn Spot.keep_made_list(self, edit sent: List<Action?>) -> Int? {
   if sent[maker] is not none { return none }
   sent[maker] = :make_list
   maker
+}
+
+// Joins the changes inside a record or a list that the step doesn't replace.
+fn Spot.join_inside(self, edit out: Output) {
+  if not @is_touched() {
+    @shorten(edit out.sent)
+    for at in @back { out.inverse.push((at, @changes[at].action)) }
+    return
+  }
+
+  var added = List<Spot>(), displaced = Map<Text, Displaced>()
+  for member in take @members() {
+    if not member.is_written_whole() {
+      // allow(may-not-terminate): each level uses up one step of the changes' paths.
+      member.join_inside(edit out)
+      continue
+    }
+
+    member.shorten(edit out.sent)
+    match member.old_value() {
+      none => added.push(member)
+      some(was)
+        if member.is_entry()
+          and member.removal() is some(removal) => displaced[copy member.step().name] = Displaced {
+            entry: member,
+            was,
+            removal,
+          }
+      some(was) => member.give_back(was, edit out)
+    }
+  }
+
+  if not displaced.is_empty() { put_back(displaced, @old_order(added), edit out) }
+  @take_away(added, edit out)
+}
+
+// What it held before the step, if the step writes it whole.
+fn Spot.old_value(self) -> Value? {
+  if @back.last() is some(last) and @own_action(last) is some(action) {
+    return if action is :put(was) | :restore(was, _) { was } else { none }
+  }
+
+  // Until now, the step wrote only inside it. It's put in a record so that a list can be unmade.
+  var fields = Map<Text, Value>()
+  fields[""] = try @before
+  var holder = Value.record(fields)
+  for at in @back {
+    Change { steps, action } = @changes[at]
+
+    // If this doesn't fit, someone else has taken away what it would have gone back into.
+    write(edit holder, [Step { name: "" }] + steps[@depth..], action) catch _ {}
+  }
+
+  child(holder, Step { name: "" })
+}
+
+// Has undo give a field or an entry its old value, where it stands.
+fn Spot.give_back(self, take was: Value, edit out: Output) {
+  own = @group.first_where(at => @own_action(at) is not none) else panic("it's written whole")
+  out.inverse.push((own, :put(was)))
+}
+
+// Has undo remove the members that the step added, and the list if the step made that. It comes
+// last, since the list has to be there for any entry that's restored.
+fn Spot.take_away(self, added: [Spot], edit out: Output) {
+  vacancy = @vacancy()
+  for member in added {
+    // Removing what the step added only takes that back.
+    if member.removal() is some(at) and out.sent[at] is some(:remove) { out.sent[at] = none }
+    first = member.group.first_where(at => out.sent[at] is not none) else continue
+    out.inverse.push((first, if vacancy is some(was) { :withdraw(was) } else { :remove }))
+  }
+
+  if @keep_made_list(edit out.sent) is some(maker) {
+    out.inverse.push((maker, :unmake_list(vacancy else panic("the step made the list"))))
+  }
+}
+
+// What was there before the step, if it made this list.
+fn Spot.vacancy(self) -> Vacancy? {
+  for at in @back {
+    if @member_action(at) is some(:withdraw(was) | :unmake_list(was)) { return was }
+  }
+
+  match @before {
+    none => :missing
+    some(:null) => :null
+    some(_) => none
+  }
+}
+
+// An entry that the step removed or moved.
+data Displaced { entry: Spot, was: Value, removal: Int }
+
+// Has undo restore them as `inverse_of` does, so that the old order is held just once.
+fn put_back(displaced: Map<Text, Displaced>, order: [Text], edit out: Output) {
+  for _, each_one in displaced {
+    if not each_one.entry.live().is_empty() { out.inverse.push((each_one.removal, :remove)) }
+  }
+
+  var start = 0
+  for position, name in order {
+    Displaced { was, removal, .. } = displaced.get(name) else continue
+    out.inverse.push((removal, :restore(was, order[start..position])))
+    start = position
+  }
+}
+
+// The keys that this list had before the step, at least as far as the last that was displaced.
+fn Spot.old_order(self, added: [Spot]) -> List<Text> {
+  var known = Set<Text>(), moved = Set<Text>()
+  for at in @back {
+    name = @changes[at].steps[@depth].name
+    if @member_action(at) is some(:remove) { moved.add(name) }
+    if @member_action(at) is some(:restore(_, ahead)) { known.extend(ahead + [name]) }
+  }
+
+  var order = known.keys()
+  if @group.last_where(at => @member_action(at) is some(:remove)) is some(removal)
+      and removal >= @batch_start {
+    list = @before else panic("the batch removed one of its entries")
+    names = members(list, @changes[removal].steps[@depth].key).map(entry => entry.name)
+    order = merged(names.filter(name => not moved.has(name)), order)
+  }
+
+  new_names = Set.of(added.map(entry => entry.step().name[..]))
+  order.filter(name => not new_names.has(name))
+}
+
+// Adds each of the earlier names that's missing, just after the one that was ahead of it.
+fn merged(names: [Text], earlier: [Text]) -> List<Text> {
+  // The first group is of those that go ahead of all.
+  var groups: List<List<Text>> = [[]], places = Map<Str, Int>()
+  for name in names {
+    places[name] = groups.size
+    groups.push([name])
+  }
+
+  var place = 0
+  for name in earlier {
+    if places.get(name) is some(at) { place = at } else { groups[place].push(name) }
+  }
+
+  groups.join([])
 }

@@ -1,5 +1,5 @@
 // What the patches of a joined step hold, and what they do to an original that has changed.
-import multiedit { Edit, Number, Patch, Value }
+import multiedit { Action, Edit, Number, Patch, Value }
 import ./helpers { patched, selected }
 import ./undo { nudge, redone, undone }
 
@@ -33,7 +33,7 @@ test "a thousand nudges of two fields are two changes" {
     _ = selection.apply([nudge("x", 1), nudge("y", 2)], gesture: "drag")
   }
 
-  _ = undone(edit selection)
+  expect undone(edit selection)[0].changes.size == 2
   expect redone(edit selection)[0].changes.size == 2
   expect selection.value(0)?.text() == `{"x":1000,"y":2000}`
 }
@@ -43,18 +43,18 @@ test "a record that's set, and a field inside it, are one change in any order" {
   whole = set(["s"], `{"w":5}`)
   edits = each([inner, whole], [whole, inner])
   step = joined(`{"s":{"w":1,"c":1}}`, repeated(edits, 5))
-  expect step.redo.changes.size == 1
+  expect step.redo.changes.size == 1 and step.undo.changes.size == 1
 }
 
 test "a field that's removed and put again and again is one change" {
   step = joined(`{"x":0}`, repeated([:remove(["x"]), :put(["x"], Value.of(1))], 5))
-  expect step.redo.changes.size == 1
+  expect step.redo.changes.size == 1 and step.undo.changes.size == 1
 }
 
 test "redo adds an entry as an add, so one that the original has gained stays, and is edited" {
   blur = Edit.nudge(["effects", "glow", "blur"], Number(1))
   step = joined("\{}", [add_effect(`{"id":"glow","blur":0}`)] + repeated([blur], 5))
-  expect step.redo.changes.size == 2
+  expect step.redo.changes.size == 2 and step.undo.changes.size == 1
   expect patched(step.redo, `{"effects":[{"id":"glow","blur":9,"on":true}]}`)
     == `{"effects":[{"id":"glow","blur":5,"on":true}]}`
 }
@@ -73,4 +73,50 @@ test "entries keep the order that they were added in, though one is set later" {
 test "redo makes a list whose first entry was removed again" {
   step = joined(each("\{}", `{"tags":null}`), [add_tag("a"), add_tag("b"), remove_tag("a")])
   expect patched(step.redo, `{"tags":["x"]}`) == `{"tags":["x","b"]}`
+}
+
+test "undo takes away a list that the gesture made, unless it has other entries by then" {
+  source = each("\{}", `{"tags":null}`)
+  removed = each([], ["a"], ["b"], ["a", "b"]).map(tag => remove_tag(tag))
+  step = joined(source, [add_tag("a"), add_tag("b")] + removed)
+  expect patched(step.undo, `{"tags":["x"]}`) == `{"tags":["x"]}`
+  expect patched(step.undo, source) == source
+}
+
+test "a list that the gesture made and then set goes whole" {
+  source = each("\{}", `{"tags":null}`)
+  step = joined(source, [add_tag("a"), set(["tags"], `["b"]`)])
+  expect patched(step.undo, `{"tags":["b","x"]}`) == source
+}
+
+test "a list's old order is held once, however many batches removed its entries" {
+  names = each(["e", "c"], ["c", "e"])
+  step = joined(`{"tags":["a","b","c","d","e","f"]}`, names.map(tag => remove_tag(tag)))
+  expect step.undo.changes.map(change => change.action)
+    == [Action.restore(:text("c"), ["a", "b"]), :restore(:text("e"), ["c", "d"])]
+}
+
+test "an entry that's edited, removed and added again gets its old place and value" {
+  source = `{"effects":[{"id":"a","blur":4},{"id":"b"}]}`
+  step = joined(source, [
+    :nudge(["effects", "a", "blur"], Number(1)),
+    :remove(["effects", "a"]),
+    add_effect(`{"id":"a"}`),
+  ])
+  expect patched(step.undo, `{"effects":[{"id":"b"},{"id":"a","blur":9}]}`) == source
+}
+
+test "adding an entry, removing it and adding it again is just an add" {
+  glow = add_effect(`{"id":"glow"}`)
+  step = joined(`{"effects":[]}`, repeated([glow, :remove(["effects", "glow"])], 5) + [glow])
+  theirs = `{"effects":[{"id":"glow","blur":9}]}`
+  expect step.redo.changes.size == 1 and patched(step.redo, theirs) == theirs
+}
+
+test "a field that the gesture added goes, though a later batch removed it and brought it back" {
+  var selection = selected(["\{}"])
+  _ = selection.apply([:put(["tags"], Value.of(1))], gesture: "drag")
+  _ = selection.apply([:remove(["tags"]), add_tag("a")], gesture: "drag")
+  expect patched(undone(edit selection)[0], `{"tags":["a"]}`) == "\{}"
+  expect patched(redone(edit selection)[0], "\{}") == `{"tags":["a"]}`
 }
