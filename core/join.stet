@@ -1,8 +1,9 @@
 // Joins a batch to the step that its gesture has made so far. The step ends up with what one batch
 // would have needed, so it doesn't grow when a field is written again.
+import ./net { unmoved_entries }
 import ./patch { Action, Change, Patch, Vacancy, write }
 import ./paths { Step, child, members }
-import ./value { Value }
+import ./value { Value, same_field }
 
 // `patch` and `inverse` are the step's, and `batch` is the patch that turned `before` into `after`.
 // Returns the step's new patch and inverse.
@@ -200,7 +201,12 @@ fn Spot.join_inside(self, edit out: Output) {
     }
   }
 
-  if not displaced.is_empty() { put_back(displaced, @old_order(added), edit out) }
+  if not displaced.is_empty() {
+    order = @old_order(added)
+    @settle_unmoved(edit displaced, order, edit out)
+    put_back(displaced, order, edit out)
+  }
+
   @take_away(added, edit out)
 }
 
@@ -224,8 +230,14 @@ fn Spot.old_value(self) -> Value? {
   child(holder, Step { name: "" })
 }
 
-// Has undo give a field or an entry its old value, where it stands.
+// Has undo give a field or an entry its old value, where it stands. If it has that again, the
+// step's changes cancel out, and would only overwrite whatever the original has there by then.
 fn Spot.give_back(self, take was: Value, edit out: Output) {
+  if same_field(was, @after) {
+    for at in @group { out.sent[at] = none }
+    return
+  }
+
   own = @group.first_where(at => @own_action(at) is not none) else panic("it's written whole")
   out.inverse.push((own, :put(was)))
 }
@@ -262,10 +274,35 @@ fn Spot.vacancy(self) -> Vacancy? {
 // An entry that the step removed or moved.
 data Displaced { entry: Spot, was: Value, removal: Int }
 
+fn Displaced.is_back(self) -> Bool { not @entry.live().is_empty() }
+
+// Takes out those that are back in their old places. They've only been replaced, if that.
+fn Spot.settle_unmoved(
+  self,
+  edit displaced: Map<Text, Displaced>,
+  order: [Text],
+  edit out: Output,
+) {
+  returned = displaced.filter_map((name, own) => if own.is_back() { copy name } else { none })
+  key = displaced[returned.first() else return].entry.step().key else panic("it's an entry")
+  now = Map.of(
+    members(@after else panic("the list is there"), key),
+    entry => (entry.name, entry.value),
+  )
+  old_list = Value.list(order.filter_map(name => displaced.get(name)?.was else now.get(name)))
+  unmoved = unmoved_entries(old_list, @after, key)
+  for name in returned.filter(name => unmoved.has(name)) {
+    Displaced { entry, was, removal } = displaced.swap_remove(name) else panic("it's displaced")
+    for at in entry.group { out.sent[at] = none }
+    out.sent[removal] = :put(now[name])
+    Spot { ..entry, after: now[name] }.give_back(was, edit out)
+  }
+}
+
 // Has undo restore them as `inverse_of` does, so that the old order is held just once.
 fn put_back(displaced: Map<Text, Displaced>, order: [Text], edit out: Output) {
-  for _, each_one in displaced {
-    if not each_one.entry.live().is_empty() { out.inverse.push((each_one.removal, :remove)) }
+  for _, own in displaced {
+    if own.is_back() { out.inverse.push((own.removal, :remove)) }
   }
 
   var start = 0

@@ -290,7 +290,7 @@ fn member(parent: read Value?, step: Step) -> read Value? {
 
 // Entries only join a list at its end, so those that haven't moved are a run at its start that's in
 // the old order. This returns their names, as far as the last whose value is as it was too.
-fn unmoved_entries(before: read Value?, after: read Value?, key: ListKey) -> Set<Text> {
+pub fn unmoved_entries(before: read Value?, after: read Value?, key: ListKey) -> Set<Text> {
   claim is_unmoved(result, before, after, key)
 
   (some(old_list), some(new_list)) = (before, after) else return Set()

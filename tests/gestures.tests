@@ -127,6 +127,18 @@ test "a joined step counts once toward the number kept" {
   expect undone_xs(selection) == xs
 }
 
+test "a drag that ends where it began is still a step, and writes nothing" {
+  var selection = selected([`{"x":0}`])
+  drag(edit selection, none, 1)
+  for amount in [2, -2] { drag(edit selection, "a", amount) }
+  expect undone_xs(selection) == "1 0"
+
+  drag(edit selection, "a", -1)
+  expect undone_xs(selection) == "1 0"
+  drag(edit selection, "a", 1)
+  expect undone(edit selection)[0].is_empty() and redone(edit selection)[0].is_empty()
+}
+
 test "a gesture that mends values can be undone, whichever of its batches met each" {
   source = `{"x":60,"y":70}`
   var selection = selected([])

@@ -120,3 +120,35 @@ test "a field that the gesture added goes, though a later batch removed it and b
   expect patched(undone(edit selection)[0], `{"tags":["a"]}`) == "\{}"
   expect patched(redone(edit selection)[0], "\{}") == `{"tags":["a"]}`
 }
+
+test "a field that's dragged back to where it began keeps someone else's change" {
+  step = joined(`{"x":0,"y":0}`, [nudge("x", 1), nudge("y", 1), nudge("x", -1)])
+  expect patched(step.undo, `{"x":7,"y":1}`) == `{"x":7,"y":0}`
+  expect patched(step.redo, `{"x":7,"y":0}`) == `{"x":7,"y":1}`
+}
+
+test "batches that cancel out leave empty patches" {
+  source = `{"s":{"w":1},"tags":["a","b","c"]}`
+  edits: List<Edit> = each(
+    [:put(["x"], :null), :remove(["x"])],
+    [:remove(["s"]), :put(["s"], Value.parse(`{"w":1}`))],
+    [:nudge(["s", "w"], Number(1)), set(["s"], `{"w":1}`)],
+    [set([], `{"s":{"w":2},"tags":["a","b","c"]}`), :nudge(["s", "w"], Number(-1))],
+    [add_tag("d"), remove_tag("d")],
+    [remove_tag("c"), add_tag("c")],
+    [remove_tag("b"), add_tag("b"), remove_tag("c"), add_tag("c")],
+  )
+  step = joined(source, edits)
+  expect step.undo.is_empty() and step.redo.is_empty()
+}
+
+test "an entry that comes back ahead of one that's as it was is replaced where it stood" {
+  step = joined(`{"effects":[{"id":"a"},{"id":"b"}]}`, [
+    :remove(["effects", "a"]),
+    :remove(["effects", "b"]),
+    add_effect(`{"id":"a","on":true}`),
+    add_effect(`{"id":"b"}`),
+  ])
+  expect patched(step.redo, `{"effects":[{"id":"b","blur":9},{"id":"a"},{"id":"x"}]}`)
+    == `{"effects":[{"id":"b","blur":9},{"id":"a","on":true},{"id":"x"}]}`
+}
