@@ -16,7 +16,7 @@ pub fn joined(
 ) -> (Patch, Patch) {
   changes = inverse.changes + patch.changes + batch.changes
   patch_start = inverse.changes.size
-  root = Spot {
+  var root = Spot {
     changes,
     batch_start: patch_start + patch.changes.size,
     back: List.filled_by(patch_start, at => at),
@@ -25,6 +25,7 @@ pub fn joined(
     after,
   }
 
+  root.forget_outdated()
   var out = Output { sent: List.filled(changes.size, none) }
   if root.is_written_whole() {
     root.shorten(edit out.sent)
@@ -112,6 +113,7 @@ fn Spot.members(self) -> List<Spot> {
       step = @changes[group[group.size - 1]].steps[@depth]
       member.before = child_of(@before, step)
       member.after = child_of(@after, step)
+      member.forget_outdated()
     }
 
     member
@@ -123,6 +125,25 @@ fn Spot.by_name(self, positions: [Int]) -> Map<Str, List<Int>> {
   positions
     .filter(at => @member_action(at) is not some(:make_list | :unmake_list(_)))
     .group_by(at => @changes[at].steps[@depth].name[..])
+}
+
+// The item may have been selected again since the step's last batch. If someone else has undone
+// what the step did here, the new batch didn't follow on from it, and no value would fit the two in
+// turn.
+fn Spot.forget_outdated(edit self) {
+  latest = @group.last_where(at => at < @batch_start) else return
+  is_regained = @is_entry() and @before is not none and @own_action(latest) is some(:remove)
+  @back = @back.filter(at => not is_regained and not @has_lost(at))
+  @group = @group.filter(at => at >= @batch_start or (not is_regained and not @has_lost(at)))
+}
+
+// Whether the batch found no sign of the entry that a change added, or of the record or list that
+// it wrote inside.
+fn Spot.has_lost(self, at: Int) -> Bool {
+  match @own_action(at) {
+    some(action) => action is :append(_) | :add(_) and @before is none
+    none => @before?.kind() != if @changes[at].steps[@depth].key is none { :record } else { :list }
+  }
 }
 
 fn child_of(parent: read Value?, step: Step) -> read Value? {
