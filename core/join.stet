@@ -3,7 +3,7 @@
 import ./net { unmoved_entries }
 import ./patch { Action, Change, Patch, Vacancy, write }
 import ./paths { Step, child, members }
-import ./value { Value, same_field }
+import ./value { Value, same, same_field }
 
 // `patch` and `inverse` are the step's, and `batch` is the patch that turned `before` into `after`.
 // Returns the step's new patch and inverse.
@@ -28,8 +28,9 @@ pub fn joined(
   root.forget_outdated()
   var out = Output { sent: List.filled(changes.size, none) }
   if root.is_written_whole() {
-    root.shorten(edit out.sent)
-    root.give_back(root.old_value() else panic("an item can't be added"), edit out)
+    was = root.old_value() else panic("an item can't be added")
+    root.shorten(was, edit out.sent)
+    root.give_back(was, edit out)
   } else {
     root.join_inside(edit out)
   }
@@ -152,19 +153,34 @@ fn child_of(parent: read Value?, step: Step) -> read Value? {
   child(try parent, step)
 }
 
+fn Spot.keep(self, edit sent: List<Action?>) {
+  for at in @group { sent[at] = @changes[at].action }
+}
+
 // Chooses what each of this spot's changes sends in the joined patch, if anything. Each stays at
-// its position, since that decides the order of the entries that are added.
-fn Spot.shorten(self, edit sent: List<Action?>) {
-  if not @is_touched() {
-    for at in @group { sent[at] = @changes[at].action }
+// its position, since that decides the order of the entries that are added. `was` is what the spot
+// held before the step, or else what it came with, inside an entry that the step added.
+fn Spot.shorten(self, was: read Value?, edit sent: List<Action?>) {
+  if not @is_touched() { return @keep(edit sent) }
+
+  // Batches that cancel out would only overwrite whatever the original has there by then.
+  removal = @removal()
+  is_displaced = @is_entry() and removal is not none and was is not none
+  if @group[0] < @batch_start
+      and @is_written_whole()
+      and not is_displaced
+      and same_field(was, @after) {
     return
   }
 
-  // What's brought back as a record's field needs no removal, since it has no place to move from.
-  removal = @removal()
+  // Removing what the step added only takes that back, and a record's field has no place to lose.
   if removal is some(at) {
-    sent[at] = if @after is some(now) and not @is_entry() { :put(now) } else { :remove }
-    if @after is none or not @is_entry() { return }
+    if is_displaced or (was is not none and @after is none) { sent[at] = :remove }
+    now = @after else return
+    if not @is_entry() {
+      sent[at] = :put(now)
+      return
+    }
   }
 
   // An add stays an add, with its later edits apart, since the original may have gained that key.
@@ -176,10 +192,22 @@ fn Spot.shorten(self, edit sent: List<Action?>) {
     return
   }
 
-  inside = Spot { ..self, back: [], group: live.filter(at => @own_action(at) is none) }
+  var start = was
+  if (was is none or is_displaced)
+      and own.first() is some(first)
+      and @changes[first].action is :append(entry) | :add(entry) {
+    start = entry
+  }
 
-  // allow(may-not-terminate): each level uses up one step of the changes' paths.
-  for member in inside.members() { member.shorten(edit sent) }
+  inside = Spot { ..self, back: [], group: live.filter(at => @own_action(at) is none) }
+  for member in inside.members() {
+    // allow(may-not-terminate): each level uses up one step of the changes' paths.
+    member.shorten(
+      if member.is_touched() { child_of(start, member.step()) } else { none },
+      edit sent,
+    )
+  }
+
   _ = inside.keep_made_list(edit sent)
 }
 
@@ -195,7 +223,7 @@ fn Spot.keep_made_list(self, edit sent: List<Action?>) -> Int? {
 // Joins the changes inside a record or a list that the step doesn't replace.
 fn Spot.join_inside(self, edit out: Output) {
   if not @is_touched() {
-    @shorten(edit out.sent)
+    @keep(edit out.sent)
     for at in @back { out.inverse.push((at, @changes[at].action)) }
     return
   }
@@ -208,8 +236,9 @@ fn Spot.join_inside(self, edit out: Output) {
       continue
     }
 
-    member.shorten(edit out.sent)
-    match member.old_value() {
+    old_value = member.old_value()
+    member.shorten(old_value, edit out.sent)
+    match take old_value {
       none => added.push(member)
       some(was)
         if member.is_entry()
@@ -251,16 +280,14 @@ fn Spot.old_value(self) -> Value? {
   child(holder, Step { name: "" })
 }
 
-// Has undo give a field or an entry its old value, where it stands. If it has that again, the
-// step's changes cancel out, and would only overwrite whatever the original has there by then.
-fn Spot.give_back(self, take was: Value, edit out: Output) {
-  if same_field(was, @after) {
-    for at in @group { out.sent[at] = none }
-    return
-  }
+// The position of a change at this spot that the joined patch sends, unless they all cancel out.
+fn Spot.sent_at(self, out: Output) -> Int? {
+  @group.first_where(at => @own_action(at) is not none and out.sent[at] is not none)
+}
 
-  own = @group.first_where(at => @own_action(at) is not none) else panic("it's written whole")
-  out.inverse.push((own, :put(was)))
+// Has undo give a field or an entry its old value, where it stands.
+fn Spot.give_back(self, take was: Value, edit out: Output) {
+  if @sent_at(out) is some(at) { out.inverse.push((at, :put(was))) }
 }
 
 // Has undo remove the members that the step added, and the list if the step made that. It comes
@@ -268,10 +295,8 @@ fn Spot.give_back(self, take was: Value, edit out: Output) {
 fn Spot.take_away(self, added: [Spot], edit out: Output) {
   vacancy = @vacancy()
   for member in added {
-    // Removing what the step added only takes that back.
-    if member.removal() is some(at) and out.sent[at] is some(:remove) { out.sent[at] = none }
-    first = member.group.first_where(at => out.sent[at] is not none) else continue
-    out.inverse.push((first, if vacancy is some(was) { :withdraw(was) } else { :remove }))
+    at = member.sent_at(out) else continue
+    out.inverse.push((at, if vacancy is some(was) { :withdraw(was) } else { :remove }))
   }
 
   if @keep_made_list(edit out.sent) is some(maker) {
@@ -315,8 +340,8 @@ fn Spot.settle_unmoved(
   for name in returned.filter(name => unmoved.has(name)) {
     Displaced { entry, was, removal } = displaced.swap_remove(name) else panic("it's displaced")
     for at in entry.group { out.sent[at] = none }
-    out.sent[removal] = :put(now[name])
-    Spot { ..entry, after: now[name] }.give_back(was, edit out)
+    if not same(was, now[name]) { out.sent[removal] = :put(now[name]) }
+    entry.give_back(was, edit out)
   }
 }
 

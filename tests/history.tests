@@ -23,17 +23,23 @@ type Session {
   selected: Set<Int> = Set(),
   done: List<Step> = [],
   undone: List<Step> = [],
+  has_gestures: Bool,
+  // The name of the latest step, while a batch may join it.
+  gesture: Text? = none,
+  // Whether someone else has changed one of that step's items, or its limits. A `Past` can't show
+  // that, so the next batch that changes something gets another name. meanwhile.tests covers it.
+  is_interrupted: Bool = false,
   // What has come up so far, to show that the draws reach every rule.
   seen: Set<Text> = Set(),
 }
 
-fn started(seed: u32) -> Session {
+fn started(seed: u32, has_gestures: Bool = false) -> Session {
   var dice = Dice(seed)
   is_any_shape = dice.below(2) == 0
   plain = if is_any_shape { Plain { lists: dice.lists() } } else { model }
   capacity = dice.pick([0, 1, 2, 100, 100, 100])
   selection = Selection<Int>.new(plain.lists, capacity)
-  var session = Session { dice, is_any_shape, plain, capacity, selection }
+  var session = Session { dice, is_any_shape, plain, capacity, selection, has_gestures }
   for id in 0..item_count {
     session.originals.push(session.drawn_item())
     session.limits.push(session.drawn_limits(id))
@@ -43,18 +49,19 @@ fn started(seed: u32) -> Session {
   session
 }
 
-fn played(seed: u32) -> Session {
-  var session = started(seed)
+fn played(seed: u32, has_gestures: Bool = false) -> Session {
+  var session = started(seed, has_gestures)
   for _ in 0..30 {
     id = session.dice.below(item_count)
     match session.dice.below(32) {
-      0..=9 => session.apply(id)
+      0..=9 => for _ in 0..(if has_gestures { 3 } else { 1 }) { session.apply(id) }
       10..=17 => session.take_step(is_undo: true)
       18..=21 => session.take_step(is_undo: false)
       22..=27 => session.edit_elsewhere(id)
       28 => {
         session.limits[id] = session.limits[id].first_items(2) + session.drawn_limits(id)
         session.select(id)
+        session.interrupt(id)
       }
       29 => session.select(id)
       30 => {
@@ -107,7 +114,18 @@ fn Session.clear_or_forget(edit self) {
     @selection.forget_history()
     @done.clear()
     @undone.clear()
+    @gesture = none
   }
+}
+
+fn Session.interrupt(edit self, id: Int) {
+  if @done.last()?.pasts.has(id) == true { @is_interrupted = true }
+}
+
+fn Session.drawn_name(edit self) -> Text? {
+  if not @has_gestures or @dice.below(12) == 0 { return none }
+  if not @is_interrupted and @dice.below(8) > 0 { return @gesture else "" }
+  if @gesture == "a" { "" } else { "a" }
 }
 
 fn Session.edit_elsewhere(edit self, id: Int) {
@@ -117,12 +135,24 @@ fn Session.edit_elsewhere(edit self, id: Int) {
   }
 
   if @selected.has(id) { @select(id) }
+  @interrupt(id)
 }
 
 // What a batch does is checked in any_shape.tests.
 fn Session.apply(edit self, like: Int) {
   edits = @drawn_edits(like)
-  patches = @selection.apply(edits) catch _ { return }
+  name = @drawn_name()
+  var unnamed = copy @selection
+  patches = @selection.apply(edits, name) catch refusal {
+    _ = unnamed.apply(edits) catch same {
+      expect refusal == same
+      return
+    }
+
+    panic("it was refused for its name")
+  }
+
+  expect json.encode(patches) == json.encode(unnamed.apply(edits))
   var pasts = Map<Int, Past>()
   for id, patch in patches {
     before = @originals[id]
@@ -135,8 +165,30 @@ fn Session.apply(edit self, like: Int) {
   }
 
   if pasts.is_empty() { return }
+  if name is not none and name == @gesture and @done.pop() is some(step) {
+    pasts = @joined(step.pasts, pasts)
+  }
+
+  @gesture = name
+  @is_interrupted = false
   @done = (@done + [Step { pasts }]).last_items(@capacity)
   @undone.clear()
+}
+
+// Each item goes from what it was before the gesture to what it is now. As for one batch, the model
+// takes the step's own patch, to know where it wrote. That's checked in races.tests.
+fn Session.joined(self, earlier: Map<Int, Past>, later: Map<Int, Past>) -> Map<Int, Past> {
+  var peek = copy @selection
+  peek.clear()
+  _ = peek.undo()
+  patches = peek.redo() else panic("there was a step")
+  Map.of(Set.of(earlier.keys() + later.keys()).keys().sorted(), id => {
+    first = earlier.get(id) else later[id]
+    after = (later.get(id) else first).after
+    expect patches[id].applied_to(first.before) == after
+    expect patches[id].is_empty() == (after == first.before)
+    (id, Past { ..first, after, patch: patches[id] })
+  })
 }
 
 fn Past.redone(self, item: Value) -> Value? {
@@ -176,6 +228,7 @@ fn Session.take_step(edit self, is_undo: Bool) {
   }
 
   patches = taken else panic("there was a step")
+  @gesture = none
   expect expected.is_empty() and patches.keys() == step.pasts.keys()
   for id, past in step.pasts { @send(id, patches[id], past, is_undo) }
   if is_undo {
@@ -220,9 +273,14 @@ test "undo and redo agree with the model, while the originals change" (seed: u32
   _ = played(seed)
 }
 
+test "so do steps that batches have joined, and a name changes nothing else" (seed: u32) {
+  _ = played(seed, has_gestures: true)
+}
+
 test "the sessions send every kind of undo to a changed original, and meet every refusal" {
+  has_gestures = each(false, true)
   var seen = Set<Text>()
-  for seed in 0..300 { seen.add_all(played(u32(seed)).seen) }
+  for seed in 0..300 { seen.add_all(played(u32(seed), has_gestures).seen) }
   expect seen == Set.of([
     Text("put"),
     "remove",
@@ -238,7 +296,7 @@ test "the sessions send every kind of undo to a changed original, and meet every
 
 // This leaves out the model's idea of undo, so that a mistake there can't excuse one here.
 test "if nothing else changes, every step can be undone and redone exactly" (seed: u32) {
-  var session = started(seed)
+  var session = started(seed, has_gestures: each(false, true))
   for _ in 0..12 { session.apply(session.dice.below(item_count)) }
 
   var items = session.originals

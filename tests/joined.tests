@@ -152,3 +152,22 @@ test "an entry that comes back ahead of one that's as it was is replaced where i
   expect patched(step.redo, `{"effects":[{"id":"b","blur":9},{"id":"a"},{"id":"x"}]}`)
     == `{"effects":[{"id":"b","blur":9},{"id":"a","on":true},{"id":"x"}]}`
 }
+
+test "a list that one batch made and set goes, though later batches leave it alone" {
+  var selection = selected([`{"x":0}`])
+  _ = selection.apply([add_tag("a"), set(["tags"], `["a","b"]`)], gesture: "drag")
+  _ = selection.apply([nudge("x", 1)], gesture: "drag")
+  expect patched(undone(edit selection)[0], `{"x":1,"tags":["a","b"]}`) == `{"x":0}`
+}
+
+test "what cancels out inside an added entry leaves alone one that the original has gained" {
+  step = joined("\{}", [
+    add_effect(`{"id":"glow","blur":0}`),
+    :nudge(["effects", "glow", "blur"], Number(1)),
+    :put(["effects", "glow", "on"], :null),
+    :nudge(["effects", "glow", "blur"], Number(-1)),
+    :remove(["effects", "glow", "on"]),
+  ])
+  theirs = `{"effects":[{"id":"glow","blur":9,"on":true}]}`
+  expect patched(step.redo, theirs) == theirs
+}

@@ -140,24 +140,51 @@ pub data Batch {
 
 pub fn drawn_batch(edit dice: Dice, original: Value) -> Batch {
   var batch = Batch { original, value: original }
-  for _ in 0..=dice.below(8) {
-    wanted = batch.drawn_edit(edit dice)
-    :made(next) = model.outcome(batch.value, wanted) else continue
-    batch.edits.push(wanted)
-    target = model.target(wanted)
-    if next == batch.value and (wanted is :add(_, _) or model.fields(original).has(target)) {
-      continue
-    }
+  for _ in 0..=dice.below(8) { batch.make(batch.drawn_edit(edit dice)) }
+  batch
+}
 
-    batch.value = next
-    if wanted is :add(_, _) {
-      batch.brought += model.fields(next).keys().filter(path => is_inside(path, target))
-    } else {
-      batch.replaced.push(target)
-    }
+fn Batch.make(edit self, wanted: Edit) {
+  :made(next) = model.outcome(@value, wanted) else return
+  @edits.push(wanted)
+  target = model.target(wanted)
+  if next == @value and (wanted is :add(_, _) or model.fields(@original).has(target)) { return }
+
+  @value = next
+  if wanted is :add(_, _) {
+    @brought += model.fields(next).keys().filter(path => is_inside(path, target))
+  } else {
+    @replaced.push(target)
+  }
+}
+
+// Makes the same edits a few at a time, under one name, and returns the patch that redoes them all.
+// What one of those batches leaves as it found it, or as the gesture did, doesn't count as
+// replaced.
+fn Batch.as_gesture(edit self, edit dice: Dice) -> Patch {
+  var selection = Selection<Int>.new(model.lists)
+  var part = Batch { original: @original, value: @original }
+  selection.select(0, @original)
+  @replaced.clear()
+  for at, wanted in @edits {
+    part.make(wanted)
+    can_end = dice.below(4) > 0 and model.bad_lists(part.value).is_empty()
+    if not can_end and at < @edits.size - 1 { continue }
+
+    _ = selection.apply(part.edits, gesture: "race")
+    now = model.fields(part.value)
+    replaced =
+      part.replaced.filter(path => not part.is_as_found(model.fields(part.original), now, path))
+    @replaced =
+      (@replaced + replaced).filter(path => not @is_as_found(model.fields(@original), now, path))
+    part = Batch { original: part.value, value: part.value }
   }
 
-  batch
+  undone = selection.undo() else return Patch {}
+  expect selection.value(0) == @original and not selection.can_undo()
+  patch = (selection.redo() else panic("it was undone"))[0]
+  expect undone[0].is_empty() == patch.is_empty()
+  json.decode<Patch>(json.encode(patch))
 }
 
 // Half of these go back to an earlier edit's field, or to what holds it.
@@ -209,13 +236,14 @@ fn Batch.leaves_alone(self, was: Fields, now: Fields, path: [Text]) -> Bool {
 }
 
 // Returns true if they changed a field that we changed and changed back.
-fn race_to_edit(edit dice: Dice) -> Bool {
+fn race_to_edit(edit dice: Dice, is_gesture: Bool = false) -> Bool {
   original = drawn_record(edit dice, none)
-  ours = drawn_batch(edit dice, original)
+  var ours = drawn_batch(edit dice, original)
   theirs = drawn_batch(edit dice, original).value
   if not (model.bad_lists(ours.value) + model.bad_lists(theirs)).is_empty() { return false }
 
-  patch = patch_of(original, ours.edits)
+  patch = if is_gesture { ours.as_gesture(edit dice) } else { patch_of(original, ours.edits) }
+
   expect patch.applied_to(original) == ours.value
   expect patch.is_empty() == (ours.value == original)
 
@@ -245,6 +273,11 @@ fn race_to_edit(edit dice: Dice) -> Bool {
 test "a late patch writes what its batch changed, and nothing that it left as it was" (seed: u32) {
   var dice = Dice(seed)
   for _ in 0..races_per_seed { _ = race_to_edit(edit dice) }
+}
+
+test "so does the redo of a gesture" (seed: u32) {
+  var dice = Dice(seed)
+  for _ in 0..races_per_seed { _ = race_to_edit(edit dice, is_gesture: true) }
 }
 
 test "races to edit often clash" {
