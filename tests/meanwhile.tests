@@ -1,6 +1,9 @@
 // Someone else changes an item in the middle of a gesture, and it's selected again.
-import multiedit { Edit, Number, Value }
+import multiedit { Edit, Number, Selection, Value }
+import ./dice { Dice }
 import ./helpers { patched, selected }
+import ./plain { Plain, is_within }
+import ./races { drawn_batch, drawn_record, model }
 import ./undo { holds, nudge, redone, refusal, undone }
 
 // Returns the item after an undo, and then after a redo.
@@ -85,4 +88,137 @@ test "undo is still refused if a record is gone that the gesture didn't edit aga
   selection.select(0, Value.parse(`{"x":0}`))
   _ = selection.apply([nudge("x", 1)], gesture: "drag")
   expect refusal(selection) == "0: s.w has no record or keyed list to hold it"
+}
+
+// One item in two selections, of which only `named` is given the gesture's name.
+type Twins {
+  dice: Dice,
+  plain: Plain,
+  is_any_shape: Bool,
+  item: Value,
+  named: Selection<Int>,
+  unnamed: Selection<Int>,
+  written: List<List<Text>> = [],
+  // One step differs from several if its batches cancel out, or if it edits an entry, removes it
+  // and finds the key regained, since it then leaves that entry untouched.
+  is_like_several: Bool = true,
+}
+
+fn Twins.new(seed: u32) -> Twins {
+  var dice = Dice(seed)
+  is_any_shape = dice.below(2) == 0
+  plain = if is_any_shape { Plain { lists: dice.lists() } } else { model }
+  loop {
+    item = if is_any_shape { dice.record(3, false) } else { drawn_record(edit dice, none) }
+    if not plain.bad_lists(item).is_empty() { continue }
+    selection = Selection<Int>.new(plain.lists)
+    return Twins { dice, plain, is_any_shape, item, named: selection, unnamed: selection }
+  }
+}
+
+fn Twins.drawn_edits(edit self) -> List<Edit> {
+  if not @is_any_shape { return drawn_batch(edit @dice, @item).edits.first_items(3) }
+  [@dice.edit_for(@plain.fields(@item).keys() + @written)]
+}
+
+fn Twins.edit_elsewhere(edit self) {
+  was = @plain.fields(@item)
+  for wanted in @drawn_edits().first_items(2) {
+    :made(next) = @plain.outcome(@item, wanted) else continue
+    if @plain.bad_lists(next).is_empty() { @item = next }
+  }
+
+  now = @plain.fields(@item)
+  regained = @written.filter(path => now.has(path) and not was.has(path))
+  if regained.any(path => @written.count(own => is_within(own, path)) > 1) {
+    @is_like_several = false
+  }
+}
+
+fn Twins.apply(edit self) {
+  edits = @drawn_edits()
+  @named.select(0, @item)
+  @unnamed.select(0, @item)
+  patch = @unnamed.apply(edits)[0] catch _ { return }
+  expect @named.apply(edits, gesture: "drag")[0] == patch
+  @item = patch.applied_to(@item)
+  paths = patch.changes.map(change => change.path())
+  @written += paths
+
+  was = @plain.fields(unwound(@unnamed) else {
+    @is_like_several = false
+    return
+  })
+
+  now = @plain.fields(@item)
+  for path in @written {
+    if was.get(path) == now.get(path) { @is_like_several = false }
+  }
+}
+
+// The item once every step has been undone, or none if one of them is refused.
+fn unwound(take selection: Selection<Int>) -> Value? {
+  while selection.can_undo() {
+    _ = selection.undo() catch _ { return none }
+  }
+
+  selection.value(0)
+}
+
+// Whether every step can be undone, and then redone.
+fn can_replay(take selection: Selection<Int>) -> Bool {
+  while selection.can_undo() {
+    _ = selection.undo() catch _ { return false }
+  }
+
+  while selection.can_redo() {
+    _ = selection.redo() catch _ { return false }
+  }
+
+  true
+}
+
+fn Twins.check_unwritten(self, result: Value) {
+  was = @plain.fields(@item)
+  now = @plain.fields(result)
+  for path in was.keys() + now.keys() {
+    if not @written.any(own => is_within(own, path) or is_within(path, own)) {
+      expect now.get(path) == was.get(path)
+    }
+  }
+}
+
+// Returns true if the gesture had several changes, and was compared with its batches in turn.
+fn race(seed: u32) -> Bool {
+  var twins = Twins(seed)
+  for _ in 0..2 + twins.dice.below(6) {
+    if twins.dice.below(2) == 0 { twins.edit_elsewhere() }
+    twins.apply()
+  }
+
+  in_turn = unwound(twins.unnamed)
+  result = unwound(twins.named) else {
+    expect in_turn is none
+    return false
+  }
+
+  twins.check_unwritten(result)
+  if twins.is_like_several and in_turn is some(expected) { expect result == expected }
+  _ = twins.named.undo()
+  _ = twins.named.redo() catch _ {
+    expect not (twins.is_like_several and can_replay(twins.unnamed))
+    return false
+  }
+
+  twins.check_unwritten(twins.named.value(0) else panic("it's selected"))
+  twins.is_like_several and twins.written.size > 2
+}
+
+test "one undo does what undoing the batches in turn would, unless they cancel out" (seed: u32) {
+  _ = race(seed)
+}
+
+test "those races are often compared" {
+  count = List.filled_by(500, seed => race(u32(seed))).count(is_compared => is_compared)
+  expect count > 40
 }
