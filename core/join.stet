@@ -8,17 +8,20 @@ import ./value { Value, same, same_field }
 // `patch` and `inverse` are the step's, and `batch` is the patch that turned `before` into `after`.
 // Returns the step's new patch and inverse.
 pub fn joined(
-  patch: Patch,
-  inverse: Patch,
+  take patch: Patch,
+  take inverse: Patch,
   batch: Patch,
   before: Value,
   after: Value,
 ) -> (Patch, Patch) {
-  changes = inverse.changes + patch.changes + batch.changes
   patch_start = inverse.changes.size
+  batch_start = patch_start + patch.changes.size
+  var changes = take inverse.changes
+  changes.append(take patch.changes)
+  changes.extend(batch.changes)
   var root = Spot {
     changes,
-    batch_start: patch_start + patch.changes.size,
+    batch_start,
     back: List.filled_by(patch_start, at => at),
     group: List.filled_by(changes.size - patch_start, at => patch_start + at),
     before,
@@ -201,11 +204,10 @@ fn Spot.shorten(self, was: read Value?, edit sent: List<Action?>) {
 
   inside = Spot { ..self, back: [], group: live.filter(at => @own_action(at) is none) }
   for member in inside.members() {
+    came_with = if member.is_touched() { child_of(start, member.step()) } else { none }
+
     // allow(may-not-terminate): each level uses up one step of the changes' paths.
-    member.shorten(
-      if member.is_touched() { child_of(start, member.step()) } else { none },
-      edit sent,
-    )
+    member.shorten(came_with, edit sent)
   }
 
   _ = inside.keep_made_list(edit sent)
@@ -238,16 +240,16 @@ fn Spot.join_inside(self, edit out: Output) {
 
     old_value = member.old_value()
     member.shorten(old_value, edit out.sent)
-    match take old_value {
-      none => added.push(member)
-      some(was)
-        if member.is_entry()
-          and member.removal() is some(removal) => displaced[copy member.step().name] = Displaced {
-            entry: member,
-            was,
-            removal,
-          }
-      some(was) => member.give_back(was, edit out)
+    was = old_value else {
+      added.push(member)
+      continue
+    }
+
+    if member.is_entry() and member.removal() is some(removal) {
+      name = copy member.step().name
+      displaced[name] = Displaced { entry: member, was, removal }
+    } else {
+      member.give_back(was, edit out)
     }
   }
 

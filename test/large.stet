@@ -119,7 +119,55 @@ fn timed_old_faults(layer_count: Int) {
   if elapsed > 10s { panic("they took {elapsed}") }
 }
 
+// Makes one edit on each frame of a gesture, and checks the size of what takes them all back.
+fn timed_gesture(
+  title: Str,
+  items: [Value],
+  frames: Int,
+  change_count: Int,
+  edit_at: fn(Int) -> Edit,
+) {
+  var selection = Selection<Int>.new(lists)
+  for id, item in items {
+    selection.select(id, item, [Limit { at: ["x"], rule: :at_most(Number(frames)) }])
+  }
+
+  start = Clock.monotonic()
+  for frame in 0..frames { _ = selection.apply([edit_at(frame)], gesture: title) }
+  applied = Clock.monotonic()
+  after = copy selection.value(0)
+  inverses = selection.undo() else panic("there was a step")
+  if selection.can_undo() or selection.value(0) != items[0] { panic("{title}: wrong undo") }
+  patches = selection.redo() else panic("it was undone")
+  if selection.value(0) != after { panic("{title}: wrong redo") }
+  Console.print(
+    "{title}: {(applied - start) / frames} a frame, undo and redo {Clock.monotonic() - applied}"
+  )
+  for patch in [inverses[0], patches[0]] {
+    if patch.changes.size != change_count or json.encode(patch).size > change_count * 200 {
+      panic("{title}: a patch is too large")
+    }
+  }
+}
+
+fn timed_gestures() {
+  nudge = Edit.nudge(["x"], Number(1))
+  small = layered(5, 0)
+  timed_gesture("100,000 frames of 12 items", List.filled(12, small), 100_000, 1, _ => nudge)
+  timed_gesture("5 frames of 100,000 items", List.filled(100_000, small), 5, 1, _ => nudge)
+  timed_gesture("20 frames of 50,000 layers", [layered(50_000, 0)], 20, 1, _ => {
+    :nudge(["layers", "49999", "blur"], Number(1))
+  })
+
+  timed_gesture("2,000 layers removed in turn", [layered(4000, 0)], 2000, 2000, frame => {
+    :remove(["layers", "{3999 - frame * 2}"])
+  })
+
+  timed_gesture("2,000 fields put in turn", [small], 2000, 2000, frame => :put(["{frame}"], :null))
+}
+
 fn main() {
+  timed_gestures()
   timed_restoring(6000)
   timed_old_faults(50_000)
   timed_undoing(100_000)
