@@ -33,6 +33,17 @@ fn main() {
 
   redone = selection.redo() else return
   Console.print("{redone["icon"].applied_to(restored) == patched}")  // true
+
+  // A drag sends a batch on every frame. Under one name, they make one step.
+  var dragged = patched
+  for _ in 0..120 {
+    frame = selection.apply([:nudge(["width"], Number.parse("-0.25"))], gesture: "drag 1")
+    dragged = frame["icon"].applied_to(dragged)
+  }
+
+  Console.print("{dragged}")  // {"width":15,"fill":"blue","tags":["final"]}
+  whole_drag = selection.undo() else return
+  Console.print("{whole_drag["icon"].applied_to(dragged) == patched}")  // true
 }
 ```
 
@@ -88,10 +99,11 @@ search its list again. Each row of a view has its own copy of its path and its s
 nesting and very long names cost more.
 
 ## Undo and redo
-Each accepted batch that changes some item is one step. `undo()` takes back the latest, and `redo()`
-makes the last undone one again, until a new step discards it. Both return a patch for each item that
-the step changed, selected or not, or none if there's no step to take. Selected items take their
-patches at once. Apply each patch to your original, as you do for `apply`. Redo gives the batch's own.
+Each accepted batch that changes some item is one step, unless it joins a gesture's, as below. `undo()`
+takes back the latest, and `redo()` makes the last undone one again, until a new step discards it. Both
+return a patch for each item that the step changed, selected or not, or none if there's no step to
+take. Selected items take their patches at once. Apply each patch to your original, as you do for
+`apply`. For a step of one batch, redo gives the batch's own.
 
 `can_undo()` and `can_redo()` say whether there's a step, and `forget_history()` discards them all.
 Selecting, deselecting and clearing leave them alone. The latest 100 are kept, unless you pass another
@@ -115,6 +127,24 @@ A step holds its patches and the values that they replaced, and no copy of an it
 or moves entries also holds the keys that were ahead of them, once for each list. Undo and redo take
 about as long as their batch did. Versions of this package that had no undo can't read all of its
 patches.
+
+## Gestures
+To have one undo take back a whole drag, give each of its batches the same name, which may be any
+text: `apply(edits, gesture: "drag 1")`. A batch joins the latest step if that was made under the same
+name, and no undo or redo has been accepted since. Otherwise it makes a new step, as one with no name
+always does. So give each drag a name of its own, or two in a row will be one step.
+
+The name affects only the history. A batch that's refused or changes nothing leaves that alone, whatever
+its name. Any kind of edit may join, on whatever is selected by then, so selecting, deselecting and
+clearing don't end a gesture.
+
+A joined step counts once toward the number kept. Undo and redo each return one patch for each item that
+any of its batches changed. Setting or nudging a field again doesn't make the step or its patches grow.
+They leave out a field that's dragged back to where it began, so they may even be empty.
+
+A batch that joins also takes time in step with what the step holds for the items that it changes. A
+frame of a drag takes about as long as a batch with no name, and one of a gesture that has removed 2,000
+entries takes a few milliseconds.
 
 ## What's proved
 The proofs about a selection are checked with Int ids, and cover calls that return.

@@ -60,7 +60,19 @@ fn edit_all(edit selection: Selection<Int>, edit shapes: List<Shape>, edits: [Ed
     return
   }
 
-  write_back(edit shapes, patches)
+  Console.print("Changed {write_back(edit shapes, patches)} shapes")
+}
+
+// A slider sends a nudge on every frame. They share a name, so they make one step.
+fn drag(edit selection: Selection<Int>, edit shapes: List<Shape>, gesture: Str, frames: Int) {
+  for _ in 0..frames {
+    patches = selection.apply([:nudge(["width"], Number(1))], gesture) catch refusal {
+      Console.print("Refused. {refusal}")
+      return
+    }
+
+    _ = write_back(edit shapes, patches)
+  }
 }
 
 fn undo_or_redo(edit selection: Selection<Int>, edit shapes: List<Shape>, is_redo: Bool = false) {
@@ -70,17 +82,18 @@ fn undo_or_redo(edit selection: Selection<Int>, edit shapes: List<Shape>, is_red
   }
 
   match step {
-    some(patches) => write_back(edit shapes, patches)
+    some(patches) => Console.print("Changed {write_back(edit shapes, patches)} shapes")
     none => Console.print("There's no step to take")
   }
 }
 
-fn write_back(edit shapes: List<Shape>, patches: Map<Int, Patch>) {
+// Returns how many of the shapes it changed.
+fn write_back(edit shapes: List<Shape>, patches: Map<Int, Patch>) -> Int {
   for id, patch in patches {
     shapes[id] = patch.applied_to(Value.of(shapes[id])).decode<Shape>()
   }
 
-  Console.print("Changed {patches.count((_, patch) => not patch.is_empty())} shapes")
+  patches.count((_, patch) => not patch.is_empty())
 }
 
 fn main() {
@@ -118,4 +131,10 @@ fn main() {
   undo_or_redo(edit selection, edit shapes)
   undo_or_redo(edit selection, edit shapes, is_redo: true)
   Console.print("Shape 7 is now {json.encode(shapes[7])}")
+
+  Console.print("\nDrag the width slider for 120 frames, and undo once")
+  drag(edit selection, edit shapes, "width drag 1", frames: 120)
+  Console.print("Shape 7 is {shapes[7].width} wide")
+  undo_or_redo(edit selection, edit shapes)
+  Console.print("Shape 7 is {shapes[7].width} wide")
 }

@@ -54,5 +54,10 @@ test "the demo shows the panel before and after its edits" {
     Changed 12 shapes
     Shape 7 is now \{"width":170,"opacity":0.8,"radius":6,"tags":["ui","final"],"effects":[\{"id":"shadow","blur":4}]}
 
+    Drag the width slider for 120 frames, and undo once
+    Shape 7 is 290 wide
+    Changed 8 shapes
+    Shape 7 is 170 wide
+
     """
 }
