@@ -104,8 +104,11 @@
 - Rule 7 holds for a joined step as a whole. Its patches leave out what its batches have brought back to
   how it was, and an item that ends as it began gets an empty patch.
 - If someone else changes a field during a gesture, undo gives it what it had before the gesture's first
-  write that hasn't cancelled out. The exception for old faults goes by the first batch that wrote at,
-  inside or around the field, and by the limits that the item had then.
+  write that hasn't cancelled out.
+- In a joined step, the exception for old faults goes by what a field held when one of the batches first
+  found it outside a limit, and by the limits that the item had then.
+- Inside an entry that a gesture added, a field that a later batch brings back to what it came with isn't
+  written, even by a `set`. So an entry that the original has gained under that key keeps its own.
 - If a gesture writes a record or a list whole, and later edits inside it, redo writes it as that edit
   left it, with any change that someone else had made inside it by then.
 - If someone else takes away a record or a list that a gesture wrote inside, or brings back an entry that

@@ -176,10 +176,10 @@ The proofs about a selection are checked with Int ids, and cover calls that retu
 
 **Undo and redo**
 - Unless no history is kept, a batch that gives any item a patch that isn't empty becomes the step to
-  undo, and leaves none to redo. The step has just those items, with their patches for redo. Any other
-  batch leaves the history alone, as do selecting, deselecting and clearing.
-- Each change of an undo patch is at a path that one of its batch's changes is at, so your original
-  keeps every field that the batch's patch isn't at, above or below.
+  undo or joins it, and leaves none to redo. A new step has just those items, with their patches for
+  redo. Any other batch leaves the history alone, as do selecting, deselecting and clearing.
+- Each change of an undo or a redo is at a path where one of its step's batches made a change, so your
+  original keeps every field that none of their patches is at, above or below.
 - An accepted call returns the step's own patches, and that step is then the next to take the other
   way. Each selected item takes its patch, if it has one, and no item is selected or deselected.
 - A call that's refused, or has no step to take, changes nothing.
@@ -187,6 +187,13 @@ The proofs about a selection are checked with Int ids, and cover calls that retu
   the limits that it's reported for. A redo names every such item, and every limit. An undo does
   too, as far as fit, keys and locks go. That it's held to its other limits, with the one exception,
   is only tested.
+
+**Gestures**
+- A name has no part in whether a batch is accepted, or in any item's new value, patch or problems.
+- A batch joins the latest step just if that was made under its name, and no undo or redo has been
+  accepted since. The step then has that batch's items too, and what it held for the others is as it was.
+- Joining adds no step, and leaves the earlier ones as they were. So does a new step, except that the
+  oldest goes if the history is full. Undo takes off just the latest, so the others come next in turn.
 
 **The view**
 - It has one row for each field that any item has, and no others, and `at` finds it by its path.
@@ -205,9 +212,10 @@ edits that cancel, the empty patch of an item that ends as it began, and sending
 add, with its later edits apart. That an offender has each problem just once is only tested too.
 
 What an undo patch writes is only tested. So it's tested, and not proved, that if nothing else has
-changed, undo is never refused and gives each item back as it was. The same goes for the order of
-the older steps, and how many are kept. To tell whether a field is just what it was without keeping
-a copy, undo compares SHA-256 digests.
+changed, undo is never refused and gives each item back as it was. The same goes for the order of the
+steps that wait to be redone. What a joined step's undo and redo write is only tested too, and so that
+they cover all of its batches, leave out what cancels, and don't grow. To tell whether a field is just
+what it was without keeping a copy, undo compares SHA-256 digests.
 
 Nothing is proved about where an edit puts an entry in its list, the order of the view's rows or of
 the offenders, or about messages, JSON and speed. Nor is it proved when a patch fits an original
@@ -215,8 +223,10 @@ that has changed since, or that no call panics. A value that's built by hand, ma
 levels deep, can use up the stack.
 
 Examples test these, and so do two plain models. One has items of a fixed shape. The other, in
-tests/plain.tests, has items of any shape with every edit and rule, and also applies each patch to
-an original that someone else has edited. tests/races.tests uses it for two people who edit the same
-few fields. tests/history.tests checks undo and redo against a third, which keeps whole copies,
-while someone else edits the originals. test/import.sh releases the example above as a separate
-program, and the other scripts there run large selections, long batches and items with many limits.
+tests/plain.tests, has items of any shape with every edit and rule, and also applies each patch to an
+original that someone else has edited. tests/races.tests uses it for two people who edit the same few
+fields. tests/history.tests checks undo and redo against a third, which keeps whole copies, while
+someone else edits the originals. Both of those try gestures too, and tests/meanwhile.tests compares
+one that someone interrupts with its batches undone in turn. test/import.sh releases the example above
+as a separate program, and the other scripts there run large selections, long batches, long gestures
+and items with many limits.

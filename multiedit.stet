@@ -159,6 +159,7 @@ pub Refusal<Id: Shown> is Shown {
 pub fn Selection.apply(edit self, edits: [Edit], gesture: Str? = none) -> Map<Id, Patch>
     fails Refusal<Id> {
   spec before = old @items
+  spec open = (old @history).open_step(gesture)
 
   claim if fails { identical(self, old self) }
   claim every id: Id { @items.has(id) == before.has(id) }
@@ -221,13 +222,29 @@ pub fn Selection.apply(edit self, edits: [Edit], gesture: Str? = none) -> Map<Id
     every at in 0..edits.size { (old self).is_reached_by(edits, at) }
   }
 
-  // A batch that changes some item becomes the step to undo, and any other leaves the history
-  // alone.
+  // The gesture's name has no part in an item's new value, its patch or its problems.
+  claim every id, item in before {
+    if editing.draft_of(item.value, item.limits, @lists, edits) returns draft {
+      (if succeeds {
+        identical(result[id], draft.patch) and identical(@items[id].value, draft.value)
+      })
+        and if fails :offenders(named) {
+          every offender in named {
+            offender.id != id or identical(offender.problems, draft.problems)
+          }
+        }
+    }
+  }
+
+  // A batch that changes some item becomes the step to undo or joins it, and any other leaves the
+  // history alone.
   claim if succeeds {
     if @history.capacity > 0 and any _, patch in result { not patch.is_empty() } {
       not @can_redo()
+        and @history.is_named(gesture)
+        and @history.keeps_earlier(old @history, gesture)
         and @history.next(:undo) is some(step)
-        and every id: Id { is_revision_for(step.get(id), result.get(id)) }
+        and every id: Id { is_revision_for(step.get(id), open?.get(id), result.get(id)) }
     } else {
       identical(@history, old @history)
     }
@@ -248,12 +265,18 @@ pub fn Selection.apply(edit self, edits: [Edit], gesture: Str? = none) -> Map<Id
 
 // Records the drafts that change their items, which haven't taken them yet.
 fn Selection.remember(edit self, drafts: Map<Id, editing.Draft>, gesture: Str?) {
+  spec open = (old @history).open_step(gesture)
+
   claim identical(self, Selection { ..old self, history: @history })
     and @history.capacity == old @history.capacity
   claim if @history.capacity > 0 and any _, draft in drafts { not draft.patch.is_empty() } {
     not @can_redo()
+      and @history.is_named(gesture)
+      and @history.keeps_earlier(old @history, gesture)
       and @history.next(:undo) is some(step)
-      and every id: Id { is_revision_for(step.get(id), drafts.get(id)?.patch) }
+      and every id: Id {
+        is_revision_for(step.get(id), open?.get(id), drafts.get(id)?.patch)
+      }
   } else {
     identical(@history, old @history)
   }
@@ -264,9 +287,9 @@ fn Selection.remember(edit self, drafts: Map<Id, editing.Draft>, gesture: Str?) 
   for id, draft in drafts {
     invariant every other: Id {
       if _rest.has(other) {
-        not step.has(other)
+        identical(step.get(other), open?.get(other))
       } else {
-        is_revision_for(step.get(other), drafts.get(other)?.patch)
+        is_revision_for(step.get(other), open?.get(other), drafts.get(other)?.patch)
       }
     }
 
@@ -331,6 +354,11 @@ fn Selection.take_step(edit self, direction: Direction) -> Map<Id, Patch>? fails
       and every id: Id { identical(given.get(id), step.get(id)?.patch_to(direction)) }
   }
 
+  // That ends any gesture, and leaves the earlier steps to be undone in turn.
+  claim if succeeds and result is not none {
+    @history.is_named(none) and @history.has_advanced(old @history, direction)
+  }
+
   // Each selected item takes its patch, if it has one.
   claim if succeeds and result is some(given) {
     every id, item in before {
@@ -358,28 +386,37 @@ fn Selection.take_step(edit self, direction: Direction) -> Map<Id, Patch>? fails
   }
 
   step = try @history.next(direction)
-
-  // A gesture may have met its items in any order.
-  ids = step.keys().sorted()
-  drafts = @trials(step, ids, direction)
+  drafts = @trials(step, direction)
   offenders = offenders_of(drafts)
   if not offenders.is_empty() { fail Refusal<Id>.offenders(offenders) }
 
-  var patch_by_id = Map<Id, Patch>()
-  for id in ids { patch_by_id[id] = step[id].patch_to(direction) }
+  patch_by_id = patches_of(step, direction)
   _ = @adopt(drafts)
   @history.advance(direction)
   patch_by_id
 }
 
-// A draft for each selected item among these, which the step changed.
-fn Selection.trials(
-  self,
+// A gesture may have met its items in any order.
+fn ids_of<Id: Key + Ordered + Copy + Owned>(step: Map<Id, Revision>) -> List<Id> {
+  claim every id: Id { result.has(id) == step.has(id) }
+
+  step.keys().sorted()
+}
+
+fn patches_of<Id: Key + Ordered + Copy + Owned>(
   step: Map<Id, Revision>,
-  ids: [Id],
   direction: Direction,
-) -> Map<Id, editing.Draft> {
-  claim every id: Id { result.has(id) == (ids.has(id) and @items.has(id)) }
+) -> Map<Id, Patch> {
+  claim every id: Id { identical(result.get(id), step.get(id)?.patch_to(direction)) }
+
+  var patch_by_id = Map<Id, Patch>()
+  for id in ids_of(step) { patch_by_id[id] = step[id].patch_to(direction) }
+  patch_by_id
+}
+
+// A draft for each selected item that the step changed.
+fn Selection.trials(self, step: Map<Id, Revision>, direction: Direction) -> Map<Id, editing.Draft> {
+  claim every id: Id { result.has(id) == (step.has(id) and @items.has(id)) }
   claim every id, draft in result {
     step[id].explains(draft.problems, direction, @items[id].value, @items[id].limits, @lists)
   }
@@ -394,7 +431,7 @@ fn Selection.trials(
   }
 
   var drafts = Map<Id, editing.Draft>()
-  for id in ids {
+  for id in ids_of(step) {
     item = @items.get(id) else continue
     drafts[id] = step[id].tried_on(direction, item.value, item.limits, @lists)
   }
@@ -491,13 +528,16 @@ spec fn Selection.explains_step(self, id: Id, problems: [Problem], direction: Di
     and revision.explains(problems, direction, item.value, item.limits, @lists)
 }
 
-// An item has a revision just if its batch gave it a patch that isn't empty. Redo gives that patch,
-// and undo writes nowhere else.
-spec fn is_revision_for(revision: Revision?, given: Patch?) -> Bool {
+// A batch changes an item's revision just if it gave the item a patch that isn't empty. If that's
+// the step's first for the item, redo gives that patch, and undo writes nowhere else.
+spec fn is_revision_for(revision: Revision?, earlier: Revision?, given: Patch?) -> Bool {
   if given is some(patch) and not patch.is_empty() {
-    revision is some(own) and identical(own.patch, patch) and own.inverse.stays_within(patch)
+    revision is some(own) and match earlier {
+      none => identical(own.patch, patch) and own.inverse.stays_within(patch)
+      some(open) => own.extends(open, patch)
+    }
   } else {
-    revision is none
+    identical(revision, earlier)
   }
 }
 

@@ -2,7 +2,7 @@
 import ./edits { Draft, Problem, Reason, broken_limits, lists_broken_limits, names, stands_in }
 import ./faults { Faults, faults_of }
 import ./inverse { inverse_of }
-import ./join { joined }
+import ./join { joined, stays_within_any }
 import ./limits { Limit }
 import ./patch { Patch, replay, replayed }
 import ./paths { KeyedList, find_bad_keys, has_bad_list, is_well_keyed }
@@ -32,12 +32,20 @@ pub fn History.new(capacity: Size) -> History<Id> { History { capacity } }
 // Takes out the step that a batch with this name joins, to be recorded again. If the batch makes a
 // new step, this returns an empty one.
 pub fn History.reopen(edit self, gesture: Str?) -> Map<Id, Revision> {
+  claim every id: Id {
+    identical(result.get(id), (old self).open_step(gesture)?.get(id))
+  }
+
+  claim @capacity == old @capacity
+  claim @done.size == old @done.size - if (old self).open_step(gesture) is none { 0 } else { 1 }
+  claim every at in 0..@done.size { identical(@done[at], (old @done)[at]) }
+
   if gesture is none or @gesture != gesture { return Map() }
   @done.pop_back() else panic("a step was made under that name")
 }
 
 pub fn History.record(edit self, take step: Map<Id, Revision>, gesture: Str?) {
-  claim @capacity == old @capacity and @next(:redo) is none
+  claim @capacity == old @capacity and @next(:redo) is none and @is_named(gesture)
   claim @capacity == 0 or identical(@next(:undo), some(old step))
 
   @gesture = gesture
@@ -55,13 +63,37 @@ pub fn History.next(self, direction: Direction) -> read Map<Id, Revision>? {
 
 // Notes that the next step has been taken.
 pub fn History.advance(edit self, direction: Direction) {
-  claim identical(@next(direction.opposite()), (old self).next(direction))
+  claim identical(@next(direction.opposite()), (old self).next(direction)) and @is_named(none)
+  claim @has_advanced(old self, direction)
 
   @gesture = none
   match direction {
     :undo => @undone.push(@done.pop_back() else panic("there was a step to undo"))
     :redo => @done.push_back(@undone.pop() else panic("there was a step to redo"))
   }
+}
+
+// Whether a batch has to have this name to join the latest step. If it's none, no batch can.
+pub spec fn History.is_named(self, gesture: Str?) -> Bool { @gesture == gesture }
+
+// The step that a batch with this name would join.
+pub spec fn History.open_step(self, gesture: Str?) -> Map<Id, Revision>? {
+  if gesture is not none and @is_named(gesture) { @done.last() } else { none }
+}
+
+// Whether the steps below the latest are those that were there before a batch, other than the one
+// that it joined. The oldest goes only to make room for a new step.
+pub spec fn History.keeps_earlier(self, before: History<Id>, gesture: Str?) -> Bool {
+  count = before.done.size - if before.open_step(gesture) is none { 0 } else { 1 }
+  lost = if count < @capacity { 0 } else { 1 }
+  @done.size == count - lost + 1
+    and every at in 0..count - lost { identical(@done[at], before.done[at + lost]) }
+}
+
+// Whether undo has taken just the latest step, or redo has put back just one.
+pub spec fn History.has_advanced(self, before: History<Id>, direction: Direction) -> Bool {
+  @done.size == before.done.size + (if direction is :undo { -1 } else { 1 })
+    and every at in 0..min(@done.size, before.done.size) { identical(@done[at], before.done[at]) }
 }
 
 // `patch` is the one that a batch gave for `before`.
@@ -77,8 +109,16 @@ pub fn revision_of(patch: Patch, before: Value, limits: [Limit], lists: [KeyedLi
 
 // Adds a later batch of the same gesture, which made this draft from `before`.
 pub fn Revision.join(edit self, draft: Draft, before: Value, limits: [Limit], lists: [KeyedList]) {
+  claim @extends(old self, draft.patch)
+
   (@patch, @inverse) = joined(@patch, @inverse, draft.patch, before, draft.value)
   @faults.add_later(faults_of(before, draft.patch, limits, lists))
+}
+
+// Whether undo and redo write only where they did before a batch joined, or where that batch wrote.
+pub spec fn Revision.extends(self, earlier: Revision, batch: Patch) -> Bool {
+  stays_within_any(@patch, earlier.patch, earlier.inverse, batch)
+    and stays_within_any(@inverse, earlier.patch, earlier.inverse, batch)
 }
 
 pub fn Revision.patch_to(self, direction: Direction) -> read Patch {

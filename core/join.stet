@@ -14,6 +14,9 @@ pub fn joined(
   before: Value,
   after: Value,
 ) -> (Patch, Patch) {
+  claim stays_within_any(result.0, old patch, old inverse, batch)
+  claim stays_within_any(result.1, old patch, old inverse, batch)
+
   patch_start = inverse.changes.size
   batch_start = patch_start + patch.changes.size
   var changes = take inverse.changes
@@ -50,6 +53,10 @@ pub fn joined(
 data Output { sent: List<Action?>, inverse: List<(Int, Action)> = [] }
 
 fn patch_at(changes: [Change], take actions: List<(Int, Action)>) -> Patch {
+  claim every change in result.changes {
+    any own in changes { own.steps == change.steps }
+  }
+
   var patch = Patch {}
   for (at, action) in take actions {
     patch.changes.push(Change { steps: changes[at].steps, action })
@@ -397,4 +404,11 @@ fn merged(names: [Text], earlier: [Text]) -> List<Text> {
   }
 
   groups.join([])
+}
+
+// Whether each change is at a field or an entry that a change of one of the three is at.
+pub spec fn stays_within_any(own: Patch, patch: Patch, inverse: Patch, batch: Patch) -> Bool {
+  every change in own.changes {
+    any bound in inverse.changes + patch.changes + batch.changes { bound.steps == change.steps }
+  }
 }
