@@ -192,8 +192,8 @@ The proofs about a selection are checked with Int ids, and cover calls that retu
 - A name has no part in whether a batch is accepted, or in any item's new value, patch or problems.
 - A batch joins the latest step just if that was made under its name, and no undo or redo has been
   accepted since. The step then has that batch's items too, and what it held for the others is as it was.
-- Joining adds no step, and leaves the earlier ones as they were. So does a new step, except that the
-  oldest goes if the history is full. Undo takes off just the latest, so the others come next in turn.
+- Joining adds no step, and leaves the earlier ones as they were. The oldest only goes to make room for
+  a new one. Undo takes off just the latest, so the others come next in turn.
 
 **The view**
 - It has one row for each field that any item has, and no others, and `at` finds it by its path.
@@ -213,9 +213,10 @@ add, with its later edits apart. That an offender has each problem just once is 
 
 What an undo patch writes is only tested. So it's tested, and not proved, that if nothing else has
 changed, undo is never refused and gives each item back as it was. The same goes for the order of the
-steps that wait to be redone. What a joined step's undo and redo write is only tested too, and so that
-they cover all of its batches, leave out what cancels, and don't grow. To tell whether a field is just
-what it was without keeping a copy, undo compares SHA-256 digests.
+steps that wait to be redone, and that `history_size` is the number kept. What a joined step's undo
+and redo write is only tested too, and so that they cover all of its batches, leave out what cancels,
+and don't grow. To tell whether a field is just what it was without keeping a copy, undo compares
+SHA-256 digests.
 
 Nothing is proved about where an edit puts an entry in its list, the order of the view's rows or of
 the offenders, or about messages, JSON and speed. Nor is it proved when a patch fits an original
