@@ -156,12 +156,13 @@ The proofs about a selection are checked with Int ids, and cover calls that retu
   above says. The order of a record's fields may differ from what the edits would leave.
 - Every item gets a patch. It fits the value that the item had, and turns it into exactly the value
   that the selection now holds.
-- Those two rules hold even where edits cancel out, and the patch leaves them out. It still gives what
-  the edits give in turn, with each list's entries in the same order.
-- When a patch adds an entry to a list that has one with that key, the entry there stays as it is.
-- An accepted batch breaks no item's limit, at any field that the limit covers. A locked field is as
-  it was. A field that met a rule still meets it, though a required one may go along with the entry
-  that a `"*"` matched. A field that was outside a rule already may stay outside it, but no further.
+- Even if a patch skips some edits, it gives what making them all in turn would, with each list's
+  entries in the same order.
+- An add in a patch leaves alone an entry that your original already has under that key, though the
+  batch's later edits may change it. That each `:add` is sent as an add is only tested.
+- An accepted batch breaks no limit in the values that the selection holds. A locked field is as it
+  was. A field that met a rule still meets it, though a required one may go along with the entry that
+  a `"*"` matched. A field that was outside a rule already may stay outside it, but no further.
 - Each entry of a selected item's keyed lists always has a key of its own. `select` refuses just the
   items that break this, and names a list that does.
 
@@ -175,25 +176,32 @@ The proofs about a selection are checked with Int ids, and cover calls that retu
   `:no_such_field` has that edit's path.
 
 **Undo and redo**
-- Unless no history is kept, a batch that gives any item a patch that isn't empty becomes the step to
-  undo or joins it, and leaves none to redo. A new step has just those items, with their patches for
-  redo. Any other batch leaves the history alone, as do selecting, deselecting and clearing.
-- Each change of an undo or a redo is at a path where one of its step's batches made a change, so your
-  original keeps every field that none of their patches is at, above or below.
+
+These rules and those for gestures say which step is taken, and where it may write. They don't say
+what an undo writes, or the redo of a joined step. So it's only tested that undo gives the old values
+back, and that one undo or redo covers a whole gesture.
+- If a history is kept, a batch with any patch that isn't empty becomes the step to undo, or joins it,
+  and leaves none to redo. Any other batch leaves the history alone, as do selecting, deselecting and
+  clearing.
+- A new step has just the items whose patches aren't empty, and keeps those patches for redo.
+- Undo and redo write only where their step's batches wrote. Your original keeps every field that none
+  of those batches' patches is at, above or below.
 - An accepted call returns the step's own patches, and that step is then the next to take the other
   way. Each selected item takes its patch, if it has one, and no item is selected or deselected.
 - A call that's refused, or has no step to take, changes nothing.
 - Each offender is a selected item whose patch doesn't fit, or would leave bad keys, or would break
-  the limits that it's reported for. A redo names every such item, and every limit. An undo does
-  too, as far as fit, keys and locks go. That it's held to its other limits, with the one exception,
-  is only tested.
+  the limits that it's reported for.
+- An accepted undo or redo leaves no selected item with bad keys or a broken lock, and a redo breaks
+  no other limit either. A refusal names every item that stands in the way of that. For undo, the
+  limits other than locks are only tested, and so is the exception for mended values.
 
 **Gestures**
 - A name has no part in whether a batch is accepted, or in any item's new value, patch or problems.
-- A batch joins the latest step just if that was made under its name, and no undo or redo has been
-  accepted since. The step then has that batch's items too, and what it held for the others is as it was.
-- Joining adds no step, and leaves the earlier ones as they were. The oldest only goes to make room for
-  a new one. Undo takes off just the latest, so the others come next in turn.
+- A batch that changes something joins the latest step if that was made under its name, and no undo or
+  redo has been accepted since. Otherwise it makes a new step.
+- A joined step includes each item that the batch changed, and keeps what it held for the others.
+- Joining adds no step, and leaves the earlier ones as they were. The oldest step only goes to make
+  room for a new one. Undo takes off just the latest, so the others come next in turn.
 
 **The view**
 - It has one row for each field that any item has, and no others, and `at` finds it by its path.
@@ -208,15 +216,17 @@ finding one field or entry by its name, telling a value's kind, and adding, comp
 whole numbers. They also take it that the package's own comparison of values agrees with `==`.
 
 A patch is proved to do enough, but that it does no more is only tested. That covers leaving out
-edits that cancel, the empty patch of an item that ends as it began, and sending an `:add` as an
-add, with its later edits apart. That an offender has each problem just once is only tested too.
+edits that cancel, the empty patch of an item that ends as it began, and keeping an `:add` apart from
+later edits to its entry. That an offender has each problem just once is only tested too.
 
-What an undo patch writes is only tested. So it's tested, and not proved, that if nothing else has
-changed, undo is never refused and gives each item back as it was. The same goes for the order of the
-steps that wait to be redone, and that `history_size` is the number kept. What a joined step's undo
-and redo write is only tested too, and so that they cover all of its batches, leave out what cancels,
-and don't grow. To tell whether a field is just what it was without keeping a copy, undo compares
-SHA-256 digests.
+For the history, these are only tested as well:
+- If nothing else has changed, undo is never refused.
+- After several undos, all of those steps wait to be redone, in order. That's proved just for the one
+  that was undone last.
+- `history_size` is the number of steps kept.
+- A joined step's patches leave out what cancels, and don't grow when a field is written again.
+
+To tell whether a field is just what it was without keeping a copy, undo compares SHA-256 digests.
 
 Nothing is proved about where an edit puts an entry in its list, the order of the view's rows or of
 the offenders, or about messages, JSON and speed. Nor is it proved when a patch fits an original
