@@ -61,3 +61,84 @@ cost a user some work.
 - A released importer with tuple ids, and with the keys "", "*", "a.b", 7 and "7", and both spellings
   of é. The demo.
 - Times for long drags, for reordering 20,000 layers, and for a gesture that visits 200,000 items.
+
+## 2027-01-07, at d03d7d6
+A second look, at what the review above left out. Two more bugs: a gesture that can't be redone, and an
+undo that takes gigabytes. The bug above is still open. Times and sizes are from `stet build`.
+
+### Bug: a gesture that adds an entry can be undone, and then never redone
+It happens if the entry gains a record or a list during the gesture, and the gesture then edits inside
+that. No second person is needed, since the defaults of the caller's own type do it.
+
+**Input.** Key effects by "id". The program has these types. After every call it writes the patch back
+as the demo does, and selects its shape again.
+
+```stet
+data Offset is Json { x: F64 = 0.0, y: F64 = 0.0 }
+data Effect is Json { id: Text, offset: Offset = Offset {} }
+data Shape is Json { x: F64 = 0.0, effects: List<Effect> }
+```
+
+1. Select `{"x":0,"effects":[]}`, and add `{"id":"shadow"}` to effects, under the name "g".
+2. The shape is selected again as `{"x":0,"effects":[{"id":"shadow","offset":{"x":0,"y":0}}]}`.
+3. Nudge effects.shadow.offset.x by 1 in each of three batches under "g".
+4. Undo, which rightly leaves no effects. Then redo at once.
+
+**Right answer.** The shadow is back, with offset.x at 3. The ticket says "One undo takes back all of its
+batches, and one redo makes them again", and nothing has changed since the undo. The same program with
+no gesture name gets the shadow back, by four redos. A gesture that uses `put` for the entry is redone
+too, with what the entry had gained, as NOTES.md says of a record that's written whole.
+
+**What it did.** Redo is refused: `0: effects.shadow.offset.x has no record or keyed list to hold it`.
+It's refused each time, so any later steps that were undone can't be reached either. With the item
+deselected, redo returns a patch, and applying that to the shape fails in the same way. So the gesture's
+work is lost. Redo is also refused if the gesture moved the entry, by removing and adding it, or if the
+entry gained a keyed list and the gesture added to that.
+
+### Bug: one undo on a 2 MB item takes 5 GB
+**Input.** Select one item, with n layers keyed by "id", each like `{"id":0,"blur":1,"font":"Missing"}`.
+Its one limit is a `:one_of` at `["layers", "*", "font"]`, with the 1,500 choices "Font family 0" to
+"Font family 1499". So the document uses a font that isn't installed. Set layers to `[]`, and undo.
+
+**Right answer.** The layers come back in about the batch's time, as README.md says, and in memory that
+goes with the item. With one choice in place of 1,500, the last row below takes 0.17 s and 159 MB.
+
+**What it did.** The undo is accepted and its value is right, but it needs about 100 KB for each layer.
+
+| Layers | `apply` | `undo` | Peak memory |
+|-|-|-|-|
+| 2,000 | 0.02 s | 0.2 s | 217 MB |
+| 20,000 | 0.2 s | 1.7 s | 2.1 GB |
+| 50,000 | 0.5 s | 4.4 s | 5.3 GB |
+
+A refusal costs more still. One `set` that would give 20,000 layers a font outside the choices takes
+3.4 s and 4.2 GB to refuse.
+
+### For the owner to decide
+I tried each of these. README.md, NOTES.md or a ticket allows them, but each can cost a user something.
+1. **Reordering an entry overwrites other people's edits to it.** An entry is moved by removing it
+   and adding it. Move `{"id":"a","blur":1}` last, while someone sets its blur to 9: the patch puts
+   blur back to 1. Undoing the move also wipes out a blur that they set after it.
+2. **An undo with nothing left to do blocks all the earlier ones.** On `{"x":0,"tags":[]}`, nudge x, and
+   then add a tag. Someone removes tags, and the item is selected again. The tag is gone already, but undo
+   is refused for `:no_place` each time, so the nudge can't be undone while the item is selected.
+3. **`set` skips an optional field that's none.** `Value.of` leaves such a field out. With one shape's
+   `radius: Int?` at none and another's at 4, setting radius to 8 is accepted and changes only the second.
+   That suits the demo's icons, but not a field that's merely unset, which needs `put`.
+4. **A patch can take an original past its limit, with no warning.** With at most 2 tags, add "b" to
+   `["a"]`. The patch turns an original that has become `["a","x"]` into three tags.
+5. **Nudging every entry of a long list is quadratic.** One batch that nudges each layer's blur takes 0.8 s
+   for 5,000 layers, 3.8 s for 10,000 and 19 s for 20,000. The same for a record's 200,000 fields takes 0.6 s.
+
+### What I tried
+- About 210,000 drawn gestures, with outside edits drawn between their batches. I undid each, redid it
+  and undid it again. None panicked, and undo's patches survived JSON. 51 redos were refused, all inside
+  an entry that the gesture had added. One redo left out the last batch's removal, where someone had
+  turned an added entry's list into a record.
+- 1,851 of their undos were refused. In the five that I read, someone had taken away the record or list.
+- In 288, the second undo differed from the first. In the five that I read, someone had removed a
+  list that the gesture made from null, and redo and undo brought the null back, which is harmless.
+- A caller that keeps its own types, with defaults, optionals, a Decimal, an F32, an i128 and a Map.
+- Malformed patches, duplicate and odd keys, odd exponents, and values 94 to 101 levels deep.
+- Times for views of 12 lists of 50,000 tags in clashing orders, of 20,000 short ones, and of a tree
+  with 20 levels of keyed lists. Times for wide records through JSON, and for 50 wildcard limits.
