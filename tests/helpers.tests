@@ -4,6 +4,7 @@ import multiedit { Edit, Field, KeyedList, Patch, Selection, Value }
 pub const lists: List<KeyedList> = [
   KeyedList { at: ["tags"], key: :itself },
   KeyedList { at: ["effects"], key: :field("id") },
+  KeyedList { at: ["effects", "*", "stops"], key: :itself },
 ]
 
 // Selects some JSON values under the ids 0, 1, 2 and so on.
