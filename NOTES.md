@@ -21,6 +21,8 @@
 11. However many batches have joined a step, one undo takes them all back, and leaves the earlier steps
     to be undone in turn.
 12. A gesture's name never changes what a batch does, or the patches that it returns.
+13. If nothing has changed since I undid a gesture, redo's patch fits, and brings back what the undo took
+    of my work.
 
 ## Other rules
 - `set` skips the items that lack the field, so a corner radius isn't given to an ellipse. `put` gives
@@ -107,8 +109,12 @@
   write that hasn't cancelled out.
 - In a joined step, the exception for old faults goes by what a field held when one of the batches first
   found it outside a limit, and by the limits that the item had then.
-- Inside an entry that a gesture added, a field that a later batch brings back to what it came with isn't
-  written, even by a `set`. So an entry that the original has gained under that key keeps its own.
+- Inside an entry that a gesture added, a field that a later batch brings back to what it held before the
+  gesture first wrote it isn't written, even by a `set`. So an entry that the original has gained under
+  that key keeps its own.
+- Such a kept entry takes an edit of the gesture's even if someone else overwrote that edit meanwhile.
+- What an added or moved entry gains after the gesture's last edit inside it isn't brought back by redo.
+  What it gained before that is, and redo holds that to the item's limits too.
 - If a gesture writes a record or a list whole, and later edits inside it, redo writes it as that edit
   left it, with any change that someone else had made inside it by then.
 - If someone else takes away a record or a list that a gesture wrote inside, or brings back an entry that

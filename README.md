@@ -142,6 +142,12 @@ A joined step counts once toward the number kept. Undo and redo each return one 
 any of its batches changed. Setting or nudging a field again doesn't make the step or its patches grow.
 They leave out a field that's dragged back to where it began, so they may even be empty.
 
+Redo brings back an entry that the gesture added or moved just as its last edit inside that entry left
+it, with whatever it had gained by then, such as the defaults of your own type. An original that has
+regained an added key keeps its own entry, and takes only the gesture's edits. If one of those edits was
+overwritten during the gesture, the patch has changes that are marked `if_found`, and are skipped unless
+their entry is there. Versions of this package that lack that mark can't apply it.
+
 A batch that joins also takes time in step with what the step holds for the items that it changes. A
 frame of a drag takes about as long as a batch with no name, and one of a gesture that has removed 2,000
 entries takes a few milliseconds.
@@ -223,6 +229,7 @@ For the history, these are only tested as well:
 - If nothing else has changed, undo is never refused.
 - After several undos, all of those steps wait to be redone, in order. That's proved just for the one
   that was undone last.
+- If nothing has changed since a gesture was undone, redo fits, and brings back what the undo took.
 - `history_size` is the number of steps kept.
 - A joined step's patches leave out what cancels, and don't grow when a field is written again.
 
@@ -238,6 +245,7 @@ tests/plain.tests, has items of any shape with every edit and rule, and also app
 original that someone else has edited. tests/races.tests uses it for two people who edit the same few
 fields. tests/history.tests checks undo and redo against a third, which keeps whole copies, while
 someone else edits the originals. Both of those try gestures too, and tests/meanwhile.tests compares
-one that someone interrupts with its batches undone in turn. test/import.sh releases the example above
+one that someone interrupts with its batches undone in turn. tests/redo.tests undoes and redoes such
+gestures. test/import.sh releases the example above
 as a separate program, and the other scripts there run large selections, long batches, long gestures
 and items with many limits.

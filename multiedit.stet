@@ -333,7 +333,7 @@ pub fn Selection.redo(edit self) -> Map<Id, Patch>? fails Refusal<Id> {
   claim if succeeds { (result is not none) == (old self).can_redo() }
   claim if succeeds and result is some(given) {
     (old @history).next(:redo) is some(step)
-      and every id: Id { identical(given.get(id), step.get(id)?.patch) }
+      and every id: Id { identical(given.get(id), step.get(id)?.patch_to(:redo)) }
   }
 
   @take_step(:redo)
@@ -533,7 +533,8 @@ spec fn Selection.explains_step(self, id: Id, problems: [Problem], direction: Di
 spec fn is_revision_for(revision: Revision?, earlier: Revision?, given: Patch?) -> Bool {
   if given is some(patch) and not patch.is_empty() {
     revision is some(own) and match earlier {
-      none => identical(own.patch, patch) and own.inverse.stays_within(patch)
+      none =>
+        identical(own.patch, patch) and own.origins.is_empty() and own.inverse.stays_within(patch)
       some(open) => own.extends(open, patch)
     }
   } else {

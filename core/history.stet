@@ -2,10 +2,11 @@
 import ./edits { Draft, Problem, Reason, broken_limits, lists_broken_limits, names, stands_in }
 import ./faults { Faults, faults_of }
 import ./inverse { inverse_of }
-import ./join { joined, stays_within_any }
+import ./join { Origins, joined, stays_within_any }
 import ./limits { Limit }
 import ./patch { Patch, replay, replayed }
 import ./paths { KeyedList, find_bad_keys, has_bad_list, is_well_keyed }
+import ./redo { redo_of }
 import ./value { Value }
 
 pub type Direction = undo | redo
@@ -14,8 +15,9 @@ pub spec fn Direction.opposite(self) -> Direction {
   if self is :undo { :redo } else { :undo }
 }
 
-// What one step did to one item.
-pub data Revision { patch: Patch, inverse: Patch, faults: Faults }
+// What one step did to one item. If batches have joined it, redo's patch is worked out from
+// `patch`.
+pub data Revision { patch: Patch, inverse: Patch, origins: Origins = Map(), faults: Faults }
 
 // Each step has a revision for each item that it changed.
 pub type History<Id: Key + Copy + Owned> {
@@ -98,7 +100,9 @@ pub spec fn History.has_advanced(self, before: History<Id>, direction: Direction
 
 // `patch` is the one that a batch gave for `before`.
 pub fn revision_of(patch: Patch, before: Value, limits: [Limit], lists: [KeyedList]) -> Revision {
-  claim identical(result.patch, patch) and result.inverse.stays_within(patch)
+  claim identical(result.patch, patch)
+    and result.origins.is_empty()
+    and result.inverse.stays_within(patch)
 
   Revision {
     patch,
@@ -111,7 +115,8 @@ pub fn revision_of(patch: Patch, before: Value, limits: [Limit], lists: [KeyedLi
 pub fn Revision.join(edit self, draft: Draft, before: Value, limits: [Limit], lists: [KeyedList]) {
   claim @extends(old self, draft.patch)
 
-  (@patch, @inverse) = joined(@patch, @inverse, draft.patch, before, draft.value)
+  (@patch, @inverse, @origins) =
+    joined(@patch, @inverse, @origins, draft.patch, before, draft.value)
   @faults.add_later(faults_of(before, draft.patch, limits, lists))
 }
 
@@ -121,10 +126,13 @@ pub spec fn Revision.extends(self, earlier: Revision, batch: Patch) -> Bool {
     and stays_within_any(@inverse, earlier.patch, earlier.inverse, batch)
 }
 
-pub fn Revision.patch_to(self, direction: Direction) -> read Patch {
+pub fn Revision.patch_to(self, direction: Direction) -> Patch {
+  claim if direction is :redo { result.stays_within(@patch) }
+  claim if direction is :redo and @origins.is_empty() { identical(result, @patch) }
+
   match direction {
     :undo => @inverse
-    :redo => @patch
+    :redo => redo_of(@patch, @origins.keys())
   }
 }
 

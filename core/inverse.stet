@@ -41,7 +41,7 @@ fn Holder.take_back(self, group: [Int], edit inverse: List<Change>) {
       continue
     }
 
-    Change { steps, action } = @changes[last]
+    Change { steps, action, .. } = @changes[last]
     if was is not some(old_value) {
       inverse.push(Change { steps, action: @removal_of(action) })
     } else if step.key is none or not inner.any(at => @own_action(at) is some(:remove)) {

@@ -5,15 +5,20 @@ import ./patch { Action, Change, Patch, Vacancy, write }
 import ./paths { Step, child, members }
 import ./value { Value, same, same_field }
 
-// `patch` and `inverse` are the step's, and `batch` is the patch that turned `before` into `after`.
-// Returns the step's new patch and inverse.
+// A step's patch adds an entry as the latest edit inside it left it. This has what each such entry
+// held before those edits, to tell when they cancel out. It goes by the position of the add.
+pub type Origins = Map<Int, Value>
+
+// `patch`, `inverse` and `origins` are the step's, and `batch` is the patch that turned `before`
+// into `after`. Returns the step's new ones.
 pub fn joined(
   take patch: Patch,
   take inverse: Patch,
+  take origins: Origins,
   batch: Patch,
   before: Value,
   after: Value,
-) -> (Patch, Patch) {
+) -> (Patch, Patch, Origins) {
   claim stays_within_any(result.0, old patch, old inverse, batch)
   claim stays_within_any(result.1, old patch, old inverse, batch)
 
@@ -33,24 +38,30 @@ pub fn joined(
 
   root.forget_outdated()
   var out = Output { sent: List.filled(changes.size, none) }
+  for at, origin in take origins { out.origins[patch_start + at] = origin }
   if root.is_written_whole() {
     was = root.old_value() else panic("an item can't be added")
-    root.shorten(was, edit out.sent)
+    root.shorten(was, edit out)
     root.give_back(was, edit out)
   } else {
     root.join_inside(edit out)
   }
 
-  var forward = List<(Int, Action)>()
+  var forward = List<(Int, Action)>(), new_origins = Origins()
   for at, action in take out.sent {
-    if take action is some(kept) { forward.push((at, kept)) }
+    kept = take action else continue
+    if kept is :append(_) | :add(_) and out.origins.swap_remove(at) is some(origin) {
+      new_origins[forward.size] = origin
+    }
+
+    forward.push((at, kept))
   }
 
-  (patch_at(changes, forward), patch_at(changes, out.inverse))
+  (patch_at(changes, forward), patch_at(changes, out.inverse), new_origins)
 }
 
 // The new patches. Each action is to be at the path of the change whose position it has.
-data Output { sent: List<Action?>, inverse: List<(Int, Action)> = [] }
+data Output { sent: List<Action?>, inverse: List<(Int, Action)> = [], origins: Origins = Map() }
 
 fn patch_at(changes: [Change], take actions: List<(Int, Action)>) -> Patch {
   claim every change in result.changes {
@@ -163,15 +174,15 @@ fn child_of(parent: read Value?, step: Step) -> read Value? {
   child(try parent, step)
 }
 
-fn Spot.keep(self, edit sent: List<Action?>) {
-  for at in @group { sent[at] = @changes[at].action }
+fn Spot.keep(self, edit out: Output) {
+  for at in @group { out.sent[at] = @changes[at].action }
 }
 
 // Chooses what each of this spot's changes sends in the joined patch, if anything. Each stays at
 // its position, since that decides the order of the entries that are added. `was` is what the spot
-// held before the step, or else what it came with, inside an entry that the step added.
-fn Spot.shorten(self, was: read Value?, edit sent: List<Action?>) {
-  if not @is_touched() { return @keep(edit sent) }
+// held before the step, or else what the entry's origin has, inside one that the step added.
+fn Spot.shorten(self, was: read Value?, edit out: Output) {
+  if not @is_touched() { return @keep(edit out) }
 
   // Batches that cancel out would only overwrite whatever the original has there by then.
   removal = @removal()
@@ -185,10 +196,10 @@ fn Spot.shorten(self, was: read Value?, edit sent: List<Action?>) {
 
   // Removing what the step added only takes that back, and a record's field has no place to lose.
   if removal is some(at) {
-    if is_displaced or (was is not none and @after is none) { sent[at] = :remove }
+    if is_displaced or (was is not none and @after is none) { out.sent[at] = :remove }
     now = @after else return
     if not @is_entry() {
-      sent[at] = :put(now)
+      out.sent[at] = :put(now)
       return
     }
   }
@@ -196,9 +207,14 @@ fn Spot.shorten(self, was: read Value?, edit sent: List<Action?>) {
   // An add stays an add, with its later edits apart, since the original may have gained that key.
   live = @live()
   own = live.filter(at => @own_action(at) is not none)
-  if own.first() is some(first) { sent[first] = @changes[first].action }
+  var origin: Value? = none
+  if own.first() is some(first) {
+    out.sent[first] = @changes[first].action
+    origin = out.origins.swap_remove(first)
+  }
+
   if own.first_where(at => @own_action(at) is some(:put(_))) is some(put) {
-    sent[put] = :put(@after else panic("it hasn't been removed since"))
+    out.sent[put] = :put(@after else panic("it hasn't been removed since"))
     return
   }
 
@@ -210,29 +226,70 @@ fn Spot.shorten(self, was: read Value?, edit sent: List<Action?>) {
   }
 
   inside = Spot { ..self, back: [], group: live.filter(at => @own_action(at) is none) }
-  for member in inside.members() {
-    came_with = if member.is_touched() { child_of(start, member.step()) } else { none }
+  first =
+    own.first_where(at => at < @batch_start) else return inside.shorten_inside(start, edit out)
+
+  // An earlier batch added it, and it may since have gained what this one wrote inside.
+  now = @after else panic("it hasn't been removed since")
+  out.sent[first] = if @changes[first].action is :add(_) { :add(now) } else { :append(now) }
+
+  // No original keeps its own in place of an entry that has moved, so that needs no edits apart.
+  if is_displaced { return }
+  unedited = inside.unedited(if origin is none { start } else { origin })
+  inside.shorten_inside(unedited, edit out)
+  out.origins[first] = unedited else panic("it was added")
+}
+
+// The same for changes that are all inside this spot.
+fn Spot.shorten_inside(self, was: read Value?, edit out: Output) {
+  for member in @members() {
+    came_with = if member.is_touched() { child_of(was, member.step()) } else { none }
 
     // allow(may-not-terminate): each level uses up one step of the changes' paths.
-    member.shorten(came_with, edit sent)
+    member.shorten(came_with, edit out)
   }
 
-  _ = inside.keep_made_list(edit sent)
+  _ = @keep_made_list(edit out)
+}
+
+// What it would hold without the step's changes, if that was `was` until this batch. Wherever the
+// batch is the first to write, it's what the batch found.
+fn Spot.unedited(self, was: read Value?) -> Value? {
+  if @group[0] >= @batch_start { return @before }
+  if @is_written_whole() { return was }
+
+  var holder: Value? = was
+  for member in @members().filter(member => member.is_touched()) {
+    step = member.step()
+
+    // allow(may-not-terminate): each level uses up one step of the changes' paths.
+    found = member.unedited(child_of(was, step))
+    if same_field(found, child_of(was, step)) { continue }
+
+    // Someone else has added to a list that the step made.
+    if holder is none | some(:null) { holder = :list([]) }
+    edit parent = holder else panic("it's there")
+    write(edit parent, [step], if found is some(value) { :put(value) } else { :remove }) catch _ {
+      panic("the step's earlier changes went inside it too")
+    }
+  }
+
+  holder
 }
 
 // A list that the step made stays even if its first entry has gone. Returns the position of the
 // change that then makes it.
-fn Spot.keep_made_list(self, edit sent: List<Action?>) -> Int? {
+fn Spot.keep_made_list(self, edit out: Output) -> Int? {
   maker = try @group.first_where(at => @member_action(at) is some(:add(_) | :make_list))
-  if sent[maker] is not none { return none }
-  sent[maker] = :make_list
+  if out.sent[maker] is not none { return none }
+  out.sent[maker] = :make_list
   maker
 }
 
 // Joins the changes inside a record or a list that the step doesn't replace.
 fn Spot.join_inside(self, edit out: Output) {
   if not @is_touched() {
-    @keep(edit out.sent)
+    @keep(edit out)
     for at in @back { out.inverse.push((at, @changes[at].action)) }
     return
   }
@@ -246,7 +303,7 @@ fn Spot.join_inside(self, edit out: Output) {
     }
 
     old_value = member.old_value()
-    member.shorten(old_value, edit out.sent)
+    member.shorten(old_value, edit out)
     was = old_value else {
       added.push(member)
       continue
@@ -280,7 +337,7 @@ fn Spot.old_value(self) -> Value? {
   fields[""] = try @before
   var holder = Value.record(fields)
   for at in @back {
-    Change { steps, action } = @changes[at]
+    Change { steps, action, .. } = @changes[at]
 
     // If this doesn't fit, someone else has taken away what it would have gone back into.
     write(edit holder, [Step { name: "" }] + steps[@depth..], action) catch _ {}
@@ -308,7 +365,7 @@ fn Spot.take_away(self, added: [Spot], edit out: Output) {
     out.inverse.push((at, if vacancy is some(was) { :withdraw(was) } else { :remove }))
   }
 
-  if @keep_made_list(edit out.sent) is some(maker) {
+  if @keep_made_list(edit out) is some(maker) {
     out.inverse.push((maker, :unmake_list(vacancy else panic("the step made the list"))))
   }
 }
@@ -331,6 +388,19 @@ data Displaced { entry: Spot, was: Value, removal: Int }
 
 fn Displaced.is_back(self) -> Bool { not @entry.live().is_empty() }
 
+// The entry as the step's last edit left it, which may not be as the batch found it.
+fn Displaced.as_left(self) -> Value? {
+  if @entry.is_touched() { return @entry.after }
+
+  var list = Value.list([])
+  for at in @entry.live() {
+    Change { steps, action, .. } = @entry.changes[at]
+    write(edit list, steps[@entry.depth - 1..], action) catch _ { panic("its edits fitted it") }
+  }
+
+  child(list, @entry.step())
+}
+
 // Takes out those that are back in their old places. They've only been replaced, if that.
 fn Spot.settle_unmoved(
   self,
@@ -340,12 +410,12 @@ fn Spot.settle_unmoved(
 ) {
   returned = displaced.filter_map((name, own) => if own.is_back() { copy name } else { none })
   key = displaced[returned.first() else return].entry.step().key else panic("it's an entry")
-  now = Map.of(
-    members(@after else panic("the list is there"), key),
-    entry => (entry.name, entry.value),
-  )
+  now = Map.of(members(@after else panic("the list is there"), key), entry => {
+    (entry.name, displaced.get(entry.name)?.as_left() else copy entry.value)
+  })
+
   old_list = Value.list(order.filter_map(name => displaced.get(name)?.was else now.get(name)))
-  unmoved = unmoved_entries(old_list, @after, key)
+  unmoved = unmoved_entries(old_list, Value.list(now.values()), key)
   for name in returned.filter(name => unmoved.has(name)) {
     Displaced { entry, was, removal } = displaced.swap_remove(name) else panic("it's displaced")
     for at in entry.group { out.sent[at] = none }

@@ -65,7 +65,7 @@ pub fn patch_of(take log: List<Logged>, fates: [Fate]) -> Patch {
   var patch = Patch {}
   patch.changes.reserve(fates.count(fate => fate is not :dropped))
   for at, logged in take log {
-    Change { steps, action } = take logged.change
+    Change { steps, action, if_found } = take logged.change
     sent: Action = match fates[at] {
       :dropped => continue
       :kept => action
@@ -76,7 +76,7 @@ pub fn patch_of(take log: List<Logged>, fates: [Fate]) -> Patch {
       :only_list => :make_list
     }
 
-    patch.changes.push(Change { steps, action: sent })
+    patch.changes.push(Change { steps, action: sent, if_found })
   }
 
   patch

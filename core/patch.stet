@@ -2,7 +2,7 @@
 // that find them, so it can be applied with no Selection at hand.
 import json { Json }
 import ./paths {
-  ListKey, Step, child, entry_name, is_named, keys_agree, part_at, path_text, stands_for,
+  ListKey, Step, child, entry_name, find, is_named, keys_agree, part_at, path_text, stands_for,
   steps_fork,
 }
 import ./proofs/writes { has_room, is_forward, is_writable, wrote }
@@ -29,7 +29,12 @@ pub type Action is Json =
 // What was there before a list was made, and so takes its place when it's removed.
 pub type Vacancy is Json = missing | null
 
-pub data Change is Json { steps: List<Step>, action: Action }
+pub data Change is Json {
+  steps: List<Step>,
+  action: Action,
+  // The change is skipped unless this many of its first steps lead to something.
+  if_found: Size? = none,
+}
 
 pub data Patch is Json { changes: List<Change> = [] }
 
@@ -87,12 +92,17 @@ pub fn replay(original: Value, patch: Patch) -> Value fails Conflict {
   for at, change in patch.changes {
     invariant identical(replayed(original, patch.changes[..at]), some(patched))
 
+    if change.skips(patched) { continue }
     write(edit patched, change.steps, change.action) catch misfit {
       fail Conflict { path: change.path(), misfit }
     }
   }
 
   patched
+}
+
+fn Change.skips(self, value: Value) -> Bool {
+  @if_found is some(depth) and find(value, @steps.first_items(depth)) is none
 }
 
 // If this fails, `target` may be partly changed, so give it a copy.
@@ -251,10 +261,11 @@ fn place_after(names: [Text], entries: [Value], key: ListKey) -> Int {
 
 // The value after one change, or none if it doesn't fit. Claims can't call `write`, which edits.
 fn with_change(value: Value, change: Change) -> Value? {
-  claim if result is not none and is_forward(change.action) {
+  claim if result is not none and change.if_found is none and is_forward(change.action) {
     wrote(value, result, change.steps, change.action) and is_writable(change.steps, change.action)
   }
 
+  if change.skips(value) { return value }
   var changed = value
   write(edit changed, change.steps, change.action) catch _ { return none }
   changed
@@ -325,7 +336,7 @@ pub proof fn one_more_change(original: Value, changes: [Change], change: Change)
   spec before = replayed(original, changes)
   spec after = replayed(original, changes + [change])
 
-  claim if after is not none and is_forward(change.action) {
+  claim if after is not none and change.if_found is none and is_forward(change.action) {
     before is not none
       and wrote(before, after, change.steps, change.action)
       and is_writable(change.steps, change.action)

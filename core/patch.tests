@@ -150,3 +150,20 @@ test "a patch can be sent as JSON" {
   patch = patch_of(["fills", "a"], action)
   expect json.decode<Patch>(json.encode(patch)) == patch
 }
+
+test "a change may be skipped unless its first steps lead to something" {
+  change = patch_of(["fills", "a", "tint", "red"], :put(:null)).changes[0]
+  patch = Patch { changes: [Change { ..change, if_found: 2 }] }
+  lacking = Value.parse(each("\{}", `{"fills":null}`, with_fills("b")))
+  expect patch.applied_to(lacking) == lacking
+  expect patch.applied_to(Value.parse(`{"fills":[{"id":"a","tint":{}}]}`)).text()
+    == `{"fills":[{"id":"a","tint":{"red":null}}]}`
+  expect patch.applied_to(Value.parse(fills)) fails Conflict { misfit: :no_place, .. }
+  expect json.decode<Patch>(json.encode(patch)) == patch
+}
+
+test "any other change is saved just as it was before there were such changes" {
+  saved = `{"changes":[{"steps":[{"name":"x"}],"action":"remove"}]}`
+  expect json.decode<Patch>(saved) == patch_of(["x"], :remove)
+  expect json.encode(patch_of(["x"], :remove)) == saved
+}

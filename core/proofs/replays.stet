@@ -20,7 +20,7 @@ pub spec fn changes_sent(plan: Plan, count: Int) -> [Change] {
   if count <= 0 or count > plan.log.size { return [] }
   earlier = changes_sent(plan, count - 1)
   action = sent_action(plan, count - 1) else return earlier
-  earlier + [Change { steps: plan.log[count - 1].change.steps, action }]
+  earlier + [Change { ..plan.log[count - 1].change, action }]
 }
 
 // Whether an edit could have asked for this change to the item.
@@ -35,6 +35,7 @@ pub spec fn is_asked_for(logged: Logged, item: Value?, lists: [KeyedList]) -> Bo
 pub spec fn is_edit(change: Change, lists: [KeyedList]) -> Bool {
   opaque
   change.action is :put(_) | :append(_) | :add(_) | :remove
+    and change.if_found is none
     and has_declared_keys(change.steps, lists, [])
 }
 
@@ -186,10 +187,7 @@ proof fn all_turns(plan: Plan, original: Value, lists: [KeyedList], stop: Int, f
       and plan.rest(from) == logged.change.steps
     one_more_change(original, changes_made(plan.log[..from]), logged.change)
     if sent_action(plan, from) is some(action) {
-      one_more_change(original, changes_sent(plan, from), Change {
-        steps: logged.change.steps,
-        action,
-      })
+      one_more_change(original, changes_sent(plan, from), Change { ..logged.change, action })
     }
   }
 }
