@@ -171,3 +171,15 @@ test "what cancels out inside an added entry leaves alone one that the original 
   theirs = `{"effects":[{"id":"glow","blur":9,"on":true}]}`
   expect patched(step.redo, theirs) == theirs
 }
+
+test "a list that's added to, removed and added to again keeps someone else's entries" {
+  var selection = selected(["\{}"])
+  _ = selection.apply([add_tag("a")], gesture: "g")
+  _ = selection.apply([:remove(["tags"]), add_tag("b")], gesture: "g")
+  undo = undone(edit selection)[0]
+  expect selection.value(0)?.text() == "\{}"
+  expect patched(undo, `{"tags":["b","x"]}`) == `{"tags":["x"]}`
+  redo = redone(edit selection)[0]
+  expect selection.value(0)?.text() == `{"tags":["b"]}`
+  expect patched(redo, `{"tags":["x"]}`) == `{"tags":["x","b"]}`
+}
