@@ -91,7 +91,9 @@
 - An entry that was replaced where it stood, and has been removed since, comes back last. So does a
   record's field that was removed.
 - An entry whose key was regained stays where it is, and the next one that returns goes just after it.
-- A list that a step made is one that its `add` made. A list that it `put` is a field like any other.
+- A list that a step made is one that its `add` made, even if the step had made and removed another there
+  first. A list that it `put` is a field like any other. So is one that it added to after removing a field
+  that the item had, even a null.
 - If the list that a step made is missing or null by then, undo leaves it so, and isn't refused.
 - An item whose patch doesn't fit is reported for the first change that doesn't, and for nothing else.
 - Undo lets a field return to just what it was under a limit with the same `at` and an equal rule as one

@@ -246,6 +246,6 @@ original that someone else has edited. tests/races.tests uses it for two people 
 fields. tests/history.tests checks undo and redo against a third, which keeps whole copies, while
 someone else edits the originals. Both of those try gestures too, and tests/meanwhile.tests compares
 one that someone interrupts with its batches undone in turn. tests/redo.tests undoes and redoes such
-gestures. test/import.sh releases the example above
+gestures, and tests/splits.tests splits a few edits into batches in every way. test/import.sh releases the example above
 as a separate program, and the other scripts there run large selections, long batches, long gestures
 and items with many limits.

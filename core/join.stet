@@ -118,6 +118,13 @@ fn Spot.live(self) -> List<Int> {
   @group.filter(at => at > removal)
 }
 
+// What's left of it, if it was removed and then only adding has made a list there.
+fn Spot.remade_list(self) -> Spot? {
+  if @removal() is none { return none }
+  list = Spot { ..self, back: [], group: @live(), before: none }
+  if list.group.is_empty() or list.is_written_whole() { none } else { list }
+}
+
 // Its fields or entries that have changes, all of which have to be inside it.
 fn Spot.members(self) -> List<Spot> {
   var backs = @by_name(@back)
@@ -195,6 +202,7 @@ fn Spot.shorten(self, was: read Value?, edit out: Output) {
   }
 
   // Removing what the step added only takes that back, and a record's field has no place to lose.
+  if was is none and @remade_list() is some(list) { return list.shorten_inside(none, edit out) }
   if removal is some(at) {
     if is_displaced or (was is not none and @after is none) { out.sent[at] = :remove }
     now = @after else return
@@ -303,6 +311,12 @@ fn Spot.join_inside(self, edit out: Output) {
     }
 
     old_value = member.old_value()
+    if old_value is none and member.remade_list() is some(list) {
+      // allow(may-not-terminate): each level uses up one step of the changes' paths.
+      list.join_inside(edit out)
+      continue
+    }
+
     member.shorten(old_value, edit out)
     was = old_value else {
       added.push(member)
