@@ -127,16 +127,37 @@ test "a joined step counts once toward the number kept" {
   expect undone_xs(selection) == xs
 }
 
-test "a drag that ends where it began is still a step, and writes nothing" {
-  var selection = selected([`{"x":0}`])
-  drag(edit selection, none, 1)
-  for amount in [2, -2] { drag(edit selection, "a", amount) }
-  expect undone_xs(selection) == "1 0"
+test "a drag that ends where it began is no step, and a full history keeps its oldest" {
+  var selection = Selection<Int>.new(lists, history_size: 1)
+  selection.select(0, Value.parse(`{"x":0,"f":1}`))
+  _ = selection.apply([:set(["f"], Value.of(2))])
+  for amount in [5, -5] { drag(edit selection, "g", amount) }
+  _ = undone(edit selection)
+  expect holds(selection) == `{"x":0,"f":1}` and not selection.can_undo()
+}
 
-  drag(edit selection, "a", -1)
+test "it leaves the steps to redo, unless it goes on" {
+  var selection = selected([`{"x":0}`])
+  drag(edit selection, none, 1, frames: 2)
+  _ = undone(edit selection)
+  for amount in [5, -5] { drag(edit selection, "g", amount) }
+  var again = copy selection
+  _ = redone(edit again)
+  expect holds(again) == `{"x":2}`
+
+  drag(edit selection, "g", -3)
+  expect holds(selection) == `{"x":-2}` and not selection.can_redo()
   expect undone_xs(selection) == "1 0"
-  drag(edit selection, "a", 1)
-  expect undone(edit selection)[0].is_empty() and redone(edit selection)[0].is_empty()
+}
+
+test "it's still a step if it leaves another item changed" {
+  var selection = selected([`{"x":0}`, `{"x":0}`])
+  drag(edit selection, "g", 5)
+  selection.deselect(1)
+  drag(edit selection, "g", -5)
+  patches = undone(edit selection)
+  expect patches[0].is_empty() and patched(patches[1], `{"x":5}`) == `{"x":0}`
+  expect redone(edit selection)[0].is_empty()
 }
 
 test "a gesture that mends values can be undone, whichever of its batches met each" {
