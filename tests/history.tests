@@ -23,6 +23,8 @@ type Session {
   selected: Set<Int> = Set(),
   done: List<Step> = [],
   undone: List<Step> = [],
+  // Both of those and the name, as they were before the latest step was made.
+  earlier: (List<Step>, List<Step>, Text?) = ([], [], none),
   has_gestures: Bool,
   // The name of the latest step, while a batch may join it.
   gesture: Text? = none,
@@ -166,13 +168,26 @@ fn Session.apply(edit self, like: Int) {
 
   if pasts.is_empty() { return }
   if name is not none and name == @gesture and @done.pop() is some(step) {
+    if cancels(step.pasts, pasts) {
+      (@done, @undone, @gesture) = copy @earlier
+      @is_interrupted = true
+      return
+    }
+
     pasts = @joined(step.pasts, pasts)
+  } else {
+    @earlier = (@done, @undone, @gesture)
   }
 
   @gesture = name
   @is_interrupted = false
   @done = (@done + [Step { pasts }]).last_items(@capacity)
   @undone.clear()
+}
+
+fn cancels(earlier: Map<Int, Past>, later: Map<Int, Past>) -> Bool {
+  later.all((id, _) => earlier.has(id))
+    and earlier.all((id, first) => (later.get(id) else first).after == first.before)
 }
 
 // Each item goes from what it was before the gesture to what it is now. As for one batch, the model
