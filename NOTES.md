@@ -1,8 +1,11 @@
 # Notes
 
 ## Open questions
-- **Should a gesture that ends where it began still be a step?** Today it is, so that one undo never
-  reaches past the gesture. By rule 7 its patches are empty, so that undo seems to do nothing.
+- **How many gestures in a row should be able to cancel out, latest first, in a full history?** When one
+  cancels out, the one before it can be joined again, and may cancel out too. Each brings back the step
+  that it pushed out, so with no limit, a program that names every batch would keep all of its steps for
+  good. Today at most eight steps wait like that. A batch can't join a gesture whose step has stopped
+  waiting, and makes a new step, so rule 14 still holds.
 
 ## Rules that must always hold
 1. A field that I didn't touch keeps its own value in every item, even if it's mixed.
@@ -23,6 +26,7 @@
 12. A gesture's name never changes what a batch does, or the patches that it returns.
 13. If nothing has changed since I undid a gesture, redo's patch fits, and brings back what the undo took
     of my work.
+14. A gesture that leaves nothing to undo or redo leaves my history as it found it.
 
 ## Other rules
 - `set` skips the items that lack the field, so a corner radius isn't given to an ellipse. `put` gives
@@ -104,7 +108,7 @@
 ## Gestures
 - Names are compared exactly, and the empty text is a name like any other.
 - An undo or a redo that's refused, or has no step to take, doesn't end a gesture. Forgetting the
-  history does.
+  history does. A later gesture that cancels out doesn't either, once it has.
 - Rule 7 holds for a joined step as a whole. Its patches leave out what its batches have brought back to
   how it was, and an item that ends as it began gets an empty patch.
 - If someone else changes a field during a gesture, undo gives it what it had before the gesture's first

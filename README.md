@@ -140,7 +140,14 @@ clearing don't end a gesture.
 
 A joined step counts once toward the number kept. Undo and redo each return one patch for each item that
 any of its batches changed. Setting or nudging a field again doesn't make the step or its patches grow.
-They leave out a field that's dragged back to where it began, so they may even be empty.
+They leave out a field that's dragged back to where it began, so an item's may even be empty.
+
+Whenever they would all be empty, the history is just what it was before the gesture's step was made,
+with the same steps to undo, including the oldest, and the same to redo. If the drag goes on, its next
+batch meets that history as any batch would. So the steps that a gesture pushes out stay in memory until
+a batch has no name, an undo or a redo is accepted, or the history is forgotten. That's at most one list
+of steps to redo, and eight steps beyond the number kept. Only the latest eight gestures of a full
+history can be joined again, as those after them cancel out.
 
 Redo brings back an entry that the gesture added or moved just as its last edit inside that entry left
 it, with whatever it had gained by then, such as the defaults of your own type. An original that has
@@ -187,8 +194,8 @@ These rules and those for gestures say which step is taken, and where it may wri
 what an undo writes, or the redo of a joined step. So it's only tested that undo gives the old values
 back, and that one undo or redo covers a whole gesture.
 - If a history is kept, a batch with any patch that isn't empty becomes the step to undo, or joins it,
-  and leaves none to redo. Any other batch leaves the history alone, as do selecting, deselecting and
-  clearing.
+  and leaves none to redo, unless its gesture cancels out, as below. Any other batch leaves the history
+  alone, as do selecting, deselecting and clearing.
 - A new step has just the items whose patches aren't empty, and keeps those patches for redo.
 - Undo and redo write only where their step's batches wrote. Your original keeps every field that none
   of those batches' patches is at, above or below.
@@ -203,11 +210,16 @@ back, and that one undo or redo covers a whole gesture.
 
 **Gestures**
 - A name has no part in whether a batch is accepted, or in any item's new value, patch or problems.
-- A batch that changes something joins the latest step if that was made under its name, and no undo or
-  redo has been accepted since. Otherwise it makes a new step.
+- A batch that changes something joins the step that the last such batch made or joined, if it has the
+  same name, and no undo or redo has been accepted since. Otherwise it makes a new step. Which step it
+  joins after a gesture has cancelled out is only tested.
 - A joined step includes each item that the batch changed, and keeps what it held for the others.
 - Joining adds no step, and leaves the earlier ones as they were. The oldest step only goes to make
   room for a new one. Undo takes off just the latest, so the others come next in turn.
+- No batch leaves a latest step whose patches are all empty. If a gesture's step goes for that reason, the
+  steps to undo and to redo are just those from before it. It only goes if that batch changed each item
+  that it had left changed, and no item that's new to it. That those items are then as they began is only
+  tested, and so is all of this for a gesture that's joined again after a later one has cancelled out.
 
 **The view**
 - It has one row for each field that any item has, and no others, and `at` finds it by its path.
@@ -246,6 +258,7 @@ original that someone else has edited. tests/races.tests uses it for two people 
 fields. tests/history.tests checks undo and redo against a third, which keeps whole copies, while
 someone else edits the originals. Both of those try gestures too, and tests/meanwhile.tests compares
 one that someone interrupts with its batches undone in turn. tests/redo.tests undoes and redoes such
-gestures, and tests/splits.tests splits a few edits into batches in every way. test/import.sh releases the example above
+gestures, and tests/splits.tests splits a few edits into batches in every way. tests/idle.tests checks
+drags that cancel out against copies of the whole history. test/import.sh releases the example above
 as a separate program, and the other scripts there run large selections, long batches, long gestures
 and items with many limits.

@@ -4,7 +4,7 @@
 pub module
 
 import ./core/edits as editing
-import ./core/history { Direction, History, Revision, revision_of }
+import ./core/history { Direction, History, Revision, is_idle, revision_of }
 import ./core/limits as limiting
 import ./core/number
 import ./core/patch as patches
@@ -155,7 +155,8 @@ pub Refusal<Id: Shown> is Shown {
 // Makes the edits in order, to every item or to none. Returns a patch for each item, which is
 // empty if that item ends as it began. If any item changes, the batch becomes the step to undo.
 // But it joins the latest step if that was made under the same `gesture`, such as the name of a
-// drag, and no undo or redo has been accepted since.
+// drag, and no undo or redo has been accepted since. If that leaves the step with nothing to undo
+// or redo, the history goes back to what it was before the step.
 pub fn Selection.apply(edit self, edits: [Edit], gesture: Str? = none) -> Map<Id, Patch>
     fails Refusal<Id> {
   spec before = old @items
@@ -237,14 +238,19 @@ pub fn Selection.apply(edit self, edits: [Edit], gesture: Str? = none) -> Map<Id
   }
 
   // A batch that changes some item becomes the step to undo or joins it, and any other leaves the
-  // history alone.
+  // history alone. But a step that's left with nothing to undo or redo goes, as if it hadn't been.
   claim if succeeds {
     if @history.capacity > 0 and any _, patch in result { not patch.is_empty() } {
-      not @can_redo()
-        and @history.is_named(gesture)
-        and @history.keeps_earlier(old @history, gesture)
-        and @history.next(:undo) is some(step)
-        and every id: Id { is_revision_for(step.get(id), open?.get(id), result.get(id)) }
+      (not @can_redo()
+          and @history.is_named(gesture)
+          and @history.keeps_earlier(old @history, gesture)
+          and @history.can_go_back(old @history, gesture)
+          and @history.next(:undo) is some(step)
+          and not is_idle(step)
+          and every id: Id { is_revision_for(step.get(id), open?.get(id), result.get(id)) })
+        or (open is some(joined)
+          and (old @history).came_from(@history)
+          and every id: Id { may_cancel(joined.get(id), result.get(id)) })
     } else {
       identical(@history, old @history)
     }
@@ -270,13 +276,18 @@ fn Selection.remember(edit self, drafts: Map<Id, editing.Draft>, gesture: Str?) 
   claim identical(self, Selection { ..old self, history: @history })
     and @history.capacity == old @history.capacity
   claim if @history.capacity > 0 and any _, draft in drafts { not draft.patch.is_empty() } {
-    not @can_redo()
-      and @history.is_named(gesture)
-      and @history.keeps_earlier(old @history, gesture)
-      and @history.next(:undo) is some(step)
-      and every id: Id {
-        is_revision_for(step.get(id), open?.get(id), drafts.get(id)?.patch)
-      }
+    (not @can_redo()
+        and @history.is_named(gesture)
+        and @history.keeps_earlier(old @history, gesture)
+        and @history.can_go_back(old @history, gesture)
+        and @history.next(:undo) is some(step)
+        and not is_idle(step)
+        and every id: Id {
+          is_revision_for(step.get(id), open?.get(id), drafts.get(id)?.patch)
+        })
+      or (open is some(joined)
+        and (old @history).came_from(@history)
+        and every id: Id { may_cancel(joined.get(id), drafts.get(id)?.patch) })
   } else {
     identical(@history, old @history)
   }
@@ -302,7 +313,19 @@ fn Selection.remember(edit self, drafts: Map<Id, editing.Draft>, gesture: Str?) 
     }
   }
 
+  prove every id, draft in drafts {
+    draft.patch.is_empty() or open?.has(id) == true or not step[id].is_idle()
+  }
+
+  prove if is_idle(step) {
+    open is some(joined) and every id: Id { may_cancel(joined.get(id), drafts.get(id)?.patch) }
+  }
+
+  spec idle = is_idle(step)
   @history.record(step, gesture)
+  prove if idle { (old @history).came_from(@history) }
+  prove if not idle { @history.keeps_earlier(old @history, gesture) }
+  prove if not idle { @history.can_go_back(old @history, gesture) }
 }
 
 pub fn Selection.can_undo(self) -> Bool { @history.next(:undo) is not none }
@@ -539,6 +562,16 @@ spec fn is_revision_for(revision: Revision?, earlier: Revision?, given: Patch?) 
     }
   } else {
     identical(revision, earlier)
+  }
+}
+
+// A gesture only cancels out if its last batch changes each item that it had left changed, and no
+// item that's new to it.
+spec fn may_cancel(earlier: Revision?, given: Patch?) -> Bool {
+  if given is some(patch) and not patch.is_empty() {
+    earlier is not none
+  } else {
+    earlier?.is_idle() != false
   }
 }
 

@@ -19,17 +19,38 @@ pub spec fn Direction.opposite(self) -> Direction {
 // `patch`.
 pub data Revision { patch: Patch, inverse: Patch, origins: Origins = Map(), faults: Faults }
 
+pub fn Revision.is_idle(self) -> Bool { @patch.is_empty() and @inverse.is_empty() }
+
 // Each step has a revision for each item that it changed.
 pub type History<Id: Key + Copy + Owned> {
   pub readonly capacity: Size,
   // In both, the step that's next to be taken is last.
   done: Deque<Map<Id, Revision>> = Deque(),
   undone: List<Map<Id, Revision>> = [],
-  // The name that the latest step was made under, until an undo or a redo is accepted.
-  gesture: Text? = none,
+  // Those of the latest steps, since a batch had no name, or an undo or a redo was accepted. A
+  // batch may join the last, and the one before that again if the last cancels out.
+  gestures: Deque<Gesture<Id>> = Deque(),
 }
 
+// A gesture's name, and what its step pushed out of the history. That comes back if it cancels out.
+data Gesture<Id: Key + Copy + Owned> {
+  name: Text,
+  oldest: Map<Id, Revision>?,
+  undone: List<Map<Id, Revision>>,
+  // Where its step last had a revision that wasn't idle. Searching from the start on every frame
+  // would be quadratic.
+  busy_at: Size = 0,
+}
+
+// Without a limit on the pushed out steps that may come back, a program that names every batch
+// would keep all of its steps, whatever its history's size.
+const max_pushed_out = 8
+
 pub fn History.new(capacity: Size) -> History<Id> { History { capacity } }
+
+fn History.is_open(self, gesture: Str?) -> Bool {
+  gesture is not none and @gestures.last()?.name == gesture
+}
 
 // Takes out the step that a batch with this name joins, to be recorded again. If the batch makes a
 // new step, this returns an empty one.
@@ -38,22 +59,62 @@ pub fn History.reopen(edit self, gesture: Str?) -> Map<Id, Revision> {
     identical(result.get(id), (old self).open_step(gesture)?.get(id))
   }
 
-  claim @capacity == old @capacity
+  claim @capacity == old @capacity and identical(@gestures, old @gestures)
   claim @done.size == old @done.size - if (old self).open_step(gesture) is none { 0 } else { 1 }
   claim every at in 0..@done.size { identical(@done[at], (old @done)[at]) }
 
-  if gesture is none or @gesture != gesture { return Map() }
+  if not @is_open(gesture) { return Map() }
   @done.pop_back() else panic("a step was made under that name")
 }
 
+// Adds the step that `reopen` gave, unless its gesture has cancelled out.
 pub fn History.record(edit self, take step: Map<Id, Revision>, gesture: Str?) {
-  claim @capacity == old @capacity and @next(:redo) is none and @is_named(gesture)
-  claim @capacity == 0 or identical(@next(:undo), some(old step))
+  spec is_cancelled = (old self).is_named(gesture) and gesture is not none and is_idle(old step)
 
-  @gesture = gesture
-  @undone.clear()
+  claim @capacity == old @capacity
+  claim is_cancelled or (@next(:redo) is none and @is_named(gesture))
+  claim is_cancelled or @capacity == 0 or identical(@next(:undo), some(old step))
+
+  is_joined = @is_open(gesture)
+  if is_joined {
+    edit open = @gestures.last() else panic("it's open")
+    open.busy_at = find_busy(step, open.busy_at) else return @cancel_gesture()
+  }
+
+  undone = replace(edit @undone, [])
   @done.push_back(step)
-  if @done.size > @capacity { @done.pop_front() }
+  oldest = if @done.size > @capacity { @done.pop_front() } else { none }
+  if is_joined { return }
+
+  name = gesture else return @gestures.clear()
+
+  // Once the history is full, each gesture pushes out a step.
+  if @gestures.get(@gestures.size - max_pushed_out)?.oldest is not none {
+    while @gestures.size >= max_pushed_out { @gestures.pop_front() }
+  }
+
+  @gestures.push_back(Gesture { name, oldest, undone })
+}
+
+// Returns the position of a revision that isn't idle, and looks at those from `start` on first.
+fn find_busy<Id: Key>(step: Map<Id, Revision>, start: Size) -> Size? {
+  claim (result is none) == is_idle(step)
+
+  for at in start..step.size {
+    if not step.value_at(at).is_idle() { return at }
+  }
+
+  for at in 0..step.size {
+    if not step.value_at(at).is_idle() { return at }
+  }
+
+  none
+}
+
+fn History.cancel_gesture(edit self) {
+  Gesture { oldest, undone, .. } = @gestures.pop_back() else panic("there was a gesture")
+  if take oldest is some(step) { @done.push_front(step) }
+  @undone = undone
 }
 
 pub fn History.next(self, direction: Direction) -> read Map<Id, Revision>? {
@@ -68,7 +129,7 @@ pub fn History.advance(edit self, direction: Direction) {
   claim identical(@next(direction.opposite()), (old self).next(direction)) and @is_named(none)
   claim @has_advanced(old self, direction)
 
-  @gesture = none
+  @gestures.clear()
   match direction {
     :undo => @undone.push(@done.pop_back() else panic("there was a step to undo"))
     :redo => @done.push_back(@undone.pop() else panic("there was a step to redo"))
@@ -76,7 +137,7 @@ pub fn History.advance(edit self, direction: Direction) {
 }
 
 // Whether a batch has to have this name to join the latest step. If it's none, no batch can.
-pub spec fn History.is_named(self, gesture: Str?) -> Bool { @gesture == gesture }
+pub spec fn History.is_named(self, gesture: Str?) -> Bool { @gestures.last()?.name == gesture }
 
 // The step that a batch with this name would join.
 pub spec fn History.open_step(self, gesture: Str?) -> Map<Id, Revision>? {
@@ -90,6 +151,36 @@ pub spec fn History.keeps_earlier(self, before: History<Id>, gesture: Str?) -> B
   lost = if count < @capacity { 0 } else { 1 }
   @done.size == count - lost + 1
     and every at in 0..count - lost { identical(@done[at], before.done[at + lost]) }
+}
+
+// Whether taking away the latest gesture's step, and giving back what that pushed out, leaves just
+// the steps of `earlier` to undo and to redo.
+pub spec fn History.came_from(self, earlier: History<Id>) -> Bool {
+  gesture = @gestures.last() else return false
+  lost = if gesture.oldest is none { 0 } else { 1 }
+  identical(earlier.undone, gesture.undone)
+    and earlier.done.size == @done.size - 1 + lost
+    and (gesture.oldest is none or identical(earlier.done.first(), gesture.oldest))
+    and every at in 0..@done.size - 1 { identical(@done[at], earlier.done[at + lost]) }
+}
+
+// Whether the latest gesture of each has pushed out the same steps.
+pub spec fn History.waits_like(self, other: History<Id>) -> Bool {
+  @gestures.last() is some(own)
+    and other.gestures.last() is some(theirs)
+    and identical(own.oldest, theirs.oldest)
+    and identical(own.undone, theirs.undone)
+}
+
+// Whether a batch with this name has left the history able to go back to before its gesture's step.
+pub spec fn History.can_go_back(self, before: History<Id>, gesture: Str?) -> Bool {
+  gesture is none
+    or if before.open_step(gesture) is none { @came_from(before) } else { @waits_like(before) }
+}
+
+// Whether undo and redo would both be empty for every item.
+pub spec fn is_idle<Id: Key>(step: Map<Id, Revision>) -> Bool {
+  every _, revision in step { revision.is_idle() }
 }
 
 // Whether undo has taken just the latest step, or redo has put back just one.

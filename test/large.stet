@@ -150,6 +150,25 @@ fn timed_gesture(
   }
 }
 
+// Searching the whole step on each frame, for an item that's still changed, would take minutes.
+fn timed_cancelling(item_count: Int) {
+  var selection = Selection<Int>.new()
+  for id in 0..item_count { selection.select(id, Value.of(0)) }
+  _ = selection.apply([:nudge([], Number(1))], gesture: "drag")
+  selection.clear()
+  start = Clock.monotonic()
+  for id in 0..item_count {
+    selection.select(id, Value.of(1))
+    _ = selection.apply([:nudge([], Number(-1))], gesture: "drag")
+    selection.deselect(id)
+  }
+
+  elapsed = Clock.monotonic() - start
+  Console.print("{item_count} items dragged back in turn: {elapsed}")
+  if selection.can_undo() { panic("the drag is still a step") }
+  if elapsed > 10s { panic("they took {elapsed}") }
+}
+
 fn timed_gestures() {
   nudge = Edit.nudge(["x"], Number(1))
   small = layered(5, 0)
@@ -168,6 +187,7 @@ fn timed_gestures() {
 
 fn main() {
   timed_gestures()
+  timed_cancelling(200_000)
   timed_restoring(6000)
   timed_old_faults(50_000)
   timed_undoing(100_000)

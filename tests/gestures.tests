@@ -172,3 +172,33 @@ test "a gesture that mends values can be undone, whichever of its batches met ea
   _ = undone(edit selection)
   expect holds(selection) == source
 }
+
+test "the gesture before one that cancels out can be taken up again, and can cancel out too" {
+  var selection = Selection<Int>.new(lists, history_size: each(1, 100))
+  selection.select(0, Value.parse(`{"x":0}`))
+  drag(edit selection, none, 1)
+  for name in 0..8 { drag(edit selection, "{name}", 1) }
+  for name in reverse 0..8 { drag(edit selection, "{name}", -1) }
+  expect holds(selection) == `{"x":1}` and undone_xs(selection) == "0"
+}
+
+test "no more than eight steps wait beyond the number kept" {
+  (size, xs) = each((1, "1"), (100, ""))
+  var selection = Selection<Int>.new(lists, history_size: size)
+  selection.select(0, Value.parse(`{"x":0}`))
+  for name in 0..10 { drag(edit selection, "{name}", 1) }
+  for name in reverse 0..10 { drag(edit selection, "{name}", -1) }
+  expect undone_xs(selection) == xs
+}
+
+test "a batch that mends two values can join one that mended just one of them" {
+  var selection = selected([])
+  limits = ["w", "h"].map(name => Limit { at: [Text(name)], rule: :at_most(Number(48)) })
+  selection.select(0, Value.parse(`{"w":60,"h":60}`), limits)
+  _ = selection.apply([nudge("w", -5)], gesture: "g")
+  _ = selection.apply([nudge("w", -5), nudge("h", -5)], gesture: "g")
+  _ = undone(edit selection)
+  expect holds(selection) == `{"w":60,"h":60}`
+  _ = redone(edit selection)
+  expect holds(selection) == `{"w":50,"h":55}`
+}

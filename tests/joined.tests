@@ -5,9 +5,14 @@ import ./undo { nudge, redone, undone }
 
 data Joined { undo: Patch, redo: Patch }
 
-// Makes each edit in a batch of its own, under one name. Checks that undo and redo are exact.
+// Makes each edit in a batch of its own, under one name. Checks that undo and redo are exact. The
+// gesture first changes another item, so that it's a step even if these edits cancel out.
 fn joined(source: Str, edits: [Edit]) -> Joined {
-  var selection = selected([source])
+  var selection = selected([])
+  selection.select(1, :null)
+  _ = selection.apply([set([], "1")], gesture: "drag")
+  selection.clear()
+  selection.select(0, Value.parse(source))
   for wanted in edits { _ = selection.apply([wanted], gesture: "drag") }
   after = copy selection.value(0)
   undo = undone(edit selection)[0]
