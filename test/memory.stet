@@ -1,5 +1,5 @@
 // Checks the peak memory of undoing and refusing edits to a large item with large limits.
-import multiedit { KeyedList, Limit, Reason, Selection, Value }
+import multiedit { KeyedList, Limit, Number, Reason, Selection, Value }
 import unix { Process }
 
 const lists: List<KeyedList> = [KeyedList { at: ["layers"], key: :field("id") }]
@@ -21,7 +21,24 @@ fn font_limit() -> Limit {
   }
 }
 
-// The peak never falls, so each of these has to stay under the same bound.
+// Ways for an item's limits to be large, with every layer outside each of them.
+type Bulk = many_choices | large_choice | many_bounds | many_required
+
+fn limits_of(bulk: Bulk) -> List<Limit> {
+  match bulk {
+    :many_choices => [font_limit()]
+    :large_choice => [Limit { at: ["layers", "*"], rule: :one_of([document(100, "Serif")]) }]
+    :many_bounds => List.filled_by(100, at => Limit {
+      at: ["layers", "*", "blur"],
+      rule: :at_least(Number(at + 2)),
+    })
+    :many_required =>
+      List.filled_by(100, at => Limit { at: ["layers", "*", "{at}", "size"], rule: :required })
+  }
+}
+
+// An accepted undo needs memory in step with the item plus its limits. The peak never falls, so
+// each of these has to stay under the same bound.
 fn check_undo(title: Str, limits: [Limit]) {
   item = document(20_000, "Missing")
   var selection = Selection<Int>.new(lists)
@@ -57,6 +74,6 @@ fn check_refusal(layer_count: Int) {
 }
 
 fn main() {
-  check_undo("1,500 choices", [font_limit()])
+  for bulk in Bulk.all { check_undo(bulk.name, limits_of(bulk)) }
   check_refusal(3000)
 }
