@@ -98,6 +98,12 @@ under a millisecond for twelve small shapes, and about a second for 100,000. Eac
 search its list again. Each row of a view has its own copy of its path and its shared value, so deep
 nesting and very long names cost more.
 
+Each problem in a refusal has its own copy of its rule, so a refusal needs memory in step with its
+problems times their rules' size. That's about 2.2 GB for 20,000 fields outside a `:one_of` of 1,500
+short texts, and its message lists the choices for each of them too. A call that's accepted needs memory
+in step with its items plus their limits, though it copies the path of each field that's outside one.
+Checking a field against a `:one_of` may take a comparison with every choice.
+
 ## Undo and redo
 Each accepted batch that changes some item is one step, unless it joins a gesture's, as below. `undo()`
 takes back the latest, and `redo()` makes the last undone one again, until a new step discards it. Both
@@ -261,4 +267,4 @@ one that someone interrupts with its batches undone in turn. tests/redo.tests un
 gestures, and tests/splits.tests splits a few edits into batches in every way. tests/idle.tests checks
 drags that cancel out against copies of the whole history. test/import.sh releases the example above
 as a separate program, and the other scripts there run large selections, long batches, long gestures
-and items with many limits.
+and items with many limits, and measure memory.

@@ -257,8 +257,7 @@ pub fn Selection.apply(edit self, edits: [Edit], gesture: Str? = none) -> Map<Id
   }
 
   drafts = @drafts(edits)
-  offenders = offenders_of(drafts)
-  if not offenders.is_empty() { fail Refusal<Id>.offenders(offenders) }
+  if has_problems(drafts) { fail Refusal<Id>.offenders(offenders_of(drafts)) }
   for at, wanted in edits {
     if not drafts.any((_, draft) => draft.reached[at]) {
       fail Refusal<Id>.no_such_field(wanted.path())
@@ -410,8 +409,7 @@ fn Selection.take_step(edit self, direction: Direction) -> Map<Id, Patch>? fails
 
   step = try @history.next(direction)
   drafts = @trials(step, direction)
-  offenders = offenders_of(drafts)
-  if not offenders.is_empty() { fail Refusal<Id>.offenders(offenders) }
+  if has_problems(drafts) { fail Refusal<Id>.offenders(offenders_of(drafts)) }
 
   patch_by_id = patches_of(step, direction)
   _ = @adopt(drafts)
@@ -511,19 +509,24 @@ fn Selection.drafts(self, edits: [Edit]) -> Map<Id, editing.Draft> {
   drafts
 }
 
-fn offenders_of<Id: Key + Copy + Owned>(drafts: Map<Id, editing.Draft>) -> List<Offender<Id>> {
-  claim every id, draft in drafts {
+fn has_problems<Id: Key>(drafts: Map<Id, editing.Draft>) -> Bool {
+  drafts.any((_, draft) => not draft.problems.is_empty())
+}
+
+// This takes the drafts, since their problems may be too large to copy.
+fn offenders_of<Id: Key + Copy + Owned>(take drafts: Map<Id, editing.Draft>) -> List<Offender<Id>> {
+  claim every id, draft in old drafts {
     draft.problems.is_empty() or any offender in result { offender.id == id }
   }
 
   claim every offender in result {
-    drafts.get(offender.id) is some(draft)
+    (old drafts).get(offender.id) is some(draft)
       and not draft.problems.is_empty()
       and identical(offender.problems, draft.problems)
   }
 
   var offenders = List<Offender<Id>>()
-  for id, draft in drafts {
+  for id, draft in take drafts {
     if not draft.problems.is_empty() { offenders.push(Offender { id, problems: draft.problems }) }
   }
 

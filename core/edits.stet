@@ -1,5 +1,5 @@
 // Works out what some edits to the form mean for one item.
-import ./difference { difference_of }
+import ./difference { Difference, difference_of }
 import ./limits { Limit, Rule, alike_keeps_limit, breaches }
 import ./net { Cause, Logged, changes_made, fates_of, patch_of }
 import ./number { Number }
@@ -206,26 +206,36 @@ pub fn broken_limits(
 ) -> List<Problem> {
   claim lists_broken_limits(result, limits, lists, before, after)
 
-  depth = limits.map(limit => limit.at.size).max() else 0
-  change = difference_of(before, after, lists, [], depth)
-  var problems = List<Problem>(), by_rule = Map<List<u8>, Positions>()
+  change = difference_under(limits, lists, before, after)
+  var problems = List<Problem>(), by_rule = ByRule()
   for limit in limits {
-    paths = breaches(limit, lists, change)
-    if paths.is_empty() { continue }
-    edit positions = by_rule.get_or_insert(limit.rule.fingerprint(), Map())
-    add_once(edit problems, edit positions, limit.rule, paths)
+    add_once(edit problems, edit by_rule, limit.rule, breaches(limit, lists, change))
   }
 
   problems
 }
 
-// Where to find the problems at each path, of those whose rules share a fingerprint. Searching all
-// of an item's problems for each new one would be quadratic.
-type Positions = Map<List<Text>, List<Size>>
+// What has changed in an item, as deep as any of its limits goes.
+pub fn difference_under(
+  limits: [Limit],
+  lists: [KeyedList],
+  before: Value,
+  after: Value,
+) -> Difference {
+  from before, after
 
-fn add_once(
+  difference_of(before, after, lists, [], limits.map(limit => limit.at.size).max() else 0)
+}
+
+// Where to find the problems, by their rule's fingerprint and then their path. Searching all of an
+// item's problems for each new one would be quadratic.
+pub type ByRule = Map<List<u8>, Map<List<Text>, List<Size>>>
+
+// Each problem gets its own copy of the rule, which may be large. So only give this the paths that
+// are to be reported.
+pub fn add_once(
   edit problems: List<Problem>,
-  edit positions: Positions,
+  edit by_rule: ByRule,
   rule: Rule,
   paths: [List<Text>],
 ) {
@@ -242,6 +252,8 @@ fn add_once(
     any problem in problems { problem.path == path and stands_in(problem, rule) }
   }
 
+  if paths.is_empty() { return }
+  edit positions = by_rule.get_or_insert(rule.fingerprint(), Map())
   for path in paths {
     edit earlier = positions.get_or_insert(path, [])
     if earlier.any(at => problems[at].is_about(path, rule)) { continue }

@@ -13,6 +13,9 @@ pub type Faults {
   unmet: Map<(List<Text>, List<u8>), List<Rule>> = Map(),
   // What each of those fields held. It may be the whole item, so this is a digest and not a copy.
   digests: Map<List<Text>, Digest?> = Map(),
+  // The names in each field that's written whole, and lacked one that leads to a required field.
+  // Listing what each lacked would take as much as the fields times the limits.
+  names: Map<List<Text>, Set<Text>> = Map(),
 }
 
 type Digest = [u8; 32]
@@ -26,12 +29,16 @@ pub fn faults_of(item: Value, patch: Patch, limits: [Limit], lists: [KeyedList])
   search.faults
 }
 
-pub fn Faults.is_empty(self) -> Bool { @digests.is_empty() }
+pub fn Faults.is_empty(self) -> Bool { @unmet.is_empty() }
 
 // Adds those that a later batch of the same step found. Undo goes back to before the step, so a
 // field that had a fault already keeps its first one.
 pub fn Faults.add_later(edit self, take later: Faults) {
-  if later.digests.all((path, _) => @digests.has(path)) { return }
+  if later.names.is_empty() and later.digests.all((path, _) => @digests.has(path)) { return }
+  for path, names in later.names {
+    @names.get_or_insert(path, names).retain(name => names.has(name))
+  }
+
   for path, digest in later.digests { _ = @digests.get_or_insert(path, digest) }
   for index, rules in later.unmet {
     edit known = @unmet.get_or_insert(index, [])
@@ -50,7 +57,13 @@ pub fn Faults.has_limit(self, limit: Limit) -> Bool {
 
 // Whether both have a fault at this path, and the same value there.
 pub fn Faults.agrees_at(self, other: Faults, path: [Text]) -> Bool {
-  @digests.get(path) is some(own) and other.digests.get(path) is some(theirs) and own == theirs
+  (@digests.get(path) is some(own) and other.digests.get(path) is some(theirs) and own == theirs)
+    or (@lacks(path) and other.lacks(path))
+}
+
+fn Faults.lacks(self, path: [Text]) -> Bool {
+  @digests.get(path) is some(none)
+    or any depth, name in path { @names.get(path[..depth])?.has(name) == false }
 }
 
 fn index_of(limit: Limit) -> (List<Text>, List<u8>) { (limit.at, limit.rule.fingerprint()) }
@@ -82,7 +95,9 @@ fn Search.visit(edit self, field: read Value?, reaching: [Int], group: [Int]) {
   }
 
   if wild.is_empty() and by_name.is_empty() { return }
-  for name, (member, inner) in @members_of(field, group, by_name) {
+  is_whole = group.is_empty() or group.any(at => @changes[at].steps.size == depth)
+  found = @members_of(field, if is_whole { [] } else { group })
+  for name, (member, inner) in found {
     var next = by_name.swap_remove(name) else []
     next.extend(wild)
     if next.is_empty() { continue }
@@ -92,22 +107,31 @@ fn Search.visit(edit self, field: read Value?, reaching: [Int], group: [Int]) {
     @visit(member, next, inner)
     _ = @path.pop()
   }
+
+  // These limits name something that isn't there.
+  if not is_whole { return }
+  for _, unmatched in by_name {
+    for at in unmatched {
+      Limit { at: pattern, rule } = @limits[at]
+      if rule is not :required or pattern[depth..].any(name => is_wildcard(name)) { continue }
+      @note_limit(at)
+      if not @faults.names.has(@path) { @faults.names[@path] = Set.of(found.keys()) }
+    }
+  }
 }
 
 // The fields or entries to visit next, each with its changes. In what's written whole, that's all
-// of them, and any that a limit names, since it may be required.
+// of them, and `group` is empty.
 fn Search.members_of(
   self,
   field: read Value?,
   group: [Int],
-  named: Map<Text, List<Int>>,
 ) -> Map<Text, (read Value?, List<Int>)> {
   from field
 
   depth = @path.size
   var found = Map<Text, (read Value?, List<Int>)>()
-  if group.is_empty() or group.any(at => @changes[at].steps.size == depth) {
-    for name, _ in named { found[name] = (none, []) }
+  if group.is_empty() {
     if field is some(parent) {
       for member in members(parent, key_at(@lists, @path)) {
         found[member.name] = (member.value, [])
@@ -134,6 +158,10 @@ fn Search.note(edit self, at: Int, field: read Value?) {
     @faults.digests[@path] = field.map(value => digest_of(value))
   }
 
+  @note_limit(at)
+}
+
+fn Search.note_limit(edit self, at: Int) {
   if @noted.add(at) {
     @faults.unmet.get_or_insert(index_of(@limits[at]), []).push(@limits[at].rule)
   }

@@ -1,9 +1,12 @@
 // The steps that can be undone and redone, and what taking one would mean for an item.
-import ./edits { Draft, Problem, Reason, broken_limits, lists_broken_limits, names, stands_in }
+import ./edits {
+  ByRule, Draft, Problem, Reason, add_once, broken_limits, difference_under, lists_broken_limits,
+  names, stands_in,
+}
 import ./faults { Faults, faults_of }
 import ./inverse { inverse_of }
 import ./join { Origins, joined, stays_within_any }
-import ./limits { Limit }
+import ./limits { Limit, breaches }
 import ./patch { Patch, replay, replayed }
 import ./paths { KeyedList, find_bad_keys, has_bad_list, is_well_keyed }
 import ./redo { redo_of }
@@ -274,20 +277,21 @@ fn Revision.unexcused(
 ) -> List<Problem> {
   claim lists_broken_locks(result, limits, lists, item, undone)
 
-  broken = broken_limits(limits, lists, item, undone)
-  if broken.is_empty() { return broken }
-
+  change = difference_under(limits, lists, item, undone)
   now = faults_of(undone, @patch, limits, lists)
-  elsewhere = broken.filter(problem => not @faults.agrees_at(now, problem.path))
+  var problems = List<Problem>(), by_rule = ByRule()
+  for limit in limits {
+    var paths = breaches(limit, lists, change)
+    if not paths.is_empty() and @faults.has_limit(limit) {
+      paths.retain(path => not @faults.agrees_at(now, path))
+    }
 
-  // At a field that has its old fault back, only the other limits count.
-  others = limits.filter(limit => not @faults.has_limit(limit))
-  still_broken = broken_limits(others, lists, item, undone)
-  at_old_faults = still_broken.filter(problem => @faults.agrees_at(now, problem.path))
-  prove every problem in still_broken { is_true(problem, limits, lists, item, undone) }
-  prove every problem in broken { is_true(problem, limits, lists, item, undone) }
-  prove every problem in elsewhere + at_old_faults { is_true(problem, limits, lists, item, undone) }
-  elsewhere + at_old_faults
+    add_once(edit problems, edit by_rule, limit.rule, paths)
+  }
+
+  // Those at a field that has its old fault back come last.
+  problems.sort_by(problem => @faults.agrees_at(now, problem.path))
+  problems
 }
 
 // Whether these are the problems to report for an item. That's a patch that doesn't fit, or else a
