@@ -131,7 +131,8 @@ from returning a field to just what it was. So mending a value can be undone.
 
 A step holds its patches and the values that they replaced, and no copy of an item. One that removes
 or moves entries also holds the keys that were ahead of them, once for each list. Undo and redo take
-about as long as their batch did. Versions of this package that had no undo can't read all of its
+about as long as their batch did, even one that added or removed 100,000 fields of a record. The
+fields that remain keep their order. Versions of this package that had no undo can't read all of its
 patches.
 
 ## Gestures
@@ -253,8 +254,8 @@ For the history, these are only tested as well:
 
 To tell whether a field is just what it was without keeping a copy, undo compares SHA-256 digests.
 
-Nothing is proved about where an edit puts an entry in its list, the order of the view's rows or of
-the offenders, or about messages, JSON and speed. Nor is it proved when a patch fits an original
+Nothing is proved about where an edit puts an entry in its list, the order of a record's fields, of the
+view's rows or of the offenders, or about messages, JSON and speed. Nor is it proved when a patch fits an original
 that has changed since, or that no call panics. A value that's built by hand, many thousands of
 levels deep, can use up the stack.
 
@@ -266,5 +267,5 @@ someone else edits the originals. Both of those try gestures too, and tests/mean
 one that someone interrupts with its batches undone in turn. tests/redo.tests undoes and redoes such
 gestures, and tests/splits.tests splits a few edits into batches in every way. tests/idle.tests checks
 drags that cancel out against copies of the whole history. test/import.sh releases the example above
-as a separate program, and the other scripts there run large selections, long batches, long gestures
-and items with many limits, and measure memory.
+as a separate program, and the other scripts there run large selections, long batches, long gestures,
+wide records and items with many limits, and measure memory.

@@ -385,8 +385,7 @@ fn Selection.take_step(edit self, direction: Direction) -> Map<Id, Patch>? fails
   claim if succeeds and result is some(given) {
     every id, item in before {
       identical(@items[id].limits, item.limits) and match given.get(id) {
-        some(patch) =>
-          identical(patches.replayed(item.value, patch.changes), some(@items[id].value))
+        some(patch) => patch.gives(item.value, @items[id].value)
         none => identical(@items[id].value, item.value)
       }
     }
@@ -444,10 +443,8 @@ fn Selection.trials(self, step: Map<Id, Revision>, direction: Direction) -> Map<
 
   claim every id, draft in result {
     if draft.problems.is_empty() {
-      identical(
-        patches.replayed(@items[id].value, step[id].patch_to(direction).changes),
-        some(draft.value),
-      ) and paths.is_well_keyed(draft.value, @lists)
+      step[id].patch_to(direction).gives(@items[id].value, draft.value)
+        and paths.is_well_keyed(draft.value, @lists)
     }
   }
 

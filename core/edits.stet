@@ -5,9 +5,9 @@ import ./net { Cause, Logged, changes_made, fates_of, patch_of }
 import ./number { Number }
 import ./patch { Action, Change, Patch, replay, replayed, write }
 import ./paths {
-  KeyedList, Step, alike_well_keyed, declared_key, entry_name, find, find_bad_keys, has_bad_list,
-  is_well_keyed, key_at, part_at, part_below, path_text, paths_fork, route, routes_fork, stands_for,
-  steps_fork, steps_in, steps_to,
+  KeyedList, Step, alike_bad_list, alike_well_keyed, declared_key, entry_name, find, find_bad_keys,
+  has_bad_list, is_well_keyed, key_at, part_at, part_below, path_text, paths_fork, route,
+  routes_fork, stands_for, steps_fork, steps_in, steps_to,
 }
 import ./proofs/plans { Plan }
 import ./proofs/replays {
@@ -15,7 +15,8 @@ import ./proofs/replays {
   still_true,
 }
 import ./proofs/writes { repeat_is_writable }
-import ./value { Value, alike, same_field }
+import ./ranks { may_remove_field }
+import ./value { Value, alike, alike_both_ways, alike_in_turn, same_field }
 
 // Each edit starts with a path. An item that has nowhere to take an edit is left alone, so a field
 // that only some items have is edited in just those.
@@ -94,15 +95,25 @@ pub fn draft_of(original: Value, limits: [Limit], lists: [KeyedList], edits: [Ed
   var draft = unchecked_draft(original, lists, edits)
   if not draft.problems.is_empty() { return draft }
 
-  if find_bad_keys(draft.value, lists) is some(path) {
-    draft.problems.push(Problem { path, reason: :bad_keys })
+  spec edited = draft.value
+
+  draft.problems = problems_of(draft.value, original, limits, lists)
+  if not draft.problems.is_empty() {
+    // They're to be listed in the order of the item's fields, which a removal has disturbed.
+    if draft.log.any(logged => may_remove_field(logged.change.steps, logged.change.action)) {
+      draft.problems.clear()
+      patch = patch_of(draft.log, draft.log.map(logged => logged.fate_alone()))
+      in_order = replay(original, patch) catch _ {
+        prove false
+        panic("these changes were just made")
+      }
+
+      draft.problems = problems_of(in_order, original, limits, lists)
+      proof checks_agree(in_order, edited, original, limits, lists)
+    }
+
     return draft
   }
-
-  draft.problems = broken_limits(limits, lists, original, draft.value)
-  if not draft.problems.is_empty() { return draft }
-
-  spec edited = draft.value
 
   // These make `finish` valid.
   prove is_true_log(draft.log, original, lists)
@@ -111,6 +122,17 @@ pub fn draft_of(original: Value, limits: [Limit], lists: [KeyedList], edits: [Ed
   draft.finish(original, proof_only(lists))
   proof still_passes(draft.value, edited, original, limits, lists)
   draft
+}
+
+// A list with bad keys, or else the broken limits.
+fn problems_of(
+  edited: Value,
+  original: Value,
+  limits: [Limit],
+  lists: [KeyedList],
+) -> List<Problem> {
+  if find_bad_keys(edited, lists) is some(path) { return [Problem { path, reason: :bad_keys }] }
+  broken_limits(limits, lists, original, edited)
 }
 
 // Turns the log into the patch.
@@ -126,7 +148,7 @@ fn Draft.finish(edit self, original: Value, lists: ProofOnly<[KeyedList]>) {
   }
 
   claim if identical(replayed(original, changes_made(old @log)), some(old @value)) {
-    identical(replayed(original, @patch.changes), some(@value))
+    @patch.gives(original, @value)
   }
 
   claim identical(@value, old @value) or every other: List<Step> {
@@ -137,7 +159,7 @@ fn Draft.finish(edit self, original: Value, lists: ProofOnly<[KeyedList]>) {
   spec plan = Plan { log: @log, fates }
   is_as_made = every at, logged in @log { fates[at] == logged.fate_alone() }
   @patch = patch_of(replace(edit @log, []), fates)
-  if is_as_made { return }
+  if is_as_made and not @patch.may_remove_fields() { return }
 
   // The item takes the patched value, so that even the order of its fields is the original's.
   proof if is_valid { patch_fits(plan, original, @value, lists, plan.log.size) }
@@ -147,7 +169,11 @@ fn Draft.finish(edit self, original: Value, lists: ProofOnly<[KeyedList]>) {
     panic("a patch fits its own item")
   }
 
-  proof if is_valid { patch_is_right(plan, original, @value, patched, lists) }
+  proof if is_valid and replayed(original, @patch.changes) is some(written) {
+    patch_is_right(plan, original, @value, written, lists)
+    alike_in_turn(patched, written, @value)
+  }
+
   @value = patched
 }
 
@@ -469,7 +495,7 @@ pub spec fn is_result(value: Value, item: Value, lists: [KeyedList], edits: [Edi
 // Whether a draft has the value that the edits give, and a patch that gives it too.
 pub spec fn is_outcome(draft: Draft, item: Value, lists: [KeyedList], edits: [Edit]) -> Bool {
   is_result(draft.value, item, lists, edits)
-    and identical(replayed(item, draft.patch.changes), some(draft.value))
+    and draft.patch.gives(item, draft.value)
     and keeps_untouched(item, draft.value, draft.patch, lists, edits)
     and tells_reach(draft.reached, item, lists, edits)
 }
@@ -646,6 +672,42 @@ spec fn stays_inside(effect: Effect, lists: [KeyedList], path: [Text]) -> Bool {
 spec fn is_inside(change: Change, lists: [KeyedList], path: [Text]) -> Bool {
   every other: List<Text> {
     if paths_fork(path, other) { steps_fork(change.steps, route(lists, other)) }
+  }
+}
+
+// The order of an item's fields makes no difference to what's wrong with it.
+pub proof fn checks_agree(
+  a: Value,
+  b: Value,
+  original: Value,
+  limits: [Limit],
+  lists: [KeyedList],
+) {
+  require alike(a, b)
+  claim every path: List<Text> { has_bad_list(a, lists, path) == has_bad_list(b, lists, path) }
+  claim every limit in limits {
+    every path: List<Text> {
+      limit.is_broken_at(path, lists, original, a) == limit.is_broken_at(path, lists, original, b)
+    }
+  }
+
+  alike_both_ways(a, b)
+  prove every path: List<Text> { has_bad_list(a, lists, path) == has_bad_list(b, lists, path) } by {
+    alike_bad_list(a, b, lists, path)
+  }
+
+  prove every limit in limits {
+    every path: List<Text> {
+      limit.is_broken_at(path, lists, original, a) == limit.is_broken_at(path, lists, original, b)
+    }
+  } by {
+    if not limit.is_broken_at(path, lists, original, b) {
+      alike_keeps_limit(limit, path, lists, original, a, b)
+    }
+
+    if not limit.is_broken_at(path, lists, original, a) {
+      alike_keeps_limit(limit, path, lists, original, b, a)
+    }
   }
 }
 

@@ -1,7 +1,7 @@
 // The steps that can be undone and redone, and what taking one would mean for an item.
 import ./edits {
-  ByRule, Draft, Problem, Reason, add_once, broken_limits, difference_under, lists_broken_limits,
-  names, stands_in,
+  ByRule, Draft, Problem, Reason, add_once, broken_limits, checks_agree, difference_under,
+  lists_broken_limits, names, stands_in,
 }
 import ./faults { Faults, faults_of }
 import ./inverse { inverse_of }
@@ -241,8 +241,7 @@ pub fn Revision.tried_on(
 ) -> Draft {
   claim @explains(result.problems, direction, item, limits, lists)
   claim if result.problems.is_empty() {
-    identical(replayed(item, @patch_to(direction).changes), some(result.value))
-      and is_well_keyed(result.value, lists)
+    @patch_to(direction).gives(item, result.value) and is_well_keyed(result.value, lists)
   }
 
   value = replay(item, @patch_to(direction)) catch conflict {
@@ -252,6 +251,10 @@ pub fn Revision.tried_on(
     }
 
     return Draft { value: item, problems: [Problem { path: conflict.path, reason }] }
+  }
+
+  proof if replayed(item, @patch_to(direction).changes) is some(written) {
+    checks_agree(value, written, item, limits, lists)
   }
 
   if find_bad_keys(value, lists) is some(path) {

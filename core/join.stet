@@ -1,8 +1,9 @@
 // Joins a batch to the step that its gesture has made so far. The step ends up with what one batch
 // would have needed, so it doesn't grow when a field is written again.
 import ./net { unmoved_entries }
-import ./patch { Action, Change, Patch, Vacancy, write }
+import ./patch { Action, Change, Patch, Vacancy, replay, write }
 import ./paths { Step, child, members }
+import ./ranks { Ranks }
 import ./value { Value, same, same_field }
 
 // A step's patch adds an entry as the latest edit inside it left it. This has what each such entry
@@ -349,14 +350,20 @@ fn Spot.old_value(self) -> Value? {
   // Until now, the step wrote only inside it. It's put in a record so that a list can be unmade.
   var fields = Map<Text, Value>()
   fields[""] = try @before
-  var holder = Value.record(fields)
-  for at in @back {
-    Change { steps, action, .. } = @changes[at]
+  var holder = Value.record(fields), ranks = Ranks()
+  changes = @back.map(at => Change {
+    ..@changes[at],
+    steps: [Step { name: "" }] + @changes[at].steps[@depth..],
+  })
+
+  for Change { steps, action, .. } in changes {
+    ranks.note(holder, steps, action)
 
     // If this doesn't fit, someone else has taken away what it would have gone back into.
-    write(edit holder, [Step { name: "" }] + steps[@depth..], action) catch _ {}
+    write(edit holder, steps, action) catch _ {}
   }
 
+  ranks.restore(edit holder, changes)
   child(holder, Step { name: "" })
 }
 
@@ -406,12 +413,12 @@ fn Displaced.is_back(self) -> Bool { not @entry.live().is_empty() }
 fn Displaced.as_left(self) -> Value? {
   if @entry.is_touched() { return @entry.after }
 
-  var list = Value.list([])
-  for at in @entry.live() {
-    Change { steps, action, .. } = @entry.changes[at]
-    write(edit list, steps[@entry.depth - 1..], action) catch _ { panic("its edits fitted it") }
-  }
+  changes = @entry.live().map(at => {
+    change = @entry.changes[at]
+    Change { ..change, steps: change.steps[@entry.depth - 1..] }
+  })
 
+  list = replay(:list([]), Patch { changes }) catch _ { panic("its edits fitted it") }
   child(list, @entry.step())
 }
 

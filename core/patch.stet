@@ -6,7 +6,8 @@ import ./paths {
   steps_fork,
 }
 import ./proofs/writes { has_room, is_forward, is_writable, wrote }
-import ./value { Value }
+import ./ranks { Ranks, may_remove_field }
+import ./value { Value, alike }
 
 pub type Action is Json =
   // Replaces what's there, or adds it at the end of its record or list.
@@ -73,6 +74,10 @@ pub fn Patch.applied_to(self, original: Value) -> Value fails Conflict {
     }
   }
 
+  claim every value: Value {
+    if @gives(original, value) { succeeds and identical(result, value) }
+  }
+
   replay(original, self)
 }
 
@@ -86,26 +91,37 @@ pub fn replay(original: Value, patch: Patch) -> Value fails Conflict {
 
   claim fails == (replayed(original, patch.changes) is none)
   claim if each_fits(original, patch.changes) { succeeds }
-  claim if succeeds { identical(replayed(original, patch.changes), some(result)) }
+  claim if succeeds {
+    replayed(original, patch.changes) is some(written)
+      and alike(result, written)
+      and (patch.may_remove_fields() or identical(result, written))
+  }
 
-  var patched = original
+  var patched = original, ranks = Ranks()
   for at, change in patch.changes {
     invariant identical(replayed(original, patch.changes[..at]), some(patched))
 
     if change.skips(patched) { continue }
+    ranks.note(patched, change.steps, change.action)
     write(edit patched, change.steps, change.action) catch misfit {
       fail Conflict { path: change.path(), misfit }
     }
   }
 
+  ranks.restore(edit patched, patch.changes)
   patched
+}
+
+pub fn Patch.may_remove_fields(self) -> Bool {
+  @changes.any(change => may_remove_field(change.steps, change.action))
 }
 
 fn Change.skips(self, value: Value) -> Bool {
   @if_found is some(depth) and find(value, @steps.first_items(depth)) is none
 }
 
-// If this fails, `target` may be partly changed, so give it a copy.
+// If this fails, `target` may be partly changed, so give it a copy. Removing a record's field
+// leaves the others out of order, which `Ranks` mends.
 pub fn write(edit target: Value, steps: [Step], action: Action) fails Misfit {
   claim if succeeds { keeps_the_rest(old target, target, steps) }
   claim if succeeds { is_written(old target, target, steps, action) }
@@ -167,7 +183,7 @@ fn write_field(edit fields: Map<Text, Value>, steps: [Step], action: Action) fai
     if steps.size == 2
         and field is :null
         and action is :withdraw(:missing) | :unmake_list(:missing) {
-      fields.retain((other, _) => other != name)
+      _ = fields.swap_remove(name)
     }
 
     proof kept_below(:record(old fields), :record(fields), steps)
@@ -176,7 +192,7 @@ fn write_field(edit fields: Map<Text, Value>, steps: [Step], action: Action) fai
 
   match action {
     :put(value) => fields[name] = value
-    :remove => fields.retain((other, _) => other != name)
+    :remove => _ = fields.swap_remove(name)
     :append(_) | :add(_) | :make_list | :restore(_, _) | :withdraw(_) | :unmake_list(_) =>
       fail Misfit.no_place
   }
@@ -271,7 +287,7 @@ fn with_change(value: Value, change: Change) -> Value? {
   changed
 }
 
-// The value after some changes, or none if one of them doesn't fit.
+// The value after some changes, or none if one of them doesn't fit. Its fields may be out of order.
 pub spec fn replayed(original: Value, changes: [Change]) -> Value? {
   claim if result is not none {
     every n in 0..changes.size { replayed(original, changes[..n]) is not none }
@@ -281,6 +297,21 @@ pub spec fn replayed(original: Value, changes: [Change]) -> Value? {
 
   last = changes.last() else return original
   with_change(try replayed(original, changes[..changes.size - 1]), last)
+}
+
+// Whether the patch fits `original`, and applying it gives just this value.
+pub spec fn Patch.gives(self, original: Value, value: Value) -> Bool {
+  opaque
+  if @may_remove_fields() {
+    identical(applied(original, self), some(value))
+  } else {
+    identical(replayed(original, @changes), some(value))
+  }
+}
+
+// Claims can't catch a failure.
+fn applied(original: Value, patch: Patch) -> Value? {
+  replay(original, patch) catch _ { return none }
 }
 
 pub spec fn fits(value: Value, steps: [Step], action: Action) -> Bool {

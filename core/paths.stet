@@ -347,13 +347,20 @@ pub proof fn alike_well_keyed(a: Value, b: Value, lists: [KeyedList]) {
   claim is_well_keyed(a, lists)
 
   prove every path: List<Text> { not has_bad_list(a, lists, path) } by {
-    alike_fields(a, b, lists, path)
-    if field_at(a, lists, path) is some(:list(xs))
-        and field_at(b, lists, path) is some(:list(ys))
-        and declared_key(lists, path) is some(key) {
-      prove every at in 0..xs.size { entry_name(xs[at], key) == entry_name(ys[at], key) } by {
-        alike_names(xs[at], ys[at], key)
-      }
+    alike_bad_list(a, b, lists, path)
+  }
+}
+
+pub proof fn alike_bad_list(a: Value, b: Value, lists: [KeyedList], path: [Text]) {
+  require alike(a, b)
+  claim has_bad_list(a, lists, path) == has_bad_list(b, lists, path)
+
+  alike_fields(a, b, lists, path)
+  if field_at(a, lists, path) is some(:list(xs))
+      and field_at(b, lists, path) is some(:list(ys))
+      and declared_key(lists, path) is some(key) {
+    prove every at in 0..xs.size { entry_name(xs[at], key) == entry_name(ys[at], key) } by {
+      alike_names(xs[at], ys[at], key)
     }
   }
 }
