@@ -312,10 +312,6 @@ fn Selection.remember(edit self, drafts: Map<Id, editing.Draft>, gesture: Str?) 
     }
   }
 
-  prove every id, draft in drafts {
-    draft.patch.is_empty() or open?.has(id) == true or not step[id].is_idle()
-  }
-
   prove if is_idle(step) {
     open is some(joined) and every id: Id { may_cancel(joined.get(id), drafts.get(id)?.patch) }
   }

@@ -104,6 +104,7 @@ pub fn draft_of(original: Value, limits: [Limit], lists: [KeyedList], edits: [Ed
       draft.problems.clear()
       patch = patch_of(draft.log, draft.log.map(logged => logged.fate_alone()))
       in_order = replay(original, patch) catch _ {
+        // This shows that a refusal can't end in the panic.
         prove false
         panic("these changes were just made")
       }

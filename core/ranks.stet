@@ -84,8 +84,6 @@ pub fn Ranks.restore(edit self, edit value: Value, changes: [Change]) {
 
   proof alike_itself(value)
   for change in changes {
-    invariant alike(value, before)
-
     if not may_remove_field(change.steps, change.action) { continue }
     spec earlier = value
     @restore_along(edit value, change.steps)
@@ -142,11 +140,6 @@ fn Ranks.sort(edit self, edit fields: Map<Text, Value>) {
 
   ranked.sort_by(((rank, _, _)) => rank)
   spec sorted = ranked
-  prove every (_, name, field) in sorted { identical(before.get(name), some(field)) }
-  prove every name, _ in before {
-    any (_, own, _) in sorted { own == name }
-  }
-
   fields.reserve(ranked.size)
   for at, (_, name, field) in take ranked {
     invariant every own, held in fields { identical(before.get(own), some(held)) }

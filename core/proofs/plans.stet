@@ -234,8 +234,6 @@ pub proof fn still_safe(
 
   live = plan.live_inside(group)
   start = plan.added(group, before) else before
-  prove plan.writes_nothing(group, before, after) == other.writes_nothing(group, before, after)
-  prove plan.writes_all(group, before, is_entry) == other.writes_all(group, before, is_entry)
   if plan.is_safe_inside(live, start, after) { still_safe_inside(plan, other, live, start, after) }
 }
 

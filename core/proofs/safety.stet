@@ -225,8 +225,6 @@ proof fn stay_alike(plan: Plan, group: [Int], runs: Runs, from: Int, end: Int) {
         )
       }
     }
-
-    prove fields_alike(runs.made_at(end), runs.sent_at(end))
   }
 }
 

@@ -162,16 +162,8 @@ pub proof fn ends_alike(made: ListTrace, patched: ListTrace) {
 
   claim lists_alike(made.entries(end), patched.entries(end))
 
-  prove every name: Text {
-    fields_alike(
-      made.entries(end).get(position(made.entries(end), key, name)),
-      patched.entries(end).get(position(patched.entries(end), key, name)),
-    )
-  }
-
   prove every name: Text { made.has(end, name) == patched.has(end, name) }
   names_last(made, made.start)
-  names_last(patched, made.start)
   prove every name: Text { not has_twice(patched.entries(end), key, name) } by {
     if made.has(end, name) {
       no_twins(made.entries(end), key, name)

@@ -304,7 +304,6 @@ proof fn alike_around(
       alike_without(entries_of(a), entries_of(b), key, step.name)
     } else {
       same_positions(entries_of(a), entries_of(b), key, step.name)
-      entry_inside(a_next, key, step.name)
       prove lists_alike(entries_of(a_next), entries_of(b_next))
     }
   } else if (a, b, a_next, b_next)
@@ -368,8 +367,6 @@ pub proof fn others_stay(
   if step.key is some(key) {
     if is_last and action is :remove {
       removal_keeps(entries_of(before), key, step.name, other, other)
-    } else {
-      change_keeps(entries_of(before), entries_of(after), key, step.name, other)
     }
   }
 }
@@ -390,10 +387,6 @@ pub proof fn order_stays(
   claim keeps_order(was, now, key)
 
   if is_last and action is :remove {
-    prove every name: Text {
-      if name != changed { has_twice(now, key, name) == has_twice(was, key, name) }
-    }
-
     prove every name: Text {
       every other: Text {
         if name != changed and other != changed {
