@@ -108,7 +108,7 @@
 ## Gestures
 - Names are compared exactly, and the empty text is a name like any other.
 - An undo or a redo that's refused, or has no step to take, doesn't end a gesture. Forgetting the
-  history does. A later gesture that cancels out doesn't either, once it has.
+  history does. Once a later gesture has cancelled out, the one before it can be joined again.
 - Rule 7 holds for a joined step as a whole. Its patches leave out what its batches have brought back to
   how it was, and an item that ends as it began gets an empty patch.
 - If someone else changes a field during a gesture, undo gives it what it had before the gesture's first

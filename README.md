@@ -223,10 +223,11 @@ back, and that one undo or redo covers a whole gesture.
 - A joined step includes each item that the batch changed, and keeps what it held for the others.
 - Joining adds no step, and leaves the earlier ones as they were. The oldest step only goes to make
   room for a new one. Undo takes off just the latest, so the others come next in turn.
-- No batch leaves a latest step whose patches are all empty. If a gesture's step goes for that reason, the
-  steps to undo and to redo are just those from before it. It only goes if that batch changed each item
-  that it had left changed, and no item that's new to it. That those items are then as they began is only
-  tested, and so is all of this for a gesture that's joined again after a later one has cancelled out.
+- A step that a batch makes or joins is never kept with all of its patches empty. If a gesture's step
+  goes, the steps to undo and to redo are just those from before it. It only goes if that batch changed
+  each item that it had left changed, and no item that's new to it. That those items are then as they
+  began is only tested. So is what comes back for a gesture that's joined again after a later one has
+  cancelled out.
 
 **The view**
 - It has one row for each field that any item has, and no others, and `at` finds it by its path.
@@ -255,9 +256,9 @@ For the history, these are only tested as well:
 To tell whether a field is just what it was without keeping a copy, undo compares SHA-256 digests.
 
 Nothing is proved about where an edit puts an entry in its list, the order of a record's fields, of the
-view's rows or of the offenders, or about messages, JSON and speed. Nor is it proved when a patch fits an original
-that has changed since, or that no call panics. A value that's built by hand, many thousands of
-levels deep, can use up the stack.
+view's rows or of the offenders, or about messages, JSON, speed and memory. Nor is it proved when a
+patch fits an original that has changed since, or that no call panics. A value that's built by hand,
+many thousands of levels deep, can use up the stack.
 
 Examples test these, and so do two plain models. One has items of a fixed shape. The other, in
 tests/plain.tests, has items of any shape with every edit and rule, and also applies each patch to an
