@@ -1,3 +1,4 @@
+import ../tests/support/helpers { add_tag, patched, remove_tag }
 import ./edits { Edit, draft_of }
 import ./number { Number }
 import ./paths { KeyedList }
@@ -17,12 +18,6 @@ fn inverse_for(source: Str, edits: [Edit]) -> Patch {
   expect inverse.applied_to(draft.value) == before
   inverse
 }
-
-fn patched(patch: Patch, source: Str) -> Text { patch.applied_to(Value.parse(source)).text() }
-
-fn add_tag(tag: Text) -> Edit { :add(["tags"], :text(tag)) }
-
-fn remove_tag(tag: Text) -> Edit { :remove(["tags", tag]) }
 
 test "a changed field gets its old value, a removed one returns and an added one goes" {
   inverse = inverse_for(`{"a":{"x":1,"y":1},"b":1}`, [

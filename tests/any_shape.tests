@@ -1,7 +1,7 @@
-// Runs a Selection beside the model in plain.tests, on items of any shape.
+// Runs a Selection beside the model in support/plain.tests, on items of any shape.
 import multiedit { Conflict, Edit, Limit, Patch, Problem, Reason, Selection, Value }
-import ./dice { Dice }
-import ./plain { Plain, check_row, is_within, names_below }
+import ./support/dice { Dice }
+import ./support/plain { Plain, check_row, is_within, names_below }
 
 type Session {
   dice: Dice,

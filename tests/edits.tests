@@ -1,5 +1,5 @@
 import multiedit { Conflict, Number, Selection, Value }
-import ./helpers { edited, refusal, selected, shown }
+import ./support/helpers { batch_refusal, edited, selected, shown }
 
 fn pair() -> Selection<Int> { selected([`{"x":0.1,"y":1,"radius":4}`, `{"x":7,"y":2}`]) }
 
@@ -79,30 +79,31 @@ test "a removed tag is gone, even from a list that had come to hold it twice" {
 test "an edit sees the ones before it" {
   expect edited(selected(["\{}"]), [:put(["z"], Value.of(1)), :nudge(["z"], Number(1))])
     == `{"z":2}`
-  expect refusal(pair(), [:remove(["x"]), :nudge(["x"], Number(1))]) == "no selected item has x"
+  expect batch_refusal(pair(), [:remove(["x"]), :nudge(["x"], Number(1))])
+    == "no selected item has x"
 }
 
 test "an edit that reaches no item is refused" {
-  expect refusal(pair(), [:set(["x"], :null), :set(["z"], :null)]) == "no selected item has z"
-  expect refusal(pair(), [:put(["x", "y"], :null)]) == "no selected item has x.y"
-  expect refusal(selected([]), [:put(["x"], :null)]) == "no selected item has x"
+  expect batch_refusal(pair(), [:set(["x"], :null), :set(["z"], :null)]) == "no selected item has z"
+  expect batch_refusal(pair(), [:put(["x", "y"], :null)]) == "no selected item has x.y"
+  expect batch_refusal(selected([]), [:put(["x"], :null)]) == "no selected item has x"
 }
 
 test "items that can't take an edit are named, and none changes" {
   odd = selected([`{"x":"wide"}`, `{"x":1}`, `{"x":9e999}`])
-  expect refusal(odd, [:nudge(["x"], Number.parse("1e999"))])
+  expect batch_refusal(odd, [:nudge(["x"], Number.parse("1e999"))])
     == "0: x isn't a number; 2: x would have too many digits"
-  expect refusal(selected(["1"]), [:remove([])]) == "0: the item can't be removed"
+  expect batch_refusal(selected(["1"]), [:remove([])]) == "0: the item can't be removed"
 }
 
 test "no edit leaves a list that can't be lined up" {
   one = selected([`{"tags":"a","dash":[1],"effects":[{"id":"a"}]}`])
-  expect refusal(one, [:add(["tags"], :text("b"))]) == "0: tags isn't a keyed list"
-  expect refusal(one, [:add(["dash"], Value.of(2))]) == "0: dash isn't a keyed list"
-  expect refusal(one, [:add(["effects"], :null)])
+  expect batch_refusal(one, [:add(["tags"], :text("b"))]) == "0: tags isn't a keyed list"
+  expect batch_refusal(one, [:add(["dash"], Value.of(2))]) == "0: dash isn't a keyed list"
+  expect batch_refusal(one, [:add(["effects"], :null)])
     == "0: effects needs a key of its own for each entry"
-  expect refusal(one, [:set(["tags"], Value.parse("[1,1]"))])
+  expect batch_refusal(one, [:set(["tags"], Value.parse("[1,1]"))])
     == "0: tags needs a key of its own for each entry"
-  expect refusal(one, [:set(["effects", "a", "id"], :text("b"))])
+  expect batch_refusal(one, [:set(["effects", "a", "id"], :text("b"))])
     == "0: effects.a.id would change the key of a list's entry"
 }

@@ -1,10 +1,7 @@
 // An entry that a gesture added or moved changes elsewhere, and the gesture then edits inside it.
 import json
 import multiedit { Edit, Number, Patch, Value }
-import ./helpers { patched, selected }
-import ./undo { holds, nudge, redone, undone }
-
-fn add_effect(source: Str) -> Edit { :add(["effects"], Value.parse(source)) }
+import ./support/helpers { add_effect, holds, nudge, patched, redone, selected, undone }
 
 fn nudge_shadow(path: [Text], amount: Int) -> Edit {
   :nudge([Text("effects"), "shadow"] + path, Number(amount))

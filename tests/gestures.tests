@@ -1,6 +1,7 @@
 import multiedit { Edit, Limit, Number, Selection, Value }
-import ./helpers { lists, patched, selected, shown }
-import ./undo { holds, nudge, redone, refusal, select, undone }
+import ./support/helpers {
+  holds, lists, nudge, patched, redone, select_limited, selected, shown, undo_refusal, undone,
+}
 
 fn drag(edit selection: Selection<Int>, gesture: Str?, amount: Int, frames: Int = 1) {
   for _ in 0..frames { _ = selection.apply([nudge("x", amount)], gesture) }
@@ -42,7 +43,7 @@ test "any text is a name, and a batch with no name ends a gesture" {
 
 test "a batch that's refused or changes nothing neither ends a gesture nor starts one" {
   var selection = selected([])
-  select(edit selection, 0, `{"x":0}`, ["x"], :at_most(Number(10)))
+  select_limited(edit selection, 0, `{"x":0}`, ["x"], :at_most(Number(10)))
   drag(edit selection, "a", 4, frames: 2)
   expect drag(edit selection, "b", 4) fails :offenders(_)
   drag(edit selection, each(none, some("b")), 0)
@@ -71,7 +72,7 @@ test "one that's refused or has no step to take doesn't, but forgetting the hist
   var selection = selected([`{"x":0}`])
   drag(edit selection, "a", 1)
   expect selection.redo() is none
-  select(edit selection, 0, `{"x":1}`, ["x"], :at_least(Number(1)))
+  select_limited(edit selection, 0, `{"x":1}`, ["x"], :at_least(Number(1)))
   expect selection.undo() fails :offenders(_)
   selection.select(0, Value.parse(`{"x":1}`))
   drag(edit selection, "a", 1)
@@ -114,8 +115,8 @@ test "its patches and its offenders are in the order of their ids" {
   }
 
   var locked = copy selection
-  for id in [2, 1] { select(edit locked, id, `{"x":1}`, ["x"], :locked) }
-  expect refusal(locked) == "1: x is locked; 2: x is locked"
+  for id in [2, 1] { select_limited(edit locked, id, `{"x":1}`, ["x"], :locked) }
+  expect undo_refusal(locked) == "1: x is locked; 2: x is locked"
   expect undone(edit selection).keys() == [0, 1, 2] and redone(edit selection).keys() == [0, 1, 2]
 }
 

@@ -1,11 +1,11 @@
-// Runs a Selection's history beside the model in plain_undo.tests, while someone else edits the
-// same originals.
+// Runs a Selection's history beside the model in support/plain_undo.tests, while someone else
+// edits the same originals.
 import json
 import multiedit { Edit, Limit, Patch, Problem, Selection, Value }
-import ./dice { Dice }
-import ./plain { Plain }
-import ./plain_undo { Past }
-import ./races { drawn_batch, drawn_record, model }
+import ./support/batches { drawn_batch, drawn_record, model }
+import ./support/dice { Dice }
+import ./support/plain { Plain }
+import ./support/plain_undo { Past }
 
 const item_count = 3
 
@@ -59,7 +59,7 @@ fn played(seed: u32, has_gestures: Bool = false) -> Session {
       0..=9 => for _ in 0..(if has_gestures { 3 } else { 1 }) { session.apply(id) }
       10..=17 => session.take_step(is_undo: true)
       18..=21 => session.take_step(is_undo: false)
-      22..=27 => session.edit_elsewhere(id)
+      22..=27 => session.change_original(id)
       28 => {
         session.limits[id] = session.limits[id].first_items(2) + session.drawn_limits(id)
         session.select(id)
@@ -130,12 +130,9 @@ fn Session.drawn_name(edit self) -> Text? {
   if @gesture == "a" { "" } else { "a" }
 }
 
-fn Session.edit_elsewhere(edit self, id: Int) {
-  for wanted in @drawn_edits(id).first_items(3) {
-    :made(next) = @plain.outcome(@originals[id], wanted) else continue
-    if @plain.bad_lists(next).is_empty() { @originals[id] = next }
-  }
-
+fn Session.change_original(edit self, id: Int) {
+  edits = @drawn_edits(id)
+  @originals[id] = @plain.edited_elsewhere(@originals[id], edits.first_items(3))
   if @selected.has(id) { @select(id) }
   @interrupt(id)
 }

@@ -1,8 +1,8 @@
 // Short drags to and fro, beside a model that keeps a whole copy of the history from before each
 // step. A gesture that leaves nothing to undo or redo has to leave the history as it found it.
 import multiedit { Selection, Value }
-import ./dice { Dice }
-import ./undo { nudge }
+import ./support/dice { Dice }
+import ./support/helpers { nudge }
 
 // Each item's x.
 type Xs = [Int; 2]

@@ -1,7 +1,8 @@
 // What the patches of a joined step hold, and what they do to an original that has changed.
 import multiedit { Action, Edit, Number, Patch, Value }
-import ./helpers { patched, selected }
-import ./undo { nudge, redone, undone }
+import ./support/helpers {
+  add_effect, add_tag, nudge, patched, redone, remove_tag, selected, undone,
+}
 
 data Joined { undo: Patch, redo: Patch }
 
@@ -23,12 +24,6 @@ fn joined(source: Str, edits: [Edit]) -> Joined {
 }
 
 fn set(path: [Text], source: Str) -> Edit { :set(path, Value.parse(source)) }
-
-fn add_tag(tag: Text) -> Edit { :add(["tags"], :text(tag)) }
-
-fn remove_tag(tag: Text) -> Edit { :remove(["tags", tag]) }
-
-fn add_effect(source: Str) -> Edit { :add(["effects"], Value.parse(source)) }
 
 fn repeated(edits: [Edit], count: Size) -> List<Edit> { List.filled(count, copy edits).join([]) }
 

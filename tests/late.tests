@@ -1,7 +1,7 @@
 // Patches that reach an original after it has been changed elsewhere.
 import json
 import multiedit { Conflict, Edit, KeyedList, Number, Patch, Selection, Value }
-import ./helpers { patch_for, patched }
+import ./support/helpers { add_effect, add_tag, nudge, patch_for, patched, remove_tag }
 
 const plain = `{"id":"shadow","blur":4}`
 const navy = `{"id":"shadow","blur":9,"color":"navy"}`
@@ -10,8 +10,6 @@ const shadow: List<Text> = ["effects", "shadow"]
 const blur: List<Text> = ["effects", "shadow", "blur"]
 
 fn effects(entries: [Str]) -> Text { "\{\"effects\":[{entries.join(",")}]}" }
-
-fn add_effect(entry: Str) -> Edit { :add(["effects"], Value.parse(entry)) }
 
 test "adding an entry keeps the one that the original has gained, whole and in its place" {
   patch = patch_for(each(`{"effects":[]}`, `{"effects":null}`, "\{}"), [add_effect(plain)])
@@ -57,12 +55,6 @@ test "a patch that an earlier version saved still reads, and applies" {
   expect patched(patch, "\{\"tags\":[],\"effects\":[{navy}]}")
     == "\{\"tags\":[\"b\"],\"effects\":[{navy}]}"
 }
-
-fn nudge(name: Text, amount: Int) -> Edit { :nudge([name], Number(amount)) }
-
-fn add_tag(tag: Text) -> Edit { :add(["tags"], :text(tag)) }
-
-fn remove_tag(tag: Text) -> Edit { :remove(["tags", tag]) }
 
 test "nudges that cancel out write nothing" {
   expect patch_for(`{"x":1,"y":1}`, [nudge("x", 2), nudge("x", -2)]).is_empty()

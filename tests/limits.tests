@@ -1,12 +1,12 @@
 import multiedit { Edit, Limit, Number, Rule, Selection, Value }
-import ./helpers { edited, lists, refusal }
+import ./support/helpers { batch_refusal, edited, lists }
 
 fn at_most(name: Text, high: Int) -> Limit { Limit { at: [name], rule: :at_most(Number(high)) } }
 
 fn outcome(source: Str, at: [Text], rule: Rule, edits: [Edit]) -> Text {
   var selection = Selection<Int>.new(lists)
   selection.select(0, Value.parse(source), [Limit { at, rule }])
-  refusal(selection, edits).trim_prefix("0: ")
+  batch_refusal(selection, edits).trim_prefix("0: ")
 }
 
 fn changing(before: Str, rule: Rule, after: Str) -> Text {
@@ -18,9 +18,9 @@ test "an edit that breaks any item's own limits changes none, and names each off
   selection.select(3, Value.parse(`{"x":5,"y":5}`), [at_most("x", 5), at_most("y", 5)])
   selection.select(2, Value.parse(`{"x":90,"y":0}`))
   selection.select(1, Value.parse(`{"x":9,"y":0}`), [at_most("x", 10)])
-  expect refusal(selection, [:nudge(["x"], Number(2)), :nudge(["y"], Number(2))])
+  expect batch_refusal(selection, [:nudge(["x"], Number(2)), :nudge(["y"], Number(2))])
     == "1: x must be at most 10; 3: x must be at most 5; 3: y must be at most 5"
-  expect refusal(selection, [:nudge(["x"], Number(1))]) == "3: x must be at most 5"
+  expect batch_refusal(selection, [:nudge(["x"], Number(1))]) == "3: x must be at most 5"
 
   // Only where the edits end up matters.
   expect edited(selection, [:nudge(["x"], Number(2)), :nudge(["x"], Number(-3))])
@@ -94,7 +94,7 @@ test "a limit reaches into a list with no key" {
 fn refusal_under(source: Str, limits: [Limit], edits: [Edit]) -> Text {
   var selection = Selection<Int>.new(lists)
   selection.select(0, Value.parse(source), limits)
-  refusal(selection, edits)
+  batch_refusal(selection, edits)
 }
 
 test "a problem that two limits share is named once, and different limits are both named" {

@@ -1,10 +1,11 @@
 // Someone else changes an item in the middle of a gesture, and it's selected again.
 import multiedit { Edit, Number, Selection, Value }
-import ./dice { Dice }
-import ./helpers { patched, selected }
-import ./plain { Plain, is_within }
-import ./races { drawn_batch, drawn_record, model }
-import ./undo { holds, nudge, redone, refusal, undone }
+import ./support/batches { drawn_batch, drawn_record, model }
+import ./support/dice { Dice }
+import ./support/helpers {
+  holds, nudge, patched, redone, remove_tag, selected, undo_refusal, undone,
+}
+import ./support/plain { Plain, is_within }
 
 // Returns the item after an undo, and then after a redo.
 fn interrupted(source: Str, first: Edit, theirs: Str, second: Edit) -> Text {
@@ -18,8 +19,6 @@ fn interrupted(source: Str, first: Edit, theirs: Str, second: Edit) -> Text {
   _ = redone(edit selection)
   "{back} {holds(selection)}"
 }
-
-fn remove_tag(tag: Text) -> Edit { :remove(["tags", tag]) }
 
 test "their change stays wherever the gesture didn't write" {
   expect interrupted(`{"x":0,"y":0}`, nudge("x", 1), `{"x":5,"y":7}`, nudge("x", 1))
@@ -87,7 +86,7 @@ test "undo is still refused if a record is gone that the gesture didn't edit aga
   _ = selection.apply([:nudge(["s", "w"], Number(1))], gesture: "drag")
   selection.select(0, Value.parse(`{"x":0}`))
   _ = selection.apply([nudge("x", 1)], gesture: "drag")
-  expect refusal(selection) == "0: s.w has no record or keyed list to hold it"
+  expect undo_refusal(selection) == "0: s.w has no record or keyed list to hold it"
 }
 
 // One item in two selections, of which only `named` is given the gesture's name.
@@ -121,13 +120,10 @@ fn Twins.drawn_edits(edit self) -> List<Edit> {
   [@dice.edit_for(@plain.fields(@item).keys() + @written)]
 }
 
-fn Twins.edit_elsewhere(edit self) {
+fn Twins.interrupt(edit self) {
   was = @plain.fields(@item)
-  for wanted in @drawn_edits().first_items(2) {
-    :made(next) = @plain.outcome(@item, wanted) else continue
-    if @plain.bad_lists(next).is_empty() { @item = next }
-  }
-
+  edits = @drawn_edits()
+  @item = @plain.edited_elsewhere(@item, edits.first_items(2))
   now = @plain.fields(@item)
   regained = @written.filter(path => now.has(path) and not was.has(path))
   if regained.any(path => @written.count(own => is_within(own, path)) > 1) {
@@ -192,7 +188,7 @@ fn Twins.check_unwritten(self, result: Value) {
 fn race(seed: u32) -> Bool {
   var twins = Twins(seed)
   for _ in 0..2 + twins.dice.below(6) {
-    if twins.dice.below(2) == 0 { twins.edit_elsewhere() }
+    if twins.dice.below(2) == 0 { twins.interrupt() }
     twins.apply()
   }
 

@@ -3,7 +3,7 @@
 import json { Json }
 import multiedit { Edit, Field, Limit, Number, Selection, Status, Value }
 import random
-import ./helpers { lists }
+import ./support/helpers { lists }
 
 // With so few of each, generated items and edits often overlap.
 type Id = Int where 0 <= it <= 3

@@ -1,5 +1,5 @@
 // Items of any shape, with edits and limits that take no notice of it.
-import multiedit { Edit, Field, KeyedList, Limit, Number, Rule, Selection, Value }
+import multiedit { Edit, KeyedList, Limit, Number, Rule, Selection, Value }
 
 type Name = a | b | id
 type Odd = null | number(Bool) | text(Name) | list(Odd?, Odd?) | record(Odd?, Odd?, Odd?)

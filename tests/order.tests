@@ -1,9 +1,8 @@
 // The order of records' fields, beside a model that keeps each record's names in a list.
 import multiedit { Edit, KeyedList, Limit, Number, Patch, Selection, Value }
-import ./dice { Dice }
-import ./helpers { edited, patched, refusal, selected }
-import ./plain { Plain, is_within, names_below }
-import ./races { parent_of }
+import ./support/dice { Dice }
+import ./support/helpers { batch_refusal, holds, selected }
+import ./support/plain { Plain, is_within, names_below }
 
 const model = Plain {
   lists: [
@@ -93,13 +92,16 @@ test "a record that a gesture wrote inside and then set comes back in its old or
   selection.select(0, Value.parse(`{"s":{"a":1,"x":null,"b":2,"c":3}}`))
   _ = selection.apply([:set(["s"], :null)], gesture: "g")
   _ = selection.undo()
-  expect edited(selection, []) == `{"s":{"a":1,"b":2,"c":3}}`
+  expect holds(selection) == `{"s":{"a":1,"b":2,"c":3}}`
 }
 
 test "a refused batch that removes a field names the others in their order" {
   var selection = Selection<Int>.new()
   limit = Limit { at: ["*"], rule: :at_most(Number(0)) }
   selection.select(0, Value.parse(`{"a":0,"b":0,"c":0}`), [limit])
-  expect refusal(selection, [:remove(["a"]), :nudge(["c"], Number(1)), :nudge(["b"], Number(1))])
-    == "0: b must be at most 0; 0: c must be at most 0"
+  expect batch_refusal(selection, [
+    :remove(["a"]),
+    :nudge(["c"], Number(1)),
+    :nudge(["b"], Number(1)),
+  ]) == "0: b must be at most 0; 0: c must be at most 0"
 }

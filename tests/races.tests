@@ -1,50 +1,15 @@
 // Two people edit the same few fields of one item, and our patch reaches the original after theirs.
-// What should come of it is worked out with the model in plain.tests.
+// What should come of it is worked out with the model in support/plain.tests.
 import json
-import multiedit { Conflict, Edit, KeyedList, Number, Patch, Selection, Value }
-import ./dice { Dice }
-import ./plain { Fields, Plain, is_within, names_below }
-
-pub const model = Plain {
-  lists: [
-    KeyedList { at: ["a"], key: :field("id") },
-    KeyedList { at: ["b"], key: :itself },
-    KeyedList { at: ["a", "*", "b"], key: :itself },
-  ],
+import multiedit { Conflict, Edit, Patch, Selection, Value }
+import ./support/batches {
+  Batch, drawn_add, drawn_batch, drawn_name, drawn_record, has_list, model,
 }
+import ./support/dice { Dice }
+import ./support/plain { Fields, is_inside, is_within, names_below, parent_of }
 
 // Races are cheap, and few of them meet any one rule.
 const races_per_seed = 20
-
-fn drawn_name(edit dice: Dice) -> Text { dice.pick([Text("a"), "b", "1"]) }
-
-fn drawn_list(edit dice: Dice, of_records: Bool) -> Value {
-  if dice.below(8) == 0 { return :null }
-  names = Set.of(List.filled_by(dice.below(4), _ => drawn_name(edit dice))).keys()
-  :list(names.map(name => if of_records { drawn_record(edit dice, name) } else { :text(name) }))
-}
-
-// An entry of the list "a" if it has an id, and otherwise an item.
-pub fn drawn_record(edit dice: Dice, id: Text?) -> Value {
-  var fields = Map<Text, Value>()
-  if dice.below(4) > 0 { fields["1"] = :number(Number(dice.below(3))) }
-  if dice.below(4) > 0 { fields["b"] = drawn_list(edit dice, false) }
-  match id {
-    some(name) => fields["id"] = :text(name)
-    none => if dice.below(4) > 0 { fields["a"] = drawn_list(edit dice, true) }
-  }
-
-  :record(fields)
-}
-
-fn drawn_add(edit dice: Dice) -> Edit {
-  name = drawn_name(edit dice)
-  match dice.below(4) {
-    0 => :add(["b"], :text(name))
-    1 => :add(["a", drawn_name(edit dice), "b"], :text(name))
-    else => :add(["a"], drawn_record(edit dice, name))
-  }
-}
 
 // Goes by way of JSON, and checks that the patch gives what the selection holds.
 fn patch_of(original: Value, edits: [Edit]) -> Patch {
@@ -54,8 +19,6 @@ fn patch_of(original: Value, edits: [Edit]) -> Patch {
   expect selection.value(0)?.text() == patch.applied_to(original).text()
   patch
 }
-
-fn has_list(item: Value, path: [Text]) -> Bool { model.fields(item).get(path) is some(:list(_)) }
 
 // Returns true if both had added an entry under one key, and the two differ.
 fn race_to_add(edit dice: Dice) -> Bool {
@@ -127,37 +90,6 @@ test "a late patch adds an entry and sets a part of it as if that were done now"
   }
 }
 
-// An item, and what a batch of edits has made of it so far.
-pub data Batch {
-  original: Value,
-  value: Value,
-  edits: List<Edit> = [],
-  // What an edit other than `add` has changed, or has written where the original had nothing.
-  replaced: List<List<Text>> = [],
-  // The fields that added entries came with.
-  brought: List<List<Text>> = [],
-}
-
-pub fn drawn_batch(edit dice: Dice, original: Value) -> Batch {
-  var batch = Batch { original, value: original }
-  for _ in 0..=dice.below(8) { batch.make(batch.drawn_edit(edit dice)) }
-  batch
-}
-
-fn Batch.make(edit self, wanted: Edit) {
-  :made(next) = model.outcome(@value, wanted) else return
-  @edits.push(wanted)
-  target = model.target(wanted)
-  if next == @value and (wanted is :add(_, _) or model.fields(@original).has(target)) { return }
-
-  @value = next
-  if wanted is :add(_, _) {
-    @brought += model.fields(next).keys().filter(path => is_inside(path, target))
-  } else {
-    @replaced.push(target)
-  }
-}
-
 // Makes the same edits a few at a time, under one name, and returns the patch that redoes them all.
 // What one of those batches leaves as it found it, or as the gesture did, doesn't count as
 // replaced.
@@ -186,36 +118,6 @@ fn Batch.as_gesture(edit self, edit dice: Dice) -> Patch {
   expect undone[0].is_empty() == patch.is_empty()
   json.decode<Patch>(json.encode(patch))
 }
-
-// Half of these go back to an earlier edit's field, or to what holds it.
-fn Batch.drawn_edit(self, edit dice: Dice) -> Edit {
-  if @edits.is_empty() or dice.below(2) == 0 {
-    path = dice.pick(model.fields(@value).keys())
-    return match dice.below(10) {
-      0 | 1 | 2 => drawn_add(edit dice)
-      3 | 4 => :remove(path)
-      5 => :nudge(path, Number(1))
-      6 => :put(path + [drawn_name(edit dice)], dice.value(1))
-      7 => :set(path, model.fields(@value)[path])
-      8 => :add(["a"], Value.parse(`{"id":"a","b":["a","b","a"]}`))
-      else => :set(path, dice.value(1))
-    }
-  }
-
-  target = model.target(dice.pick(@edits))
-  path = if dice.below(4) == 0 { target.first_items(dice.below(4)) } else { target[..] }
-  was = model.fields(@original)
-  before = was.get(path) else return :remove(path)
-  if not path.is_empty() and has_list(@original, parent_of(path)) and dice.below(4) > 0 {
-    :add(parent_of(path), before)
-  } else {
-    :put(path, before)
-  }
-}
-
-pub fn parent_of(path: [Text]) -> [Text] { path[..path.size - 1] }
-
-pub fn is_inside(path: [Text], outer: [Text]) -> Bool { path != outer and is_within(path, outer) }
 
 // An entry is in the same place if all that's ahead of it was ahead of it, in that order.
 fn Batch.is_as_found(self, was: Fields, now: Fields, path: [Text]) -> Bool {

@@ -2,10 +2,9 @@
 // their batches. Whatever happened, redo has to bring back what undo took.
 import json
 import multiedit { Action, Edit, KeyedList, Number, Patch, Selection, Value }
-import ./dice { Dice }
-import ./plain { Fields, Plain, is_within }
-import ./races { is_inside, parent_of }
-import ./undo { redone }
+import ./support/dice { Dice }
+import ./support/helpers { redone }
+import ./support/plain { Fields, Plain, is_inside, is_within, parent_of }
 
 const model = Plain {
   lists: [
@@ -48,12 +47,10 @@ fn Gesture.drawn_edits(edit self) -> List<Edit> {
   }
 }
 
-fn Gesture.edit_elsewhere(edit self) {
+fn Gesture.interrupt(edit self) {
   for _ in 0..@dice.below(3) {
-    for wanted in @drawn_edits() {
-      :made(next) = model.outcome(@item, wanted) else continue
-      if model.bad_lists(next).is_empty() { @item = next }
-    }
+    edits = @drawn_edits()
+    @item = model.edited_elsewhere(@item, edits)
   }
 }
 
@@ -124,7 +121,7 @@ fn replay_drawn(edit dice: Dice) -> Bool {
   source = dice.pick([Text("\{}"), `{"a":[]}`, `{"a":[{"id":"p"},{"id":"q","b":["p","q"]}]}`])
   var gesture = Gesture { dice: Dice(u32(dice.below(1 << 32))), item: Value.parse(source) }
   for _ in 0..2 + dice.below(10) {
-    gesture.edit_elsewhere()
+    gesture.interrupt()
     gesture.apply()
   }
 
@@ -132,7 +129,7 @@ fn replay_drawn(edit dice: Dice) -> Bool {
   undos = (gesture.selection.undo() catch _ { return false }) else return false
   redo = json.decode<Patch>(json.encode(redone(edit gesture.selection)[0]))
   gesture.check_brought_back(undos[0], gesture.selection.value(0) else panic("it's selected"))
-  gesture.edit_elsewhere()
+  gesture.interrupt()
   gesture.check_kept(redo)
   gesture.written.any(added => {
     added.is_add()

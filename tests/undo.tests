@@ -1,33 +1,8 @@
 import json
-import multiedit { Edit, Limit, Number, Patch, Rule, Selection, Value }
-import ./helpers { edited, lists, patched, selected, shown }
-
-pub fn nudge(name: Text, amount: Int) -> Edit { :nudge([name], Number(amount)) }
-
-pub fn undone(edit selection: Selection<Int>) -> Map<Int, Patch> {
-  selection.undo() else panic("there's nothing to undo")
-}
-
-pub fn redone(edit selection: Selection<Int>) -> Map<Int, Patch> {
-  selection.redo() else panic("there's nothing to redo")
-}
-
-pub fn holds(selection: Selection<Int>) -> Text { edited(selection, []) }
-
-pub fn select(edit selection: Selection<Int>, id: Int, source: Str, at: [Text], rule: Rule) {
-  selection.select(id, Value.parse(source), [Limit { at, rule }])
-}
-
-// Returns the message of the refusal, having checked that nothing changed.
-pub fn refusal(before: Selection<Int>, is_redo: Bool = false) -> Text {
-  var after = before
-  _ = (if is_redo { after.redo() } else { after.undo() }) catch refused {
-    expect holds(after) == holds(before)
-    expect after.can_undo() == before.can_undo() and after.can_redo() == before.can_redo()
-    return "{refused}"
-  }
-
-  "accepted"
+import multiedit { Edit, Number, Patch, Rule, Selection, Value }
+import ./support/helpers {
+  holds, lists, nudge, patched, redo_refusal, redone, select_limited, selected, shown, undo_refusal,
+  undone,
 }
 
 test "each item gets its own value back, and only a batch that changes something is a step" {
@@ -103,14 +78,14 @@ test "a step's items get their patches whether or not they're still selected" {
 
 test "mending a value can be undone, under the limit that the item had then" {
   var selection = selected([])
-  select(edit selection, 0, `{"w":60,"y":1}`, ["w"], :at_most(Number(48)))
+  select_limited(edit selection, 0, `{"w":60,"y":1}`, ["w"], :at_most(Number(48)))
   _ = selection.apply([:set(["w"], Value.of(40))])
-  select(edit selection, 0, `{"w":40,"y":2}`, ["w"], :at_most(Number(50)))
-  expect refusal(selection) == "0: w must be at most 50"
-  select(edit selection, 0, `{"w":40,"y":2}`, ["*"], :at_most(Number(48)))
-  expect refusal(selection) == "0: w must be at most 48"
+  select_limited(edit selection, 0, `{"w":40,"y":2}`, ["w"], :at_most(Number(50)))
+  expect undo_refusal(selection) == "0: w must be at most 50"
+  select_limited(edit selection, 0, `{"w":40,"y":2}`, ["*"], :at_most(Number(48)))
+  expect undo_refusal(selection) == "0: w must be at most 48"
 
-  select(edit selection, 0, `{"w":40,"y":2}`, ["w"], :at_most(Number(48)))
+  select_limited(edit selection, 0, `{"w":40,"y":2}`, ["w"], :at_most(Number(48)))
   _ = undone(edit selection)
   expect holds(selection) == `{"w":60,"y":2}`
 }
@@ -118,10 +93,10 @@ test "mending a value can be undone, under the limit that the item had then" {
 // Edits an item, selects it again with the same limit, and tries to undo.
 fn undoing(before: Str, at: [Text], rule: Rule, wanted: Edit, later: Str) -> Text {
   var selection = selected([])
-  select(edit selection, 0, before, at, rule)
+  select_limited(edit selection, 0, before, at, rule)
   _ = selection.apply([wanted])
-  select(edit selection, 0, later, at, rule)
-  refusal(selection).trim_prefix("0: ")
+  select_limited(edit selection, 0, later, at, rule)
+  undo_refusal(selection).trim_prefix("0: ")
 }
 
 test "a list or a record may go back outside its limit only if all of it is as it was" {
@@ -176,21 +151,21 @@ test "a lock that the item had still stops undo" {
 
 test "redo isn't let off a limit that the item was outside" {
   var selection = selected([])
-  select(edit selection, 0, `{"s":{"w":60}}`, ["s", "w"], :at_most(Number(48)))
+  select_limited(edit selection, 0, `{"s":{"w":60}}`, ["s", "w"], :at_most(Number(48)))
   _ = selection.apply([:set(["s"], Value.parse(`{"w":60,"c":"blue"}`))])
   _ = undone(edit selection)
-  select(edit selection, 0, `{"s":{"w":40}}`, ["s", "w"], :at_most(Number(48)))
-  expect refusal(selection, is_redo: true) == "0: s.w must be at most 48"
+  select_limited(edit selection, 0, `{"s":{"w":40}}`, ["s", "w"], :at_most(Number(48)))
+  expect redo_refusal(selection) == "0: s.w must be at most 48"
 }
 
 test "a refused undo names every offender, and checks only those that are selected" {
   var selection = selected(List.filled(4, `{"tags":["a"]}`))
-  select(edit selection, 0, `{"tags":["a","b"]}`, ["tags"], :max_size(2))
+  select_limited(edit selection, 0, `{"tags":["a","b"]}`, ["tags"], :max_size(2))
   _ = selection.apply([:remove(["tags", "a"])])
-  select(edit selection, 0, `{"tags":["b","c"]}`, ["tags"], :max_size(2))
-  select(edit selection, 1, `{"tags":[]}`, ["tags"], :locked)
+  select_limited(edit selection, 0, `{"tags":["b","c"]}`, ["tags"], :max_size(2))
+  select_limited(edit selection, 1, `{"tags":[]}`, ["tags"], :locked)
   selection.select(2, Value.parse("\{}"))
-  expect refusal(selection).split_text("; ").list() == [
+  expect undo_refusal(selection).split_text("; ").list() == [
     "0: tags must have a size of at most 2",
     "1: tags is locked",
     "2: tags.a has no record or keyed list to hold it",
@@ -206,9 +181,9 @@ test "redo is held to the limits that an item has now, and has to fit" {
   var selection = selected(List.filled(3, `{"a":{"x":1}}`))
   _ = selection.apply([:nudge(["a", "x"], Number(5))])
   _ = undone(edit selection)
-  select(edit selection, 0, `{"a":{"x":1}}`, ["a", "x"], :at_most(Number(5)))
+  select_limited(edit selection, 0, `{"a":{"x":1}}`, ["a", "x"], :at_most(Number(5)))
   selection.select(2, Value.parse(`{"a":null}`))
-  expect refusal(selection, is_redo: true)
+  expect redo_refusal(selection)
     == "0: a.x must be at most 5; 2: a.x has no record or keyed list to hold it"
 }
 

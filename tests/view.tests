@@ -1,5 +1,5 @@
 import multiedit { BadKeys, Selection, Value }
-import ./helpers { field, lists, selected, shown }
+import ./support/helpers { field, lists, selected, shown }
 
 fn names(selection: Selection<Int>, path: [Text]) -> Text {
   field(selection, path).children.map(child => child.name()).join(" ")

@@ -1,8 +1,7 @@
-// A slow model of undo, written from the ticket and NOTES.md. It keeps whole copies, and takes from
+// A slow model of undo, written from README.md and NOTES.md. It keeps whole copies, and takes from
 // the package only the batch's own patch, to know where that wrote.
 import multiedit { Edit, Limit, Patch, Problem, Value }
-import ./plain { Plain, names_below }
-import ./races { is_inside, parent_of }
+import ./plain { Plain, is_inside, names_below, parent_of }
 
 // What one step did to one item, and the limits that it had.
 pub data Past { plain: Plain, before: Value, after: Value, patch: Patch, limits: List<Limit> }

@@ -71,6 +71,10 @@ pub fn Plain.bad_lists(self, item: Value) -> List<List<Text>> {
 
 pub fn is_within(path: [Text], outer: [Text]) -> Bool { path.first_items(outer.size) == outer }
 
+pub fn parent_of(path: [Text]) -> [Text] { path[..path.size - 1] }
+
+pub fn is_inside(path: [Text], outer: [Text]) -> Bool { path != outer and is_within(path, outer) }
+
 pub fn Plain.outcome(self, item: Value, wanted: Edit) -> Outcome {
   path = wanted.path()
   fields = @fields(item)
@@ -102,6 +106,17 @@ pub fn Plain.outcome(self, item: Value, wanted: Edit) -> Outcome {
   }
 
   @replaced(fields, path, replacement)
+}
+
+// The item once someone else has tried these edits on it. They skip any that it can't take, or that
+// would leave it with bad keys.
+pub fn Plain.edited_elsewhere(self, item: Value, edits: [Edit]) -> Value {
+  var value = item
+  for wanted in edits {
+    if @outcome(value, wanted) is :made(next) and @bad_lists(next).is_empty() { value = next }
+  }
+
+  value
 }
 
 // The path of the one field or entry that an edit is aimed at.
