@@ -29,7 +29,8 @@ type Session {
   // The name of the latest step, while a batch may join it.
   gesture: Text? = none,
   // Whether someone else has changed one of that step's items, or its limits. A `Past` can't show
-  // that, so the next batch that changes something gets another name. meanwhile.tests covers it.
+  // that, so the next batch that changes something gets another name. gestures/interrupted.tests
+  // covers it.
   is_interrupted: Bool = false,
   // What has come up so far, to show that the draws reach every rule.
   seen: Set<Text> = Set(),

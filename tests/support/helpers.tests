@@ -67,6 +67,18 @@ pub fn redone(edit selection: Selection<Int>) -> Map<Int, Patch> {
   selection.redo() else panic("there's nothing to redo")
 }
 
+// Nudges x once on each frame.
+pub fn drag(edit selection: Selection<Int>, gesture: Str?, amount: Int, frames: Int = 1) {
+  for _ in 0..frames { _ = selection.apply([nudge("x", amount)], gesture) }
+}
+
+// Returns the item's x after each undo, until there's nothing more to undo.
+pub fn undone_xs(take selection: Selection<Int>) -> Text {
+  var xs = List<Text>()
+  while selection.undo() is not none { xs.push(shown(selection, ["x"])) }
+  xs.join(" ")
+}
+
 // Each of these three tries a call on a copy. It returns "accepted", or else the message of the
 // refusal, having checked that nothing changed.
 pub fn batch_refusal(before: Selection<Int>, edits: [Edit]) -> Text {

@@ -1,7 +1,7 @@
 // Tries every short run of edits to a list that the item lacks, split into batches in every way.
 // How they're split mustn't change what undo and redo do to someone else's entries.
 import multiedit { Edit, Patch, Value }
-import ./support/helpers { redone, selected }
+import ../support/helpers { redone, selected }
 
 // `theirs` is the item once someone else has made the list, with an entry of their own.
 data Place { source: Text, opening: List<Edit> = [], path: List<Text>, theirs: Text }

@@ -1,11 +1,11 @@
 // Someone else changes an item in the middle of a gesture, and it's selected again.
 import multiedit { Edit, Number, Selection, Value }
-import ./support/batches { drawn_batch, drawn_record, model }
-import ./support/dice { Dice }
-import ./support/helpers {
+import ../support/batches { drawn_batch, drawn_record, model }
+import ../support/dice { Dice }
+import ../support/helpers {
   holds, nudge, patched, redone, remove_tag, selected, undo_refusal, undone,
 }
-import ./support/plain { Plain, is_within }
+import ../support/plain { Plain, is_within }
 
 // Returns the item after an undo, and then after a redo.
 fn interrupted(source: Str, first: Edit, theirs: Str, second: Edit) -> Text {

@@ -1,4 +1,5 @@
-// Items of any shape, with edits and limits that take no notice of it.
+// Applying an item's patch to its original gives just what the selection holds. This tries items of
+// any shape, with edits and limits that take no notice of it.
 import multiedit { Edit, KeyedList, Limit, Number, Rule, Selection, Value }
 
 type Name = a | b | id

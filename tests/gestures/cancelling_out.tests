@@ -1,8 +1,63 @@
-// Short drags to and fro, beside a model that keeps a whole copy of the history from before each
-// step. A gesture that leaves nothing to undo or redo has to leave the history as it found it.
+// A gesture that leaves nothing to undo or redo has to leave the history as it found it.
 import multiedit { Selection, Value }
-import ./support/dice { Dice }
-import ./support/helpers { nudge }
+import ../support/dice { Dice }
+import ../support/helpers {
+  drag, holds, lists, nudge, patched, redone, selected, undone, undone_xs,
+}
+
+test "a drag that ends where it began is no step, and a full history keeps its oldest" {
+  var selection = Selection<Int>.new(lists, history_size: 1)
+  selection.select(0, Value.parse(`{"x":0,"f":1}`))
+  _ = selection.apply([:set(["f"], Value.of(2))])
+  for amount in [5, -5] { drag(edit selection, "g", amount) }
+  _ = undone(edit selection)
+  expect holds(selection) == `{"x":0,"f":1}` and not selection.can_undo()
+}
+
+test "it leaves the steps to redo, unless it goes on" {
+  var selection = selected([`{"x":0}`])
+  drag(edit selection, none, 1, frames: 2)
+  _ = undone(edit selection)
+  for amount in [5, -5] { drag(edit selection, "g", amount) }
+  var again = copy selection
+  _ = redone(edit again)
+  expect holds(again) == `{"x":2}`
+
+  drag(edit selection, "g", -3)
+  expect holds(selection) == `{"x":-2}` and not selection.can_redo()
+  expect undone_xs(selection) == "1 0"
+}
+
+test "it's still a step if it leaves another item changed" {
+  var selection = selected([`{"x":0}`, `{"x":0}`])
+  drag(edit selection, "g", 5)
+  selection.deselect(1)
+  drag(edit selection, "g", -5)
+  patches = undone(edit selection)
+  expect patches[0].is_empty() and patched(patches[1], `{"x":5}`) == `{"x":0}`
+  expect redone(edit selection)[0].is_empty()
+}
+
+test "the gesture before one that cancels out can be taken up again, and can cancel out too" {
+  var selection = Selection<Int>.new(lists, history_size: each(1, 100))
+  selection.select(0, Value.parse(`{"x":0}`))
+  drag(edit selection, none, 1)
+  for name in 0..8 { drag(edit selection, "{name}", 1) }
+  for name in reverse 0..8 { drag(edit selection, "{name}", -1) }
+  expect holds(selection) == `{"x":1}` and undone_xs(selection) == "0"
+}
+
+test "no more than eight steps wait beyond the number kept" {
+  (size, xs) = each((1, "1"), (100, ""))
+  var selection = Selection<Int>.new(lists, history_size: size)
+  selection.select(0, Value.parse(`{"x":0}`))
+  for name in 0..10 { drag(edit selection, "{name}", 1) }
+  for name in reverse 0..10 { drag(edit selection, "{name}", -1) }
+  expect undone_xs(selection) == xs
+}
+
+// The rest draws short drags to and fro, beside a model that keeps a whole copy of the history from
+// before each step.
 
 // Each item's x.
 type Xs = [Int; 2]

@@ -1,6 +1,6 @@
 // What the patches of a joined step hold, and what they do to an original that has changed.
 import multiedit { Action, Edit, Number, Patch, Value }
-import ./support/helpers {
+import ../support/helpers {
   add_effect, add_tag, nudge, patched, redone, remove_tag, selected, undone,
 }
 

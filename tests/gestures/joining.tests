@@ -1,17 +1,8 @@
+// Which batches join a step, and what one undo then takes back.
 import multiedit { Edit, Limit, Number, Selection, Value }
-import ./support/helpers {
-  holds, lists, nudge, patched, redone, select_limited, selected, shown, undo_refusal, undone,
-}
-
-fn drag(edit selection: Selection<Int>, gesture: Str?, amount: Int, frames: Int = 1) {
-  for _ in 0..frames { _ = selection.apply([nudge("x", amount)], gesture) }
-}
-
-// Returns the item's x after each undo, until there's nothing more to undo.
-fn undone_xs(take selection: Selection<Int>) -> Text {
-  var xs = List<Text>()
-  while selection.undo() is not none { xs.push(shown(selection, ["x"])) }
-  xs.join(" ")
+import ../support/helpers {
+  drag, holds, lists, nudge, patched, redone, select_limited, selected, undo_refusal, undone,
+  undone_xs,
 }
 
 test "one undo takes back a whole drag, and the next reaches what was done before it" {
@@ -128,39 +119,6 @@ test "a joined step counts once toward the number kept" {
   expect undone_xs(selection) == xs
 }
 
-test "a drag that ends where it began is no step, and a full history keeps its oldest" {
-  var selection = Selection<Int>.new(lists, history_size: 1)
-  selection.select(0, Value.parse(`{"x":0,"f":1}`))
-  _ = selection.apply([:set(["f"], Value.of(2))])
-  for amount in [5, -5] { drag(edit selection, "g", amount) }
-  _ = undone(edit selection)
-  expect holds(selection) == `{"x":0,"f":1}` and not selection.can_undo()
-}
-
-test "it leaves the steps to redo, unless it goes on" {
-  var selection = selected([`{"x":0}`])
-  drag(edit selection, none, 1, frames: 2)
-  _ = undone(edit selection)
-  for amount in [5, -5] { drag(edit selection, "g", amount) }
-  var again = copy selection
-  _ = redone(edit again)
-  expect holds(again) == `{"x":2}`
-
-  drag(edit selection, "g", -3)
-  expect holds(selection) == `{"x":-2}` and not selection.can_redo()
-  expect undone_xs(selection) == "1 0"
-}
-
-test "it's still a step if it leaves another item changed" {
-  var selection = selected([`{"x":0}`, `{"x":0}`])
-  drag(edit selection, "g", 5)
-  selection.deselect(1)
-  drag(edit selection, "g", -5)
-  patches = undone(edit selection)
-  expect patches[0].is_empty() and patched(patches[1], `{"x":5}`) == `{"x":0}`
-  expect redone(edit selection)[0].is_empty()
-}
-
 test "a gesture that mends values can be undone, whichever of its batches met each" {
   source = `{"x":60,"y":70}`
   var selection = selected([])
@@ -172,24 +130,6 @@ test "a gesture that mends values can be undone, whichever of its batches met ea
   for _ in 0..3 { _ = selection.apply([nudge("y", -10)], gesture: "a") }
   _ = undone(edit selection)
   expect holds(selection) == source
-}
-
-test "the gesture before one that cancels out can be taken up again, and can cancel out too" {
-  var selection = Selection<Int>.new(lists, history_size: each(1, 100))
-  selection.select(0, Value.parse(`{"x":0}`))
-  drag(edit selection, none, 1)
-  for name in 0..8 { drag(edit selection, "{name}", 1) }
-  for name in reverse 0..8 { drag(edit selection, "{name}", -1) }
-  expect holds(selection) == `{"x":1}` and undone_xs(selection) == "0"
-}
-
-test "no more than eight steps wait beyond the number kept" {
-  (size, xs) = each((1, "1"), (100, ""))
-  var selection = Selection<Int>.new(lists, history_size: size)
-  selection.select(0, Value.parse(`{"x":0}`))
-  for name in 0..10 { drag(edit selection, "{name}", 1) }
-  for name in reverse 0..10 { drag(edit selection, "{name}", -1) }
-  expect undone_xs(selection) == xs
 }
 
 test "a batch that mends two values can join one that mended just one of them" {
