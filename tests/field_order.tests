@@ -1,7 +1,7 @@
 // The order of records' fields, beside a model that keeps each record's names in a list.
 import multiedit { Edit, KeyedList, Limit, Number, Patch, Selection, Value }
 import ./support/dice { Dice }
-import ./support/helpers { batch_refusal, holds, selected }
+import ./support/helpers { batch_refusal, holds, redone, selected, undone }
 import ./support/plain { Plain, is_within, names_below }
 
 const model = Plain {
@@ -104,4 +104,15 @@ test "a refused batch that removes a field names the others in their order" {
     :nudge(["c"], Number(1)),
     :nudge(["b"], Number(1)),
   ]) == "0: b must be at most 0; 0: c must be at most 0"
+}
+
+test "the fields that a gesture removed come back last, in the order that it removed them" {
+  var selection = selected([`{"a":1,"b":2,"c":3,"d":4}`])
+  _ = selection.apply([:remove(["a"])], gesture: "g")
+  _ = selection.apply([:remove(["c"]), :put(["e"], Value.of(5))], gesture: "g")
+  expect holds(selection) == `{"b":2,"d":4,"e":5}`
+  _ = undone(edit selection)
+  expect holds(selection) == `{"b":2,"d":4,"a":1,"c":3}`
+  _ = redone(edit selection)
+  expect holds(selection) == `{"b":2,"d":4,"e":5}`
 }

@@ -123,3 +123,14 @@ test "limits that are spelled with the same digits are still different" {
   expect refusal_under(`{"x":1}`, limits, [:set(["x"], Value.of(30))])
     == "0: x must be at most 12; 0: x must be at most 21"
 }
+
+test "the same choices in another order are another reason" {
+  a_first = Rule.one_of([:text("a"), :text("b")])
+  limits = [
+    Limit { at: ["cap"], rule: a_first },
+    Limit { at: ["*"], rule: :one_of([:text("b"), :text("a")]) },
+    Limit { at: ["*"], rule: a_first },
+  ]
+  expect refusal_under(`{"cap":"a"}`, limits, [:set(["cap"], :text("c"))])
+    == `0: cap must be one of ["a","b"]; 0: cap must be one of ["b","a"]`
+}

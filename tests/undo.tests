@@ -1,8 +1,8 @@
 import json
-import multiedit { Edit, Number, Patch, Rule, Selection, Value }
+import multiedit { Edit, Limit, Number, Patch, Rule, Selection, Value }
 import ./support/helpers {
-  holds, lists, nudge, patched, redo_refusal, redone, select_limited, selected, shown, undo_refusal,
-  undone,
+  add_effect, add_tag, holds, lists, nudge, patched, redo_refusal, redone, select_limited, selected,
+  shown, undo_refusal, undone,
 }
 
 test "each item gets its own value back, and only a batch that changes something is a step" {
@@ -58,6 +58,31 @@ test "a key that was regained stays untouched, and an entry that was moved goes 
   expect holds(selection) == `{"effects":[{"id":"glow"},{"id":"shadow","blur":4}]}`
   _ = undone(edit selection)
   expect holds(selection) == source
+}
+
+test "a list that takes the place of a removed null is written whole" {
+  var selection = selected([`{"tags":null}`])
+  _ = selection.apply([:remove(["tags"]), add_tag("b")])
+  expect patched(undone(edit selection)[0], `{"tags":["b","x"]}`) == `{"tags":null}`
+  expect patched(redone(edit selection)[0], `{"tags":["x"]}`) == `{"tags":["b"]}`
+}
+
+test "an entry that was set where it stood, and has been removed since, comes back last" {
+  var selection = selected([`{"effects":[{"id":"a","blur":1},{"id":"b"}]}`])
+  _ = selection.apply([:set(["effects", "a"], Value.parse(`{"id":"a","blur":2}`))])
+  expect patched(undone(edit selection)[0], `{"effects":[{"id":"b"},{"id":"c"}]}`)
+    == `{"effects":[{"id":"b"},{"id":"c"},{"id":"a","blur":1}]}`
+}
+
+test "undo removes an added key, even if the original had kept its own entry there" {
+  theirs = `{"effects":[{"id":"glow","blur":9}]}`
+  var selection = selected([`{"effects":[]}`])
+  expect patched(selection.apply([add_effect(`{"id":"glow","blur":1}`)])[0], theirs) == theirs
+  selection.select(0, Value.parse(theirs))
+  _ = undone(edit selection)
+  expect holds(selection) == `{"effects":[]}`
+  _ = redone(edit selection)
+  expect holds(selection) == `{"effects":[{"id":"glow","blur":1}]}`
 }
 
 test "a step's items get their patches whether or not they're still selected" {
@@ -175,6 +200,17 @@ test "a refused undo names every offender, and checks only those that are select
   expect selection.value(3)?.text() == `{"tags":[]}`
   for id in 0..3 { selection.deselect(id) }
   expect undone(edit selection).size == 4 and holds(selection) == `{"tags":["a"]}`
+}
+
+test "a refused undo names a field that would have its old fault back after the others" {
+  var selection = selected([])
+  select_limited(edit selection, 0, `{"w":60,"h":60}`, ["w"], :at_most(Number(48)))
+  _ = selection.apply([nudge("w", -20), nudge("h", -20)])
+  selection.select(0, Value.parse(`{"w":40,"h":40}`), [
+    Limit { at: ["w"], rule: :at_most(Number(50)) },
+    Limit { at: ["h"], rule: :at_most(Number(50)) },
+  ])
+  expect undo_refusal(selection) == "0: h must be at most 50; 0: w must be at most 50"
 }
 
 test "redo is held to the limits that an item has now, and has to fit" {

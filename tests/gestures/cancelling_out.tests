@@ -47,6 +47,20 @@ test "the gesture before one that cancels out can be taken up again, and can can
   expect holds(selection) == `{"x":1}` and undone_xs(selection) == "0"
 }
 
+test "the steps to redo come back once both of two gestures have cancelled out" {
+  var selection = Selection<Int>.new(lists, history_size: 2)
+  selection.select(0, Value.parse(`{"x":0,"y":0}`))
+  drag(edit selection, none, 1, frames: 2)
+  _ = undone(edit selection)
+  drag(edit selection, "a", 10)
+  for amount in [5, -5] { _ = selection.apply([nudge("y", amount)], gesture: "b") }
+  expect not selection.can_redo()
+
+  drag(edit selection, "a", -10)
+  _ = redone(edit selection)
+  expect holds(selection) == `{"x":2,"y":0}` and undone_xs(selection) == "1 0"
+}
+
 test "no more than eight steps wait beyond the number kept" {
   (size, xs) = each((1, "1"), (100, ""))
   var selection = Selection<Int>.new(lists, history_size: size)

@@ -1,9 +1,9 @@
 // Someone else changes an item in the middle of a gesture, and it's selected again.
-import multiedit { Edit, Number, Selection, Value }
+import multiedit { Edit, Limit, Number, Rule, Selection, Value }
 import ../support/batches { drawn_batch, drawn_record, model }
 import ../support/dice { Dice }
 import ../support/helpers {
-  holds, nudge, patched, redone, remove_tag, selected, undo_refusal, undone,
+  add_tag, holds, nudge, patched, redone, remove_tag, selected, undo_refusal, undone,
 }
 import ../support/plain { Plain, is_within }
 
@@ -79,6 +79,19 @@ test "an entry that they removed is redone as the gesture last added it" {
   second = Edit.add(["effects"], Value.parse(`{"id":"a","blur":2}`))
   expect interrupted("\{}", first, `{"effects":[]}`, second)
     == `{} {"effects":[{"id":"a","blur":2}]}`
+}
+
+test "undo is let off only the fault that the gesture first found in a field" {
+  limits = [Rule.required, :min_size(2)].map(rule => Limit { at: ["tags"], rule })
+  var selection = selected([])
+  selection.select(0, Value.parse("\{}"), limits)
+  _ = selection.apply([add_tag("a"), add_tag("b")], gesture: "drag")
+  selection.select(0, Value.parse(`{"tags":["x"]}`), limits)
+  _ = selection.apply([add_tag("c")], gesture: "drag")
+  expect undo_refusal(selection) == "0: tags must have a size of at least 2"
+
+  selection.select(0, Value.parse(`{"tags":["c"]}`), limits)
+  expect undo_refusal(selection) == "accepted"
 }
 
 test "undo is still refused if a record is gone that the gesture didn't edit again" {

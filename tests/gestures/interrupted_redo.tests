@@ -3,7 +3,9 @@
 import json
 import multiedit { Action, Edit, KeyedList, Number, Patch, Selection, Value }
 import ../support/dice { Dice }
-import ../support/helpers { add_effect, holds, nudge, patched, redone, selected, undone }
+import ../support/helpers {
+  add_effect, holds, nudge, patched, redo_refusal, redone, select_limited, selected, undone,
+}
 import ../support/plain { Fields, Plain, is_inside, is_within, parent_of }
 
 fn nudge_shadow(path: [Text], amount: Int) -> Edit {
@@ -89,6 +91,23 @@ test "an entry that's moved and moved back keeps what it gained in between" {
   _ = selection.apply(edits, gesture: "g")
   _ = undone(edit selection)
   expect holds(selection) == `{"x":0,"effects":[{"id":"a","on":true},{"id":"b"}]}`
+}
+
+test "redo holds what an added entry had gained to the item's limits" {
+  var selection = selected([])
+  blur: List<Text> = ["effects", "*", "blur"]
+  select_limited(edit selection, 0, `{"effects":[]}`, blur, :at_most(Number(10)))
+  _ = selection.apply([add_effect(`{"id":"glow","x":0}`)], gesture: "g")
+  gained = holding(`{"id":"glow","x":0,"blur":50}`)
+  select_limited(edit selection, 0, gained, blur, :at_most(Number(10)))
+  _ = selection.apply([:nudge(["effects", "glow", "x"], Number(1))], gesture: "g")
+  _ = undone(edit selection)
+  expect holds(selection) == `{"effects":[]}`
+  expect redo_refusal(selection) == "0: effects.glow.blur must be at most 10"
+
+  selection.select(0, Value.parse(`{"effects":[]}`))
+  _ = redone(edit selection)
+  expect holds(selection) == `{"effects":[{"id":"glow","x":1,"blur":50}]}`
 }
 
 // The rest draws gestures that build entries inside entries, while someone else edits the same item

@@ -143,3 +143,16 @@ test "a batch that mends two values can join one that mended just one of them" {
   _ = redone(edit selection)
   expect holds(selection) == `{"w":50,"h":55}`
 }
+
+test "a gesture whose batches each bring a required field can be undone" {
+  source = `{"s":{},"t":{}}`
+  var selection = selected([])
+  limits = ["s", "t"].map(name => Limit { at: [Text(name), "k"], rule: :required })
+  selection.select(0, Value.parse(source), limits)
+  _ = selection.apply([:set(["s"], Value.parse(`{"k":1}`))], gesture: "g")
+  _ = selection.apply([:set(["t"], Value.parse(`{"k":2}`))], gesture: "g")
+  _ = undone(edit selection)
+  expect holds(selection) == source and not selection.can_undo()
+  _ = redone(edit selection)
+  expect holds(selection) == `{"s":{"k":1},"t":{"k":2}}`
+}
