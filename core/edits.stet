@@ -3,7 +3,7 @@ import ./difference { Difference, difference_of }
 import ./limits { Limit, Rule, alike_keeps_limit, breaches }
 import ./net { Cause, Logged, changes_made, fates_of, patch_of }
 import ./number { Number }
-import ./patch { Action, Change, Patch, replay, replayed, write }
+import ./patch { Action, Change, Misfit, Patch, replay, replayed, write }
 import ./paths {
   KeyedList, Step, alike_bad_list, alike_well_keyed, declared_key, entry_name, find, find_bad_keys,
   has_bad_list, is_well_keyed, key_at, part_at, part_below, path_text, paths_fork, route,
@@ -55,9 +55,9 @@ pub Problem is Shown {
       :too_many_digits => "would have too many digits"
       :not_a_keyed_list => "isn't a keyed list"
       :bad_keys => "needs a key of its own for each entry"
-      :key_changed => "would change the key of a list's entry"
+      :key_changed => Misfit.key_changed.text()
       :not_removable => "can't be removed"
-      :no_place => "has no record or keyed list to hold it"
+      :no_place => Misfit.no_place.text()
     }
 
     "{path_text(@path)} {complaint}"

@@ -3,7 +3,8 @@
 import sha256 { Sha256 }
 import ./limits { Limit, Rule }
 import ./patch { Change, Patch }
-import ./paths { KeyedList, child, is_wildcard, key_at, members }
+import ./paths { KeyedList, child_of, is_wildcard, key_at, members }
+import ./positions { positions }
 import ./value { Value }
 
 // Covers just the fields that a step's patch writes at, inside or around, since undo changes no
@@ -67,8 +68,6 @@ fn Faults.lacks(self, path: [Text]) -> Bool {
 }
 
 fn index_of(limit: Limit) -> (List<Text>, List<u8>) { (limit.at, limit.rule.fingerprint()) }
-
-fn positions(count: Size) -> List<Int> { List.filled_by(count, at => at) }
 
 // Follows all of the limits' patterns at once, as far as they go with the patch.
 type Search {
@@ -143,9 +142,7 @@ fn Search.members_of(
 
   for at in group {
     step = @changes[at].steps[depth]
-    if not found.has(step.name) {
-      found[step.name] = (if field is some(parent) { child(parent, step) } else { none }, [])
-    }
+    if not found.has(step.name) { found[step.name] = (child_of(field, step), []) }
 
     found[step.name].1.push(at)
   }

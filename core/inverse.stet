@@ -1,7 +1,8 @@
 // Works out the patch that takes another one back. It writes only where that one did, and holds
 // only the values that that one replaced.
 import ./patch { Action, Change, Patch, Vacancy }
-import ./paths { ListKey, child, members }
+import ./paths { ListKey, child_of, members }
+import ./positions { positions }
 import ./value { Value }
 
 // `patch` is the one that a batch gave for `before`, which has to be well keyed.
@@ -13,7 +14,7 @@ pub fn inverse_of(patch: Patch, before: Value) -> Patch {
   }
 
   var inverse = Patch {}
-  group = List.filled_by(patch.changes.size, at => at)
+  group = positions(patch.changes.size)
   Holder { changes: patch.changes, before }.take_back(group, edit inverse.changes)
   inverse
 }
@@ -34,8 +35,8 @@ fn Holder.take_back(self, group: [Int], edit inverse: List<Change>) {
   var displaced = Map<Str, Int>(), key: ListKey? = none
   for name, inner in group.group_by(at => @changes[at].steps[@depth].name[..]) {
     step = @changes[inner[0]].steps[@depth]
-    was = if @before is some(parent) { child(parent, step) } else { none }
-    last = inner.last_where(at => @own_action(at) is not none) else {
+    was = child_of(@before, step)
+    last = inner.last_where(at => @member_action(at) is not none) else {
       // allow(may-not-terminate): each level uses up one step of the changes' paths.
       Holder { ..self, depth: @depth + 1, before: was }.take_back(inner, edit inverse)
       continue
@@ -44,7 +45,7 @@ fn Holder.take_back(self, group: [Int], edit inverse: List<Change>) {
     Change { steps, action, .. } = @changes[last]
     if was is not some(old_value) {
       inverse.push(Change { steps, action: @removal_of(action) })
-    } else if step.key is none or not inner.any(at => @own_action(at) is some(:remove)) {
+    } else if step.key is none or not inner.any(at => @member_action(at) is some(:remove)) {
       inverse.push(Change { steps, action: :put(old_value) })
     } else {
       // An entry that was moved is taken out, since `restore` would leave it where it is.
@@ -58,10 +59,7 @@ fn Holder.take_back(self, group: [Int], edit inverse: List<Change>) {
 }
 
 // A change's action, if it's at one of this holder's own fields or entries.
-fn Holder.own_action(self, at: Int) -> read Action? {
-  change = @changes[at]
-  if change.steps.size == @depth + 1 { change.action } else { none }
-}
+fn Holder.member_action(self, at: Int) -> read Action? { @changes[at].action_at(@depth + 1) }
 
 // What takes back an action at a field or an entry that wasn't there before.
 fn Holder.removal_of(self, action: Action) -> Action {

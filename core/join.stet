@@ -2,7 +2,8 @@
 // would have needed, so it doesn't grow when a field is written again.
 import ./net { unmoved_entries }
 import ./patch { Action, Change, Patch, Vacancy, replay, write }
-import ./paths { Step, child, members }
+import ./paths { Step, child, child_of, members }
+import ./positions { positions }
 import ./ranks { Ranks }
 import ./value { Value, same, same_field }
 
@@ -31,8 +32,8 @@ pub fn joined(
   var root = Spot {
     changes,
     batch_start,
-    back: List.filled_by(patch_start, at => at),
-    group: List.filled_by(changes.size - patch_start, at => patch_start + at),
+    back: positions(patch_start),
+    group: positions(changes.size)[patch_start..],
     before,
     after,
   }
@@ -102,14 +103,10 @@ fn Spot.is_entry(self) -> Bool { @depth > 0 and @step().key is not none }
 fn Spot.is_written_whole(self) -> Bool { @group.any(at => @own_action(at) is not none) }
 
 // A change's action, if it's at this spot and not inside it.
-fn Spot.own_action(self, at: Int) -> read Action? {
-  if @changes[at].steps.size == @depth { @changes[at].action } else { none }
-}
+fn Spot.own_action(self, at: Int) -> read Action? { @changes[at].action_at(@depth) }
 
 // The same, if it's at one of this spot's own fields or entries.
-fn Spot.member_action(self, at: Int) -> read Action? {
-  if @changes[at].steps.size == @depth + 1 { @changes[at].action } else { none }
-}
+fn Spot.member_action(self, at: Int) -> read Action? { @changes[at].action_at(@depth + 1) }
 
 fn Spot.removal(self) -> Int? { @group.last_where(at => @own_action(at) is some(:remove)) }
 
@@ -174,12 +171,6 @@ fn Spot.has_lost(self, at: Int) -> Bool {
     some(action) => action is :append(_) | :add(_) and @before is none
     none => @before?.kind() != if @changes[at].steps[@depth].key is none { :record } else { :list }
   }
-}
-
-fn child_of(parent: read Value?, step: Step) -> read Value? {
-  from parent
-
-  child(try parent, step)
 }
 
 fn Spot.keep(self, edit out: Output) {

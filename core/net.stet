@@ -3,10 +3,11 @@
 part proofs/net
 
 import ./patch { Action, Change, Patch }
-import ./paths { ListKey, Member, Step, child, entry_name, has_own_keys, is_named, members }
-import ./proofs/plans { Plan, first_after, longest, still_safe }
+import ./paths { ListKey, Member, Step, child_of, has_own_keys, is_named, members }
+import ./positions { positions }
+import ./proofs/plans { Plan, first_after, still_safe }
 import ./proofs/replays { changes_sent }
-import ./proofs/writes { all_named, has_name, has_twice, inside, is_ahead, position }
+import ./proofs/writes { all_named, has_twice, inside, is_ahead, position }
 import ./value { Value, same, same_field }
 
 // The change that one edit of a batch asked for.
@@ -47,7 +48,7 @@ pub fn fates_of(log: [Logged], before: Value, after: Value) -> List<Fate> {
   if log is [only] { return [only.fate_alone()] }
 
   var fates = List.filled(log.size, Fate.dropped)
-  Spot { log, before, after }.decide(List.filled_by(log.size, at => at), edit fates)
+  Spot { log, before, after }.decide(positions(log.size), edit fates)
   fates
 }
 
@@ -258,8 +259,8 @@ fn Spot.decide_member(self, inner: [Int], edit unmoved: Set<Text>?, edit fates: 
   var spot = Spot {
     log: @log,
     depth: @depth + 1,
-    before: member(@before, step),
-    after: member(@after, step),
+    before: child_of(@before, step),
+    after: child_of(@after, step),
     is_in_added: @is_in_added,
   }
 
@@ -273,19 +274,10 @@ fn Spot.decide_member(self, inner: [Int], edit unmoved: Set<Text>?, edit fates: 
 }
 
 // A change's action, if it's at this spot and not inside it.
-fn Spot.own_action(self, at: Int) -> read Action? {
-  change = @log[at].change
-  if change.steps.size == @depth { change.action } else { none }
-}
+fn Spot.own_action(self, at: Int) -> read Action? { @log[at].change.action_at(@depth) }
 
 fn Spot.added_by(self, at: Int) -> read Value? {
   if @own_action(at) is some(:append(entry) | :add(entry)) { entry } else { none }
-}
-
-fn member(parent: read Value?, step: Step) -> read Value? {
-  from parent
-
-  child(try parent, step)
 }
 
 // Entries only join a list at its end, so those that haven't moved are a run at its start that's in

@@ -63,6 +63,11 @@ pub Conflict is Shown {
 
 pub fn Change.path(self) -> List<Text> { @steps.map(step => step.name) }
 
+// Its action, if its path has just this many steps.
+internal fn Change.action_at(self, depth: Int) -> read Action? {
+  if @steps.size == depth { @action } else { none }
+}
+
 pub fn Patch.is_empty(self) -> Bool { @changes.is_empty() }
 
 // Returns the patched value. The original may have been changed since it was selected, and keeps

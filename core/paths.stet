@@ -100,6 +100,13 @@ pub fn child(parent: Value, step: Step) -> read Value? {
   }
 }
 
+// The same for a parent that may be absent.
+pub fn child_of(parent: read Value?, step: Step) -> read Value? {
+  from parent
+
+  child(try parent, step)
+}
+
 pub fn find(value: Value, steps: [Step]) -> read Value? {
   from value
   claim identical(result, part_at(value, steps))

@@ -2,7 +2,7 @@
 // inside it, an original that lacks the entry gets it as those edits left it. One that has regained
 // its key takes the edits.
 import ./patch { Change, Patch, replay }
-import ./paths { Step }
+import ./positions { positions }
 import ./value { same }
 
 // `adds` has the positions in the patch of the changes that add those entries. They hold the edits'
@@ -30,7 +30,7 @@ pub fn redo_of(patch: Patch, adds: [Int]) -> Patch {
   // Each edit goes ahead of the add of the nearest such entry around it, and is skipped unless
   // that entry is there by then.
   var redo = Patch {}
-  for at in List.filled_by(depths.size, at => at).sorted_by(at => -(depths[at] else 0)) {
+  for at in positions(depths.size).sorted_by(at => -(depths[at] else 0)) {
     redo.changes.push(Change { ..patch.changes[at], if_found: depths[at] })
   }
 
