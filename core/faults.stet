@@ -12,11 +12,32 @@ import ./value { Value }
 pub type Faults {
   // The limits that weren't met, by their `at` and their rule's fingerprint.
   unmet: Map<(List<Text>, List<u8>), List<Rule>> = Map(),
-  // What each of those fields held. It may be the whole item, so this is a digest and not a copy.
-  digests: Map<List<Text>, Digest?> = Map(),
-  // The names in each field that's written whole, and lacked one that leads to a required field.
-  // Listing what each lacked would take as much as the fields times the limits.
-  names: Map<List<Text>, Set<Text>> = Map(),
+  // What each field outside one of them held. It may be the whole item, so this is a digest and not
+  // a copy.
+  digests: Map<List<Text>, Digest> = Map(),
+  missing: Missing = Missing {},
+}
+
+// The required fields that weren't there.
+data Missing {
+  // Those that the patch writes at or inside.
+  written: Set<List<Text>> = Set(),
+  // Inside what's written whole, a record or a list that lacks any gives the names that it does
+  // have. Listing what each lacks would take as much as the records times the limits.
+  all_but: Map<List<Text>, Set<Text>> = Map(),
+}
+
+fn Missing.has(self, path: [Text]) -> Bool {
+  @written.has(path) or any depth, name in path { @all_but.get(path[..depth])?.has(name) == false }
+}
+
+fn Missing.is_empty(self) -> Bool { @written.is_empty() and @all_but.is_empty() }
+
+fn Missing.add_all(edit self, other: Missing) {
+  @written.add_all(other.written)
+  for path, names in other.all_but {
+    @all_but.get_or_insert(path, names).retain(name => names.has(name))
+  }
 }
 
 type Digest = [u8; 32]
@@ -35,18 +56,23 @@ pub fn Faults.is_empty(self) -> Bool { @unmet.is_empty() }
 // Adds those that a later batch of the same step found. Undo goes back to before the step, so a
 // field that had a fault already keeps its first one.
 pub fn Faults.add_later(edit self, take later: Faults) {
-  if later.names.is_empty() and later.digests.all((path, _) => @digests.has(path)) { return }
-  for path, names in later.names {
-    @names.get_or_insert(path, names).retain(name => names.has(name))
-  }
+  later.digests.retain((path, _) => not @has_own_fault(path))
+  later.missing.written.retain(path => not @has_own_fault(path))
+  if later.digests.is_empty() and later.missing.is_empty() { return }
 
-  for path, digest in later.digests { _ = @digests.get_or_insert(path, digest) }
+  for path, digest in take later.digests { @digests[path] = digest }
+  @missing.add_all(later.missing)
   for index, rules in later.unmet {
     edit known = @unmet.get_or_insert(index, [])
     for rule in rules {
       if not known.any(other => other.is_same_as(rule)) { known.push(rule) }
     }
   }
+}
+
+// Whether a fault was found at just this field, as opposed to a name that its holder lacked.
+fn Faults.has_own_fault(self, path: [Text]) -> Bool {
+  @digests.has(path) or @missing.written.has(path)
 }
 
 pub fn Faults.has_limit(self, limit: Limit) -> Bool {
@@ -59,12 +85,7 @@ pub fn Faults.has_limit(self, limit: Limit) -> Bool {
 // Whether both have a fault at this path, and the same value there.
 pub fn Faults.agrees_at(self, other: Faults, path: [Text]) -> Bool {
   (@digests.get(path) is some(own) and other.digests.get(path) is some(theirs) and own == theirs)
-    or (@lacks(path) and other.lacks(path))
-}
-
-fn Faults.lacks(self, path: [Text]) -> Bool {
-  @digests.get(path) is some(none)
-    or any depth, name in path { @names.get(path[..depth])?.has(name) == false }
+    or (@missing.has(path) and other.missing.has(path))
 }
 
 fn index_of(limit: Limit) -> (List<Text>, List<u8>) { (limit.at, limit.rule.fingerprint()) }
@@ -114,7 +135,7 @@ fn Search.visit(edit self, field: read Value?, reaching: [Int], group: [Int]) {
       Limit { at: pattern, rule } = @limits[at]
       if rule is not :required or pattern[depth..].any(name => is_wildcard(name)) { continue }
       @note_limit(at)
-      if not @faults.names.has(@path) { @faults.names[@path] = Set.of(found.keys()) }
+      _ = @faults.missing.all_but.get_or_insert_by(@path, () => Set.of(found.keys()))
     }
   }
 }
@@ -151,8 +172,9 @@ fn Search.members_of(
 }
 
 fn Search.note(edit self, at: Int, field: read Value?) {
-  if not @faults.digests.has(@path) {
-    @faults.digests[@path] = field.map(value => digest_of(value))
+  match field {
+    some(value) => _ = @faults.digests.get_or_insert_by(@path, () => digest_of(value))
+    none => @faults.missing.written.add(@path)
   }
 
   @note_limit(at)
