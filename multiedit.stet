@@ -9,6 +9,7 @@ import ./core/limits as limiting
 import ./core/number
 import ./core/patch as patches
 import ./core/paths
+import ./core/problems as checks
 import ./core/value as values
 import ./core/view
 
@@ -23,8 +24,8 @@ pub type Status = view.Status
 pub type Limit = limiting.Limit
 pub type Rule = limiting.Rule
 pub type Edit = editing.Edit
-pub type Problem = editing.Problem
-pub type Reason = editing.Reason
+pub type Problem = checks.Problem
+pub type Reason = checks.Reason
 pub type Patch = patches.Patch
 pub type Change = patches.Change
 pub type Action = patches.Action
@@ -171,7 +172,7 @@ pub fn Selection.apply(edit self, edits: [Edit], gesture: Str? = none) -> Map<Id
   claim if succeeds {
     every id, item in before {
       editing.keeps_untouched(item.value, @items[id].value, result[id], @lists, edits)
-        and editing.keeps_limits(item.value, @items[id].value, item.limits, @lists)
+        and checks.keeps_limits(item.value, @items[id].value, item.limits, @lists)
         and identical(@items[id].limits, item.limits)
     }
   }
@@ -489,7 +490,7 @@ fn Selection.drafts(self, edits: [Edit]) -> Map<Id, editing.Draft> {
   claim every id, draft in result {
     if draft.problems.is_empty() {
       editing.is_outcome(draft, @items[id].value, @lists, edits)
-        and editing.keeps_limits(@items[id].value, draft.value, @items[id].limits, @lists)
+        and checks.keeps_limits(@items[id].value, draft.value, @items[id].limits, @lists)
         and paths.is_well_keyed(draft.value, @lists)
     }
   }

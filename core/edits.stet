@@ -1,13 +1,14 @@
 // Works out what some edits to the form mean for one item.
-import ./difference { Difference, difference_of }
-import ./limits { Limit, Rule, alike_keeps_limit, breaches }
+import ./limits { Limit }
 import ./net { Cause, Logged, changes_made, fates_of, patch_of }
 import ./number { Number }
-import ./patch { Action, Change, Misfit, Patch, replay, replayed, write }
+import ./patch { Action, Change, Patch, replay, replayed, write }
 import ./paths {
-  KeyedList, Step, alike_bad_list, alike_well_keyed, declared_key, entry_name, find, find_bad_keys,
-  has_bad_list, is_well_keyed, key_at, part_at, part_below, path_text, paths_fork, route,
-  routes_fork, stands_for, steps_fork, steps_in, steps_to,
+  KeyedList, Step, declared_key, entry_name, find, has_bad_list, is_well_keyed, key_at, part_at,
+  part_below, paths_fork, route, routes_fork, stands_for, steps_fork, steps_in, steps_to,
+}
+import ./problems {
+  Problem, Reason, checks_agree, keeps_limits, lists_broken_limits, problems_of, still_passes,
 }
 import ./proofs/plans { Plan }
 import ./proofs/replays {
@@ -16,7 +17,7 @@ import ./proofs/replays {
 }
 import ./proofs/writes { repeat_is_writable }
 import ./ranks { may_remove_field }
-import ./value { Value, alike, alike_both_ways, alike_in_turn, same_field }
+import ./value { Value, alike, alike_in_turn, same_field }
 
 // Each edit starts with a path. An item that has nowhere to take an edit is left alone, so a field
 // that only some items have is edited in just those.
@@ -32,37 +33,6 @@ pub type Edit =
   | add(List<Text>, Value)
   // Removes a field or an entry from each item that has it.
   | remove(List<Text>)
-
-// Why an item can't take an edit.
-pub data Problem { path: List<Text>, reason: Reason }
-
-pub type Reason =
-  | limit(Rule)
-  | not_a_number
-  | too_many_digits
-  | not_a_keyed_list
-  | bad_keys
-  | key_changed
-  | not_removable
-  // The record or keyed list that an undo or a redo writes into is gone.
-  | no_place
-
-pub Problem is Shown {
-  fn text(self) -> Text {
-    complaint: Text = match @reason {
-      :limit(rule) => "{rule}"
-      :not_a_number => "isn't a number"
-      :too_many_digits => "would have too many digits"
-      :not_a_keyed_list => "isn't a keyed list"
-      :bad_keys => "needs a key of its own for each entry"
-      :key_changed => Misfit.key_changed.text()
-      :not_removable => "can't be removed"
-      :no_place => Misfit.no_place.text()
-    }
-
-    "{path_text(@path)} {complaint}"
-  }
-}
 
 // An item as some edits would leave it. If there are problems, the rest is unfinished.
 pub data Draft {
@@ -123,17 +93,6 @@ pub fn draft_of(original: Value, limits: [Limit], lists: [KeyedList], edits: [Ed
   draft.finish(original, proof_only(lists))
   proof still_passes(draft.value, edited, original, limits, lists)
   draft
-}
-
-// A list with bad keys, or else the broken limits.
-fn problems_of(
-  edited: Value,
-  original: Value,
-  limits: [Limit],
-  lists: [KeyedList],
-) -> List<Problem> {
-  if find_bad_keys(edited, lists) is some(path) { return [Problem { path, reason: :bad_keys }] }
-  broken_limits(limits, lists, original, edited)
 }
 
 // Turns the log into the patch.
@@ -223,74 +182,6 @@ fn unchecked_draft(original: Value, lists: [KeyedList], edits: [Edit]) -> Draft 
   }
 
   draft
-}
-
-pub fn broken_limits(
-  limits: [Limit],
-  lists: [KeyedList],
-  before: Value,
-  after: Value,
-) -> List<Problem> {
-  claim lists_broken_limits(result, limits, lists, before, after)
-
-  change = difference_under(limits, lists, before, after)
-  var problems = List<Problem>(), by_rule = ByRule()
-  for limit in limits {
-    add_once(edit problems, edit by_rule, limit.rule, breaches(limit, lists, change))
-  }
-
-  problems
-}
-
-// What has changed in an item, as deep as any of its limits goes.
-pub fn difference_under(
-  limits: [Limit],
-  lists: [KeyedList],
-  before: Value,
-  after: Value,
-) -> Difference {
-  from before, after
-
-  difference_of(before, after, lists, [], limits.map(limit => limit.at.size).max() else 0)
-}
-
-// Where to find the problems, by their rule's fingerprint and then their path. Searching all of an
-// item's problems for each new one would be quadratic.
-pub type ByRule = Map<List<u8>, Map<List<Text>, List<Size>>>
-
-// Each problem gets its own copy of the rule, which may be large. So only give this the paths that
-// are to be reported.
-pub fn add_once(
-  edit problems: List<Problem>,
-  edit by_rule: ByRule,
-  rule: Rule,
-  paths: [List<Text>],
-) {
-  spec before = old problems
-
-  claim problems.size >= before.size
-    and every at, problem in before { identical(problems[at], problem) }
-
-  claim every at in before.size..problems.size {
-    paths.has(problems[at].path) and problems[at].reason is :limit(own) and identical(own, rule)
-  }
-
-  claim every path in paths {
-    any problem in problems { problem.path == path and stands_in(problem, rule) }
-  }
-
-  if paths.is_empty() { return }
-  edit positions = by_rule.get_or_insert(rule.fingerprint(), Map())
-  for path in paths {
-    edit earlier = positions.get_or_insert(path, [])
-    if earlier.any(at => problems[at].is_about(path, rule)) { continue }
-    earlier.push(problems.size)
-    problems.push(Problem { path, reason: :limit(rule) })
-  }
-}
-
-fn Problem.is_about(self, path: [Text], rule: Rule) -> Bool {
-  @path == path and @reason is :limit(own) and own.is_same_as(rule)
 }
 
 // Returns the reason if the item can't take the effect.
@@ -584,37 +475,6 @@ spec fn is_true_of(reason: Reason, wanted: Edit, item: Value, lists: [KeyedList]
   }
 }
 
-// Whether each problem is a limit that's broken at its path, and none of those is left out.
-pub spec fn lists_broken_limits(
-  problems: [Problem],
-  limits: [Limit],
-  lists: [KeyedList],
-  before: Value,
-  after: Value,
-) -> Bool {
-  (every problem in problems {
-    any limit in limits {
-      names(problem, limit) and limit.is_broken_at(problem.path, lists, before, after)
-    }
-  })
-    and every limit in limits {
-      every path: List<Text> {
-        if limit.is_broken_at(path, lists, before, after) {
-          any problem in problems { problem.path == path and stands_in(problem, limit.rule) }
-        }
-      }
-    }
-}
-
-pub spec fn names(problem: Problem, limit: Limit) -> Bool {
-  problem.reason is :limit(rule) and identical(rule, limit.rule)
-}
-
-// Whether a problem gives this rule, or an equal one.
-pub spec fn stands_in(problem: Problem, rule: Rule) -> Bool {
-  problem.reason is :limit(own) and (identical(own, rule) or own.is_like(rule))
-}
-
 // The path of what an edit is aimed at. For `add` that's the one entry, and not its whole list.
 pub spec fn Edit.target(self, lists: [KeyedList]) -> [Text] {
   if self is :add(path, entry) { entry_target(entry, lists, path) } else { @path() }
@@ -655,16 +515,6 @@ spec fn stays_on_target(draft: Draft, item: Value, lists: [KeyedList], edits: [E
   }
 }
 
-// Whether no limit is broken at any path.
-pub spec fn keeps_limits(before: Value, after: Value, limits: [Limit], lists: [KeyedList]) -> Bool {
-  every limit in limits {
-    every path: List<Text> {
-      not limit.is_broken_at(path, lists, before, after)
-        and limit.is_kept_at(path, lists, before, after)
-    }
-  }
-}
-
 spec fn stays_inside(effect: Effect, lists: [KeyedList], path: [Text]) -> Bool {
   :change(change) = effect else return true
   is_inside(change, lists, path)
@@ -673,67 +523,5 @@ spec fn stays_inside(effect: Effect, lists: [KeyedList], path: [Text]) -> Bool {
 spec fn is_inside(change: Change, lists: [KeyedList], path: [Text]) -> Bool {
   every other: List<Text> {
     if paths_fork(path, other) { steps_fork(change.steps, route(lists, other)) }
-  }
-}
-
-// The order of an item's fields makes no difference to what's wrong with it.
-pub proof fn checks_agree(
-  a: Value,
-  b: Value,
-  original: Value,
-  limits: [Limit],
-  lists: [KeyedList],
-) {
-  require alike(a, b)
-  claim every path: List<Text> { has_bad_list(a, lists, path) == has_bad_list(b, lists, path) }
-  claim every limit in limits {
-    every path: List<Text> {
-      limit.is_broken_at(path, lists, original, a) == limit.is_broken_at(path, lists, original, b)
-    }
-  }
-
-  alike_both_ways(a, b)
-  prove every path: List<Text> { has_bad_list(a, lists, path) == has_bad_list(b, lists, path) } by {
-    alike_bad_list(a, b, lists, path)
-  }
-
-  prove every limit in limits {
-    every path: List<Text> {
-      limit.is_broken_at(path, lists, original, a) == limit.is_broken_at(path, lists, original, b)
-    }
-  } by {
-    if not limit.is_broken_at(path, lists, original, b) {
-      alike_keeps_limit(limit, path, lists, original, a, b)
-    }
-
-    if not limit.is_broken_at(path, lists, original, a) {
-      alike_keeps_limit(limit, path, lists, original, b, a)
-    }
-  }
-}
-
-// The checks on an edited item hold for the patched one, whose fields may be in another order.
-proof fn still_passes(
-  patched: Value,
-  edited: Value,
-  original: Value,
-  limits: [Limit],
-  lists: [KeyedList],
-) {
-  require identical(patched, edited) or alike(patched, edited)
-  require is_well_keyed(edited, lists), lists_broken_limits([], limits, lists, original, edited)
-  claim is_well_keyed(patched, lists)
-  claim keeps_limits(original, patched, limits, lists)
-
-  if not identical(patched, edited) {
-    alike_well_keyed(patched, edited, lists)
-    prove every limit in limits {
-      every path: List<Text> {
-        not limit.is_broken_at(path, lists, original, patched)
-          and limit.is_kept_at(path, lists, original, patched)
-      }
-    } by {
-      alike_keeps_limit(limit, path, lists, original, patched, edited)
-    }
   }
 }

@@ -1,14 +1,15 @@
 // The steps that can be undone and redone, and what taking one would mean for an item.
-import ./edits {
-  ByRule, Draft, Problem, Reason, add_once, broken_limits, checks_agree, difference_under,
-  lists_broken_limits, names, stands_in,
-}
+import ./edits { Draft }
 import ./faults { Faults, faults_of }
 import ./inverse { inverse_of }
 import ./join { Origins, joined, stays_within_any }
 import ./limits { Limit, breaches }
 import ./patch { Patch, replay, replayed }
 import ./paths { KeyedList, find_bad_keys, has_bad_list, is_well_keyed }
+import ./problems {
+  ByRule, Problem, Reason, add_once, broken_limits, checks_agree, difference_under,
+  lists_broken_limits, lists_broken_locks,
+}
 import ./redo { redo_of }
 import ./value { Value }
 
@@ -314,35 +315,5 @@ pub spec fn Revision.explains(
       and has_bad_list(after, lists, problem.path)
     some(after) if direction is :redo => lists_broken_limits(problems, limits, lists, item, after)
     some(after) => lists_broken_locks(problems, limits, lists, item, after)
-  }
-}
-
-// Whether each problem is a limit that's broken at its path, and no broken lock is left out.
-spec fn lists_broken_locks(
-  problems: [Problem],
-  limits: [Limit],
-  lists: [KeyedList],
-  before: Value,
-  after: Value,
-) -> Bool {
-  (every problem in problems { is_true(problem, limits, lists, before, after) })
-    and every limit in limits {
-      every path: List<Text> {
-        if limit.rule is :locked and limit.is_broken_at(path, lists, before, after) {
-          any problem in problems { problem.path == path and stands_in(problem, limit.rule) }
-        }
-      }
-    }
-}
-
-spec fn is_true(
-  problem: Problem,
-  limits: [Limit],
-  lists: [KeyedList],
-  before: Value,
-  after: Value,
-) -> Bool {
-  any limit in limits {
-    names(problem, limit) and limit.is_broken_at(problem.path, lists, before, after)
   }
 }
