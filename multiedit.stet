@@ -3,6 +3,7 @@
 
 pub module
 
+import ./core/draft as drafting
 import ./core/edits as editing
 import ./core/history { Direction, History, Revision, is_idle, revision_of }
 import ./core/limits as limiting
@@ -171,7 +172,7 @@ pub fn Selection.apply(edit self, edits: [Edit], gesture: Str? = none) -> Map<Id
 
   claim if succeeds {
     every id, item in before {
-      editing.keeps_untouched(item.value, @items[id].value, result[id], @lists, edits)
+      drafting.keeps_untouched(item.value, @items[id].value, result[id], @lists, edits)
         and checks.keeps_limits(item.value, @items[id].value, item.limits, @lists)
         and identical(@items[id].limits, item.limits)
     }
@@ -190,7 +191,7 @@ pub fn Selection.apply(edit self, edits: [Edit], gesture: Str? = none) -> Map<Id
   }
 
   claim every id, item in before {
-    if editing.draft_of(item.value, item.limits, @lists, edits) returns draft {
+    if drafting.draft_of(item.value, item.limits, @lists, edits) returns draft {
       draft.problems.is_empty()
         != (fails :offenders(named) and any offender in named { offender.id == id })
     }
@@ -226,7 +227,7 @@ pub fn Selection.apply(edit self, edits: [Edit], gesture: Str? = none) -> Map<Id
 
   // The gesture's name has no part in an item's new value, its patch or its problems.
   claim every id, item in before {
-    if editing.draft_of(item.value, item.limits, @lists, edits) returns draft {
+    if drafting.draft_of(item.value, item.limits, @lists, edits) returns draft {
       (if succeeds {
         identical(result[id], draft.patch) and identical(@items[id].value, draft.value)
       })
@@ -270,7 +271,7 @@ pub fn Selection.apply(edit self, edits: [Edit], gesture: Str? = none) -> Map<Id
 }
 
 // Records the drafts that change their items, which haven't taken them yet.
-fn Selection.remember(edit self, drafts: Map<Id, editing.Draft>, gesture: Str?) {
+fn Selection.remember(edit self, drafts: Map<Id, drafting.Draft>, gesture: Str?) {
   spec open = (old @history).open_step(gesture)
 
   claim identical(self, Selection { ..old self, history: @history })
@@ -432,7 +433,11 @@ fn patches_of<Id: Key + Ordered + Copy + Owned>(
 }
 
 // A draft for each selected item that the step changed.
-fn Selection.trials(self, step: Map<Id, Revision>, direction: Direction) -> Map<Id, editing.Draft> {
+fn Selection.trials(
+  self,
+  step: Map<Id, Revision>,
+  direction: Direction,
+) -> Map<Id, drafting.Draft> {
   claim every id: Id { result.has(id) == (step.has(id) and @items.has(id)) }
   claim every id, draft in result {
     step[id].explains(draft.problems, direction, @items[id].value, @items[id].limits, @lists)
@@ -445,7 +450,7 @@ fn Selection.trials(self, step: Map<Id, Revision>, direction: Direction) -> Map<
     }
   }
 
-  var drafts = Map<Id, editing.Draft>()
+  var drafts = Map<Id, drafting.Draft>()
   for id in ids_of(step) {
     item = @items.get(id) else continue
     drafts[id] = step[id].tried_on(direction, item.value, item.limits, @lists)
@@ -455,7 +460,7 @@ fn Selection.trials(self, step: Map<Id, Revision>, direction: Direction) -> Map<
 }
 
 // Gives each item its draft's value, and returns the drafts' patches.
-fn Selection.adopt(edit self, take drafts: Map<Id, editing.Draft>) -> Map<Id, Patch> {
+fn Selection.adopt(edit self, take drafts: Map<Id, drafting.Draft>) -> Map<Id, Patch> {
   spec before = old @items
 
   claim identical(@lists, old @lists) and identical(@history, old @history)
@@ -480,35 +485,37 @@ fn Selection.adopt(edit self, take drafts: Map<Id, editing.Draft>) -> Map<Id, Pa
   patch_by_id
 }
 
-fn Selection.drafts(self, edits: [Edit]) -> Map<Id, editing.Draft> {
+fn Selection.drafts(self, edits: [Edit]) -> Map<Id, drafting.Draft> {
   claim every id: Id { result.has(id) == @items.has(id) }
   claim every id, draft in result {
-    identical(draft, editing.draft_of(@items[id].value, @items[id].limits, @lists, edits))
+    identical(draft, drafting.draft_of(@items[id].value, @items[id].limits, @lists, edits))
   }
 
   claim every id, draft in result { @explains(id, draft.problems, edits) }
   claim every id, draft in result {
     if draft.problems.is_empty() {
-      editing.is_outcome(draft, @items[id].value, @lists, edits)
+      drafting.is_outcome(draft, @items[id].value, @lists, edits)
         and checks.keeps_limits(@items[id].value, draft.value, @items[id].limits, @lists)
         and paths.is_well_keyed(draft.value, @lists)
     }
   }
 
-  var drafts = Map<Id, editing.Draft>()
+  var drafts = Map<Id, drafting.Draft>()
   for id in @ids() {
-    drafts[id] = editing.draft_of(@items[id].value, @items[id].limits, @lists, edits)
+    drafts[id] = drafting.draft_of(@items[id].value, @items[id].limits, @lists, edits)
   }
 
   drafts
 }
 
-fn has_problems<Id: Key>(drafts: Map<Id, editing.Draft>) -> Bool {
+fn has_problems<Id: Key>(drafts: Map<Id, drafting.Draft>) -> Bool {
   drafts.any((_, draft) => not draft.problems.is_empty())
 }
 
 // This takes the drafts, since their problems may be too large to copy.
-fn offenders_of<Id: Key + Copy + Owned>(take drafts: Map<Id, editing.Draft>) -> List<Offender<Id>> {
+fn offenders_of<Id: Key + Copy + Owned>(
+  take drafts: Map<Id, drafting.Draft>,
+) -> List<Offender<Id>> {
   claim every id, draft in old drafts {
     draft.problems.is_empty() or any offender in result { offender.id == id }
   }
@@ -538,7 +545,7 @@ spec fn Selection.is_reached_by(self, edits: [Edit], at: Int) -> Bool {
 
 spec fn Selection.explains(self, id: Id, problems: [Problem], edits: [Edit]) -> Bool {
   @items.get(id) is some(item)
-    and editing.explains(problems, item.value, item.limits, @lists, edits)
+    and drafting.explains(problems, item.value, item.limits, @lists, edits)
 }
 
 spec fn Selection.explains_step(self, id: Id, problems: [Problem], direction: Direction) -> Bool {

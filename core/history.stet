@@ -1,5 +1,5 @@
 // The steps that can be undone and redone, and what taking one would mean for an item.
-import ./edits { Draft }
+import ./draft { Draft }
 import ./faults { Faults, faults_of }
 import ./inverse { inverse_of }
 import ./join { Origins, joined, stays_within_any }

@@ -1,5 +1,6 @@
 import ../tests/support/helpers { add_tag, patched, remove_tag }
-import ./edits { Edit, draft_of }
+import ./draft { draft_of }
+import ./edits { Edit }
 import ./number { Number }
 import ./paths { KeyedList }
 
