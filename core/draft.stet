@@ -8,11 +8,9 @@ import ./edits {
 import ./limits { Limit }
 import ./net { Cause, Logged, changes_made, fates_of, patch_of }
 import ./patch { Patch, replay, replayed }
-import ./paths {
-  KeyedList, Step, has_bad_list, is_well_keyed, part_at, paths_fork, route, steps_fork,
-}
+import ./paths { KeyedList, Step, is_well_keyed, part_at, paths_fork, route, steps_fork }
 import ./problems {
-  Problem, checks_agree, keeps_limits, lists_broken_limits, problems_of, still_passes,
+  Problem, checks_agree, has_no_problems, keeps_limits, lists_problems, problems_of, still_passes,
 }
 import ./proofs/plans { Plan }
 import ./proofs/replays { is_true_log, patch_fits, patch_is_right, still_true }
@@ -44,24 +42,8 @@ pub fn draft_of(original: Value, limits: [Limit], lists: [KeyedList], edits: [Ed
 
   spec edited = draft.value
 
-  draft.problems = problems_of(draft.value, original, limits, lists)
-  if not draft.problems.is_empty() {
-    // They're to be listed in the order of the item's fields, which a removal has disturbed.
-    if draft.log.any(logged => may_remove_field(logged.change.steps, logged.change.action)) {
-      draft.problems.clear()
-      patch = patch_of(draft.log, draft.log.map(logged => logged.fate_alone()))
-      in_order = replay(original, patch) catch _ {
-        // This shows that a refusal can't end in the panic.
-        prove false
-        panic("these changes were just made")
-      }
-
-      draft.problems = problems_of(in_order, original, limits, lists)
-      proof checks_agree(in_order, edited, original, limits, lists)
-    }
-
-    return draft
-  }
+  draft.problems = draft.check(original, limits, lists)
+  if not draft.problems.is_empty() { return draft }
 
   // These make `finish` valid.
   prove is_true_log(draft.log, original, lists)
@@ -119,6 +101,33 @@ fn unchecked_draft(original: Value, lists: [KeyedList], edits: [Edit]) -> Draft 
   }
 
   draft
+}
+
+// Returns what's wrong with the edited item, in the order of its fields.
+fn Draft.check(self, original: Value, limits: [Limit], lists: [KeyedList]) -> List<Problem> {
+  claim if identical(replayed(original, changes_made(@log)), some(@value)) {
+    lists_problems(result, limits, lists, original, @value)
+  }
+
+  if not @log.any(logged => may_remove_field(logged.change.steps, logged.change.action)) {
+    return problems_of(@value, original, limits, lists)
+  }
+
+  // Removing a field leaves the others out of order. Mending that takes a copy of the item, so it's
+  // only done if there's something to list.
+  if has_no_problems(@value, original, limits, lists) { return [] }
+
+  spec is_valid = identical(replayed(original, changes_made(@log)), some(@value))
+
+  as_made = patch_of(@log, @log.map(logged => logged.fate_alone()))
+  in_order = replay(original, as_made) catch _ {
+    // `draft_of` only calls this when it's valid, so a refusal can't end in the panic.
+    prove not is_valid
+    panic("these changes were just made")
+  }
+
+  proof if is_valid { checks_agree(in_order, @value, original, limits, lists) }
+  problems_of(in_order, original, limits, lists)
 }
 
 // Turns the log into the patch.

@@ -52,6 +52,21 @@ pub fn problems_of(
   broken_limits(limits, lists, original, edited)
 }
 
+// Whether `problems_of` would be empty. This builds none, and stops at the first limit that's
+// broken.
+pub fn has_no_problems(
+  edited: Value,
+  original: Value,
+  limits: [Limit],
+  lists: [KeyedList],
+) -> Bool {
+  claim if result { lists_problems([], limits, lists, original, edited) }
+
+  if find_bad_keys(edited, lists) is not none { return false }
+  change = difference_under(limits, lists, original, edited)
+  limits.all(limit => breaches(limit, lists, change).is_empty())
+}
+
 pub fn broken_limits(
   limits: [Limit],
   lists: [KeyedList],

@@ -25,10 +25,7 @@ pub spec fn explains(
 ) -> Bool {
   match after_edits(item, lists, edits) {
     none => blames_an_edit(problems, item, lists, edits)
-    some(after) if not is_well_keyed(after, lists) => problems is [problem]
-      and problem.reason is :bad_keys
-      and has_bad_list(after, lists, problem.path)
-    some(after) => lists_broken_limits(problems, limits, lists, item, after)
+    some(after) => lists_problems(problems, limits, lists, item, after)
   }
 }
 

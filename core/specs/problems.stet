@@ -2,6 +2,23 @@
 // keep the two apart.
 part of problems
 
+// Whether the problems are one list that's left with bad keys, or else every broken limit.
+pub spec fn lists_problems(
+  problems: [Problem],
+  limits: [Limit],
+  lists: [KeyedList],
+  before: Value,
+  after: Value,
+) -> Bool {
+  if is_well_keyed(after, lists) {
+    lists_broken_limits(problems, limits, lists, before, after)
+  } else {
+    problems is [problem]
+      and problem.reason is :bad_keys
+      and has_bad_list(after, lists, problem.path)
+  }
+}
+
 // Whether each problem is a limit that's broken at its path, and none of those is left out.
 pub spec fn lists_broken_limits(
   problems: [Problem],
