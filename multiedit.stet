@@ -5,12 +5,13 @@ pub module
 
 import ./core/draft as drafting
 import ./core/edits as editing
-import ./core/history { Direction, History, Revision, is_idle, revision_of }
+import ./core/history { History, is_idle }
 import ./core/limits as limiting
 import ./core/number
 import ./core/patch as patches
 import ./core/paths
 import ./core/problems as checks
+import ./core/revision { Direction, Revision, revision_of }
 import ./core/value as values
 import ./core/view
 
@@ -560,8 +561,9 @@ spec fn Selection.explains_step(self, id: Id, problems: [Problem], direction: Di
 spec fn is_revision_for(revision: Revision?, earlier: Revision?, given: Patch?) -> Bool {
   if given is some(patch) and not patch.is_empty() {
     revision is some(own) and match earlier {
-      none =>
-        identical(own.patch, patch) and own.origins.is_empty() and own.inverse.stays_within(patch)
+      none => identical(own.net_patch, patch)
+        and own.origins.is_empty()
+        and own.inverse.stays_within(patch)
       some(open) => own.extends(open, patch)
     }
   } else {
