@@ -406,11 +406,11 @@ fn Selection.take_step(edit self, direction: Direction) -> Map<Id, Patch>? fails
   }
 
   step = try @history.next(direction)
-  drafts = @trials(step, direction)
-  if has_problems(drafts) { fail Refusal<Id>.offenders(offenders_of(drafts)) }
+  (value_by_id, offenders) = @try_step(step, direction)
+  if not offenders.is_empty() { fail Refusal<Id>.offenders(offenders) }
 
   patch_by_id = patches_of(step, direction)
-  _ = @adopt(drafts)
+  @set_values(value_by_id)
   @history.advance(direction)
   patch_by_id
 }
@@ -433,31 +433,55 @@ fn patches_of<Id: Key + Ordered + Copy + Owned>(
   patch_by_id
 }
 
-// A draft for each selected item that the step changed.
-fn Selection.trials(
+// Each selected item that the step changed gets either a new value or a place among the offenders.
+fn Selection.try_step(
   self,
   step: Map<Id, Revision>,
   direction: Direction,
-) -> Map<Id, drafting.Draft> {
-  claim every id: Id { result.has(id) == (step.has(id) and @items.has(id)) }
-  claim every id, draft in result {
-    step[id].explains(draft.problems, direction, @items[id].value, @items[id].limits, @lists)
+) -> (Map<Id, Value>, List<Offender<Id>>) {
+  claim every id: Id {
+    (step.has(id) and @items.has(id))
+      == (result.0.has(id) or any offender in result.1 { offender.id == id })
   }
 
-  claim every id, draft in result {
-    if draft.problems.is_empty() {
-      step[id].patch_to(direction).gives(@items[id].value, draft.value)
-        and paths.is_well_keyed(draft.value, @lists)
+  claim every id, value in result.0 {
+    step[id].explains([], direction, @items[id].value, @items[id].limits, @lists)
+      and step[id].patch_to(direction).gives(@items[id].value, value)
+      and paths.is_well_keyed(value, @lists)
+  }
+
+  claim every offender in result.1 {
+    not offender.problems.is_empty()
+      and step.get(offender.id) is some(revision)
+      and @items.get(offender.id) is some(item)
+      and revision.explains(offender.problems, direction, item.value, item.limits, @lists)
+  }
+
+  var value_by_id = Map<Id, Value>(), offenders = List<Offender<Id>>()
+  for id in ids_of(step) {
+    item = @items.get(id) else continue
+    match take step[id].tried_on(direction, item.value, item.limits, @lists) {
+      :accepted(value) => value_by_id[id] = value
+      :refused(problems) => offenders.push(Offender { id, problems })
     }
   }
 
-  var drafts = Map<Id, drafting.Draft>()
-  for id in ids_of(step) {
-    item = @items.get(id) else continue
-    drafts[id] = step[id].tried_on(direction, item.value, item.limits, @lists)
+  (value_by_id, offenders)
+}
+
+fn Selection.set_values(edit self, take value_by_id: Map<Id, Value>) {
+  spec before = old @items
+
+  claim identical(@lists, old @lists) and identical(@history, old @history)
+  claim every id: Id { @items.has(id) == before.has(id) }
+  claim every id, item in before { (old value_by_id).has(id) or identical(@items[id], item) }
+  claim every id, value in old value_by_id {
+    before.has(id)
+      and identical(@items[id].value, value)
+      and identical(@items[id].limits, before[id].limits)
   }
 
-  drafts
+  for id, value in take value_by_id { @items[id].value = value }
 }
 
 // Gives each item its draft's value, and returns the drafts' patches.

@@ -62,18 +62,23 @@ pub fn Revision.patch_to(self, direction: Direction) -> Patch {
   }
 }
 
-// Tries the patch on the item as it is now, which may not be as the step left it. The draft has
-// just a value and problems.
+// What an undo or a redo would make of an item.
+pub type Trial = accepted(Value) | refused(List<Problem>)
+
+// Tries the patch on the item as it is now, which may not be as the step left it.
 pub fn Revision.tried_on(
   self,
   direction: Direction,
   item: Value,
   limits: [Limit],
   lists: [KeyedList],
-) -> Draft {
-  claim @explains(result.problems, direction, item, limits, lists)
-  claim if result.problems.is_empty() {
-    @patch_to(direction).gives(item, result.value) and is_well_keyed(result.value, lists)
+) -> Trial {
+  claim match result {
+    :accepted(value) => @explains([], direction, item, limits, lists)
+      and @patch_to(direction).gives(item, value)
+      and is_well_keyed(value, lists)
+    :refused(problems) =>
+      not problems.is_empty() and @explains(problems, direction, item, limits, lists)
   }
 
   value = replay(item, @patch_to(direction)) catch conflict {
@@ -82,7 +87,7 @@ pub fn Revision.tried_on(
       :key_changed => :key_changed
     }
 
-    return Draft { value: item, problems: [Problem { path: conflict.path, reason }] }
+    return :refused([Problem { path: conflict.path, reason }])
   }
 
   proof if replayed(item, @patch_to(direction).changes) is some(written) {
@@ -90,7 +95,7 @@ pub fn Revision.tried_on(
   }
 
   if find_bad_keys(value, lists) is some(path) {
-    return Draft { value, problems: [Problem { path, reason: :bad_keys }] }
+    return :refused([Problem { path, reason: :bad_keys }])
   }
 
   problems = if direction is :redo or @faults.is_empty() {
@@ -99,7 +104,7 @@ pub fn Revision.tried_on(
     @unexcused(limits, lists, item, value)
   }
 
-  Draft { value, problems }
+  if problems.is_empty() { :accepted(value) } else { :refused(problems) }
 }
 
 // The limits that an undo breaks, except those that the item was outside with just the same value.
