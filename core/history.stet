@@ -12,14 +12,19 @@ pub type History<Id: Key + Copy + Owned> {
   gestures: Deque<Gesture<Id>> = Deque(),
 }
 
-// A gesture's name, and what its step pushed out of the history. That comes back if it cancels out.
 data Gesture<Id: Key + Copy + Owned> {
   name: Text,
-  oldest: Map<Id, Revision>?,
-  undone: List<Map<Id, Revision>>,
+  // This comes back if the gesture cancels out.
+  pushed_out: PushedOut<Id>,
   // Where its step last had a revision that wasn't idle. Searching from the start on every frame
   // would be quadratic.
   busy_at: Size = 0,
+}
+
+// What a new step takes from the history: the oldest step if it's full, and all of those to redo.
+data PushedOut<Id: Key + Copy + Owned> {
+  oldest: Map<Id, Revision>?,
+  undone: List<Map<Id, Revision>>,
 }
 
 // Without a limit on the pushed out steps that may come back, a program that names every batch
@@ -55,25 +60,52 @@ pub fn History.record(edit self, take step: Map<Id, Revision>, gesture: Str?) {
   claim is_cancelled or (@next(:redo) is none and @is_named(gesture))
   claim is_cancelled or @capacity == 0 or identical(@next(:undo), some(old step))
 
-  is_joined = @is_open(gesture)
-  if is_joined {
-    edit open = @gestures.last() else panic("it's open")
-    open.busy_at = find_busy(step, open.busy_at) else return @cancel_gesture()
+  if @is_open(gesture) { @record_joined(step) } else { @record_new(step, gesture) }
+}
+
+fn History.record_joined(edit self, take step: Map<Id, Revision>) {
+  edit open = @gestures.last() else panic("it's open")
+  match find_busy(step, open.busy_at) {
+    none => @cancel_gesture()
+    some(at) => {
+      open.busy_at = at
+
+      // The gesture's first batch made room for its step, so nothing more is pushed out.
+      _ = @push(step)
+    }
   }
+}
 
-  undone = replace(edit @undone, [])
+fn History.record_new(edit self, take step: Map<Id, Revision>, gesture: Str?) {
+  pushed_out = @push(step)
+  match gesture {
+    none => @gestures.clear()
+    some(name) => {
+      @make_room_to_wait()
+      @gestures.push_back(Gesture { name, pushed_out })
+    }
+  }
+}
+
+// Makes this the step to undo, with none to redo.
+fn History.push(edit self, take step: Map<Id, Revision>) -> PushedOut<Id> {
   @done.push_back(step)
-  oldest = if @done.size > @capacity { @done.pop_front() } else { none }
-  if is_joined { return }
+  PushedOut {
+    oldest: if @done.size > @capacity { @done.pop_front() } else { none },
+    undone: replace(edit @undone, []),
+  }
+}
 
-  name = gesture else return @gestures.clear()
+// If `max_pushed_out` steps are waiting, forgets the gesture that holds the earliest, and any
+// before it.
+fn History.make_room_to_wait(edit self) {
+  if @gestures.size < max_pushed_out { return }
 
-  // Once the history is full, each gesture pushes out a step.
-  if @gestures.get(@gestures.size - max_pushed_out)?.oldest is not none {
+  // Once one gesture has pushed out a step, the history is full, and each later one does too.
+  earliest = @gestures[@gestures.size - max_pushed_out]
+  if earliest.pushed_out.oldest is not none {
     while @gestures.size >= max_pushed_out { @gestures.pop_front() }
   }
-
-  @gestures.push_back(Gesture { name, oldest, undone })
 }
 
 // Returns the position of a revision that isn't idle, and looks at those from `start` on first.
@@ -92,7 +124,8 @@ fn find_busy<Id: Key>(step: Map<Id, Revision>, start: Size) -> Size? {
 }
 
 fn History.cancel_gesture(edit self) {
-  Gesture { oldest, undone, .. } = @gestures.pop_back() else panic("there was a gesture")
+  gesture = @gestures.pop_back() else panic("there was a gesture")
+  PushedOut { oldest, undone } = take gesture.pushed_out
   if take oldest is some(step) { @done.push_front(step) }
   @undone = undone
 }
@@ -136,11 +169,11 @@ pub spec fn History.keeps_earlier(self, before: History<Id>, gesture: Str?) -> B
 // Whether taking away the latest gesture's step, and giving back what that pushed out, leaves just
 // the steps of `earlier` to undo and to redo.
 pub spec fn History.came_from(self, earlier: History<Id>) -> Bool {
-  gesture = @gestures.last() else return false
-  lost = if gesture.oldest is none { 0 } else { 1 }
-  identical(earlier.undone, gesture.undone)
+  pushed_out = @gestures.last()?.pushed_out else return false
+  lost = if pushed_out.oldest is none { 0 } else { 1 }
+  identical(earlier.undone, pushed_out.undone)
     and earlier.done.size == @done.size - 1 + lost
-    and (gesture.oldest is none or identical(earlier.done.first(), gesture.oldest))
+    and (pushed_out.oldest is none or identical(earlier.done.first(), pushed_out.oldest))
     and every at in 0..@done.size - 1 { identical(@done[at], earlier.done[at + lost]) }
 }
 
@@ -148,8 +181,7 @@ pub spec fn History.came_from(self, earlier: History<Id>) -> Bool {
 pub spec fn History.waits_like(self, other: History<Id>) -> Bool {
   @gestures.last() is some(own)
     and other.gestures.last() is some(theirs)
-    and identical(own.oldest, theirs.oldest)
-    and identical(own.undone, theirs.undone)
+    and identical(own.pushed_out, theirs.pushed_out)
 }
 
 // Whether a batch with this name has left the history able to go back to before its gesture's step.
