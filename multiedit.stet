@@ -5,7 +5,7 @@ pub module
 
 import ./core/draft as drafting
 import ./core/edits as editing
-import ./core/history { History, is_idle }
+import ./core/history { History, is_idle, is_revision_for, may_cancel }
 import ./core/limits as limiting
 import ./core/number
 import ./core/patch as patches
@@ -163,7 +163,6 @@ pub Refusal<Id: Shown> is Shown {
 pub fn Selection.apply(edit self, edits: [Edit], gesture: Str? = none) -> Map<Id, Patch>
     fails Refusal<Id> {
   spec before = old @items
-  spec open = (old @history).open_step(gesture)
 
   claim if fails { identical(self, old self) }
   claim every id: Id { @items.has(id) == before.has(id) }
@@ -240,23 +239,9 @@ pub fn Selection.apply(edit self, edits: [Edit], gesture: Str? = none) -> Map<Id
     }
   }
 
-  // A batch that changes some item becomes the step to undo or joins it, and any other leaves the
-  // history alone. But a step that's left with nothing to undo or redo goes, as if it hadn't been.
+  // A batch that changes some item becomes the step to undo, joins it, or cancels it out.
   claim if succeeds {
-    if @history.capacity > 0 and any _, patch in result { not patch.is_empty() } {
-      (not @can_redo()
-          and @history.is_named(gesture)
-          and @history.keeps_earlier(old @history, gesture)
-          and @history.can_go_back(old @history, gesture)
-          and @history.next(:undo) is some(step)
-          and not is_idle(step)
-          and every id: Id { is_revision_for(step.get(id), open?.get(id), result.get(id)) })
-        or (open is some(joined)
-          and (old @history).came_from(@history)
-          and every id: Id { may_cancel(joined.get(id), result.get(id)) })
-    } else {
-      identical(@history, old @history)
-    }
+    @history.has_recorded(old @history, gesture, id => result.get(id))
   }
 
   drafts = @drafts(edits)
@@ -277,22 +262,7 @@ fn Selection.remember(edit self, drafts: Map<Id, drafting.Draft>, gesture: Str?)
 
   claim identical(self, Selection { ..old self, history: @history })
     and @history.capacity == old @history.capacity
-  claim if @history.capacity > 0 and any _, draft in drafts { not draft.patch.is_empty() } {
-    (not @can_redo()
-        and @history.is_named(gesture)
-        and @history.keeps_earlier(old @history, gesture)
-        and @history.can_go_back(old @history, gesture)
-        and @history.next(:undo) is some(step)
-        and not is_idle(step)
-        and every id: Id {
-          is_revision_for(step.get(id), open?.get(id), drafts.get(id)?.patch)
-        })
-      or (open is some(joined)
-        and (old @history).came_from(@history)
-        and every id: Id { may_cancel(joined.get(id), drafts.get(id)?.patch) })
-  } else {
-    identical(@history, old @history)
-  }
+  claim @history.has_recorded(old @history, gesture, id => drafts.get(id)?.patch)
 
   if @history.capacity == 0 or drafts.all((_, draft) => draft.patch.is_empty()) { return }
 
@@ -578,31 +548,6 @@ spec fn Selection.explains_step(self, id: Id, problems: [Problem], direction: Di
     and @history.next(direction) is some(step)
     and step.get(id) is some(revision)
     and revision.explains(problems, direction, item.value, item.limits, @lists)
-}
-
-// A batch changes an item's revision just if it gave the item a patch that isn't empty. If that's
-// the step's first for the item, redo gives that patch, and undo writes nowhere else.
-spec fn is_revision_for(revision: Revision?, earlier: Revision?, given: Patch?) -> Bool {
-  if given is some(patch) and not patch.is_empty() {
-    revision is some(own) and match earlier {
-      none => identical(own.net_patch, patch)
-        and own.origins.is_empty()
-        and own.inverse.stays_within(patch)
-      some(open) => own.extends(open, patch)
-    }
-  } else {
-    identical(revision, earlier)
-  }
-}
-
-// A gesture only cancels out if its last batch changes each item that it had left changed, and no
-// item that's new to it.
-spec fn may_cancel(earlier: Revision?, given: Patch?) -> Bool {
-  if given is some(patch) and not patch.is_empty() {
-    earlier is not none
-  } else {
-    earlier?.is_idle() != false
-  }
 }
 
 pub spec fn Selection.keeps_others(self, before: Selection<Id>, id: Id) -> Bool {

@@ -1,4 +1,7 @@
 // The lists of steps that can be undone and redone.
+part specs/history
+
+import ./patch { Patch }
 import ./revision { Direction, Revision }
 
 // Each step has a revision for each item that it changed.
@@ -147,56 +150,4 @@ pub fn History.advance(edit self, direction: Direction) {
     :undo => @undone.push(@done.pop_back() else panic("there was a step to undo"))
     :redo => @done.push_back(@undone.pop() else panic("there was a step to redo"))
   }
-}
-
-// Whether a batch has to have this name to join the latest step. If it's none, no batch can.
-pub spec fn History.is_named(self, gesture: Str?) -> Bool { @gestures.last()?.name == gesture }
-
-// The step that a batch with this name would join.
-pub spec fn History.open_step(self, gesture: Str?) -> Map<Id, Revision>? {
-  if gesture is not none and @is_named(gesture) { @done.last() } else { none }
-}
-
-// Whether the steps below the latest are those that were there before a batch, other than the one
-// that it joined. The oldest goes only to make room for a new step.
-pub spec fn History.keeps_earlier(self, before: History<Id>, gesture: Str?) -> Bool {
-  count = before.done.size - if before.open_step(gesture) is none { 0 } else { 1 }
-  lost = if count < @capacity { 0 } else { 1 }
-  @done.size == count - lost + 1
-    and every at in 0..count - lost { identical(@done[at], before.done[at + lost]) }
-}
-
-// Whether taking away the latest gesture's step, and giving back what that pushed out, leaves just
-// the steps of `earlier` to undo and to redo.
-pub spec fn History.came_from(self, earlier: History<Id>) -> Bool {
-  pushed_out = @gestures.last()?.pushed_out else return false
-  lost = if pushed_out.oldest is none { 0 } else { 1 }
-  identical(earlier.undone, pushed_out.undone)
-    and earlier.done.size == @done.size - 1 + lost
-    and (pushed_out.oldest is none or identical(earlier.done.first(), pushed_out.oldest))
-    and every at in 0..@done.size - 1 { identical(@done[at], earlier.done[at + lost]) }
-}
-
-// Whether the latest gesture of each has pushed out the same steps.
-pub spec fn History.waits_like(self, other: History<Id>) -> Bool {
-  @gestures.last() is some(own)
-    and other.gestures.last() is some(theirs)
-    and identical(own.pushed_out, theirs.pushed_out)
-}
-
-// Whether a batch with this name has left the history able to go back to before its gesture's step.
-pub spec fn History.can_go_back(self, before: History<Id>, gesture: Str?) -> Bool {
-  gesture is none
-    or if before.open_step(gesture) is none { @came_from(before) } else { @waits_like(before) }
-}
-
-// Whether undo and redo would both be empty for every item.
-pub spec fn is_idle<Id: Key>(step: Map<Id, Revision>) -> Bool {
-  every _, revision in step { revision.is_idle() }
-}
-
-// Whether undo has taken just the latest step, or redo has put back just one.
-pub spec fn History.has_advanced(self, before: History<Id>, direction: Direction) -> Bool {
-  @done.size == before.done.size + (if direction is :undo { -1 } else { 1 })
-    and every at in 0..min(@done.size, before.done.size) { identical(@done[at], before.done[at]) }
 }
