@@ -1,10 +1,9 @@
 // Joins a batch to the step that its gesture has made so far. The step ends up with what one batch
 // would have needed, so it doesn't grow when a field is written again.
 import ./net { unmoved_entries }
-import ./patch { Action, Change, Patch, Vacancy, replay, write }
+import ./patch { Action, Change, Patch, Vacancy, replay, write, write_all }
 import ./paths { Step, child, child_of, members }
 import ./positions { positions }
-import ./ranks { Ranks }
 import ./value { Value, same, same_field }
 
 // A step's patch adds an entry as the latest edit inside it left it. This has what each such entry
@@ -341,20 +340,14 @@ fn Spot.old_value(self) -> Value? {
   // Until now, the step wrote only inside it. It's put in a record so that a list can be unmade.
   var fields = Map<Text, Value>()
   fields[""] = try @before
-  var holder = Value.record(fields), ranks = Ranks()
+  var holder = Value.record(fields)
   changes = @back.map(at => Change {
     ..@changes[at],
     steps: [Step { name: "" }] + @changes[at].steps[@depth..],
   })
 
-  for Change { steps, action, .. } in changes {
-    ranks.note(holder, steps, action)
-
-    // If this doesn't fit, someone else has taken away what it would have gone back into.
-    write(edit holder, steps, action) catch _ {}
-  }
-
-  ranks.restore(edit holder, changes)
+  // If a change doesn't fit, someone else has taken away what it would have gone back into.
+  write_all(edit holder, Patch { changes }, :carry_on) catch _ { panic("it carries on") }
   child(holder, Step { name: "" })
 }
 

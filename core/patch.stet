@@ -102,19 +102,46 @@ pub fn replay(original: Value, patch: Patch) -> Value fails Conflict {
       and (patch.may_remove_fields() or identical(result, written))
   }
 
-  var patched = original, ranks = Ranks()
-  for at, change in patch.changes {
-    invariant identical(replayed(original, patch.changes[..at]), some(patched))
+  var patched = original
+  write_all(edit patched, patch, :stop)
+  patched
+}
 
-    if change.skips(patched) { continue }
-    ranks.note(patched, change.steps, change.action)
-    write(edit patched, change.steps, change.action) catch misfit {
-      fail Conflict { path: change.path(), misfit }
+// What to do at a change that doesn't fit.
+pub type OnMisfit = stop | carry_on
+
+// Writes each change in turn, and leaves records' fields in order. If this fails, `target` may be
+// partly changed, so give it a copy.
+pub fn write_all(edit target: Value, patch: Patch, on_misfit: OnMisfit) fails Conflict {
+  spec original = old target
+
+  claim on_misfit is :carry_on or fails == (replayed(original, patch.changes) is none)
+  claim if on_misfit is :stop and succeeds {
+    every other: List<Step> {
+      if patch.avoids(other) { identical(part_at(target, other), part_at(original, other)) }
     }
   }
 
-  ranks.restore(edit patched, patch.changes)
-  patched
+  claim if on_misfit is :carry_on or each_fits(original, patch.changes) { succeeds }
+  claim if on_misfit is :stop and succeeds {
+    replayed(original, patch.changes) is some(written)
+      and alike(target, written)
+      and (patch.may_remove_fields() or identical(target, written))
+  }
+
+  var ranks = Ranks()
+  for at, change in patch.changes {
+    invariant on_misfit is :carry_on
+      or identical(replayed(original, patch.changes[..at]), some(target))
+
+    if change.skips(target) { continue }
+    ranks.note(target, change.steps, change.action)
+    write(edit target, change.steps, change.action) catch misfit {
+      if on_misfit is :stop { fail Conflict { path: change.path(), misfit } }
+    }
+  }
+
+  ranks.restore(edit target, patch.changes)
 }
 
 pub fn Patch.may_remove_fields(self) -> Bool {
