@@ -1,7 +1,7 @@
 // Works out the patch that takes another one back. It writes only where that one did, and holds
 // only the values that that one replaced.
 import ./patch { Action, Change, Patch, Vacancy }
-import ./paths { ListKey, child_of, members }
+import ./paths { ListKey, child_of, member_names }
 import ./positions { positions }
 import ./value { Value }
 
@@ -32,7 +32,7 @@ data Holder {
 fn Holder.take_back(self, group: [Int], edit inverse: List<Change>) {
   claim if @has_all_of(old inverse) { @has_all_of(inverse) }
 
-  var displaced = Map<Str, Int>(), key: ListKey? = none
+  var displaced = Map<Str, (Int, Value)>(), key: ListKey? = none
   for name, inner in group.group_by(at => @changes[at].steps[@depth].name[..]) {
     step = @changes[inner[0]].steps[@depth]
     was = child_of(@before, step)
@@ -50,12 +50,16 @@ fn Holder.take_back(self, group: [Int], edit inverse: List<Change>) {
     } else {
       // An entry that was moved is taken out, since `restore` would leave it where it is.
       if action is not :remove { inverse.push(Change { steps, action: :remove }) }
-      displaced[name] = last
+      displaced[name] = (last, old_value)
       key = step.key
     }
   }
 
-  if not displaced.is_empty() { @put_back(displaced, key, edit inverse) }
+  if displaced.is_empty() { return }
+  order = member_names(@before else panic("it had these entries"), key)
+  for (at, action) in take restorations(order, name => displaced.swap_remove(name)) {
+    inverse.push(Change { steps: @changes[at].steps, action })
+  }
 }
 
 // A change's action, if it's at one of this holder's own fields or entries.
@@ -72,19 +76,25 @@ fn Holder.removal_of(self, action: Action) -> Action {
   if action is :make_list { :unmake_list(vacancy) } else { :withdraw(vacancy) }
 }
 
-// Restores the entries that were removed or moved, in their old order. Each lists those ahead of it
-// only as far as the one restored before it, which is sure to be in the list by then.
-fn Holder.put_back(self, displaced: Map<Str, Int>, key: ListKey?, edit inverse: List<Change>) {
-  claim if @has_all_of(old inverse) { @has_all_of(inverse) }
+// The actions that restore a list's removed or moved entries. `order` has the list's old keys. For
+// the key of such an entry, `displaced` gives the position of a change at it, which is returned
+// with the action, and its old value.
+pub fn restorations(
+  take order: List<Text>,
+  displaced: fn(Str) -> (Int, Value)?,
+) -> List<(Int, Action)> {
+  // Each lists those ahead of it only as far as the one restored before it, which is sure to be in
+  // the list by then. So the old order is held just once.
+  var actions = List<(Int, Action)>(), ahead = List<Text>()
+  for name in take order {
+    if displaced(name) is some((at, was)) {
+      actions.push((at, :restore(was, replace(edit ahead, []))))
+    }
 
-  entries = members(@before else panic("it had these entries"), key)
-  var start = 0
-  for position, entry in entries {
-    at = displaced.get(entry.name) else continue
-    ahead = entries[start..position].map(other => other.name)
-    inverse.push(Change { steps: @changes[at].steps, action: :restore(entry.value, ahead) })
-    start = position
+    ahead.push(name)
   }
+
+  actions
 }
 
 // Whether the patch writes at each place that these changes do.

@@ -1,8 +1,9 @@
 // Joins a batch to the step that its gesture has made so far. The step ends up with what one batch
 // would have needed, so it doesn't grow when a field is written again.
+import ./inverse { restorations }
 import ./net { unmoved_entries }
 import ./patch { Action, Change, Patch, Vacancy, replay, write, write_all }
-import ./paths { Step, child, child_of, members }
+import ./paths { Step, child, child_of, member_names, members }
 import ./positions { positions }
 import ./value { Value, same, same_field }
 
@@ -325,7 +326,7 @@ fn Spot.join_inside(self, edit out: Output) {
   if not displaced.is_empty() {
     order = @old_order(added)
     @settle_unmoved(edit displaced, order, edit out)
-    put_back(displaced, order, edit out)
+    out.put_back(displaced, order)
   }
 
   @take_away(added, edit out)
@@ -429,18 +430,16 @@ fn Spot.settle_unmoved(
   }
 }
 
-// Has undo restore them as `inverse_of` does, so that the old order is held just once.
-fn put_back(displaced: Map<Text, Displaced>, order: [Text], edit out: Output) {
+// Has undo restore them. One that was moved is taken out first, since `restore` would leave it
+// where it is.
+fn Output.put_back(edit self, displaced: Map<Text, Displaced>, take order: List<Text>) {
   for _, own in displaced {
-    if own.is_back() { out.inverse.push((own.removal, :remove)) }
+    if own.is_back() { @inverse.push((own.removal, :remove)) }
   }
 
-  var start = 0
-  for position, name in order {
-    Displaced { was, removal, .. } = displaced.get(name) else continue
-    out.inverse.push((removal, :restore(was, order[start..position])))
-    start = position
-  }
+  @inverse.append(
+    restorations(order, name => displaced.get(name).map(own => (own.removal, own.was)))
+  )
 }
 
 // The keys that this list had before the step, at least as far as the last that was displaced.
@@ -456,7 +455,7 @@ fn Spot.old_order(self, added: [Spot]) -> List<Text> {
   if @group.last_where(at => @member_action(at) is some(:remove)) is some(removal)
       and removal >= @batch_start {
     list = @before else panic("the batch removed one of its entries")
-    names = members(list, @changes[removal].steps[@depth].key).map(entry => entry.name)
+    names = member_names(list, @changes[removal].steps[@depth].key)
     order = merged(names.filter(name => not moved.has(name)), order)
   }
 

@@ -148,6 +148,12 @@ pub fn members(parent: Value, key: ListKey?) -> List<Member> {
   found
 }
 
+pub fn member_names(parent: Value, key: ListKey?) -> List<Text> {
+  var names = List<Text>()
+  for member in take members(parent, key) { names.push(member.name) }
+  names
+}
+
 // Returns the path of a keyed list in which an entry has no key, or two have the same one. Such a
 // list can't be lined up, and an edit to it would have to guess which entry was meant.
 pub fn find_bad_keys(value: Value, lists: [KeyedList]) -> List<Text>? {
