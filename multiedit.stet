@@ -6,6 +6,7 @@ pub module
 import ./core/draft as drafting
 import ./core/edits as editing
 import ./core/history { History, is_idle, is_revision_for, may_cancel }
+import ./core/join { join_batch }
 import ./core/limits as limiting
 import ./core/number
 import ./core/patch as patches
@@ -279,7 +280,7 @@ fn Selection.remember(edit self, drafts: Map<Id, drafting.Draft>, gesture: Str?)
     if draft.patch.is_empty() { continue }
     item = @items[id]
     if edit step.get(id) is some(revision) {
-      revision.join(draft, item.value, item.limits, @lists)
+      join_batch(edit revision, draft, item.value, item.limits, @lists)
     } else {
       step[id] = revision_of(draft.patch, item.value, item.limits, @lists)
     }

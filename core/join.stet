@@ -1,46 +1,46 @@
 // Joins a batch to the step that its gesture has made so far. The step ends up with what one batch
 // would have needed, so it doesn't grow when a field is written again.
+import ./draft { Draft }
+import ./faults { faults_of }
 import ./inverse { restorations }
+import ./limits { Limit }
 import ./net { unmoved_entries }
 import ./patch { Action, Change, Patch, Vacancy, replay, write, write_all }
-import ./paths { Step, child, child_of, member_names, members }
+import ./paths { KeyedList, Step, child, child_of, member_names, members }
 import ./positions { positions }
+import ./revision { Origins, Revision }
 import ./value { Value, same, same_field }
 
-// A step's patch adds an entry as the latest edit inside it left it. This has what each such entry
-// held before those edits, to tell when they cancel out. It goes by the position of the add.
-pub type Origins = Map<Int, Value>
-
-// `patch`, `inverse` and `origins` are the step's, and `batch` is the patch that turned `before`
-// into `after`. Returns the step's new ones.
-pub fn joined(
-  take patch: Patch,
-  take inverse: Patch,
-  take origins: Origins,
-  batch: Patch,
+// Adds a later batch of the same gesture, which made this draft from `before`.
+pub fn join_batch(
+  edit revision: Revision,
+  draft: Draft,
   before: Value,
-  after: Value,
-) -> (Patch, Patch, Origins) {
-  claim stays_within_any(result.0, old patch, old inverse, batch)
-  claim stays_within_any(result.1, old patch, old inverse, batch)
+  limits: [Limit],
+  lists: [KeyedList],
+) {
+  claim revision.extends(old revision, draft.patch)
 
-  patch_start = inverse.changes.size
-  batch_start = patch_start + patch.changes.size
-  var changes = take inverse.changes
-  changes.append(take patch.changes)
-  changes.extend(batch.changes)
+  // The step's own changes come first, so they keep the positions that its origins go by.
+  var changes = replace(edit revision.net_patch.changes, [])
+  batch_start = changes.size
+  changes.extend(draft.patch.changes)
   var root = Spot {
     changes,
     batch_start,
-    back: positions(patch_start),
-    group: positions(changes.size)[patch_start..],
+    inverse: revision.inverse.changes,
+    group: positions(changes.size),
+    inverse_group: positions(revision.inverse.changes.size),
     before,
-    after,
+    after: draft.value,
   }
 
   root.forget_outdated()
-  var out = Output { sent: List.filled(changes.size, none) }
-  for at, origin in take origins { out.origins[patch_start + at] = origin }
+  var out = Output {
+    sent: List.filled(changes.size, none),
+    origins: replace(edit revision.origins, Map()),
+  }
+
   if root.is_written_whole() {
     was = root.old_value() else panic("an item can't be added")
     root.shorten(was, edit out)
@@ -49,45 +49,78 @@ pub fn joined(
     root.join_inside(edit out)
   }
 
-  var forward = List<(Int, Action)>(), new_origins = Origins()
-  for at, action in take out.sent {
-    kept = take action else continue
-    if kept is :append(_) | :add(_) and out.origins.swap_remove(at) is some(origin) {
-      new_origins[forward.size] = origin
-    }
-
-    forward.push((at, kept))
-  }
-
-  (patch_at(changes, forward), patch_at(changes, out.inverse), new_origins)
+  revision.inverse = new_inverse(take out.reversals, changes, revision.inverse)
+  (revision.net_patch, revision.origins) = new_patch(take out.sent, take out.origins, changes)
+  revision.faults.add_later(faults_of(before, draft.patch, limits, lists))
 }
 
-// The new patches. Each action is to be at the path of the change whose position it has.
-data Output { sent: List<Action?>, inverse: List<(Int, Action)> = [], origins: Origins = Map() }
+// What's been decided about the joined step. It refers to changes by their positions in a `Spot`'s
+// `changes`, so it can't write anywhere that they don't.
+data Output {
+  // For each change, the action that the new patch has at its path, if any.
+  sent: List<Action?>,
+  origins: Origins,
+  reversals: List<Reversal> = [],
+}
 
-fn patch_at(changes: [Change], take actions: List<(Int, Action)>) -> Patch {
-  claim every change in result.changes {
+// One change of the new inverse.
+type Reversal =
+  // An action at the path of one of the changes.
+  | at(Int, Action)
+  // The change that has this position in the old inverse.
+  | kept(Int)
+
+// Leaves out the changes that send nothing, and has the origins follow their adds.
+fn new_patch(
+  take sent: List<Action?>,
+  take origins: Origins,
+  changes: [Change],
+) -> (Patch, Origins) {
+  claim every change in result.0.changes {
     any own in changes { own.steps == change.steps }
   }
 
-  var patch = Patch {}
-  for (at, action) in take actions {
+  var patch = Patch {}, new_origins = Origins()
+  for at, choice in take sent {
+    action = take choice else continue
+    if action is :append(_) | :add(_) and origins.swap_remove(at) is some(origin) {
+      new_origins[patch.changes.size] = origin
+    }
+
     patch.changes.push(Change { steps: changes[at].steps, action })
   }
 
-  patch
+  (patch, new_origins)
+}
+
+fn new_inverse(take reversals: List<Reversal>, changes: [Change], old_inverse: Patch) -> Patch {
+  claim every change in result.changes {
+    any own in old_inverse.changes + changes { own.steps == change.steps }
+  }
+
+  var inverse = Patch {}
+  for reversal in take reversals {
+    inverse.changes.push(match take reversal {
+      :at(at, action) => Change { steps: changes[at].steps, action }
+      :kept(at) => old_inverse.changes[at]
+    })
+  }
+
+  inverse
 }
 
 // A field or an entry that some changes are at or inside.
 data Spot {
-  // The step's inverse, then its patch, and then the batch's.
+  // The step's changes, and from `batch_start` on, the batch's.
   changes: [Change],
   batch_start: Int,
+  // The step's inverse, from before the batch.
+  inverse: [Change],
   // The size of its path.
   depth: Size = 0,
-  // The positions of the changes at or inside it, in order. `back` has those of the inverse.
-  back: List<Int>,
+  // The positions of those at or inside it, in order, in `changes` and in `inverse`.
   group: List<Int>,
+  inverse_group: List<Int>,
   // What it held before and after the batch. These are only looked up if the batch touches it.
   before: read Value? = none,
   after: read Value? = none,
@@ -119,21 +152,21 @@ fn Spot.live(self) -> List<Int> {
 // What's left of it, if it was removed and then only adding has made a list there.
 fn Spot.remade_list(self) -> Spot? {
   if @removal() is none { return none }
-  list = Spot { ..self, back: [], group: @live(), before: none }
+  list = Spot { ..self, inverse_group: [], group: @live(), before: none }
   if list.group.is_empty() or list.is_written_whole() { none } else { list }
 }
 
 // Its fields or entries that have changes, all of which have to be inside it.
 fn Spot.members(self) -> List<Spot> {
-  var backs = @by_name(@back)
-  @by_name(@group).map((name, group) => {
-    back = backs.swap_remove(name) else []
+  var inverse_groups = @by_name(@inverse, @inverse_group)
+  @by_name(@changes, @group).map((name, group) => {
     var member = Spot {
       changes: @changes,
       batch_start: @batch_start,
+      inverse: @inverse,
       depth: @depth + 1,
-      back,
       group,
+      inverse_group: inverse_groups.swap_remove(name) else [],
     }
 
     if member.is_touched() {
@@ -148,10 +181,12 @@ fn Spot.members(self) -> List<Spot> {
 }
 
 // Making or unmaking a list isn't a change to the entry that it names, so it's left out.
-fn Spot.by_name(self, positions: [Int]) -> Map<Str, List<Int>> {
-  positions
-    .filter(at => @member_action(at) is not some(:make_list | :unmake_list(_)))
-    .group_by(at => @changes[at].steps[@depth].name[..])
+fn Spot.by_name(self, changes: [Change], group: [Int]) -> Map<Str, List<Int>> {
+  from changes
+
+  group
+    .filter(at => changes[at].action_at(@depth + 1) is not some(:make_list | :unmake_list(_)))
+    .group_by(at => changes[at].steps[@depth].name[..])
 }
 
 // The item may have been selected again since the step's last batch. If someone else has undone
@@ -160,16 +195,17 @@ fn Spot.by_name(self, positions: [Int]) -> Map<Str, List<Int>> {
 fn Spot.forget_outdated(edit self) {
   latest = @group.last_where(at => at < @batch_start) else return
   is_regained = @is_entry() and @before is not none and @own_action(latest) is some(:remove)
-  @back = @back.filter(at => not is_regained and not @has_lost(at))
-  @group = @group.filter(at => at >= @batch_start or (not is_regained and not @has_lost(at)))
+  @inverse_group = @inverse_group.filter(at => not is_regained and not @has_lost(@inverse[at]))
+  @group =
+    @group.filter(at => at >= @batch_start or (not is_regained and not @has_lost(@changes[at])))
 }
 
 // Whether the batch found no sign of the entry that a change added, or of the record or list that
 // it wrote inside.
-fn Spot.has_lost(self, at: Int) -> Bool {
-  match @own_action(at) {
+fn Spot.has_lost(self, change: Change) -> Bool {
+  match change.action_at(@depth) {
     some(action) => action is :append(_) | :add(_) and @before is none
-    none => @before?.kind() != if @changes[at].steps[@depth].key is none { :record } else { :list }
+    none => @before?.kind() != if change.steps[@depth].key is none { :record } else { :list }
   }
 }
 
@@ -225,7 +261,7 @@ fn Spot.shorten(self, was: read Value?, edit out: Output) {
     start = entry
   }
 
-  inside = Spot { ..self, back: [], group: live.filter(at => @own_action(at) is none) }
+  inside = Spot { ..self, inverse_group: [], group: live.filter(at => @own_action(at) is none) }
   first =
     own.first_where(at => at < @batch_start) else return inside.shorten_inside(start, edit out)
 
@@ -290,7 +326,7 @@ fn Spot.keep_made_list(self, edit out: Output) -> Int? {
 fn Spot.join_inside(self, edit out: Output) {
   if not @is_touched() {
     @keep(edit out)
-    for at in @back { out.inverse.push((at, @changes[at].action)) }
+    for at in @inverse_group { out.reversals.push(:kept(at)) }
     return
   }
 
@@ -334,7 +370,7 @@ fn Spot.join_inside(self, edit out: Output) {
 
 // What it held before the step, if the step writes it whole.
 fn Spot.old_value(self) -> Value? {
-  if @back.last() is some(last) and @own_action(last) is some(action) {
+  if @inverse_group.last() is some(last) and @inverse[last].action_at(@depth) is some(action) {
     return if action is :put(was) | :restore(was, _) { was } else { none }
   }
 
@@ -342,9 +378,9 @@ fn Spot.old_value(self) -> Value? {
   var fields = Map<Text, Value>()
   fields[""] = try @before
   var holder = Value.record(fields)
-  changes = @back.map(at => Change {
-    ..@changes[at],
-    steps: [Step { name: "" }] + @changes[at].steps[@depth..],
+  changes = @inverse_group.map(at => Change {
+    ..@inverse[at],
+    steps: [Step { name: "" }] + @inverse[at].steps[@depth..],
   })
 
   // If a change doesn't fit, someone else has taken away what it would have gone back into.
@@ -359,7 +395,7 @@ fn Spot.sent_at(self, out: Output) -> Int? {
 
 // Has undo give a field or an entry its old value, where it stands.
 fn Spot.give_back(self, take was: Value, edit out: Output) {
-  if @sent_at(out) is some(at) { out.inverse.push((at, :put(was))) }
+  if @sent_at(out) is some(at) { out.reversals.push(:at(at, :put(was))) }
 }
 
 // Has undo remove the members that the step added, and the list if the step made that. It comes
@@ -368,18 +404,18 @@ fn Spot.take_away(self, added: [Spot], edit out: Output) {
   vacancy = @vacancy()
   for member in added {
     at = member.sent_at(out) else continue
-    out.inverse.push((at, if vacancy is some(was) { :withdraw(was) } else { :remove }))
+    out.reversals.push(:at(at, if vacancy is some(was) { :withdraw(was) } else { :remove }))
   }
 
   if @keep_made_list(edit out) is some(maker) {
-    out.inverse.push((maker, :unmake_list(vacancy else panic("the step made the list"))))
+    out.reversals.push(:at(maker, :unmake_list(vacancy else panic("the step made the list"))))
   }
 }
 
 // What was there before the step, if it made this list.
 fn Spot.vacancy(self) -> Vacancy? {
-  for at in @back {
-    if @member_action(at) is some(:withdraw(was) | :unmake_list(was)) { return was }
+  for at in @inverse_group {
+    if @inverse[at].action_at(@depth + 1) is some(:withdraw(was) | :unmake_list(was)) { return was }
   }
 
   match @before {
@@ -434,21 +470,21 @@ fn Spot.settle_unmoved(
 // where it is.
 fn Output.put_back(edit self, displaced: Map<Text, Displaced>, take order: List<Text>) {
   for _, own in displaced {
-    if own.is_back() { @inverse.push((own.removal, :remove)) }
+    if own.is_back() { @reversals.push(:at(own.removal, :remove)) }
   }
 
-  @inverse.append(
-    restorations(order, name => displaced.get(name).map(own => (own.removal, own.was)))
-  )
+  actions = restorations(order, name => displaced.get(name).map(own => (own.removal, own.was)))
+  for (at, action) in take actions { @reversals.push(:at(at, action)) }
 }
 
 // The keys that this list had before the step, at least as far as the last that was displaced.
 fn Spot.old_order(self, added: [Spot]) -> List<Text> {
   var known = Set<Text>(), moved = Set<Text>()
-  for at in @back {
-    name = @changes[at].steps[@depth].name
-    if @member_action(at) is some(:remove) { moved.add(name) }
-    if @member_action(at) is some(:restore(_, ahead)) { known.extend(ahead + [name]) }
+  for at in @inverse_group {
+    name = @inverse[at].steps[@depth].name
+    action = @inverse[at].action_at(@depth + 1)
+    if action is some(:remove) { moved.add(name) }
+    if action is some(:restore(_, ahead)) { known.extend(ahead + [name]) }
   }
 
   var order = known.keys()
@@ -478,11 +514,4 @@ fn merged(names: [Text], earlier: [Text]) -> List<Text> {
   }
 
   groups.join([])
-}
-
-// Whether each change is at a field or an entry that a change of one of the three is at.
-pub spec fn stays_within_any(own: Patch, patch: Patch, inverse: Patch, batch: Patch) -> Bool {
-  every change in own.changes {
-    any bound in inverse.changes + patch.changes + batch.changes { bound.steps == change.steps }
-  }
 }

@@ -1,8 +1,6 @@
 // What one step did to one item, and what undoing or redoing it would mean for that item now.
-import ./draft { Draft }
 import ./faults { Faults, faults_of }
 import ./inverse { inverse_of }
-import ./join { Origins, joined, stays_within_any }
 import ./limits { Limit, breaches }
 import ./patch { Patch, replay, replayed }
 import ./paths { KeyedList, find_bad_keys, has_bad_list, is_well_keyed }
@@ -28,6 +26,11 @@ pub data Revision {
   faults: Faults,
 }
 
+// A joined step adds an entry as the latest edit inside it left it. This has what each such entry
+// held before those edits, to tell when they cancel out. It goes by the add's position in
+// `net_patch`.
+pub type Origins = Map<Int, Value>
+
 pub fn Revision.is_idle(self) -> Bool { @net_patch.is_empty() and @inverse.is_empty() }
 
 // `patch` is the one that a batch gave for `before`.
@@ -41,15 +44,6 @@ pub fn revision_of(patch: Patch, before: Value, limits: [Limit], lists: [KeyedLi
     inverse: inverse_of(patch, before),
     faults: faults_of(before, patch, limits, lists),
   }
-}
-
-// Adds a later batch of the same gesture, which made this draft from `before`.
-pub fn Revision.join(edit self, draft: Draft, before: Value, limits: [Limit], lists: [KeyedList]) {
-  claim @extends(old self, draft.patch)
-
-  (@net_patch, @inverse, @origins) =
-    joined(@net_patch, @inverse, @origins, draft.patch, before, draft.value)
-  @faults.add_later(faults_of(before, draft.patch, limits, lists))
 }
 
 pub fn Revision.patch_to(self, direction: Direction) -> Patch {
@@ -139,6 +133,13 @@ fn Revision.unexcused(
 pub spec fn Revision.extends(self, earlier: Revision, batch: Patch) -> Bool {
   stays_within_any(@net_patch, earlier.net_patch, earlier.inverse, batch)
     and stays_within_any(@inverse, earlier.net_patch, earlier.inverse, batch)
+}
+
+// Whether each change is at a field or an entry that a change of one of the three is at.
+spec fn stays_within_any(own: Patch, patch: Patch, inverse: Patch, batch: Patch) -> Bool {
+  every change in own.changes {
+    any bound in inverse.changes + patch.changes + batch.changes { bound.steps == change.steps }
+  }
 }
 
 // Whether these are the problems to report for an item. That's a patch that doesn't fit, or else a
