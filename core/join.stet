@@ -149,6 +149,11 @@ fn Spot.live(self) -> List<Int> {
   @group.filter(at => at > removal)
 }
 
+// The same spot, with just the live changes that are inside it.
+fn Spot.live_inside(self) -> Spot {
+  Spot { ..self, group: @live().filter(at => @own_action(at) is none), inverse_group: [] }
+}
+
 // What's left of it, if it was removed and then only adding has made a list there.
 fn Spot.remade_list(self) -> Spot? {
   if @removal() is none { return none }
@@ -220,60 +225,83 @@ fn Spot.shorten(self, was: read Value?, edit out: Output) {
   if not @is_touched() { return @keep(edit out) }
 
   // Batches that cancel out would only overwrite whatever the original has there by then.
-  removal = @removal()
-  is_displaced = @is_entry() and removal is not none and was is not none
-  if @group[0] < @batch_start
-      and @is_written_whole()
-      and not is_displaced
-      and same_field(was, @after) {
-    return
-  }
+  if @cancels_out(was) { return }
 
-  // Removing what the step added only takes that back, and a record's field has no place to lose.
+  // Removing what the step added only takes that back.
   if was is none and @remade_list() is some(list) { return list.shorten_inside(none, edit out) }
-  if removal is some(at) {
-    if is_displaced or (was is not none and @after is none) { out.sent[at] = :remove }
-    now = @after else return
-    if not @is_entry() {
-      out.sent[at] = :put(now)
-      return
-    }
-  }
 
-  // An add stays an add, with its later edits apart, since the original may have gained that key.
-  live = @live()
-  own = live.filter(at => @own_action(at) is not none)
-  var origin: Value? = none
-  if own.first() is some(first) {
-    out.sent[first] = @changes[first].action
-    origin = out.origins.swap_remove(first)
+  match @removal() {
+    some(removal) => @shorten_removed(removal, was, edit out)
+    none => @shorten_live(was, edit out)
   }
+}
 
-  if own.first_where(at => @own_action(at) is some(:put(_))) is some(put) {
-    out.sent[put] = :put(@after else panic("it hasn't been removed since"))
+// Whether the step wrote it before this batch, and it's now as it was, and in its place.
+fn Spot.cancels_out(self, was: read Value?) -> Bool {
+  @group[0] < @batch_start
+    and @is_written_whole()
+    and not @is_displaced(was)
+    and same_field(was, @after)
+}
+
+// Whether it's an entry that was there, and that the step has removed or moved.
+fn Spot.is_displaced(self, was: read Value?) -> Bool {
+  @is_entry() and was is not none and @removal() is not none
+}
+
+fn Spot.shorten_removed(self, removal: Int, was: read Value?, edit out: Output) {
+  // A record's field has no place to lose, so one put does for its removal and all that followed.
+  if not @is_entry() and @after is some(now) {
+    out.sent[removal] = :put(now)
     return
   }
 
-  var start = was
-  if (was is none or is_displaced)
-      and own.first() is some(first)
-      and @changes[first].action is :append(entry) | :add(entry) {
-    start = entry
+  if was is not none { out.sent[removal] = :remove }
+  if @after is not none { @shorten_live(was, edit out) }
+}
+
+// Chooses for the changes since any removal. It's there after the batch.
+fn Spot.shorten_live(self, was: read Value?, edit out: Output) {
+  own = @live().filter(at => @own_action(at) is not none)
+  first = own.first() else return @live_inside().shorten_inside(was, edit out)
+  match own.first_where(at => @own_action(at) is some(:put(_))) {
+    some(put) => @shorten_put(first, put, edit out)
+    none => @shorten_added(first, was, edit out)
+  }
+}
+
+// The first put writes the final value. An add that came before it stays, since that gives the
+// entry its place, and may make its list.
+fn Spot.shorten_put(self, first: Int, put: Int, edit out: Output) {
+  if first != put {
+    out.sent[first] = @changes[first].action
+    _ = out.origins.swap_remove(first)
   }
 
-  inside = Spot { ..self, inverse_group: [], group: live.filter(at => @own_action(at) is none) }
-  first =
-    own.first_where(at => at < @batch_start) else return inside.shorten_inside(start, edit out)
+  out.sent[put] = :put(@after else panic("it hasn't been removed since"))
+}
+
+// An add stays an add, with its later edits apart, since the original may have gained that key.
+fn Spot.shorten_added(self, add: Int, was: read Value?, edit out: Output) {
+  action = @changes[add].action
+  :append(entry) | :add(entry) = action else panic("it adds an entry")
+  start: read Value? = if was is none or @is_displaced(was) { entry } else { was }
+  if add >= @batch_start {
+    out.sent[add] = action
+    return @live_inside().shorten_inside(start, edit out)
+  }
 
   // An earlier batch added it, and it may since have gained what this one wrote inside.
   now = @after else panic("it hasn't been removed since")
-  out.sent[first] = if @changes[first].action is :add(_) { :add(now) } else { :append(now) }
+  out.sent[add] = if action is :add(_) { :add(now) } else { :append(now) }
+  origin = out.origins.swap_remove(add)
 
   // No original keeps its own in place of an entry that has moved, so that needs no edits apart.
-  if is_displaced { return }
+  if @is_displaced(was) { return }
+  inside = @live_inside()
   unedited = inside.unedited(if origin is none { start } else { origin })
   inside.shorten_inside(unedited, edit out)
-  out.origins[first] = unedited else panic("it was added")
+  out.origins[add] = unedited else panic("it was added")
 }
 
 // The same for changes that are all inside this spot.
