@@ -60,8 +60,8 @@ pub fn join_batch(
   revision.faults.add_later(faults_of(before, draft.patch, limits, lists))
 }
 
-// What's been decided about the joined step. It refers to changes by their positions in a
-// `Junction`'s `changes`, so it can't write anywhere that they don't.
+// What's been decided about the joined step. It has no paths of its own, only the positions of
+// changes, so it can't write anywhere new.
 data Output {
   // For each change, the action that the new patch has at its path, if any.
   sent: List<Action?>,

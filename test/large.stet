@@ -54,7 +54,7 @@ fn timed_with_own_limits(layer_count: Int) {
 }
 
 // Comparing each change of a batch with all the others would make this take minutes.
-fn timed_undoing(field_count: Int) {
+fn timed_long_batch(field_count: Int) {
   puts = List.filled_by(field_count, at => Edit.put(["{at}"], :null))
   nudges = List.filled_by(field_count * 2, at => Edit.nudge(["x"], Number(at % 2 * 2 - 1)))
   var selection = Selection<Int>.new(lists)
@@ -62,7 +62,7 @@ fn timed_undoing(field_count: Int) {
   start = Clock.monotonic()
   patch = selection.apply(puts + nudges)[0]
   elapsed = Clock.monotonic() - start
-  Console.print("{field_count} puts, and as many nudges undone: apply {elapsed}")
+  Console.print("{field_count} puts, and as many pairs of nudges that cancel out: apply {elapsed}")
   if patch.changes.size != field_count { panic("the patch has {patch.changes.size} changes") }
   if elapsed > 5s { panic("the batch took {elapsed}") }
 }
@@ -190,7 +190,7 @@ fn main() {
   timed_cancelling(200_000)
   timed_restoring(6000)
   timed_old_faults(50_000)
-  timed_undoing(100_000)
+  timed_long_batch(100_000)
   timed_refusal(100_000)
   timed_with_own_limits(10_000)
   timed("12 items", 12, id => layered(5, id % 3))
