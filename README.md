@@ -1,70 +1,57 @@
 # multiedit
-A Stet package for editing many nested values at once, as a properties panel does for twelve
-selected shapes. It combines them into one view, whose fields are shared, mixed or in only some, and
-turns edits to that view into a separate patch for each value.
+This Stet package lets a program edit many nested values at once, as a properties panel does for twelve
+selected shapes. It combines the values into one view, whose fields are shared, mixed or present in
+only some. It turns edits to that view into a separate patch for each value, and it can undo them.
 
 Add it with `stet add DIR acme/multiedit`, where DIR is this folder and `acme` is any scope you like.
 
+## Editing a selection
+Select your values, show the view, apply the user's edits, and then apply each patch to your original.
+
 ```stet
-import acme/multiedit { KeyedList, Limit, Number, Selection, Value }
+import acme/multiedit { Number, Selection, Value }
 
 fn main() {
-  card = Value.parse(`{"width": 100, "fill": "red", "tags": ["ui"]}`)
-  icon = Value.parse(`{"width": 40, "fill": "blue", "tags": []}`)
+  card = Value.parse(`{"width": 100, "fill": "red"}`)
+  icon = Value.parse(`{"width": 40, "fill": "red"}`)
 
-  var selection = Selection<Text>.new([KeyedList { at: ["tags"], key: :itself }])
+  var selection = Selection<Text>.new()
   selection.select("card", card)
-  selection.select("icon", icon, [Limit { at: ["width"], rule: :at_most(Number(48)) }])
+  selection.select("icon", icon)
 
   view = selection.view() else return
-  Console.print("{view.at(["fill"])?.status == :mixed}")  // true
+  Console.print("{view.at(["width"])?.status == :mixed}")  // true
 
-  patches = selection.apply([:nudge(["width"], Number(5)), :add(["tags"], :text("final"))])
-  patched = patches["icon"].applied_to(icon)
-  Console.print("{patched}")  // {"width":45,"fill":"blue","tags":["final"]}
-
-  _ = selection.apply([:nudge(["width"], Number(5))]) catch refusal {
-    Console.print("{refusal}")  // icon: width must be at most 48
-  }
-
-  undone = selection.undo() else return
-  restored = undone["icon"].applied_to(patched)
-  Console.print("{restored}")  // {"width":40,"fill":"blue","tags":[]}
-
-  redone = selection.redo() else return
-  Console.print("{redone["icon"].applied_to(restored) == patched}")  // true
-
-  // A drag sends a batch on every frame. Under one name, they make one step.
-  var dragged = patched
-  for _ in 0..120 {
-    frame = selection.apply([:nudge(["width"], Number.parse("-0.25"))], gesture: "drag 1")
-    dragged = frame["icon"].applied_to(dragged)
-  }
-
-  Console.print("{dragged}")  // {"width":15,"fill":"blue","tags":["final"]}
-  whole_drag = selection.undo() else return
-  Console.print("{whole_drag["icon"].applied_to(dragged) == patched}")  // true
+  patches = selection.apply([:nudge(["width"], Number(5))])
+  Console.print("{patches["card"].applied_to(card)}")  // {"width":105,"fill":"red"}
+  Console.print("{patches["icon"].applied_to(icon)}")  // {"width":45,"fill":"red"}
 }
 ```
 
 `stet run demo/main.stet` shows a whole panel, for a program that keeps its own `Shape` type.
 
-## Values and paths
-A `Value` is a null, bool, number, text, list or record. `Value.parse` reads one from JSON.
+Two things often surprise callers:
+- **`Value.of` leaves out an optional field that's none.** Since `:set` skips an item that lacks the
+  field, use `:put` to give such a field a value.
+- **Undo checks no limits for an item that isn't selected,** not even a lock, and neither does redo.
+  They still return that item's patch, so select the item first if its limits matter.
+
+### Values and paths
+A `Value` is a null, a bool, a number, a text, a list or a record. `Value.parse` reads one from JSON.
 `Value.of(x)` and `value.decode<T>()` convert your own `Json` types, and carry only what their JSON
 does. So `decode` drops a field that your type doesn't have, and gives a removed one its default.
-Half of a surrogate pair, as in `"\ud800"`, is read as U+FFFD, even in text that no edit touches.
 Numbers are exact decimals, so 0.1 nudged by 0.2 is 0.3.
 
-A path is a list of names, such as `["effects", "shadow", "blur"]`, where each is a record's field or
-the key of a list's entry. A `KeyedList` says what a list's key is: `:itself` or `:field("id")`. A
-list with no key is compared and set as a whole. In the `at` of a `KeyedList` or a `Limit`, `"*"`
-stands for any name.
+A path is a list of names, such as `["effects", "shadow", "blur"]`. Each name is a record's field or
+the key of a list's entry.
 
-## The selection and its view
-`select(id, value, limits)` adds or replaces an item, and `deselect(id)` and `clear()` remove them.
-`view()` combines the items as they are now, so call it again after each change. It returns a tree
-of `Field`s, each with its `path`, its `children`, its `kind`, a count of its `holders` and a `status`:
+### The selection and its view
+A selection keeps its own copy of each item. `select(id, value)` adds or replaces one, so call it again
+if your original has changed elsewhere. `deselect(id)` and `clear()` remove items.
+
+`view()` combines the items as they are now, so call it again after each change. It returns none if
+nothing is selected, and otherwise a tree of `Field`s. Each has its `path`, its `children`, its `kind`,
+a count of its `holders` and a `status`.
 
 | Status | Meaning |
 |-|-|
@@ -72,108 +59,139 @@ of `Field`s, each with its `path`, its `children`, its `kind`, a count of its `h
 | `:mixed` | Every item has the field, and they differ. |
 | `:partial(value)` | Only some have it. The value is none if those differ. |
 
-## Edits
-`apply(edits)` makes its edits in order, and returns a `Patch` for every item. A patch names only what
-the batch ends up changing, so it keeps your original's changes to other fields, and edits that cancel
-out write nothing. Where it does write, the later write wins, except that an `:add` keeps an entry that
-your original has gained under that key. A patch can be sent as JSON. Limits are checked on the value
-that was selected, so `select` an item again if it has changed elsewhere.
+### Edits and patches
+`apply(edits)` makes a batch of edits in order, and returns a `Patch` for every item.
 
 | Edit | What it does |
 |-|-|
-| `:set(path, value)` | Sets the field in each item that has it. |
-| `:put(path, value)` | Sets it, and adds it to each item that has only the record or list around it. |
-| `:nudge(path, amount)` | Adds to each item's own number. |
-| `:add(path, entry)` | Adds a tag or another entry to each item's keyed list, unless its key is there. |
-| `:remove(path)` | Removes a field or an entry. |
+| `:set(path, value)` | It sets the field in each item that has it. |
+| `:put(path, value)` | It sets the field, and adds it to each item that has only the record or list around it. |
+| `:nudge(path, amount)` | It adds to each item's own number. |
+| `:add(path, entry)` | It adds a tag or another entry to each item's keyed list, unless its key is there. |
+| `:remove(path)` | It removes a field or an entry. |
 
-If any item can't take the edits, none changes, and `apply` fails with `:offenders`, which has each
-one's id, and each of its problems once. It fails with `:no_such_field` if an edit reaches no item.
+If any item can't take the batch, none changes, and `apply` fails with `:offenders`, which has each
+one's id and problems. It fails with `:no_such_field` if an edit reaches no item.
+
+A patch names only what the batch ends up changing, so your original keeps any changes to its other
+fields. Where the patch does write, the later write wins, except that an `:add` keeps an entry that your
+original has gained under that key. A patch can be sent as JSON.
+
+## Keyed lists and limits
+A `KeyedList` says that a list's entries are lined up by a key, which is either the entry `:itself` or
+a field such as `:field("id")`. Any other list is compared and set as a whole. A `Limit` is a rule that
+one item's field has to meet. In the `at` of both, `"*"` stands for any name.
+
+```stet
+import acme/multiedit { KeyedList, Limit, Selection, Value }
+
+fn main() {
+  icon = Value.parse(`{"tags": ["ui"]}`)
+  var selection = Selection<Text>.new([KeyedList { at: ["tags"], key: :itself }])
+  selection.select("icon", icon, [Limit { at: ["tags"], rule: :max_size(2) }])
+
+  patches = selection.apply([:add(["tags"], :text("final"))])
+  Console.print("{patches["icon"].applied_to(icon)}")  // {"tags":["ui","final"]}
+
+  _ = selection.apply([:add(["tags"], :text("new"))]) catch refusal {
+    Console.print("{refusal}")  // icon: tags must have a size of at most 2
+  }
+}
+```
+
+Each entry of a keyed list needs a key of its own. `select` refuses an item that breaks this, and
+`apply` refuses a batch that would.
 
 A limit's rule is `:at_least`, `:at_most`, `:whole_number`, `:min_size`, `:max_size`, `:one_of`,
-`:kind`, `:required` or `:locked`.
-
-A view or one edit takes time in step with the selection's size and the fields that its limits cover:
-under a millisecond for twelve small shapes, and about a second for 100,000. Each edit of a batch may
-search its list again. Each row of a view has its own copy of its path and its shared value, so deep
-nesting and very long names cost more.
-
-Each problem in a refusal has its own copy of its rule, so a refusal needs memory in step with its
-problems times their rules' size. That's about 2.2 GB for 20,000 fields outside a `:one_of` of 1,500
-short texts, and its message lists the choices for each of them too. A call that's accepted needs memory
-in step with its items plus their limits, though it copies the path of each field that's outside one.
-Checking a field against a `:one_of` may take a comparison with every choice.
+`:kind`, `:required` or `:locked`. Only the result of a batch has to meet the limits. An item that's
+outside a limit already can be selected and edited, and may stay there or come closer. Limits are
+checked on the selection's copy, and a patch doesn't carry them, so it can overfill a list that has
+grown in your original.
 
 ## Undo and redo
-Each accepted batch that changes some item is one step, unless it joins a gesture's, as below. `undo()`
-takes back the latest, and `redo()` makes the last undone one again, until a new step discards it. Both
-return a patch for each item that the step changed, selected or not, or none if there's no step to
-take. Selected items take their patches at once. Apply each patch to your original, as you do for
-`apply`. For a step of one batch, redo gives the batch's own.
+Each accepted batch that changes some item is one step. `undo()` takes back the latest step, and
+`redo()` makes the last undone one again, until a new step discards it. Both return a patch for each
+item that the step changed, selected or not, or none if there's no step to take. Selected items take
+their patches at once, and you apply them to your originals as you do for `apply`.
+
+A drag sends a batch on every frame. To make those one step, give them all the same `gesture` name.
+
+```stet
+import acme/multiedit { Number, Selection, Value }
+
+fn main() {
+  var icon = Value.parse(`{"width": 40}`)
+  var selection = Selection<Text>.new()
+  selection.select("icon", icon)
+
+  for _ in 0..120 {
+    frame = selection.apply([:nudge(["width"], Number.parse("-0.25"))], gesture: "drag 1")
+    icon = frame["icon"].applied_to(icon)
+  }
+
+  undone = selection.undo() else return
+  icon = undone["icon"].applied_to(icon)
+  Console.print("{icon}")  // {"width":40}
+
+  redone = selection.redo() else return
+  icon = redone["icon"].applied_to(icon)
+  Console.print("{icon}")  // {"width":10}
+}
+```
+
+A batch joins the latest step if that was made under the same name, and no undo or redo has been
+accepted since. So give each drag a name of its own, or two in a row will be one step. Any kind of edit
+may join, on whatever is selected by then. A gesture that ends where it began cancels out, and
+leaves no step.
 
 `can_undo()` and `can_redo()` say whether there's a step, and `forget_history()` discards them all.
-Selecting, deselecting and clearing leave them alone. The latest 100 are kept, unless you pass another
-number, as in `Selection<Text>.new(lists, history_size: 0)`.
+Selecting, deselecting and clearing leave them alone. The latest 100 steps are kept, and a whole gesture
+counts as one. To keep another number, write `Selection<Text>.new(lists, history_size: 20)`.
 
-Undo writes only where the step's patch wrote, and there the later write wins.
+Undo writes only where the step's patch wrote, and there the later write wins. For a step of one batch,
+redo gives that batch's own patches.
 
 | What the step did | What undo does |
 |-|-|
-| Changed a field or an entry, or removed a field | Gives it the item's own old value. |
-| Added a field or an entry | Removes it, whatever it holds by then. |
-| Made a list, by adding to it | Removes it or makes it null again, unless it has other entries by then. |
-| Removed or moved an entry | Puts it just after the nearest one that was ahead of it and is still there, or else first. If the list has regained a key that was removed outright, that entry stays untouched. |
+| It changed a field or an entry, or removed a field. | It gives back the item's own old value. |
+| It added a field or an entry. | It removes that, whatever it holds by then. |
+| It made a list, by adding to it. | It removes the list or makes it null again, unless it has other entries by then. |
+| It removed or moved an entry. | It puts the entry just after the nearest one that was ahead of it and is still there, or else first. |
 
-Each selected item is held to the limits that it has now. If any would break one, or its patch
-doesn't fit (`:no_place`), the call fails with `:offenders`, and neither the items nor the history
-change. But a limit that the item had when the step was made, other than a lock, never stops undo
-from returning a field to just what it was. So mending a value can be undone.
+Each selected item is held to the limits that it has now. If any would break one, or its patch doesn't
+fit (`:no_place`), the call fails with `:offenders`, and neither the items nor the history change. But
+mending a value can be undone: a limit that the item had when the step was made, other than a lock,
+never stops undo from returning a field to just what it was.
 
-A step holds its patches and the values that they replaced, and no copy of an item. One that removes
-or moves entries also holds the keys that were ahead of them, once for each list. Undo and redo take
-about as long as their batch did, even one that added or removed 100,000 fields of a record. The
-fields that remain keep their order. Versions of this package that had no undo can't read all of its
-patches.
+NOTES.md has the finer rules, such as what happens when someone else edits an item during a gesture.
+Older versions of this package may be unable to apply the patches of an undo, or of a gesture's redo.
 
-## Gestures
-To have one undo take back a whole drag, give each of its batches the same name, which may be any
-text: `apply(edits, gesture: "drag 1")`. A batch joins the latest step if that was made under the same
-name, and no undo or redo has been accepted since. Otherwise it makes a new step, as one with no name
-always does. So give each drag a name of its own, or two in a row will be one step.
-
-The name affects only the history. A batch that's refused or changes nothing leaves that alone, whatever
-its name. Any kind of edit may join, on whatever is selected by then, so selecting, deselecting and
-clearing don't end a gesture.
-
-A joined step counts once toward the number kept. Undo and redo each return one patch for each item that
-any of its batches changed. Setting or nudging a field again doesn't make the step or its patches grow.
-They leave out a field that's dragged back to where it began, so an item's may even be empty.
-
-Whenever they would all be empty, the history is just what it was before the gesture's step was made,
-with the same steps to undo, including the oldest, and the same to redo. If the drag goes on, its next
-batch meets that history as any batch would. So the steps that a gesture pushes out stay in memory until
-a batch has no name, an undo or a redo is accepted, or the history is forgotten. That's at most one list
-of steps to redo, and eight steps beyond the number kept. Only the latest eight gestures of a full
-history can be joined again, as those after them cancel out.
-
-Redo brings back an entry that the gesture added or moved just as its last edit inside that entry left
-it, with whatever it had gained by then, such as the defaults of your own type. An original that has
-regained an added key keeps its own entry, and takes only the gesture's edits. If one of those edits was
-overwritten during the gesture, the patch has changes that are marked `if_found`, and are skipped unless
-their entry is there. Versions of this package that lack that mark can't apply it.
-
-A batch that joins also takes time in step with what the step holds for the items that it changes. A
-frame of a drag takes about as long as a batch with no name, and one of a gesture that has removed 2,000
-entries takes a few milliseconds.
+## Time and memory
+- A view or one edit takes time in step with the selection's size and the fields that its limits cover.
+  That's under a millisecond for twelve small shapes, and about a second for 100,000. Each edit of a
+  batch may search its list again, and a `:one_of` may compare a field with every choice.
+- Each row of a view has its own copy of its path and its shared value, so deep nesting and very long
+  names cost more.
+- An accepted call needs memory in step with its items plus their limits, and a copy of the path of each
+  field that's outside one. In a refusal, each problem has its own copy of its rule, and repeats it in
+  the message. That's about 2.2 GB for 20,000 fields outside a `:one_of` of 1,500 short texts.
+- A step holds its patches, the values that they replaced, and the keys that were ahead of any entries
+  that it removed or moved, once for each list. It holds no copy of an item. Undo and redo take about as
+  long as their batch did.
+- Setting or nudging a field again doesn't make a gesture's step grow. A batch that joins takes extra
+  time in step with what the step holds for its items, which is a few milliseconds once a gesture has
+  removed 2,000 entries. Up to eight steps beyond the number kept stay in memory, in case gestures
+  cancel out.
 
 ## What's proved
-The proofs about a selection are checked with Int ids, and cover calls that return.
+Stet's prover shows that the rules below hold for every input. The proofs about a selection are checked
+with Int ids, and cover calls that return.
 
 **Edits**
 - A field that no edit is at, above or below keeps its value in every item, and in your original when
   you apply the patch. An `:add` is at just its one entry, so the list keeps its others.
 - An accepted batch makes each edit once, in order, and each does to its own field what the table
-  above says. The order of a record's fields may differ from what the edits would leave.
+  of edits says. The order of a record's fields may differ from what the edits would leave.
 - Every item gets a patch. It fits the value that the item had, and turns it into exactly the value
   that the selection now holds.
 - Even if a patch skips some edits, it gives what making them all in turn would, with each list's
@@ -260,13 +278,17 @@ view's rows or of the offenders, or about messages, JSON, speed and memory. Nor 
 patch fits an original that has changed since, or that no call panics. A value that's built by hand,
 many thousands of levels deep, can use up the stack.
 
-Examples test these, and so do two plain models. One has items of a fixed shape. The other, in
-tests/plain.tests, has items of any shape with every edit and rule, and also applies each patch to an
-original that someone else has edited. tests/races.tests uses it for two people who edit the same few
-fields. tests/history.tests checks undo and redo against a third, which keeps whole copies, while
-someone else edits the originals. Both of those try gestures too, and tests/meanwhile.tests compares
-one that someone interrupts with its batches undone in turn. tests/redo.tests undoes and redoes such
-gestures, and tests/splits.tests splits a few edits into batches in every way. tests/idle.tests checks
-drags that cancel out against copies of the whole history. test/import.sh releases the example above
-as a separate program, and the other scripts there run large selections, long batches, long gestures,
-wide records and items with many limits, and measure memory.
+These are tested by examples, and by comparing the package with slow, plain models on drawn inputs.
+
+| Where | What it tests |
+|-|-|
+| tests/view.tests, edits.tests and limits.tests | They have examples of the view, the edits and the limits. |
+| tests/model.tests and any_shape.tests | They compare those with models, on items of one shape and of any shape. |
+| tests/patches_match_selection.tests and field_order.tests | They check what a patch gives, and the order of its fields. |
+| tests/changed_originals.tests and races.tests | They apply patches to originals that someone else has edited. |
+| tests/undo.tests and history.tests | They check undo and redo, by examples and against a model that keeps whole copies. |
+| tests/gestures/ | It checks gestures that join, cancel out, are interrupted, or are split into batches in every way. |
+| test/ | Its scripts release this page's examples, and measure time and memory on large inputs. |
+
+The models and the tests' helpers are in tests/support/. `stet prove` checks the proofs, and
+`stet test --scripts` runs all of the tests.

@@ -1,6 +1,7 @@
 #!/bin/sh
-# Releases README.md's example as a separate program. An importer has to prove any `proved require`
-# or claim on a type in the code that it calls, so one of those could stop every user's release.
+# Releases each of README.md's examples as a separate program. An importer has to prove any
+# `proved require` or claim on a type in the code that it calls, so one of those could stop every
+# user's release.
 set -e
 package=$PWD
 program=$(mktemp -d)
@@ -10,9 +11,14 @@ cd "$program"
 stet new . tool empty
 stet add "$package" acme/multiedit
 rm -f src/*.tests
-sed -n '/^```stet$/,/^```$/p' "$package/README.md" | grep -v '^```' > src/main.stet
-stet release
 
-# Each line that prints has its output in a comment.
-sed -n 's|.*Console.print.*  // ||p' src/main.stet > expected
-out/main | diff expected -
+count=$(grep -c '^```stet$' "$package/README.md")
+for number in $(seq "$count"); do
+  awk -v wanted="$number" '/^```/ { inside = /stet/ && ++seen == wanted; next } inside' \
+    "$package/README.md" > src/main.stet
+  stet release
+
+  # Each line that prints has its output in a comment.
+  sed -n 's|.*Console.print.*  // ||p' src/main.stet > expected
+  out/main | diff expected -
+done
