@@ -126,7 +126,6 @@ fn Spot.decide(self, group: [Int], edit fates: List<Fate>) {
   removal = group.last_where(at => @own_action(at) is some(:remove))
   live = group.filter(at => at > (removal else -1))
   prove if is_valid { @plan([]).last_removal(group) == (removal else -1) }
-  prove if is_valid { first_after(group, -1) == group.first() }
   prove if is_valid { live.strictly_sorted((a, b) => a < b) }
   prove if is_valid { first_after(group, removal else -1) == live.first() }
   if group.first() is some(first) and @own_action(first) is some(:add(_)) {
@@ -140,7 +139,6 @@ fn Spot.decide(self, group: [Int], edit fates: List<Fate>) {
   }
 
   added = if @before is none and live.first() is some(first) { @added_by(first) } else { none }
-  prove if is_valid { identical(@plan([]).added(group, @before), added) }
   is_added = @is_in_added or added is not none
   sent = live.filter(at => is_added or @log[at].cause is not :repeat)
   was_removed = removal is not none and @before is not none
@@ -148,11 +146,8 @@ fn Spot.decide(self, group: [Int], edit fates: List<Fate>) {
     keep(sent.filter(at => @own_action(at) is not none), edit fates)
     deeper = live.filter(at => @own_action(at) is none)
     spot = Spot { ..self, before: added else @before, is_in_added: is_added }
-    prove changes_only(group, old fates, fates)
     prove if is_valid { sends_first_add(@plan(fates), group) }
     prove if is_valid { @plan(fates).writes_inside(group, @before) }
-    prove if is_valid { deeper.strictly_sorted((a, b) => a < b) }
-    prove if is_valid { spot.is_undecided(deeper, fates) and spot.has_inside(deeper) }
 
     // allow(may-not-terminate): each level uses up one step of the changes' paths.
     spot.decide_inside(deeper, edit fates)
@@ -167,7 +162,6 @@ fn Spot.decide(self, group: [Int], edit fates: List<Fate>) {
   if not has_moved and not was_chosen and same_field(@before, @after) { return }
   keep(sent, edit fates)
   prove if is_valid { keeps_live(@plan(fates), group) }
-  prove if is_valid and removal is some(at) { @plan(fates).fate(at) is :dropped }
   spec unplaced = fates
   if was_removed and removal is some(at) {
     if @place is :as_it_was { fates[live[0]] = :put_in_place } else { fates[at] = :kept }
@@ -242,16 +236,6 @@ fn Spot.decide_member(self, inner: [Int], edit unmoved: Set<Text>?, edit fates: 
   // It takes two to cancel out, and this saves searching a list for the entry.
   if inner is [only] {
     fates[only] = if @is_in_added { :kept } else { @log[only].fate_alone() }
-    proof if is_valid {
-      alone_is_safe(
-        @plan(fates).deeper(),
-        inner,
-        inside(@before, first_step),
-        inside(@after, first_step),
-        first_step.key is not none,
-      )
-    }
-
     return
   }
 

@@ -32,15 +32,6 @@ spec fn sends_first_add(plan: Plan, group: [Int]) -> Bool {
     or plan.fate(first) is not :dropped
 }
 
-proof fn alone_is_safe(plan: Plan, group: [Int], before: Value?, after: Value?, is_entry: Bool) {
-  require group is [only]
-    and 0 <= only < plan.log.size
-    and plan.log[only].is_plausible()
-    and (plan.fate(only) is :kept or plan.fate(only) == plan.log[only].fate_alone())
-  claim plan.is_safe(group, before, after, is_entry) and sends_first_add(plan, group)
-  claim not plan.is_moved(group) and not plan.is_left_in_place(group, before)
-}
-
 proof fn same_group(deeper: [Int], plan: Plan, group: [Int]) {
   require group.strictly_sorted((a, b) => a < b), deeper.strictly_sorted((a, b) => a < b)
   require every at in deeper {

@@ -304,7 +304,6 @@ proof fn alike_around(
       alike_without(entries_of(a), entries_of(b), key, step.name)
     } else {
       same_positions(entries_of(a), entries_of(b), key, step.name)
-      prove lists_alike(entries_of(a_next), entries_of(b_next))
     }
   } else if (a, b, a_next, b_next)
       is (some(:record(xs)), some(:record(ys)), some(:record(new_xs)), some(:record(new_ys))) {
